@@ -1,0 +1,49 @@
+# Notes
+
+## Open questions
+The brief is silent on these. Each says what the app does today.
+
+- **How far ahead does "can't be missed" look?** Every satellite overflows some time after its last listed pass, so there has to be an end. It's three days from now, or the end of that satellite's last listed pass if that's later.
+- **How much does a minute of a pass deliver?** The representative enters a downlink rate beside the storage size and the fill rate.
+- **Which minutes of a partly working pass worked?** A report only says how many, so they're taken to be the first ones.
+- **Can the station take two satellites at once?** It's taken to have enough antennas. Only two passes of the same satellite can't overlap.
+- **Who may join?** Anyone with an email address, as a representative. To make it by invitation only, change share/joining.stet.
+
+## Rules that must always hold
+
+### Who may see and do what
+| | Representative | Operator | Station manager |
+|-|-|-|-|
+| See a satellite, its forecast and its passes | their own | all | all |
+| Add a satellite, and become its representative | yes | yes | yes |
+| Change a satellite's name or figures | their own | their own | their own |
+| Remove a satellite | their own | their own | all |
+| Hand a satellite to another representative | no | no | yes |
+| List, move, cancel and report on passes | no | yes | yes |
+| Invite and disable representatives | no | yes | yes |
+| Give roles, and load the sample fleet | no | no | yes |
+
+A representative can't find out anything about another's satellites, not even that they exist. A visitor sees nothing.
+
+### The forecast
+- A backlog never falls below zero or rises above the satellite's capacity.
+- Whatever doesn't fit is counted as lost, and nothing else is.
+- A past pass that nobody has reported on delivered nothing, and is marked.
+- A reported pass delivered just the minutes that worked.
+- A pass is marked "can't miss" exactly when missing it, and no other, would lose more data.
+- The satellite that will overflow first is at the top of the board.
+
+### The records
+- Only a satellite's representative changes its name or figures.
+- Nobody adds a satellite in someone else's name, and only a manager hands one over.
+- Only the station's staff list, move, cancel or report on a pass.
+- No pass is reported on before it has ended, or for more minutes than it had.
+- A report carries the name of whoever made it.
+- A pass that has begun is never moved or canceled, so a missed contact can't be hidden. It only goes if its satellite does.
+- A satellite is never in two passes at once, so no minute is counted twice.
+- Every pass belongs to a satellite.
+- Nobody overwrites or deletes a change that they haven't seen.
+
+## Other rules
+- All times are UTC, in whole minutes. A GB is 1,000 MB.
+- A pass that hasn't ended is expected to work in full. A satellite keeps collecting during a pass.
