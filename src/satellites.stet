@@ -1,0 +1,25 @@
+// What a representative does with their satellites.
+import server/backend { Tx, User }
+import server/private_rows { Private }
+import ../share/figures { Figures, Naming }
+import ../share/minutes { minute_of }
+import ./access
+import ./state { Entry, Satellite, State }
+
+pub data Listed { key id: Text, naming: Naming }
+
+export query list(user: User, db: State) -> List<Listed> {
+  fleet = access.fleet(db, access.caller(user))
+  fleet.map(it => Listed { id: it.id, naming: it.saved.naming }).sorted_by(it => it.naming.name[..])
+}
+
+pub data NewSatellite { naming: Naming, figures: Figures }
+
+// The caller becomes its representative, and its estimate starts now.
+export mutation add(edit db: State, edit tx: Tx, satellite: NewSatellite) -> Text {
+  NewSatellite { naming, figures } = satellite
+  id = tx.new_id()
+  first = Entry { id: tx.new_id(), from: minute_of(tx.now), figures }
+  db.satellites.insert(id, Private(tx.user_id, Satellite { naming, entries: [first] }))
+  id
+}
