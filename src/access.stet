@@ -2,8 +2,9 @@
 // test the user themselves.
 import server/backend { User }
 import server/private_rows
+import ./records { Satellite }
 import ./roles { Role }
-import ./state { Satellite, State }
+import ./state { State }
 
 // Who is asking. Only this module can make one, so an export can't ask as someone else.
 pub check Caller { pub readonly id: Text, rank: Int }

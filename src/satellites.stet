@@ -4,7 +4,8 @@ import server/private_rows { Private }
 import ../share/figures { Figures, Naming }
 import ../share/minutes { minute_of }
 import ./access
-import ./state { Entry, Satellite, State }
+import ./records { Entry, Satellite }
+import ./state { State }
 
 pub data Listed { key id: Text, naming: Naming }
 

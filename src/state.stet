@@ -4,19 +4,12 @@ import server/members
 import server/private_rows { Private }
 import server/saved_state
 import server/store
-import ../share/figures { Figures, Naming }
-import ../share/minutes { Minute }
+import ./records { Satellite }
 import ./roles { Role }
 
 // A form shows the message that follows each `where`.
 pub type UserName = Text
   where not it.is_blank() and it.char_count() <= 100, "Enter a name of up to 100 characters."
-
-// A satellite's figures from the minute `from` until its next entry.
-pub data Entry { key id: Text, from: Minute, figures: Figures }
-
-// The entries are in the order of their times. Until one has a reading, storage starts out empty.
-pub data Satellite { naming: Naming, entries: List<Entry> } where entries.size >= 1
 
 pub data SatelliteIndexes { owner: store.Index<Text> }
 

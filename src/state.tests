@@ -1,7 +1,9 @@
 // These tests break each rule on purpose. The mutations never do, so nothing else would notice if a
 // rule were weakened or removed.
+import ../share/figures { Figures, Name, Naming }
+import ./records { Entry }
 
-fn satellite_of(owner: Str, name: figures.Name = "Tern") -> Private<Satellite> {
+fn satellite_of(owner: Str, name: Name = "Tern") -> Private<Satellite> {
   plain = Figures { capacity: 100, fill: 24, downlink: 100, on_board: none }
   entries: List<Entry> = [Entry { id: "first", from: 0, figures: plain }]
   Private(owner, Satellite { naming: Naming { name, mission: "Ice" }, entries })

@@ -1,0 +1,24 @@
+// What an operator says about a pass.
+import ./minutes { Minute }
+
+// A satellite in a high orbit can be in view for most of a day.
+pub type PassLength = Int where 1 <= it <= 1_440, "Enter from 1 to 1,440 minutes."
+pub type Worked = Int where 0 <= it <= 1_440, "Enter from 0 minutes to the length of the pass."
+pub type Note = Text where it.char_count() <= 300, "Keep the note to 300 characters."
+
+pub data Slot { start: Minute, minutes: PassLength }
+
+// The first minute after the pass.
+pub fn Slot.end(self) -> Int { @start + @minutes }
+
+pub fn Slot.overlaps(self, other: Slot) -> Bool {
+  // Passes overlap if they share a minute, so one may begin just as another ends.
+  spec later_start = max(@start, other.start)
+  claim result == (later_start < @start + @minutes and later_start < other.start + other.minutes)
+
+  @start < other.end() and other.start < @end()
+}
+
+pub data Outcome { worked: Worked, note: Note = "" }
+
+pub type Stage = upcoming | under_way | unreported | reported

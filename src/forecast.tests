@@ -1,0 +1,189 @@
+import ../share/amounts { grains_per_gigabyte }
+import ../share/figures { Figures, Naming, Quantity }
+import ../share/minutes { hour }
+import ../share/slots { Outcome, PassLength, Slot, Worked }
+import ./records { Entry, Report }
+import ./satellites { round_figures }
+
+const gb = grains_per_gigabyte
+
+pub fn tracked(entries: List<Entry>) -> Satellite {
+  Satellite { naming: Naming { name: "Tern", mission: "Ice Watch" }, entries }
+}
+
+pub fn entry(from: Minute, figures: Figures) -> Entry { Entry { id: "{from}", from, figures } }
+
+pub fn pass_at(start: Minute, minutes: PassLength, worked: Worked? = none) -> NumberedPass {
+  report = worked.map(it => Report { outcome: Outcome { worked: it }, reporter_id: "olga" })
+  NumberedPass { id: "{start}", pass: Pass { slot: Slot { start, minutes }, report } }
+}
+
+// ## Worked out by hand
+// This satellite has 40 of its 100 GB on board at minute 0, and gains 6 an hour.
+
+fn tern() -> Satellite { tracked([entry(0, round_figures(40))]) }
+
+test "with no passes, storage fills and the rest is lost" {
+  expect Forecast(tern(), [], 5 * hour).outlook() == Outlook {
+    capacity: 100 * gb,
+    backlog: 70 * gb,
+    lost: 0,
+    at_risk: 402 * gb,
+    overflows_at: 10 * hour,
+  }
+
+  late = Forecast(tern(), [], 12 * hour).outlook()
+  expect (late.backlog, late.lost, late.overflows_at) == (100 * gb, 12 * gb, some(12 * hour))
+}
+
+test "a past pass delivers the minutes that were reported, and nothing without a report" {
+  (worked, left) = each((some(10), 22), (some(4), 40), (some(0), 52), (none, 52))
+  passes = [pass_at(hour, 10, worked.map(it => Worked(it)))]
+  expect Forecast(tern(), passes, 2 * hour).outlook().backlog == left * gb
+}
+
+test "a pass is counted on until the minute that it ends" {
+  expect Forecast(tern(), [pass_at(hour, 10)], hour + 9).outlook().overflows_at == 15 * hour
+  expect Forecast(tern(), [pass_at(hour, 10)], hour + 10).outlook().overflows_at == 10 * hour
+}
+
+test "a pass that could send more than is on board leaves nothing, and no credit" {
+  forecast = Forecast(tern(), [pass_at(hour, 60, 60)], 3 * hour)
+  expect forecast.outlook().backlog == 6 * gb
+}
+
+test "only the last pass before storage fills can't be missed" {
+  // 24 GB a day fills it at hour 60. Either pass could empty it, but the second has to carry it on.
+  slow = tracked([entry(0, round_figures(40, fill: 24))])
+  expect Forecast(slow, [pass_at(10 * hour, 60), pass_at(50 * hour, 60)], 0).stakes.is_empty()
+  expect Forecast(slow, [pass_at(50 * hour, 60)], 0).stakes.into_list() == [("3000", 12 * gb)]
+}
+
+test "a pass that's weeks away is judged too" {
+  slow = tracked([entry(0, round_figures(0, fill: 5))])
+  passes = [pass_at(19 * day, 60), pass_at(25 * day, 60)]
+  expect Forecast(slow, passes, 0).stakes.get("{19 * day}") == 25 * gb
+}
+
+test "a satellite that collects nothing never overflows, even when it's full" {
+  idle = tracked([entry(0, round_figures(100, fill: 0))])
+  expect Forecast(idle, [], day).outlook().overflows_at is none
+}
+
+test "new figures leave the past as it was, and a reading replaces the estimate" {
+  slower = entry(12 * hour, round_figures(fill: 24))
+  measured = entry(14 * hour, round_figures(30, fill: 24))
+  outlook = Forecast(tracked(tern().entries + [slower, measured]), [], 20 * hour).outlook()
+  expect (outlook.backlog, outlook.lost) == (36 * gb, 14 * gb)
+}
+
+test "the largest figures don't overflow the arithmetic in fifty years" {
+  huge = Figures { capacity: 1_000_000, fill: 100_000, downlink: 10_000, on_board: 1_000_000 }
+  outlook = Forecast(tracked([entry(0, huge)]), [], 50 * 365 * day).outlook()
+  expect outlook.lost == 50 * 365 * 100_000 * gb
+}
+
+test "a clock that has been set back gives the forecast from the latest entry" {
+  expect Forecast(tracked([entry(hour, round_figures(40))]), [], 0).outlook().backlog == 40 * gb
+}
+
+// ## Against a slow model
+// The model steps through every minute, and does its own arithmetic.
+
+type Tenths = Int where 0 <= it <= 10
+
+pub data DrawnEntry { gap: u8, size: u8, fill: u8, downlink: u8, reading: Tenths? }
+pub data DrawnPass { gap: u8, minutes: Tenths, worked: Tenths? }
+pub data History { satellite: Satellite, passes: List<NumberedPass>, now: Minute }
+
+pub fn history(first: DrawnEntry, later: [DrawnEntry], drawn: [DrawnPass], wait: u8) -> History {
+  var entries = List<Entry>(), clock = 0
+  for it in [first] + later[..min(later.size, 3)] {
+    clock += Int(it.gap)
+    size = 1 + Int(it.size)
+    figures = Figures {
+      capacity: Quantity.units(size * 10),
+      fill: Quantity.units(Int(it.fill) * 25),
+      downlink: Quantity.units(1 + Int(it.downlink) * 70),
+      on_board: it.reading.map(tenths => Quantity.units(size * tenths)),
+    }
+
+    entries.push(entry(clock, figures))
+  }
+
+  now = clock + Int(wait)
+  var passes = List<NumberedPass>(), start = 0
+  for it in drawn[..min(drawn.size, 12)] {
+    (minutes, gap) = (1 + 3 * it.minutes, Int(it.gap))
+    start += if gap > 200 { gap * 8 } else { gap }
+    worked = if start + minutes <= now {
+      it.worked.map(t => Worked(minutes * t / 10))
+    } else {
+      none
+    }
+
+    passes.push(pass_at(start, minutes, worked))
+    start += minutes
+  }
+
+  History { satellite: tracked(entries), passes, now }
+}
+
+// Gives the backlog and the loss as each minute begins. The pass `missed` sends nothing after the
+// latest entry.
+pub fn replay(given: History, until: Int, missed: Str = "") -> List<(Int, Int)> {
+  var is_sending = List.filled(until + 1, false)
+  for it in given.passes {
+    Slot { start, minutes } = it.pass.slot
+    worked =
+      it.pass.report?.outcome.worked else (if start + minutes > given.now { minutes } else { 0 })
+    for minute in start..min(start + worked, until) {
+      is_sending[minute] = it.id != missed or minute < given.satellite.latest().from
+    }
+  }
+
+  var seen = List<(Int, Int)>(), held = 0, lost = 0, size = 0, fill = 0, downlink = 0
+  for minute in 0..=until {
+    for it in given.satellite.entries {
+      if it.from != minute { continue }
+      size = it.figures.capacity.units * gb / 100
+      fill = it.figures.fill.units * gb / 100 / (24 * 60)
+      downlink = it.figures.downlink.units * gb * 60 / 8 / 1_000 / 100
+      if it.figures.on_board is some(reading) { held = reading.units * gb / 100 }
+      if held > size { (held, lost) = (size, lost + held - size) }
+    }
+
+    seen.push((held, lost))
+    held += fill
+    if is_sending[minute] { held -= min(held, downlink) }
+    if held > size { (held, lost) = (size, lost + held - size) }
+  }
+
+  seen
+}
+
+test "the forecast agrees with a replay of every minute" (
+  first: DrawnEntry,
+  later: List<DrawnEntry>,
+  drawn: List<DrawnPass>,
+  wait: u8,
+) {
+  set_time_limit(2m)
+  given = history(first, later, drawn, wait)
+  (now, forecast) = (given.now, Forecast(given.satellite, given.passes, given.now))
+  end = max(now + 3 * day, given.passes.map(it => it.pass.slot.end()).max() else 0)
+  (seen, outlook) = (replay(given, end), forecast.outlook())
+
+  expect (outlook.backlog, outlook.lost) == seen[now]
+  expect outlook.at_risk == seen[now + 3 * day].1 - seen[now].1
+  match seen[now..].find_where(it => it.1 > seen[now].1) {
+    some(steps) => expect outlook.overflows_at == now + steps - 1
+    none => expect (outlook.overflows_at else end) >= end
+  }
+
+  for it in given.passes {
+    is_ahead = it.pass.slot.end() > now
+    stake = if is_ahead { replay(given, end, missed: it.id)[end].1 - seen[end].1 } else { 0 }
+    expect forecast.stakes.get(it.id) == if stake > 0 { some(stake) } else { none }
+  }
+}

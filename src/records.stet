@@ -1,0 +1,50 @@
+// The rows that the server saves about satellites and their passes.
+import ../share/figures { Figures, Naming }
+import ../share/minutes { Minute }
+import ../share/slots { Outcome, Slot, Stage }
+
+// A satellite's figures from the minute `from` until its next entry.
+pub data Entry { key id: Text, from: Minute, figures: Figures }
+
+// Until an entry has a reading, storage is taken to have started out empty.
+pub data Satellite { naming: Naming, entries: List<Entry> }
+  where entries.size >= 1 and is_in_order(entries)
+
+fn is_in_order(entries: [Entry]) -> Bool {
+  for i in 1..entries.size {
+    if entries[i].from < entries[i - 1].from { return false }
+  }
+
+  true
+}
+
+pub fn Satellite.latest(self) -> read Entry { @entries[@entries.size - 1] }
+
+pub data Report { outcome: Outcome, reporter_id: Text }
+
+// No pass is reported on for more minutes than it had.
+pub data Pass { slot: Slot, report: Report? = none }
+  where (report?.outcome.worked else 0) <= slot.minutes
+
+pub fn Pass.stage(self, now: Minute) -> Stage {
+  claim (result is :unreported) == (@report is none and @slot.start + @slot.minutes <= now)
+  claim (result is :upcoming) == (@report is none and now < @slot.start)
+
+  if @report is not none { return :reported }
+  if now < @slot.start { return :upcoming }
+  if now < @slot.end() { :under_way } else { :unreported }
+}
+
+// How many of its minutes the forecast counts on.
+pub fn Pass.working_minutes(self, now: Minute) -> Int {
+  // A past pass without a report delivered nothing, and one that's to come is expected to work.
+  claim if @report is none {
+    result == if @slot.start + @slot.minutes <= now { 0 } else { @slot.minutes }
+  }
+
+  claim if @report is some(report) { result == report.outcome.worked }
+  claim 0 <= result <= @slot.minutes
+
+  if @stage(now) is :upcoming | :under_way { return @slot.minutes }
+  @report?.outcome.worked else 0
+}
