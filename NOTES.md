@@ -47,3 +47,4 @@ A representative can't find out anything about another's satellites, not even th
 ## Other rules
 - All times are UTC, in whole minutes. A GB is 1,000 MB.
 - A pass that hasn't ended is expected to work in full. A satellite keeps collecting during a pass.
+- A pass is listed at most 30 days from now. One that's already over is only listed if the operator ticks a box that says so.

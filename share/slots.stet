@@ -1,9 +1,14 @@
 // What an operator says about a pass.
-import ./minutes { Minute }
+import ./minutes { Minute, Utc }
 
 // A satellite in a high orbit can be in view for most of a day.
-pub type PassLength = Int where 1 <= it <= 1_440, "Enter from 1 to 1,440 minutes."
-pub type Worked = Int where 0 <= it <= 1_440, "Enter from 0 minutes to the length of the pass."
+pub const longest_pass = 1_440
+
+pub type PassLength = Int where 1 <= it <= longest_pass, "Enter from 1 to 1,440 minutes."
+
+pub type Worked = Int
+  where 0 <= it <= longest_pass, "Enter from 0 minutes to the length of the pass."
+
 pub type Note = Text where it.char_count() <= 300, "Keep the note to 300 characters."
 
 pub data Slot { start: Minute, minutes: PassLength }
@@ -18,6 +23,12 @@ pub fn Slot.overlaps(self, other: Slot) -> Bool {
 
   @start < other.end() and other.start < @end()
 }
+
+// A slot as it's entered in a form.
+pub data Timing { start: Utc, minutes: PassLength }
+
+pub fn Timing.slot(self) -> Slot { Slot { start: @start.minute, minutes: @minutes } }
+pub fn Slot.timing(self) -> Timing { Timing { start: Utc { minute: @start }, minutes: @minutes } }
 
 pub data Outcome { worked: Worked, note: Note = "" }
 

@@ -1,8 +1,10 @@
 // Who may see and do what. Queries and mutations get their rows from these functions, and don't
 // test the user themselves.
-import server/backend { User }
-import server/private_rows
-import ./records { Satellite }
+import calls
+import server/backend { Tx, User }
+import server/private_rows { Private, Reader }
+import ../share/slots { Slot }
+import ./records { NumberedPass, Pass, Satellite }
 import ./roles { Role }
 import ./state { State }
 
@@ -15,23 +17,39 @@ pub fn caller(user: User) -> Caller {
   Caller { id: user.id, rank: user.role }
 }
 
+// In a mutation, this is who the store's rules judge.
+pub fn writer(tx: Tx) -> Caller { Caller { id: tx.user_id, rank: tx.role } }
+
 pub fn Caller.is_staff(self) -> Bool { @rank >= Role.operator.rank() }
 pub fn Caller.is_manager(self) -> Bool { @rank >= Role.manager.rank() }
 
-// A satellite that the caller may see.
-pub check Opened { pub readonly id: Text, pub readonly owner: Text, pub readonly saved: Satellite }
+// ## Satellites
 
-// This is the only way to look inside a satellite.
+// A satellite that the caller may see, with the key to its passes.
+pub check Opened {
+  pub readonly id: Text,
+  pub readonly owner: Text,
+  pub readonly saved: Satellite,
+  pass_reader: Reader,
+}
+
+// This is the only way to look inside a satellite or a pass.
 pub fn open(db: State, asking: Caller, id: Str) -> Opened? {
   // Representatives see their own satellites and no others, and staff see them all.
   claim (result is not none)
     == (db.satellites.row(id) is some(row)
       and (row.owner == asking.id or asking.rank >= Role.operator.rank()))
+  claim if result is some(opened) { opened.id == id and opened.pass_reader.owner == id }
 
   stored = try db.satellites.get(id)
   if stored.owner != asking.id and not asking.is_staff() { return none }
   saved = try stored.read(private_rows.read_as(stored.owner))
-  Opened { id, owner: stored.owner, saved }
+  Opened { id, owner: stored.owner, saved, pass_reader: private_rows.read_as(id) }
+}
+
+// Someone else's satellite gets the same answer as one that doesn't exist.
+pub fn satellite(db: State, asking: Caller, id: Str) -> Opened {
+  open(db, asking, id) else fail calls.not_found("That satellite isn't on your board.")
 }
 
 // All the satellites that the caller may see.
@@ -43,4 +61,43 @@ pub fn fleet(db: State, asking: Caller) -> List<Opened> {
   }
 
   ids.filter_map(id => open(db, asking, id))
+}
+
+// ## Passes
+
+// In the order of their times.
+pub fn Opened.passes(self, db: State) -> List<NumberedPass> {
+  @opened(db.passes.all_by(it => it.start).under(@id).to_list())
+}
+
+pub fn Opened.passes_overlapping(self, db: State, slot: Slot) -> List<NumberedPass> {
+  @opened(db.passes_near(@id, slot)).filter(it => it.pass.slot.overlaps(slot))
+}
+
+fn Opened.opened(self, rows: [(Text, Private<Pass>)]) -> List<NumberedPass> {
+  rows.filter_map(((id, stored)) => NumberedPass { id, pass: try stored.read(@pass_reader) })
+}
+
+pub check OpenedPass { pub readonly satellite: Opened, pub readonly saved: Pass }
+
+pub fn open_pass(db: State, asking: Caller, id: Str) -> OpenedPass? {
+  stored = try db.passes.get(id)
+  its_satellite = try open(db, asking, stored.owner)
+  OpenedPass { saved: try stored.read(its_satellite.pass_reader), satellite: its_satellite }
+}
+
+pub fn satellite_to_schedule(db: State, asking: Caller, id: Str) -> Opened {
+  asking.check_runs_passes()
+  satellite(db, asking, id)
+}
+
+pub fn pass_to_change(db: State, asking: Caller, id: Str) -> OpenedPass {
+  asking.check_runs_passes()
+  open_pass(db, asking, id) else fail calls.not_found("That pass has been canceled.")
+}
+
+fn Caller.check_runs_passes(self) {
+  if not @is_staff() {
+    fail calls.forbidden("Only the station's operators can do that.")
+  }
 }

@@ -1,7 +1,7 @@
 // What a satellite's figures and passes say about its storage, as of one minute.
 import ../share/amounts { Grains }
 import ../share/minutes { Minute, day }
-import ./records { Pass, Satellite }
+import ./records { NumberedPass, Satellite }
 import ./stakes { stakes }
 import ./timeline { Contact, Timeline }
 
@@ -10,8 +10,6 @@ pub const look_ahead = 3 * day
 
 // An overflow that's further off than this isn't given a time.
 const furthest = 365 * day
-
-pub data NumberedPass { id: Text, pass: Pass }
 
 // `stakes` has, by id, each pass that can't be missed, and how much more is lost if it is.
 pub data Forecast { now: Int, timeline: Timeline, stakes: Map<Text, Grains> }

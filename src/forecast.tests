@@ -2,7 +2,7 @@ import ../share/amounts { grains_per_gigabyte }
 import ../share/figures { Figures, Naming, Quantity }
 import ../share/minutes { hour }
 import ../share/slots { Outcome, PassLength, Slot, Worked }
-import ./records { Entry, Report }
+import ./records { Entry, Pass, Report }
 import ./satellites { round_figures }
 
 const gb = grains_per_gigabyte

@@ -17,8 +17,13 @@ import ./people
 import ./routes
 import ./state { database }
 
-// Only access.open can look inside a saved satellite. This doesn't cover a copy of what it finds.
-claim never uses private_rows.read_as except [access.open]
+// Apart from the store's rules, only access.open can give a look inside a saved satellite or its
+// passes. This doesn't cover a copy of what it finds.
+claim never uses private_rows.read_as except [
+  access.open,
+  state.State.rules,
+  state.State.invariants,
+]
 
 fn main() {
   system.private_file_modes()  // so that this machine's other users can't read what it saves

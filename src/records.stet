@@ -26,6 +26,8 @@ pub data Report { outcome: Outcome, reporter_id: Text }
 pub data Pass { slot: Slot, report: Report? = none }
   where (report?.outcome.worked else 0) <= slot.minutes
 
+pub data NumberedPass { id: Text, pass: Pass }
+
 pub fn Pass.stage(self, now: Minute) -> Stage {
   claim (result is :unreported) == (@report is none and @slot.start + @slot.minutes <= now)
   claim (result is :upcoming) == (@report is none and now < @slot.start)

@@ -4,7 +4,9 @@ import server/members
 import server/private_rows { Private }
 import server/saved_state
 import server/store
-import ./records { Satellite }
+import ../share/minutes { minute_of }
+import ../share/slots { Slot, longest_pass }
+import ./records { Pass, Satellite }
 import ./roles { Role }
 
 // A form shows the message that follows each `where`.
@@ -17,6 +19,16 @@ pub SatelliteIndexes is store.Indexes<Text, Private<Satellite>> {
   fn add_keys(edit self, _id: Text, stored: Private<Satellite>) { @owner.add(stored.owner) }
 }
 
+// This keeps each satellite's passes together, in the order of their starts.
+pub data PassIndexes { start: store.Index<(Text, Int)> }
+
+pub PassIndexes is store.Indexes<Text, Private<Pass>> {
+  fn add_keys(edit self, _id: Text, stored: Private<Pass>) {
+    start = stored.read_for_index(@start).slot.start
+    @start.add((stored.owner, start))
+  }
+}
+
 pub type State {
   // By user id. Show these to others, and not email addresses.
   pub names: store.Table<Text, UserName> = store.Table(),
@@ -24,6 +36,9 @@ pub type State {
   // By id. A satellite's owner is its representative.
   pub satellites: store.Table<Text, Private<Satellite>, store.InMemory, SatelliteIndexes> =
     store.Table(),
+
+  // By id. A pass's owner is its satellite's id, so it's shown to whoever may see that.
+  pub passes: store.Table<Text, Private<Pass>, store.InMemory, PassIndexes> = store.Table(),
 }
 
 pub State is store.Tables
@@ -47,7 +62,7 @@ pub State is saved_state.Stored {
 
   // This runs after every change. If a rule is broken, nothing is saved.
   fn rules(before: State, after: State, edit tx: saved_state.Tx) {
-    State { names, satellites } = after
+    State { names, satellites, passes } = after
 
     only_own_name = names.all_changes(before.names, (member_id, _, _) => member_id == tx.user_id)
     tx.guard_rule(
@@ -61,5 +76,49 @@ pub State is saved_state.Stored {
 
     kept_adds_own = tx.keeps_rule("nobody adds a satellite in someone else's name", adds_own)
     proved require kept_adds_own
+
+    staff_only = passes.all_changes(before.passes, (_, _, _) => tx.role >= Role.operator.rank())
+    kept_staff_only = tx.keeps_rule("only staff list, move, cancel or report on a pass", staff_only)
+    proved require kept_staff_only
+
+    past_stays = passes.all_changes(before.passes, (_, was, now) => {
+      earlier = was else return true
+      slot = inside(earlier).slot
+      minute_of(tx.now) < slot.start
+        or (now is some(later) and later.owner == earlier.owner and inside(later).slot == slot)
+    })
+
+    kept_past_stays = tx.keeps_rule("a pass that has begun is never moved or canceled", past_stays)
+    proved require kept_past_stays
   }
+
+  // These are also tested on all the rows that a new release starts with.
+  fn invariants(before: State, after: State, edit checks: saved_state.Checks) {
+    State { satellites, passes, .. } = after
+
+    has_satellite = passes.all_new_values(before.passes, it => it.owner, id => satellites.has(id))
+    kept_has_satellite = checks.keeps_rule("every pass belongs to a satellite", has_satellite)
+    proved require kept_has_satellite
+
+    are_apart = passes.all_changes(before.passes, (id, _, now) => {
+      stored = now else return true
+      slot = inside(stored).slot
+      after.passes_near(stored.owner, slot)
+        .all(((other_id, other)) => { other_id == id or not inside(other).slot.overlaps(slot) })
+    })
+
+    checks.guard_rule("a satellite is never in two passes at once", are_apart)
+  }
+}
+
+// The rules have to read everyone's rows. A claim in main.stet keeps other code from calling this.
+fn inside<T>(stored: Private<T>) -> read T {
+  stored.read(private_rows.read_as(stored.owner)) else panic("a row's owner can read it")
+}
+
+// A satellite's passes that start close enough to `slot` to overlap it.
+pub fn State.passes_near(self, satellite_id: Str, slot: Slot) -> List<(Text, Private<Pass>)> {
+  (earliest, latest) = (slot.start - longest_pass, slot.end())
+  by_start = @passes.all_by(it => it.start)
+  by_start.from((satellite_id, earliest)).before((satellite_id, latest)).to_list()
 }

@@ -1,6 +1,8 @@
 // These tests break each rule on purpose. The mutations never do, so nothing else would notice if a
 // rule were weakened or removed.
 import ../share/figures { Figures, Name, Naming }
+import ../share/minutes { Minute }
+import ../share/slots { PassLength }
 import ./records { Entry }
 
 fn satellite_of(owner: Str, name: Name = "Tern") -> Private<Satellite> {
@@ -9,11 +11,21 @@ fn satellite_of(owner: Str, name: Name = "Tern") -> Private<Satellite> {
   Private(owner, Satellite { naming: Naming { name, mission: "Ice" }, entries })
 }
 
-// Returns whether the rules let `user_id` make this edit to a State in which Ann has one satellite.
+fn pass_at(start: Minute, minutes: PassLength = 10, satellite: Str = "tern") -> Private<Pass> {
+  Private(satellite, Pass { slot: Slot { start, minutes } })
+}
+
+// Returns whether the rules let `user_id` make this edit at minute 5,000. Ann has one satellite,
+// whose passes are just over, just begun and still to come.
 fn is_allowed(user_id: Str, role: Role = :representative, make_edit: fn(edit State)) -> Bool {
   var before = State {}
   before.satellites.insert("tern", satellite_of("ann"))
-  var after = copy before, tx = saved_state.fake_tx(user_id, Moment.epoch(), role.rank())
+  for (id, start) in [("over", 4_990), ("begun", 5_000), ("coming", 7_000)] {
+    before.passes.insert(id, pass_at(start))
+  }
+
+  var after = copy before
+  var tx = saved_state.fake_tx(user_id, Moment.epoch() + 5_000m, role.rank())
   make_edit(edit after)
   saved_state.run_rules(before, after, edit tx)
   tx.broken_rule is none
@@ -29,4 +41,33 @@ test "nobody adds a satellite in someone else's name" {
   role = each(Role.all)
   expect is_allowed("bo", role, db => db.satellites.put("skua", satellite_of("bo")))
   expect not is_allowed("bo", role, db => db.satellites.put("skua", satellite_of("ann")))
+}
+
+test "only staff list, move, cancel or report on a pass" {
+  (user, role, may) = each(("ann", Role.representative, false), ("olga", Role.operator, true))
+  expect is_allowed(user, role, db => db.passes.put("new", pass_at(8_000))) == may
+  expect is_allowed(user, role, db => db.passes.put("coming", pass_at(8_000))) == may
+  expect is_allowed(user, role, db => db.passes.remove("coming")) == may
+}
+
+test "a pass that has begun is never moved or canceled" {
+  id = each("over", "begun")
+  expect not is_allowed("max", :manager, db => db.passes.remove(id))
+  expect not is_allowed("max", :manager, db => db.passes.put(id, pass_at(8_000)))
+  expect not is_allowed("max", :manager, db => db.passes.put("begun", pass_at(5_000, 9)))
+}
+
+test "every pass belongs to a satellite" {
+  expect not is_allowed("olga", :operator, db => db.passes.put("new", pass_at(8_000, 10, "ghost")))
+}
+
+test "a satellite is never in two passes at once" {
+  (start, minutes, is_apart) =
+    each((6_990, 10, true), (6_991, 10, false), (7_009, 1, false), (7_010, 1, true))
+  new_pass = pass_at(start, minutes)
+  expect is_allowed("olga", :operator, db => db.passes.put("new", new_pass)) == is_apart
+  expect not is_allowed("olga", :operator, db => {
+    db.passes.put("long", pass_at(8_000, longest_pass))
+    db.passes.put("short", pass_at(8_000 + longest_pass - 1, 1))
+  })
 }

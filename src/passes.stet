@@ -1,0 +1,70 @@
+// What operators do with passes.
+import calls { Edit, Seen }
+import server/backend { Tx }
+import server/private_rows { Private }
+import ../share/minutes { Minute, day, minute_of, time_text }
+import ../share/slots { Slot, Timing }
+import ./access { Opened }
+import ./records { Pass }
+import ./state { State }
+
+// A time that's further from now than this is most likely a slip in the month or the year.
+const furthest_days = 30
+
+// `is_past` says that the operator knows that the pass has ended, and is listing it late.
+export mutation add(
+  edit db: State,
+  edit tx: Tx,
+  satellite_id: Text,
+  timing: Timing,
+  is_past: Bool,
+) -> Text {
+  satellite = access.satellite_to_schedule(db, access.writer(tx), satellite_id)
+  (slot, now, id) = (timing.slot(), minute_of(tx.now), tx.new_id())
+  if not is_past and slot.end() <= now {
+    fail calls.invalid(
+      "That pass is already over. Check its date, or tick the box to list it late."
+    )
+  }
+
+  if objection(db, satellite, id, slot, now) is some(reason) { fail calls.invalid(reason) }
+  db.passes.insert(id, Private(satellite.id, Pass { slot }))
+  id
+}
+
+export mutation move(edit db: State, edit tx: Tx, id: Text, change: Edit<Timing>) -> Timing {
+  found = access.pass_to_change(db, access.writer(tx), id)
+  now = minute_of(tx.now)
+  check_not_begun(found.saved, now)
+  slot = change.over(found.saved.slot.timing()).slot()
+  if slot.start <= now {
+    fail calls.invalid("A pass can only be moved to a time that's to come.")
+  }
+
+  if objection(db, found.satellite, id, slot, now) is some(reason) { fail calls.invalid(reason) }
+  db.passes.put(id, Private(found.satellite.id, Pass { slot }))
+  slot.timing()
+}
+
+export mutation cancel(edit db: State, edit tx: Tx, id: Text, seen: Seen<Slot>) {
+  found = access.pass_to_change(db, access.writer(tx), id)
+  check_not_begun(found.saved, minute_of(tx.now))
+  seen.check_unchanged(found.saved.slot)
+  db.passes.remove(id)
+}
+
+fn check_not_begun(pass: Pass, now: Minute) {
+  if pass.slot.start <= now {
+    fail calls.invalid("That pass has begun, so it stays listed. If it failed, report 0 minutes.")
+  }
+}
+
+// Says why the pass `id` can't have this slot, or gives none if it can.
+fn objection(db: State, satellite: Opened, id: Str, slot: Slot, now: Minute) -> Text? {
+  if (slot.start - now).abs() > furthest_days * day {
+    return "That's more than {furthest_days} days from now. Check its date."
+  }
+
+  other = try satellite.passes_overlapping(db, slot).first_where(it => it.id != id)
+  "That overlaps {satellite.saved.naming.name}'s pass of {time_text(other.pass.slot.start)}."
+}

@@ -1,0 +1,114 @@
+import tasks
+import server/scenarios { TestClient, wait }
+import ../share/minutes { Utc, hour }
+import ../share/slots { PassLength }
+import ./account { joined }
+import ./main { play }
+import ./people { invited }
+import ./satellites { add_satellite, round_figures }
+
+with scenarios
+
+// The minute in which every scene starts.
+pub fn nine_o_clock() -> Minute {
+  (Utc.read("2027-03-01T09:00") else panic("it's a time")).minute
+}
+
+// `after` is in minutes from the start of the scene.
+pub fn timing(after: Int, minutes: PassLength = 10) -> Timing {
+  Slot { start: nine_o_clock() + after, minutes }.timing()
+}
+
+// Ann represents Tern, which has 40 of its 100 GB on board at 09:00. Olga is an operator.
+pub data Station { ann: TestClient, olga: TestClient, tern: Text }
+
+pub fn station() -> Station {
+  (ann, (olga, _)) = (joined("ann"), invited("olga", :operator))
+  Station { tern: add_satellite(ann, "Tern", round_figures(40)), ann, olga }
+}
+
+pub fn Station.list(self, after: Int, minutes: PassLength = 10, satellite: Str? = none) -> Text {
+  @olga.send(Server.passes.add(satellite else @tern, timing(after, minutes), false))
+}
+
+test "a satellite's passes can't overlap, though another satellite's can" {
+  play(() => {
+    at = station()
+    _ = at.list(hour)
+    expect at.list(hour + 9) fails e
+      and e.message == "That overlaps Tern's pass of Mon 1 Mar 10:00."
+    _ = at.list(hour + 10)
+    _ = at.list(hour, satellite: add_satellite(at.ann, "Skua"))
+  })
+}
+
+test "of several operators who list the same pass at once, one succeeds" {
+  play(() => {
+    simulate(only: [], () => {
+      at = station()
+      operators = ["per", "ida", "jon"].map(name => invited(name, :operator).0)
+      replies = tasks.map_index(operators.size, i => {
+        operators[i].post_call(Server.passes.add(at.tern, timing(hour + i), false))
+      })
+
+      expect replies.map(reply => Int(reply.status())).sorted() == [200, 400, 400]
+    })
+  })
+}
+
+test "a pass that's over is only listed on purpose, and none is listed months away" {
+  play(() => {
+    at = station()
+    expect at.list(-10) fails e and e.message.starts_with("That pass is already over.")
+    _ = at.olga.send(Server.passes.add(at.tern, timing(-10), true))
+    _ = at.list(30 * day)
+    far = Server.passes.add(at.tern, timing(each(-31 * day, 31 * day)), true)
+    expect at.olga.send(far) fails e and e.message.starts_with("That's more than 30 days from now.")
+  })
+}
+
+test "a pass is moved only to a free time that's to come, by someone who saw where it was" {
+  play(() => {
+    at = station()
+    (first, _) = (at.list(hour), at.list(2 * hour))
+    _ = at.olga.send(Server.passes.move(first, Edit.of(timing(hour), timing(hour + 5))))
+    for (to, refusal) in [(2 * hour - 5, "That overlaps"), (-5, "A pass can only be moved")] {
+      moving = Server.passes.move(first, Edit.of(timing(hour + 5), timing(to)))
+      expect at.olga.send(moving) fails e and e.message.starts_with(refusal)
+    }
+
+    stale_move = Server.passes.move(first, Edit.of(timing(hour), timing(3 * hour)))
+    expect at.olga.send(stale_move) fails e and e.code == "changed_elsewhere"
+    stale_cancel = Server.passes.cancel(first, Seen.of(timing(hour).slot()))
+    expect at.olga.send(stale_cancel) fails e and e.code == "changed_elsewhere"
+  })
+}
+
+test "a pass can be canceled until it begins" {
+  play(() => {
+    at = station()
+    (first, second) = (at.list(5), at.list(hour))
+    wait(5m)
+    expect at.olga.send(Server.passes.cancel(first, Seen.of(timing(5).slot()))) fails e
+      and e.message.starts_with("That pass has begun")
+    expect at.olga.send(Server.passes.move(first, Edit.of(timing(5), timing(30)))) fails e
+      and e.message.starts_with("That pass has begun")
+
+    canceling = Server.passes.cancel(second, Seen.of(timing(hour).slot()))
+    at.olga.send(canceling)
+    expect at.olga.send(canceling) fails e and e.message == "That pass has been canceled."
+  })
+}
+
+test "a representative can't list, move or cancel even their own satellite's passes" {
+  play(() => {
+    at = station()
+    id = at.list(hour)
+    expect at.ann.send(Server.passes.add(at.tern, timing(day), false)) fails e
+      and e.kind is :forbidden
+    expect at.ann.send(Server.passes.move(id, Edit.of(timing(hour), timing(day)))) fails e
+      and e.kind is :forbidden
+    expect at.ann.send(Server.passes.cancel(id, Seen.of(timing(hour).slot()))) fails e
+      and e.kind is :forbidden
+  })
+}
