@@ -48,3 +48,5 @@ A representative can't find out anything about another's satellites, not even th
 - All times are UTC, in whole minutes. A GB is 1,000 MB.
 - A pass that hasn't ended is expected to work in full. A satellite keeps collecting during a pass.
 - A pass is listed at most 30 days from now. One that's already over is only listed if the operator ticks a box that says so.
+- Any operator can correct a report, which then carries their name. A report can't be withdrawn. The satellite's representative can read it, with its note.
+- A reported pass is listed for 30 days, and still counts after that. An unreported one is listed until someone reports on it.

@@ -4,7 +4,7 @@ import server/scenarios { anonymous }
 import server/two_worlds
 import ./account { joined, signed_in }
 import ./main { play }
-import ./passes { timing }
+import ./passes { reporting, timing }
 import ./people { invited }
 import ./satellites { add_satellite }
 
@@ -51,6 +51,7 @@ fn set_up_users(name: Str) -> Customer {
   satellite = add_satellite(user, "{name}-1")
   pass = clerk.send(Server.passes.add(satellite, timing(600), false))
   _ = clerk.send(Server.passes.move(pass, Edit.of(timing(600), timing(700))))
+  clerk.send(reporting(clerk, clerk.send(Server.passes.add(satellite, timing(-60), true)), 7))
   Customer {
     people: [user],
     staff: [copy admin, copy clerk],  // They may see every user's data.

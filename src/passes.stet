@@ -3,9 +3,9 @@ import calls { Edit, Seen }
 import server/backend { Tx }
 import server/private_rows { Private }
 import ../share/minutes { Minute, day, minute_of, time_text }
-import ../share/slots { Slot, Timing }
+import ../share/slots { Outcome, Slot, Timing }
 import ./access { Opened }
-import ./records { Pass }
+import ./records { Pass, Report }
 import ./state { State }
 
 // A time that's further from now than this is most likely a slip in the month or the year.
@@ -51,6 +51,33 @@ export mutation cancel(edit db: State, edit tx: Tx, id: Text, seen: Seen<Slot>) 
   check_not_begun(found.saved, minute_of(tx.now))
   seen.check_unchanged(found.saved.slot)
   db.passes.remove(id)
+}
+
+// What an operator saw of a pass when they reported on it.
+pub data Reportable { slot: Slot, outcome: Outcome? }
+
+// This also corrects an earlier report, whoever made it.
+export mutation report(
+  edit db: State,
+  edit tx: Tx,
+  id: Text,
+  seen: Seen<Reportable>,
+  outcome: Outcome,
+) {
+  found = access.pass_to_change(db, access.writer(tx), id)
+  slot = found.saved.slot
+  seen.check_unchanged(Reportable { slot, outcome: found.saved.report?.outcome })
+  if minute_of(tx.now) < slot.end() {
+    fail calls.invalid("That pass isn't over until {time_text(slot.end())} UTC.")
+  }
+
+  if outcome.worked > slot.minutes {
+    length = slot.minutes.with_noun("minute", "minutes")
+    fail calls.invalid("The pass only had {length}.", field: "worked")
+  }
+
+  reported = Pass { slot, report: Report { outcome, reporter_id: tx.user_id } }
+  db.passes.put(id, Private(found.satellite.id, reported))
 }
 
 fn check_not_begun(pass: Pass, now: Minute) {

@@ -1,11 +1,13 @@
+import calls { ExportCall }
 import tasks
-import server/scenarios { TestClient, wait }
+import server/scenarios { TestClient, kill, start, wait }
 import ../share/minutes { Utc, hour }
-import ../share/slots { PassLength }
+import ../share/slots { Note, PassLength, Worked }
 import ./account { joined }
 import ./main { play }
 import ./people { invited }
 import ./satellites { add_satellite, round_figures }
+import ./schedule { PassRow }
 
 with scenarios
 
@@ -29,6 +31,21 @@ pub fn station() -> Station {
 
 pub fn Station.list(self, after: Int, minutes: PassLength = 10, satellite: Str? = none) -> Text {
   @olga.send(Server.passes.add(satellite else @tern, timing(after, minutes), false))
+}
+
+pub fn Station.list_late(self, after: Int, satellite: Str? = none) -> Text {
+  @olga.send(Server.passes.add(satellite else @tern, timing(after), true))
+}
+
+// The call that reports on a pass as `person` sees it now.
+pub fn reporting(person: TestClient, id: Str, worked: Worked, note: Note = "") -> ExportCall<()> {
+  row = pass_row(person, id)
+  seen = Seen.of(Reportable { slot: row.slot, outcome: row.outcome })
+  Server.passes.report(id, seen, Outcome { worked, note })
+}
+
+fn pass_row(person: TestClient, id: Str) -> PassRow {
+  person.send(Server.schedule.one(id)) else panic("the pass is listed")
 }
 
 test "a satellite's passes can't overlap, though another satellite's can" {
@@ -110,5 +127,68 @@ test "a representative can't list, move or cancel even their own satellite's pas
       and e.kind is :forbidden
     expect at.ann.send(Server.passes.cancel(id, Seen.of(timing(hour).slot()))) fails e
       and e.kind is :forbidden
+  })
+}
+
+// ## Reports
+
+test "a pass is reported on only once it's over, and for no more minutes than it had" {
+  play(() => {
+    at = station()
+    id = at.list(5)
+    wait(14m)
+    expect at.olga.send(reporting(at.olga, id, 3)) fails e
+      and e.message == "That pass isn't over until Mon 1 Mar 09:15 UTC."
+
+    wait(1m)
+    expect pass_row(at.ann, id).stage is :unreported
+    expect at.olga.send(reporting(at.olga, id, 11)) fails e
+      and e.message == "The pass only had 10 minutes."
+    expect at.ann.send(reporting(at.ann, id, 10)) fails e and e.kind is :forbidden
+
+    at.olga.send(reporting(at.olga, id, 10, "Clear"))
+    kill()
+    start([])
+    row = pass_row(at.ann, id)
+    expect row.outcome == Outcome { worked: 10, note: "Clear" } and row.reporter == "olga"
+  })
+}
+
+test "of several operators who report at once, one is saved and the rest are told" {
+  play(() => {
+    simulate(only: [], () => {
+      at = station()
+      (id, names) = (at.list_late(-hour), ["per", "ida", "jon"])
+      operators = names.map(name => invited(name, :operator).0)
+      reports = [0, 1, 2].map(i => reporting(operators[i], id, i))
+      replies = tasks.map_index(3, i => operators[i].post_call(reports[i]))
+
+      row = pass_row(at.ann, id)
+      winner = row.outcome?.worked else panic("one was saved")
+      expect row.reporter == names[winner] and replies[winner].status() == 200
+      expect replies.count(reply => reply.contains("changed_elsewhere")) == 2
+    })
+  })
+}
+
+test "a report is saved once, even if the server crashes or its disk fails" {
+  play(() => {
+    at = station()
+    id = at.list_late(-hour)
+    (same_call, call) = (at.olga.with_header("idempotency-key", "k1"), reporting(at.olga, id, 7))
+    _ = simulate(() => same_call.post_call(call))
+    same_call.send(call)
+    expect pass_row(at.ann, id).outcome?.worked == 7
+  })
+}
+
+test "a reported pass leaves the list after 30 days, but an unreported one never does" {
+  play(() => {
+    at = station()
+    (forgotten, reported) = (at.list_late(-30 * day), at.list_late(-30 * day + 10))
+    at.olga.send(reporting(at.olga, reported, 10))
+    expect at.ann.send(Server.schedule.list()).size == 2
+    wait(11m)
+    expect at.ann.send(Server.schedule.list()).map(row => row.id) == [forgotten]
   })
 }

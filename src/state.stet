@@ -90,6 +90,17 @@ pub State is saved_state.Stored {
 
     kept_past_stays = tx.keeps_rule("a pass that has begun is never moved or canceled", past_stays)
     proved require kept_past_stays
+
+    are_honest = passes.all_new_values(
+      before.passes,
+      stored => (inside(stored).report, inside(stored).slot.end()),
+      ((report, end)) => {
+        report is none or (end <= minute_of(tx.now) and report?.reporter_id == tx.user_id)
+      },
+    )
+
+    kept_honest = tx.keeps_rule("a report follows its pass, and names who made it", are_honest)
+    proved require kept_honest
   }
 
   // These are also tested on all the rows that a new release starts with.

@@ -2,8 +2,8 @@
 // rule were weakened or removed.
 import ../share/figures { Figures, Name, Naming }
 import ../share/minutes { Minute }
-import ../share/slots { PassLength }
-import ./records { Entry }
+import ../share/slots { Outcome, PassLength }
+import ./records { Entry, Report }
 
 fn satellite_of(owner: Str, name: Name = "Tern") -> Private<Satellite> {
   plain = Figures { capacity: 100, fill: 24, downlink: 100, on_board: none }
@@ -55,6 +55,17 @@ test "a pass that has begun is never moved or canceled" {
   expect not is_allowed("max", :manager, db => db.passes.remove(id))
   expect not is_allowed("max", :manager, db => db.passes.put(id, pass_at(8_000)))
   expect not is_allowed("max", :manager, db => db.passes.put("begun", pass_at(5_000, 9)))
+}
+
+fn reported_at(start: Minute, reporter_id: Str) -> Private<Pass> {
+  report = Report { outcome: Outcome { worked: 5 }, reporter_id }
+  Private("tern", Pass { slot: Slot { start, minutes: 10 }, report })
+}
+
+test "a report follows its pass, and names who made it" {
+  expect is_allowed("olga", :operator, db => db.passes.put("over", reported_at(4_990, "olga")))
+  expect not is_allowed("olga", :operator, db => db.passes.put("over", reported_at(4_990, "per")))
+  expect not is_allowed("olga", :operator, db => db.passes.put("begun", reported_at(5_000, "olga")))
 }
 
 test "every pass belongs to a satellite" {
