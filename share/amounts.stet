@@ -6,7 +6,7 @@ import ./figures { Quantity }
 
 pub type Grains = Int where it >= 0
 
-const grains_per_megabyte = 1_440
+pub const grains_per_megabyte = 1_440
 pub const grains_per_gigabyte = 1_000 * grains_per_megabyte
 
 // A Quantity's units are hundredths.

@@ -33,3 +33,16 @@ fieldset[name=code] { display: contents }
 /* Forms */
 .form-dialog { width: 34rem }
 .pair { display: grid; grid-template-columns: repeat(auto-fit, minmax(12rem, 1fr)); gap: 1rem }
+
+/* The marks for passes */
+.mark { display: inline-block; flex: none; box-sizing: border-box; width: 8px; height: 8px; border-radius: 50% }
+.mark-critical { width: 9px; height: 9px; border-radius: 1px; rotate: 45deg; background: var(--destructive-fill) }
+.mark-spare { border: 1.5px solid var(--input) }
+.mark-unreported { width: 12px; height: 11px; border-radius: 0; background: var(--warning-mark); clip-path: polygon(50% 0, 100% 100%, 0 100%) }
+.mark-worked { background: var(--success-mark) }
+.mark-partial { border: 1.5px solid var(--success-mark); background: linear-gradient(90deg, var(--success-mark) 50%, transparent 50%) }
+.mark-failed { width: 9px; height: 9px; border-radius: 0; background: var(--foreground); clip-path: polygon(15% 0, 50% 35%, 85% 0, 100% 15%, 65% 50%, 100% 85%, 85% 100%, 50% 65%, 15% 100%, 0 85%, 35% 50%, 0 15%) }
+.pass-status .badge { gap: 0.45em; margin-inline-end: 0.25rem }
+
+/* Tables of passes */
+.count { color: var(--muted-foreground); font-variant-numeric: tabular-nums }

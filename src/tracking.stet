@@ -1,4 +1,5 @@
 // A satellite with its passes and its forecast, from which each screen's answer is made.
+import fields
 import ../share/amounts { Grains }
 import ../share/minutes { minute_of }
 import ../share/slots { Outcome, Slot, Stage }
@@ -34,6 +35,8 @@ pub data PassRow {
   outcome: Outcome?,
   reporter: Text,
 }
+
+pub PassRow is fields.Fields
 
 // In the order of their times.
 pub fn Tracked.rows(self, db: State, is_wanted: fn(NumberedPass, Stage) -> Bool) -> List<PassRow> {

@@ -37,6 +37,10 @@ pub view Shell(children: view()) in Layout {
           <Icon name={icons.chart_area}/>
           "Board"
         </a>
+        <a href="/passes" aria-current={if @section == "passes" { "page" }}>
+          <Icon name={icons.calendar_clock}/>
+          "Passes"
+        </a>
         if @me.is_staff {
           <a href="/people" aria-current={if @section == "people" { "page" }}>
             <Icon name={icons.users}/>

@@ -1,0 +1,51 @@
+// How a pass is marked, wherever it's shown.
+import ../../share/minutes { time_text }
+import ../../src/schedule { PassRow }
+import ./wording { amount_text }
+
+// Each has a shape of its own, so that none is told by its color alone.
+pub table Mark | label: Str    | tone: Literal {
+  critical     | "Can't miss"  | "danger"
+  spare        | "Can miss"    | "quiet"
+  unreported   | "No report"   | "warning"
+  worked       | "Worked"      | "success"
+  partial      | "Part worked" | "quiet"
+  failed       | "Failed"      | "quiet"
+}
+
+pub fn mark_of(pass: PassRow) -> Mark {
+  if pass.outcome is some(outcome) {
+    if outcome.worked == 0 { return :failed }
+    return if outcome.worked == pass.slot.minutes { :worked } else { :partial }
+  }
+
+  if pass.stage is :unreported { return :unreported }
+  if pass.stake is none { :spare } else { :critical }
+}
+
+// What follows the mark's label.
+pub fn explanation(pass: PassRow) -> Text {
+  if pass.outcome is some(outcome) { return "{outcome.worked} of {pass.slot.minutes} min" }
+  if pass.stage is :unreported { return "Counted as nothing sent" }
+  if pass.stake is some(stake) {
+    "{amount_text(stake)} lost if missed"
+  } else {
+    "No loss if missed"
+  }
+}
+
+pub fn pass_name(pass: PassRow) -> Text { "{pass.satellite}, {time_text(pass.slot.start)}" }
+
+pub view MarkShape(mark: Mark) {
+  <span class="mark mark-{mark.name}" aria-hidden="true"></span>
+}
+
+pub view PassStatus(pass: PassRow) {
+  live mark = mark_of(pass)
+
+  <span class="pass-status">
+    <span class="badge {@mark.tone}"><MarkShape mark={@mark}/>{@mark.label}</span>
+    " "
+    <span class="muted">{explanation(pass)}</span>
+  </span>
+}
