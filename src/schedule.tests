@@ -5,6 +5,7 @@ import ../share/minutes { hour }
 import ./account { joined, sign_in_by_form }
 import ./main { play }
 import ./passes { reporting, station }
+import ./people { invited }
 import ./satellites { add_satellite, round_figures }
 
 with scenarios, test_tabs
@@ -79,5 +80,90 @@ test "an open screen shows a pass begin, and then wait for its report" {
     expect becomes_true(70s, () => tab.is_visible("Under way"))
     wait(1m)
     expect becomes_true(5s, () => tab.is_visible("No report 1") and tab.is_visible("Upcoming 0"))
+  })
+}
+
+test "an operator reports on a pass, and another corrects it" {
+  play(() => {
+    at = station()
+    _ = at.list_late(-hour)
+    expect at.ann.open_tab("/passes?show=unreported").count(css("td button")) == 0
+
+    tab = at.olga.open_tab("/passes?show=unreported")
+    tab.click("Report Tern, Mon 1 Mar 08:00")
+    tab.type("Minutes that worked", "12")
+    tab.click("Save the report")
+    expect tab.is_visible("The pass only had 10 minutes.")
+    tab.type("Minutes that worked", "7")
+    tab.type("Note", "Ice on the dish.")
+    tab.click("Save the report")
+    expect tab.is_visible("Every past pass has been reported on.")
+
+    other = invited("per", :operator).0.open_tab("/passes?show=reported")
+    expect other.texts(css("td.wrap")) == ["Ice on the dish. olga"]
+    other.click("Correct Tern, Mon 1 Mar 08:00")
+    other.type("Minutes that worked", "6")
+    other.click("Save the report")
+    expect pass_rows(other) == ["Mon 1 Mar 08:00: Part worked 6 of 10 min"]
+    expect other.texts(css("td.wrap")) == ["Ice on the dish. per"]
+  })
+}
+
+test "an operator is told if someone else reports while they're typing" {
+  play(() => {
+    at = station()
+    (id, (per, _)) = (at.list_late(-hour), invited("per", :operator))
+    tab = at.olga.open_tab("/passes?show=unreported")
+    tab.click("Report Tern, Mon 1 Mar 08:00")
+    tab.type("Minutes that worked", "7")
+    per.send(reporting(per, id, 3))
+    expect becomes_true(5s, () => tab.is_visible("Reported by per."))
+
+    wait(1s)
+    tab.click("Save the report")
+    expect tab.has_text(css("body"), "has changed since")
+    expect per.send(Server.schedule.list())[0].outcome?.worked == 3
+    tab.click("Save the report")
+    expect per.send(Server.schedule.list())[0].outcome?.worked == 7
+  })
+}
+
+test "a report is saved without a complaint, whatever the network does" {
+  play(() => {
+    at = station()
+    _ = at.list_late(-hour)
+    tab = at.olga.open_tab("/passes?show=unreported")
+    tab.click("Report Tern, Mon 1 Mar 08:00")
+    tab.type("Minutes that worked", "7")
+    tab.set_network(
+      each(:lost_request(1), :lost_reply(1), :repeat(5s)),
+      only: "/_calls/passes/report",
+    )
+    tab.click("Save the report")
+    wait(45s)
+    expect tab.is_visible("Reported 1") and tab.count(css("dialog")) == 0
+  })
+}
+
+test "an operator moves a pass, and then cancels it while another has it open" {
+  play(() => {
+    at = station()
+    _ = at.list(hour)
+    tab = at.olga.open_tab("/passes")
+    tab.click("Change Tern, Mon 1 Mar 10:00")
+    expect tab.value("Starts (UTC)") == "2027-03-01T10:00"
+    tab.type("Starts (UTC)", "2027-03-01T11:30")
+    tab.type("Length (minutes)", "5")
+    tab.click("Save")
+    expect pass_rows(tab) == ["Mon 1 Mar 11:30: Can't miss 15 GB lost if missed"]
+
+    other = invited("per", :operator).0.open_tab("/passes")
+    other.click("Change Tern, Mon 1 Mar 11:30")
+    tab.click("Change Tern, Mon 1 Mar 11:30")
+    tab.click("Cancel the pass")
+    expect tab.is_visible("15 GB lost if missed.")
+    tab.click("Cancel it")
+    expect tab.is_visible("No passes are coming up.") and tab.count(css("dialog")) == 0
+    expect becomes_true(5s, () => other.is_visible("That pass has been canceled."))
   })
 }

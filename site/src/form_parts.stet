@@ -17,8 +17,10 @@ pub view FormDialog(title: Str, on.close, children: view()) {
   </dialog.Dialog>
 }
 
-pub view FormButtons(accept: Str, on.close) {
+// `children` are any other buttons, which are kept apart from these.
+pub view FormButtons(accept: Str, on.close, children: view()) {
   <footer>
+    <span class="apart">children()</span>
     <button type="button" on.click={on.close()}>"Close"</button>
     <button class="primary">{accept}</button>
   </footer>

@@ -5,6 +5,7 @@ import router
 import widgets/dialog
 import widgets/toasts
 import ../../src/account
+import ./pass_dialog { PassDialogHost }
 import ./sign_in { SignInAgain }
 
 // Goes around every screen.
@@ -58,6 +59,7 @@ pub view Shell(children: view()) in Layout {
     </header>
     children()
   </div>
+  <PassDialogHost/>
   <dialog.ConfirmDialog/>
   <toasts.ToastList/>
 }

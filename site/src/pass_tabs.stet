@@ -19,7 +19,7 @@ fn PassTab.shows(self, pass: PassRow) -> Bool {
   }
 }
 
-pub view PassTabs(passes: List<PassRow>, is_fleet: Bool, edit show: PassTab) {
+pub view PassTabs(passes: List<PassRow>, is_fleet: Bool, is_staff: Bool, edit show: PassTab) {
   <tabs.Tabs
     id="passes"
     aria-label="Passes"
@@ -36,6 +36,7 @@ pub view PassTabs(passes: List<PassRow>, is_fleet: Bool, edit show: PassTab) {
       key={@show}
       passes={passes.filter(it => @show.shows(it))}
       is_fleet={is_fleet}
+      is_staff={is_staff}
       is_newest_first={@show is :unreported | :reported}
       empty={@show.empty}
     />

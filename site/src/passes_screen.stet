@@ -25,7 +25,9 @@ view PassesScreen(edit show: PassTab = :upcoming) at "/passes" in Shell {
         </button>
       }
     </header>
-    <div class="stack"><PassTabs passes={@passes} is_fleet={true} show={edit @show}/></div>
+    <div class="stack">
+      <PassTabs passes={@passes} is_fleet={true} is_staff={@me.is_staff} show={edit @show}/>
+    </div>
   </main>
   if @is_listing { <ListPass on.close={@is_listing = false}/> }
 }
