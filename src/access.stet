@@ -23,6 +23,10 @@ pub fn writer(tx: Tx) -> Caller { Caller { id: tx.user_id, rank: tx.role } }
 pub fn Caller.is_staff(self) -> Bool { @rank >= Role.operator.rank() }
 pub fn Caller.is_manager(self) -> Bool { @rank >= Role.manager.rank() }
 
+pub fn Caller.check_is_manager(self) {
+  if not @is_manager() { fail calls.forbidden("Only a station manager can do that.") }
+}
+
 // ## Satellites
 
 // A satellite that the caller may see, with the key to its passes.

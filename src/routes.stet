@@ -3,9 +3,11 @@ import server/backend
 import server/http
 import ./account
 import ./account_mail
+import ./board
 import ./passes
 import ./people
 import ./reset
+import ./sample
 import ./satellites
 import ./schedule
 import ./state { database }
@@ -20,9 +22,11 @@ pub fn config() -> http.Config {
 // A file's add_routes serves its queries and mutations.
 pub fn add(edit router: backend.Router) {
   account.add_routes(edit router)
+  board.add_routes(edit router)
   passes.add_routes(edit router)
   people.add_routes(edit router)
   reset.add_routes(edit router)
+  sample.add_routes(edit router)
   satellites.add_routes(edit router)
   schedule.add_routes(edit router)
   backend.add_sign_out(edit router, database)

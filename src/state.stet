@@ -91,13 +91,11 @@ pub State is saved_state.Stored {
     kept_past_stays = tx.keeps_rule("a pass that has begun is never moved or canceled", past_stays)
     proved require kept_past_stays
 
-    are_honest = passes.all_new_values(
-      before.passes,
-      stored => (inside(stored).report, inside(stored).slot.end()),
-      ((report, end)) => {
-        report is none or (end <= minute_of(tx.now) and report?.reporter_id == tx.user_id)
-      },
-    )
+    are_honest = passes.all_changes(before.passes, (_, _, now) => {
+      pass = inside(now else return true)
+      report = pass.report else return true
+      pass.slot.end() <= minute_of(tx.now) and report.reporter_id == tx.user_id
+    })
 
     kept_honest = tx.keeps_rule("a report follows its pass, and names who made it", are_honest)
     proved require kept_honest
@@ -123,7 +121,7 @@ pub State is saved_state.Stored {
 }
 
 // The rules have to read everyone's rows. A claim in main.stet keeps other code from calling this.
-fn inside<T>(stored: Private<T>) -> read T {
+pub fn inside<T>(stored: Private<T>) -> read T {
   stored.read(private_rows.read_as(stored.owner)) else panic("a row's owner can read it")
 }
 

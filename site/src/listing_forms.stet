@@ -7,6 +7,7 @@ import ./form_parts { Field, FormButtons, FormDialog }
 // `chosen` is the id of the satellite to begin with.
 pub view ListPass(chosen: Str = "", on.close) {
   <FormDialog title="List a pass" on.close={on.close()}>
+    // allow(unchecked-edit): It adds a pass, and only suggests which satellite's.
     <form
       on.submit={
         _ = await Server.passes.add(form)

@@ -1,0 +1,68 @@
+// The satellites that the caller may see, ranked by whose storage will overflow first.
+import server/backend { Now, User }
+import ../share/figures { Naming }
+import ../share/minutes { day, minute_of }
+import ./access
+import ./account
+import ./curve { Point, curve }
+import ./forecast { Outlook, look_ahead }
+import ./state { State }
+import ./tracking { PassRow, Tracked, track_fleet }
+
+// The minutes that a chart covers.
+pub data Period { from: Int, now: Int, to: Int }
+
+// `passes` has those in the period, and any others that can't be missed or have no report.
+pub data Standing {
+  key id: Text,
+  naming: Naming,
+  representative: Text,
+  outlook: Outlook,
+  past: List<Point>,
+  future: List<Point>,
+  passes: List<PassRow>,
+}
+
+pub data Board { period: Period, standings: List<Standing> }
+
+export query ranking(user: User, db: State, now: Now) -> Board {
+  period = period_around(minute_of(now), days_back: 1)
+  fleet = track_fleet(db, access.caller(user), now)
+  Board { period, standings: ranked(fleet.map(tracked => standing(db, tracked, period))) }
+}
+
+pub fn period_around(now: Int, days_back: Int) -> Period {
+  Period { from: now - days_back * day, now, to: now + look_ahead }
+}
+
+pub fn standing(db: State, tracked: Tracked, period: Period) -> Standing {
+  (satellite, forecast) = (tracked.satellite, tracked.forecast)
+  Standing {
+    id: satellite.id,
+    naming: satellite.saved.naming,
+    representative: account.name_of(db, satellite.owner),
+    outlook: forecast.outlook(),
+    past: curve(forecast.timeline, period.from, period.now),
+    future: curve(forecast.timeline, period.now, period.to),
+    passes: tracked.rows(db, (it, stage) => {
+      period.from <= it.pass.slot.start <= period.to
+        or stage is :unreported
+        or forecast.stakes.has(it.id)
+    }),
+  }
+}
+
+// Of two that overflow in the same minute, the one that stands to lose more comes first.
+fn ranked(standings: [Standing]) -> List<Standing> {
+  claim is_permutation(result, standings)
+  claim every i in 1..result.size {
+    if result[i].outlook.overflows_at is some(later) {
+      result[i - 1].outlook.overflows_at is some(sooner) and sooner <= later
+    }
+  }
+
+  standings.sorted_by(it => {
+    Outlook { overflows_at, at_risk, .. } = it.outlook
+    (if overflows_at is none { 1 } else { 0 }, overflows_at else 0, -at_risk)
+  })
+}

@@ -1,0 +1,26 @@
+import ./forecast { DrawnEntry, DrawnPass, Forecast, history, replay }
+
+test "the line is right at every minute" (
+  first: DrawnEntry,
+  later: List<DrawnEntry>,
+  drawn: List<DrawnPass>,
+  wait: u8,
+  from: u8,
+) {
+  given = history(first, later, drawn, wait)
+  to = given.now + 600
+  seen = replay(given, to)
+  points = curve(Forecast(given.satellite, given.passes, given.now).timeline, from, to)
+  expect points[0].at == max(Int(from), given.satellite.entries[0].from)
+  expect points.last()?.at == to
+
+  for i in 1..points.size {
+    (left, right) = (points[i - 1], points[i])
+    expect left.at <= right.at
+    for minute in left.at..right.at {
+      (done, length) = (minute - left.at, right.at - left.at)
+      backlog = left.backlog + (right.backlog - left.backlog) * done / length
+      expect (backlog, left.lost + (right.lost - left.lost) * done / length) == seen[minute]
+    }
+  }
+}

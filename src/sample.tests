@@ -1,0 +1,19 @@
+import server/scenarios
+import ./account { joined, signed_in }
+import ./board { ranked_names }
+import ./main { play }
+import ./people { invited }
+
+test "only a manager loads the sample fleet, and only on an empty board" with scenarios {
+  play(() => {
+    (manager, ann, (olga, _)) = (signed_in("admin"), joined("ann"), invited("olga", :operator))
+    for other in [copy ann, copy olga] {
+      expect other.send(Server.sample.load()) fails e and e.kind is :forbidden
+    }
+
+    manager.send(Server.sample.load())
+    expect manager.send(Server.sample.load()) fails e and e.message.contains("an empty board")
+    expect ranked_names(olga) == ["Floe-2", "Aurora Scout", "Tundra-1", "Narwhal", "Firn-3"]
+    expect ranked_names(ann).is_empty()
+  })
+}
