@@ -50,3 +50,5 @@ A representative can't find out anything about another's satellites, not even th
 - A pass is listed at most 30 days from now. One that's already over is only listed if the operator ticks a box that says so.
 - Any operator can correct a report, which then carries their name. A report can't be withdrawn. The satellite's representative can read it, with its note.
 - A reported pass is listed for 30 days, and still counts after that. An unreported one is listed until someone reports on it.
+- The board charts the past day and the next three. Of two satellites that overflow in the same minute, the one that stands to lose more comes first.
+- A manager can load a made-up fleet onto an empty board, and is its representative.

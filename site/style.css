@@ -46,4 +46,45 @@ fieldset[name=code] { display: contents }
 .pass-status .badge { gap: 0.45em; margin-inline-end: 0.25rem }
 
 /* Tables of passes */
+.passes :is(th, td):first-child { text-align: start }
+.passes th:first-child button { flex-direction: row }
 .count { color: var(--muted-foreground); font-variant-numeric: tabular-nums }
+
+/* Charts */
+.chart { display: grid; grid-template-rows: var(--chart-height, 5rem) 1.25rem; min-width: 0 }
+.chart svg { width: 100%; height: 100%; overflow: visible; border-bottom: 1px solid var(--border) }
+.chart svg * { vector-effect: non-scaling-stroke }
+.chart polyline { fill: none; stroke: var(--chart-1); stroke-width: 2; stroke-linejoin: round }
+.chart .future { stroke-width: 1.25 }
+.chart .ceiling { stroke: var(--input); stroke-width: 1; stroke-dasharray: 2 3 }
+.chart .midnight { stroke: var(--border) }
+.chart .now { stroke: var(--foreground); stroke-width: 1.25 }
+.past-area { fill: var(--chart-1); opacity: 0.3 }
+.future-area { fill: var(--chart-1); opacity: 0.1 }
+.overflow { fill: var(--destructive-fill); opacity: 0.38 }
+.lane, .axis { position: relative }
+.pass-mark { position: absolute; top: 2px; display: grid; place-items: center; width: 14px; height: 18px; translate: -50% }
+.pass-mark:has(.mark-critical, .mark-unreported) { z-index: 1 }
+.axis { height: 2.4rem; font-size: 0.75rem; color: var(--muted-foreground); white-space: nowrap }
+.axis > * { position: absolute; bottom: 0 }
+.axis span { padding-left: 0.3rem; border-left: 1px solid var(--border) }
+.axis b { bottom: 1.2rem; translate: -50%; padding-inline: 0.45rem; border-radius: 1rem; color: var(--background); background: var(--foreground) }
+.legend { display: flex; flex-wrap: wrap; gap: 0.35rem 1rem; margin: 0; padding: 0; list-style: none; font-size: 0.8rem; color: var(--muted-foreground) }
+.legend li { display: flex; align-items: center; gap: 0.4rem; margin: 0 }
+.swatch { width: 1rem; height: 0.65rem }
+.swatch-past { border-top: 2px solid var(--chart-1); background: color-mix(in srgb, var(--chart-1) 30%, transparent) }
+.swatch-future { border-top: 1px solid var(--chart-1); background: color-mix(in srgb, var(--chart-1) 10%, transparent) }
+.swatch-overflow { background: color-mix(in srgb, var(--destructive-fill) 38%, transparent) }
+
+/* The board */
+.ranking ol { margin: 0 0 0.9rem; padding: 0; list-style: none }
+.standing { display: grid; grid-template-columns: 14.5rem minmax(0, 1fr); gap: 0.5rem 1rem; align-items: center; margin: 0; padding-block: 0.9rem 0.6rem; border-bottom: 1px solid var(--border) }
+.standing.heading { align-items: end; padding-block: 0 0.4rem }
+.summary { position: relative; padding-inline-start: 1.75rem; font-size: 0.85rem; overflow-wrap: anywhere }
+.summary > * { margin: 0 }
+.summary h3 { font-size: 1rem; line-height: 1.5rem }
+.rank { position: absolute; inset-inline-start: 0; font-size: 1rem; line-height: 1.5rem; font-weight: 600; color: var(--muted-foreground) }
+.summary .verdict { margin-top: 0.35rem; font-size: 0.95rem; font-weight: 600 }
+@media (width < 44rem) {
+  .standing { grid-template-columns: minmax(0, 1fr) }
+}

@@ -2,6 +2,7 @@
 import server/backend { Now, User }
 import ../share/figures { Naming }
 import ../share/minutes { day, minute_of }
+import ../share/period { Period }
 import ./access
 import ./account
 import ./curve { Point, curve }
@@ -9,15 +10,14 @@ import ./forecast { Outlook, look_ahead }
 import ./state { State }
 import ./tracking { PassRow, Tracked, track_fleet }
 
-// The minutes that a chart covers.
-pub data Period { from: Int, now: Int, to: Int }
-
-// `passes` has those in the period, and any others that can't be missed or have no report.
+// `listed_until` is the end of its last pass. `passes` has those in the period, and any others that
+// can't be missed or have no report.
 pub data Standing {
   key id: Text,
   naming: Naming,
   representative: Text,
   outlook: Outlook,
+  listed_until: Int?,
   past: List<Point>,
   future: List<Point>,
   passes: List<PassRow>,
@@ -42,12 +42,11 @@ pub fn standing(db: State, tracked: Tracked, period: Period) -> Standing {
     naming: satellite.saved.naming,
     representative: account.name_of(db, satellite.owner),
     outlook: forecast.outlook(),
+    listed_until: tracked.passes.last()?.pass.slot.end(),
     past: curve(forecast.timeline, period.from, period.now),
     future: curve(forecast.timeline, period.now, period.to),
     passes: tracked.rows(db, (it, stage) => {
-      period.from <= it.pass.slot.start <= period.to
-        or stage is :unreported
-        or forecast.stakes.has(it.id)
+      period.has(it.pass.slot.start) or stage is :unreported or forecast.stakes.has(it.id)
     }),
   }
 }

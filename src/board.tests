@@ -1,7 +1,9 @@
-import server/scenarios { TestClient }
+import test_tabs { BrowserTab, css }
+import server/scenarios { TestClient, becomes_true, wait }
 import ../share/minutes { hour }
+import ./account { joined, signed_in }
 import ./main { play }
-import ./passes { station }
+import ./passes { reporting, station }
 import ./satellites { add_satellite, round_figures }
 
 with scenarios
@@ -22,5 +24,78 @@ test "the board is ranked by the time of overflow, and not by how full storage i
 
     _ = at.list(hour, satellite: fast)
     expect ranked_names(at.ann) == ["Tern", "Fast", "Slow", "Idle"]
+  })
+}
+
+// ## Through the page
+
+pub fn drawn(tab: BrowserTab, part: Str, attribute: Str = "points") -> Text {
+  tab.attribute(css(".chart {part}"), attribute) else panic("it's drawn")
+}
+
+test "each row says when its satellite overflows, how full it is and what it has lost"
+    with test_tabs {
+  play(() => {
+    at = station()
+    _ = add_satellite(at.ann, "Idle", round_figures(0.5, fill: 0))
+    _ = at.list(
+      20 * hour,
+      satellite: add_satellite(joined("bo"), "Skua", round_figures(10, fill: 24)),
+    )
+    _ = at.list(20 * hour)
+    wait(12h)
+
+    // Skua's pass empties it at 20 h 10 min, and it then takes 100 hours to fill.
+    tab = at.olga.open_tab("/")
+    expect tab.texts(css(".standing h3")) == ["Tern", "Skua", "Idle"]
+    expect tab.texts(css(".verdict"))
+      == ["Overflowing now", "Overflows in 4 d 12 h", "No overflow within a year"]
+    expect tab.texts(css(".verdict.danger")) == ["Overflowing now"]
+    expect tab.texts(css(".cause")) == ["after its last listed pass"]
+    expect tab.texts(css(".backlog")) == [
+      "100% full · 100 GB of 100 GB",
+      "22% full · 22 GB of 100 GB",
+      "0% full · 500 MB of 100 GB",
+    ]
+    expect tab.texts(css(".lost")) == ["12 GB lost so far"]
+    expect at.ann.open_tab("/").texts(css(".standing h3")) == ["Tern", "Idle"]
+  })
+}
+
+test "the chart draws the backlog, its overflow and its passes, and follows a report"
+    with test_tabs {
+  play(() => {
+    at = station()
+    (past, _) = (at.list(hour), at.list(4 * hour))
+    wait(2h)
+
+    // It's 11:00, which is x = 1440. A GB is 10 up from y = 1000.
+    tab = at.ann.open_tab("/")
+    expect drawn(tab, ".now", "x1") == "1440"
+    expect drawn(tab, ".past") == "1320,600 1440,480"
+    expect drawn(tab, ".future") == "1440,480 1560,360 1570,650 2220,0 2221,0 5760,0"
+    expect (drawn(tab, ".overflow", "x"), drawn(tab, ".overflow", "width")) == ("2220", "3540")
+    expect tab.attribute(css(".pass-mark:has(.mark-unreported)"), "aria-label")
+      == "Mon 1 Mar 10:00 · No report · Counted as nothing sent"
+    expect tab.attribute(css(".pass-mark:has(.mark-critical)"), "aria-label")
+      == "Mon 1 Mar 13:00 · Can't miss · 30 GB lost if missed"
+    expect (tab.attribute(css(".pass-mark:has(.mark-critical)"), "style") else "").contains("27.08")
+    expect tab.texts(css(".axis span")) == ["Mon 1 Mar", "Tue 2 Mar", "Wed 3 Mar", "Thu 4 Mar"]
+
+    at.olga.send(reporting(at.olga, past, 4))
+    expect becomes_true(5s, () => drawn(tab, ".past") == "1320,600 1380,540 1384,656 1440,600")
+    expect tab.texts(css(".verdict")) == ["Overflows in 15 h"]
+    expect tab.count(css(".lane .mark-partial")) == 1
+  })
+}
+
+test "an empty board offers the sample fleet to a manager alone" with test_tabs {
+  play(() => {
+    newcomer = joined("ann").open_tab("/")
+    expect newcomer.is_visible("No satellites yet")
+      and not newcomer.is_visible("Load a sample fleet")
+    tab = signed_in("admin").open_tab("/")
+    tab.click("Load a sample fleet")
+    expect tab.count(css(".chart")) == 5
   })
 }

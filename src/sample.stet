@@ -15,7 +15,7 @@ table Sample | title: Str | mission: Str | size: Capacity | fill: FillRate | dow
   floe    | "Floe-2"       | "Sea Ice Radar"      | 256 | 300 | 620 | 60  | 196 | 38
   aurora  | "Aurora Scout" | "Space Weather"      | 32  | 22  | 120 | 9   | 388 | 171
   tundra  | "Tundra-1"     | "Permafrost Methane" | 128 | 96  | 400 | 40  | 303 | 84
-  narwhal | "Narwhal"      | "Ship Tracking"      | 16  | 9   | 50  | 3   | 475 | 262
+  narwhal | "Narwhal"      | "Ship Tracking"      | 16  | 9   | 110 | 3   | 475 | 262
   firn    | "Firn-3"       | "Glacier Altimetry"  | 512 | 180 | 800 | 120 | 396 | 127
 }
 
@@ -24,16 +24,16 @@ type Fate = usual | unbooked | unreported | cut_short(Int, Str)
 
 table fate(sample: Sample, number: Int) -> Fate {
   :floe    | -1 or -2 => :unreported
-  :floe    | -3       => :cut_short(0, "Dish stowed for high wind.")
-  :floe    | -4       => :cut_short(0, "Dish stowed for high wind.")
+  :floe    | -4 or -3 => :cut_short(0, "Dish stowed for high wind.")
   :floe    | -6       => :cut_short(4, "Lost lock early.")
   :floe    | 2 or 3   => :unbooked
   :aurora  | -1       => :unreported
   :aurora  | -2       => :cut_short(0, "Dish stowed for high wind.")
   :aurora  | 2..=6    => :unbooked
   :tundra  | -2       => :cut_short(3, "Ice on the radome.")
-  :tundra  | 5..=8    => :unbooked
+  :tundra  | 5..=9    => :unbooked
   :narwhal | -3       => :cut_short(6, "Late acquisition.")
+  :narwhal | -8..=-4  => :cut_short(0, "Feed out for repair.")
   _        | _        => :usual
 }
 

@@ -1,24 +1,53 @@
 // The first screen, with every satellite that this person may see.
 import icons { Icon }
-import ../../src/satellites
+import ../../share/minutes { time_text }
+import ../../src/account { Me }
+import ../../src/board
+import ../../src/sample
 import ./layout { Shell }
+import ./ranking { Ranking }
 import ./satellite_forms { AddSatellite }
 
 view BoardScreen() at "/" in Shell {
-  live fleet = await Server.satellites.list()
+  live me = await Server.account.me()
+  live shown = await Server.board.ranking()
   var is_adding = false
 
   <main class="flow">
     <header>
-      <h1>"Satellites"</h1>
-      <button class="primary" on.click={@is_adding = true}>
+      <hgroup>
+        <h1>
+          if @me.is_staff { "All satellites" } else { "Your satellites" }
+        </h1>
+        <p>"{time_text(@shown.period.now)} UTC. The forecast takes every listed pass to work."</p>
+      </hgroup>
+      <button class.primary={not @me.is_staff} on.click={@is_adding = true}>
         <Icon name={icons.plus}/>
         "Add a satellite"
       </button>
     </header>
-    <ul class="list">
-      for satellite in @fleet { <li>{satellite.naming.name}</li> }
-    </ul>
+    if @shown.standings.is_empty() {
+      <EmptyBoard me={@me}/>
+    } else {
+      <Ranking board={@shown}/>
+    }
   </main>
   if @is_adding { <AddSatellite on.close={@is_adding = false}/> }
+}
+
+view EmptyBoard(me: Me) {
+  <div class="empty">
+    <Icon name={icons.satellite}/>
+    <h2>"No satellites yet"</h2>
+    if me.is_staff {
+      <p>"They'll be ranked here as each mission's representative adds theirs."</p>
+    } else {
+      <p>
+        "Add yours, with its storage size and how fast it fills. The station then lists its passes."
+      </p>
+    }
+    if me.is_manager {
+      <button class="primary" on.click={await Server.sample.load()}>"Load a sample fleet"</button>
+    }
+  </div>
 }

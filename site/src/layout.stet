@@ -4,6 +4,7 @@ import icons { Icon }
 import router
 import widgets/dialog
 import widgets/toasts
+import widgets/tooltips
 import ../../src/account
 import ./pass_dialog { PassDialogHost }
 import ./sign_in { SignInAgain }
@@ -62,4 +63,5 @@ pub view Shell(children: view()) in Layout {
   <PassDialogHost/>
   <dialog.ConfirmDialog/>
   <toasts.ToastList/>
+  <tooltips.Tooltips/>
 }

@@ -6,7 +6,7 @@ import ./wording { amount_text }
 // Each has a shape of its own, so that none is told by its color alone.
 pub table Mark | label: Str    | tone: Literal {
   critical     | "Can't miss"  | "danger"
-  spare        | "Can miss"    | "quiet"
+  spare        | "Spare"       | "quiet"
   unreported   | "No report"   | "warning"
   worked       | "Worked"      | "success"
   partial      | "Part worked" | "quiet"

@@ -32,7 +32,7 @@ pub view PassTable(
         }
         "satellite" => "{pass.satellite}"
         "slot.minutes" => "{pass.slot.minutes} min"
-        "stake" => <PassStatus pass={pass}/>
+        "status" => <PassStatus pass={pass}/>
         "reporter" => <ReportNote pass={pass}/>
         else => <OpenPass pass={pass}/>
       }
@@ -50,7 +50,7 @@ fn columns(is_fleet: Bool, is_staff: Bool, has_reports: Bool) -> List<Column> {
   var shown: List<Column> = [column("slot.start", "Starts (UTC)", cell_class: "starts")]
   if is_fleet { shown.push(column("satellite", "Satellite", filter: true)) }
   shown.push(column("slot.minutes", "Length"))
-  shown.push(column("stake", "Status", sortable: false))
+  shown.push(column("status", "Status", has_data: false))
   if has_reports { shown.push(column("reporter", "Report", cell_class: "wrap")) }
   if is_staff { shown.push(data_table.actions_column("Actions", width: 96)) }
   shown

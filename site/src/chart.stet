@@ -1,0 +1,85 @@
+// A satellite's backlog through time, with its passes marked underneath. The drawing stretches to
+// fit its box, so the words and the marks are HTML that's placed over it.
+import ../../share/minutes { day_text, time_text }
+import ../../share/period { Period }
+import ../../src/board { Standing }
+import ../../src/curve { Point }
+import ../../src/schedule { PassRow }
+import ./pass_marks { Mark, MarkShape, explanation, mark_of }
+import ./plot { Plot, height, overflows }
+
+pub view Chart(standing: Standing, period: Period) {
+  live points = standing.past + standing.future
+  live scale = Plot(period, @points)
+
+  <div class="chart">
+    <svg
+      viewBox="0 0 {period.width()} {height}"
+      preserveAspectRatio="none"
+      role="img"
+      aria-label="{standing.naming.name}'s backlog"
+    >
+      for minute in period.midnights() { <Upright x={minute - period.from} class="midnight"/> }
+      <polygon class="past-area" points={@scale.area(standing.past)}/>
+      <polygon class="future-area" points={@scale.area(standing.future)}/>
+      <polyline class="ceiling" points={@scale.ceiling(@points)}/>
+      <polyline class="past" points={@scale.line(standing.past)}/>
+      <polyline class="future" points={@scale.line(standing.future)}/>
+      <Overflows points={@points} period={period}/>
+      <Upright x={period.now - period.from} class="now"/>
+    </svg>
+    <div class="lane">
+      for pass in standing.passes if period.has(pass.slot.start) {
+        <PassMark pass={pass} period={period}/>
+      }
+    </div>
+  </div>
+}
+
+view Upright(x: Int, ...line) {<line x1={x} x2={x} y1="0" y2={height} .../>}
+
+view Overflows(points: List<Point>, period: Period) {
+  for band in overflows(points) {
+    <rect
+      class="overflow"
+      x={band.from - period.from}
+      y="0"
+      width={band.to - band.from}
+      height={height}
+    />
+  }
+}
+
+view PassMark(pass: PassRow, period: Period) {
+  live words = "{time_text(pass.slot.start)} · {mark_of(pass).label} · {explanation(pass)}"
+
+  <span
+    class="pass-mark"
+    style.left="{period.percent(pass.slot.start)}%"
+    role="img"
+    aria-label={@words}
+    data-tip={@words}
+  >
+    <MarkShape mark={mark_of(pass)}/>
+  </span>
+}
+
+pub view Axis(period: Period) {
+  <div class="axis" aria-hidden="true">
+    // A label that starts close to the right edge wouldn't fit.
+    for minute in period.midnights() if period.percent(minute) < 90.0 {
+      <span style.left="{period.percent(minute)}%">{day_text(minute)}</span>
+    }
+    <b style.left="{period.percent(period.now)}%">"Now"</b>
+  </div>
+}
+
+pub view Legend(children: view()) {
+  <ul class="legend" aria-label="Key to the chart">
+    <li><span class="swatch swatch-past"></span>"Estimate"</li>
+    <li><span class="swatch swatch-future"></span>"Forecast"</li>
+    <li><span class="swatch swatch-overflow"></span>"Losing data"</li>
+    children()
+    for mark in Mark.all { <li><MarkShape mark={mark}/>{mark.label}</li> }
+  </ul>
+}

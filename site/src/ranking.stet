@@ -1,0 +1,40 @@
+// The board's list of satellites, whose charts share one time axis.
+import ../../share/period { Period }
+import ../../src/board { Board, Standing }
+import ./chart { Axis, Chart, Legend }
+import ./outlook { backlog_text, fullness, overflow_cause, urgency, verdict }
+import ./wording { amount_text }
+
+pub view Ranking(board: Board) {
+  <section class="card ranking" aria-label="Satellites">
+    <div class="standing heading">
+      <h2>"First to overflow"</h2>
+      <Axis period={board.period}/>
+    </div>
+    <ol>
+      for i, standing in board.standings {
+        <StandingRow rank={i + 1} standing={standing} period={board.period}/>
+      }
+    </ol>
+    <Legend/>
+  </section>
+}
+
+view StandingRow(rank: Int, standing: Standing, period: Period) {
+  live ahead = standing.outlook
+
+  <li class="standing">
+    <div class="summary">
+      <span class="rank" aria-hidden="true">"{rank}"</span>
+      <h3>{standing.naming.name}</h3>
+      <p class="muted">{standing.naming.mission}</p>
+      <p class="verdict {urgency(@ahead, period.now)}">{verdict(@ahead, period.now)}</p>
+      if overflow_cause(standing, period.now) is some(cause) { <p class="cause">{cause}</p> }
+      <p class="backlog muted">"{fullness(@ahead)}% full · {backlog_text(@ahead)}"</p>
+      if @ahead.lost > 0 {
+        <p class="lost muted">"{amount_text(@ahead.lost)} lost so far"</p>
+      }
+    </div>
+    <Chart standing={standing} period={period}/>
+  </li>
+}
