@@ -48,6 +48,7 @@ fieldset[name=code] { display: contents }
 /* Tables of passes */
 .passes :is(th, td):first-child { text-align: start }
 .passes th:first-child button { flex-direction: row }
+.pass-buttons { display: flex; justify-content: end; gap: 0.4rem }
 .count { color: var(--muted-foreground); font-variant-numeric: tabular-nums }
 
 /* Charts */
@@ -64,6 +65,8 @@ fieldset[name=code] { display: contents }
 .overflow { fill: var(--destructive-fill); opacity: 0.38 }
 .lane, .axis { position: relative }
 .pass-mark { position: absolute; top: 2px; display: grid; place-items: center; width: 14px; height: 18px; translate: -50% }
+.pass-mark.opens { cursor: pointer; border-radius: 4px }
+.pass-mark.opens:hover { background: var(--accent) }
 .pass-mark:has(.mark-critical, .mark-unreported) { z-index: 1 }
 .axis { height: 2.4rem; font-size: 0.75rem; color: var(--muted-foreground); white-space: nowrap }
 .axis > * { position: absolute; bottom: 0 }

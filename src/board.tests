@@ -99,3 +99,42 @@ test "an empty board offers the sample fleet to a manager alone" with test_tabs 
     expect tab.count(css(".chart")) == 5
   })
 }
+
+test "the figures at the top add up all the satellites on show" with test_tabs {
+  play(() => {
+    at = station()
+    (bo, _) = (joined("bo"), add_satellite(at.ann, "Idle", round_figures(fill: 0)))
+    skua = add_satellite(bo, "Skua", round_figures(90, fill: 24))
+    (_, _, _) = (at.list(15 * hour), at.list(13 * hour, satellite: skua), at.list(hour))
+    _ = at.list_late(-3 * day, skua)
+    wait(12h)
+
+    // Both are full by now. Tern goes on to lose 432 - 30 GB, and Skua 72 - 30.
+    expect at.olga.open_tab("/").texts(css(".stats dd")) == [
+      "In 1 h",
+      "Skua, Mon 1 Mar 22:00",
+      "2",
+      "Oldest ended 3 d 11 h ago",
+      "444 GB",
+      "From 2 satellites",
+      "14 GB",
+      "From 2 satellites",
+    ]
+    expect bo.open_tab("/").texts(css(".stats dt + dd")) == ["In 1 h", "1", "42 GB", "2 GB"]
+  })
+}
+
+test "an operator reports on a pass from its mark, which a representative can't" with test_tabs {
+  play(() => {
+    at = station()
+    _ = at.list_late(-hour)
+    (theirs, tab) = (at.ann.open_tab("/"), at.olga.open_tab("/"))
+    theirs.click(css(".pass-mark"))
+    expect theirs.count(css("dialog")) == 0
+
+    tab.click(css(".pass-mark"))
+    tab.type("Minutes that worked", "0")
+    tab.click("Save the report")
+    expect tab.count(css(".lane .mark-failed")) == 1 and tab.is_visible("All are reported")
+  })
+}

@@ -167,3 +167,21 @@ test "an operator moves a pass, and then cancels it while another has it open" {
     expect becomes_true(5s, () => other.is_visible("That pass has been canceled."))
   })
 }
+
+test "one press reports that a whole pass worked, but never over someone else's report" {
+  play(() => {
+    at = station()
+    (_, second) = (at.list_late(-2 * hour), at.list_late(-hour))
+    tab = at.olga.open_tab("/passes?show=unreported")
+    tab.click("All worked: Tern, Mon 1 Mar 07:00")
+
+    // Olga's next press is slow to arrive, and Per's report overtakes it.
+    (per, _) = invited("per", :operator)
+    wait(1s)
+    tab.set_network(:late_request(2s))
+    tab.click("All worked: Tern, Mon 1 Mar 08:00")
+    per.send(reporting(per, second, 3))
+    expect becomes_true(10s, () => tab.has_text(css("body"), "changed since"))
+    expect per.send(Server.schedule.list()).map(row => Int(row.outcome?.worked else -1)) == [10, 3]
+  })
+}

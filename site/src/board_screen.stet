@@ -4,6 +4,7 @@ import ../../share/minutes { time_text }
 import ../../src/account { Me }
 import ../../src/board
 import ../../src/sample
+import ./headlines { Headlines }
 import ./layout { Shell }
 import ./ranking { Ranking }
 import ./satellite_forms { AddSatellite }
@@ -29,7 +30,8 @@ view BoardScreen() at "/" in Shell {
     if @shown.standings.is_empty() {
       <EmptyBoard me={@me}/>
     } else {
-      <Ranking board={@shown}/>
+      <Headlines board={@shown}/>
+      <Ranking board={@shown} is_staff={@me.is_staff}/>
     }
   </main>
   if @is_adding { <AddSatellite on.close={@is_adding = false}/> }

@@ -5,10 +5,11 @@ import ../../share/period { Period }
 import ../../src/board { Standing }
 import ../../src/curve { Point }
 import ../../src/schedule { PassRow }
+import ./pass_dialog
 import ./pass_marks { Mark, MarkShape, explanation, mark_of }
 import ./plot { Plot, height, overflows }
 
-pub view Chart(standing: Standing, period: Period) {
+pub view Chart(standing: Standing, period: Period, is_staff: Bool) {
   live points = standing.past + standing.future
   live scale = Plot(period, @points)
 
@@ -30,7 +31,7 @@ pub view Chart(standing: Standing, period: Period) {
     </svg>
     <div class="lane">
       for pass in standing.passes if period.has(pass.slot.start) {
-        <PassMark pass={pass} period={period}/>
+        <PassMark pass={pass} period={period} is_staff={is_staff}/>
       }
     </div>
   </div>
@@ -50,7 +51,8 @@ view Overflows(points: List<Point>, period: Period) {
   }
 }
 
-view PassMark(pass: PassRow, period: Period) {
+// For staff, a click opens the pass. The tables of passes do the same for the keyboard.
+view PassMark(pass: PassRow, period: Period, is_staff: Bool) {
   live words = "{time_text(pass.slot.start)} · {mark_of(pass).label} · {explanation(pass)}"
 
   <span
@@ -59,6 +61,8 @@ view PassMark(pass: PassRow, period: Period) {
     role="img"
     aria-label={@words}
     data-tip={@words}
+    class.opens={is_staff}
+    on.click={if is_staff { pass_dialog.open(pass.id) }}
   >
     <MarkShape mark={mark_of(pass)}/>
   </span>

@@ -12,27 +12,11 @@ import ./pass_marks { PassStatus, pass_name }
 
 var open_id: Text? = none
 
+pub fn open(id: Text) { @open_id = id }
+
 // A late reply mustn't close another pass that has been opened since.
 fn close(id: Str) {
   if @open_id == id { @open_id = none }
-}
-
-pub view OpenPass(pass: PassRow) {
-  verb = match pass.stage {
-    :upcoming => "Change"
-    :under_way => return
-    :unreported => "Report"
-    :reported => "Correct"
-  }
-
-  <button
-    class="small"
-    class.ghost={pass.stage is not :unreported}
-    aria-label="{verb} {pass_name(pass)}"
-    on.click={@open_id = pass.id}
-  >
-    {verb}
-  </button>
 }
 
 pub view PassDialogHost() {

@@ -1,9 +1,13 @@
 // A table of passes.
+import calls
 import extra/data_table { Column, column }
+import widgets/toasts
 import ../../share/minutes { time_text }
+import ../../share/slots { Outcome }
+import ../../src/passes { Reportable }
 import ../../src/schedule { PassRow }
-import ./pass_dialog { OpenPass }
-import ./pass_marks { PassStatus }
+import ./pass_dialog
+import ./pass_marks { PassStatus, pass_name }
 
 // With `is_fleet`, the rows are of several satellites, and say which.
 pub view PassTable(
@@ -34,7 +38,7 @@ pub view PassTable(
         "slot.minutes" => "{pass.slot.minutes} min"
         "status" => <PassStatus pass={pass}/>
         "reporter" => <ReportNote pass={pass}/>
-        else => <OpenPass pass={pass}/>
+        else => <PassButtons pass={pass}/>
       }
     }
   </data_table.Table>
@@ -46,12 +50,50 @@ view ReportNote(pass: PassRow) {
   <span class="muted">{pass.reporter}</span>
 }
 
+view PassButtons(pass: PassRow) {
+  verb = match pass.stage {
+    :upcoming => "Change"
+    :under_way => return
+    :unreported => "Report"
+    :reported => "Correct"
+  }
+
+  <span class="pass-buttons">
+    if pass.stage is :unreported { <AllWorked pass={pass}/> }
+    <button
+      class="small"
+      class.ghost={pass.stage is not :unreported}
+      aria-label="{verb} {pass_name(pass)}"
+      on.click={pass_dialog.open(pass.id)}
+    >
+      {verb}
+    </button>
+  </span>
+}
+
+// Most passes work in full, so that takes one press.
+view AllWorked(pass: PassRow) {
+  live decision = calls.deciding_on(Reportable { slot: pass.slot, outcome: pass.outcome })
+
+  <button
+    class="small"
+    aria-label="All worked: {pass_name(pass)}"
+    on.click={
+      name = pass_name(pass)
+      await Server.passes.report(pass.id, @decision.seen, Outcome { worked: pass.slot.minutes })
+      toasts.show("{name} is reported as worked in full.", kind: :success)
+    }
+  >
+    "All worked"
+  </button>
+}
+
 fn columns(is_fleet: Bool, is_staff: Bool, has_reports: Bool) -> List<Column> {
   var shown: List<Column> = [column("slot.start", "Starts (UTC)", cell_class: "starts")]
   if is_fleet { shown.push(column("satellite", "Satellite", filter: true)) }
   shown.push(column("slot.minutes", "Length"))
   shown.push(column("status", "Status", has_data: false))
   if has_reports { shown.push(column("reporter", "Report", cell_class: "wrap")) }
-  if is_staff { shown.push(data_table.actions_column("Actions", width: 96)) }
+  if is_staff { shown.push(data_table.actions_column("Actions", width: 190)) }
   shown
 }

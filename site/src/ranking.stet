@@ -5,7 +5,7 @@ import ./chart { Axis, Chart, Legend }
 import ./outlook { backlog_text, fullness, overflow_cause, urgency, verdict }
 import ./wording { amount_text }
 
-pub view Ranking(board: Board) {
+pub view Ranking(board: Board, is_staff: Bool) {
   <section class="card ranking" aria-label="Satellites">
     <div class="standing heading">
       <h2>"First to overflow"</h2>
@@ -13,14 +13,14 @@ pub view Ranking(board: Board) {
     </div>
     <ol>
       for i, standing in board.standings {
-        <StandingRow rank={i + 1} standing={standing} period={board.period}/>
+        <StandingRow rank={i + 1} standing={standing} period={board.period} is_staff={is_staff}/>
       }
     </ol>
     <Legend/>
   </section>
 }
 
-view StandingRow(rank: Int, standing: Standing, period: Period) {
+view StandingRow(rank: Int, standing: Standing, period: Period, is_staff: Bool) {
   live ahead = standing.outlook
 
   <li class="standing">
@@ -35,6 +35,6 @@ view StandingRow(rank: Int, standing: Standing, period: Period) {
         <p class="lost muted">"{amount_text(@ahead.lost)} lost so far"</p>
       }
     </div>
-    <Chart standing={standing} period={period}/>
+    <Chart standing={standing} period={period} is_staff={is_staff}/>
   </li>
 }
