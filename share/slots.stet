@@ -33,3 +33,5 @@ pub fn Slot.timing(self) -> Timing { Timing { start: Utc { minute: @start }, min
 pub data Outcome { worked: Worked, note: Note = "" }
 
 pub type Stage = upcoming | under_way | unreported | reported
+
+pub fn Stage.is_coming(self) -> Bool { self is :upcoming | :under_way }

@@ -52,17 +52,21 @@ fieldset[name=code] { display: contents }
 .count { color: var(--muted-foreground); font-variant-numeric: tabular-nums }
 
 /* Charts */
-.chart { display: grid; grid-template-rows: var(--chart-height, 5rem) 1.25rem; min-width: 0 }
+.chart { position: relative; display: grid; grid-template-rows: var(--chart-height, 5rem) 1.25rem; min-width: 0 }
 .chart svg { width: 100%; height: 100%; overflow: visible; border-bottom: 1px solid var(--border) }
 .chart svg * { vector-effect: non-scaling-stroke }
 .chart polyline { fill: none; stroke: var(--chart-1); stroke-width: 2; stroke-linejoin: round }
 .chart .future { stroke-width: 1.25 }
+.chart .missed { stroke: var(--destructive); stroke-width: 1.5; stroke-dasharray: 5 3 }
 .chart .ceiling { stroke: var(--input); stroke-width: 1; stroke-dasharray: 2 3 }
 .chart .midnight { stroke: var(--border) }
 .chart .now { stroke: var(--foreground); stroke-width: 1.25 }
 .past-area { fill: var(--chart-1); opacity: 0.3 }
 .future-area { fill: var(--chart-1); opacity: 0.1 }
 .overflow { fill: var(--destructive-fill); opacity: 0.38 }
+.readout { position: absolute; inset-block: 0 1.25rem; border-left: 1px solid var(--muted-foreground); pointer-events: none }
+.readout span { position: absolute; top: 0.25rem; left: 0.3rem; padding: 0.1rem 0.45rem; border-radius: 4px; font-size: 0.75rem; white-space: nowrap; color: var(--background); background: var(--foreground) }
+.readout.flipped span { left: auto; right: 0.3rem }
 .lane, .axis { position: relative }
 .pass-mark { position: absolute; top: 2px; display: grid; place-items: center; width: 14px; height: 18px; translate: -50% }
 .pass-mark.opens { cursor: pointer; border-radius: 4px }
@@ -77,6 +81,7 @@ fieldset[name=code] { display: contents }
 .swatch { width: 1rem; height: 0.65rem }
 .swatch-past { border-top: 2px solid var(--chart-1); background: color-mix(in srgb, var(--chart-1) 30%, transparent) }
 .swatch-future { border-top: 1px solid var(--chart-1); background: color-mix(in srgb, var(--chart-1) 10%, transparent) }
+.swatch-missed { height: 0; border-top: 2px dashed var(--destructive) }
 .swatch-overflow { background: color-mix(in srgb, var(--destructive-fill) 38%, transparent) }
 
 /* The board */
@@ -86,8 +91,17 @@ fieldset[name=code] { display: contents }
 .summary { position: relative; padding-inline-start: 1.75rem; font-size: 0.85rem; overflow-wrap: anywhere }
 .summary > * { margin: 0 }
 .summary h3 { font-size: 1rem; line-height: 1.5rem }
+.summary h3 a { color: var(--primary-text); text-decoration: none }
+.summary h3 a:hover { text-decoration: underline }
 .rank { position: absolute; inset-inline-start: 0; font-size: 1rem; line-height: 1.5rem; font-weight: 600; color: var(--muted-foreground) }
 .summary .verdict { margin-top: 0.35rem; font-size: 0.95rem; font-weight: 600 }
 @media (width < 44rem) {
   .standing { grid-template-columns: minmax(0, 1fr) }
 }
+
+/* One satellite */
+.scaled { --chart-height: 15rem; display: grid; grid-template-columns: auto minmax(0, 1fr); gap: 0.4rem 0.5rem }
+.scaled .axis { grid-column: 2 }
+.scale { display: grid; align-content: space-between; height: calc(var(--chart-height) + 1rem); margin-top: -0.5rem; font-size: 0.75rem; line-height: 1rem; text-align: end; color: var(--muted-foreground) }
+.what-if { padding-top: 1rem; border-top: 1px solid var(--border) }
+.what-if select { width: auto }

@@ -1,12 +1,12 @@
 // The satellites that the caller may see, ranked by whose storage will overflow first.
 import server/backend { Now, User }
 import ../share/figures { Naming }
-import ../share/minutes { day, minute_of }
-import ../share/period { Period }
+import ../share/minutes { minute_of }
+import ../share/period { Period, Zoom }
 import ./access
 import ./account
 import ./curve { Point, curve }
-import ./forecast { Outlook, look_ahead }
+import ./forecast { Outlook }
 import ./state { State }
 import ./tracking { PassRow, Tracked, track_fleet }
 
@@ -26,13 +26,9 @@ pub data Standing {
 pub data Board { period: Period, standings: List<Standing> }
 
 export query ranking(user: User, db: State, now: Now) -> Board {
-  period = period_around(minute_of(now), days_back: 1)
+  period = Zoom.days.around(minute_of(now))
   fleet = track_fleet(db, access.caller(user), now)
   Board { period, standings: ranked(fleet.map(tracked => standing(db, tracked, period))) }
-}
-
-pub fn period_around(now: Int, days_back: Int) -> Period {
-  Period { from: now - days_back * day, now, to: now + look_ahead }
 }
 
 pub fn standing(db: State, tracked: Tracked, period: Period) -> Standing {

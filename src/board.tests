@@ -1,6 +1,6 @@
 import test_tabs { BrowserTab, css }
 import server/scenarios { TestClient, becomes_true, wait }
-import ../share/minutes { hour }
+import ../share/minutes { day, hour }
 import ./account { joined, signed_in }
 import ./main { play }
 import ./passes { reporting, station }
@@ -51,7 +51,7 @@ test "each row says when its satellite overflows, how full it is and what it has
     expect tab.texts(css(".verdict"))
       == ["Overflowing now", "Overflows in 4 d 12 h", "No overflow within a year"]
     expect tab.texts(css(".verdict.danger")) == ["Overflowing now"]
-    expect tab.texts(css(".cause")) == ["after its last listed pass"]
+    expect tab.texts(css(".cause")) == ["Its listed passes run out first"]
     expect tab.texts(css(".backlog")) == [
       "100% full · 100 GB of 100 GB",
       "22% full · 22 GB of 100 GB",

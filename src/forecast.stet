@@ -6,7 +6,7 @@ import ./stakes { stakes }
 import ./timeline { Contact, Timeline }
 
 // Losses are looked for this far ahead, or to the end of the last listed pass if that's later.
-pub const look_ahead = 3 * day
+const look_ahead = 3 * day
 
 // An overflow that's further off than this isn't given a time.
 const furthest = 365 * day

@@ -47,6 +47,6 @@ pub fn Pass.working_minutes(self, now: Minute) -> Int {
   claim if @report is some(report) { result == report.outcome.worked }
   claim 0 <= result <= @slot.minutes
 
-  if @stage(now) is :upcoming | :under_way { return @slot.minutes }
+  if @stage(now).is_coming() { return @slot.minutes }
   @report?.outcome.worked else 0
 }

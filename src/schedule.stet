@@ -1,22 +1,21 @@
 // The passes of every satellite that the caller may see.
 import server/backend { Now, User }
-import ../share/minutes { day, minute_of }
+import ../share/minutes { day }
 import ./access
 import ./state { State }
-import ./tracking { track, track_fleet }
+import ./tracking { Tracked, track, track_fleet }
 
 pub type PassRow = tracking.PassRow
 
-// A pass without a report is listed however old it is, and one with a report for this long.
-const history = 30 * day
-
 export query list(user: User, db: State, now: Now) -> List<PassRow> {
-  since = minute_of(now) - history
-  rows = track_fleet(db, access.caller(user), now).flat_map(tracked => {
-    tracked.rows(db, (it, stage) => stage is not :reported or it.pass.slot.start >= since)
-  })
+  fleet = track_fleet(db, access.caller(user), now)
+  fleet.flat_map(tracked => recent_rows(db, tracked)).sorted_by(row => row.slot.start)
+}
 
-  rows.sorted_by(row => row.slot.start)
+// A pass without a report is listed however old it is, and one with a report for 30 days.
+pub fn recent_rows(db: State, tracked: Tracked) -> List<PassRow> {
+  since = tracked.forecast.now - 30 * day
+  tracked.rows(db, (it, stage) => stage is not :reported or it.pass.slot.start >= since)
 }
 
 // Gives none once the pass has been canceled, so that a dialog that shows it can say so.

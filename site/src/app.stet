@@ -7,6 +7,7 @@ import ./board_screen
 import ./passes_screen
 import ./people_screen
 import ./reset_screens
+import ./satellite_screen
 import ./sign_in { Welcome }
 
 // The page's settings, which an ordinary app leaves as they are.

@@ -7,11 +7,14 @@ import ../../src/curve { Point }
 import ../../src/schedule { PassRow }
 import ./pass_dialog
 import ./pass_marks { Mark, MarkShape, explanation, mark_of }
-import ./plot { Plot, height, overflows }
+import ./plot { Plot, backlog_at, height, overflows }
+import ./wording { amount_text }
 
-pub view Chart(standing: Standing, period: Period, is_staff: Bool) {
+// `if_missed` is a second line, for the backlog without one of the passes.
+pub view Chart(standing: Standing, period: Period, is_staff: Bool, if_missed: List<Point> = []) {
   live points = standing.past + standing.future
   live scale = Plot(period, @points)
+  var pointed_at: Int? = none
 
   <div class="chart">
     <svg
@@ -19,21 +22,36 @@ pub view Chart(standing: Standing, period: Period, is_staff: Bool) {
       preserveAspectRatio="none"
       role="img"
       aria-label="{standing.naming.name}'s backlog"
+      on.pointermove={@pointed_at = period.minute_across(event.x / event.width)}
+      on.pointerleave={@pointed_at = none}
     >
       for minute in period.midnights() { <Upright x={minute - period.from} class="midnight"/> }
       <polygon class="past-area" points={@scale.area(standing.past)}/>
       <polygon class="future-area" points={@scale.area(standing.future)}/>
       <polyline class="ceiling" points={@scale.ceiling(@points)}/>
+      if not if_missed.is_empty() { <polyline class="missed" points={@scale.line(if_missed)}/> }
       <polyline class="past" points={@scale.line(standing.past)}/>
       <polyline class="future" points={@scale.line(standing.future)}/>
       <Overflows points={@points} period={period}/>
       <Upright x={period.now - period.from} class="now"/>
     </svg>
+    if @pointed_at is some(minute) {
+      <Readout points={@points} period={period} minute={minute}/>
+    }
     <div class="lane">
       for pass in standing.passes if period.has(pass.slot.start) {
         <PassMark pass={pass} period={period} is_staff={is_staff}/>
       }
     </div>
+  </div>
+}
+
+view Readout(points: List<Point>, period: Period, minute: Int) {
+  backlog = backlog_at(points, minute) else return
+  across = period.percent(minute)
+
+  <div class="readout" class.flipped={across > 60.0} style.left="{across}%">
+    <span>"{time_text(minute)} · {amount_text(backlog)}"</span>
   </div>
 }
 

@@ -35,7 +35,7 @@ pub view Shell(children: view()) in Layout {
     <header>
       <a class="brand" href="/"><Icon name={icons.satellite_dish}/>"Last Pass Before Full"</a>
       <nav>
-        <a href="/" aria-current={if @section == "" { "page" }}>
+        <a href="/" aria-current={if @section is "" | "satellites" { "page" }}>
           <Icon name={icons.chart_area}/>
           "Board"
         </a>

@@ -13,10 +13,10 @@ pub fn verdict(outlook: Outlook, now: Int) -> Text {
 pub fn overflow_cause(standing: Standing, now: Int) -> Str? {
   minute = try standing.outlook.overflows_at
   if standing.listed_until is some(end) and end > now {
-    return if minute >= end { "after its last listed pass" } else { none }
+    return if minute >= end { "Its listed passes run out first" } else { none }
   }
 
-  "with no pass coming up"
+  "No pass is coming up"
 }
 
 pub fn urgency(outlook: Outlook, now: Int) -> Literal {

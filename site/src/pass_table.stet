@@ -34,7 +34,7 @@ pub view PassTable(
           {time_text(pass.slot.start)}
           if pass.stage is :under_way { " " <span class="badge primary">"Under way"</span> }
         }
-        "satellite" => "{pass.satellite}"
+        "satellite" => <a href="/satellites/{pass.satellite_id}">{pass.satellite}</a>
         "slot.minutes" => "{pass.slot.minutes} min"
         "status" => <PassStatus pass={pass}/>
         "reporter" => <ReportNote pass={pass}/>

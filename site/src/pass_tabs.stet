@@ -12,7 +12,7 @@ pub table PassTab | label: Str   | empty: Str {
 
 fn PassTab.shows(self, pass: PassRow) -> Bool {
   match self {
-    :upcoming => pass.stage is :upcoming | :under_way
+    :upcoming => pass.stage.is_coming()
     :critical => pass.stake is not none
     :unreported => pass.stage is :unreported
     :reported => pass.stage is :reported

@@ -29,6 +29,14 @@ pub fn Plot.area(self, points: [Point]) -> Text {
   "{@pair(first.at, 0)} {@line(points)} {@pair(last.at, 0)}"
 }
 
+// Gives none for a minute before the line starts.
+pub fn backlog_at(points: [Point], minute: Int) -> Int? {
+  before = try points.find_last_where(point => point.at <= minute)
+  left = points[before]
+  right = points.get(before + 1) else return left.backlog
+  left.backlog + (right.backlog - left.backlog) / (right.at - left.at) * (minute - left.at)
+}
+
 pub data Band { key from: Int, to: Int }
 
 // The stretches of time in which data is being lost.

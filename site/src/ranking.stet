@@ -26,10 +26,10 @@ view StandingRow(rank: Int, standing: Standing, period: Period, is_staff: Bool) 
   <li class="standing">
     <div class="summary">
       <span class="rank" aria-hidden="true">"{rank}"</span>
-      <h3>{standing.naming.name}</h3>
+      <h3><a href="/satellites/{standing.id}">{standing.naming.name}</a></h3>
       <p class="muted">{standing.naming.mission}</p>
       <p class="verdict {urgency(@ahead, period.now)}">{verdict(@ahead, period.now)}</p>
-      if overflow_cause(standing, period.now) is some(cause) { <p class="cause">{cause}</p> }
+      if overflow_cause(standing, period.now) is some(cause) { <p class="cause muted">{cause}</p> }
       <p class="backlog muted">"{fullness(@ahead)}% full · {backlog_text(@ahead)}"</p>
       if @ahead.lost > 0 {
         <p class="lost muted">"{amount_text(@ahead.lost)} lost so far"</p>

@@ -1,0 +1,56 @@
+// All that's shown about one satellite.
+import server/backend { Now, User }
+import ../share/minutes { minute_of }
+import ../share/period { Period, Zoom }
+import ./access
+import ./board { Standing, standing }
+import ./curve { Point, curve }
+import ./forecast { Forecast }
+import ./schedule
+import ./state { State }
+import ./tracking { PassRow, Tracked, track }
+
+// The backlog from the start of one pass on, if that's missed.
+pub data WhatIf { pass: PassRow, points: List<Point>, overflows_at: Int? }
+
+// `overflows_unaided_at` is when storage overflows if no pass from now on works.
+pub data Detail {
+  period: Period,
+  standing: Standing,
+  passes: List<PassRow>,
+  overflows_unaided_at: Int?,
+  what_if: WhatIf?,
+}
+
+// `missed` is the pass to try the forecast without. If it's none, or that pass is no longer to
+// come, it's the next one that can't be missed.
+export query of(user: User, db: State, now: Now, id: Text, zoom: Zoom, missed: Text?) -> Detail {
+  tracked = track(db, access.satellite(db, access.caller(user), id), now)
+  period = zoom.around(minute_of(now))
+  passes = schedule.recent_rows(db, tracked)
+  over = tracked.passes.filter(it => it.pass.slot.end() <= period.now)
+  Detail {
+    period,
+    standing: standing(db, tracked, period),
+    overflows_unaided_at: Forecast(tracked.satellite.saved, over, period.now)
+      .outlook().overflows_at,
+    what_if: pass_to_try(passes, period, missed).map(pass => what_if(tracked, pass, period)),
+    passes,
+  }
+}
+
+fn pass_to_try(passes: [PassRow], period: Period, missed: Text?) -> PassRow? {
+  coming = passes.filter(it => it.stage.is_coming() and period.has(it.slot.start))
+  if coming.first_where(it => it.id == missed) is some(chosen) { return chosen }
+  coming.first_where(it => it.stake is not none)
+}
+
+fn what_if(tracked: Tracked, pass: PassRow, period: Period) -> WhatIf {
+  others = tracked.passes.filter(it => it.id != pass.id)
+  without = Forecast(tracked.satellite.saved, others, period.now)
+  WhatIf {
+    pass,
+    points: curve(without.timeline, pass.slot.start, period.to),
+    overflows_at: without.outlook().overflows_at,
+  }
+}

@@ -1,0 +1,72 @@
+// One satellite's screen. Tern has 40 of its 100 GB on board at 09:00, and gains 6 an hour.
+import test_tabs { css }
+import server/scenarios { wait }
+import ../share/minutes { hour }
+import ./account { joined }
+import ./board { drawn }
+import ./main { play }
+import ./passes { station }
+import ./satellites { add_satellite, round_figures }
+import ./schedule { pass_rows }
+
+with scenarios, test_tabs
+
+test "the figures say what's on board, and when it overflows with its passes and without" {
+  play(() => {
+    at = station()
+    (_, _) = (at.list(hour), at.list(4 * hour))
+    _ = at.list(5 * hour, satellite: add_satellite(at.ann, "Skua"))
+    wait(2h)
+    tab = at.ann.open_tab("/")
+    tab.click("Tern")
+    expect tab.is_visible("Ice Watch · Represented by ann")
+    expect tab.texts(css(".stats dt + dd")) == ["52%", "In 13 h", "In 8 h", "354 GB"]
+    expect tab.texts(css(".stats dd + dd")) == [
+      "52 GB of 100 GB",
+      "Tue 2 Mar 00:00 UTC",
+      "Its listed passes run out first",
+      "Mon 1 Mar 19:00 UTC",
+      "0 GB lost so far",
+    ]
+    expect tab.texts(css(".scale span")) == ["100 GB", "50 GB", "0"]
+    expect pass_rows(tab) == ["Mon 1 Mar 13:00: Can't miss 30 GB lost if missed"]
+
+    tab.click("2 weeks")
+    expect drawn(tab, ".past") == "9960,600 10080,480"
+  })
+}
+
+test "the chart tries the forecast without the next pass that can't be missed, or any other" {
+  play(() => {
+    // Skua gains 1 GB an hour. Its first pass takes 3 GB, and its second all.
+    at = station()
+    skua = add_satellite(at.ann, "Skua", round_figures(40, fill: 24))
+    (_, _) = (at.list(hour, 1, skua), at.list(50 * hour, 60, skua))
+    tab = at.ann.open_tab("/satellites/{skua}")
+    expect tab.is_visible("Storage overflows in 2 d 15 h, and 9 GB more is lost.")
+    expect drawn(tab, ".missed") == "4440,130 5220,0 5221,0 5760,0"
+
+    tab.type("What if this pass is missed?", "Mon 1 Mar 10:00 · Spare")
+    expect tab.is_visible("Nothing more is lost in the next 3 days.")
+    expect drawn(tab, ".missed").starts_with("1500,590 4440,100 ")
+  })
+}
+
+test "pointing at the chart reads off the backlog" {
+  play(() => {
+    at = station()
+    id = add_satellite(at.ann, "Skua", round_figures(40, fill: 24))
+    tab = at.ann.open_tab("/satellites/{id}")
+    tab.point_at(css(".chart svg"), 2880.0, 500.0)
+    expect tab.texts(css(".readout")) == ["Tue 2 Mar 09:00 · 64 GB"]
+  })
+}
+
+test "someone else's satellite looks just like one that doesn't exist" {
+  play(() => {
+    (at, bo) = (station(), joined("bo"))
+    for id in [copy at.tern, "nothing"] {
+      expect bo.open_tab("/satellites/{id}").is_visible("That satellite isn't on your board.")
+    }
+  })
+}
