@@ -1,4 +1,5 @@
 // What a representative says about a satellite. A form shows the message after each `where`.
+import ./minutes { Utc }
 
 pub type Quantity = Decimal(2)
 
@@ -11,6 +12,12 @@ pub type DownlinkRate = Quantity where 0.01 <= it <= 10_000, "Enter from 0.01 to
 pub data Figures { capacity: Capacity, fill: FillRate, downlink: DownlinkRate, on_board: OnBoard? }
   where (on_board?.units else 0) <= capacity.units,
     "There can't be more on board than the storage holds."
+
+// Figures as they're entered. They hold from `as_of` on, or from now if that's none.
+pub data Update { figures: Figures, as_of: Utc? = none }
+
+// What an update starts from. A reading is only true of its own minute, so it isn't carried over.
+pub fn Figures.unchanged(self) -> Update { Update { figures: Figures { ..self, on_board: none } } }
 
 pub type Name = Text
   where not it.is_blank() and it.char_count() <= 60, "Enter a name of up to 60 characters."

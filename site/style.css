@@ -45,10 +45,10 @@ fieldset[name=code] { display: contents }
 .mark-failed { width: 9px; height: 9px; border-radius: 0; background: var(--foreground); clip-path: polygon(15% 0, 50% 35%, 85% 0, 100% 15%, 65% 50%, 100% 85%, 85% 100%, 50% 65%, 15% 100%, 0 85%, 35% 50%, 0 15%) }
 .pass-status .badge { gap: 0.45em; margin-inline-end: 0.25rem }
 
-/* Tables of passes */
-.passes :is(th, td):first-child { text-align: start }
+/* Tables */
+:is(.passes, .figures) :is(th, td):first-child { text-align: start }
 .passes th:first-child button { flex-direction: row }
-.pass-buttons { display: flex; justify-content: end; gap: 0.4rem }
+.row-buttons { display: flex; justify-content: end; gap: 0.4rem }
 .count { color: var(--muted-foreground); font-variant-numeric: tabular-nums }
 
 /* Charts */

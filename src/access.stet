@@ -67,6 +67,21 @@ pub fn fleet(db: State, asking: Caller) -> List<Opened> {
   ids.filter_map(id => open(db, asking, id))
 }
 
+pub fn Caller.may_edit(self, found: Opened) -> Bool { found.owner == @id }
+
+pub fn satellite_to_edit(db: State, asking: Caller, id: Str) -> Opened {
+  found = satellite(db, asking, id)
+  if not asking.may_edit(found) {
+    fail calls.forbidden("Only this satellite's representative can change it.")
+  }
+
+  found
+}
+
+pub fn Opened.save(self, edit db: State, take changed: Satellite) {
+  db.satellites.put(@id, Private(@owner, changed))
+}
+
 // ## Passes
 
 // In the order of their times.

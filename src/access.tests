@@ -1,12 +1,14 @@
-import calls { Edit }
+import calls { Edit, Seen }
 import server/access_test { Customer }
-import server/scenarios { anonymous }
+import server/scenarios { TestClient, anonymous }
 import server/two_worlds
+import ../share/figures { Name, Naming, Update }
 import ./account { joined, signed_in }
+import ./entries { entries_of, update_to }
 import ./main { play }
 import ./passes { reporting, timing }
 import ./people { invited }
-import ./satellites { add_satellite }
+import ./satellites { NewSatellite, add_satellite, round_figures }
 
 // This fails if a user can see or change what's another's, or use what's only for staff. It finds
 // each export by itself, so keep it when you replace the example. If the app is meant to share
@@ -48,10 +50,7 @@ fn set_up_users(name: Str) -> Customer {
   expect signed_out.post("/_calls/sign_out", "").status() == 204
   ((clerk, _), (leaver, leaver_id)) =
     (invited("clerk-{name}", :operator), invited("left-{name}", :operator))
-  satellite = add_satellite(user, "{name}-1")
-  pass = clerk.send(Server.passes.add(satellite, timing(600), false))
-  _ = clerk.send(Server.passes.move(pass, Edit.of(timing(600), timing(700))))
-  clerk.send(reporting(clerk, clerk.send(Server.passes.add(satellite, timing(-60), true)), 7))
+  use_everything(user, clerk, "{name}-1")
   Customer {
     people: [user],
     staff: [copy admin, copy clerk],  // They may see every user's data.
@@ -59,4 +58,24 @@ fn set_up_users(name: Str) -> Customer {
     refused: [(signed_out, "/_calls/account/me"), (clerk, only_for_managers)],
     leavers: [(leaver, admin.new_call(Server.people.set_disabled(leaver_id, true)))],
   }
+}
+
+// Sends the calls whose arguments have to agree with a saved row, which the test can't guess.
+fn use_everything(owner: TestClient, operator: TestClient, name: Str) {
+  naming = Naming { name: Name(name), mission: "Ice Watch" }
+  first = Update { figures: round_figures(), as_of: timing(-120).start }
+  id = owner.send(Server.satellites.add(NewSatellite { naming, first }))
+  for after in [-90, -80] {
+    _ = owner.send(Server.entries.add(id, update_to(round_figures(5), after)))
+  }
+
+  saved = entries_of(owner, id)
+  _ = owner.send(
+    Server.entries.correct(id, saved[1].id, Edit.of(saved[1].figures, round_figures(6)))
+  )
+  owner.send(Server.entries.remove(id, Seen.of(saved[2])))
+
+  pass = operator.send(Server.passes.add(id, timing(600), false))
+  _ = operator.send(Server.passes.move(pass, Edit.of(timing(600), timing(700))))
+  operator.send(reporting(operator, operator.send(Server.passes.add(id, timing(-60), true)), 7))
 }

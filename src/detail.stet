@@ -6,6 +6,7 @@ import ./access
 import ./board { Standing, standing }
 import ./curve { Point, curve }
 import ./forecast { Forecast }
+import ./records { Entry }
 import ./schedule
 import ./state { State }
 import ./tracking { PassRow, Tracked, track }
@@ -20,12 +21,15 @@ pub data Detail {
   passes: List<PassRow>,
   overflows_unaided_at: Int?,
   what_if: WhatIf?,
+  entries: List<Entry>,
+  may_edit: Bool,
 }
 
 // `missed` is the pass to try the forecast without. If it's none, or that pass is no longer to
 // come, it's the next one that can't be missed.
 export query of(user: User, db: State, now: Now, id: Text, zoom: Zoom, missed: Text?) -> Detail {
-  tracked = track(db, access.satellite(db, access.caller(user), id), now)
+  caller = access.caller(user)
+  tracked = track(db, access.satellite(db, caller, id), now)
   period = zoom.around(minute_of(now))
   passes = schedule.recent_rows(db, tracked)
   over = tracked.passes.filter(it => it.pass.slot.end() <= period.now)
@@ -36,6 +40,8 @@ export query of(user: User, db: State, now: Now, id: Text, zoom: Zoom, missed: T
       .outlook().overflows_at,
     what_if: pass_to_try(passes, period, missed).map(pass => what_if(tracked, pass, period)),
     passes,
+    entries: tracked.satellite.saved.entries,
+    may_edit: caller.may_edit(tracked.satellite),
   }
 }
 

@@ -1,10 +1,13 @@
 // The rows that the server saves about satellites and their passes.
+import fields
 import ../share/figures { Figures, Naming }
 import ../share/minutes { Minute }
 import ../share/slots { Outcome, Slot, Stage }
 
 // A satellite's figures from the minute `from` until its next entry.
 pub data Entry { key id: Text, from: Minute, figures: Figures }
+
+pub Entry is fields.Fields
 
 // Until an entry has a reading, storage is taken to have started out empty.
 pub data Satellite { naming: Naming, entries: List<Entry> }

@@ -5,6 +5,7 @@ import ./account
 import ./account_mail
 import ./board
 import ./detail
+import ./entries
 import ./passes
 import ./people
 import ./reset
@@ -25,6 +26,7 @@ pub fn add(edit router: backend.Router) {
   account.add_routes(edit router)
   board.add_routes(edit router)
   detail.add_routes(edit router)
+  entries.add_routes(edit router)
   passes.add_routes(edit router)
   people.add_routes(edit router)
   reset.add_routes(edit router)

@@ -1,6 +1,6 @@
 import test_tabs { BrowserTab, css }
 import server/scenarios { TestClient, anonymous, kill, start }
-import ../share/figures { FillRate, Name, OnBoard }
+import ../share/figures { Figures, FillRate, Name, OnBoard }
 import ./account { joined }
 import ./main { play }
 import ./people { invited }
@@ -15,7 +15,7 @@ pub fn round_figures(on_board: OnBoard? = none, fill: FillRate = 144) -> Figures
 
 pub fn add_satellite(owner: TestClient, name: Name, figures: Figures = round_figures()) -> Text {
   naming = Naming { name, mission: "Ice Watch" }
-  owner.send(Server.satellites.add(NewSatellite { naming, figures }))
+  owner.send(Server.satellites.add(NewSatellite { naming, first: Update { figures } }))
 }
 
 fn names_seen_by(person: TestClient) -> List<Text> {
@@ -68,7 +68,12 @@ test "a representative adds a satellite, and is told of each mistake" with test_
     expect tab.has_text(css("form"), "There can't be more on board than the storage holds.")
 
     tab.type("On board (GB)", "40")
+    tab.type("As of (UTC)", "2027-03-01T09:30")
     tab.click("Add to the board")
-    expect tab.is_visible("Tern") and tab.count(css("form")) == 0
+    expect tab.has_text(css("form"), "That time hasn't come yet. It's Mon 1 Mar 09:00 UTC.")
+
+    tab.type("As of (UTC)", "2027-03-01T07:00")
+    tab.click("Add to the board")
+    expect tab.title() == "Tern" and tab.is_visible("52 GB of 100 GB")
   })
 }

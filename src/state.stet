@@ -77,6 +77,15 @@ pub State is saved_state.Stored {
     kept_adds_own = tx.keeps_rule("nobody adds a satellite in someone else's name", adds_own)
     proved require kept_adds_own
 
+    edits_own = satellites.all_changes(before.satellites, (_, was, now) => {
+      (some(earlier), some(later)) = (was, now) else return true
+      earlier.owner == tx.user_id or inside(earlier) == inside(later)
+    })
+
+    kept_edits_own =
+      tx.keeps_rule("only its representative changes a satellite's name or figures", edits_own)
+    proved require kept_edits_own
+
     staff_only = passes.all_changes(before.passes, (_, _, _) => tx.role >= Role.operator.rank())
     kept_staff_only = tx.keeps_rule("only staff list, move, cancel or report on a pass", staff_only)
     proved require kept_staff_only

@@ -43,6 +43,12 @@ test "nobody adds a satellite in someone else's name" {
   expect not is_allowed("bo", role, db => db.satellites.put("skua", satellite_of("ann")))
 }
 
+test "only its representative changes a satellite's name or figures" {
+  renamed = satellite_of("ann", "Skua")
+  expect is_allowed("ann", db => db.satellites.put("tern", renamed))
+  expect not is_allowed("bo", each(Role.all), db => db.satellites.put("tern", renamed))
+}
+
 test "only staff list, move, cancel or report on a pass" {
   (user, role, may) = each(("ann", Role.representative, false), ("olga", Role.operator, true))
   expect is_allowed(user, role, db => db.passes.put("new", pass_at(8_000))) == may

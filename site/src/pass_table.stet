@@ -58,7 +58,7 @@ view PassButtons(pass: PassRow) {
     :reported => "Correct"
   }
 
-  <span class="pass-buttons">
+  <span class="row-buttons">
     if pass.stage is :unreported { <AllWorked pass={pass}/> }
     <button
       class="small"

@@ -3,10 +3,14 @@ import icons { Icon }
 import ../../share/period { Zoom }
 import ../../src/account
 import ../../src/detail
+import ./figures_panel { FiguresPanel }
 import ./forecast_panel { ForecastPanel, OutlookFigures }
 import ./layout { Shell }
 import ./listing_forms { ListPass }
 import ./pass_tabs { PassTab, PassTabs }
+import ./satellite_forms { UpdateFigures }
+
+type OpenForm = list_pass | update_figures
 
 view SatelliteScreen(
   id: Text,
@@ -17,7 +21,7 @@ view SatelliteScreen(
   live me = await Server.account.me()
   live shown = await Server.detail.of(id, @zoom, @missed)
   live naming = @shown.standing.naming
-  var is_listing = false
+  var open_form: OpenForm? = none
 
   <title>{@naming.name}</title>
   <main class="flow">
@@ -26,8 +30,13 @@ view SatelliteScreen(
         <h1>{@naming.name}</h1>
         <p>"{@naming.mission} · Represented by {@shown.standing.representative}"</p>
       </hgroup>
+      if @shown.may_edit {
+        <button class.primary={not @me.is_staff} on.click={@open_form = :update_figures}>
+          "Update the figures"
+        </button>
+      }
       if @me.is_staff {
-        <button class="primary" on.click={@is_listing = true}>
+        <button class="primary" on.click={@open_form = :list_pass}>
           <Icon name={icons.plus}/>
           "List a pass"
         </button>
@@ -39,6 +48,19 @@ view SatelliteScreen(
       <h2>"Passes"</h2>
       <PassTabs passes={@shown.passes} is_fleet={false} is_staff={@me.is_staff} show={edit @show}/>
     </section>
+    <FiguresPanel id={id} history={@shown.entries} may_edit={@shown.may_edit}/>
   </main>
-  if @is_listing { <ListPass chosen={id} on.close={@is_listing = false}/> }
+
+  which = @open_form else return
+
+  match which {
+    :list_pass => <ListPass chosen={id} on.close={@open_form = none}/>
+    :update_figures => {
+      <UpdateFigures
+        id={id}
+        latest={@shown.entries[@shown.entries.size - 1]}
+        on.close={@open_form = none}
+      />
+    }
+  }
 }

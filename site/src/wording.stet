@@ -1,5 +1,6 @@
 // How amounts and lengths of time are written.
 import ../../share/amounts { Grains, grains_per_gigabyte, grains_per_megabyte }
+import ../../share/figures { Quantity }
 import ../../share/minutes { day, hour }
 
 // Small amounts are rounded up, so that a real loss never reads as nothing.
@@ -13,6 +14,19 @@ pub fn amount_text(amount: Grains) -> Text {
 
 expect [0, 1, 1_438_560, 1_438_561].map(amount_text) == ["0 GB", "1 MB", "999 MB", "1 GB"]
 expect amount_text(amounts.from_gigabytes(1_234.56)) == "1,234.6 GB"
+
+// A figure as it was entered, with no zeros after its last decimal.
+pub fn quantity_text(quantity: Quantity) -> Text {
+  (whole, hundredths) = ((quantity.units / 100).with_commas(), quantity.units % 100)
+  if hundredths == 0 { return whole }
+  if hundredths % 10 == 0 {
+    "{whole}.{hundredths / 10}"
+  } else {
+    "{whole}.{hundredths.zero_pad(2)}"
+  }
+}
+
+expect [quantity_text(1_200), quantity_text(2.5), quantity_text(0.05)] == ["1,200", "2.5", "0.05"]
 
 // This rounds down, so it never promises more time than there is.
 pub fn duration_text(length: Int) -> Text {

@@ -1,0 +1,99 @@
+// Tern has 40 of its 100 GB on board at 09:00, and gains 6 an hour.
+import test_tabs { BrowserTab, css }
+import server/scenarios { TestClient, wait }
+import ./account { joined, signed_in }
+import ./main { play }
+import ./passes { station, timing }
+import ./satellites { round_figures }
+import ./detail
+
+with scenarios
+
+pub fn entries_of(person: TestClient, id: Str) -> List<Entry> {
+  person.send(Server.detail.of(id, :days, none)).entries
+}
+
+// A change from the round figures, `after` so many minutes of the scene.
+pub fn update_to(figures: Figures, after: Int? = none) -> Edit<Update> {
+  Edit.of(round_figures().unchanged(), Update { figures, as_of: after.map(it => timing(it).start) })
+}
+
+fn headline(tab: BrowserTab) -> List<Text> { tab.texts(css(".stats dt + dd"))[..2].list() }
+
+test "an update holds from now on, and a correction from the start" with test_tabs {
+  play(() => {
+    at = station()
+    wait(5h)
+    tab = at.ann.open_tab("/satellites/{at.tern}")
+    tab.click("Update the figures")
+    expect tab.value("On board (GB)") == ""
+    tab.type("Fills at (GB a day)", "24")
+    tab.click("Update")
+    expect headline(tab) == ["70%", "In 1 d 6 h"]
+
+    tab.click("Correct the figures of Mon 1 Mar 09:00")
+    tab.type("On board (GB)", "10.5")
+    tab.click("Save")
+    expect headline(tab) == ["40%", "In 2 d 11 h"]
+    cells = tab.texts(css(".figures td:not(:last-child)"))
+    expect cells[..5] == ["Mon 1 Mar 14:00", "100 GB", "24 GB a day", "400 Mbit/s", "No reading"]
+    expect cells[5..] == ["Mon 1 Mar 09:00", "100 GB", "144 GB a day", "400 Mbit/s", "10.5 GB"]
+
+    tab.click("Remove the figures of Mon 1 Mar 14:00")
+    tab.click("Remove them")
+    expect headline(tab) == ["40%", "In 9 h 55 min"]
+    expect not tab.is_visible("Remove the figures of Mon 1 Mar 09:00")
+  })
+}
+
+test "a reading replaces the estimate from the time that it was taken" with test_tabs {
+  play(() => {
+    at = station()
+    wait(5h)
+    tab = at.ann.open_tab("/satellites/{at.tern}")
+    tab.click("Update the figures")
+    tab.type("On board (GB)", "4")
+    tab.type("As of (UTC)", "2027-03-01T08:59")
+    tab.click("Update")
+    expect tab.has_text(css("form"), "Choose a time from Mon 1 Mar 09:00 on")
+    tab.type("As of (UTC)", "2027-03-01T13:00")
+    tab.click("Update")
+    expect headline(tab) == ["10%", "In 15 h"]
+  })
+}
+
+test "figures aren't changed or removed from a screen that's out of date" {
+  play(() => {
+    at = station()
+    first = copy entries_of(at.ann, at.tern)[0]
+    removing = Server.entries.remove(at.tern, Seen.of(first))
+    expect at.ann.send(removing) fails e and e.message.contains("only figures")
+
+    _ = at.ann.send(Server.entries.add(at.tern, update_to(round_figures(fill: 24))))
+    stale = Server.entries.add(at.tern, update_to(round_figures(5)))
+    expect at.ann.send(stale) fails e and e.code == "changed_elsewhere"
+
+    correction = Edit.of(first.figures, round_figures(1))
+    _ = at.ann.send(Server.entries.correct(at.tern, first.id, correction))
+    expect at.ann.send(removing) fails e and e.code == "changed_elsewhere"
+  })
+}
+
+test "nobody but its representative changes a satellite's figures" with test_tabs {
+  play(() => {
+    at = station()
+    first = copy entries_of(at.ann, at.tern)[0]
+    correction = Edit.of(first.figures, round_figures(1))
+    for i, other in [joined("bo"), copy at.olga, signed_in("admin")] {
+      status = if i == 0 { 404 } else { 403 }
+      expect other.post_call(Server.entries.add(at.tern, update_to(first.figures))).status()
+        == status
+      expect other.post_call(Server.entries.correct(at.tern, first.id, correction)).status()
+        == status
+      expect other.post_call(Server.entries.remove(at.tern, Seen.of(first))).status() == status
+    }
+
+    tab = at.olga.open_tab("/satellites/{at.tern}")
+    expect not tab.is_visible("Update the figures") and tab.count(css(".figures button")) == 0
+  })
+}
