@@ -68,9 +68,9 @@ fieldset[name=code] { display: contents }
 .readout span { position: absolute; top: 0.25rem; left: 0.3rem; padding: 0.1rem 0.45rem; border-radius: 4px; font-size: 0.75rem; white-space: nowrap; color: var(--background); background: var(--foreground) }
 .readout.flipped span { left: auto; right: 0.3rem }
 .lane, .axis { position: relative }
-.pass-mark { position: absolute; top: 2px; display: grid; place-items: center; width: 14px; height: 18px; translate: -50% }
-.pass-mark.opens { cursor: pointer; border-radius: 4px }
-.pass-mark.opens:hover { background: var(--accent) }
+.pass-mark { position: absolute; top: 2px; translate: -50% }
+.pass-mark > * { display: grid; place-items: center; width: 14px; height: 18px; min-height: 0; padding: 0; border-radius: 4px }
+.pass-mark button:hover { background: var(--accent) }
 .pass-mark:has(.mark-critical, .mark-unreported) { z-index: 1 }
 .axis { height: 2.4rem; font-size: 0.75rem; color: var(--muted-foreground); white-space: nowrap }
 .axis > * { position: absolute; bottom: 0 }

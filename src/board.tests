@@ -75,9 +75,9 @@ test "the chart draws the backlog, its overflow and its passes, and follows a re
     expect drawn(tab, ".past") == "1320,600 1440,480"
     expect drawn(tab, ".future") == "1440,480 1560,360 1570,650 2220,0 2221,0 5760,0"
     expect (drawn(tab, ".overflow", "x"), drawn(tab, ".overflow", "width")) == ("2220", "3540")
-    expect tab.attribute(css(".pass-mark:has(.mark-unreported)"), "aria-label")
+    expect tab.attribute(css(".pass-mark:has(.mark-unreported) > *"), "aria-label")
       == "Mon 1 Mar 10:00 · No report · Counted as nothing sent"
-    expect tab.attribute(css(".pass-mark:has(.mark-critical)"), "aria-label")
+    expect tab.attribute(css(".pass-mark:has(.mark-critical) > *"), "aria-label")
       == "Mon 1 Mar 13:00 · Can't miss · 30 GB lost if missed"
     expect (tab.attribute(css(".pass-mark:has(.mark-critical)"), "style") else "").contains("27.08")
     expect tab.texts(css(".axis span")) == ["Mon 1 Mar", "Tue 2 Mar", "Wed 3 Mar", "Thu 4 Mar"]
@@ -132,7 +132,7 @@ test "an operator reports on a pass from its mark, which a representative can't"
     theirs.click(css(".pass-mark"))
     expect theirs.count(css("dialog")) == 0
 
-    tab.click(css(".pass-mark"))
+    tab.click(css(".pass-mark button"))
     tab.type("Minutes that worked", "0")
     tab.click("Save the report")
     expect tab.count(css(".lane .mark-failed")) == 1 and tab.is_visible("All are reported")

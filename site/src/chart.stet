@@ -73,16 +73,14 @@ view Overflows(points: List<Point>, period: Period) {
 view PassMark(pass: PassRow, period: Period, is_staff: Bool) {
   live words = "{time_text(pass.slot.start)} · {mark_of(pass).label} · {explanation(pass)}"
 
-  <span
-    class="pass-mark"
-    style.left="{period.percent(pass.slot.start)}%"
-    role="img"
-    aria-label={@words}
-    data-tip={@words}
-    class.opens={is_staff}
-    on.click={if is_staff { pass_dialog.open(pass.id) }}
-  >
-    <MarkShape mark={mark_of(pass)}/>
+  <span class="pass-mark" style.left="{period.percent(pass.slot.start)}%" data-tip={@words}>
+    if is_staff {
+      <button class="plain" tabindex="-1" aria-label={@words} on.click={pass_dialog.open(pass.id)}>
+        <MarkShape mark={mark_of(pass)}/>
+      </button>
+    } else {
+      <span role="img" aria-label={@words}><MarkShape mark={mark_of(pass)}/></span>
+    }
   </span>
 }
 
