@@ -78,6 +78,17 @@ pub fn satellite_to_edit(db: State, asking: Caller, id: Str) -> Opened {
   found
 }
 
+pub fn Caller.may_remove(self, found: Opened) -> Bool { @may_edit(found) or @is_manager() }
+
+pub fn satellite_to_remove(db: State, asking: Caller, id: Str) -> Opened {
+  found = satellite(db, asking, id)
+  if not asking.may_remove(found) {
+    fail calls.forbidden("Only this satellite's representative or a manager can remove it.")
+  }
+
+  found
+}
+
 pub fn Opened.save(self, edit db: State, take changed: Satellite) {
   db.satellites.put(@id, Private(@owner, changed))
 }

@@ -8,7 +8,7 @@ import ./entries { entries_of, update_to }
 import ./main { play }
 import ./passes { reporting, timing }
 import ./people { invited }
-import ./satellites { NewSatellite, add_satellite, round_figures }
+import ./satellites { NewSatellite, add_satellite, round_figures, seen_by }
 
 // This fails if a user can see or change what's another's, or use what's only for staff. It finds
 // each export by itself, so keep it when you replace the example. If the app is meant to share
@@ -39,7 +39,8 @@ test "only staff can tell what a member's email address is" with scenarios {
 
 // List what a lower role may use after `except`, so that a route that's added later is refused too.
 const only_for_managers = """
-  /_calls/sample/* /_calls/people/* except /_calls/people/list /_calls/people/invite /_calls/people/withdraw
+  /_calls/sample/* /_calls/satellites/hand_over
+  /_calls/people/* except /_calls/people/list /_calls/people/invite /_calls/people/withdraw
   /_calls/people/set_disabled
   """
 
@@ -54,7 +55,9 @@ fn set_up_users(name: Str) -> Customer {
   Customer {
     people: [user],
     staff: [copy admin, copy clerk],  // They may see every user's data.
-    staff_only: ["/_calls/people/*", "/_calls/passes/*", "/_calls/sample/*"],
+    staff_only: [
+      "/_calls/people/*", "/_calls/passes/*", "/_calls/sample/*", "/_calls/satellites/hand_over",
+    ],
     refused: [(signed_out, "/_calls/account/me"), (clerk, only_for_managers)],
     leavers: [(leaver, admin.new_call(Server.people.set_disabled(leaver_id, true)))],
   }
@@ -73,7 +76,15 @@ fn use_everything(owner: TestClient, operator: TestClient, name: Str) {
   _ = owner.send(
     Server.entries.correct(id, saved[1].id, Edit.of(saved[1].figures, round_figures(6)))
   )
+  _ = owner.send(Server.satellites.rename(id, Edit.of(naming, Naming {
+    ..naming,
+    mission: "Thaw",
+  })))
+
   owner.send(Server.entries.remove(id, Seen.of(saved[2])))
+
+  spare = add_satellite(owner, Name("{name}-spare"))
+  owner.send(Server.satellites.remove(seen_by(owner, spare)))
 
   pass = operator.send(Server.passes.add(id, timing(600), false))
   _ = operator.send(Server.passes.move(pass, Edit.of(timing(600), timing(700))))

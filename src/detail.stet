@@ -7,6 +7,7 @@ import ./board { Standing, standing }
 import ./curve { Point, curve }
 import ./forecast { Forecast }
 import ./records { Entry }
+import ./satellites { Listed }
 import ./schedule
 import ./state { State }
 import ./tracking { PassRow, Tracked, track }
@@ -16,6 +17,7 @@ pub data WhatIf { pass: PassRow, points: List<Point>, overflows_at: Int? }
 
 // `overflows_unaided_at` is when storage overflows if no pass from now on works.
 pub data Detail {
+  listed: Listed,
   period: Period,
   standing: Standing,
   passes: List<PassRow>,
@@ -23,6 +25,7 @@ pub data Detail {
   what_if: WhatIf?,
   entries: List<Entry>,
   may_edit: Bool,
+  may_remove: Bool,
 }
 
 // `missed` is the pass to try the forecast without. If it's none, or that pass is no longer to
@@ -34,6 +37,7 @@ export query of(user: User, db: State, now: Now, id: Text, zoom: Zoom, missed: T
   passes = schedule.recent_rows(db, tracked)
   over = tracked.passes.filter(it => it.pass.slot.end() <= period.now)
   Detail {
+    listed: satellites.listed(tracked.satellite),
     period,
     standing: standing(db, tracked, period),
     overflows_unaided_at: Forecast(tracked.satellite.saved, over, period.now)
@@ -42,6 +46,7 @@ export query of(user: User, db: State, now: Now, id: Text, zoom: Zoom, missed: T
     passes,
     entries: tracked.satellite.saved.entries,
     may_edit: caller.may_edit(tracked.satellite),
+    may_remove: caller.may_remove(tracked.satellite),
   }
 }
 

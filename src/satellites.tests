@@ -1,9 +1,12 @@
 import test_tabs { BrowserTab, css }
-import server/scenarios { TestClient, anonymous, kill, start }
+import server/scenarios { TestClient, anonymous, becomes_true, kill, start }
 import ../share/figures { Figures, FillRate, Name, OnBoard }
-import ./account { joined }
+import ./account { joined, signed_in }
 import ./main { play }
-import ./people { invited }
+import ./passes { reporting, station }
+import ./people { id_of, invited }
+import ./detail
+import ./schedule
 
 with scenarios
 
@@ -16,6 +19,10 @@ pub fn round_figures(on_board: OnBoard? = none, fill: FillRate = 144) -> Figures
 pub fn add_satellite(owner: TestClient, name: Name, figures: Figures = round_figures()) -> Text {
   naming = Naming { name, mission: "Ice Watch" }
   owner.send(Server.satellites.add(NewSatellite { naming, first: Update { figures } }))
+}
+
+pub fn seen_by(person: TestClient, id: Str) -> Seen<Listed> {
+  Seen.of(person.send(Server.detail.of(id, :days, none)).listed)
 }
 
 fn names_seen_by(person: TestClient) -> List<Text> {
@@ -75,5 +82,82 @@ test "a representative adds a satellite, and is told of each mistake" with test_
     tab.type("As of (UTC)", "2027-03-01T07:00")
     tab.click("Add to the board")
     expect tab.title() == "Tern" and tab.is_visible("52 GB of 100 GB")
+  })
+}
+
+test "a representative renames a satellite, and then removes it with its passes" with test_tabs {
+  play(() => {
+    at = station()
+    at.olga.send(reporting(at.olga, at.list_late(-60), 5))
+    kept = at.list(60, satellite: add_satellite(at.ann, "Skua"))
+    tab = at.ann.open_tab("/satellites/{at.tern}")
+    expect not tab.is_visible("Hand over")
+    tab.click("Rename")
+    tab.type("Satellite", "Tern-2")
+    tab.click("Save")
+    expect names_seen_by(at.olga) == ["Skua", "Tern-2"]
+
+    tab.click("Remove the satellite")
+    tab.click("Remove it")
+    expect tab.address() == "/" and tab.texts(css(".standing h3")) == ["Skua"]
+    expect at.olga.send(Server.schedule.list()).map(row => row.id) == [kept]
+  })
+}
+
+test "a satellite that's handed over leaves one representative's screen for another's"
+    with test_tabs {
+  play(() => {
+    (at, bo) = (station(), joined("bo"))
+    id = at.list(60)
+    (anns, tab) = (
+      at.ann.open_tab("/satellites/{at.tern}"),
+      signed_in("admin").open_tab("/satellites/{at.tern}"),
+    )
+    expect not tab.is_visible("Rename")
+    tab.click("Hand over")
+    tab.type("New representative", "bo (bo@example.com)")
+    tab.click("Hand it over")
+    expect tab.is_visible("Ice Watch · Represented by bo")
+    expect becomes_true(5s, () => anns.is_visible("That satellite isn't on your board."))
+    expect at.ann.send(Server.schedule.one(id)) is none
+    expect bo.send(Server.schedule.list()).map(row => row.id) == [id]
+  })
+}
+
+test "a satellite is only handed to someone who can sign in, by a manager who saw whose it was" {
+  play(() => {
+    (at, manager, (_, bo_id)) = (station(), signed_in("admin"), invited("bo"))
+    seen = seen_by(manager, at.tern)
+    for other in [copy at.ann, copy at.olga] {
+      expect other.send(Server.satellites.hand_over(seen, bo_id)) fails e and e.kind is :forbidden
+    }
+
+    manager.send(Server.people.invite("cy", "cy@example.com", :representative))
+    manager.send(Server.people.set_disabled(bo_id, true))
+    for id in [bo_id, id_of(manager, "cy"), "nobody"] {
+      expect manager.send(Server.satellites.hand_over(seen, id)) fails e
+        and e.message == "Choose someone who can sign in."
+    }
+
+    manager.send(Server.satellites.hand_over(seen, id_of(manager, "olga")))
+    expect manager.send(Server.satellites.remove(seen)) fails e and e.code == "changed_elsewhere"
+    expect manager.send(Server.satellites.hand_over(seen, id_of(manager, "ann"))) fails e
+      and e.code == "changed_elsewhere"
+  })
+}
+
+test "an operator can't rename or remove someone's satellite, but a manager can remove it"
+    with test_tabs {
+  play(() => {
+    at = station()
+    seen = seen_by(at.olga, at.tern)
+    renaming = Edit.of(seen.value.naming, Naming { name: "Mine", mission: "Mine" })
+    expect at.olga.send(Server.satellites.rename(at.tern, renaming)) fails e
+      and e.kind is :forbidden
+    expect at.olga.send(Server.satellites.remove(seen)) fails e and e.kind is :forbidden
+    expect not at.olga.open_tab("/satellites/{at.tern}").is_visible("Remove the satellite")
+
+    signed_in("admin").send(Server.satellites.remove(seen))
+    expect at.list(60) fails e and e.message == "That satellite isn't on your board."
   })
 }

@@ -19,12 +19,13 @@ pub SatelliteIndexes is store.Indexes<Text, Private<Satellite>> {
   fn add_keys(edit self, _id: Text, stored: Private<Satellite>) { @owner.add(stored.owner) }
 }
 
-// This keeps each satellite's passes together, in the order of their starts.
-pub data PassIndexes { start: store.Index<(Text, Int)> }
+// `start` keeps each satellite's passes together, in the order of their times.
+pub data PassIndexes { satellite: store.Index<Text>, start: store.Index<(Text, Int)> }
 
 pub PassIndexes is store.Indexes<Text, Private<Pass>> {
   fn add_keys(edit self, _id: Text, stored: Private<Pass>) {
     start = stored.read_for_index(@start).slot.start
+    @satellite.add(stored.owner)
     @start.add((stored.owner, start))
   }
 }
@@ -70,12 +71,16 @@ pub State is saved_state.Stored {
       only_own_name or tx.role >= Role.operator.rank(),
     )
 
-    adds_own = satellites.all_changes(before.satellites, (_, was, now) => {
-      was is not none or now is none or now?.owner == tx.user_id
+    owners_stay = satellites.all_changes(before.satellites, (_, was, now) => {
+      earlier = was else return now is none or now?.owner == tx.user_id
+      tx.role >= Role.manager.rank() or (now?.owner else tx.user_id) == earlier.owner
     })
 
-    kept_adds_own = tx.keeps_rule("nobody adds a satellite in someone else's name", adds_own)
-    proved require kept_adds_own
+    kept_owners = tx.keeps_rule(
+      "a satellite is its adder's, until they remove it or a manager removes it or hands it over",
+      owners_stay,
+    )
+    proved require kept_owners
 
     edits_own = satellites.all_changes(before.satellites, (_, was, now) => {
       (some(earlier), some(later)) = (was, now) else return true
@@ -86,7 +91,10 @@ pub State is saved_state.Stored {
       tx.keeps_rule("only its representative changes a satellite's name or figures", edits_own)
     proved require kept_edits_own
 
-    staff_only = passes.all_changes(before.passes, (_, _, _) => tx.role >= Role.operator.rank())
+    staff_only = passes.all_changes(before.passes, (_, was, now) => {
+      tx.role >= Role.operator.rank() or after.went_with_satellite(was, now)
+    })
+
     kept_staff_only = tx.keeps_rule("only staff list, move, cancel or report on a pass", staff_only)
     proved require kept_staff_only
 
@@ -94,6 +102,7 @@ pub State is saved_state.Stored {
       earlier = was else return true
       slot = inside(earlier).slot
       minute_of(tx.now) < slot.start
+        or after.went_with_satellite(was, now)
         or (now is some(later) and later.owner == earlier.owner and inside(later).slot == slot)
     })
 
@@ -118,6 +127,12 @@ pub State is saved_state.Stored {
     kept_has_satellite = checks.keeps_rule("every pass belongs to a satellite", has_satellite)
     proved require kept_has_satellite
 
+    leaves_no_passes = satellites.all_changes(before.satellites, (id, _, now) => {
+      now is not none or passes.count_by(it => it.satellite, id) == 0
+    })
+
+    checks.guard_rule("a satellite's passes go with it", leaves_no_passes)
+
     are_apart = passes.all_changes(before.passes, (id, _, now) => {
       stored = now else return true
       slot = inside(stored).slot
@@ -127,6 +142,10 @@ pub State is saved_state.Stored {
 
     checks.guard_rule("a satellite is never in two passes at once", are_apart)
   }
+}
+
+fn State.went_with_satellite(self, was: Private<Pass>?, now: Private<Pass>?) -> Bool {
+  now is none and was is some(earlier) and not @satellites.has(earlier.owner)
 }
 
 // The rules have to read everyone's rows. A claim in main.stet keeps other code from calling this.

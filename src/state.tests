@@ -43,6 +43,23 @@ test "nobody adds a satellite in someone else's name" {
   expect not is_allowed("bo", role, db => db.satellites.put("skua", satellite_of("ann")))
 }
 
+test "only a manager hands a satellite over" {
+  (user, role) = each(("ann", Role.representative), ("bo", Role.operator), ("max", Role.manager))
+  may = role is :manager
+  expect is_allowed(user, role, db => db.satellites.put("tern", satellite_of("bo"))) == may
+}
+
+fn remove_tern(edit db: State) {
+  db.satellites.remove("tern")
+  db.passes.clear()
+}
+
+test "only its representative or a manager removes a satellite, and its passes go with it" {
+  expect is_allowed("ann", remove_tern) and is_allowed("max", :manager, remove_tern)
+  expect not is_allowed("bo", each(Role.representative, Role.operator), remove_tern)
+  expect not is_allowed("ann", db => db.satellites.remove("tern"))
+}
+
 test "only its representative changes a satellite's name or figures" {
   renamed = satellite_of("ann", "Skua")
   expect is_allowed("ann", db => db.satellites.put("tern", renamed))

@@ -81,7 +81,7 @@ view AsOfField(edit as_of: Draft<Utc?>) {
   />
 }
 
-view NamingFields(edit naming: Draft<Naming>) {
+pub view NamingFields(edit naming: Draft<Naming>) {
   <div class="pair">
     <Field label="Satellite" value={edit @naming.name} required autofocus/>
     <Field label="Mission" value={edit @naming.mission} required/>

@@ -7,6 +7,7 @@ import ./figures_panel { FiguresPanel }
 import ./forecast_panel { ForecastPanel, OutlookFigures }
 import ./layout { Shell }
 import ./listing_forms { ListPass }
+import ./manage_panel { ManagePanel }
 import ./pass_tabs { PassTab, PassTabs }
 import ./satellite_forms { UpdateFigures }
 
@@ -49,6 +50,13 @@ view SatelliteScreen(
       <PassTabs passes={@shown.passes} is_fleet={false} is_staff={@me.is_staff} show={edit @show}/>
     </section>
     <FiguresPanel id={id} history={@shown.entries} may_edit={@shown.may_edit}/>
+    if @shown.may_remove {
+      <ManagePanel
+        satellite={@shown.listed}
+        may_edit={@shown.may_edit}
+        is_manager={@me.is_manager}
+      />
+    }
   </main>
 
   which = @open_form else return
