@@ -56,3 +56,4 @@ A representative can't find out anything about another's satellites, not even th
 - A reading of what's on board replaces the estimate at its time, and leaves earlier losses counted. With no first reading, storage starts out empty. If storage shrinks below the backlog, the excess is lost.
 - If figures are entered during a pass, what's at stake in it covers only the minutes after them.
 - Removing a satellite removes its figures, passes and reports for good. One is only handed to someone who can sign in.
+- A pasted schedule is listed whole or not at all. A line that's the same as a listed pass is skipped.

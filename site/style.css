@@ -32,6 +32,7 @@ fieldset[name=code] { display: contents }
 
 /* Forms */
 .form-dialog { width: 34rem }
+.schedule { min-height: 9rem; max-height: 40dvh; font-family: ui-monospace, monospace }
 .apart { margin-inline-end: auto }
 .pair { display: grid; grid-template-columns: repeat(auto-fit, minmax(12rem, 1fr)); gap: 1rem }
 

@@ -86,6 +86,7 @@ fn use_everything(owner: TestClient, operator: TestClient, name: Str) {
   spare = add_satellite(owner, Name("{name}-spare"))
   owner.send(Server.satellites.remove(seen_by(owner, spare)))
 
+  _ = operator.send(Server.passes.add_many(id, "2027-03-03 10:00 10"))
   pass = operator.send(Server.passes.add(id, timing(600), false))
   _ = operator.send(Server.passes.move(pass, Edit.of(timing(600), timing(700))))
   operator.send(reporting(operator, operator.send(Server.passes.add(id, timing(-60), true)), 7))

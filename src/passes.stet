@@ -5,6 +5,7 @@ import server/private_rows { Private }
 import ../share/minutes { Minute, day, minute_of, time_text }
 import ../share/slots { Outcome, Slot, Timing }
 import ./access { Opened }
+import ./pasted { read_slot }
 import ./records { Pass, Report }
 import ./state { State }
 
@@ -30,6 +31,41 @@ export mutation add(
   if objection(db, satellite, id, slot, now) is some(reason) { fail calls.invalid(reason) }
   db.passes.insert(id, Private(satellite.id, Pass { slot }))
   id
+}
+
+pub data Pasted { added: Int = 0, already_listed: Int = 0 }
+
+// Lists a pass for each line, or none of them if any line is wrong. A line that's just the same as
+// a listed pass is skipped, since one week's predictions often run into the next's.
+export mutation add_many(edit db: State, edit tx: Tx, satellite_id: Text, lines: Text) -> Pasted {
+  satellite = access.satellite_to_schedule(db, access.writer(tx), satellite_id)
+  if lines.is_blank() {
+    fail calls.invalid("Paste at least one pass.", field: "lines")
+  }
+
+  var counts = Pasted {}
+  for i, line in lines.lines() {
+    invariant db.has_honest_reports_since(old db, minute_of(tx.now), tx.user_id)
+
+    if line.is_blank() { continue }
+    slot = read_slot(line) else fail line_refusal(i, "Write it like 2027-03-01 14:20 11.")
+    if satellite.passes_overlapping(db, slot).any(it => it.pass.slot == slot) {
+      counts.already_listed += 1
+      continue
+    }
+
+    (id, now) = (tx.new_id(), minute_of(tx.now))
+    if slot.end() <= now { fail line_refusal(i, "That pass is already over.") }
+    if objection(db, satellite, id, slot, now) is some(reason) { fail line_refusal(i, reason) }
+    db.passes.insert(id, Private(satellite.id, Pass { slot }))
+    counts.added += 1
+  }
+
+  counts
+}
+
+fn line_refusal(index: Int, reason: Str) -> calls.CallError {
+  calls.invalid("Line {index + 1}: {reason} Nothing was listed.", field: "lines")
 }
 
 export mutation move(edit db: State, edit tx: Tx, id: Text, change: Edit<Timing>) -> Timing {

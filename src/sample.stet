@@ -45,12 +45,12 @@ export mutation load(edit db: State, edit tx: Tx) {
 
   (now, manager_id) = (minute_of(tx.now), copy tx.user_id)
   for sample in Sample.all {
-    invariant only_adds_honest_reports(db, old db, now, manager_id)
+    invariant db.has_honest_reports_since(old db, now, manager_id)
 
     id = tx.new_id()
     db.satellites.insert(id, Private(manager_id, sample.satellite(now)))
     for (slot, outcome) in sample.passes(now) {
-      invariant only_adds_honest_reports(db, old db, now, manager_id)
+      invariant db.has_honest_reports_since(old db, now, manager_id)
 
       var pass = Pass { slot }
       if slot.end() <= now and outcome is some(known) {
@@ -58,16 +58,6 @@ export mutation load(edit db: State, edit tx: Tx) {
       }
 
       db.passes.insert(tx.new_id(), Private(id, pass))
-    }
-  }
-}
-
-// This is what the store's rule about reports needs to know of those loops.
-spec fn only_adds_honest_reports(db: State, before: State, now: Int, reporter_id: Str) -> Bool {
-  every id: Text {
-    if db.passes.row(id) is some(row) and state.inside(row).report is some(report) {
-      identical(before.passes.row(id), some(row))
-        or (state.inside(row).slot.end() <= now and report.reporter_id == reporter_id)
     }
   }
 }

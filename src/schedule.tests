@@ -185,3 +185,23 @@ test "one press reports that a whole pass worked, but never over someone else's 
     expect per.send(Server.schedule.list()).map(row => Int(row.outcome?.worked else -1)) == [10, 3]
   })
 }
+
+test "an operator pastes a satellite's schedule, part of which is listed already" {
+  play(() => {
+    at = station()
+    (_, _) = (at.list(hour), add_satellite(at.ann, "Auk"))
+    tab = at.olga.open_tab("/satellites/{at.tern}")
+    tab.click("Paste a schedule")
+    tab.type(
+      "One pass on each line",
+      "2027-03-01 13:00 5\n2027-03-01 10:00 10\n2027-03-01 11:30 2\n",
+    )
+    tab.click("List them")
+    expect tab.is_visible("Listed 2 passes. Skipped 1 already listed.")
+    expect pass_rows(tab) == [
+      "Mon 1 Mar 10:00: Can't miss 30 GB lost if missed",
+      "Mon 1 Mar 11:30: Can't miss 6 GB lost if missed",
+      "Mon 1 Mar 13:00: Can't miss 15 GB lost if missed",
+    ]
+  })
+}

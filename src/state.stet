@@ -148,8 +148,23 @@ fn State.went_with_satellite(self, was: Private<Pass>?, now: Private<Pass>?) -> 
   now is none and was is some(earlier) and not @satellites.has(earlier.owner)
 }
 
+// This is what the store's rule about reports needs to know of a loop that adds passes.
+pub spec fn State.has_honest_reports_since(
+  self,
+  before: State,
+  now: Int,
+  reporter_id: Str,
+) -> Bool {
+  every id: Text {
+    if @passes.row(id) is some(row) and inside(row).report is some(report) {
+      identical(before.passes.row(id), some(row))
+        or (inside(row).slot.end() <= now and report.reporter_id == reporter_id)
+    }
+  }
+}
+
 // The rules have to read everyone's rows. A claim in main.stet keeps other code from calling this.
-pub fn inside<T>(stored: Private<T>) -> read T {
+fn inside<T>(stored: Private<T>) -> read T {
   stored.read(private_rows.read_as(stored.owner)) else panic("a row's owner can read it")
 }
 

@@ -1,11 +1,30 @@
 // The forms in which an operator lists passes.
+import icons { Icon }
 import widgets/toasts
-import ../../src/passes
+import ../../src/passes { Pasted }
 import ../../src/satellites
 import ./form_parts { Field, FormButtons, FormDialog }
 
-// `chosen` is the id of the satellite to begin with.
-pub view ListPass(chosen: Str = "", on.close) {
+// `chosen` is the id of the satellite that the forms begin with.
+pub view ListingButtons(chosen: Str = "") {
+  var is_listing = false
+  var is_pasting = false
+
+  <button on.click={@is_pasting = true}>
+    <Icon name={icons.clipboard_paste}/>"Paste a schedule"
+  </button>
+  <button class="primary" on.click={@is_listing = true}>
+    <Icon name={icons.plus}/>"List a pass"
+  </button>
+  if @is_listing {
+    <ListPass chosen={chosen} on.close={@is_listing = false}/>
+  }
+  if @is_pasting {
+    <PasteSchedule chosen={chosen} on.close={@is_pasting = false}/>
+  }
+}
+
+view ListPass(chosen: Str, on.close) {
   <FormDialog title="List a pass" on.close={on.close()}>
     // allow(unchecked-edit): It adds a pass, and only suggests which satellite's.
     <form
@@ -24,6 +43,42 @@ pub view ListPass(chosen: Str = "", on.close) {
       <FormButtons accept="List it" on.close={on.close()}/>
     </form>
   </FormDialog>
+}
+
+view PasteSchedule(chosen: Str, on.close) {
+  <FormDialog title="Paste a schedule" on.close={on.close()}>
+    // allow(unchecked-edit): It adds passes, and only suggests which satellite's.
+    <form
+      on.submit={
+        counts = await Server.passes.add_many(form)
+        toasts.show(summary(counts), kind: :success)
+        await on.close()
+      }
+    >
+      <SatelliteChoice chosen={chosen}/>
+      <div>
+        <label>
+          "One pass on each line"
+          <textarea
+            name="lines"
+            class="schedule"
+            placeholder="2027-03-01 14:20 11"
+            required
+          ></textarea>
+        </label>
+        <small class="muted">
+          "The date, the start in UTC and the minutes, with spaces, commas or tabs between them."
+        </small>
+      </div>
+      <FormButtons accept="List them" on.close={on.close()}/>
+    </form>
+  </FormDialog>
+}
+
+fn summary(counts: Pasted) -> Text {
+  added = "Listed {counts.added.with_noun("pass", "passes")}."
+  if counts.already_listed == 0 { return added }
+  "{added} Skipped {counts.already_listed} already listed."
 }
 
 view SatelliteChoice(chosen: Str) {

@@ -1,17 +1,14 @@
 // One satellite's forecast and passes.
-import icons { Icon }
 import ../../share/period { Zoom }
 import ../../src/account
 import ../../src/detail
 import ./figures_panel { FiguresPanel }
 import ./forecast_panel { ForecastPanel, OutlookFigures }
 import ./layout { Shell }
-import ./listing_forms { ListPass }
+import ./listing_forms { ListingButtons }
 import ./manage_panel { ManagePanel }
 import ./pass_tabs { PassTab, PassTabs }
 import ./satellite_forms { UpdateFigures }
-
-type OpenForm = list_pass | update_figures
 
 view SatelliteScreen(
   id: Text,
@@ -22,7 +19,7 @@ view SatelliteScreen(
   live me = await Server.account.me()
   live shown = await Server.detail.of(id, @zoom, @missed)
   live naming = @shown.standing.naming
-  var open_form: OpenForm? = none
+  var is_updating = false
 
   <title>{@naming.name}</title>
   <main class="flow">
@@ -32,16 +29,11 @@ view SatelliteScreen(
         <p>"{@naming.mission} · Represented by {@shown.standing.representative}"</p>
       </hgroup>
       if @shown.may_edit {
-        <button class.primary={not @me.is_staff} on.click={@open_form = :update_figures}>
+        <button class.primary={not @me.is_staff} on.click={@is_updating = true}>
           "Update the figures"
         </button>
       }
-      if @me.is_staff {
-        <button class="primary" on.click={@open_form = :list_pass}>
-          <Icon name={icons.plus}/>
-          "List a pass"
-        </button>
-      }
+      if @me.is_staff { <ListingButtons chosen={id}/> }
     </header>
     <OutlookFigures shown={@shown}/>
     <ForecastPanel shown={@shown} is_staff={@me.is_staff} zoom={edit @zoom} missed={edit @missed}/>
@@ -59,16 +51,7 @@ view SatelliteScreen(
     }
   </main>
 
-  which = @open_form else return
-
-  match which {
-    :list_pass => <ListPass chosen={id} on.close={@open_form = none}/>
-    :update_figures => {
-      <UpdateFigures
-        id={id}
-        latest={@shown.entries[@shown.entries.size - 1]}
-        on.close={@open_form = none}
-      />
-    }
+  if @is_updating and @shown.entries.last() is some(latest) {
+    <UpdateFigures id={id} latest={latest} on.close={@is_updating = false}/>
   }
 }
