@@ -3,7 +3,7 @@
 ## Open questions
 The brief is silent on these. Each says what the app does today.
 
-- **How far ahead does "can't be missed" look?** Every satellite overflows some time after its last listed pass, so there has to be an end. It's three days from now, or the end of that satellite's last listed pass if that's later.
+- **How far ahead does "can't be missed" look?** Every satellite overflows some time after its last listed pass, so there has to be an end. It's three days from now, or a day after that satellite's last listed pass if that's later.
 - **How much does a minute of a pass deliver?** The representative enters a downlink rate beside the storage size and the fill rate.
 - **Which minutes of a partly working pass worked?** A report only says how many, so they're taken to be the first ones.
 - **Can the station take two satellites at once?** It's taken to have enough antennas. Only two passes of the same satellite can't overlap.

@@ -16,7 +16,7 @@ fn minute_at(date: time.Date, time_of_day: time.TimeOfDay) -> Minute {
   minute_of(date.at(time_of_day))
 }
 
-fn date_of(minute: Int) -> time.Date { time.date(Moment.from_seconds(minute * 60)) }
+pub fn date_of(minute: Int) -> time.Date { time.date(Moment.from_seconds(minute * 60)) }
 
 // As in "09:05".
 pub fn clock_text(minute: Int) -> Text {
@@ -24,13 +24,12 @@ pub fn clock_text(minute: Int) -> Text {
 }
 
 // As in "Mon 1 Mar".
-pub fn day_text(minute: Int) -> Text {
-  date = date_of(minute)
+pub fn day_text(date: time.Date) -> Text {
   weekday = ["Mon", "Tue", "Wed", "Thu", "Fri", "Sat", "Sun"][date.weekday() - 1]
   "{weekday} {date.day} {time.month_names[date.month - 1].first_bytes(3)}"
 }
 
-pub fn time_text(minute: Int) -> Text { "{day_text(minute)} {clock_text(minute)}" }
+pub fn time_text(minute: Int) -> Text { "{day_text(date_of(minute))} {clock_text(minute)}" }
 
 // A minute as a `datetime-local` field holds it. A Moment there would be read in the device's zone.
 pub data Utc { minute: Minute }

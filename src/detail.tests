@@ -43,11 +43,11 @@ test "the chart tries the forecast without the next pass that can't be missed, o
     skua = add_satellite(at.ann, "Skua", round_figures(40, fill: 24))
     (_, _) = (at.list(hour, 1, skua), at.list(50 * hour, 60, skua))
     tab = at.ann.open_tab("/satellites/{skua}")
-    expect tab.is_visible("Storage overflows in 2 d 15 h, and 9 GB more is lost.")
+    expect tab.is_visible("Storage overflows in 2 d 15 h, and 12 GB more is lost.")
     expect drawn(tab, ".missed") == "4440,130 5220,0 5221,0 5760,0"
 
     tab.type("What if this pass is missed?", "Mon 1 Mar 10:00 · Spare")
-    expect tab.is_visible("Nothing more is lost in the next 3 days.")
+    expect tab.is_visible("Nothing more is lost before Thu 4 Mar.")
     expect drawn(tab, ".missed").starts_with("1500,590 4440,100 ")
   })
 }

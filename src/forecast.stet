@@ -5,22 +5,23 @@ import ./records { NumberedPass, Satellite }
 import ./stakes { stakes }
 import ./timeline { Contact, Timeline }
 
-// Losses are looked for this far ahead, or to the end of the last listed pass if that's later.
+// Losses are looked for this far ahead, and for at least a day after each listed pass.
 const look_ahead = 3 * day
 
 // An overflow that's further off than this isn't given a time.
 const furthest = 365 * day
 
-// `stakes` has, by id, each pass that can't be missed, and how much more is lost if it is.
-pub data Forecast { now: Int, timeline: Timeline, stakes: Map<Text, Grains> }
+// `stakes` has, by id, each pass that can't be missed, and how much more is lost by `horizon` if it
+// is.
+pub data Forecast { now: Int, horizon: Int, timeline: Timeline, stakes: Map<Text, Grains> }
 
 // `passes` are in the order of their times.
 pub fn Forecast.new(satellite: Satellite, passes: [NumberedPass], clock: Minute) -> Forecast {
   // The latest entry is only ahead of the clock if that has been set back.
   now = max(clock, satellite.latest().from)
-  horizon = max(now + look_ahead, passes.last()?.pass.slot.end() else 0)
+  horizon = max(now + look_ahead, (passes.last()?.pass.slot.end() else 0) + day)
   timeline = Timeline(satellite.entries, contacts(passes, now), max(horizon, now + furthest))
-  Forecast { now, stakes: passes_at_stake(timeline, now, horizon), timeline }
+  Forecast { now, horizon, stakes: passes_at_stake(timeline, now, horizon), timeline }
 }
 
 fn contacts(passes: [NumberedPass], now: Minute) -> List<Contact> {

@@ -56,13 +56,20 @@ test "only the last pass before storage fills can't be missed" {
   // 24 GB a day fills it at hour 60. Either pass could empty it, but the second has to carry it on.
   slow = tracked([entry(0, round_figures(40, fill: 24))])
   expect Forecast(slow, [pass_at(10 * hour, 60), pass_at(50 * hour, 60)], 0).stakes.is_empty()
-  expect Forecast(slow, [pass_at(50 * hour, 60)], 0).stakes.into_list() == [("3000", 12 * gb)]
+  expect Forecast(slow, [pass_at(50 * hour, 60)], 0).stakes.into_list() == [("3000", 15 * gb)]
 }
 
 test "a pass that's weeks away is judged too" {
   slow = tracked([entry(0, round_figures(0, fill: 5))])
   passes = [pass_at(19 * day, 60), pass_at(25 * day, 60)]
   expect Forecast(slow, passes, 0).stakes.get("{19 * day}") == 25 * gb
+}
+
+test "the last listed pass can't be missed if storage would fill within a day of it" {
+  // This fills at hour 100.
+  slow = tracked([entry(0, round_figures(0, fill: 24))])
+  expect Forecast(slow, [pass_at(90 * hour, 60)], 0).stakes.get("5400") == 15 * gb
+  expect Forecast(slow, [pass_at(75 * hour, 60)], 0).stakes.is_empty()
 }
 
 test "a satellite that collects nothing never overflows, even when it's full" {
@@ -171,7 +178,7 @@ test "the forecast agrees with a replay of every minute" (
   set_time_limit(2m)
   given = history(first, later, drawn, wait)
   (now, forecast) = (given.now, Forecast(given.satellite, given.passes, given.now))
-  end = max(now + 3 * day, given.passes.map(it => it.pass.slot.end()).max() else 0)
+  end = max(now + 3 * day, given.passes.map(it => it.pass.slot.end() + day).max() else 0)
   (seen, outlook) = (replay(given, end), forecast.outlook())
 
   expect (outlook.backlog, outlook.lost) == seen[now]

@@ -53,12 +53,12 @@ test "each tab has its own passes, with what each did or stands to lose" {
     expect not tab.is_visible("List a pass")
     expect tab.texts(role(:tab)) == ["Upcoming 2", "Can't miss 1", "No report 1", "Reported 3"]
     expect pass_rows(tab) == [
-      "Mon 1 Mar 10:00: Spare No loss if missed",
-      "Wed 3 Mar 11:00: Can't miss 9 GB lost if missed",
+      "Mon 1 Mar 10:00: Spare A miss adds no loss before Thu 4 Mar",
+      "Wed 3 Mar 11:00: Can't miss 12 GB lost if missed",
     ]
 
     tab.click("Can't miss 1")
-    expect pass_rows(tab) == ["Wed 3 Mar 11:00: Can't miss 9 GB lost if missed"]
+    expect pass_rows(tab) == ["Wed 3 Mar 11:00: Can't miss 12 GB lost if missed"]
     tab.click("No report 1")
     expect pass_rows(tab) == ["Mon 1 Mar 08:00: No report Counted as nothing sent"]
     tab.click("Reported 3")

@@ -1,7 +1,8 @@
 // A satellite with its passes and its forecast, from which each screen's answer is made.
 import fields
+import time
 import ../share/amounts { Grains }
-import ../share/minutes { minute_of }
+import ../share/minutes { date_of, minute_of }
 import ../share/slots { Outcome, Slot, Stage }
 import ./access { Caller, Opened }
 import ./account
@@ -24,7 +25,7 @@ pub fn track_fleet(db: State, asking: Caller, now: Moment) -> List<Tracked> {
   access.fleet(db, asking).map(satellite => track(db, satellite, now))
 }
 
-// A pass as it's shown. `stake` is how much more is lost if it's missed, or none if it can be.
+// A pass as it's shown. `stake` is how much more is lost by `horizon` if it's missed, if any is.
 pub data PassRow {
   key id: Text,
   satellite_id: Text,
@@ -32,6 +33,7 @@ pub data PassRow {
   slot: Slot,
   stage: Stage,
   stake: Grains?,
+  horizon: time.Date,
   outcome: Outcome?,
   reporter: Text,
 }
@@ -51,6 +53,7 @@ pub fn Tracked.rows(self, db: State, is_wanted: fn(NumberedPass, Stage) -> Bool)
       slot: it.pass.slot,
       stage,
       stake: @forecast.stakes.get(it.id),
+      horizon: date_of(@forecast.horizon),
       outcome: it.pass.report?.outcome,
       reporter: account.name_of(db, it.pass.report?.reporter_id else ""),
     })

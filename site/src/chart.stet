@@ -1,6 +1,6 @@
 // A satellite's backlog through time, with its passes marked underneath. The drawing stretches to
 // fit its box, so the words and the marks are HTML that's placed over it.
-import ../../share/minutes { day_text, time_text }
+import ../../share/minutes { date_of, day_text, time_text }
 import ../../share/period { Period }
 import ../../src/board { Standing }
 import ../../src/curve { Point }
@@ -88,7 +88,7 @@ pub view Axis(period: Period) {
   <div class="axis" aria-hidden="true">
     // A label that starts close to the right edge wouldn't fit.
     for minute in period.midnights() if period.percent(minute) < 90.0 {
-      <span style.left="{period.percent(minute)}%">{day_text(minute)}</span>
+      <span style.left="{period.percent(minute)}%">{day_text(date_of(minute))}</span>
     }
     <b style.left="{period.percent(period.now)}%">"Now"</b>
   </div>

@@ -1,5 +1,5 @@
 // One satellite's forecast, in figures and as a large chart on which to try missing a pass.
-import ../../share/minutes { time_text }
+import ../../share/minutes { day_text, time_text }
 import ../../share/period { Zoom }
 import ../../src/detail { Detail, WhatIf }
 import ./chart { Axis, Chart, Legend }
@@ -98,8 +98,8 @@ view WhatIfChoice(shown: Detail, on.choose: Text) {
 }
 
 fn consequence(tried: WhatIf, now: Int) -> Text {
-  (some(stake), some(minute)) =
-    (tried.pass.stake, tried.overflows_at) else return "Nothing more is lost in the next 3 days."
+  (some(stake), some(minute)) = (tried.pass.stake, tried.overflows_at)
+    else return "Nothing more is lost before {day_text(tried.pass.horizon)}."
   when = if minute <= now {
     "is overflowing now"
   } else {

@@ -1,5 +1,5 @@
 // How a pass is marked, wherever it's shown.
-import ../../share/minutes { time_text }
+import ../../share/minutes { day_text, time_text }
 import ../../src/schedule { PassRow }
 import ./wording { amount_text }
 
@@ -30,7 +30,7 @@ pub fn explanation(pass: PassRow) -> Text {
   if pass.stake is some(stake) {
     "{amount_text(stake)} lost if missed"
   } else {
-    "No loss if missed"
+    "A miss adds no loss before {day_text(pass.horizon)}"
   }
 }
 
