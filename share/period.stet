@@ -27,7 +27,7 @@ pub fn Period.minute_across(self, fraction: F64) -> Int {
 
 // The midnights in the period, thinned to a number that can be labeled.
 pub fn Period.midnights(self) -> List<Int> {
-  step = (@width() / day).ceil_div(6) * day
+  step = (@width() / day).ceil_div(4) * day
   var found = List<Int>(), minute = @from.ceil_div(step) * step
   while minute < @to {
     found.push(minute)

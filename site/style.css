@@ -97,9 +97,6 @@ fieldset[name=code] { display: contents }
 .summary h3 a:hover { text-decoration: underline }
 .rank { position: absolute; inset-inline-start: 0; font-size: 1rem; line-height: 1.5rem; font-weight: 600; color: var(--muted-foreground) }
 .summary .verdict { margin-top: 0.35rem; font-size: 0.95rem; font-weight: 600 }
-@media (width < 44rem) {
-  .standing { grid-template-columns: minmax(0, 1fr) }
-}
 
 /* One satellite */
 .scaled { --chart-height: 15rem; display: grid; grid-template-columns: auto minmax(0, 1fr); gap: 0.4rem 0.5rem }
@@ -107,3 +104,13 @@ fieldset[name=code] { display: contents }
 .scale { display: grid; align-content: space-between; height: calc(var(--chart-height) + 1rem); margin-top: -0.5rem; font-size: 0.75rem; line-height: 1rem; text-align: end; color: var(--muted-foreground) }
 .what-if { padding-top: 1rem; border-top: 1px solid var(--border) }
 .what-if select { width: auto }
+
+/* Phones */
+@media (width < 44rem) {
+  .standing { grid-template-columns: minmax(0, 1fr) }
+  .stats dt + dd { font-size: 1.35rem }
+  .axis { font-size: 0.68rem }
+  .scaled { --chart-height: 11rem }
+  .passes .pass-status > .muted { display: block }
+  [role=tablist] { gap: 0.6rem; font-size: 0.85rem }
+}

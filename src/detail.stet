@@ -12,7 +12,7 @@ import ./schedule
 import ./state { State }
 import ./tracking { PassRow, Tracked, track }
 
-// The backlog from the start of one pass on, if that's missed.
+// The backlog if one pass is missed, from its start until it makes no more difference.
 pub data WhatIf { pass: PassRow, points: List<Point>, overflows_at: Int? }
 
 // `overflows_unaided_at` is when storage overflows if no pass from now on works.
@@ -59,9 +59,11 @@ fn pass_to_try(passes: [PassRow], period: Period, missed: Text?) -> PassRow? {
 fn what_if(tracked: Tracked, pass: PassRow, period: Period) -> WhatIf {
   others = tracked.passes.filter(it => it.id != pass.id)
   without = Forecast(tracked.satellite.saved, others, period.now)
-  WhatIf {
-    pass,
-    points: curve(without.timeline, pass.slot.start, period.to),
-    overflows_at: without.outlook().overflows_at,
-  }
+  var points = curve(without.timeline, pass.slot.start, period.to)
+  rejoins = points.find_where(it => {
+    it.at >= pass.slot.end() and it.backlog == tracked.forecast.timeline.storage_at(it.at).backlog
+  })
+
+  if rejoins is some(last) { points.truncate(last + 1) }
+  WhatIf { pass, points, overflows_at: without.outlook().overflows_at }
 }

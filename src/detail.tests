@@ -48,7 +48,7 @@ test "the chart tries the forecast without the next pass that can't be missed, o
 
     tab.type("What if this pass is missed?", "Mon 1 Mar 10:00 · Spare")
     expect tab.is_visible("Nothing more is lost before Thu 4 Mar.")
-    expect drawn(tab, ".missed").starts_with("1500,590 4440,100 ")
+    expect drawn(tab, ".missed") == "1500,590 4440,100 4470,995 4471,1000"
   })
 }
 

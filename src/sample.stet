@@ -73,7 +73,7 @@ fn Sample.satellite(self, now: Minute) -> Satellite {
 // Each comes with what's reported of it, if it's over.
 fn Sample.passes(self, now: Minute) -> List<(Slot, Outcome?)> {
   var found = List<(Slot, Outcome?)>()
-  for number in -3 * day / @spacing..5 * day / @spacing {
+  for number in -3 * day / @spacing..8 * day / @spacing {
     start = now + @next + number * @spacing
     slot = Slot { start, minutes: 9 + (number * 3).floor_mod(4) }
     match fate(self, number) {

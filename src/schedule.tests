@@ -100,12 +100,12 @@ test "an operator reports on a pass, and another corrects it" {
     expect tab.is_visible("Every past pass has been reported on.")
 
     other = invited("per", :operator).0.open_tab("/passes?show=reported")
-    expect other.texts(css("td.wrap")) == ["Ice on the dish. olga"]
+    expect other.texts(css("td.wrap, td.reporter")) == ["Ice on the dish.", "olga"]
     other.click("Correct Tern, Mon 1 Mar 08:00")
     other.type("Minutes that worked", "6")
     other.click("Save the report")
     expect pass_rows(other) == ["Mon 1 Mar 08:00: Part worked 6 of 10 min"]
-    expect other.texts(css("td.wrap")) == ["Ice on the dish. per"]
+    expect other.texts(css("td.wrap, td.reporter")) == ["Ice on the dish.", "per"]
   })
 }
 

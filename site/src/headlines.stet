@@ -27,11 +27,7 @@ pub view Headlines(board: Board) {
 }
 
 fn from_satellites(count: Int) -> Text {
-  if count == 0 {
-    "It all fits on board"
-  } else {
-    "From {count.with_noun("satellite", "satellites")}"
-  }
+  if count == 0 { "From no satellite" } else { "From {count.with_noun("satellite", "satellites")}" }
 }
 
 view NextCritical(passes: List<PassRow>, now: Int) {

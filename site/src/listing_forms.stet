@@ -67,7 +67,7 @@ view PasteSchedule(chosen: Str, on.close) {
           ></textarea>
         </label>
         <small class="muted">
-          "The date, the start in UTC and the minutes, with spaces, commas or tabs between them."
+          "The date, the start in UTC and the minutes. Commas or tabs may separate them."
         </small>
       </div>
       <FormButtons accept="List them" on.close={on.close()}/>

@@ -1,6 +1,6 @@
 // A table of passes.
 import calls
-import extra/data_table { Column, column }
+import extra/data_table { Column, Query, column }
 import widgets/toasts
 import ../../share/minutes { time_text }
 import ../../share/slots { Outcome }
@@ -17,11 +17,14 @@ pub view PassTable(
   is_newest_first: Bool,
   empty: Str,
 ) {
+  var query = Query { page_size: if is_fleet { 25 } else { 10 } }
   live table = data_table.table(
     passes,
     pass => pass.id,
     columns(is_fleet, is_staff, has_reports: passes.any(it => it.outcome is not none)),
+    @query,
     default_sort: if is_newest_first { "-slot.start" } else { "slot.start" },
+    on.query: @query = value,
   )
 
   if is_fleet {
@@ -37,17 +40,13 @@ pub view PassTable(
         "satellite" => <a href="/satellites/{pass.satellite_id}">{pass.satellite}</a>
         "slot.minutes" => "{pass.slot.minutes} min"
         "status" => <PassStatus pass={pass}/>
-        "reporter" => <ReportNote pass={pass}/>
+        "note" => "{pass.outcome?.note else ""}"
+        "reporter" => "{pass.reporter}"
         else => <PassButtons pass={pass}/>
       }
     }
   </data_table.Table>
   if not passes.is_empty() { <data_table.Footer table={@table}/> }
-}
-
-view ReportNote(pass: PassRow) {
-  if pass.outcome is some(outcome) and not outcome.note.is_blank() { "{outcome.note} " }
-  <span class="muted">{pass.reporter}</span>
 }
 
 view PassButtons(pass: PassRow) {
@@ -93,7 +92,11 @@ fn columns(is_fleet: Bool, is_staff: Bool, has_reports: Bool) -> List<Column> {
   if is_fleet { shown.push(column("satellite", "Satellite", filter: true)) }
   shown.push(column("slot.minutes", "Length"))
   shown.push(column("status", "Status", has_data: false))
-  if has_reports { shown.push(column("reporter", "Report", cell_class: "wrap")) }
+  if has_reports {
+    shown.push(column("note", "Note", cell_class: "wrap", has_data: false))
+    shown.push(column("reporter", "Reported by", cell_class: "reporter"))
+  }
+
   if is_staff { shown.push(data_table.actions_column("Actions", width: 190)) }
   shown
 }
