@@ -6,13 +6,14 @@ import ../share/figures { Name, Naming, Update }
 import ./account { joined, signed_in }
 import ./entries { entries_of, update_to }
 import ./main { play }
-import ./passes { reporting, timing }
-import ./people { invited }
+import ./passes { reporting, station, timing }
+import ./people { id_of, invited }
 import ./satellites { NewSatellite, add_satellite, round_figures, seen_by }
+import ./board
+import ./schedule
 
 // This fails if a user can see or change what's another's, or use what's only for staff. It finds
-// each export by itself, so keep it when you replace the example. If the app is meant to share
-// something, list that here.
+// each export by itself.
 test "each route keeps users apart" with scenarios {
   set_time_limit(5m)
   access_test.run(play, set_up_users, [
@@ -21,44 +22,82 @@ test "each route keeps users apart" with scenarios {
   ])
 }
 
-// The test above lets a `:shared` route send anything. This one plays a scene twice, changing only
-// a secret, and fails if any route then sends an outsider something different. Copy it for each
-// thing that your app hides, such as a private title or a bid.
+// This plays a scene with Ann's satellite and without it, and fails if any route then sends Bo or a
+// visitor something different.
+test "a representative can't tell that another's satellite exists" with scenarios {
+  set_time_limit(5m)
+  two_worlds.run(play, worlds => {
+    (ann, bo, (olga, _)) = (joined("ann"), joined("bo"), invited("olga", :operator))
+    skua = add_satellite(bo, "Skua")
+    pass = olga.send(Server.passes.add(skua, timing(60), false))
+    _ = worlds.secretly(owner: ann, outsiders: [copy bo, anonymous()], () => {
+      tern = add_satellite(ann, "Tern", round_figures(99))
+      _ = olga.send(Server.passes.add(tern, timing(-60), true))
+      olga.post_call(Server.passes.add(tern, timing(60), false))
+    })
+
+    try_writes([bo, anonymous()], skua, pass)
+  })
+}
+
+// two_worlds can't make up arguments for these calls by itself.
+fn try_writes(outsiders: [TestClient], satellite_id: Str, pass_id: Str) {
+  for outsider in outsiders {
+    _ = outsider.post_call(Server.entries.add(satellite_id, update_to(round_figures(5))))
+    _ = outsider.post_call(Server.people.withdraw("none"))
+    _ = outsider.post_call(Server.passes.add(satellite_id, timing(90), false))
+    _ = outsider.post_call(Server.passes.add_many(satellite_id, "2027-03-01 10:00 10"))
+    _ = outsider.post_call(Server.passes.move(pass_id, Edit.of(timing(60), timing(90))))
+  }
+}
+
 test "only staff can tell what a member's email address is" with scenarios {
   set_time_limit(5m)
   two_worlds.run(play, worlds => {
     (admin, (bo, _)) = (signed_in("admin"), invited("bo"))
     _ = worlds.secretly_either(
       owner: admin,
-      outsiders: [bo, anonymous()],
+      outsiders: [copy bo, anonymous()],
       () => admin.post_call(Server.people.invite("Ann", "ann@example.com", :representative)),
       () => admin.post_call(Server.people.invite("Ann", "amy@example.com", :representative)),
     )
+
+    try_writes([bo, anonymous()], "none", "none")
   })
 }
 
-// List what a lower role may use after `except`, so that a route that's added later is refused too.
+test "an operator who is made a representative no longer sees or runs the station" with scenarios {
+  play(() => {
+    (at, manager) = (station(), signed_in("admin"))
+    pass = at.list(60)
+    manager.send(Server.people.set_role(id_of(manager, "olga"), :representative))
+    expect at.olga.send(Server.board.ranking()).standings.is_empty()
+    expect at.olga.send(Server.schedule.one(pass)) is none
+    expect at.list(90) fails e and e.kind is :forbidden
+  })
+}
+
+// What an operator may use follows `except`, so that a route that's added later is refused too.
 const only_for_managers = """
   /_calls/sample/* /_calls/satellites/hand_over
   /_calls/people/* except /_calls/people/list /_calls/people/invite /_calls/people/withdraw
   /_calls/people/set_disabled
   """
 
-// This is called for each of two users, on one server. If the test can't make an export work, it
-// prints a line to add here, and a release waits for that.
+// This is called for each of two representatives, on one server.
 fn set_up_users(name: Str) -> Customer {
   (user, signed_out, admin) = (joined(name), joined("old-{name}"), signed_in("admin"))
   expect signed_out.post("/_calls/sign_out", "").status() == 204
-  ((clerk, _), (leaver, leaver_id)) =
-    (invited("clerk-{name}", :operator), invited("left-{name}", :operator))
-  use_everything(user, clerk, "{name}-1")
+  ((operator, _), (leaver, leaver_id)) =
+    (invited("operator-{name}", :operator), invited("left-{name}", :operator))
+  use_everything(user, operator, "{name}-1")
   Customer {
     people: [user],
-    staff: [copy admin, copy clerk],  // They may see every user's data.
+    staff: [copy admin, copy operator],  // They may see every user's data.
     staff_only: [
       "/_calls/people/*", "/_calls/passes/*", "/_calls/sample/*", "/_calls/satellites/hand_over",
     ],
-    refused: [(signed_out, "/_calls/account/me"), (clerk, only_for_managers)],
+    refused: [(signed_out, "/_calls/account/me"), (operator, only_for_managers)],
     leavers: [(leaver, admin.new_call(Server.people.set_disabled(leaver_id, true)))],
   }
 }
