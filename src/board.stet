@@ -10,8 +10,8 @@ import ./forecast { Outlook }
 import ./state { State }
 import ./tracking { PassRow, Tracked, track_fleet }
 
-// `listed_until` is the end of its last pass. `passes` has those in the period, and any others that
-// can't be missed or have no report.
+// `listed_until` is the end of its last pass. `passes` has those in the period, any others that
+// have no report, and the next that can't be missed.
 pub data Standing {
   key id: Text,
   naming: Naming,
@@ -33,6 +33,7 @@ export query ranking(user: User, db: State, now: Now) -> Board {
 
 pub fn standing(db: State, tracked: Tracked, period: Period) -> Standing {
   (satellite, forecast) = (tracked.satellite, tracked.forecast)
+  next_critical = tracked.passes.first_where(it => forecast.stakes.has(it.id))?.id
   Standing {
     id: satellite.id,
     naming: satellite.saved.naming,
@@ -42,7 +43,7 @@ pub fn standing(db: State, tracked: Tracked, period: Period) -> Standing {
     past: curve(forecast.timeline, period.from, period.now),
     future: curve(forecast.timeline, period.now, period.to),
     passes: tracked.rows(db, (it, stage) => {
-      period.has(it.pass.slot.start) or stage is :unreported or forecast.stakes.has(it.id)
+      period.has(it.pass.slot.start) or stage is :unreported or it.id == next_critical
     }),
   }
 }

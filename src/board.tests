@@ -1,6 +1,7 @@
 import test_tabs { BrowserTab, css }
 import server/scenarios { TestClient, becomes_true, wait }
 import ../share/minutes { day, hour }
+import ../share/figures { Figures }
 import ./account { joined, signed_in }
 import ./main { play }
 import ./passes { reporting, station }
@@ -136,5 +137,28 @@ test "an operator reports on a pass from its mark, which a representative can't"
     tab.type("Minutes that worked", "0")
     tab.click("Save the report")
     expect tab.count(css(".lane .mark-failed")) == 1 and tab.is_visible("All are reported")
+  })
+}
+
+test "the next pass that can't be missed is named even if it's beyond the charts" with test_tabs {
+  play(() => {
+    (at, bo) = (station(), joined("bo"))
+    _ = at.list(90 * hour, satellite: add_satellite(bo, "Skua", round_figures(0, fill: 24)))
+    tab = bo.open_tab("/")
+    expect tab.is_visible("In 3 d 18 h") and tab.count(css(".pass-mark")) == 0
+  })
+}
+
+test "the largest and the smallest figures are shown as they are" with test_tabs {
+  play(() => {
+    ann = joined("ann")
+    huge = Figures { capacity: 1_000_000, fill: 100_000, downlink: 10_000, on_board: 1_000_000 }
+    tiny = Figures { capacity: 0.01, fill: 0.01, downlink: 0.01, on_board: none }
+    (_, _) = (add_satellite(ann, "Huge", huge), add_satellite(ann, "Tiny", tiny))
+    tab = ann.open_tab("/")
+    expect tab.texts(css(".backlog"))
+      == ["100% full · 1,000,000 GB of 1,000,000 GB", "0% full · 0 GB of 10 MB"]
+    expect tab.texts(css(".verdict")) == ["Overflowing now", "Overflows in 1 d"]
+    expect tab.is_visible("300,000 GB")
   })
 }
