@@ -1,3 +1,4 @@
+import test_tabs
 import server/scenarios
 import ./account { joined, signed_in }
 import ./board { ranked_names }
@@ -15,5 +16,19 @@ test "only a manager loads the sample fleet, and only on an empty board" with sc
     expect manager.send(Server.sample.load()) fails e and e.message.contains("an empty board")
     expect ranked_names(olga) == ["Floe-2", "Aurora Scout", "Tundra-1", "Narwhal", "Firn-3"]
     expect ranked_names(ann).is_empty()
+  })
+}
+
+test "no screen breaks when a manager presses things at random" with scenarios, test_tabs {
+  set_time_limit(3m)
+  play(() => {
+    manager = signed_in("admin")
+    manager.send(Server.sample.load())
+    first = copy manager.send(Server.board.ranking()).standings[0].id
+    for address in ["/passes?show=unreported", "/satellites/{first}"] {
+      tab = manager.open_tab(address)
+      tab.run_random_steps(40)
+      tab.close()
+    }
   })
 }
