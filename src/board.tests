@@ -75,6 +75,8 @@ test "the chart draws the backlog, its overflow and its passes, and follows a re
     expect drawn(tab, ".now", "x1") == "1440"
     expect drawn(tab, ".past") == "1320,600 1440,480"
     expect drawn(tab, ".future") == "1440,480 1560,360 1570,650 2220,0 2221,0 5760,0"
+    expect drawn(tab, ".past-area") == "1320,1000 1320,600 1440,480 1440,1000"
+    expect drawn(tab, ".ceiling").words().list().all(pair => pair.ends_with(",0"))
     expect (drawn(tab, ".overflow", "x"), drawn(tab, ".overflow", "width")) == ("2220", "3540")
     expect tab.attribute(css(".pass-mark:has(.mark-unreported) > *"), "aria-label")
       == "Mon 1 Mar 10:00 · No report · Counted as nothing sent"
@@ -82,6 +84,7 @@ test "the chart draws the backlog, its overflow and its passes, and follows a re
       == "Mon 1 Mar 13:00 · Can't miss · 30 GB lost if missed"
     expect (tab.attribute(css(".pass-mark:has(.mark-critical)"), "style") else "").contains("27.08")
     expect tab.texts(css(".axis span")) == ["Mon 1 Mar", "Tue 2 Mar", "Wed 3 Mar", "Thu 4 Mar"]
+    expect (tab.attribute(css(".axis span", text: "Tue 2 Mar"), "style") else "").contains("38.54")
 
     at.olga.send(reporting(at.olga, past, 4))
     expect becomes_true(5s, () => drawn(tab, ".past") == "1320,600 1380,540 1384,656 1440,600")
@@ -160,5 +163,20 @@ test "the largest and the smallest figures are shown as they are" with test_tabs
       == ["100% full · 1,000,000 GB of 1,000,000 GB", "0% full · 0 GB of 10 MB"]
     expect tab.texts(css(".verdict")) == ["Overflowing now", "Overflows in 1 d"]
     expect tab.is_visible("300,000 GB")
+  })
+}
+
+test "a loss within a day is red and a later one amber, though nothing is lost yet" with test_tabs {
+  play(() => {
+    at = station()
+    _ = at.list_late(-hour)
+    _ = add_satellite(at.ann, "Skua", round_figures(76, fill: 24))
+    _ = add_satellite(at.ann, "Auk", round_figures(0, fill: 24))
+    tab = at.ann.open_tab("/")
+    expect tab.texts(css(".verdict.danger")) == ["Overflows in 10 h"]
+    expect tab.texts(css(".verdict.warning")) == ["Overflows in 1 d"]
+    expect tab.count(css(".cause", text: "No pass is coming up")) == 3
+    expect tab.texts(css(".stats dd"))[4..]
+      == ["420 GB", "From 2 satellites", "0 GB", "From no satellite"]
   })
 }

@@ -5,7 +5,7 @@ import ../share/minutes { hour }
 import ./account { joined }
 import ./board { drawn }
 import ./main { play }
-import ./passes { station }
+import ./passes { reporting, station }
 import ./satellites { add_satellite, round_figures }
 import ./schedule { pass_rows }
 
@@ -33,6 +33,17 @@ test "the figures say what's on board, and when it overflows with its passes and
 
     tab.click("2 weeks")
     expect drawn(tab, ".past") == "9960,600 10080,480"
+  })
+}
+
+test "the time to overflow with no more passes still counts those that have worked" {
+  play(() => {
+    at = station()
+    (done, _) = (at.list(hour), at.list(4 * hour))
+    wait(2h)
+    at.olga.send(reporting(at.olga, done, 10))
+    tab = at.ann.open_tab("/satellites/{at.tern}")
+    expect tab.texts(css(".stats dt + dd"))[..3] == ["22%", "In 18 h", "In 13 h"]
   })
 }
 

@@ -56,6 +56,9 @@ test "a reading replaces the estimate from the time that it was taken" with test
     tab.type("As of (UTC)", "2027-03-01T08:59")
     tab.click("Update")
     expect tab.has_text(css("form"), "Choose a time from Mon 1 Mar 09:00 on")
+    tab.type("As of (UTC)", "2027-01-30T13:00")
+    tab.click("Update")
+    expect tab.has_text(css("form"), "That's more than 30 days ago.")
     tab.type("As of (UTC)", "2027-03-01T13:00")
     tab.click("Update")
     expect headline(tab) == ["10%", "In 15 h"]

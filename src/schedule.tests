@@ -205,3 +205,15 @@ test "an operator pastes a satellite's schedule, part of which is listed already
     ]
   })
 }
+
+test "several satellites' passes are in the order of their times, each with its name and length" {
+  play(() => {
+    at = station()
+    skua = add_satellite(joined("bo"), "Skua")
+    (_, _, _) = (at.list(3 * hour, 7), at.list(2 * hour, 8, skua), at.list(hour, 9))
+    expect at.olga.send(Server.schedule.list()).map(row => Int(row.slot.minutes)) == [9, 8, 7]
+    tab = at.olga.open_tab("/passes")
+    expect tab.texts(css("td:nth-child(2), td:nth-child(3)"))
+      == ["Tern", "9 min", "Skua", "8 min", "Tern", "7 min"]
+  })
+}
