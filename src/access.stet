@@ -42,7 +42,7 @@ pub fn open(db: State, asking: Caller, id: Str) -> Opened? {
   // Representatives see their own satellites and no others, and staff see them all.
   claim (result is not none)
     == (db.satellites.row(id) is some(row)
-      and (row.owner == asking.id or asking.rank >= Role.operator.rank()))
+      and (row.owner == asking.id or asking.rank > Role.representative.rank()))
   claim if result is some(opened) { opened.id == id and opened.pass_reader.owner == id }
 
   stored = try db.satellites.get(id)

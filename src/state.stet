@@ -61,7 +61,8 @@ pub State is saved_state.Stored {
   keeps_jobs = true
   staff_role = Role.operator.rank()  // The lowest rank for an export that takes `Staff`.
 
-  // This runs after every change. If a rule is broken, nothing is saved.
+  // This runs after every change. If a rule is broken, nothing is saved. `was` is none for a row
+  // that's added, and `became` for one that's removed.
   fn rules(before: State, after: State, edit tx: saved_state.Tx) {
     State { names, satellites, passes } = after
 
@@ -71,19 +72,19 @@ pub State is saved_state.Stored {
       only_own_name or tx.role >= Role.operator.rank(),
     )
 
-    owners_stay = satellites.all_changes(before.satellites, (_, was, now) => {
-      earlier = was else return now is none or now?.owner == tx.user_id
-      tx.role >= Role.manager.rank() or (now?.owner else tx.user_id) == earlier.owner
+    owners_stay = satellites.all_changes(before.satellites, (_, was, became) => {
+      earlier = was else return became is none or became?.owner == tx.user_id
+      tx.role >= Role.manager.rank() or (became?.owner else tx.user_id) == earlier.owner
     })
 
     kept_owners = tx.keeps_rule(
-      "a satellite is its adder's, until they remove it or a manager removes it or hands it over",
+      "everyone adds and removes only their own satellites, but a manager removes or hands over any",
       owners_stay,
     )
     proved require kept_owners
 
-    edits_own = satellites.all_changes(before.satellites, (_, was, now) => {
-      (some(earlier), some(later)) = (was, now) else return true
+    edits_own = satellites.all_changes(before.satellites, (_, was, became) => {
+      (some(earlier), some(later)) = (was, became) else return true
       earlier.owner == tx.user_id or inside(earlier) == inside(later)
     })
 
@@ -91,26 +92,26 @@ pub State is saved_state.Stored {
       tx.keeps_rule("only its representative changes a satellite's name or figures", edits_own)
     proved require kept_edits_own
 
-    staff_only = passes.all_changes(before.passes, (_, was, now) => {
-      tx.role >= Role.operator.rank() or after.went_with_satellite(was, now)
+    staff_only = passes.all_changes(before.passes, (_, was, became) => {
+      tx.role >= Role.operator.rank() or after.went_with_satellite(was, became)
     })
 
     kept_staff_only = tx.keeps_rule("only staff list, move, cancel or report on a pass", staff_only)
     proved require kept_staff_only
 
-    past_stays = passes.all_changes(before.passes, (_, was, now) => {
+    past_stays = passes.all_changes(before.passes, (_, was, became) => {
       earlier = was else return true
       slot = inside(earlier).slot
       minute_of(tx.now) < slot.start
-        or after.went_with_satellite(was, now)
-        or (now is some(later) and later.owner == earlier.owner and inside(later).slot == slot)
+        or after.went_with_satellite(was, became)
+        or (became is some(later) and later.owner == earlier.owner and inside(later).slot == slot)
     })
 
     kept_past_stays = tx.keeps_rule("a pass that has begun is never moved or canceled", past_stays)
     proved require kept_past_stays
 
-    are_honest = passes.all_changes(before.passes, (_, _, now) => {
-      pass = inside(now else return true)
+    are_honest = passes.all_changes(before.passes, (_, _, became) => {
+      pass = inside(became else return true)
       report = pass.report else return true
       pass.slot.end() <= minute_of(tx.now) and report.reporter_id == tx.user_id
     })
@@ -127,14 +128,14 @@ pub State is saved_state.Stored {
     kept_has_satellite = checks.keeps_rule("every pass belongs to a satellite", has_satellite)
     proved require kept_has_satellite
 
-    leaves_no_passes = satellites.all_changes(before.satellites, (id, _, now) => {
-      now is not none or passes.count_by(it => it.satellite, id) == 0
+    leaves_no_passes = satellites.all_changes(before.satellites, (id, _, became) => {
+      became is not none or passes.count_by(it => it.satellite, id) == 0
     })
 
     checks.guard_rule("a satellite's passes go with it", leaves_no_passes)
 
-    are_apart = passes.all_changes(before.passes, (id, _, now) => {
-      stored = now else return true
+    are_apart = passes.all_changes(before.passes, (id, _, became) => {
+      stored = became else return true
       slot = inside(stored).slot
       after.passes_near(stored.owner, slot)
         .all(((other_id, other)) => { other_id == id or not inside(other).slot.overlaps(slot) })
@@ -144,8 +145,8 @@ pub State is saved_state.Stored {
   }
 }
 
-fn State.went_with_satellite(self, was: Private<Pass>?, now: Private<Pass>?) -> Bool {
-  now is none and was is some(earlier) and not @satellites.has(earlier.owner)
+fn State.went_with_satellite(self, was: Private<Pass>?, became: Private<Pass>?) -> Bool {
+  became is none and was is some(earlier) and not @satellites.has(earlier.owner)
 }
 
 // This is what the store's rule about reports needs to know of a loop that adds passes.
