@@ -7,7 +7,7 @@ The brief is silent on these. Each says what the app does today.
 - **How much does a minute of a pass deliver?** The representative enters a downlink rate beside the storage size and the fill rate.
 - **Which minutes of a partly working pass worked?** A report only says how many, so they're taken to be the first ones.
 - **Can the station take two satellites at once?** It's taken to have enough antennas. Only two passes of the same satellite can't overlap.
-- **Who may join?** Anyone with an email address, as a representative. To make it by invitation only, change share/joining.stet.
+- **Who may join?** Anyone with an email address, as a representative, and what they add shows on the staff's board until a manager removes it. To make it by invitation only, change share/joining.stet.
 
 ## Rules that must always hold
 
@@ -42,7 +42,7 @@ A representative can't find out anything about another's satellites, not even th
 - A pass that has begun is never moved or canceled, so a missed contact can't be hidden. It only goes if its satellite does.
 - A satellite is never in two passes at once, so no minute is counted twice.
 - Every pass belongs to a satellite.
-- Nobody overwrites or deletes a change that they haven't seen.
+- Nobody saves over a change to a name, figures, a pass or a report that they haven't seen.
 
 ## Other rules
 - All times are UTC, in whole minutes. A GB is 1,000 MB.
