@@ -26,6 +26,8 @@ pub data Standing {
 pub data Board { period: Period, standings: List<Standing> }
 
 export query ranking(user: User, db: State, now: Now) -> Board {
+  claim succeeds and is_ranked(result.standings)
+
   period = Zoom.days.around(minute_of(now))
   fleet = track_fleet(db, access.caller(user), now)
   Board { period, standings: ranked(fleet.map(tracked => standing(db, tracked, period))) }
@@ -48,14 +50,25 @@ pub fn standing(db: State, tracked: Tracked, period: Period) -> Standing {
   }
 }
 
-// Of two that overflow in the same minute, the one that stands to lose more comes first.
-fn ranked(standings: [Standing]) -> List<Standing> {
-  claim is_permutation(result, standings)
-  claim every i in 1..result.size {
-    if result[i].outlook.overflows_at is some(later) {
-      result[i - 1].outlook.overflows_at is some(sooner) and sooner <= later
-    }
+// Whether `above` may stand over `below` on the board. Of two that overflow in the same minute, the
+// one that stands to lose more comes first.
+spec fn may_precede(above: Outlook, below: Outlook) -> Bool {
+  match (above.overflows_at, below.overflows_at) {
+    (some(first), some(second)) =>
+      first < second or (first == second and above.at_risk >= below.at_risk)
+    (none, some(_)) => false
+    (_, none) => true
   }
+}
+
+spec fn is_ranked(standings: [Standing]) -> Bool {
+  every j in 0..standings.size {
+    every i in 0..j { may_precede(standings[i].outlook, standings[j].outlook) }
+  }
+}
+
+fn ranked(standings: [Standing]) -> List<Standing> {
+  claim is_permutation(result, standings) and is_ranked(result)
 
   standings.sorted_by(it => {
     Outlook { overflows_at, at_risk, .. } = it.outlook
