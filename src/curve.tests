@@ -1,17 +1,10 @@
-import ./forecast { DrawnEntry, DrawnPass, Forecast, history, replay }
+import ../share/period { Zoom }
+import ./forecast { DrawnEntry, DrawnPass, Forecast, History, Orbit, history, long_history, replay }
 
-test "the line is right at every minute" (
-  first: DrawnEntry,
-  later: List<DrawnEntry>,
-  drawn: List<DrawnPass>,
-  wait: u8,
-  from: u8,
-) {
-  given = history(first, later, drawn, wait)
-  to = given.now + 600
+fn expect_right_line(given: History, from: Int, to: Int) {
   seen = replay(given, to)
   points = curve(Forecast(given.satellite, given.passes, given.now).timeline, from, to)
-  expect points[0].at == max(Int(from), given.satellite.entries[0].from)
+  expect points[0].at == max(from, given.satellite.entries[0].from)
   expect points.last()?.at == to
 
   for i in 1..points.size {
@@ -23,4 +16,22 @@ test "the line is right at every minute" (
       expect (backlog, left.lost + (right.lost - left.lost) * done / length) == seen[minute]
     }
   }
+}
+
+test "the line is right at every minute" (
+  first: DrawnEntry,
+  later: List<DrawnEntry>,
+  drawn: List<DrawnPass>,
+  wait: u8,
+  from: u8,
+) {
+  given = history(first, later, drawn, wait)
+  expect_right_line(given, from, given.now + 600)
+}
+
+test "the line is right across the widest chart of a long history" (orbit: Orbit, seed: u16) {
+  set_time_limit(2m)
+  given = long_history(orbit, seed)
+  period = Zoom.weeks.around(given.now)
+  expect_right_line(given, period.from, period.to)
 }

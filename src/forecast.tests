@@ -1,7 +1,8 @@
+import random
 import ../share/amounts { grains_per_gigabyte }
 import ../share/figures { Figures, Naming, Quantity }
 import ../share/minutes { hour }
-import ../share/slots { Outcome, PassLength, Slot, Worked }
+import ../share/slots { Outcome, PassLength, Slot, Worked, longest_pass }
 import ./records { Entry, Pass, Report }
 import ./satellites { round_figures }
 
@@ -169,14 +170,8 @@ pub fn replay(given: History, until: Int, missed: Str = "") -> List<(Int, Int)> 
   seen
 }
 
-test "the forecast agrees with a replay of every minute" (
-  first: DrawnEntry,
-  later: List<DrawnEntry>,
-  drawn: List<DrawnPass>,
-  wait: u8,
-) {
-  set_time_limit(2m)
-  given = history(first, later, drawn, wait)
+// Each of the `judged` passes takes a replay of its own.
+fn expect_as_replayed(given: History, judged: [NumberedPass]) {
   (now, forecast) = (given.now, Forecast(given.satellite, given.passes, given.now))
   end = max(now + 3 * day, given.passes.map(it => it.pass.slot.end() + day).max() else 0)
   (seen, outlook) = (replay(given, end), forecast.outlook())
@@ -188,9 +183,99 @@ test "the forecast agrees with a replay of every minute" (
     none => expect (outlook.overflows_at else end) >= end
   }
 
-  for it in given.passes {
+  for it in judged {
     is_ahead = it.pass.slot.end() > now
     stake = if is_ahead { replay(given, end, missed: it.id)[end].1 - seen[end].1 } else { 0 }
     expect forecast.stakes.get(it.id) == if stake > 0 { some(stake) } else { none }
   }
+}
+
+test "the forecast agrees with a replay of every minute" (
+  first: DrawnEntry,
+  later: List<DrawnEntry>,
+  drawn: List<DrawnPass>,
+  wait: u8,
+) {
+  set_time_limit(2m)
+  given = history(first, later, drawn, wait)
+  expect_as_replayed(given, given.passes)
+}
+
+// ## At the sizes that the app takes
+
+// The longest that a pass and the gap after it can be. A low orbit has some 500 passes a month.
+pub table Orbit  | longest: Int | widest_gap: Int {
+  low            | 15           | 180
+  high           | longest_pass | 600
+  always_in_view | longest_pass | 0
+}
+
+// A month of passes on each side of now, and up to nine entries, many of them during a pass.
+pub fn long_history(orbit: Orbit, seed: Int) -> History {
+  var rng = random.new(seed)
+  now = 31 * day
+  var passes = List<NumberedPass>(), start = now - 30 * day
+  while start <= now + 30 * day {
+    minutes = up_to(edit rng, orbit.longest - 1) + 1
+    is_reported = start + minutes <= now and rng.below(4) > 0
+    worked = if is_reported { some(Worked(up_to(edit rng, minutes))) } else { none }
+    passes.push(pass_at(start, minutes, worked))
+    start += minutes + up_to(edit rng, orbit.widest_gap)
+  }
+
+  // Half of the entries are in the last day, where they can cut the pass that's under way.
+  times = List.filled_by(1 + rng.below(9), i => now - up_to(edit rng, [30 * day, day][i % 2]))
+  entries = times.sorted().map(from => entry(from, close_figures(edit rng, orbit)))
+  History { satellite: tracked(entries), passes, now }
+}
+
+// Each end of the range comes one time in eight.
+fn up_to(edit rng: random.Rng, most: Int) -> Int {
+  match rng.below(8) {
+    0 => 0
+    1 => most
+    else => rng.below(most + 1)
+  }
+}
+
+// Figures of any size at which the passes only about keep up, so that some can't be missed.
+fn close_figures(edit rng: random.Rng, orbit: Orbit) -> Figures {
+  fill = 1 + up_to(edit rng, 10.pow(1 + rng.below(7)) - 1)
+  size = (fill * (1 + rng.below(40)) / 10).clamp(1, 100_000_000)
+  break_even = fill * 10 * (orbit.longest + orbit.widest_gap) / orbit.longest / 108
+  Figures {
+    capacity: Quantity.units(size),
+    fill: Quantity.units(fill),
+    downlink: Quantity.units((break_even * (7 + rng.below(10)) / 10).clamp(1, 1_000_000)),
+    on_board: if rng.below(2) == 0 { some(Quantity.units(up_to(edit rng, size))) } else { none },
+  }
+}
+
+test "the forecast agrees with a replay of two months of passes" (orbit: Orbit, seed: u16) {
+  set_time_limit(2m)
+  given = long_history(orbit, seed)
+  coming = given.passes.filter(it => it.pass.slot.end() > given.now)
+  past = given.passes[..given.passes.size - coming.size]
+  picked = [0, Int(seed) % coming.size, coming.size - 1].map(i => coming[i])
+  expect_as_replayed(given, past.list() + picked)
+}
+
+test "those histories have the longest passes, and passes on both sides of the mark" {
+  orbit = each(Orbit.all)
+  histories = List.filled_by(10, seed => long_history(orbit, seed))
+  expect histories.any(given => given.passes.any(it => it.pass.slot.minutes == orbit.longest))
+  expect histories.any(given => {
+    marked = Forecast(given.satellite, given.passes, given.now).stakes.size
+    0 < marked < given.passes.count(it => it.pass.slot.start > given.now)
+  })
+}
+
+test "a pass of a whole day is at stake from the latest entry on, and counts for nothing once over" {
+  // It takes all that's collected. Without it, storage is full at hour 10 and never emptied.
+  passes = [pass_at(0, longest_pass)]
+  expect Forecast(tern(), passes, 12 * hour).stakes.get("0") == 184 * gb
+  updated = tracked(tern().entries + [entry(12 * hour, round_figures())])
+  expect Forecast(updated, passes, 12 * hour).stakes.get("0") == 72 * gb
+  expect Forecast(tern(), passes, day - 1).outlook().lost == 0
+  expect Forecast(tern(), passes, day).outlook().lost == 84 * gb
 }
