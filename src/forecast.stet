@@ -1,9 +1,10 @@
 // What a satellite's figures and passes say about its storage, as of one minute.
 import ../share/amounts { Grains }
 import ../share/minutes { Minute, day }
+import ./model { Replay, are_apart, replay_of }
 import ./records { NumberedPass, Satellite }
 import ./stakes { stakes }
-import ./timeline { Contact, Timeline }
+import ./timeline { Timeline }
 
 // Losses are looked for this far ahead, and for at least a day after each listed pass.
 const look_ahead = 3 * day
@@ -13,24 +14,36 @@ const furthest = 365 * day
 
 // `stakes` has, by id, each pass that can't be missed, and how much more is lost by `horizon` if it
 // is.
-pub data Forecast { now: Int, horizon: Int, timeline: Timeline, stakes: Map<Text, Grains> }
+pub type Forecast {
+  pub readonly now: Int,
+  pub readonly horizon: Int,
+  pub readonly timeline: Timeline,
+  pub readonly stakes: Map<Text, Grains>,
+}
+  claim @timeline.replay.latest().from <= @now and @now == @timeline.replay.link.now
+  claim @now + 365 * day <= @timeline.until
 
 // `passes` are in the order of their times.
 pub fn Forecast.new(satellite: Satellite, passes: [NumberedPass], clock: Minute) -> Forecast {
+  require follow_each_other(passes)
+  claim identical(result.timeline.replay, replay_of(satellite.entries, passes, clock))
+
   // The latest entry is only ahead of the clock if that has been set back.
   now = max(clock, satellite.latest().from)
   horizon = max(now + look_ahead, (passes.last()?.pass.slot.end() else 0) + day)
-  timeline = Timeline(satellite.entries, contacts(passes, now), max(horizon, now + furthest))
+  timeline = Timeline(satellite, passes, now, max(horizon, now + furthest))
   Forecast { now, horizon, stakes: passes_at_stake(timeline, now, horizon), timeline }
 }
 
-fn contacts(passes: [NumberedPass], now: Minute) -> List<Contact> {
-  all = passes.map(it => {
-    from = it.pass.slot.start
-    Contact { pass_id: it.id, from, to: from + it.pass.working_minutes(now) }
-  })
+// The store keeps a satellite's passes apart, and its index keeps them in order.
+fn follow_each_other(passes: [NumberedPass]) -> Bool {
+  claim result == are_apart(passes)
 
-  all.filter(contact => contact.from < contact.to)
+  for i in 1..passes.size {
+    if passes[i].pass.slot.start < passes[i - 1].pass.slot.end() { return false }
+  }
+
+  true
 }
 
 fn passes_at_stake(timeline: Timeline, now: Int, horizon: Int) -> Map<Text, Grains> {
@@ -54,7 +67,25 @@ pub data Outlook {
   overflows_at: Int?,
 }
 
+// Its figures are those of the replay, and any overflow within a year is given its first minute.
+pub spec fn Outlook.is_true_of(self, replay: Replay) -> Bool {
+  if replay.entries.size == 0 { return false }
+  now = replay.link.now
+  held = replay.at(now)
+  (@capacity, @backlog, @lost) == (held.capacity, held.backlog, held.lost)
+    and @at_risk == replay.at(now + 3 * day).lost - held.lost
+    and match @overflows_at {
+      some(minute) =>
+        now <= minute and held.lost == replay.at(minute).lost < replay.at(minute + 1).lost
+      none => replay.at(now + 365 * day).lost == held.lost
+    }
+}
+
 pub fn Forecast.outlook(self) -> Outlook {
+  claim result.is_true_of(@timeline.replay)
+
+  proof model.losses_stay(@timeline.replay, @now, @now + furthest)
+  proof model.losses_stay(@timeline.replay, @now + furthest, @timeline.until)
   held = @timeline.storage_at(@now)
   Outlook {
     capacity: held.capacity,

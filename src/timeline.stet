@@ -1,12 +1,13 @@
 // A satellite's storage through time, as a run of spans in each of which the rates are steady.
+part proofs/timeline
+
 import ../share/amounts { Grains }
-import ./records { Entry }
+import ../share/minutes { Minute }
+import ./model { Replay, Link, are_apart, downlink_of, fill_of, held_in, works_until }
+import ./records { Entry, NumberedPass, Satellite }
 import ./storage { Flow, Storage }
 
-// The minutes of a pass in which the link works, up to but not including `to`.
-pub data Contact { pass_id: Text, from: Int, to: Int }
-
-// `fill` and `drain` are per minute. Outside a contact there's no drain, and no `pass_id`.
+// `fill` and `drain` are per minute. While no link is up there's no drain, and no `pass_id`.
 pub data Span { from: Int, to: Int, start: Storage, fill: Grains, drain: Grains, pass_id: Text? }
 
 pub fn Span.flow_until(self, minute: Int) -> Flow {
@@ -14,7 +15,11 @@ pub fn Span.flow_until(self, minute: Int) -> Flow {
   Flow { collected: @fill * minutes, offered: @drain * minutes }
 }
 
-pub fn Span.storage_at(self, minute: Int) -> Storage { @start.after(@flow_until(minute)) }
+pub fn Span.storage_at(self, minute: Int) -> Storage {
+  claim held_in(result) == @held_at(max(@from, min(minute, @to)))
+
+  @start.after(@flow_until(minute))
+}
 
 // The minute during which the backlog would pass the top or the bottom, if that's in this span.
 pub fn Span.limit_reached(self) -> Int? {
@@ -24,21 +29,75 @@ pub fn Span.limit_reached(self) -> Int? {
   if minute < @to { minute } else { none }
 }
 
-// Each span begins where the one before it ends.
-pub type Timeline { pub readonly spans: List<Span> = [], held: Storage = Storage.empty() }
-
-// Runs from the first entry to `until`. The contacts are in order, and don't overlap.
-pub fn Timeline.new(entries: [Entry], contacts: [Contact], until: Int) -> Timeline {
-  var timeline = Timeline {}
-  for i, entry in entries {
-    timeline.follow(entry, contacts, entries.get(i + 1)?.from else until)
+// The first minute, from `now` on, in which this span loses data.
+fn Span.first_loss(self, now: Int) -> Int? {
+  proved require @from <= @to and now < @to
+  spec from = max(@from, now)
+  claim match result {
+    some(minute) => from <= minute < @to
+      and @held_at(from).lost == @held_at(minute).lost < @held_at(minute + 1).lost
+    none => @held_at(@to).lost == @held_at(from).lost
   }
 
-  timeline
+  if @fill <= @drain { return none }
+  max(try @limit_reached(), now)
 }
 
+// `replay` is the minute-by-minute account that the spans stand for, and `held` is storage at
+// `until`.
+pub type Timeline {
+  pub readonly spans: List<Span>,
+  held: Storage,
+  pub readonly replay: ProofOnly<Replay>,
+  pub readonly until: ProofOnly<Int>,
+}
+  claim @spans.size > 0 and are_pieces(@spans, @replay, @until, @until)
+  claim every entry in @replay.entries { entry.from <= @replay.latest().from }
+
+// Runs from the first entry to `until`, with the passes as they stand at `now`.
+pub fn Timeline.new(
+  satellite: Satellite,
+  passes: [NumberedPass],
+  now: Minute,
+  until: Int,
+) -> Timeline {
+  spec replay = Replay { entries: satellite.entries, link: Link { passes, now, missed: none } }
+  proved require are_apart(passes) and replay.latest().from <= until
+  claim identical(result.replay, replay) and result.until == until
+
+  entries = satellite.entries
+  var draft = Draft {}
+  for i, entry in entries {
+    invariant if i == 0 {
+      identical(draft, Draft {})
+    } else {
+      draft.spans.size > 0
+        and draft.has_reached(Place { replay, index: i - 1, until }, end_of(entries, i - 1, until))
+    }
+
+    end = entries.get(i + 1)?.from else until
+    draft.follow(entry, passes, now, end, proof_only(Place { replay, index: i, until }))
+  }
+
+  Draft { spans, held } = take draft
+  Timeline { spans, held, replay: proof_only(replay), until: proof_only(until) }
+}
+
+type Draft { spans: List<Span> = [], held: Storage = Storage.empty() }
+
 // Adds the spans in which one entry's figures hold. There's always at least one.
-fn Timeline.follow(edit self, entry: Entry, contacts: [Contact], until: Int) {
+fn Draft.follow(
+  edit self,
+  entry: Entry,
+  passes: [NumberedPass],
+  now: Minute,
+  until: Int,
+  place: ProofOnly<Place>,
+) {
+  proved require @is_before(place, entry, until) and are_apart(passes)
+  proved require identical(place.replay.link, Link { passes, now, missed: none })
+  claim @has_reached(place, until) and @spans.size > 0
+
   figures = entry.figures
   reading = figures.on_board.map(amount => amounts.from_gigabytes(amount))
   @held = @held.refitted(amounts.from_gigabytes(figures.capacity), reading)
@@ -46,37 +105,77 @@ fn Timeline.follow(edit self, entry: Entry, contacts: [Contact], until: Int) {
   downlink = amounts.from_megabits_a_second(figures.downlink)
 
   var reached: Int = entry.from
-  for contact in contacts[contacts.partition_point(it => it.to <= entry.from)..] {
-    if contact.from >= until { break }
-    (from, to) = (max(contact.from, reached), min(contact.to, until))
-    @add(Span { from: reached, to: from, start: @held, fill, drain: 0, pass_id: none })
-    @add(Span { from, to, start: @held, fill, drain: downlink, pass_id: contact.pass_id })
+  first = passes.partition_point(it => it.pass.slot.end() <= entry.from)
+  last = passes.partition_point(it => it.pass.slot.start < until)
+  for i in first..last {
+    invariant @has_reached(place, reached) and entry.from <= reached <= until
+    invariant every j in 0..min(i, passes.size) {
+      min(works_until(passes[j], now), until) <= max(reached, passes[j].pass.slot.start)
+    }
+
+    invariant every j in i..passes.size { reached <= max(passes[j].pass.slot.start, entry.from) }
+
+    it = passes[i]
+    start = it.pass.slot.start
+    (from, to) = (max(start, entry.from), min(start + it.pass.working_minutes(now), until))
+    if from >= to { continue }
+    @add(Span { from: reached, to: from, start: @held, fill, drain: 0, pass_id: none }, place)
+    @add(Span { from, to, start: @held, fill, drain: downlink, pass_id: it.id }, place)
     reached = to
   }
 
-  @add(Span { from: reached, to: until, start: @held, fill, drain: 0, pass_id: none })
+  @add(Span { from: reached, to: until, start: @held, fill, drain: 0, pass_id: none }, place)
 }
 
-fn Timeline.add(edit self, take span: Span) {
+fn Draft.add(edit self, take span: Span, place: ProofOnly<Place>) {
+  proved require @has_reached(place, span.from)
+    and span.is_piece(place.replay, place.index, place.until)
+  claim @has_reached(place, old span.to) and @spans.size > 0
+
+  proof piece_is_replayed(span, place.replay, place.index, place.until, span.to)
   @held = span.storage_at(span.to)
   @spans.push(span)
 }
 
 // The spans that haven't ended by `minute`.
 pub fn Timeline.from(self, minute: Int) -> [Span] {
+  claim result.size <= @spans.size and identical(result, @spans[@spans.size - result.size..])
+  claim every i, span in @spans { (span.to <= minute) == (i < @spans.size - result.size) }
+  claim if @replay.latest().from <= minute < @until {
+    result.size > 0 and result[0].from <= minute and are_last_pieces(result, @replay, @until)
+  }
+
   @spans[@spans.partition_point(span => span.to <= minute)..]
 }
 
 // Storage as that minute begins, after any entry that was made in it.
 pub fn Timeline.storage_at(self, minute: Int) -> Storage {
+  claim if @replay.latest().from <= minute < @until { held_in(result) == @replay.at(minute) }
+
   span = @from(minute).first() else return @held
+  prove if @replay.latest().from <= minute < @until {
+    span.held_at(minute) == @replay.at(minute)
+  } by {
+    piece_is_replayed(span, @replay, @replay.entries.size - 1, @until, minute)
+  }
+
   span.storage_at(minute)
 }
 
 // The first minute, from `now` on, in which data is lost.
 pub fn Timeline.next_overflow(self, now: Int) -> Int? {
-  for span in @from(now) {
-    if span.fill > span.drain and span.limit_reached() is some(minute) { return max(minute, now) }
+  proved require @replay.latest().from <= now < @until
+  claim @replay.first_loses_in(result, now, @until)
+
+  ahead = @from(now)
+  for i, span in ahead {
+    invariant @replay.at(if i == 0 { now } else { ahead[i - 1].to }).lost == @replay.at(now).lost
+
+    prove every minute in span.from..=span.to { span.held_at(minute) == @replay.at(minute) } by {
+      piece_is_replayed(span, @replay, @replay.entries.size - 1, @until, minute)
+    }
+
+    if span.first_loss(now) is some(minute) { return minute }
   }
 
   none

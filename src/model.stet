@@ -1,0 +1,162 @@
+// The forecast's rules, as a replay of one minute after another. This is never run. The claims of
+// timeline.stet and forecast.stet say that their shortcuts give the same answers, so keep it apart
+// from their code, and from the helpers that they call.
+import ../share/figures { Figures, Quantity }
+import ./records { Entry, NumberedPass }
+import ./storage { Storage }
+
+// ## One minute
+
+// A Quantity's units are hundredths, and a GB is 1,000 MB of 1,440 grains.
+pub spec fn grains(gigabytes: Quantity) -> Int { gigabytes.units * 1_000 * 1_440 / 100 }
+
+// What's collected in a minute, and what a link can send in one.
+pub spec fn fill_of(figures: Figures) -> Int { grains(figures.fill) / (24 * 60) }
+pub spec fn downlink_of(figures: Figures) -> Int { figures.downlink.units * 1_440 * 60 / 8 / 100 }
+
+pub spec data Held { capacity: Int, backlog: Int, lost: Int }
+
+pub spec fn held_in(storage: Storage) -> Held {
+  Held { capacity: storage.capacity, backlog: storage.backlog, lost: storage.lost }
+}
+
+// The backlog stays between zero and capacity, and just the excess is counted as lost.
+pub spec fn Held.plus(self, change: Int) -> Held {
+  wanted = @backlog + change
+  Held {
+    capacity: @capacity,
+    backlog: max(0, min(wanted, @capacity)),
+    lost: @lost + max(0, wanted - @capacity),
+  }
+}
+
+// A reading replaces the estimate, and what doesn't fit in the new size is lost.
+pub spec fn Held.given(self, figures: Figures) -> Held {
+  backlog = if figures.on_board is some(reading) { grains(reading) } else { @backlog }
+  Held { capacity: grains(figures.capacity), backlog: 0, lost: @lost }.plus(backlog)
+}
+
+// ## The link
+
+// A reported pass worked for its first so many minutes, a past one without a report for none, and
+// one that hasn't ended is expected to work in full.
+pub spec fn works_until(it: NumberedPass, now: Int) -> Int {
+  (start, end) = (it.pass.slot.start, it.pass.slot.start + it.pass.slot.minutes)
+  if it.pass.report is some(report) { return start + report.outcome.worked }
+  if end <= now { start } else { end }
+}
+
+// A satellite's passes as they stand at `now`, if the one with the id `missed` sends nothing.
+pub spec data Link { passes: [NumberedPass], now: Int, missed: Text? }
+
+pub spec fn Link.is_up(self, minute: Int) -> Bool {
+  any it in @passes {
+    @missed != it.id and it.pass.slot.start <= minute < works_until(it, @now)
+  }
+}
+
+// Storage as the minute `to` begins, if it's like this as `from` does.
+pub spec fn Held.run(self, figures: Figures, link: Link, from: Int, to: Int) -> Held {
+  decreases to - from
+  claim result.capacity == @capacity and result.lost >= @lost
+  claim if 0 <= @backlog <= @capacity { 0 <= result.backlog <= @capacity }
+
+  if to <= from { return self }
+  sent = if link.is_up(to - 1) { downlink_of(figures) } else { 0 }
+  @run(figures, link, from, to - 1).plus(fill_of(figures) - sent)
+}
+
+// The passes are in the order of their times, and no two share a minute.
+pub spec fn are_apart(passes: [NumberedPass]) -> Bool {
+  every j in 0..passes.size {
+    every i in 0..j {
+      passes[i].pass.slot.start + passes[i].pass.slot.minutes <= passes[j].pass.slot.start
+    }
+  }
+}
+
+// ## A satellite's life
+
+pub spec data Replay { entries: [Entry], link: Link }
+
+// The latest entry is only ahead of the clock if that has been set back, and then counts as now.
+pub spec fn replay_of(entries: [Entry], passes: [NumberedPass], clock: Int) -> Replay {
+  now = max(clock, entries.last()?.from else 0)
+  Replay { entries, link: Link { passes, now, missed: none } }
+}
+
+// Storage once the entry at `index` has been made. Before the first, it's empty.
+pub spec fn Replay.on_entry(self, index: Int) -> Held {
+  require 0 <= index < @entries.size
+  decreases index
+  claim 0 <= result.backlog <= result.capacity
+
+  entry = @entries[index]
+  if index == 0 {
+    return Held { capacity: 0, backlog: 0, lost: 0 }.given(entry.figures)
+  }
+
+  earlier = @entries[index - 1]
+  @on_entry(index - 1).run(earlier.figures, @link, earlier.from, entry.from).given(entry.figures)
+}
+
+// Storage as `minute` begins, while the entry at `index` holds.
+pub spec fn Replay.under(self, index: Int, minute: Int) -> Held {
+  require 0 <= index < @entries.size
+
+  @on_entry(index).run(@entries[index].figures, @link, @entries[index].from, minute)
+}
+
+// The same from the latest entry on, which covers now and all that's to come.
+pub spec fn Replay.at(self, minute: Int) -> Held {
+  require @entries.size > 0
+
+  @under(@entries.size - 1, minute)
+}
+
+pub spec fn Replay.latest(self) -> Entry {
+  require @entries.size > 0
+
+  @entries[@entries.size - 1]
+}
+
+// Whether `found` is the first minute in `from..to` in which data is lost, or none if there's none.
+pub spec fn Replay.first_loses_in(self, found: Int?, from: Int, to: Int) -> Bool {
+  require @entries.size > 0
+
+  minute = found else return @at(to).lost == @at(from).lost
+  from <= minute < to and @at(from).lost == @at(minute).lost < @at(minute + 1).lost
+}
+
+// ## Lemmas
+
+pub proof fn runs_join(held: Held, figures: Figures, link: Link, from: Int, by_way: Int, to: Int) {
+  require from <= by_way <= to
+  decreases to - by_way
+  claim held.run(figures, link, from, by_way).run(figures, link, by_way, to)
+    == held.run(figures, link, from, to)
+
+  if by_way < to { runs_join(held, figures, link, from, by_way, to - 1) }
+}
+
+// While the link stays up or stays down, many minutes can be taken in one step.
+pub proof fn steady_run(held: Held, figures: Figures, link: Link, from: Int, to: Int, sent: Int) {
+  require from <= to and 0 <= held.backlog <= held.capacity
+  require every minute in from..to {
+    sent == if link.is_up(minute) { downlink_of(figures) } else { 0 }
+  }
+
+  decreases to - from
+  claim held.run(figures, link, from, to) == held.plus((fill_of(figures) - sent) * (to - from))
+
+  if from < to { steady_run(held, figures, link, from, to - 1, sent) }
+}
+
+// What has been counted as lost stays lost.
+pub proof fn losses_stay(replay: Replay, earlier: Int, later: Int) {
+  require replay.entries.size > 0 and replay.latest().from <= earlier <= later
+  claim replay.at(earlier).lost <= replay.at(later).lost
+
+  (start, latest) = (replay.on_entry(replay.entries.size - 1), replay.latest())
+  runs_join(start, latest.figures, replay.link, latest.from, earlier, later)
+}

@@ -1,0 +1,84 @@
+// What ties a timeline's spans to the replay in model.stet.
+part of timeline
+
+pub spec fn Span.held_at(self, minute: Int) -> model.Held {
+  held_in(@start).plus((@fill - @drain) * (minute - @from))
+}
+
+// The minute at which the entry at `index` stops holding.
+pub spec fn end_of(entries: [Entry], index: Int, until: Int) -> Int {
+  if 0 <= index + 1 < entries.size { entries[index + 1].from } else { until }
+}
+
+// The span is a piece of the replay under the entry at `index`. It's either a time with no link, or
+// all that one pass works of that entry's time.
+pub spec fn Span.is_piece(self, replay: Replay, index: Int, until: Int) -> Bool {
+  if not (0 <= index < replay.entries.size) { return false }
+  (entry, end) = (replay.entries[index], end_of(replay.entries, index, until))
+  entry.from <= @from <= @to <= end
+    and held_in(@start) == replay.under(index, @from)
+    and @fill == fill_of(entry.figures)
+    and @drain == (if @pass_id is none { 0 } else { downlink_of(entry.figures) })
+    and (every minute in @from..@to { replay.link.is_up(minute) == (@pass_id is not none) })
+    and (@pass_id is none or any it in replay.link.passes {
+      @pass_id == it.id
+        and @from == max(it.pass.slot.start, entry.from)
+        and @to == min(works_until(it, replay.link.now), end)
+    })
+}
+
+pub proof fn piece_is_replayed(span: Span, replay: Replay, index: Int, until: Int, minute: Int) {
+  require span.is_piece(replay, index, until) and span.from <= minute <= span.to
+  claim span.held_at(minute) == replay.under(index, minute)
+
+  entry = replay.entries[index]
+  model.runs_join(replay.on_entry(index), entry.figures, replay.link, entry.from, span.from, minute)
+  model.steady_run(held_in(span.start), entry.figures, replay.link, span.from, minute, span.drain)
+}
+
+// Each span begins where the one before it ends.
+pub spec fn are_joined(spans: [Span]) -> Bool {
+  (every i in 1..spans.size { spans[i - 1].to == spans[i].from }) and every j in 0..spans.size {
+    every i in 0..j { spans[i].to <= spans[j].from }
+  }
+}
+
+// The spans are pieces that run from the first entry to `reached` without a gap.
+pub spec fn are_pieces(spans: [Span], replay: Replay, until: Int, reached: Int) -> Bool {
+  replay.entries.size > 0
+    and (spans.first()?.from else reached) == replay.entries[0].from
+    and (spans.last()?.to else reached) == reached
+    and are_joined(spans)
+    and every span in spans {
+      any index in 0..replay.entries.size { span.is_piece(replay, index, until) }
+    }
+}
+
+// The spans run on to `until` without a gap, all under the latest entry.
+pub spec fn are_last_pieces(spans: [Span], replay: Replay, until: Int) -> Bool {
+  (every span in spans { span.is_piece(replay, replay.entries.size - 1, until) })
+    and are_joined(spans)
+    and spans.size > 0
+    and spans[spans.size - 1].to == until
+}
+
+// The entry that a draft is following, in a timeline that will run to `until`.
+spec data Place { replay: Replay, index: Int, until: Int }
+
+// The draft is about to follow `entry` until `end`.
+spec fn Draft.is_before(self, place: Place, entry: Entry, end: Int) -> Bool {
+  Place { replay, index, until } = place
+  0 <= index < replay.entries.size
+    and identical(entry, replay.entries[index])
+    and entry.from <= end
+    and end == end_of(replay.entries, index, until)
+    and are_pieces(@spans, replay, until, entry.from)
+    and held_in(@held).given(entry.figures) == replay.on_entry(index)
+}
+
+spec fn Draft.has_reached(self, place: Place, minute: Int) -> Bool {
+  Place { replay, index, until } = place
+  0 <= index < replay.entries.size
+    and are_pieces(@spans, replay, until, minute)
+    and held_in(@held) == replay.under(index, minute)
+}
