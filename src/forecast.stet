@@ -1,10 +1,14 @@
 // What a satellite's figures and passes say about its storage, as of one minute.
+part proofs/forecast
+
 import ../share/amounts { Grains }
+import ../share/figures { Figures }
 import ../share/minutes { Minute, day }
-import ./model { Replay, are_apart, replay_of }
+import ./model { Held, Link, Replay, are_apart, have_own_ids, held_in, replay_of, works_until }
 import ./records { NumberedPass, Satellite }
-import ./stakes { stakes }
-import ./timeline { Timeline }
+import ./stakes { loss, loss_missing, stakes }
+import ./storage { Flow }
+import ./timeline { Span, Timeline, are_joined, are_last_pieces }
 
 // Losses are looked for this far ahead, and for at least a day after each listed pass.
 const look_ahead = 3 * day
@@ -22,6 +26,24 @@ pub type Forecast {
 }
   claim @timeline.replay.latest().from <= @now and @now == @timeline.replay.link.now
   claim @now + 365 * day <= @timeline.until
+  claim is_horizon(@horizon, @timeline.replay.link)
+  // A pass is marked exactly when missing it, and no other, would lose more data.
+  claim if have_own_ids(@timeline.replay.link.passes) {
+    are_stakes(@stakes, @timeline.replay, @horizon)
+  }
+
+// Three days from now, or a day after the last listed pass if that's later.
+pub spec fn is_horizon(horizon: Int, link: Link) -> Bool {
+  link.now + 3 * day <= horizon
+    and (every it in link.passes { it.pass.slot.start + it.pass.slot.minutes + day <= horizon })
+    and (horizon == link.now + 3 * day
+      or any it in link.passes { it.pass.slot.start + it.pass.slot.minutes + day == horizon })
+}
+
+pub spec fn are_stakes(found: Map<Text, Grains>, replay: Replay, horizon: Int) -> Bool {
+  replay.entries.size > 0
+    and every it in replay.link.passes { found.get(it.id) == replay.stake_in(it, horizon) }
+}
 
 // `passes` are in the order of their times.
 pub fn Forecast.new(satellite: Satellite, passes: [NumberedPass], clock: Minute) -> Forecast {
@@ -47,11 +69,48 @@ fn follow_each_other(passes: [NumberedPass]) -> Bool {
 }
 
 fn passes_at_stake(timeline: Timeline, now: Int, horizon: Int) -> Map<Text, Grains> {
+  spec replay = timeline.replay
+  proved require replay.latest().from <= now
+    and now == replay.link.now
+    and replay.link.missed is none
+  proved require are_apart(replay.link.passes)
+    and is_horizon(horizon, replay.link)
+    and horizon <= timeline.until
+  claim if have_own_ids(replay.link.passes) { are_stakes(result, replay, horizon) }
+
   // No entry is later than now, so storage keeps its size through all of these.
   ahead = timeline.from(now)
+  flows = ahead.map(span => span.flow_until(horizon))
+  costs = stakes(ahead[0].start, flows)
   var found = Map<Text, Grains>()
-  for i, stake in stakes(ahead[0].start, ahead.map(span => span.flow_until(horizon))) {
-    if stake > 0 and ahead[i].pass_id is some(id) { found[id] = stake }
+  for i, cost in costs {
+    invariant every id: Text {
+      if found.get(id) is some(stake) {
+        any j in 0..i { ahead[j].pass_id == id and costs[j] == stake and stake > 0 }
+      }
+    }
+
+    invariant every j in 0..i {
+      if costs[j] > 0 and ahead[j].pass_id is some(id) { found.has(id) }
+    }
+
+    if cost > 0 and ahead[i].pass_id is some(id) { found[id] = cost }
+  }
+
+  spec view = Ahead { spans: ahead, flows, replay, until: timeline.until, horizon }
+  prove every it in replay.link.passes {
+    if have_own_ids(replay.link.passes) { found.get(it.id) == replay.stake_in(it, horizon) }
+  } by {
+    prove view.is_sound()
+    prove every i in 0..ahead.size {
+      if ahead[i].pass_id == it.id {
+        costs[i] == replay.cost_of_missing(it.id, horizon) and now < works_until(it, now)
+      }
+    } by {
+      span_has_stake(view, it, i)
+    }
+
+    if every span in ahead { span.pass_id != it.id } { no_span_no_stake(view, it) }
   }
 
   found

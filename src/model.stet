@@ -75,6 +75,12 @@ pub spec fn are_apart(passes: [NumberedPass]) -> Bool {
   }
 }
 
+pub spec fn have_own_ids(passes: [NumberedPass]) -> Bool {
+  every j in 0..passes.size {
+    every i in 0..j { passes[i].id != passes[j].id }
+  }
+}
+
 // ## A satellite's life
 
 pub spec data Replay { entries: [Entry], link: Link }
@@ -120,6 +126,24 @@ pub spec fn Replay.latest(self) -> Entry {
   @entries[@entries.size - 1]
 }
 
+// How much more is lost by `horizon` if the pass `id`, and no other, sends nothing. Any of its
+// minutes before the latest entry still count.
+pub spec fn Replay.cost_of_missing(self, id: Text, horizon: Int) -> Int {
+  require @entries.size > 0
+
+  (start, latest) = (@on_entry(@entries.size - 1), @latest())
+  start.run(latest.figures, Link { ..@link, missed: id }, latest.from, horizon).lost
+    - @at(horizon).lost
+}
+
+// What's at stake in a pass, if it has yet to finish working and missing it would lose more.
+pub spec fn Replay.stake_in(self, it: NumberedPass, horizon: Int) -> Int? {
+  require @entries.size > 0
+
+  cost = @cost_of_missing(it.id, horizon)
+  if @link.now < works_until(it, @link.now) and cost > 0 { some(cost) } else { none }
+}
+
 // Whether `found` is the first minute in `from..to` in which data is lost, or none if there's none.
 pub spec fn Replay.first_loses_in(self, found: Int?, from: Int, to: Int) -> Bool {
   require @entries.size > 0
@@ -150,6 +174,15 @@ pub proof fn steady_run(held: Held, figures: Figures, link: Link, from: Int, to:
   claim held.run(figures, link, from, to) == held.plus((fill_of(figures) - sent) * (to - from))
 
   if from < to { steady_run(held, figures, link, from, to - 1, sent) }
+}
+
+// Only the minutes that a run goes through matter to it.
+pub proof fn same_run(held: Held, figures: Figures, link: Link, other: Link, from: Int, to: Int) {
+  require every minute in from..to { link.is_up(minute) == other.is_up(minute) }
+  decreases to - from
+  claim held.run(figures, link, from, to) == held.run(figures, other, from, to)
+
+  if from < to { same_run(held, figures, link, other, from, to - 1) }
 }
 
 // What has been counted as lost stays lost.

@@ -6,14 +6,14 @@ import ../share/amounts { Grains }
 import ./storage { Flow, Storage }
 
 // The data that overflows during `flows`, from a given backlog. This is the plain definition.
-spec fn loss(capacity: Int, backlog: Int, flows: [Flow]) -> Int {
+pub spec fn loss(capacity: Int, backlog: Int, flows: [Flow]) -> Int {
   first = flows.first() else return 0
   wanted = backlog + first.collected - first.offered
   max(0, wanted - capacity) + loss(capacity, max(0, min(wanted, capacity)), flows[1..])
 }
 
 // The same, if the station takes nothing during the flow at `missed`.
-spec fn loss_missing(capacity: Int, backlog: Int, flows: [Flow], missed: Int) -> Int {
+pub spec fn loss_missing(capacity: Int, backlog: Int, flows: [Flow], missed: Int) -> Int {
   first = flows.first() else return 0
   wanted = backlog + first.collected - (if missed == 0 { 0 } else { first.offered })
   left = max(0, min(wanted, capacity))

@@ -142,7 +142,9 @@ pub fn Timeline.from(self, minute: Int) -> [Span] {
   claim result.size <= @spans.size and identical(result, @spans[@spans.size - result.size..])
   claim every i, span in @spans { (span.to <= minute) == (i < @spans.size - result.size) }
   claim if @replay.latest().from <= minute < @until {
-    result.size > 0 and result[0].from <= minute and are_last_pieces(result, @replay, @until)
+    result.size > 0
+      and result[0].from <= minute < result[0].to
+      and are_last_pieces(result, @replay, @until)
   }
 
   @spans[@spans.partition_point(span => span.to <= minute)..]
