@@ -34,6 +34,8 @@ export query ranking(user: User, db: State, now: Now) -> Board {
 }
 
 pub fn standing(db: State, tracked: Tracked, period: Period) -> Standing {
+  proved require period.from <= period.now <= period.to
+
   (satellite, forecast) = (tracked.satellite, tracked.forecast)
   next_critical = tracked.passes.first_where(it => forecast.stakes.has(it.id))?.id
   Standing {

@@ -57,6 +57,8 @@ fn pass_to_try(passes: [PassRow], period: Period, missed: Text?) -> PassRow? {
 }
 
 fn what_if(tracked: Tracked, pass: PassRow, period: Period) -> WhatIf {
+  proved require pass.slot.start <= period.to
+
   others = tracked.passes.filter(it => it.id != pass.id)
   without = Forecast(tracked.satellite.saved, others, period.now)
   var points = curve(without.timeline, pass.slot.start, period.to)

@@ -23,6 +23,18 @@ pub fn Span.storage_at(self, minute: Int) -> Storage {
 
 // The minute during which the backlog would pass the top or the bottom, if that's in this span.
 pub fn Span.limit_reached(self) -> Int? {
+  claim every minute in @from..@to {
+    (before, after, rate) = (@held_at(minute), @held_at(minute + 1), @fill - @drain)
+    (if minute < (result else @to) {
+      after == model.Held { ..before, backlog: before.backlog + rate }
+    })
+      and if minute > (result else @to) {
+        after == model.Held { ..before, lost: before.lost + max(0, rate) }
+      }
+  }
+
+  claim (result else @from) >= @from
+
   if @fill == @drain { return none }
   room = if @fill > @drain { @start.capacity - @start.backlog } else { @start.backlog }
   minute = @from + room / (@fill - @drain).abs()
