@@ -29,6 +29,11 @@ pub fn Caller.check_is_manager(self) {
 
 // ## Satellites
 
+// Representatives see their own satellites and no others, and staff see them all.
+pub spec fn Caller.may_see(self, db: State, id: Str) -> Bool {
+  db.satellites.row(id) is some(row) and (row.owner == @id or @rank > Role.representative.rank())
+}
+
 // A satellite that the caller may see, with the key to its passes.
 pub check Opened {
   pub readonly id: Text,
@@ -37,13 +42,16 @@ pub check Opened {
   pass_reader: Reader,
 }
 
+pub spec fn Opened.is_saved_in(self, db: State) -> Bool {
+  @pass_reader.owner == @id
+    and db.satellites.row(@id)?.owner == @owner
+    and identical(db.satellite_row(@id), some(@saved))
+}
+
 // This is the only way to look inside a satellite or a pass.
 pub fn open(db: State, asking: Caller, id: Str) -> Opened? {
-  // Representatives see their own satellites and no others, and staff see them all.
-  claim (result is not none)
-    == (db.satellites.row(id) is some(row)
-      and (row.owner == asking.id or asking.rank > Role.representative.rank()))
-  claim if result is some(opened) { opened.id == id and opened.pass_reader.owner == id }
+  claim (result is not none) == asking.may_see(db, id)
+  claim if result is some(opened) { opened.id == id and opened.is_saved_in(db) }
 
   stored = try db.satellites.get(id)
   if stored.owner != asking.id and not asking.is_staff() { return none }
@@ -58,10 +66,25 @@ pub fn satellite(db: State, asking: Caller, id: Str) -> Opened {
 
 // All the satellites that the caller may see.
 pub fn fleet(db: State, asking: Caller) -> List<Opened> {
+  claim every found in result { found.is_saved_in(db) and asking.may_see(db, found.id) }
+  claim every id: Text {
+    if asking.may_see(db, id) {
+      any found in result { found.id == id }
+    }
+  }
+
+  claim every j in 0..result.size {
+    every i in 0..j { result[i].id < result[j].id }
+  }
+
   ids = if asking.is_staff() {
     db.satellites.all().keys()
   } else {
     db.satellites.all_with_key(it => it.owner, asking.id).keys()
+  }
+
+  prove every j in 0..ids.size {
+    every i in 0..j { ids[i] < ids[j] }
   }
 
   ids.filter_map(id => open(db, asking, id))
@@ -97,6 +120,9 @@ pub fn Opened.save(self, edit db: State, take changed: Satellite) {
 
 // In the order of their times.
 pub fn Opened.passes(self, db: State) -> List<NumberedPass> {
+  proved require @is_saved_in(db)
+  claim db.has_just_passes(@id, result)
+
   @opened(db.passes.all_by(it => it.start).under(@id).to_list())
 }
 

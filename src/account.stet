@@ -5,18 +5,18 @@ import ../share/joining { anyone_may_join }
 import ./access
 import ./account_mail
 import ./roles { Role }
-import ./state { database, State }
+import ./state { database, Names, State }
 
 pub type UserName = state.UserName
 
-pub fn name_of(db: State, user_id: Str) -> Text { db.names.get(user_id) else "" }
+pub fn name_of(names: Names, user_id: Str) -> Text { names.get(user_id) else "" }
 
 pub data Me { name: Text, role: Role, is_staff: Bool, is_manager: Bool }
 
 export query me(user: User, db: State) -> Me {
   caller = access.caller(user)
   Me {
-    name: name_of(db, user.id),
+    name: name_of(db.names, user.id),
     role: roles.with_rank(user.role),
     is_staff: caller.is_staff(),
     is_manager: caller.is_manager(),

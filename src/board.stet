@@ -5,10 +5,11 @@ import ../share/minutes { minute_of }
 import ../share/period { Period, Zoom }
 import ./access
 import ./account
-import ./curve { Point, curve }
+import ./curve { Point, curve, is_chart }
 import ./forecast { Outlook }
-import ./state { State }
-import ./tracking { PassRow, Tracked, track_fleet }
+import ./model { Replay }
+import ./state { Names, State }
+import ./tracking { PassRow, Tracked, has_row, is_saved_replay, is_unreported, track_fleet }
 
 // `listed_until` is the end of its last pass. `passes` has those in the period, any others that
 // have no report, and the next that can't be missed.
@@ -25,28 +26,55 @@ pub data Standing {
 
 pub data Board { period: Period, standings: List<Standing> }
 
+// Its figures and lines are those of the replay. So are the marks on its passes, among which are
+// all that are in the period or have no report.
+pub spec fn Standing.is_true_of(self, replay: Replay, period: Period) -> Bool {
+  @outlook.is_true_of(replay)
+    and is_chart(@past, replay, period.from, period.now)
+    and is_chart(@future, replay, period.now, period.to)
+    and (every row in @passes { row.is_true_of(replay) })
+    and every it in replay.link.passes {
+      if period.from <= it.pass.slot.start <= period.to or is_unreported(it, replay.link.now) {
+        has_row(@passes, it)
+      }
+    }
+}
+
 export query ranking(user: User, db: State, now: Now) -> Board {
-  claim succeeds and is_ranked(result.standings)
+  claim succeeds and result.period.now == minute_of(now) and is_ranked(result.standings)
+
+  // It has just the satellites that the caller may see, each with the forecast of what's saved.
+  claim succeeds and every id: Text {
+    access.caller(user).may_see(db, id) == any it in result.standings { it.id == id }
+  }
+
+  claim succeeds and every it in result.standings {
+    any replay: Replay {
+      is_saved_replay(replay, db, it.id, minute_of(now)) and it.is_true_of(replay, result.period)
+    }
+  }
 
   period = Zoom.days.around(minute_of(now))
   fleet = track_fleet(db, access.caller(user), now)
-  Board { period, standings: ranked(fleet.map(tracked => standing(db, tracked, period))) }
+  Board { period, standings: ranked(fleet.map(tracked => standing(db.names, tracked, period))) }
 }
 
-pub fn standing(db: State, tracked: Tracked, period: Period) -> Standing {
-  proved require period.from <= period.now <= period.to
+pub fn standing(names: Names, tracked: Tracked, period: Period) -> Standing {
+  proved require tracked.is_whole()
+    and period.from <= period.now <= period.to < tracked.forecast.timeline.until
+  claim result.id == tracked.satellite.id and result.is_true_of(tracked.replay(), period)
 
   (satellite, forecast) = (tracked.satellite, tracked.forecast)
   next_critical = tracked.passes.first_where(it => forecast.stakes.has(it.id))?.id
   Standing {
     id: satellite.id,
     naming: satellite.saved.naming,
-    representative: account.name_of(db, satellite.owner),
+    representative: account.name_of(names, satellite.owner),
     outlook: forecast.outlook(),
     listed_until: tracked.passes.last()?.pass.slot.end(),
     past: curve(forecast.timeline, period.from, period.now),
     future: curve(forecast.timeline, period.now, period.to),
-    passes: tracked.rows(db, (it, stage) => {
+    passes: tracked.rows(names, (it, stage) => {
       period.has(it.pass.slot.start) or stage is :unreported or it.id == next_critical
     }),
   }

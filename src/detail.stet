@@ -4,16 +4,24 @@ import ../share/minutes { minute_of }
 import ../share/period { Period, Zoom }
 import ./access
 import ./board { Standing, standing }
-import ./curve { Point, curve }
+import ./curve { Point, curve, is_line }
 import ./forecast { Forecast }
+import ./model { Replay, replay_of }
 import ./records { Entry }
 import ./satellites { Listed }
 import ./schedule
 import ./state { State }
-import ./tracking { PassRow, Tracked, track }
+import ./tracking { PassRow, Tracked, is_saved_replay, track }
 
 // The backlog if one pass is missed, from its start until it makes no more difference.
 pub data WhatIf { pass: PassRow, points: List<Point>, overflows_at: Int? }
+
+// It's drawn from the replay of all the other passes.
+spec fn WhatIf.is_true_of(self, replay: Replay) -> Bool {
+  others = replay.link.passes.filter(it => it.id != @pass.id)
+  without = replay_of(replay.entries, others, replay.link.now)
+  @pass.is_true_of(replay) and is_line(@points, without) and without.is_next_overflow(@overflows_at)
+}
 
 // `overflows_unaided_at` is when storage overflows if no pass from now on works.
 pub data Detail {
@@ -28,18 +36,33 @@ pub data Detail {
   may_remove: Bool,
 }
 
+spec fn Detail.is_true_of(self, replay: Replay) -> Bool {
+  over = replay.link.passes.filter(it => it.pass.slot.end() <= @period.now)
+  @standing.is_true_of(replay, @period)
+    and (every row in @passes { row.is_true_of(replay) })
+    and replay_of(replay.entries, over, replay.link.now).is_next_overflow(@overflows_unaided_at)
+    and if @what_if is some(tried) { tried.is_true_of(replay) }
+}
+
 // `missed` is the pass to try the forecast without. If it's none, or that pass is no longer to
 // come, it's the next one that can't be missed.
 export query of(user: User, db: State, now: Now, id: Text, zoom: Zoom, missed: Text?) -> Detail {
+  claim succeeds == access.caller(user).may_see(db, id)
+  claim if succeeds {
+    result.period.now == minute_of(now) and any replay: Replay {
+      is_saved_replay(replay, db, id, minute_of(now)) and result.is_true_of(replay)
+    }
+  }
+
   caller = access.caller(user)
   tracked = track(db, access.satellite(db, caller, id), now)
   period = zoom.around(minute_of(now))
-  passes = schedule.recent_rows(db, tracked)
+  passes = schedule.recent_rows(db.names, tracked)
   over = tracked.passes.filter(it => it.pass.slot.end() <= period.now)
   Detail {
     listed: satellites.listed(tracked.satellite),
     period,
-    standing: standing(db, tracked, period),
+    standing: standing(db.names, tracked, period),
     overflows_unaided_at: Forecast(tracked.satellite.saved, over, period.now)
       .outlook().overflows_at,
     what_if: pass_to_try(passes, period, missed).map(pass => what_if(tracked, pass, period)),
@@ -57,7 +80,14 @@ fn pass_to_try(passes: [PassRow], period: Period, missed: Text?) -> PassRow? {
 }
 
 fn what_if(tracked: Tracked, pass: PassRow, period: Period) -> WhatIf {
-  proved require pass.slot.start <= period.to
+  spec replay = tracked.replay()
+  proved require identical(
+    replay,
+    replay_of(tracked.satellite.saved.entries, tracked.passes, period.now),
+  )
+  proved require pass.is_true_of(replay)
+    and pass.slot.start <= period.to < period.now + 365 * 24 * 60
+  claim result.is_true_of(replay)
 
   others = tracked.passes.filter(it => it.id != pass.id)
   without = Forecast(tracked.satellite.saved, others, period.now)

@@ -19,26 +19,18 @@ const furthest = 365 * day
 // `stakes` has, by id, each pass that can't be missed, and how much more is lost by `horizon` if it
 // is.
 pub type Forecast {
-  pub readonly now: Int,
+  pub readonly now: Minute,
   pub readonly horizon: Int,
   pub readonly timeline: Timeline,
   pub readonly stakes: Map<Text, Grains>,
 }
   claim @timeline.replay.latest().from <= @now and @now == @timeline.replay.link.now
   claim @now + 365 * day <= @timeline.until
-  claim is_horizon(@horizon, @timeline.replay.link)
+  claim @horizon == @timeline.replay.link.horizon() and are_apart(@timeline.replay.link.passes)
   // A pass is marked exactly when missing it, and no other, would lose more data.
   claim if have_own_ids(@timeline.replay.link.passes) {
     are_stakes(@stakes, @timeline.replay, @horizon)
   }
-
-// Three days from now, or a day after the last listed pass if that's later.
-pub spec fn is_horizon(horizon: Int, link: Link) -> Bool {
-  link.now + 3 * day <= horizon
-    and (every it in link.passes { it.pass.slot.start + it.pass.slot.minutes + day <= horizon })
-    and (horizon == link.now + 3 * day
-      or any it in link.passes { it.pass.slot.start + it.pass.slot.minutes + day == horizon })
-}
 
 pub spec fn are_stakes(found: Map<Text, Grains>, replay: Replay, horizon: Int) -> Bool {
   replay.entries.size > 0
@@ -74,7 +66,7 @@ fn passes_at_stake(timeline: Timeline, now: Int, horizon: Int) -> Map<Text, Grai
     and now == replay.link.now
     and replay.link.missed is none
   proved require are_apart(replay.link.passes)
-    and is_horizon(horizon, replay.link)
+    and horizon == replay.link.horizon()
     and horizon <= timeline.until
   claim if have_own_ids(replay.link.passes) { are_stakes(result, replay, horizon) }
 
@@ -126,18 +118,13 @@ pub data Outlook {
   overflows_at: Int?,
 }
 
-// Its figures are those of the replay, and any overflow within a year is given its first minute.
 pub spec fn Outlook.is_true_of(self, replay: Replay) -> Bool {
   if replay.entries.size == 0 { return false }
   now = replay.link.now
   held = replay.at(now)
   (@capacity, @backlog, @lost) == (held.capacity, held.backlog, held.lost)
     and @at_risk == replay.at(now + 3 * day).lost - held.lost
-    and match @overflows_at {
-      some(minute) =>
-        now <= minute and held.lost == replay.at(minute).lost < replay.at(minute + 1).lost
-      none => replay.at(now + 365 * day).lost == held.lost
-    }
+    and replay.is_next_overflow(@overflows_at)
 }
 
 pub fn Forecast.outlook(self) -> Outlook {

@@ -55,6 +55,12 @@ pub spec fn Link.is_up(self, minute: Int) -> Bool {
   }
 }
 
+// Losses count for three days from now, or until a day after the last listed pass if that's later.
+pub spec fn Link.horizon(self) -> Int {
+  last_end = if @passes.last() is some(it) { it.pass.slot.start + it.pass.slot.minutes } else { 0 }
+  max(@now + 3 * 24 * 60, last_end + 24 * 60)
+}
+
 // Storage as the minute `to` begins, if it's like this as `from` does.
 pub spec fn Held.run(self, figures: Figures, link: Link, from: Int, to: Int) -> Held {
   decreases to - from
@@ -144,12 +150,13 @@ pub spec fn Replay.stake_in(self, it: NumberedPass, horizon: Int) -> Int? {
   if @link.now < works_until(it, @link.now) and cost > 0 { some(cost) } else { none }
 }
 
-// Whether `found` is the first minute in `from..to` in which data is lost, or none if there's none.
-pub spec fn Replay.first_loses_in(self, found: Int?, from: Int, to: Int) -> Bool {
-  require @entries.size > 0
-
-  minute = found else return @at(to).lost == @at(from).lost
-  from <= minute < to and @at(from).lost == @at(minute).lost < @at(minute + 1).lost
+// Whether `found` is the first minute from now on in which data is lost. It's only none if nothing
+// is lost within a year.
+pub spec fn Replay.is_next_overflow(self, found: Int?) -> Bool {
+  if @entries.size == 0 { return false }
+  (now, lost) = (@link.now, @at(@link.now).lost)
+  minute = found else return @at(now + 365 * 24 * 60).lost == lost
+  now <= minute and lost == @at(minute).lost < @at(minute + 1).lost
 }
 
 // ## Lemmas

@@ -6,12 +6,15 @@ import server/saved_state
 import server/store
 import ../share/minutes { minute_of }
 import ../share/slots { Slot, longest_pass }
-import ./records { Pass, Satellite }
+import ./records { NumberedPass, Pass, Satellite }
 import ./roles { Role }
 
 // A form shows the message that follows each `where`.
 pub type UserName = Text
   where not it.is_blank() and it.char_count() <= 100, "Enter a name of up to 100 characters."
+
+// The one table that everyone's screens may draw on.
+pub type Names = store.Table<Text, UserName>
 
 pub data SatelliteIndexes { owner: store.Index<Text> }
 
@@ -162,6 +165,29 @@ pub spec fn State.has_honest_reports_since(
         or (inside(row).slot.end() <= now and report.reporter_id == reporter_id)
     }
   }
+}
+
+// These two give what's saved, for claims.
+pub spec fn State.satellite_row(self, id: Str) -> Satellite? {
+  if @satellites.row(id) is some(row) { some(inside(row)) } else { none }
+}
+
+pub spec fn State.pass_row(self, id: Str) -> Pass? {
+  if @passes.row(id) is some(row) { some(inside(row)) } else { none }
+}
+
+// Whether these are all of a satellite's saved passes, and no others.
+pub spec fn State.has_just_passes(self, satellite_id: Str, found: [NumberedPass]) -> Bool {
+  (every it in found {
+    @passes.row(it.id) is some(row)
+      and row.owner == satellite_id
+      and identical(inside(row), it.pass)
+  })
+    and every id: Text {
+      if @passes.row(id)?.owner == satellite_id {
+        any it in found { it.id == id }
+      }
+    }
 }
 
 // The rules have to read everyone's rows. A claim in main.stet keeps other code from calling this.

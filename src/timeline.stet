@@ -179,7 +179,10 @@ pub fn Timeline.storage_at(self, minute: Int) -> Storage {
 // The first minute, from `now` on, in which data is lost.
 pub fn Timeline.next_overflow(self, now: Int) -> Int? {
   proved require @replay.latest().from <= now < @until
-  claim @replay.first_loses_in(result, now, @until)
+  claim @replay.at(result else @until).lost == @replay.at(now).lost
+  claim if result is some(minute) {
+    now <= minute and @replay.at(minute).lost < @replay.at(minute + 1).lost
+  }
 
   ahead = @from(now)
   for i, span in ahead {

@@ -7,8 +7,9 @@ import ../share/slots { Outcome, Slot, Stage }
 import ./access { Caller, Opened }
 import ./account
 import ./forecast { Forecast }
+import ./model { Replay, are_apart, have_own_ids, replay_of }
 import ./records { NumberedPass }
-import ./state { State }
+import ./state { Names, State }
 
 pub check Tracked {
   pub readonly satellite: Opened,
@@ -16,12 +17,46 @@ pub check Tracked {
   pub readonly forecast: Forecast,
 }
 
+// The replay is of that satellite's saved figures, and of all its saved passes and no others.
+pub spec fn is_saved_replay(replay: Replay, db: State, id: Str, clock: Int) -> Bool {
+  saved = db.satellite_row(id) else return false
+  passes = replay.link.passes
+  db.has_just_passes(id, passes)
+    and are_apart(passes)
+    and identical(replay, replay_of(saved.entries, passes, clock))
+}
+
+pub spec fn Tracked.replay(self) -> Replay { @forecast.timeline.replay }
+
+pub spec fn Tracked.is_whole(self) -> Bool {
+  identical(@replay().link.passes, @passes) and have_own_ids(@passes)
+}
+
+pub spec fn Tracked.is_saved_in(self, db: State, clock: Int) -> Bool {
+  @is_whole()
+    and @satellite.is_saved_in(db)
+    and is_saved_replay(@replay(), db, @satellite.id, clock)
+}
+
 pub fn track(db: State, take satellite: Opened, now: Moment) -> Tracked {
+  proved require satellite.is_saved_in(db)
+  claim identical(result.satellite, old satellite) and result.is_saved_in(db, minute_of(now))
+
   passes = satellite.passes(db)
   Tracked { forecast: Forecast(satellite.saved, passes, minute_of(now)), satellite, passes }
 }
 
 pub fn track_fleet(db: State, asking: Caller, now: Moment) -> List<Tracked> {
+  claim every it in result {
+    it.is_saved_in(db, minute_of(now)) and asking.may_see(db, it.satellite.id)
+  }
+
+  claim every id: Text {
+    if asking.may_see(db, id) {
+      any it in result { it.satellite.id == id }
+    }
+  }
+
   access.fleet(db, asking).map(satellite => track(db, satellite, now))
 }
 
@@ -40,8 +75,40 @@ pub data PassRow {
 
 pub PassRow is fields.Fields
 
-// In the order of their times.
-pub fn Tracked.rows(self, db: State, is_wanted: fn(NumberedPass, Stage) -> Bool) -> List<PassRow> {
+pub spec fn is_unreported(it: NumberedPass, now: Int) -> Bool {
+  it.pass.report is none and it.pass.slot.start + it.pass.slot.minutes <= now
+}
+
+// The row is of one of the replay's passes, and has that pass's report and marks.
+pub spec fn PassRow.is_true_of(self, replay: Replay) -> Bool {
+  replay.entries.size > 0 and any it in replay.link.passes {
+    @id == it.id
+      and @slot == it.pass.slot
+      and @outcome == it.pass.report?.outcome
+      and (@stage is :unreported) == is_unreported(it, replay.link.now)
+      and @stake == replay.stake_in(it, replay.link.horizon())
+  }
+}
+
+pub spec fn has_row(rows: [PassRow], it: NumberedPass) -> Bool {
+  any row in rows { row.id == it.id }
+}
+
+// In the order of their times. This gets the names alone, so it has no way to another satellite.
+pub fn Tracked.rows(
+  self,
+  names: Names,
+  is_wanted: fn(NumberedPass, Stage) -> Bool,
+) -> List<PassRow> {
+  proved require @is_whole()
+  claim every row in result {
+    row.satellite_id == @satellite.id and row.is_true_of(@replay())
+  }
+
+  claim every it in @passes {
+    has_row(result, it) == is_wanted(it, it.pass.stage(@forecast.now))
+  }
+
   var rows = List<PassRow>()
   for it in @passes {
     stage = it.pass.stage(@forecast.now)
@@ -55,7 +122,7 @@ pub fn Tracked.rows(self, db: State, is_wanted: fn(NumberedPass, Stage) -> Bool)
       stake: @forecast.stakes.get(it.id),
       horizon: date_of(@forecast.horizon),
       outcome: it.pass.report?.outcome,
-      reporter: account.name_of(db, it.pass.report?.reporter_id else ""),
+      reporter: account.name_of(names, it.pass.report?.reporter_id else ""),
     })
   }
 

@@ -23,7 +23,7 @@ spec fn is_straight(left: Point, right: Point, replay: Replay, index: Int) -> Bo
     }
 }
 
-spec fn is_line(points: [Point], replay: Replay) -> Bool {
+pub spec fn is_line(points: [Point], replay: Replay) -> Bool {
   count = replay.entries.size
   (every point in points {
     any index in 0..count { point.is_under(replay, index) }

@@ -78,7 +78,7 @@ spec fn Ahead.is_sound(self) -> Bool {
     and link.missed is none
     and are_apart(link.passes)
     and have_own_ids(link.passes)
-    and is_horizon(@horizon, link)
+    and @horizon == link.horizon()
     and @horizon <= @until
 }
 
