@@ -30,21 +30,24 @@ export query list(user: User, db: State, now: Now) -> List<PassRow> {
     }
   }
 
-  fleet = track_fleet(db, access.caller(user), now)
-  rows = fleet.flat_map(tracked => recent_rows(db.names, tracked))
-  prove every tracked in fleet {
+  merged_rows(db.names, track_fleet(db, access.caller(user), now))
+}
+
+fn merged_rows(names: Names, fleet: [Tracked]) -> List<PassRow> {
+  proved require every tracked in fleet { tracked.is_whole() }
+  claim every row in result {
+    any tracked in fleet {
+      row.satellite_id == tracked.satellite.id and row.is_true_of(tracked.replay())
+    }
+  }
+
+  claim every tracked in fleet {
     every it in tracked.passes {
-      if it.pass.report is none { has_row(rows, it) }
+      if it.pass.report is none { has_row(result, it) }
     }
   }
 
-  prove every id: Text {
-    if is_open(db, user, id) {
-      any row in rows { row.id == id }
-    }
-  }
-
-  rows.sorted_by(row => row.slot.start)
+  fleet.flat_map(tracked => recent_rows(names, tracked)).sorted_by(row => row.slot.start)
 }
 
 // A pass without a report is listed however old it is, and one with a report for 30 days.

@@ -8,7 +8,7 @@ import ./access { Caller, Opened }
 import ./account
 import ./forecast { Forecast }
 import ./model { Replay, are_apart, have_own_ids, replay_of }
-import ./records { NumberedPass }
+import ./records { NumberedPass, Satellite }
 import ./state { Names, State }
 
 pub check Tracked {
@@ -38,24 +38,42 @@ pub spec fn Tracked.is_saved_in(self, db: State, clock: Int) -> Bool {
     and is_saved_replay(@replay(), db, @satellite.id, clock)
 }
 
+// To a proof, this is none if the call doesn't return.
+fn forecast_of(satellite: Satellite, passes: [NumberedPass], now: Moment) -> Forecast? {
+  Forecast(satellite, passes, minute_of(now))
+}
+
+// It's made from the satellite's saved records and the time, and from nothing else.
+pub spec fn Tracked.is_tracked_in(self, db: State, now: Moment) -> Bool {
+  @is_saved_in(db, minute_of(now))
+    and identical(some(@forecast), forecast_of(@satellite.saved, @passes, now))
+}
+
 pub fn track(db: State, take satellite: Opened, now: Moment) -> Tracked {
   proved require satellite.is_saved_in(db)
-  claim identical(result.satellite, old satellite) and result.is_saved_in(db, minute_of(now))
+  claim identical(result.satellite, old satellite) and result.is_tracked_in(db, now)
 
   passes = satellite.passes(db)
   Tracked { forecast: Forecast(satellite.saved, passes, minute_of(now)), satellite, passes }
 }
 
-pub fn track_fleet(db: State, asking: Caller, now: Moment) -> List<Tracked> {
-  claim every it in result {
-    it.is_saved_in(db, minute_of(now)) and asking.may_see(db, it.satellite.id)
-  }
-
-  claim every id: Text {
-    if asking.may_see(db, id) {
-      any it in result { it.satellite.id == id }
+// It has each satellite that the caller may see, once, and no other.
+pub spec fn is_fleet(fleet: [Tracked], db: State, asking: Caller, now: Moment) -> Bool {
+  (every it in fleet {
+    it.is_tracked_in(db, now) and asking.may_see(db, it.satellite.id)
+  })
+    and (every id: Text {
+      if asking.may_see(db, id) {
+        any it in fleet { it.satellite.id == id }
+      }
+    })
+    and every j in 0..fleet.size {
+      every i in 0..j { fleet[i].satellite.id < fleet[j].satellite.id }
     }
-  }
+}
+
+pub fn track_fleet(db: State, asking: Caller, now: Moment) -> List<Tracked> {
+  claim is_fleet(result, db, asking, now)
 
   access.fleet(db, asking).map(satellite => track(db, satellite, now))
 }
@@ -81,6 +99,8 @@ pub spec fn is_unreported(it: NumberedPass, now: Int) -> Bool {
 
 // The row is of one of the replay's passes, and has that pass's report and marks.
 pub spec fn PassRow.is_true_of(self, replay: Replay) -> Bool {
+  opaque
+
   replay.entries.size > 0 and any it in replay.link.passes {
     @id == it.id
       and @slot == it.pass.slot

@@ -1,0 +1,204 @@
+// Proves that a representative can't find out anything about another's satellites. Nothing calls
+// this code. It runs each export on two stores that differ only in what's hidden from the caller,
+// and claims that the answers are identical.
+import calls { CallError }
+import error
+import server/backend { Now, User }
+import ../share/period { Zoom }
+import ./access { Caller }
+import ./account
+import ./board
+import ./detail
+import ./model { are_apart }
+import ./records { NumberedPass }
+import ./satellites
+import ./schedule
+import ./state { State }
+import ./tracking { Tracked, is_fleet, track, track_fleet }
+
+// Everything of this person's that's in one store is in the other, just the same.
+spec fn has_all_of(one: State, other: State, user_id: Str) -> Bool {
+  (every id: Text {
+    if one.satellites.row(id)?.owner == user_id {
+      identical(one.satellites.row(id), other.satellites.row(id))
+    }
+  })
+    and every id: Text {
+      if one.passes.row(id) is some(pass) and one.satellites.row(pass.owner)?.owner == user_id {
+        identical(one.passes.row(id), other.passes.row(id))
+      }
+    }
+}
+
+// The two may have any number of other people's satellites, figures, passes and reports, or none.
+spec fn look_alike(one: State, other: State, user_id: Str) -> Bool {
+  identical(one.names, other.names)
+    and has_all_of(one, other, user_id)
+    and has_all_of(other, one, user_id)
+}
+
+type Answer<T> = replied(T) | refused(CallError) | failed(error.Error)
+
+fn answer<T>(call: fn() -> T fails CallError | error.Error) -> Answer<T> {
+  :replied(call() catch failure {
+    return match failure {
+      CallError(refusal) => :refused(refusal)
+      error.Error(cause) => :failed(cause)
+    }
+  })
+}
+
+proof fn same_passes(
+  one: State,
+  other: State,
+  user_id: Str,
+  id: Text,
+  xs: [NumberedPass],
+  ys: [NumberedPass],
+) {
+  require look_alike(one, other, user_id) and one.satellites.row(id)?.owner == user_id
+  require one.has_just_passes(id, xs)
+    and other.has_just_passes(id, ys)
+    and are_apart(xs)
+    and are_apart(ys)
+  claim identical(xs, ys)
+
+  prove every x in xs {
+    any y in ys { identical(x, y) }
+  }
+
+  prove every y in ys {
+    any x in xs { identical(x, y) }
+  }
+
+  same_members_sorted(xs, ys, (x, y) => x.pass.slot.start < y.pass.slot.start)
+}
+
+proof fn same_tracked(one: State, other: State, user_id: Str, now: Moment, x: Tracked, y: Tracked) {
+  require look_alike(one, other, user_id)
+    and x.satellite.owner == user_id
+    and x.satellite.id == y.satellite.id
+  require x.is_tracked_in(one, now) and y.is_tracked_in(other, now)
+  claim identical(x, y)
+
+  same_passes(one, other, user_id, x.satellite.id, x.passes, y.passes)
+}
+
+pub fn one_pass_tells_nothing(
+  one: State,
+  other: State,
+  user: User,
+  now: Now,
+  id: Text,
+) -> ProofOnly<Bool> fails nothing {
+  proved require user.role == 0 and look_alike(one, other, user.id)
+  claim result
+
+  caller = access.caller(user)
+  (mine, theirs) = (access.open_pass(one, caller, id), access.open_pass(other, caller, id))
+  prove identical(mine, theirs)
+  if mine is some(found) {
+    (x, y) = (track(one, found.satellite, now), track(other, found.satellite, now))
+    proof same_tracked(one, other, user.id, now, x, y)
+  }
+
+  first = answer(() => schedule.one(user, one, now, id))
+  second = answer(() => schedule.one(user, other, now, id))
+  proof_only(identical(first, second))
+}
+
+pub fn detail_tells_nothing(
+  one: State,
+  other: State,
+  user: User,
+  now: Now,
+  id: Text,
+  zoom: Zoom,
+  missed: Text?,
+) -> ProofOnly<Bool> fails nothing {
+  proved require user.role == 0 and look_alike(one, other, user.id)
+  claim result
+
+  caller = access.caller(user)
+  (mine, theirs) = (access.open(one, caller, id), access.open(other, caller, id))
+  prove identical(mine, theirs)
+  if mine is some(found) {
+    (x, y) = (track(one, found, now), track(other, found, now))
+    proof same_tracked(one, other, user.id, now, x, y)
+  }
+
+  first = answer(() => detail.of(user, one, now, id, zoom, missed))
+  second = answer(() => detail.of(user, other, now, id, zoom, missed))
+  proof_only(identical(first, second))
+}
+
+proof fn same_fleets(
+  one: State,
+  other: State,
+  caller: Caller,
+  now: Moment,
+  xs: [Tracked],
+  ys: [Tracked],
+) {
+  require not caller.is_staff() and look_alike(one, other, caller.id)
+  require is_fleet(xs, one, caller, now) and is_fleet(ys, other, caller, now)
+  claim identical(xs, ys)
+
+  prove every x in xs {
+    every y in ys {
+      if x.satellite.id == y.satellite.id { identical(x, y) }
+    }
+  } by {
+    same_tracked(one, other, caller.id, now, x, y)
+  }
+
+  prove every x in xs {
+    caller.may_see(other, x.satellite.id) and any y in ys { identical(x, y) }
+  }
+
+  prove every y in ys {
+    caller.may_see(one, y.satellite.id) and any x in xs { identical(x, y) }
+  }
+
+  same_members_sorted(xs, ys, (x, y) => x.satellite.id < y.satellite.id)
+}
+
+pub fn board_and_schedule_tell_nothing(
+  one: State,
+  other: State,
+  user: User,
+  now: Now,
+) -> ProofOnly<Bool> fails nothing {
+  proved require user.role == 0 and look_alike(one, other, user.id)
+  claim result
+
+  caller = access.caller(user)
+  (xs, ys) = (track_fleet(one, caller, now), track_fleet(other, caller, now))
+  proof same_fleets(one, other, caller, now, xs, ys)
+
+  first = (answer(() => board.ranking(user, one, now)), answer(() => schedule.list(user, one, now)))
+  second =
+    (answer(() => board.ranking(user, other, now)), answer(() => schedule.list(user, other, now)))
+  proof_only(identical(first, second))
+}
+
+pub fn names_tell_nothing(one: State, other: State, user: User) -> ProofOnly<Bool> fails nothing {
+  proved require user.role == 0 and look_alike(one, other, user.id)
+  claim result
+
+  caller = access.caller(user)
+  (xs, ys) = (access.fleet(one, caller), access.fleet(other, caller))
+  prove every x in xs {
+    any y in ys { identical(x, y) }
+  }
+
+  prove every y in ys {
+    any x in xs { identical(x, y) }
+  }
+
+  proof same_members_sorted(xs, ys, (x, y) => x.id < y.id)
+
+  first = (answer(() => satellites.list(user, one)), answer(() => account.me(user, one)))
+  second = (answer(() => satellites.list(user, other)), answer(() => account.me(user, other)))
+  proof_only(identical(first, second))
+}
