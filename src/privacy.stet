@@ -1,17 +1,22 @@
 // Proves that a representative can't find out anything about another's satellites. Nothing calls
 // this code. It runs each export on two stores that differ only in what's hidden from the caller,
-// and claims that the answers are identical.
-import calls { CallError }
+// and claims that the answers are identical. Add any new export that a representative can call.
+import calls { CallError, Edit, Seen }
 import error
-import server/backend { Now, User }
+import server/backend { Now, Tx, User }
+import ../share/figures { Figures, Naming, Update }
 import ../share/period { Zoom }
+import ../share/slots { Outcome, Slot, Timing }
 import ./access { Caller }
 import ./account
 import ./board
 import ./detail
+import ./entries
 import ./model { are_apart }
-import ./records { NumberedPass }
-import ./satellites
+import ./passes { Reportable }
+import ./records { Entry, NumberedPass }
+import ./sample
+import ./satellites { Listed, NewSatellite }
 import ./schedule
 import ./state { State }
 import ./tracking { Tracked, is_fleet, track, track_fleet }
@@ -47,6 +52,9 @@ fn answer<T>(call: fn() -> T fails CallError | error.Error) -> Answer<T> {
     }
   })
 }
+
+// ## Queries
+// Each first makes the calls that its query will, to show that they find the same records.
 
 proof fn same_passes(
   one: State,
@@ -201,4 +209,131 @@ pub fn names_tell_nothing(one: State, other: State, user: User) -> ProofOnly<Boo
   first = (answer(() => satellites.list(user, one)), answer(() => account.me(user, one)))
   second = (answer(() => satellites.list(user, other)), answer(() => account.me(user, other)))
   proof_only(identical(first, second))
+}
+
+// ## Mutations
+
+// A representative's change, about to be made to either store. No pass is left without its
+// satellite, as State.invariants sees to.
+pub type Twins { one: State, other: State, tx: Tx }
+  claim @tx.role == 0 and look_alike(@one, @other, @tx.user_id)
+  claim has_no_strays(@one) and has_no_strays(@other)
+
+spec fn has_no_strays(db: State) -> Bool {
+  every id: Text {
+    if db.passes.row(id) is some(pass) { db.satellites.row(pass.owner) is not none }
+  }
+}
+
+// The answers are the same, and the stores still look alike, so no later call tells them apart.
+fn Twins.end_alike<T>(
+  self,
+  mutation: fn(edit State, edit Tx) -> T fails CallError | error.Error,
+) -> ProofOnly<Bool> {
+  var one = copy @one, other = copy @other, tx = copy @tx, twin = copy @tx
+
+  // allow(lost-edit): these are dry runs.
+  first = answer_to(edit one, edit tx, mutation)
+
+  // allow(lost-edit): likewise.
+  second = answer_to(edit other, edit twin, mutation)
+  proof_only(identical(first, second) and look_alike(one, other, @tx.user_id))
+}
+
+fn answer_to<T>(
+  edit db: State,
+  edit tx: Tx,
+  mutation: fn(edit State, edit Tx) -> T fails CallError | error.Error,
+) -> Answer<T> {
+  :replied(mutation(edit db, edit tx) catch failure {
+    return match failure {
+      CallError(refusal) => :refused(refusal)
+      error.Error(cause) => :failed(cause)
+    }
+  })
+}
+
+pub fn Twins.adding_a_satellite(self, satellite: NewSatellite) -> ProofOnly<Bool> fails nothing {
+  claim result
+
+  @end_alike((db, tx) => satellites.add(edit db, edit tx, satellite))
+}
+
+pub fn Twins.renaming(self, id: Text, change: Edit<Naming>) -> ProofOnly<Bool> fails nothing {
+  claim result
+
+  @end_alike((db, tx) => satellites.rename(edit db, edit tx, id, change))
+}
+
+pub fn Twins.handing_over(self, seen: Seen<Listed>, to: Text) -> ProofOnly<Bool> fails nothing {
+  claim result
+
+  @end_alike((db, tx) => satellites.hand_over(edit db, edit tx, seen, to))
+}
+
+pub fn Twins.removing_a_satellite(self, seen: Seen<Listed>) -> ProofOnly<Bool> fails nothing {
+  claim result
+
+  @end_alike((db, tx) => satellites.remove(edit db, edit tx, seen))
+}
+
+pub fn Twins.adding_figures(self, id: Text, change: Edit<Update>) -> ProofOnly<Bool> fails nothing {
+  claim result
+
+  @end_alike((db, tx) => entries.add(edit db, edit tx, id, change))
+}
+
+pub fn Twins.correcting_figures(
+  self,
+  id: Text,
+  entry: Text,
+  change: Edit<Figures>,
+) -> ProofOnly<Bool> fails nothing {
+  claim result
+
+  @end_alike((db, tx) => entries.correct(edit db, edit tx, id, entry, change))
+}
+
+pub fn Twins.removing_figures(self, id: Text, seen: Seen<Entry>) -> ProofOnly<Bool> fails nothing {
+  claim result
+
+  @end_alike((db, tx) => entries.remove(edit db, edit tx, id, seen))
+}
+
+pub fn Twins.listing(self, id: Text, timing: Timing, is_past: Bool) -> ProofOnly<Bool>
+    fails nothing {
+  claim result
+
+  @end_alike((db, tx) => passes.add(edit db, edit tx, id, timing, is_past))
+}
+
+pub fn Twins.pasting(self, id: Text, lines: Text) -> ProofOnly<Bool> fails nothing {
+  claim result
+
+  @end_alike((db, tx) => passes.add_many(edit db, edit tx, id, lines))
+}
+
+pub fn Twins.moving(self, id: Text, change: Edit<Timing>) -> ProofOnly<Bool> fails nothing {
+  claim result
+
+  @end_alike((db, tx) => passes.move(edit db, edit tx, id, change))
+}
+
+pub fn Twins.canceling(self, id: Text, seen: Seen<Slot>) -> ProofOnly<Bool> fails nothing {
+  claim result
+
+  @end_alike((db, tx) => passes.cancel(edit db, edit tx, id, seen))
+}
+
+pub fn Twins.reporting(self, id: Text, seen: Seen<Reportable>, outcome: Outcome) -> ProofOnly<Bool>
+    fails nothing {
+  claim result
+
+  @end_alike((db, tx) => passes.report(edit db, edit tx, id, seen, outcome))
+}
+
+pub fn Twins.loading_the_sample(self) -> ProofOnly<Bool> fails nothing {
+  claim result
+
+  @end_alike((db, tx) => sample.load(edit db, edit tx))
 }

@@ -54,7 +54,5 @@ export mutation remove(edit db: State, edit tx: Tx, seen: Seen<Listed>) {
   found = access.satellite_to_remove(db, access.writer(tx), seen.value.id)
   seen.check_unchanged(listed(found))
   db.satellites.remove(found.id)
-  for pass_id in db.passes.all_with_key(it => it.satellite, found.id).keys() {
-    db.passes.remove(pass_id)
-  }
+  db.remove_passes_of(found.id)
 }

@@ -195,6 +195,32 @@ fn inside<T>(stored: Private<T>) -> read T {
   stored.read(private_rows.read_as(stored.owner)) else panic("a row's owner can read it")
 }
 
+pub fn State.remove_passes_of(edit self, satellite_id: Str) {
+  claim identical(self, State { ..old self, passes: @passes })
+  claim every id: Text {
+    was = (old @passes).row(id)
+    if was?.owner == satellite_id {
+      @passes.row(id) is none
+    } else {
+      identical(@passes.row(id), was)
+    }
+  }
+
+  ids = @passes.all_with_key(it => it.satellite, satellite_id).keys()
+  for done, id in ids {
+    invariant identical(self, State { ..old self, passes: @passes })
+    invariant every other: Text {
+      if ids[..done].has(other) {
+        @passes.row(other) is none
+      } else {
+        identical(@passes.row(other), (old @passes).row(other))
+      }
+    }
+
+    @passes.remove(id)
+  }
+}
+
 // A satellite's passes that start close enough to `slot` to overlap it.
 pub fn State.passes_near(self, satellite_id: Str, slot: Slot) -> List<(Text, Private<Pass>)> {
   (earliest, latest) = (slot.start - longest_pass, slot.end())
