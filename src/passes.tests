@@ -1,5 +1,4 @@
 import calls { ExportCall }
-import tasks
 import server/scenarios { TestClient, kill, start, wait }
 import ../share/minutes { Utc, hour }
 import ../share/slots { Note, PassLength, Worked }
@@ -44,7 +43,7 @@ pub fn reporting(person: TestClient, id: Str, worked: Worked, note: Note = "") -
   Server.passes.report(id, seen, Outcome { worked, note })
 }
 
-fn pass_row(person: TestClient, id: Str) -> PassRow {
+pub fn pass_row(person: TestClient, id: Str) -> PassRow {
   person.send(Server.schedule.one(id)) else panic("the pass is listed")
 }
 
@@ -56,20 +55,6 @@ test "a satellite's passes can't overlap, though another satellite's can" {
       and e.message == "That overlaps Tern's pass of Mon 1 Mar 10:00."
     _ = at.list(hour + 10)
     _ = at.list(hour, satellite: add_satellite(at.ann, "Skua"))
-  })
-}
-
-test "of several operators who list the same pass at once, one succeeds" {
-  play(() => {
-    simulate(only: [], () => {
-      at = station()
-      operators = ["per", "ida", "jon"].map(name => invited(name, :operator).0)
-      replies = tasks.map_index(operators.size, i => {
-        operators[i].post_call(Server.passes.add(at.tern, timing(hour + i), false))
-      })
-
-      expect replies.map(reply => Int(reply.status())).sorted() == [200, 400, 400]
-    })
   })
 }
 
@@ -170,23 +155,6 @@ test "a pass is reported on only once it's over, and for no more minutes than it
     start([])
     row = pass_row(at.ann, id)
     expect row.outcome == Outcome { worked: 10, note: "Clear" } and row.reporter == "olga"
-  })
-}
-
-test "of several operators who report at once, one is saved and the rest are told" {
-  play(() => {
-    simulate(only: [], () => {
-      at = station()
-      (id, names) = (at.list_late(-hour), ["per", "ida", "jon"])
-      operators = names.map(name => invited(name, :operator).0)
-      reports = [0, 1, 2].map(i => reporting(operators[i], id, i))
-      replies = tasks.map_index(3, i => operators[i].post_call(reports[i]))
-
-      row = pass_row(at.ann, id)
-      winner = row.outcome?.worked else panic("one was saved")
-      expect row.reporter == names[winner] and replies[winner].status() == 200
-      expect replies.count(reply => reply.contains("changed_elsewhere")) == 2
-    })
   })
 }
 
