@@ -79,6 +79,11 @@ test "figures aren't changed or removed from a screen that's out of date" {
     correction = Edit.of(first.figures, round_figures(1))
     _ = at.ann.send(Server.entries.correct(at.tern, first.id, correction))
     expect at.ann.send(removing) fails e and e.code == "changed_elsewhere"
+
+    overwriting =
+      Server.entries.correct(at.tern, first.id, Edit.of(first.figures, round_figures(2)))
+    expect at.ann.send(overwriting) fails e and e.code == "changed_elsewhere"
+    expect entries_of(at.ann, at.tern)[0].figures == round_figures(1)
   })
 }
 

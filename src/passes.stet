@@ -100,6 +100,21 @@ export mutation report(
   seen: Seen<Reportable>,
   outcome: Outcome,
 ) {
+  // Staff can always report on a pass that's over, unless it has changed since they saw it.
+  claim succeeds
+    == (access.writer(old tx).is_staff()
+      and (old db).passes.row(id) is some(row)
+      and (old db).satellites.row(row.owner) is not none
+      and (old db).pass_row(id) is some(was)
+      and seen.value == Reportable { slot: was.slot, outcome: was.report?.outcome }
+      and was.slot.start + was.slot.minutes <= minute_of(old tx.now)
+      and outcome.worked <= was.slot.minutes)
+  claim if succeeds {
+    db.pass_row(id) is some(saved)
+      and saved.report?.outcome == outcome
+      and db.passes.differs_only_at(old db.passes, id)
+  }
+
   found = access.pass_to_change(db, access.writer(tx), id)
   slot = found.saved.slot
   seen.check_unchanged(Reportable { slot, outcome: found.saved.report?.outcome })

@@ -161,3 +161,18 @@ test "an operator can't rename or remove someone's satellite, but a manager can 
     expect at.list(60) fails e and e.message == "That satellite isn't on your board."
   })
 }
+
+test "a satellite isn't renamed from a screen that's out of date" {
+  play(() => {
+    at = station()
+    seen = copy seen_by(at.ann, at.tern).value.naming
+    _ = at.ann.send(Server.satellites.rename(at.tern, Edit.of(seen, Naming {
+      ..seen,
+      name: "Auk",
+    })))
+
+    stale = Server.satellites.rename(at.tern, Edit.of(seen, Naming { ..seen, mission: "Thaw" }))
+    expect at.ann.send(stale) fails e and e.code == "changed_elsewhere"
+    expect seen_by(at.ann, at.tern).value.naming == Naming { name: "Auk", mission: "Ice Watch" }
+  })
+}
