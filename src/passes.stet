@@ -131,8 +131,9 @@ export mutation report(
   db.passes.put(id, Private(found.satellite.id, reported))
 }
 
+// A pass with a report has begun, even if the clock has since been set back.
 fn check_not_begun(pass: Pass, now: Minute) {
-  if pass.slot.start <= now {
+  if pass.slot.start <= now or pass.report is not none {
     fail calls.invalid("That pass has begun, so it stays listed. If it failed, report 0 minutes.")
   }
 }

@@ -1,12 +1,15 @@
 import calls { ExportCall }
+import server/saved_state
 import server/scenarios { TestClient, kill, start, wait }
 import ../share/minutes { Utc, hour }
 import ../share/slots { Note, PassLength, Worked }
 import ./account { joined }
 import ./main { play }
 import ./people { invited }
+import ./roles { Role }
 import ./satellites { add_satellite, round_figures }
 import ./schedule { PassRow }
+import ./state { satellite_of }
 
 with scenarios
 
@@ -178,4 +181,18 @@ test "a reported pass leaves the list after 30 days, but an unreported one never
     wait(11m)
     expect at.ann.send(Server.schedule.list()).map(row => row.id) == [forgotten]
   })
+}
+
+test "a reported pass keeps its report, even if the clock is then set back to before it" {
+  slot = Slot { start: 5_000, minutes: 10 }
+  var db = State {}, tx = saved_state.fake_tx("olga", Moment.epoch() + 4_000m, Role.operator.rank())
+  db.satellites.insert("tern", satellite_of("ann"))
+  report = Report { outcome: Outcome { worked: 0 }, reporter_id: "per" }
+  db.passes.insert("failed", Private("tern", Pass { slot, report }))
+
+  later = Edit.of(slot.timing(), Slot { ..slot, start: 6_000 }.timing())
+  expect move(edit db, edit tx, "failed", later) fails calls.CallError(e)
+    and e.message.starts_with("That pass has begun")
+  expect cancel(edit db, edit tx, "failed", Seen.of(slot)) fails calls.CallError(e)
+    and e.message.starts_with("That pass has begun")
 }

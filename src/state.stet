@@ -113,6 +113,18 @@ pub State is saved_state.Stored {
     kept_past_stays = tx.keeps_rule("a pass that has begun is never moved or canceled", past_stays)
     proved require kept_past_stays
 
+    reports_stay = passes.all_changes(before.passes, (_, was, became) => {
+      earlier = was else return true
+      inside(earlier).report is none
+        or after.went_with_satellite(was, became)
+        or (became is some(later)
+          and inside(later).report is not none
+          and inside(later).slot == inside(earlier).slot)
+    })
+
+    kept_reports = tx.keeps_rule("a reported pass keeps its time, and a report", reports_stay)
+    proved require kept_reports
+
     are_honest = passes.all_changes(before.passes, (_, _, became) => {
       pass = inside(became else return true)
       report = pass.report else return true
@@ -135,7 +147,8 @@ pub State is saved_state.Stored {
       became is not none or passes.count_by(it => it.satellite, id) == 0
     })
 
-    checks.guard_rule("a satellite's passes go with it", leaves_no_passes)
+    kept_no_passes = checks.keeps_rule("a satellite's passes go with it", leaves_no_passes)
+    proved require kept_no_passes
 
     are_apart = passes.all_changes(before.passes, (id, _, became) => {
       stored = became else return true

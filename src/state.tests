@@ -5,7 +5,7 @@ import ../share/minutes { Minute }
 import ../share/slots { Outcome, PassLength }
 import ./records { Entry, Report }
 
-fn satellite_of(owner: Str, name: Name = "Tern") -> Private<Satellite> {
+pub fn satellite_of(owner: Str, name: Name = "Tern") -> Private<Satellite> {
   plain = Figures { capacity: 100, fill: 24, downlink: 100, on_board: none }
   entries: List<Entry> = [Entry { id: "first", from: 0, figures: plain }]
   Private(owner, Satellite { naming: Naming { name, mission: "Ice" }, entries })
@@ -16,10 +16,11 @@ fn pass_at(start: Minute, minutes: PassLength = 10, satellite: Str = "tern") -> 
 }
 
 // Returns whether the rules let `user_id` make this edit at minute 5,000. Ann has one satellite,
-// whose passes are just over, just begun and still to come.
+// whose passes are reported, just over, just begun and still to come.
 fn is_allowed(user_id: Str, role: Role = :representative, make_edit: fn(edit State)) -> Bool {
   var before = State {}
   before.satellites.insert("tern", satellite_of("ann"))
+  before.passes.insert("reported", reported_at(4_000, "per"))
   for (id, start) in [("over", 4_990), ("begun", 5_000), ("coming", 7_000)] {
     before.passes.insert(id, pass_at(start))
   }
@@ -89,6 +90,11 @@ test "a report follows its pass, and names who made it" {
   expect is_allowed("olga", :operator, db => db.passes.put("over", reported_at(4_990, "olga")))
   expect not is_allowed("olga", :operator, db => db.passes.put("over", reported_at(4_990, "per")))
   expect not is_allowed("olga", :operator, db => db.passes.put("begun", reported_at(5_000, "olga")))
+}
+
+test "a report is corrected, but never withdrawn" {
+  expect is_allowed("olga", :operator, db => db.passes.put("reported", reported_at(4_000, "olga")))
+  expect not is_allowed("max", :manager, db => db.passes.put("reported", pass_at(4_000)))
 }
 
 test "every pass belongs to a satellite" {
