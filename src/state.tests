@@ -111,3 +111,24 @@ test "a satellite is never in two passes at once" {
     db.passes.put("short", pass_at(8_000 + longest_pass - 1, 1))
   })
 }
+
+// From the end of either pass to the start of the other.
+type Gap = Int where -2 * longest_pass <= it <= 2
+
+test "passes of any length are refused just when they share a minute" (
+  first: PassLength,
+  second: PassLength,
+  gap: Gap,
+) {
+  start = each(20_000 + first + gap, 20_000 - gap - second)
+  shares_one =
+    List.filled_by(second, i => start + i).any(minute => 20_000 <= minute < 20_000 + first)
+  var before = State {}
+  before.satellites.insert("tern", satellite_of("ann"))
+  before.passes.insert("first", pass_at(20_000, first))
+
+  var after = copy before, tx = saved_state.fake_tx("olga", Moment.epoch(), Role.operator.rank())
+  after.passes.insert("second", pass_at(start, second))
+  saved_state.run_rules(before, after, edit tx)
+  expect (tx.broken_rule is not none) == shares_one
+}
