@@ -1,6 +1,7 @@
 #!/usr/bin/env python3
 # Gives the built server a busy station's month: 30 satellites, each in view on every orbit. It then
-# checks that each screen's query is complete, and prints how long that took.
+# checks that each screen's query is complete, and prints how long that took. Last, it compares a
+# forecast with a replay of every minute, for a month of the shortest orbit and of the longest passes.
 import datetime
 import json
 import os
@@ -10,6 +11,8 @@ import time
 import urllib.request
 
 SATELLITES, PASSES_EACH, ORBIT_MINUTES = 30, 430, 100
+DAY = 1440
+GRAINS = {"capacity": 1_440_000, "fill": 1_000, "downlink": 10_800}  # in a GB, and in a minute of each rate
 URL = os.environ["URL"]
 browser = urllib.request.build_opener(urllib.request.ProxyHandler({}), urllib.request.HTTPCookieProcessor())
 
@@ -37,16 +40,41 @@ def wait_for_server():
     raise SystemExit("The server didn't start.")
 
 
-def add_satellite(number):
+def add_satellite(number, count=PASSES_EACH, spacing=ORBIT_MINUTES, minutes=10, downlink=400):
     satellite_id = call("satellites/add", satellite={
         "naming": {"name": f"Satellite {number}", "mission": "Load"},
-        "first": {"figures": {"capacity": 256, "fill": 400 + number, "downlink": 400}},
+        "first": {"figures": {"capacity": 256, "fill": 400 + number, "downlink": downlink}},
     })
     first = datetime.datetime.now(datetime.timezone.utc) + datetime.timedelta(minutes=30 + number)
-    starts = (first + datetime.timedelta(minutes=i * ORBIT_MINUTES) for i in range(PASSES_EACH))
-    lines = "\n".join(f"{start:%Y-%m-%d %H:%M} 10" for start in starts)
-    assert call("passes/add_many", satellite_id=satellite_id, lines=lines)["added"] == PASSES_EACH
+    starts = (first + datetime.timedelta(minutes=i * spacing) for i in range(count))
+    lines = "\n".join(f"{start:%Y-%m-%d %H:%M} {minutes}" for start in starts)
+    assert call("passes/add_many", satellite_id=satellite_id, lines=lines)["added"] == count
     return satellite_id
+
+
+# Gives the grains lost as each minute begins, for a satellite that started out empty.
+def losses(detail, end, missed=None):
+    entry = detail["entries"][0]
+    size, fill, downlink = (round(float(entry["figures"][name]) * grains) for name, grains in GRAINS.items())
+    slots = [row["slot"] for row in detail["passes"] if row["id"] != missed]
+    sending = {slot["start"] + i for slot in slots for i in range(slot["minutes"])}
+    held, lost = 0, {entry["from"]: 0}
+    for minute in range(entry["from"], end):
+        wanted = max(0, held + fill - (downlink if minute in sending else 0))
+        held = min(wanted, size)
+        lost[minute + 1] = lost[minute] + wanted - held
+    return lost
+
+
+def check_forecast(satellite_id):
+    detail = call("detail/of", id=satellite_id, zoom="weeks")
+    rows, now, outlook = detail["passes"], detail["period"]["now"], detail["standing"]["outlook"]
+    end = rows[-1]["slot"]["start"] + rows[-1]["slot"]["minutes"] + DAY
+    lost = losses(detail, end)
+    assert outlook["at_risk"] == lost[now + 3 * DAY] - lost[now]
+    assert outlook["overflows_at"] == next(minute for minute in range(now, end) if lost[minute + 1] > lost[now])
+    for row in (rows[0], rows[len(rows) // 2], rows[-1]):
+        assert row.get("stake") == (losses(detail, end, row["id"])[end] - lost[end] or None)
 
 
 def check():
@@ -56,6 +84,8 @@ def check():
     assert len(timed("board/ranking")["standings"]) == SATELLITES
     assert len(timed("schedule/list")) == SATELLITES * PASSES_EACH
     assert len(timed("detail/of", id=ids[0], zoom="weeks")["passes"]) == PASSES_EACH
+    check_forecast(ids[0])
+    check_forecast(add_satellite(0, count=30, spacing=DAY, minutes=DAY, downlink=36))
 
 
 with tempfile.TemporaryDirectory() as folder:
