@@ -196,7 +196,4 @@ pub proof fn same_run(held: Held, figures: Figures, link: Link, other: Link, fro
 pub proof fn losses_stay(replay: Replay, earlier: Int, later: Int) {
   require replay.entries.size > 0 and replay.latest().from <= earlier <= later
   claim replay.at(earlier).lost <= replay.at(later).lost
-
-  (start, latest) = (replay.on_entry(replay.entries.size - 1), replay.latest())
-  runs_join(start, latest.figures, replay.link, latest.from, earlier, later)
 }

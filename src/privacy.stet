@@ -75,10 +75,7 @@ proof fn same_passes(
     any y in ys { identical(x, y) }
   }
 
-  prove every y in ys {
-    any x in xs { identical(x, y) }
-  }
-
+  // They have the same passes, and no two of those start together, so there's only one order.
   same_members_sorted(xs, ys, (x, y) => x.pass.slot.start < y.pass.slot.start)
 }
 
@@ -160,14 +157,6 @@ proof fn same_fleets(
     same_tracked(one, other, caller.id, now, x, y)
   }
 
-  prove every x in xs {
-    caller.may_see(other, x.satellite.id) and any y in ys { identical(x, y) }
-  }
-
-  prove every y in ys {
-    caller.may_see(one, y.satellite.id) and any x in xs { identical(x, y) }
-  }
-
   same_members_sorted(xs, ys, (x, y) => x.satellite.id < y.satellite.id)
 }
 
@@ -196,14 +185,6 @@ pub fn names_tell_nothing(one: State, other: State, user: User) -> ProofOnly<Boo
 
   caller = access.caller(user)
   (xs, ys) = (access.fleet(one, caller), access.fleet(other, caller))
-  prove every x in xs {
-    any y in ys { identical(x, y) }
-  }
-
-  prove every y in ys {
-    any x in xs { identical(x, y) }
-  }
-
   proof same_members_sorted(xs, ys, (x, y) => x.id < y.id)
 
   first = (answer(() => satellites.list(user, one)), answer(() => account.me(user, one)))

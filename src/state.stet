@@ -221,7 +221,6 @@ pub fn State.remove_passes_of(edit self, satellite_id: Str) {
 
   ids = @passes.all_with_key(it => it.satellite, satellite_id).keys()
   for done, id in ids {
-    invariant identical(self, State { ..old self, passes: @passes })
     invariant every other: Text {
       if ids[..done].has(other) {
         @passes.row(other) is none

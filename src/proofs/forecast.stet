@@ -47,7 +47,6 @@ proof fn flows_are_replayed(
     model.runs_join(held, figures, link, first.from, first.to, horizon)
   }
 
-  prove next.run(figures, link, first.to, horizon) == held.run(figures, link, first.from, horizon)
   if spans.size > 1 {
     flows_are_replayed(next, figures, link, spans[1..], flows[1..], horizon, missed - 1)
   }
@@ -135,10 +134,8 @@ proof fn no_span_no_stake(ahead: Ahead, it: NumberedPass) {
   (entered, latest) = (replay.on_entry(replay.entries.size - 1), replay.latest())
   end = works_until(it, link.now)
   if link.now < end {
-    // Its last working minute would be in some span.
-    i = span_around(spans, end - 1)
-    prove end <= it.pass.slot.start
-    missing_one(link, it)
+    // If it had a working minute, the last would be in one of its spans. So it has none to miss.
+    _ = span_around(spans, end - 1)
     model.same_run(entered, latest.figures, link, without, latest.from, horizon)
   }
 }

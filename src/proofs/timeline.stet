@@ -33,6 +33,8 @@ pub proof fn piece_is_replayed(span: Span, replay: Replay, index: Int, until: In
 
   entry = replay.entries[index]
   model.runs_join(replay.on_entry(index), entry.figures, replay.link, entry.from, span.from, minute)
+
+  // The link doesn't change during a span.
   model.steady_run(held_in(span.start), entry.figures, replay.link, span.from, minute, span.drain)
 }
 
