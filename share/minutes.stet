@@ -10,7 +10,13 @@ pub const hour = 60
 pub const day = 24 * hour
 
 // The minute that a moment falls in.
-pub fn minute_of(moment: Moment) -> Minute { (moment.seconds() / 60).clamp(0, last_minute) }
+pub fn minute_of(moment: Moment) -> Minute {
+  claim if 0 <= moment.seconds() < last_minute * 60 {
+    result * 60 <= moment.seconds() < (result + 1) * 60
+  }
+
+  (moment.seconds() / 60).clamp(0, last_minute)
+}
 
 fn minute_at(date: time.Date, time_of_day: time.TimeOfDay) -> Minute {
   minute_of(date.at(time_of_day))

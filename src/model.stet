@@ -159,6 +159,35 @@ pub spec fn Replay.is_next_overflow(self, found: Int?) -> Bool {
   now <= minute and lost == @at(minute).lost < @at(minute + 1).lost
 }
 
+// ## What must never happen
+// These would fail if the rules above hid a loss, or made one up.
+
+// Nobody is told that data came down in a past pass without a report, or in the minutes of one that
+// were reported not to work. All that's collected then is on board or counted as lost.
+pub proof fn no_false_comfort(replay: Replay, index: Int, it: NumberedPass, minute: Int) {
+  spec (start, minutes) = (it.pass.slot.start, it.pass.slot.minutes)
+
+  require 0 <= index < replay.entries.size and replay.entries[index].from <= minute
+  require are_apart(replay.link.passes) and replay.link.passes.has(it)
+  require start + (it.pass.report?.outcome.worked else 0)
+    <= minute
+    < start + minutes
+    <= replay.link.now
+
+  spec (before, after) = (replay.under(index, minute), replay.under(index, minute + 1))
+  claim after.backlog + after.lost
+    == before.backlog + before.lost + fill_of(replay.entries[index].figures)
+}
+
+// A minute only loses data if it ends with storage full, and never more than it collected.
+pub proof fn no_false_alarm(replay: Replay, index: Int, minute: Int) {
+  require 0 <= index < replay.entries.size and replay.entries[index].from <= minute
+
+  spec (before, after) = (replay.under(index, minute), replay.under(index, minute + 1))
+  claim after.lost == before.lost or after.backlog == after.capacity
+  claim 0 <= after.lost - before.lost <= fill_of(replay.entries[index].figures)
+}
+
 // ## Lemmas
 
 pub proof fn runs_join(held: Held, figures: Figures, link: Link, from: Int, by_way: Int, to: Int) {
