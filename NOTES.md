@@ -6,6 +6,7 @@ The brief is silent on these. Each says what the app does today.
 - **How far ahead does "can't be missed" look?** Every satellite overflows some time after its last listed pass, so there has to be an end. It's three days from now, or a day after that satellite's last listed pass if that's later.
 - **How much does a minute of a pass deliver?** The representative enters a downlink rate beside the storage size and the fill rate.
 - **Which minutes of a partly working pass worked?** A report only says how many, so they're taken to be the first ones.
+- **What does missing a pass mean if figures were entered during it?** Only its minutes after them count as missed. So a long pass can show as spare, though it would lose more if all of it went unreported.
 - **Can the station take two satellites at once?** It's taken to have enough antennas. Only two passes of the same satellite can't overlap.
 - **Who may join?** Anyone with an email address, as a representative, and what they add shows on the staff's board until a manager removes it. To make it by invitation only, change share/joining.stet.
 
@@ -38,7 +39,7 @@ A representative can't find out anything about another's satellites, not even th
 - Nobody adds a satellite in someone else's name, and only a manager hands one over.
 - Only the station's staff list, move, cancel or report on a pass.
 - No pass is reported on before it has ended, or for more minutes than it had.
-- A report carries the name of whoever made it.
+- A report carries the name of whoever made it. It's never withdrawn, even if the server's clock is set back.
 - A pass that has begun is never moved or canceled, so a missed contact can't be hidden. It only goes if its satellite does.
 - A satellite is never in two passes at once, so no minute is counted twice.
 - Every pass belongs to a satellite.
@@ -48,12 +49,11 @@ A representative can't find out anything about another's satellites, not even th
 - All times are UTC, in whole minutes. A GB is 1,000 MB.
 - A pass that hasn't ended is expected to work in full. A satellite keeps collecting during a pass.
 - A pass is listed at most 30 days from now. One that's already over is only listed if the operator ticks a box that says so.
-- Any operator can correct a report, which then carries their name. A report can't be withdrawn. The satellite's representative can read it, with its note.
+- Any operator can correct a report, which then carries their name. The satellite's representative can read it, with its note.
 - A reported pass is listed for 30 days, and still counts after that. An unreported one is listed until someone reports on it.
 - The board charts the past day and the next three. Of two satellites that overflow in the same minute, the one that stands to lose more comes first.
 - A manager can load a made-up fleet onto an empty board, and is its representative.
 - New figures hold from their own time on, which is in the last 30 days and no earlier than the update before. Correcting or removing figures works the past out again.
 - A reading of what's on board replaces the estimate at its time, and leaves earlier losses counted. With no first reading, storage starts out empty. If storage shrinks below the backlog, the excess is lost.
-- If figures are entered during a pass, what's at stake in it covers only the minutes after them.
 - Removing a satellite removes its figures, passes and reports for good. One is only handed to someone who can sign in.
 - A pasted schedule is listed whole or not at all. A line that's the same as a listed pass is skipped.
