@@ -63,6 +63,25 @@ test "the chart tries the forecast without the next pass that can't be missed, o
   })
 }
 
+test "a pass that can't be missed stays marked if the figures are updated during it" {
+  play(() => {
+    // Skua gains 1 GB an hour, and without its pass it's full at 19:00.
+    at = station()
+    skua = add_satellite(at.ann, "Skua", round_figures(90, fill: 24))
+    _ = at.list(hour, 60, skua)
+    wait(100m)
+    tab = at.ann.open_tab("/satellites/{skua}")
+    marked: List<Text> = ["Mon 1 Mar 10:00 Under way: Can't miss 63.7 GB lost if missed"]
+    expect pass_rows(tab) == marked
+
+    tab.click("Update the figures")
+    tab.click("Update")
+    expect tab.count(css(".figures tbody tr")) == 2
+    expect pass_rows(tab) == marked
+    expect tab.is_visible("Storage overflows in 8 h 20 min, and 63.7 GB more is lost.")
+  })
+}
+
 test "pointing at the chart reads off the backlog" {
   play(() => {
     at = station()
