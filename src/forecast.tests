@@ -137,17 +137,14 @@ pub fn history(first: DrawnEntry, later: [DrawnEntry], drawn: [DrawnPass], wait:
   History { satellite: tracked(entries), passes, now }
 }
 
-// Gives the backlog and the loss as each minute begins. The pass `missed` sends nothing after the
-// latest entry.
+// Gives the backlog and the loss as each minute begins. The pass `missed` sends nothing.
 pub fn replay(given: History, until: Int, missed: Str = "") -> List<(Int, Int)> {
   var is_sending = List.filled(until + 1, false)
   for it in given.passes {
     Slot { start, minutes } = it.pass.slot
     worked =
       it.pass.report?.outcome.worked else (if start + minutes > given.now { minutes } else { 0 })
-    for minute in start..min(start + worked, until) {
-      is_sending[minute] = it.id != missed or minute < given.satellite.latest().from
-    }
+    for minute in start..min(start + worked, until) { is_sending[minute] = it.id != missed }
   }
 
   var seen = List<(Int, Int)>(), held = 0, lost = 0, size = 0, fill = 0, downlink = 0
@@ -260,6 +257,20 @@ test "the forecast agrees with a replay of two months of passes" (orbit: Orbit, 
   expect_as_replayed(given, past.list() + picked)
 }
 
+// This doesn't use either replay, so it shares no mistake with them.
+test "a pass's mark warns of just what the board shows if it then goes unreported" (
+  orbit: Orbit,
+  seed: u16,
+) {
+  History { satellite, passes, now } = long_history(orbit, seed)
+  next = passes.first_where(it => it.pass.slot.end() > now) else panic("there's a month to come")
+  (forecast, slot) = (Forecast(satellite, passes, now), next.pass.slot)
+  afterward = Forecast(satellite, passes, slot.end())
+  lost_if_missed = afterward.timeline.storage_at(forecast.horizon).lost
+  expect (forecast.stakes.get(next.id) else 0)
+    == lost_if_missed - forecast.timeline.storage_at(forecast.horizon).lost
+}
+
 test "those histories have the longest passes, and passes on both sides of the mark" {
   orbit = each(Orbit.all)
   histories = List.filled_by(10, seed => long_history(orbit, seed))
@@ -270,12 +281,16 @@ test "those histories have the longest passes, and passes on both sides of the m
   })
 }
 
-test "a pass of a whole day is at stake from the latest entry on, and counts for nothing once over" {
+test "all of a day-long pass is at stake while it lasts, and it counts for nothing once over" {
   // It takes all that's collected. Without it, storage is full at hour 10 and never emptied.
   passes = [pass_at(0, longest_pass)]
   expect Forecast(tern(), passes, 12 * hour).stakes.get("0") == 184 * gb
   updated = tracked(tern().entries + [entry(12 * hour, round_figures())])
-  expect Forecast(updated, passes, 12 * hour).stakes.get("0") == 72 * gb
+  expect Forecast(updated, passes, 12 * hour).stakes.get("0") == 184 * gb
+
+  // A reading makes up for its first half, but not for the 12 GB that would be lost by then.
+  measured = tracked(tern().entries + [entry(12 * hour, round_figures(0))])
+  expect Forecast(measured, passes, 12 * hour).stakes.get("0") == (12 + 72) * gb
   expect Forecast(tern(), passes, day - 1).outlook().lost == 0
   expect Forecast(tern(), passes, day).outlook().lost == 84 * gb
 }

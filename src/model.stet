@@ -132,14 +132,12 @@ pub spec fn Replay.latest(self) -> Entry {
   @entries[@entries.size - 1]
 }
 
-// How much more is lost by `horizon` if the pass `id`, and no other, sends nothing. Any of its
-// minutes before the latest entry still count.
+// How much more is lost by `horizon` if the pass `id`, and no other, sends nothing in any of its
+// minutes. That's what it comes to if nobody reports on it.
 pub spec fn Replay.cost_of_missing(self, id: Text, horizon: Int) -> Int {
   require @entries.size > 0
 
-  (start, latest) = (@on_entry(@entries.size - 1), @latest())
-  start.run(latest.figures, Link { ..@link, missed: id }, latest.from, horizon).lost
-    - @at(horizon).lost
+  Replay { ..self, link: Link { ..@link, missed: id } }.at(horizon).lost - @at(horizon).lost
 }
 
 // What's at stake in a pass, if it has yet to finish working and missing it would lose more.
