@@ -6,7 +6,6 @@ The brief is silent on these. Each says what the app does today.
 - **How far ahead does "can't be missed" look?** Every satellite overflows some time after its last listed pass, so there has to be an end. It's three days from now, or a day after that satellite's last listed pass if that's later.
 - **How much does a minute of a pass deliver?** The representative enters a downlink rate beside the storage size and the fill rate.
 - **Which minutes of a partly working pass worked?** A report only says how many, so they're taken to be the first ones.
-- **What does missing a pass mean if figures were entered during it?** Only its minutes after them count as missed. So a long pass can show as spare, though it would lose more if all of it went unreported.
 - **Can the station take two satellites at once?** It's taken to have enough antennas. Only two passes of the same satellite can't overlap.
 - **Who may join?** Anyone with an email address, as a representative, and what they add shows on the staff's board until a manager removes it. To make it by invitation only, change share/joining.stet.
 
@@ -47,7 +46,7 @@ A representative can't find out anything about another's satellites, not even th
 
 ## Other rules
 - All times are UTC, in whole minutes. A GB is 1,000 MB.
-- A pass that hasn't ended is expected to work in full. A satellite keeps collecting during a pass.
+- A pass that hasn't ended is expected to work in full. Missing one that's under way means missing all of it, as if it went unreported. A satellite keeps collecting during a pass.
 - A pass is listed at most 30 days from now. One that's already over is only listed if the operator ticks a box that says so.
 - Any operator can correct a report, which then carries their name. The satellite's representative can read it, with its note.
 - A reported pass is listed for 30 days, and still counts after that. An unreported one is listed until someone reports on it.

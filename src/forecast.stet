@@ -45,8 +45,40 @@ pub fn Forecast.new(satellite: Satellite, passes: [NumberedPass], clock: Minute)
   // The latest entry is only ahead of the clock if that has been set back.
   now = max(clock, satellite.latest().from)
   horizon = max(now + look_ahead, (passes.last()?.pass.slot.end() else 0) + day)
-  timeline = Timeline(satellite, passes, now, max(horizon, now + furthest))
-  Forecast { now, horizon, stakes: passes_at_stake(timeline, now, horizon), timeline }
+  timeline = Timeline(satellite, passes, now, max(horizon + 1, now + furthest))
+  var found = passes_at_stake(timeline, now, horizon)
+
+  // If figures were entered during the pass that's under way, the spans ahead only have the rest of
+  // it. Missing it changes what came before them too, so it gets a timeline of its own.
+  split = passes.first_where(it => {
+    start = it.pass.slot.start
+    start < satellite.latest().from and now < start + it.pass.working_minutes(now)
+  })
+
+  if split is some(it) {
+    cost = lost_without(satellite, passes, it.id, now, horizon) - timeline.storage_at(horizon).lost
+    if cost > 0 { found[it.id] = cost } else { _ = found.swap_remove(it.id) }
+  }
+
+  Forecast { now, horizon, stakes: found, timeline }
+}
+
+// All that's lost by `horizon` if the pass `id` sends nothing.
+fn lost_without(
+  satellite: Satellite,
+  passes: [NumberedPass],
+  id: Text,
+  now: Minute,
+  horizon: Int,
+) -> Grains {
+  spec missing = Replay { entries: satellite.entries, link: Link { passes, now, missed: id } }
+  proved require are_apart(passes) and satellite.latest().from <= horizon
+  claim result == missing.at(horizon).lost
+
+  others = passes.filter(it => it.id != id)
+  without = Timeline(satellite, others, now, horizon + 1)
+  proof missing_is_unlisted(missing, without.replay.link, horizon)
+  without.storage_at(horizon).lost
 }
 
 // The store keeps a satellite's passes apart, and its index keeps them in order.
@@ -60,6 +92,7 @@ fn follow_each_other(passes: [NumberedPass]) -> Bool {
   true
 }
 
+// This is right for every pass but one that's split by the latest entry.
 fn passes_at_stake(timeline: Timeline, now: Int, horizon: Int) -> Map<Text, Grains> {
   spec replay = timeline.replay
   proved require replay.latest().from <= now
@@ -68,7 +101,11 @@ fn passes_at_stake(timeline: Timeline, now: Int, horizon: Int) -> Map<Text, Grai
   proved require are_apart(replay.link.passes)
     and horizon == replay.link.horizon()
     and horizon <= timeline.until
-  claim if have_own_ids(replay.link.passes) { are_stakes(result, replay, horizon) }
+  claim every it in replay.link.passes {
+    if have_own_ids(replay.link.passes) and not is_split(it, replay) {
+      result.get(it.id) == replay.stake_in(it, horizon)
+    }
+  }
 
   // No entry is later than now, so storage keeps its size through all of these.
   ahead = timeline.from(now)
@@ -91,7 +128,9 @@ fn passes_at_stake(timeline: Timeline, now: Int, horizon: Int) -> Map<Text, Grai
 
   spec view = Ahead { spans: ahead, flows, replay, until: timeline.until, horizon }
   prove every it in replay.link.passes {
-    if have_own_ids(replay.link.passes) { found.get(it.id) == replay.stake_in(it, horizon) }
+    if have_own_ids(replay.link.passes) and not is_split(it, replay) {
+      found.get(it.id) == replay.stake_in(it, horizon)
+    }
   } by {
     prove view.is_sound()
     prove every i in 0..ahead.size {

@@ -219,6 +219,30 @@ pub proof fn same_run(held: Held, figures: Figures, link: Link, other: Link, fro
   if from < to { same_run(held, figures, link, other, from, to - 1) }
 }
 
+// Nor does the link matter to an entry, from its own minute on.
+pub proof fn same_past(replay: Replay, other: Link, index: Int, until: Int) {
+  require 0 <= index < replay.entries.size and every entry in replay.entries { entry.from <= until }
+  require every minute: Int {
+    if minute < until { replay.link.is_up(minute) == other.is_up(minute) }
+  }
+
+  decreases index
+  claim replay.on_entry(index) == Replay { ..replay, link: other }.on_entry(index)
+
+  if index > 0 {
+    (earlier, entry) = (replay.entries[index - 1], replay.entries[index])
+    same_past(replay, other, index - 1, until)
+    same_run(
+      replay.on_entry(index - 1),
+      earlier.figures,
+      replay.link,
+      other,
+      earlier.from,
+      entry.from,
+    )
+  }
+}
+
 // What has been counted as lost stays lost.
 pub proof fn losses_stay(replay: Replay, earlier: Int, later: Int) {
   require replay.entries.size > 0 and replay.latest().from <= earlier <= later

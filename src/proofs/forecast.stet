@@ -79,6 +79,35 @@ spec fn Ahead.is_sound(self) -> Bool {
     and have_own_ids(link.passes)
     and @horizon == link.horizon()
     and @horizon <= @until
+    and every entry in @replay.entries { entry.from <= @replay.latest().from }
+}
+
+// The pass began before the latest entry, and is still working.
+spec fn is_split(it: NumberedPass, replay: Replay) -> Bool {
+  require replay.entries.size > 0
+
+  it.pass.slot.start < replay.latest().from and replay.link.now < works_until(it, replay.link.now)
+}
+
+// Missing a pass comes to the same as never having listed it.
+proof fn missing_is_unlisted(missing: Replay, unlisted: Link, minute: Int) {
+  require missing.entries.size > 0
+    and every entry in missing.entries { entry.from <= missing.latest().from }
+  require unlisted.now == missing.link.now and unlisted.missed is none
+  require identical(unlisted.passes, missing.link.passes.filter(it => missing.link.missed != it.id))
+  claim missing.at(minute) == Replay { ..missing, link: unlisted }.at(minute)
+
+  (last, latest) = (missing.entries.size - 1, missing.latest())
+  prove every at: Int { missing.link.is_up(at) == unlisted.is_up(at) }
+  model.same_past(missing, unlisted, last, latest.from)
+  model.same_run(
+    missing.on_entry(last),
+    latest.figures,
+    missing.link,
+    unlisted,
+    latest.from,
+    minute,
+  )
 }
 
 // A span of the pass has all the minutes that it works after the latest entry.
@@ -104,6 +133,7 @@ proof fn missing_one(link: Link, it: NumberedPass) {
 proof fn span_has_stake(ahead: Ahead, it: NumberedPass, i: Int) {
   require ahead.is_sound() and ahead.replay.link.passes.has(it)
   require 0 <= i < ahead.spans.size and ahead.spans[i].pass_id == it.id
+  require not is_split(it, ahead.replay)
 
   spec start = ahead.spans[0].start
   claim ahead.replay.link.now < works_until(it, ahead.replay.link.now)
@@ -116,6 +146,7 @@ proof fn span_has_stake(ahead: Ahead, it: NumberedPass, i: Int) {
   (entered, latest) = (replay.on_entry(replay.entries.size - 1), replay.latest())
   span_is_whole_pass(ahead, it, i)
   missing_one(link, it)
+  model.same_past(replay, without, replay.entries.size - 1, latest.from)
   model.same_run(entered, latest.figures, link, without, latest.from, spans[0].from)
   model.runs_join(entered, latest.figures, link, latest.from, spans[0].from, horizon)
   model.runs_join(entered, latest.figures, without, latest.from, spans[0].from, horizon)
@@ -126,7 +157,7 @@ proof fn span_has_stake(ahead: Ahead, it: NumberedPass, i: Int) {
 
 proof fn no_span_no_stake(ahead: Ahead, it: NumberedPass) {
   require ahead.is_sound() and ahead.replay.link.passes.has(it)
-  require every span in ahead.spans { span.pass_id != it.id }
+  require not is_split(it, ahead.replay) and every span in ahead.spans { span.pass_id != it.id }
   claim ahead.replay.stake_in(it, ahead.horizon) is none
 
   Ahead { spans, replay, horizon, .. } = ahead
@@ -136,6 +167,7 @@ proof fn no_span_no_stake(ahead: Ahead, it: NumberedPass) {
   if link.now < end {
     // If it had a working minute, the last would be in one of its spans. So it has none to miss.
     _ = span_around(spans, end - 1)
+    model.same_past(replay, without, replay.entries.size - 1, latest.from)
     model.same_run(entered, latest.figures, link, without, latest.from, horizon)
   }
 }
