@@ -168,6 +168,32 @@ test "an operator moves a pass, and then cancels it while another has it open" {
   })
 }
 
+test "a pass isn't canceled as spare once another operator has canceled the one that covered for it" {
+  play(() => {
+    // Skua fills at hour 60, and either pass would empty it.
+    at = station()
+    skua = add_satellite(at.ann, "Skua", round_figures(40, fill: 24))
+    (_, second) = (at.list(10 * hour, 60, skua), at.list(50 * hour, 60, skua))
+    (tab, other) = (at.olga.open_tab("/passes"), invited("per", :operator).0.open_tab("/passes"))
+    tab.click("Change Skua, Wed 3 Mar 11:00")
+    tab.click("Cancel the pass")
+    expect tab.is_visible("A miss adds no loss before Thu 4 Mar.")
+
+    other.click("Change Skua, Mon 1 Mar 19:00")
+    other.click("Cancel the pass")
+    other.click("Cancel it")
+    wait(each(0s, 10s))
+    tab.click("Cancel it")
+    expect at.olga.send(Server.schedule.list()).map(row => row.id) == [second]
+    expect tab.has_text(css("body"), "changed since")
+
+    tab.click("Cancel the pass")
+    expect tab.is_visible("15 GB lost if missed.")
+    tab.click("Cancel it")
+    expect tab.is_visible("No passes are coming up.")
+  })
+}
+
 test "one press reports that a whole pass worked, but never over someone else's report" {
   play(() => {
     at = station()
