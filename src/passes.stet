@@ -5,9 +5,11 @@ import server/private_rows { Private }
 import ../share/minutes { Minute, day, minute_of, time_text }
 import ../share/slots { Outcome, Slot, Timing }
 import ./access { Opened }
+import ./model { Replay }
 import ./pasted { read_slot }
 import ./records { Pass, Report }
 import ./state { State }
+import ./tracking { is_saved_replay }
 
 // A time that's further from now than this is most likely a slip in the month or the year.
 const furthest_days = 30
@@ -82,10 +84,24 @@ export mutation move(edit db: State, edit tx: Tx, id: Text, change: Edit<Timing>
   slot.timing()
 }
 
-export mutation cancel(edit db: State, edit tx: Tx, id: Text, seen: Seen<Slot>) {
+// What an operator saw of a pass when they canceled it. Its mark changes with the satellite's other
+// passes and figures. The amount at stake is left out, since that can change by the minute.
+pub data Cancelable { slot: Slot, is_critical: Bool }
+
+export mutation cancel(edit db: State, edit tx: Tx, id: Text, seen: Seen<Cancelable>) {
+  // Nobody cancels a pass that can't be missed in the belief that it's spare.
+  claim if succeeds and not seen.value.is_critical {
+    (old db).passes.row(id) is some(row) and any replay: Replay {
+      is_saved_replay(replay, old db, row.owner, minute_of(old tx.now))
+        and every it in replay.link.passes {
+          if it.id == id { replay.stake_in(it, replay.link.horizon()) is none }
+        }
+    }
+  }
+
   found = access.pass_to_change(db, access.writer(tx), id)
   check_not_begun(found.saved, minute_of(tx.now))
-  seen.check_unchanged(found.saved.slot)
+  seen.check_unchanged(Cancelable { ..seen.value, slot: found.saved.slot })
   db.passes.remove(id)
 }
 

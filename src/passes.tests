@@ -46,6 +46,11 @@ pub fn reporting(person: TestClient, id: Str, worked: Worked, note: Note = "") -
   Server.passes.report(id, seen, Outcome { worked, note })
 }
 
+// None of Tern's passes can be missed, since it fills within a day.
+pub fn seen_critical(at: Timing) -> Seen<Cancelable> {
+  Seen.of(Cancelable { slot: at.slot(), is_critical: true })
+}
+
 pub fn pass_row(person: TestClient, id: Str) -> PassRow {
   person.send(Server.schedule.one(id)) else panic("the pass is listed")
 }
@@ -84,7 +89,7 @@ test "a pass is moved only to a free time that's to come, by someone who saw whe
 
     stale_move = Server.passes.move(first, Edit.of(timing(hour), timing(3 * hour)))
     expect at.olga.send(stale_move) fails e and e.code == "changed_elsewhere"
-    stale_cancel = Server.passes.cancel(first, Seen.of(timing(hour).slot()))
+    stale_cancel = Server.passes.cancel(first, seen_critical(timing(hour)))
     expect at.olga.send(stale_cancel) fails e and e.code == "changed_elsewhere"
   })
 }
@@ -94,12 +99,12 @@ test "a pass can be canceled until it begins" {
     at = station()
     (first, second) = (at.list(5), at.list(hour))
     wait(5m)
-    expect at.olga.send(Server.passes.cancel(first, Seen.of(timing(5).slot()))) fails e
+    expect at.olga.send(Server.passes.cancel(first, seen_critical(timing(5)))) fails e
       and e.message.starts_with("That pass has begun")
     expect at.olga.send(Server.passes.move(first, Edit.of(timing(5), timing(30)))) fails e
       and e.message.starts_with("That pass has begun")
 
-    canceling = Server.passes.cancel(second, Seen.of(timing(hour).slot()))
+    canceling = Server.passes.cancel(second, seen_critical(timing(hour)))
     at.olga.send(canceling)
     expect at.olga.send(canceling) fails e and e.message == "That pass has been canceled."
   })
@@ -115,7 +120,7 @@ test "a representative can't list, move or cancel even their own satellite's pas
       and e.kind is :forbidden
     expect at.ann.send(Server.passes.move(id, Edit.of(timing(hour), timing(day)))) fails e
       and e.kind is :forbidden
-    expect at.ann.send(Server.passes.cancel(id, Seen.of(timing(hour).slot()))) fails e
+    expect at.ann.send(Server.passes.cancel(id, seen_critical(timing(hour)))) fails e
       and e.kind is :forbidden
   })
 }
@@ -193,6 +198,8 @@ test "a reported pass keeps its report, even if the clock is then set back to be
   later = Edit.of(slot.timing(), Slot { ..slot, start: 6_000 }.timing())
   expect move(edit db, edit tx, "failed", later) fails calls.CallError(e)
     and e.message.starts_with("That pass has begun")
-  expect cancel(edit db, edit tx, "failed", Seen.of(slot)) fails calls.CallError(e)
-    and e.message.starts_with("That pass has begun")
+  expect cancel(edit db, edit tx, "failed", Seen.of(Cancelable {
+    slot,
+    is_critical: false,
+  })) fails calls.CallError(e) and e.message.starts_with("That pass has begun")
 }

@@ -6,14 +6,14 @@ import error
 import server/backend { Now, Tx, User }
 import ../share/figures { Figures, Naming, Update }
 import ../share/period { Zoom }
-import ../share/slots { Outcome, Slot, Timing }
+import ../share/slots { Outcome, Timing }
 import ./access { Caller }
 import ./account
 import ./board
 import ./detail
 import ./entries
 import ./model { are_apart }
-import ./passes { Reportable }
+import ./passes { Cancelable, Reportable }
 import ./records { Entry, NumberedPass }
 import ./sample
 import ./satellites { Listed, NewSatellite }
@@ -300,7 +300,7 @@ pub fn Twins.moving(self, id: Text, change: Edit<Timing>) -> ProofOnly<Bool> fai
   @end_alike((db, tx) => passes.move(edit db, edit tx, id, change))
 }
 
-pub fn Twins.canceling(self, id: Text, seen: Seen<Slot>) -> ProofOnly<Bool> fails nothing {
+pub fn Twins.canceling(self, id: Text, seen: Seen<Cancelable>) -> ProofOnly<Bool> fails nothing {
   claim result
 
   @end_alike((db, tx) => passes.cancel(edit db, edit tx, id, seen))

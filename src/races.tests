@@ -6,8 +6,11 @@ import server/scenarios { Reply, TestClient, wait }
 import ../share/minutes { hour }
 import ../share/slots { Outcome }
 import ./main { play }
-import ./passes { Reportable, nine_o_clock, pass_row, reporting, station, timing }
+import ./passes {
+  Cancelable, Reportable, nine_o_clock, pass_row, reporting, seen_critical, station, timing,
+}
 import ./people { invited }
+import ./satellites { add_satellite, round_figures }
 import ./schedule
 
 with scenarios
@@ -54,6 +57,27 @@ test "of several operators who report at once, one is saved and the rest are tol
     winner = row.outcome?.worked else panic("one was saved")
     expect row.reporter == names[winner] and replies[winner].status() == 200
     expect replies.count(reply => reply.contains("changed_elsewhere")) == 2
+  })
+}
+
+test "of three spare passes that are canceled at once, the last one is kept" (lags: [Lag; 3]) {
+  set_time_limit(2m)
+  play(() => {
+    // Skua fills at hour 60, and any one of these would empty it.
+    (at, operators) = (station(), three_operators())
+    skua = add_satellite(at.ann, "Skua", round_figures(40, fill: 24))
+    for after in [10, 30, 50] { _ = at.list(after * hour, 60, skua) }
+    cancellations = at.olga.send(Server.schedule.list()).map(row => {
+      Server.passes.cancel(row.id, Seen.of(Cancelable { slot: row.slot, is_critical: false }))
+    })
+
+    replies = simulate(only: [], () => tasks.map_index(3, i => {
+      wait(1ms * lags[i])
+      operators[i].post_call(cancellations[i])
+    }))
+
+    expect replies.count(reply => reply.contains("changed_elsewhere")) == 1
+    expect at.ann.send(Server.schedule.list()).map(row => row.stake is not none) == [true]
   })
 }
 
@@ -115,7 +139,7 @@ fn send(operator: TestClient, ids: Ids, action: Action) -> Result {
       operator.post_call(Server.passes.move(ids.coming, Edit.of(time_of(seen), time_of(to))))
     )
     :cancel(seen) =>
-      result_of(operator.post_call(Server.passes.cancel(ids.coming, Seen.of(time_of(seen).slot()))))
+      result_of(operator.post_call(Server.passes.cancel(ids.coming, seen_critical(time_of(seen)))))
     :report(seen, worked) => {
       before = Reportable {
         slot: timing(-hour).slot(),

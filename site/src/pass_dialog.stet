@@ -5,7 +5,7 @@ import editing { Draft }
 import widgets/dialog
 import widgets/toasts
 import ../../share/minutes { clock_text, time_text }
-import ../../src/passes { Reportable }
+import ../../src/passes { Cancelable, Reportable }
 import ../../src/schedule { PassRow }
 import ./form_parts { Field, FormButtons, FormDialog }
 import ./pass_marks { PassStatus, pass_name }
@@ -82,7 +82,7 @@ view ReportForm(pass: PassRow) {
 }
 
 view MoveForm(pass: PassRow) {
-  live decision = calls.deciding_on(pass.slot)
+  live decision = calls.deciding_on(Cancelable { slot: pass.slot, is_critical: pass.stake is not none })
   var draft = Draft.of(pass.slot.timing())
 
   <form
