@@ -42,6 +42,7 @@ A representative can't find out anything about another's satellites, not even th
 - A pass that has begun is never moved or canceled, so a missed contact can't be hidden. It only goes if its satellite does.
 - A satellite is never in two passes at once, so no minute is counted twice.
 - Every pass belongs to a satellite.
+- Nobody cancels a pass that can't be missed in the belief that it's spare. If its mark has changed since they saw it, they're told, and can press again.
 - Nobody saves over a change to a name, figures, a pass or a report that they haven't seen.
 
 ## Other rules

@@ -9,7 +9,7 @@ import ./model { Replay }
 import ./pasted { read_slot }
 import ./records { Pass, Report }
 import ./state { State }
-import ./tracking { is_saved_replay }
+import ./tracking { is_saved_replay, track }
 
 // A time that's further from now than this is most likely a slip in the month or the year.
 const furthest_days = 30
@@ -101,7 +101,8 @@ export mutation cancel(edit db: State, edit tx: Tx, id: Text, seen: Seen<Cancela
 
   found = access.pass_to_change(db, access.writer(tx), id)
   check_not_begun(found.saved, minute_of(tx.now))
-  seen.check_unchanged(Cancelable { ..seen.value, slot: found.saved.slot })
+  is_critical = track(db, found.satellite, tx.now).forecast.stakes.has(id)
+  seen.check_unchanged(Cancelable { slot: found.saved.slot, is_critical })
   db.passes.remove(id)
 }
 
