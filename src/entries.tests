@@ -87,6 +87,30 @@ test "figures aren't changed or removed from a screen that's out of date" {
   })
 }
 
+test "figures can be updated every half hour for days, but not without end in one day" {
+  set_time_limit(2m)
+  play(() => {
+    at = station()
+    wait(48h)
+    for i in 1..=96 {
+      _ = at.ann.send(Server.entries.add(at.tern, update_to(round_figures(5), i * 30)))
+    }
+
+    // The last day has 48 of those.
+    again = Server.entries.add(at.tern, update_to(round_figures(6)))
+    for _ in 0..2 { _ = at.ann.send(again) }
+    expect at.ann.send(again) fails e
+      and e.message == "A satellite can have 50 updates in a day. Correct the last one instead."
+
+    last = copy entries_of(at.ann, at.tern)[98]
+    _ = at.ann.send(
+      Server.entries.correct(at.tern, last.id, Edit.of(last.figures, round_figures(7)))
+    )
+    wait(30m)
+    _ = at.ann.send(again)
+  })
+}
+
 test "nobody but its representative changes a satellite's figures" with test_tabs {
   play(() => {
     at = station()

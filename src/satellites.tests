@@ -7,6 +7,7 @@ import ./passes { reporting, station }
 import ./people { id_of, invited }
 import ./detail
 import ./schedule
+import ./board
 
 with scenarios
 
@@ -49,6 +50,21 @@ test "a satellite is added once, even if it's sent again after the server is kil
     start([])
     _ = add_satellite(same_call, "Tern")
     expect names_seen_by(ann) == ["Tern"]
+  })
+}
+
+test "one account can add a large constellation, but can't flood the staff's board" {
+  set_time_limit(2m)
+  play(() => {
+    (ann, bo) = (joined("ann"), joined("bo"))
+    ids = List.filled_by(200, i => add_satellite(ann, Name("Dove {i}")))
+    expect add_satellite(ann, "One more") fails e
+      and e.message == "An account can add up to 200 satellites."
+    _ = add_satellite(bo, "Skua")
+
+    ann.send(Server.satellites.remove(seen_by(ann, ids[0])))
+    _ = add_satellite(ann, "One more")
+    expect signed_in("admin").send(Server.board.ranking()).standings.size == 201
   })
 }
 
