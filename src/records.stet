@@ -1,7 +1,7 @@
 // The rows that the server saves about satellites and their passes.
 import fields
 import ../share/figures { Figures, Naming }
-import ../share/minutes { Minute }
+import ../share/minutes { Minute, day }
 import ../share/slots { Outcome, Slot, Stage }
 
 // A satellite's figures from the minute `from` until its next entry.
@@ -22,6 +22,17 @@ fn is_in_order(entries: [Entry]) -> Bool {
 }
 
 pub fn Satellite.latest(self) -> read Entry { @entries[@entries.size - 1] }
+
+// Anyone can join, and what they add is on the staff's board. These leave room for a large
+// constellation, and for a reading every half hour.
+pub const max_satellites_each = 200
+pub const max_updates_a_day = 50
+
+// How many of its entries are dated in the 24 hours up to the latest.
+pub fn Satellite.recent_updates(self) -> Int {
+  since = @latest().from - day
+  @entries.count(it => it.from > since)
+}
 
 pub data Report { outcome: Outcome, reporter_id: Text }
 

@@ -6,7 +6,7 @@ import server/saved_state
 import server/store
 import ../share/minutes { minute_of }
 import ../share/slots { Slot, longest_pass }
-import ./records { NumberedPass, Pass, Satellite }
+import ./records { NumberedPass, Pass, Satellite, max_satellites_each, max_updates_a_day }
 import ./roles { Role }
 
 // A form shows the message that follows each `where`.
@@ -94,6 +94,25 @@ pub State is saved_state.Stored {
     kept_edits_own =
       tx.keeps_rule("only its representative changes a satellite's name or figures", edits_own)
     proved require kept_edits_own
+
+    // A manager may hand over more than this, so it's only tested when one is added.
+    adds_few = satellites.all_changes(before.satellites, (_, was, became) => {
+      (none, some(added)) = (was, became) else return true
+      satellites.count_by(it => it.owner, added.owner) <= max_satellites_each
+    })
+
+    kept_adds_few = tx.keeps_rule("nobody adds more satellites than the limit", adds_few)
+    proved require kept_adds_few
+
+    updates_seldom = satellites.all_changes(before.satellites, (_, was, became) => {
+      (some(earlier), some(later)) = (was, became) else return true
+      inside(later).entries.size <= inside(earlier).entries.size
+        or inside(later).recent_updates() <= max_updates_a_day
+    })
+
+    kept_updates_seldom =
+      tx.keeps_rule("no satellite gets more updates in a day than the limit", updates_seldom)
+    proved require kept_updates_seldom
 
     staff_only = passes.all_changes(before.passes, (_, was, became) => {
       tx.role >= Role.operator.rank() or after.went_with_satellite(was, became)

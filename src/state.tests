@@ -44,6 +44,23 @@ test "nobody adds a satellite in someone else's name" {
   expect not is_allowed("bo", role, db => db.satellites.put("skua", satellite_of("ann")))
 }
 
+test "nobody adds more satellites than the limit" {
+  (role, count) = (each(Role.all), each(199, 200))
+  fits = is_allowed("ann", role, db => {
+    for i in 0..count { db.satellites.put("dove {i}", satellite_of("ann")) }
+  })
+
+  expect fits == (count == 199)
+}
+
+test "no satellite gets more updates in a day than the limit" {
+  (count, from, fits) = each((49, 1_439, true), (50, 1_439, false), (50, 1_440, true))
+  var updated = copy inside(satellite_of("ann"))
+  first = copy updated.entries[0]
+  for i in 0..count { updated.entries.push(Entry { ..first, id: "{i}", from }) }
+  expect is_allowed("ann", db => db.satellites.put("tern", Private("ann", updated))) == fits
+}
+
 test "only a manager hands a satellite over" {
   (user, role) = each(("ann", Role.representative), ("bo", Role.operator), ("max", Role.manager))
   may = role is :manager
