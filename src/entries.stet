@@ -4,7 +4,7 @@ import server/backend { Tx }
 import ../share/figures { Figures, Update }
 import ../share/minutes { Minute, Utc, day, minute_of, time_text }
 import ./access
-import ./records { Entry }
+import ./records { Entry, max_updates_a_day }
 import ./state { State }
 
 // The update takes effect from its time on, so what the forecast said of the past stays as it was.
@@ -21,6 +21,12 @@ export mutation add(edit db: State, edit tx: Tx, id: Text, change: Edit<Update>)
 
   var satellite = copy found.saved
   satellite.entries.push(Entry { id: tx.new_id(), from, figures })
+  if satellite.recent_updates() > max_updates_a_day {
+    fail calls.invalid(
+      "A satellite can have {max_updates_a_day} updates in a day. Correct the last one instead."
+    )
+  }
+
   found.save(edit db, satellite)
   figures.unchanged()
 }

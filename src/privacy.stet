@@ -237,6 +237,11 @@ fn answer_to<T>(
 pub fn Twins.adding_a_satellite(self, satellite: NewSatellite) -> ProofOnly<Bool> fails nothing {
   claim result
 
+  // The limit counts the same satellites in both.
+  xs = @one.satellites.all_with_key(it => it.owner, @tx.user_id).keys()
+  ys = @other.satellites.all_with_key(it => it.owner, @tx.user_id).keys()
+  proof same_members_sorted(xs, ys, (x, y) => x < y)
+
   @end_alike((db, tx) => satellites.add(edit db, edit tx, satellite))
 }
 

@@ -44,7 +44,8 @@ export mutation load(edit db: State, edit tx: Tx) {
   }
 
   (now, manager_id) = (minute_of(tx.now), copy tx.user_id)
-  for sample in Sample.all {
+  for done, sample in Sample.all {
+    invariant db.satellites.size() <= done
     invariant db.has_honest_reports_since(old db, now, manager_id)
 
     id = tx.new_id()

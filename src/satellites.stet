@@ -6,7 +6,7 @@ import ../share/figures { Naming, Update }
 import ../share/minutes { minute_of }
 import ./access { Opened }
 import ./entries { start_of_entry }
-import ./records { Entry, Satellite }
+import ./records { Entry, Satellite, max_satellites_each }
 import ./state { State }
 
 pub data Listed { key id: Text, naming: Naming, representative_id: Text }
@@ -24,6 +24,10 @@ pub data NewSatellite { naming: Naming, first: Update }
 // The caller becomes its representative.
 export mutation add(edit db: State, edit tx: Tx, satellite: NewSatellite) -> Text {
   NewSatellite { naming, first: Update { figures, as_of } } = satellite
+  if db.satellites.count_by(it => it.owner, tx.user_id) >= max_satellites_each {
+    fail calls.invalid("An account can add up to {max_satellites_each} satellites.")
+  }
+
   id = tx.new_id()
   first = Entry { id: tx.new_id(), from: start_of_entry(as_of, minute_of(tx.now)), figures }
   db.satellites.insert(id, Private(tx.user_id, Satellite { naming, entries: [first] }))

@@ -82,7 +82,8 @@ view ReportForm(pass: PassRow) {
 }
 
 view MoveForm(pass: PassRow) {
-  live decision = calls.deciding_on(Cancelable { slot: pass.slot, is_critical: pass.stake is not none })
+  live decision =
+    calls.deciding_on(Cancelable { slot: pass.slot, is_critical: pass.stake is not none })
   var draft = Draft.of(pass.slot.timing())
 
   <form
