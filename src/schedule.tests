@@ -37,6 +37,17 @@ test "an operator lists a pass in UTC, wherever their device is" {
   })
 }
 
+test "an operator can tell a satellite from a stranger's copy of it" {
+  play(() => {
+    at = station()
+    _ = add_satellite(joined("eve"), "Tern")
+    tab = at.olga.open_tab("/passes")
+    tab.click(each("List a pass", "Paste a schedule"))
+    expect tab.texts(css("dialog option"))[1..]
+      == ["Tern (Ice Watch) · ann@example.com", "Tern (Ice Watch) · eve@example.com"]
+  })
+}
+
 test "each tab has its own passes, with what each did or stands to lose" {
   play(() => {
     at = station()
