@@ -140,6 +140,23 @@ test "a satellite that's handed over leaves one representative's screen for anot
   })
 }
 
+// Names can't be unique, as a refusal would tell a representative of another's satellite. An
+// address is the one thing that a stranger can't copy.
+test "staff see whose address is behind a satellite, whatever names it has been given"
+    with test_tabs {
+  play(() => {
+    (at, manager) = (station(), signed_in("admin"))
+    name = each("Tern", "T\u{435}rn", "Tern (Ice Watch) · ann@example.com")
+    copied = add_satellite(joined("eve"), Name(name))
+    for (id, address) in [(copy at.tern, "ann@example.com"), (copied, "eve@example.com")] {
+      tab = manager.open_tab("/satellites/{id}")
+      expect tab.texts(css("hgroup p"))[0].ends_with(" · {address}")
+      tab.click("List a pass")
+      expect tab.texts(css("option[value='{id}']"))[0].ends_with(" · {address}")
+    }
+  })
+}
+
 test "a satellite is only handed to someone who can sign in, by a manager who saw whose it was" {
   play(() => {
     (at, manager, (_, bo_id)) = (station(), signed_in("admin"), invited("bo"))
