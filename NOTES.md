@@ -55,6 +55,7 @@ A representative can't find out anything about another's satellites, not even th
 - A manager can load a made-up fleet onto an empty board, and is its representative.
 - New figures hold from their own time on, which is in the last 30 days and no earlier than the update before. Correcting or removing figures works the past out again.
 - A reading of what's on board replaces the estimate at its time, and leaves earlier losses counted. With no first reading, storage starts out empty. If storage shrinks below the backlog, the excess is lost.
+- Two satellites may have the same name. Staff see the representative's email address on a satellite's screen, and when they choose one for a pass.
 - An account can add satellites until it has 200, though a manager can hand it more. A satellite can have 50 updates dated within any 24 hours.
 - Removing a satellite removes its figures, passes and reports for good. One is only handed to someone who can sign in.
 - A pasted schedule is listed whole or not at all. A line that's the same as a listed pass is skipped.

@@ -133,7 +133,7 @@ test "a satellite that's handed over leaves one representative's screen for anot
     tab.click("Hand over")
     tab.type("New representative", "bo (bo@example.com)")
     tab.click("Hand it over")
-    expect tab.is_visible("Ice Watch · Represented by bo")
+    expect tab.is_visible("Ice Watch · Represented by bo · bo@example.com")
     expect becomes_true(5s, () => anns.is_visible("That satellite isn't on your board."))
     expect at.ann.send(Server.schedule.one(id)) is none
     expect bo.send(Server.schedule.list()).map(row => row.id) == [id]

@@ -25,7 +25,7 @@ test "an operator lists a pass in UTC, wherever their device is" {
     sign_in_by_form(tab, "olga", "a-password")
     expect tab.is_visible("No passes are coming up.")
     tab.click("List a pass")
-    tab.type("Satellite", "Tern (Ice Watch)")
+    tab.type("Satellite", "Tern (Ice Watch) · ann@example.com")
     tab.type("Starts (UTC)", "2027-02-28T14:20")
     tab.type("Length (minutes)", "10")
     tab.click("List it")
@@ -45,6 +45,19 @@ test "an operator can tell a satellite from a stranger's copy of it" {
     tab.click(each("List a pass", "Paste a schedule"))
     expect tab.texts(css("dialog option"))[1..]
       == ["Tern (Ice Watch) · ann@example.com", "Tern (Ice Watch) · eve@example.com"]
+  })
+}
+
+test "a satellite's screen lists a pass for that satellite, whichever list comes last" {
+  play(() => {
+    at = station()
+    _ = add_satellite(joined("eve"), "Auk")
+    tab = at.olga.open_tab("/")
+    tab.set_network(:late_request(2s), only: each("/_calls/people/list", "/_calls/satellites/list"))
+    tab.click("Tern")
+    tab.click("List a pass")
+    wait(5s)
+    expect tab.value("Satellite") == at.tern
   })
 }
 

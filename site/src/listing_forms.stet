@@ -2,8 +2,10 @@
 import icons { Icon }
 import widgets/toasts
 import ../../src/passes { Pasted }
+import ../../src/people
 import ../../src/satellites
 import ./form_parts { Field, FormButtons, FormDialog }
+import ./representatives { address_of }
 
 // `chosen` is the id of the satellite that the forms begin with.
 pub view ListingButtons(chosen: Str = "") {
@@ -83,6 +85,7 @@ fn summary(counts: Pasted) -> Text {
 
 view SatelliteChoice(chosen: Str) {
   live fleet = Server.satellites.list()
+  live everyone = Server.people.list()
 
   <div>
     <label>
@@ -90,8 +93,10 @@ view SatelliteChoice(chosen: Str) {
       <select name="satellite_id" value={chosen} required autofocus>
         <option value="">"Choose one"</option>
         for satellite in @fleet else [] {
+          // The two lists can come in either order.
+          address = address_of(@everyone else [], satellite.representative_id) else continue
           <option value={satellite.id}>
-            "{satellite.naming.name} ({satellite.naming.mission})"
+            "{satellite.naming.name} ({satellite.naming.mission}) · {address}"
           </option>
         }
       </select>

@@ -8,6 +8,7 @@ import ./layout { Shell }
 import ./listing_forms { ListingButtons }
 import ./manage_panel { ManagePanel }
 import ./pass_tabs { PassTab, PassTabs }
+import ./representatives { RepresentativeAddress }
 import ./satellite_forms { UpdateFigures }
 
 view SatelliteScreen(
@@ -26,7 +27,10 @@ view SatelliteScreen(
     <header>
       <hgroup>
         <h1>{@naming.name}</h1>
-        <p>"{@naming.mission} · Represented by {@shown.standing.representative}"</p>
+        <p>
+          "{@naming.mission} · Represented by {@shown.standing.representative}"
+          if @me.is_staff { <RepresentativeAddress id={@shown.listed.representative_id}/> }
+        </p>
       </hgroup>
       if @shown.may_edit {
         <button class.primary={not @me.is_staff} on.click={@is_updating = true}>
