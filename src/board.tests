@@ -180,3 +180,13 @@ test "a loss within a day is red and a later one amber, though nothing is lost y
       == ["420 GB", "From 2 satellites", "0 GB", "From no satellite"]
   })
 }
+
+test "a manager can click on a satellite whose name doesn't show" with test_tabs {
+  play(() => {
+    id = add_satellite(joined("eve"), "\u{200e}")
+    tab = signed_in("admin").open_tab("/")
+    expect tab.bounding_box(css(".summary a")).width >= 12.0
+    tab.click(css(".summary a"))
+    expect tab.address() == "/satellites/{id}"
+  })
+}
