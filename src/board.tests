@@ -1,7 +1,7 @@
 import test_tabs { BrowserTab, css }
 import server/scenarios { TestClient, becomes_true, wait }
 import ../share/minutes { day, hour }
-import ../share/figures { Figures }
+import ../share/figures { Figures, Name }
 import ./account { joined, signed_in }
 import ./main { play }
 import ./passes { reporting, station }
@@ -181,12 +181,18 @@ test "a loss within a day is red and a later one amber, though nothing is lost y
   })
 }
 
-test "a manager can click on a satellite whose name doesn't show" with test_tabs {
+// These are a direction mark, a soft hyphen, a control code, a filler and a blank Braille cell.
+// What shows depends on the font, so the link needs something of its own beside the name.
+test "a manager can see where to click for a satellite, whatever its name" with test_tabs {
   play(() => {
-    id = add_satellite(joined("eve"), "\u{200e}")
+    eve = joined("eve")
+    ids = ["\u{200e}", "\u{ad}", "\u{1}", "\u{3164}", "\u{2800}"].map(
+      it => add_satellite(eve, Name(it))
+    )
     tab = signed_in("admin").open_tab("/")
-    expect tab.bounding_box(css(".summary a")).width >= 12.0
-    tab.click(css(".summary a"))
-    expect tab.address() == "/satellites/{id}"
+    icons = tab.bounding_boxes(css(".summary a svg"))
+    expect icons.size == ids.size and icons.all(it => it.width >= 12.0)
+    tab.click(css(".summary a[href$='{ids[0]}']"))
+    expect tab.address() == "/satellites/{ids[0]}"
   })
 }
