@@ -1,4 +1,5 @@
 // The board's list of satellites, whose charts share one time axis.
+import icons { Icon }
 import ../../share/period { Period }
 import ../../src/board { Board, Standing }
 import ./chart { Axis, Chart, Legend }
@@ -26,7 +27,10 @@ view StandingRow(rank: Int, standing: Standing, period: Period, is_staff: Bool) 
   <li class="standing">
     <div class="summary">
       <span class="rank" aria-hidden="true">"{rank}"</span>
-      <h3><a href="/satellites/{standing.id}">{standing.naming.name}</a></h3>
+      <h3>
+        // The arrow shows even if the name's characters don't.
+        <a href="/satellites/{standing.id}">{standing.naming.name}<Icon name={icons.chevron_right}/></a>
+      </h3>
       <p class="muted">{standing.naming.mission}</p>
       <p class="verdict {urgency(@ahead, period.now)}">{verdict(@ahead, period.now)}</p>
       if overflow_cause(standing, period.now) is some(cause) { <p class="cause muted">{cause}</p> }
