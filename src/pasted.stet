@@ -19,6 +19,7 @@ test "the usual ways to write a pass all read the same" {
 test "a line that could be misread isn't read at all" {
   line = each(
     "2027-03-01T14:20+02:00 11",
+    "2027-03-01 14:20 +0200",
     "2027-03-01 2:20 PM 11",
     "01/03/2027 14:20 11",
     "2027-03-01 14:20 11,5",
