@@ -7,7 +7,7 @@ pub fn read_slot(line: Str) -> Slot? {
   spaced = line.replace(",", " ").replace(";", " ").replace("T", " ")
   [date, time, length] = spaced.words().list() else return none
   start = try Utc.read("{date}T{time.strip_suffix("Z") else time}")
-  Slot { start: start.minute, minutes: try PassLength.of(try length.to_int()) }
+  Slot { start: start.minute, minutes: try PassLength.of(try length.parse_digits(10)) }
 }
 
 test "the usual ways to write a pass all read the same" {
