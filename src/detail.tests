@@ -92,6 +92,21 @@ test "pointing at the chart reads off the backlog" {
   })
 }
 
+test "the arrow keys read off the backlog too" {
+  play(() => {
+    at = station()
+    id = add_satellite(at.ann, "Skua", round_figures(40, fill: 24))
+    tab = at.ann.open_tab("/satellites/{id}")
+    tab.focus("2 weeks")
+    tab.press("tab")
+    expect tab.texts(css(".readout")) == ["Mon 1 Mar 09:00 · 40 GB"]
+    for key in ["right", "right", "right", "left", "shift+right"] { tab.press(key) }
+    expect tab.texts(css(".readout")) == ["Mon 1 Mar 11:10 · 42.2 GB"]
+    tab.press("tab")
+    expect tab.count(css(".readout")) == 0
+  })
+}
+
 test "someone else's satellite looks just like one that doesn't exist" {
   play(() => {
     (at, bo) = (station(), joined("bo"))
