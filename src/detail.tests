@@ -1,12 +1,13 @@
 // One satellite's screen. Tern has 40 of its 100 GB on board at 09:00, and gains 6 an hour.
 import test_tabs { css }
 import server/scenarios { wait }
+import ../share/figures { Naming, Update }
 import ../share/minutes { hour }
 import ./account { joined }
 import ./board { drawn }
 import ./main { play }
-import ./passes { reporting, station }
-import ./satellites { add_satellite, round_figures }
+import ./passes { reporting, station, timing }
+import ./satellites { NewSatellite, add_satellite, round_figures }
 import ./schedule { pass_rows }
 
 with scenarios, test_tabs
@@ -104,6 +105,22 @@ test "the arrow keys read off the backlog too" {
     expect tab.texts(css(".readout")) == ["Mon 1 Mar 11:10 · 42.2 GB"]
     tab.press("tab")
     expect tab.count(css(".readout")) == 0
+  })
+}
+
+test "the keyboard reaches both ends of every chart, and goes no further" {
+  play(() => {
+    // Skua gains 1 GB an hour, and was empty an hour before these charts begin.
+    at = station()
+    first = Update { figures: round_figures(0, fill: 24), as_of: timing(-25 * hour).start }
+    naming = Naming { name: "Skua", mission: "Ice Watch" }
+    id = at.ann.send(Server.satellites.add(NewSatellite { naming, first }))
+    tab = at.ann.open_tab(each("/", "/satellites/{id}"))
+    tab.focus("Skua's backlog")
+    for _ in 0..25 { tab.press("left") }
+    expect tab.texts(css(".readout")) == ["Sun 28 Feb 09:00 · 1 GB"]
+    for _ in 0..97 { tab.press("right") }
+    expect tab.texts(css(".readout")) == ["Thu 4 Mar 09:00 · 97 GB"]
   })
 }
 
