@@ -1,6 +1,6 @@
 // A satellite's backlog through time, with its passes marked underneath. The drawing stretches to
 // fit its box, so the words and the marks are HTML that's placed over it.
-import ../../share/minutes { date_of, day_text, time_text }
+import ../../share/minutes { date_of, day_text, hour, time_text }
 import ../../share/period { Period }
 import ../../src/board { Standing }
 import ../../src/curve { Point }
@@ -16,6 +16,10 @@ pub view Chart(standing: Standing, period: Period, is_staff: Bool, if_missed: Li
   live scale = Plot(period, @points)
   var pointed_at: Int? = none
 
+  fn move_readout(minutes: Int) {
+    @pointed_at = ((@pointed_at else period.now) + minutes).clamp(period.from, period.to)
+  }
+
   <div class="chart">
     <svg
       viewBox="0 0 {period.width()} {height}"
@@ -24,6 +28,19 @@ pub view Chart(standing: Standing, period: Period, is_staff: Bool, if_missed: Li
       aria-label="{standing.naming.name}'s backlog"
       on.pointermove={@pointed_at = period.minute_across(event.x / event.width)}
       on.pointerleave={@pointed_at = none}
+      tabindex="0"
+      on.focus={@pointed_at = @pointed_at else period.now}
+      on.blur={@pointed_at = none}
+      on.keydown={
+        if event.alt or event.ctrl or event.meta { return }
+        step = if event.shift { 10 } else { hour }
+        match event.key {
+          "ArrowLeft" => move_readout(-step)
+          "ArrowRight" => move_readout(step)
+          else => return
+        }
+        event.prevent_default()
+      }
     >
       for minute in period.midnights() { <Upright x={minute - period.from} class="midnight"/> }
       <polygon class="past-area" points={@scale.area(standing.past)}/>
