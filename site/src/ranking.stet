@@ -29,7 +29,9 @@ view StandingRow(rank: Int, standing: Standing, period: Period, is_staff: Bool) 
       <span class="rank" aria-hidden="true">"{rank}"</span>
       <h3>
         // The arrow shows even if the name's characters don't.
-        <a href="/satellites/{standing.id}">{standing.naming.name}<Icon name={icons.chevron_right}/></a>
+        <a href="/satellites/{standing.id}">
+          {standing.naming.name}<Icon name={icons.chevron_right}/>
+        </a>
       </h3>
       <p class="muted">{standing.naming.mission}</p>
       <p class="verdict {urgency(@ahead, period.now)}">{verdict(@ahead, period.now)}</p>

@@ -1,5 +1,5 @@
-// How staff tell whose a satellite is. Anyone can copy a satellite's name or a person's, but not the
-// address that they've confirmed.
+// How staff tell whose a satellite is. Anyone can copy a satellite's name or a person's, but not
+// the address that they've confirmed.
 import ../../src/people { Person }
 
 pub fn address_of(everyone: [Person], id: Str) -> Text? {

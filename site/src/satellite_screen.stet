@@ -29,7 +29,9 @@ view SatelliteScreen(
         <h1>{@naming.name}</h1>
         <p>
           "{@naming.mission} · Represented by {@shown.standing.representative}"
-          if @me.is_staff { <RepresentativeAddress id={@shown.listed.representative_id}/> }
+          if @me.is_staff {
+            <RepresentativeAddress id={@shown.listed.representative_id}/>
+          }
         </p>
       </hgroup>
       if @shown.may_edit {
