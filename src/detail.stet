@@ -11,7 +11,7 @@ import ./records { Entry }
 import ./satellites { Listed }
 import ./schedule
 import ./state { State }
-import ./tracking { PassRow, Tracked, is_saved_replay, track }
+import ./tracking { PassRow, Tracked, has_row, is_saved_replay, track }
 
 // The backlog if one pass is missed, from its start until it makes no more difference.
 pub data WhatIf { pass: PassRow, points: List<Point>, overflows_at: Int? }
@@ -40,6 +40,9 @@ spec fn Detail.is_true_of(self, replay: Replay) -> Bool {
   over = replay.link.passes.filter(it => it.pass.slot.end() <= @period.now)
   @standing.is_true_of(replay, @period)
     and (every row in @passes { row.is_true_of(replay) })
+    and (every it in replay.link.passes {
+      if it.pass.report is none { has_row(@passes, it) }
+    })
     and replay_of(replay.entries, over, replay.link.now).is_next_overflow(@overflows_unaided_at)
     and if @what_if is some(tried) { tried.is_true_of(replay) }
 }

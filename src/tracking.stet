@@ -106,6 +106,9 @@ pub spec fn PassRow.is_true_of(self, replay: Replay) -> Bool {
       and @slot == it.pass.slot
       and @outcome == it.pass.report?.outcome
       and (@stage is :unreported) == is_unreported(it, replay.link.now)
+      and (@stage is :reported) == (it.pass.report is not none)
+      and (@stage is :upcoming) == (it.pass.report is none and replay.link.now < it.pass.slot.start)
+      and @horizon == date_of(replay.link.horizon())
       and @stake == replay.stake_in(it, replay.link.horizon())
   }
 }
