@@ -3,11 +3,13 @@
 ## Open questions
 The brief is silent on these. Each says what the app does today.
 
-- **How far ahead does "can't be missed" look?** Every satellite overflows some time after its last listed pass, so there has to be an end. It's three days from now, or a day after that satellite's last listed pass if that's later.
+- **Can a pass that was listed wrongly be put right once it has begun?** No, so that a missed contact can't be hidden. But an 11-minute pass that's typed as 1,100 then counts as working for 18 hours, which hides an overflow, and the real passes in that time can never be listed. Operators could be allowed to end a pass early, in their own name.
+- **Should a representative be able to erase the station's reports?** Removing their satellite removes its passes and reports for good, missed contacts included. It could be kept out of sight instead.
+- **How far ahead does "can't be missed" look?** Every satellite overflows some time after its last listed pass, so there has to be an end. It's three days from now, or a day after that satellite's last listed pass if that's later. So a lone pass at hour 75 is spare, though storage fills at hour 100 without it. The mark names the date that it looked to.
 - **How much does a minute of a pass deliver?** The representative enters a downlink rate beside the storage size and the fill rate.
 - **Which minutes of a partly working pass worked?** A report only says how many, so they're taken to be the first ones.
-- **Can the station take two satellites at once?** It's taken to have enough antennas. Only two passes of the same satellite can't overlap.
-- **Who may join?** Anyone with an email address, as a representative, and what they add shows on the staff's board until a manager removes it. To make it by invitation only, change share/joining.stet.
+- **Can the station take two satellites at once?** It's taken to have enough antennas. Only two passes of the same satellite can't overlap. With one dish, the forecast would count on both of two passes that clash.
+- **Who may join?** Anyone with an email address, as a representative, and what they add shows on the staff's board until a manager removes it, one satellite at a time. Disabling them doesn't hide it. Each account has limits, but someone with many addresses can still swamp the board. To make it by invitation only, change share/joining.stet.
 
 ## Rules that must always hold
 
