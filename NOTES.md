@@ -4,11 +4,6 @@
 The brief is silent on these. Each says what the app does today.
 
 - **Can a pass that was listed wrongly be put right once it has begun?** No, so that a missed contact can't be hidden. But an 11-minute pass that's typed as 1,100 then counts as working for 18 hours, which hides an overflow, and the real passes in that time can never be listed. Operators could be allowed to end a pass early, in their own name.
-- **Should a representative be able to erase the station's reports?** Removing their satellite removes its passes and reports for good, missed contacts included. It could be kept out of sight instead.
-- **How far ahead does "can't be missed" look?** Every satellite overflows some time after its last listed pass, so there has to be an end. It's three days from now, or a day after that satellite's last listed pass if that's later. So a lone pass at hour 75 is spare, though storage fills at hour 100 without it. The mark names the date that it looked to.
-- **How much does a minute of a pass deliver?** The representative enters a downlink rate beside the storage size and the fill rate.
-- **Which minutes of a partly working pass worked?** A report only says how many, so they're taken to be the first ones.
-- **Can the station take two satellites at once?** It's taken to have enough antennas. Only two passes of the same satellite can't overlap. With one dish, the forecast would count on both of two passes that clash.
 - **Who may join?** Anyone with an email address, as a representative, and what they add shows on the staff's board until a manager removes it, one satellite at a time. Disabling them doesn't hide it. Each account has limits, but someone with many addresses can still swamp the board. To make it by invitation only, change share/joining.stet.
 
 ## Rules that must always hold
@@ -50,6 +45,9 @@ A representative can't find out anything about another's satellites, not even th
 ## Other rules
 - All times are UTC, in whole minutes. A GB is 1,000 MB.
 - A pass that hasn't ended is expected to work in full. Missing one that's under way means missing all of it, as if it went unreported. A satellite keeps collecting during a pass.
+- A minute of a pass sends at the downlink rate, which the representative enters. A report only says how many minutes worked, and they're taken to be the pass's first.
+- "Can't miss" looks three days ahead, or to a day after that satellite's last listed pass if that's later. So a lone pass at hour 75 is spare, though storage fills at hour 100 without it. The mark names the date that it looked to.
+- The station is taken to have enough antennas, so different satellites' passes may overlap, and the forecast counts on them all.
 - A pass is listed at most 30 days from now. One that's already over is only listed if the operator ticks a box that says so.
 - Any operator can correct a report, which then carries their name. The satellite's representative can read it, with its note.
 - A reported pass is listed for 30 days, and still counts after that. An unreported one is listed until someone reports on it.
@@ -60,5 +58,6 @@ A representative can't find out anything about another's satellites, not even th
 - A reading of what's on board replaces the estimate at its time, and leaves earlier losses counted. With no first reading, storage starts out empty. If storage shrinks below the backlog, the excess is lost.
 - Two satellites may have the same name. Staff see the representative's email address on a satellite's screen, and when they choose one for a pass.
 - An account can add satellites until it has 200, though a manager can hand it more. A satellite can have 50 updates dated within any 24 hours.
-- Removing a satellite removes its figures, passes and reports for good. One is only handed to someone who can sign in.
+- Removing a satellite removes its figures, passes and reports for good. The board is a forecast, and isn't the station's log.
+- A satellite is only handed to someone who can sign in.
 - A pasted schedule is listed whole or not at all. A line that's the same as a listed pass is skipped.
