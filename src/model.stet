@@ -186,6 +186,22 @@ pub proof fn no_false_alarm(replay: Replay, index: Int, minute: Int) {
   claim 0 <= after.lost - before.lost <= fill_of(replay.entries[index].figures)
 }
 
+// It never has less on board than `other`, or less lost, whether so far or in any time to come.
+pub spec fn Replay.is_no_better_than(self, other: Replay) -> Bool {
+  identical(@entries, other.entries)
+    and (every index in 0..@entries.size {
+      every minute: Int {
+        (mine, theirs) = (@under(index, minute), other.under(index, minute))
+        mine.backlog >= theirs.backlog and mine.lost >= theirs.lost
+      }
+    })
+    and every minute: Int {
+      if @entries.size > 0 and minute >= @link.now {
+        @at(minute).lost - @at(@link.now).lost >= other.at(minute).lost - other.at(@link.now).lost
+      }
+    }
+}
+
 // ## Lemmas
 
 pub proof fn runs_join(held: Held, figures: Figures, link: Link, from: Int, by_way: Int, to: Int) {

@@ -106,7 +106,7 @@ export mutation cancel(edit db: State, edit tx: Tx, id: Text, seen: Seen<Cancela
   db.passes.remove(id)
 }
 
-// What an operator saw of a pass when they reported on it.
+// What an operator saw of a pass when they reported on it or shortened it.
 pub data Reportable { slot: Slot, outcome: Outcome? }
 
 // This also corrects an earlier report, whoever made it.
@@ -146,6 +146,52 @@ export mutation report(
 
   reported = Pass { slot, report: Report { outcome, reporter_id: tx.user_id } }
   db.passes.put(id, Private(found.satellite.id, reported))
+}
+
+// `minutes` is the true length of a pass that was listed too long.
+export mutation shorten(
+  edit db: State,
+  edit tx: Tx,
+  id: Text,
+  seen: Seen<Reportable>,
+  minutes: Int,
+) {
+  // Staff can always shorten a pass that has begun, down to the minutes that worked, unless it has
+  // changed since they saw it.
+  claim succeeds
+    == (access.writer(old tx).is_staff()
+      and (old db).passes.row(id) is some(row)
+      and (old db).satellites.row(row.owner) is not none
+      and (old db).pass_row(id) is some(was)
+      and seen.value == Reportable { slot: was.slot, outcome: was.report?.outcome }
+      and (was.slot.start <= minute_of(old tx.now)
+        or was.report is not none
+        or was.shortening is not none)
+      and 1 <= minutes < was.slot.minutes
+      and (was.report?.outcome.worked else 0) <= minutes)
+  claim if succeeds {
+    db.pass_row(id)?.slot.minutes == minutes and db.passes.differs_only_at(old db.passes, id)
+  }
+
+  claim if succeeds { hides_nothing(old db, db) }
+
+  _ = access.pass_to_change(db, access.writer(tx), id)
+  fail calls.invalid("That pass has begun, so it stays listed.")
+}
+
+// No satellite's backlog or loss is lower afterward, whenever the board is looked at.
+spec fn hides_nothing(before: State, after: State) -> Bool {
+  every id: Text {
+    every clock: Int {
+      every was: Replay {
+        every became: Replay {
+          if is_saved_replay(was, before, id, clock) and is_saved_replay(became, after, id, clock) {
+            became.is_no_better_than(was)
+          }
+        }
+      }
+    }
+  }
 }
 
 // A pass with a report has begun, even if the clock has since been set back.

@@ -2,7 +2,7 @@
 import fields
 import ../share/figures { Figures, Naming }
 import ../share/minutes { Minute, day }
-import ../share/slots { Outcome, Slot, Stage }
+import ../share/slots { Outcome, PassLength, Slot, Stage }
 
 // A satellite's figures from the minute `from` until its next entry.
 pub data Entry { key id: Text, from: Minute, figures: Figures }
@@ -36,8 +36,11 @@ pub fn Satellite.recent_updates(self) -> Int {
 
 pub data Report { outcome: Outcome, reporter_id: Text }
 
+// How long a pass was when it began, and who last shortened it.
+pub data Shortening { first_minutes: PassLength, shortener_id: Text }
+
 // No pass is reported on for more minutes than it had.
-pub data Pass { slot: Slot, report: Report? = none }
+pub data Pass { slot: Slot, report: Report? = none, shortening: Shortening? = none }
   where (report?.outcome.worked else 0) <= slot.minutes
 
 pub data NumberedPass { id: Text, pass: Pass }

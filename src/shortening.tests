@@ -1,11 +1,15 @@
 // Shortening a pass that was listed too long.
+import calls { ExportCall, Seen }
 import test_tabs { css }
-import server/scenarios { wait }
+import server/scenarios { TestClient, wait }
 import ../share/figures { Figures }
 import ../share/minutes { hour }
+import ../share/slots { PassLength, Worked }
 import ./account { joined }
+import ./board { Standing }
+import ./detail
 import ./main { play }
-import ./passes { Station }
+import ./passes { Reportable, Station, pass_row, reporting, station }
 import ./people { invited }
 import ./satellites { add_satellite, round_figures }
 import ./schedule { pass_rows }
@@ -22,6 +26,44 @@ fn mistyped() -> (Station, Text) {
   id = at.list(hour, 1_100)
   wait(30m)
   (at, id)
+}
+
+// The call that shortens a pass as `person` sees it now.
+pub fn shortening(person: TestClient, id: Str, minutes: Int) -> ExportCall<()> {
+  row = pass_row(person, id)
+  Server.passes.shorten(id, Seen.of(Reportable { slot: row.slot, outcome: row.outcome }), minutes)
+}
+
+fn standing_of(person: TestClient, id: Str) -> Standing {
+  person.send(Server.detail.of(id, :days, none)).standing
+}
+
+// A pass is listed for `listed` minutes, and the slip is `noticed` that long after it began.
+data Slip { listed: PassLength, real: PassLength, noticed: Worked, worked: Worked? }
+
+test "whenever a slip is put right, the forecast is as if the pass had been listed right" (
+  slip: Slip,
+) {
+  set_time_limit(2m)
+  listed = max(2, slip.listed)
+  real = 1 + slip.real % (listed - 1)
+  play(() => {
+    at = station()
+    twin = add_satellite(at.ann, "Tern", round_figures(40))
+    (wrong, right) = (at.list(0, listed), at.list(0, real, twin))
+    wait(1m * slip.noticed)
+    if slip.noticed >= listed and slip.worked is some(worked) {
+      for id in [wrong, right] { at.olga.send(reporting(at.olga, id, min(worked, real))) }
+    }
+
+    at.olga.send(shortening(at.olga, wrong, real))
+    (mended, expected) = (standing_of(at.ann, at.tern), standing_of(at.ann, twin))
+    expect (mended.outlook, mended.past, mended.future)
+      == (expected.outlook, expected.past, expected.future)
+    (row, twin_row) = (pass_row(at.ann, wrong), pass_row(at.ann, right))
+    expect (row.slot, row.stage, row.stake, row.outcome, row.reporter)
+      == (twin_row.slot, twin_row.stage, twin_row.stake, twin_row.outcome, twin_row.reporter)
+  })
 }
 
 // ## Through the page

@@ -6,7 +6,9 @@ import server/saved_state
 import server/store
 import ../share/minutes { minute_of }
 import ../share/slots { Slot, longest_pass }
-import ./records { NumberedPass, Pass, Satellite, max_satellites_each, max_updates_a_day }
+import ./records {
+  NumberedPass, Pass, Satellite, Shortening, max_satellites_each, max_updates_a_day,
+}
 import ./roles { Role }
 
 // A form shows the message that follows each `where`.
@@ -118,35 +120,54 @@ pub State is saved_state.Stored {
       tx.role >= Role.operator.rank() or after.went_with_satellite(was, became)
     })
 
-    kept_staff_only = tx.keeps_rule("only staff list, move, cancel or report on a pass", staff_only)
+    kept_staff_only = tx.keeps_rule("only staff list or change a pass", staff_only)
     proved require kept_staff_only
 
     past_stays = passes.all_changes(before.passes, (_, was, became) => {
       earlier = was else return true
-      slot = inside(earlier).slot
-      minute_of(tx.now) < slot.start
-        or after.went_with_satellite(was, became)
-        or (became is some(later) and later.owner == earlier.owner and inside(later).slot == slot)
+      if not had_begun(inside(earlier), tx.now) { return true }
+      later = became else return after.went_with_satellite(was, became)
+      later.owner == earlier.owner
+        and inside(later).slot.start == inside(earlier).slot.start
+        and inside(later).slot.minutes <= inside(earlier).slot.minutes
     })
 
-    kept_past_stays = tx.keeps_rule("a pass that has begun is never moved or canceled", past_stays)
+    kept_past_stays =
+      tx.keeps_rule("a pass that has begun is never moved, lengthened or canceled", past_stays)
     proved require kept_past_stays
 
-    reports_stay = passes.all_changes(before.passes, (_, was, became) => {
-      earlier = was else return true
-      inside(earlier).report is none
-        or after.went_with_satellite(was, became)
-        or (became is some(later)
-          and inside(later).report is not none
-          and inside(later).slot == inside(earlier).slot)
+    are_on_record = passes.all_changes(before.passes, (_, was, became) => {
+      later = inside(became else return true)
+      earlier = inside(was else return later.shortening is none)
+      if not had_begun(earlier, tx.now) or later.slot.minutes == earlier.slot.minutes {
+        return later.shortening == earlier.shortening
+      }
+
+      first_minutes = earlier.shortening?.first_minutes else earlier.slot.minutes
+      later.shortening == Shortening { first_minutes, shortener_id: tx.user_id }
     })
 
-    kept_reports = tx.keeps_rule("a reported pass keeps its time, and a report", reports_stay)
+    kept_on_record = tx.keeps_rule(
+      "a shortened pass, and no other, records its first length and who last shortened it",
+      are_on_record,
+    )
+    proved require kept_on_record
+
+    reports_stay = passes.all_changes(before.passes, (_, was, became) => {
+      earlier = inside(was else return true)
+      later = inside(became else return true)
+      if later.slot != earlier.slot { return later.report == earlier.report }
+      earlier.report is none or later.report is not none
+    })
+
+    kept_reports =
+      tx.keeps_rule("a report is never withdrawn, or changed with its pass's time", reports_stay)
     proved require kept_reports
 
-    are_honest = passes.all_changes(before.passes, (_, _, became) => {
+    are_honest = passes.all_changes(before.passes, (_, was, became) => {
       pass = inside(became else return true)
       report = pass.report else return true
+      if was is some(earlier) and inside(earlier).report == report { return true }
       pass.slot.end() <= minute_of(tx.now) and report.reporter_id == tx.user_id
     })
 
@@ -178,6 +199,11 @@ pub State is saved_state.Stored {
 
     checks.guard_rule("a satellite is never in two passes at once", are_apart)
   }
+}
+
+// A report or a shortening shows that it had, even if the clock has since been set back.
+fn had_begun(pass: Pass, now: Moment) -> Bool {
+  pass.slot.start <= minute_of(now) or pass.report is not none or pass.shortening is not none
 }
 
 fn State.went_with_satellite(self, was: Private<Pass>?, became: Private<Pass>?) -> Bool {

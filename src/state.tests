@@ -3,7 +3,7 @@
 import ../share/figures { Figures, Name, Naming }
 import ../share/minutes { Minute }
 import ../share/slots { Outcome, PassLength }
-import ./records { Entry, Report }
+import ./records { Entry, Report, Shortening }
 
 pub fn satellite_of(owner: Str, name: Name = "Tern") -> Private<Satellite> {
   plain = Figures { capacity: 100, fill: 24, downlink: 100, on_board: none }
@@ -15,18 +15,28 @@ fn pass_at(start: Minute, minutes: PassLength = 10, satellite: Str = "tern") -> 
   Private(satellite, Pass { slot: Slot { start, minutes } })
 }
 
+fn shortened(row: Private<Pass>, first_minutes: PassLength, shortener_id: Str) -> Private<Pass> {
+  Private(row.owner, Pass { ..inside(row), shortening: Shortening { first_minutes, shortener_id } })
+}
+
 // Returns whether the rules let `user_id` make this edit at minute 5,000. Ann has one satellite,
-// whose passes are reported, just over, just begun and still to come.
-fn is_allowed(user_id: Str, role: Role = :representative, make_edit: fn(edit State)) -> Bool {
+// whose passes are shortened, reported, just over, just begun and still to come.
+fn is_allowed(
+  user_id: Str,
+  role: Role = :representative,
+  clock: Duration = 5_000m,
+  make_edit: fn(edit State),
+) -> Bool {
   var before = State {}
   before.satellites.insert("tern", satellite_of("ann"))
+  before.passes.insert("shortened", shortened(pass_at(3_000), 20, "per"))
   before.passes.insert("reported", reported_at(4_000, "per"))
   for (id, start) in [("over", 4_990), ("begun", 5_000), ("coming", 7_000)] {
     before.passes.insert(id, pass_at(start))
   }
 
   var after = copy before
-  var tx = saved_state.fake_tx(user_id, Moment.epoch() + 5_000m, role.rank())
+  var tx = saved_state.fake_tx(user_id, Moment.epoch() + clock, role.rank())
   make_edit(edit after)
   saved_state.run_rules(before, after, edit tx)
   tx.broken_rule is none
@@ -84,11 +94,13 @@ test "only its representative changes a satellite's name or figures" {
   expect not is_allowed("bo", each(Role.all), db => db.satellites.put("tern", renamed))
 }
 
-test "only staff list, move, cancel or report on a pass" {
+test "only staff list, move, cancel, shorten or report on a pass" {
   (user, role, may) = each(("ann", Role.representative, false), ("olga", Role.operator, true))
   expect is_allowed(user, role, db => db.passes.put("new", pass_at(8_000))) == may
   expect is_allowed(user, role, db => db.passes.put("coming", pass_at(8_000))) == may
   expect is_allowed(user, role, db => db.passes.remove("coming")) == may
+  shorter = shortened(pass_at(5_000, 9), 10, user)
+  expect is_allowed(user, role, db => db.passes.put("begun", shorter)) == may
 }
 
 test "a pass that has begun is never moved or canceled" {
@@ -98,9 +110,44 @@ test "a pass that has begun is never moved or canceled" {
   expect not is_allowed("max", :manager, db => db.passes.put("begun", pass_at(5_000, 9)))
 }
 
-fn reported_at(start: Minute, reporter_id: Str) -> Private<Pass> {
+test "nor is one that has a report or was shortened, even if the clock is set back" {
+  id = each("reported", "shortened")
+  expect not is_allowed("max", :manager, 1_000m, db => db.passes.remove(id))
+  expect not is_allowed("max", :manager, 1_000m, db => {
+    row = db.passes.get(id) else panic("it's listed")
+    db.passes.put(id, Private("tern", Pass { ..inside(row), slot: inside(pass_at(8_000)).slot }))
+  })
+}
+
+test "a pass that has begun can get shorter, but no longer, and keeps its start" {
+  (start, minutes, may) = each((5_000, 9, true), (5_000, 11, false), (5_001, 9, false))
+  changed = shortened(pass_at(start, minutes), 10, "olga")
+  expect is_allowed("olga", :operator, db => db.passes.put("begun", changed)) == may
+}
+
+test "a shortened pass records its first length, and who last shortened it" {
+  (first_minutes, name, may) = each((20, "olga", true), (10, "olga", false), (20, "per", false))
+  again = shortened(pass_at(3_000, 9), first_minutes, name)
+  expect is_allowed("olga", :operator, db => db.passes.put("shortened", again)) == may
+  expect not is_allowed("olga", :operator, db => db.passes.put("shortened", pass_at(3_000)))
+}
+
+test "no other pass says that it was shortened" {
+  (id, start, minutes) = each(("new", 8_000, 9), ("coming", 7_000, 9), ("begun", 5_000, 10))
+  marked = shortened(pass_at(start, minutes), 10, "olga")
+  expect not is_allowed("olga", :operator, db => db.passes.put(id, marked))
+}
+
+fn reported_at(start: Minute, reporter_id: Str, minutes: PassLength = 10) -> Private<Pass> {
   report = Report { outcome: Outcome { worked: 5 }, reporter_id }
-  Private("tern", Pass { slot: Slot { start, minutes: 10 }, report })
+  Private("tern", Pass { slot: Slot { start, minutes }, report })
+}
+
+test "shortening a pass leaves its report as it was" {
+  reporter = each("per", "olga")
+  shorter = shortened(reported_at(4_000, reporter, 5), 10, "olga")
+  expect is_allowed("olga", :operator, db => db.passes.put("reported", shorter))
+    == (reporter == "per")
 }
 
 test "a report follows its pass, and names who made it" {
