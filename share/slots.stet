@@ -32,6 +32,24 @@ pub fn Slot.timing(self) -> Timing { Timing { start: Utc { minute: @start }, min
 
 pub data Outcome { worked: Worked, note: Note = "" }
 
+// The lengths that a pass can be shortened to. There may be none.
+pub data ShorterLengths { least: Int, most: Int }
+
+pub fn Slot.shorter_lengths(self, outcome: Outcome?) -> ShorterLengths {
+  ShorterLengths { least: max(1, outcome?.worked else 0), most: @minutes - 1 }
+}
+
+pub fn ShorterLengths.has(self, minutes: Int) -> Bool { @least <= minutes <= @most }
+
+pub fn ShorterLengths.advice(self) -> Text {
+  if @most == 0 { return "A pass can't be shorter than 1 minute." }
+  if @least > @most {
+    return "All its minutes are reported as working, so correct that first."
+  }
+
+  "Enter from {@least.with_commas()} to {@most.with_noun("minute", "minutes")}."
+}
+
 pub type Stage = upcoming | under_way | unreported | reported
 
 pub fn Stage.is_coming(self) -> Bool { self is :upcoming | :under_way }

@@ -9,6 +9,7 @@ import ./main { play }
 import ./passes { reporting, station, timing }
 import ./people { id_of, invited }
 import ./satellites { NewSatellite, add_satellite, round_figures, seen_by }
+import ./shortening { shortening }
 import ./board
 import ./schedule
 
@@ -128,5 +129,7 @@ fn use_everything(owner: TestClient, operator: TestClient, name: Str) {
   _ = operator.send(Server.passes.add_many(id, "2027-03-03 10:00 10"))
   pass = operator.send(Server.passes.add(id, timing(600), false))
   _ = operator.send(Server.passes.move(pass, Edit.of(timing(600), timing(700))))
-  operator.send(reporting(operator, operator.send(Server.passes.add(id, timing(-60), true)), 7))
+  past = operator.send(Server.passes.add(id, timing(-60), true))
+  operator.send(reporting(operator, past, 7))
+  operator.send(shortening(operator, past, 8))
 }

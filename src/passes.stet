@@ -7,7 +7,7 @@ import ../share/slots { Outcome, Slot, Timing }
 import ./access { Opened }
 import ./model { Replay }
 import ./pasted { read_slot }
-import ./records { Pass, Report }
+import ./records { Pass, Report, Shortening }
 import ./state { State }
 import ./tracking { is_saved_replay, track }
 
@@ -144,7 +144,7 @@ export mutation report(
     fail calls.invalid("The pass only had {length}.", field: "worked")
   }
 
-  reported = Pass { slot, report: Report { outcome, reporter_id: tx.user_id } }
+  reported = Pass { ..found.saved, report: Report { outcome, reporter_id: tx.user_id } }
   db.passes.put(id, Private(found.satellite.id, reported))
 }
 
@@ -175,8 +175,24 @@ export mutation shorten(
 
   claim if succeeds { hides_nothing(old db, db) }
 
-  _ = access.pass_to_change(db, access.writer(tx), id)
-  fail calls.invalid("That pass has begun, so it stays listed.")
+  found = access.pass_to_change(db, access.writer(tx), id)
+  Pass { slot, report, shortening } = found.saved
+  seen.check_unchanged(Reportable { slot, outcome: report?.outcome })
+  if not found.saved.has_begun(minute_of(tx.now)) {
+    fail calls.invalid("That pass hasn't begun, so move it instead.")
+  }
+
+  allowed = slot.shorter_lengths(report?.outcome)
+  if not allowed.has(minutes) { fail calls.invalid(allowed.advice(), field: "minutes") }
+
+  first_minutes = shortening?.first_minutes else slot.minutes
+  shortened = Pass {
+    slot: Slot { ..slot, minutes },
+    report,
+    shortening: Shortening { first_minutes, shortener_id: tx.user_id },
+  }
+
+  db.passes.put(id, Private(found.satellite.id, shortened))
 }
 
 // No satellite's backlog or loss is lower afterward, whenever the board is looked at.
@@ -194,9 +210,8 @@ spec fn hides_nothing(before: State, after: State) -> Bool {
   }
 }
 
-// A pass with a report has begun, even if the clock has since been set back.
 fn check_not_begun(pass: Pass, now: Minute) {
-  if pass.slot.start <= now or pass.report is not none {
+  if pass.has_begun(now) {
     fail calls.invalid("That pass has begun, so it stays listed. If it failed, report 0 minutes.")
   }
 }

@@ -318,6 +318,13 @@ pub fn Twins.reporting(self, id: Text, seen: Seen<Reportable>, outcome: Outcome)
   @end_alike((db, tx) => passes.report(edit db, edit tx, id, seen, outcome))
 }
 
+pub fn Twins.shortening(self, id: Text, seen: Seen<Reportable>, minutes: Int) -> ProofOnly<Bool>
+    fails nothing {
+  claim result
+
+  @end_alike((db, tx) => passes.shorten(edit db, edit tx, id, seen, minutes))
+}
+
 pub fn Twins.loading_the_sample(self) -> ProofOnly<Bool> fails nothing {
   claim result
 

@@ -12,6 +12,7 @@ import ./passes {
 import ./people { invited }
 import ./satellites { add_satellite, round_figures }
 import ./schedule
+import ./shortening { shortening }
 
 with scenarios
 
@@ -57,6 +58,28 @@ test "of several operators who report at once, one is saved and the rest are tol
     winner = row.outcome?.worked else panic("one was saved")
     expect row.reporter == names[winner] and replies[winner].status() == 200
     expect replies.count(reply => reply.contains("changed_elsewhere")) == 2
+  })
+}
+
+test "of two shortenings and a report at once, one is saved and the rest are told" (
+  lags: [Lag; 3],
+) {
+  set_time_limit(2m)
+  play(() => {
+    (at, operators) = (station(), three_operators())
+    id = at.list_late(-hour)
+    changes = [shortening(at.olga, id, 4), shortening(at.olga, id, 6), reporting(at.olga, id, 8)]
+    replies = simulate(only: [], () => tasks.map_index(3, i => {
+      wait(1ms * lags[i])
+      operators[i].post_call(changes[i])
+    }))
+
+    expect replies.count(reply => reply.contains("changed_elsewhere")) == 2
+    winner = replies.find_where(reply => reply.status() == 200) else panic("one was saved")
+    row = pass_row(at.ann, id)
+    expect row.slot.minutes == [4, 6, 10][winner]
+    expect (row.shortened?.shortener else "", row.reporter)
+      == if winner < 2 { (names[winner], "") } else { ("", names[winner]) }
   })
 }
 

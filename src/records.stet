@@ -54,6 +54,11 @@ pub fn Pass.stage(self, now: Minute) -> Stage {
   if now < @slot.end() { :under_way } else { :unreported }
 }
 
+// A report or a shortening shows that it has, even if the clock has since been set back.
+pub fn Pass.has_begun(self, now: Minute) -> Bool {
+  @slot.start <= now or @report is not none or @shortening is not none
+}
+
 // How many of its minutes the forecast counts on.
 pub fn Pass.working_minutes(self, now: Minute) -> Int {
   // A past pass without a report delivered nothing, and one that's to come is expected to work.

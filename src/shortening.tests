@@ -1,18 +1,20 @@
 // Shortening a pass that was listed too long.
-import calls { ExportCall, Seen }
+import calls { Edit, ExportCall, Seen }
 import test_tabs { css }
-import server/scenarios { TestClient, wait }
+import server/scenarios { TestClient, kill, move_clock, start, wait }
+import ../share/amounts { grains_per_gigabyte }
 import ../share/figures { Figures }
-import ../share/minutes { hour }
-import ../share/slots { PassLength, Worked }
-import ./account { joined }
+import ../share/minutes { hour, time_text }
+import ../share/slots { Outcome, PassLength, Worked }
+import ./account { joined, signed_in }
 import ./board { Standing }
 import ./detail
 import ./main { play }
-import ./passes { Reportable, Station, pass_row, reporting, station }
+import ./passes { Reportable, Station, pass_row, reporting, seen_critical, station, timing }
 import ./people { invited }
 import ./satellites { add_satellite, round_figures }
 import ./schedule { pass_rows }
+import ./tracking { Shortened }
 
 with scenarios
 
@@ -36,6 +38,143 @@ pub fn shortening(person: TestClient, id: Str, minutes: Int) -> ExportCall<()> {
 
 fn standing_of(person: TestClient, id: Str) -> Standing {
   person.send(Server.detail.of(id, :days, none)).standing
+}
+
+const gb = grains_per_gigabyte
+
+// Tern's backlog, and when it overflows.
+fn outlook(at: Station) -> (Int, Text) {
+  found = standing_of(at.ann, at.tern).outlook
+  (found.backlog, time_text(found.overflows_at else panic("its passes run out")))
+}
+
+fn omar() -> TestClient { invited("omar", :operator).0 }
+
+test "a shortened pass is judged, reported on and followed by its new length" {
+  play(() => {
+    (at, id) = mistyped()
+    expect outlook(at) == (0, "Tue 2 Mar 21:00")
+    at.olga.send(shortening(at.olga, id, 11))
+    expect pass_row(at.ann, id).stage is :unreported and outlook(at) == (93 * gb, "Mon 1 Mar 11:40")
+
+    expect at.olga.send(reporting(at.olga, id, 12)) fails e
+      and e.message == "The pass only had 11 minutes."
+    at.olga.send(reporting(at.olga, id, 11))
+    expect outlook(at) == (27 * gb, "Mon 1 Mar 22:40")
+    expect pass_row(at.ann, id).shortened == Shortened { first_minutes: 1_100, shortener: "olga" }
+
+    next = at.list(2 * hour + 35)
+    expect pass_row(at.ann, next).stake == 345 * gb / 10 and outlook(at).1 == "Tue 2 Mar 04:25"
+  })
+}
+
+test "a pass that's shortened twice keeps its first length and the last name, through a restart" {
+  play(() => {
+    ((at, id), other) = (mistyped(), omar())
+    at.olga.send(shortening(at.olga, id, 31))
+    expect pass_row(at.ann, id).stage is :under_way and outlook(at) == (0, "Tue 2 Mar 03:11")
+
+    other.send(shortening(other, id, 30))
+    row = pass_row(at.ann, id)
+    expect row.stage is :unreported and outlook(at).0 == 93 * gb
+    expect row.shortened == Shortened { first_minutes: 1_100, shortener: "omar" }
+    kill()
+    start([])
+    expect pass_row(at.ann, id) == row
+  })
+}
+
+test "any other length is refused, with the range that's allowed" {
+  play(() => {
+    (at, id) = mistyped()
+    before = pass_row(at.ann, id)
+    for minutes in [-1, 0, 1_100, 1_101, 1_441] {
+      expect at.olga.send(shortening(at.olga, id, minutes)) fails e
+        and e.message == "Enter from 1 to 1,099 minutes."
+    }
+
+    expect pass_row(at.ann, id) == before
+    manager = signed_in("admin")
+    for minutes in [1_099, 1] { manager.send(shortening(manager, id, minutes)) }
+    expect manager.send(shortening(manager, id, 0)) fails e
+      and e.message == "A pass can't be shorter than 1 minute."
+  })
+}
+
+test "a representative can't shorten a pass, or tell from trying that it exists" {
+  play(() => {
+    ((at, id), bo) = (mistyped(), joined("bo"))
+    expect at.ann.send(shortening(at.ann, id, 11)) fails e and e.kind is :forbidden
+
+    seen = Seen.of(Reportable { slot: timing(hour, 1_100).slot(), outcome: none })
+    real = bo.post_call(Server.passes.shorten(id, seen, 11))
+    made_up = bo.post_call(Server.passes.shorten("none", seen, 11))
+    expect real.status() == 403 and (real.status(), real.body) == (made_up.status(), made_up.body)
+  })
+}
+
+test "a pass can't be moved or canceled before it's shortened or after, whatever the clock says" {
+  (minutes, set_back) = each((1_100, 0h), (11, 0h), (11, 1h))
+  play(() => {
+    (at, id) = mistyped()
+    if minutes < 1_100 { at.olga.send(shortening(at.olga, id, minutes)) }
+    move_clock(0h - set_back)
+    listed = timing(hour, minutes)
+    expect at.olga.send(Server.passes.move(id, Edit.of(listed, timing(3 * hour)))) fails e
+      and e.message.starts_with("That pass has begun")
+    expect at.olga.send(Server.passes.cancel(id, seen_critical(listed))) fails e
+      and e.message.starts_with("That pass has begun")
+  })
+}
+
+test "a pass that hasn't begun is moved and not shortened, and keeps no record of it" {
+  play(() => {
+    at = station()
+    id = at.list(1, 1_100)
+    expect at.olga.send(shortening(at.olga, id, 11)) fails e
+      and e.message == "That pass hasn't begun, so move it instead."
+    _ = at.olga.send(Server.passes.move(id, Edit.of(timing(1, 1_100), timing(1, 11))))
+    expect pass_row(at.ann, id).shortened is none
+
+    wait(1m)
+    at.olga.send(shortening(at.olga, id, 10))
+    expect pass_row(at.ann, id).shortened?.first_minutes == 11
+  })
+}
+
+test "a reported pass is shortened no further than the minutes that worked, and keeps its report" {
+  play(() => {
+    ((at, id), other) = (mistyped(), omar())
+    wait(18h + 30m)
+    at.olga.send(reporting(at.olga, id, 1_100))
+    expect other.send(shortening(other, id, 11)) fails e
+      and e.message == "All its minutes are reported as working, so correct that first."
+
+    at.olga.send(reporting(at.olga, id, 11, "Typo"))
+    before = standing_of(at.ann, at.tern).outlook
+    expect other.send(shortening(other, id, 10)) fails e
+      and e.message == "Enter from 11 to 1,099 minutes."
+    other.send(shortening(other, id, 11))
+    row = pass_row(at.ann, id)
+    expect row.outcome == Outcome { worked: 11, note: "Typo" } and row.reporter == "olga"
+    expect row.slot == timing(hour, 11).slot() and standing_of(at.ann, at.tern).outlook == before
+  })
+}
+
+test "a shortening is refused if the pass's length or report has changed since it was seen" {
+  play(() => {
+    ((at, id), other) = (mistyped(), omar())
+    stale = shortening(other, id, 11)
+    at.olga.send(shortening(at.olga, id, 45))
+    expect other.send(stale) fails e and e.code == "changed_elsewhere"
+    expect outlook(at).1 == "Tue 2 Mar 03:25"
+
+    wait(15m)
+    unreported = shortening(other, id, 11)
+    at.olga.send(reporting(at.olga, id, 5))
+    expect other.send(unreported) fails e and e.code == "changed_elsewhere"
+    expect pass_row(at.ann, id).slot.minutes == 45
+  })
 }
 
 // A pass is listed for `listed` minutes, and the slip is `noticed` that long after it began.

@@ -3,7 +3,7 @@ import fields
 import time
 import ../share/amounts { Grains }
 import ../share/minutes { date_of, minute_of }
-import ../share/slots { Outcome, Slot, Stage }
+import ../share/slots { Outcome, PassLength, Slot, Stage }
 import ./access { Caller, Opened }
 import ./account
 import ./forecast { Forecast }
@@ -78,6 +78,11 @@ pub fn track_fleet(db: State, asking: Caller, now: Moment) -> List<Tracked> {
   access.fleet(db, asking).map(satellite => track(db, satellite, now))
 }
 
+// How long a pass was when it began, and the name of whoever last shortened it.
+pub data Shortened { first_minutes: PassLength, shortener: Text }
+
+pub Shortened is fields.Fields
+
 // A pass as it's shown. `stake` is how much more is lost by `horizon` if it's missed, if any is.
 pub data PassRow {
   key id: Text,
@@ -89,6 +94,7 @@ pub data PassRow {
   horizon: time.Date,
   outcome: Outcome?,
   reporter: Text,
+  shortened: Shortened?,
 }
 
 pub PassRow is fields.Fields
@@ -97,7 +103,7 @@ pub spec fn is_unreported(it: NumberedPass, now: Int) -> Bool {
   it.pass.report is none and it.pass.slot.start + it.pass.slot.minutes <= now
 }
 
-// The row is of one of the replay's passes, and has that pass's report and marks.
+// The row is of one of the replay's passes, and has that pass's report, first length and marks.
 pub spec fn PassRow.is_true_of(self, replay: Replay) -> Bool {
   opaque
 
@@ -105,6 +111,7 @@ pub spec fn PassRow.is_true_of(self, replay: Replay) -> Bool {
     @id == it.id
       and @slot == it.pass.slot
       and @outcome == it.pass.report?.outcome
+      and @shortened?.first_minutes == it.pass.shortening?.first_minutes
       and (@stage is :unreported) == is_unreported(it, replay.link.now)
       and (@stage is :reported) == (it.pass.report is not none)
       and (@stage is :upcoming) == (it.pass.report is none and replay.link.now < it.pass.slot.start)
@@ -146,6 +153,10 @@ pub fn Tracked.rows(
       horizon: date_of(@forecast.horizon),
       outcome: it.pass.report?.outcome,
       reporter: account.name_of(names, it.pass.report?.reporter_id else ""),
+      shortened: it.pass.shortening.map(record => Shortened {
+        first_minutes: record.first_minutes,
+        shortener: account.name_of(names, record.shortener_id),
+      }),
     })
   }
 
