@@ -3,7 +3,6 @@
 ## Open questions
 The brief is silent on these. Each says what the app does today.
 
-- **Can a pass that was listed wrongly be put right once it has begun?** No, so that a missed contact can't be hidden. But an 11-minute pass that's typed as 1,100 then counts as working for 18 hours, which hides an overflow, and the real passes in that time can never be listed. Operators could be allowed to end a pass early, in their own name.
 - **Who may join?** Anyone with an email address, as a representative, and what they add shows on the staff's board until a manager removes it, one satellite at a time. Disabling them doesn't hide it. Each account has limits, but someone with many addresses can still swamp the board. To make it by invitation only, change share/joining.stet.
 
 ## Rules that must always hold
@@ -16,7 +15,7 @@ The brief is silent on these. Each says what the app does today.
 | Change a satellite's name or figures | their own | their own | their own |
 | Remove a satellite | their own | their own | all |
 | Hand a satellite to another representative | no | no | yes |
-| List, move, cancel and report on passes | no | yes | yes |
+| List, move, cancel, shorten and report on passes | no | yes | yes |
 | Invite and disable representatives | no | yes | yes |
 | Give roles, and load the sample fleet | no | no | yes |
 
@@ -28,15 +27,17 @@ A representative can't find out anything about another's satellites, not even th
 - A past pass that nobody has reported on delivered nothing, and is marked.
 - A reported pass delivered just the minutes that worked.
 - A pass is marked "can't miss" exactly when missing it, and no other, would lose more data.
+- Shortening a pass never lowers any backlog or loss.
 - The satellite that will overflow first is at the top of the board.
 
 ### The records
 - Only a satellite's representative changes its name or figures.
 - Nobody adds a satellite in someone else's name, and only a manager hands one over.
-- Only the station's staff list, move, cancel or report on a pass.
+- Only the station's staff list, move, cancel, shorten or report on a pass.
 - No pass is reported on before it has ended, or for more minutes than it had.
 - A report carries the name of whoever made it. It's never withdrawn, even if the server's clock is set back.
-- A pass that has begun is never moved or canceled, so a missed contact can't be hidden. It only goes if its satellite does.
+- A pass that has begun never gets a new start or a greater length, and only goes if its satellite does, so a missed contact can't be hidden.
+- If a pass was shortened, its first length is on record, with the name of the member of staff who last did it.
 - A satellite is never in two passes at once, so no minute is counted twice.
 - Every pass belongs to a satellite.
 - Nobody cancels a pass that can't be missed in the belief that it's spare. If its mark has changed since they saw it, they're told, and can press again.
@@ -50,6 +51,10 @@ A representative can't find out anything about another's satellites, not even th
 - The station is taken to have enough antennas, so different satellites' passes may overlap, and the forecast counts on them all.
 - A pass is listed at most 30 days from now. One that's already over is only listed if the operator ticks a box that says so.
 - Any operator can correct a report, which then carries their name. The satellite's representative can read it, with its note.
+- A pass that has begun can be shortened, whether it's under way, unreported or reported. Its true length is at least 1 minute, less than it has, and no less than the minutes reported as working. Anything else is refused, with that range.
+- Shortening can't be undone, so it's confirmed first, with the old and the new end. The start and any report stay as they are, and every rule then goes by the new length.
+- A shortened pass's rows and dialog say how long it was when it began, and who last shortened it. Its satellite's representative sees that too. Moving a pass before it begins leaves no such remark.
+- A pass that has a report or was shortened counts as begun, even if the server's clock is set back.
 - A reported pass is listed for 30 days, and still counts after that. An unreported one is listed until someone reports on it.
 - The board charts the past day and the next three. Of two satellites that overflow in the same minute, the one that stands to lose more comes first.
 - A chart shows the backlog under the pointer. With the focus on it, the arrow keys move by an hour, or with Shift by ten minutes.

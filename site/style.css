@@ -33,6 +33,7 @@ fieldset[name=code] { display: contents }
 /* Forms */
 .form-dialog { width: 34rem }
 .schedule { min-height: 9rem; max-height: 40dvh; font-family: ui-monospace, monospace }
+.shorten { padding-top: 1rem; border-top: 1px solid var(--border) }
 .apart { margin-inline-end: auto }
 .pair { display: grid; grid-template-columns: repeat(auto-fit, minmax(12rem, 1fr)); gap: 1rem }
 
@@ -45,6 +46,7 @@ fieldset[name=code] { display: contents }
 .mark-partial { border: 1.5px solid var(--success-mark); background: linear-gradient(90deg, var(--success-mark) 50%, transparent 50%) }
 .mark-failed { width: 9px; height: 9px; border-radius: 0; background: var(--foreground); clip-path: polygon(15% 0, 50% 35%, 85% 0, 100% 15%, 65% 50%, 100% 85%, 85% 100%, 50% 65%, 15% 100%, 0 85%, 35% 50%, 0 15%) }
 .pass-status .badge { gap: 0.45em; margin-inline-end: 0.25rem }
+.shortened { display: block; margin-top: 0.25rem; white-space: normal }
 
 /* Tables */
 :is(.passes, .figures) :is(th, td):first-child { text-align: start }

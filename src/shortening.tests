@@ -228,3 +228,68 @@ test "an operator shortens a mistyped pass, and the board shows the overflow tha
       == ["Overflows in 1 h 10 min", "93% full · 93 GB of 100 GB"]
   })
 }
+
+test "nothing is shortened until a length that's allowed has been confirmed" with test_tabs {
+  play(() => {
+    (at, id) = mistyped()
+    tab = at.olga.open_tab("/passes")
+    tab.click("Shorten Tern, Mon 1 Mar 10:00")
+    for refused in ["0", "1100", "1101"] {
+      tab.type("True length (minutes)", refused)
+      tab.click("Shorten the pass")
+      expect tab.texts(css(".field-error")) == ["Enter from 1 to 1,099 minutes."]
+    }
+
+    tab.type("True length (minutes)", "11")
+    tab.click("Shorten the pass")
+    expect tab.is_visible(
+      "Its end moves from Tue 2 Mar 04:20 to Mon 1 Mar 10:11 UTC. This can't be undone."
+    )
+    tab.click("Leave it")
+    expect pass_row(at.ann, id).slot.minutes == 1_100 and tab.count(css(".shortened")) == 0
+  })
+}
+
+test "a shortened pass's rows and dialog say how long it was, and who shortened it" with test_tabs {
+  play(() => {
+    (at, id) = mistyped()
+    wait(18h + 30m)
+    is_reported = each(false, true)
+    if is_reported { at.olga.send(reporting(at.olga, id, 11, "Typo")) }
+    (show, verb) = if is_reported { ("reported", "Correct") } else { ("unreported", "Report") }
+    tab = omar().open_tab("/passes?show={show}")
+    tab.click("{verb} Tern, Mon 1 Mar 10:00")
+    tab.type("True length (minutes)", "11")
+    tab.click("Shorten the pass")
+    tab.click("Shorten it")
+
+    remark = "Was 1,100 min when it began. Shortened by omar."
+    tab.click("{verb} Tern, Mon 1 Mar 10:00")
+    expect tab.texts(css("dialog .shortened")) == [remark]
+    for screen in ["/passes", "/satellites/{at.tern}"] {
+      anns = at.ann.open_tab("{screen}?show={show}")
+      expect anns.texts(css("td .shortened")) == [remark] and anns.is_visible("11 min")
+      expect anns.count(css(".passes td button")) == 0
+    }
+  })
+}
+
+test "an operator is told if someone else shortens the pass while they're deciding" with test_tabs {
+  // Olga's 20 minutes end the pass, and leave Omar's 45 out of range.
+  (olgas, omars) = each((45, 11), (20, 11), (20, 45))
+  is_confirming = each(false, true)
+  play(() => {
+    (at, id) = mistyped()
+    tab = omar().open_tab("/passes")
+    tab.click("Shorten Tern, Mon 1 Mar 10:00")
+    tab.type("True length (minutes)", "{omars}")
+    if is_confirming { tab.click("Shorten the pass") }
+    at.olga.send(shortening(at.olga, id, olgas))
+    wait(each(0s, 10s))
+
+    if not is_confirming { tab.click("Shorten the pass") }
+    if tab.is_visible("Shorten it") { tab.click("Shorten it") }
+    expect tab.has_text(css("body"), "changed since")
+    expect pass_row(at.ann, id).slot.minutes == olgas
+  })
+}

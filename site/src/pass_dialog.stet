@@ -1,5 +1,5 @@
-// The dialog in which an operator reports on a pass, moves it or cancels it. It belongs to the
-// frame, so it stays open if someone else's change takes the pass out of the list behind it.
+// The dialog in which an operator reports on a pass, or moves, cancels or shortens it. It belongs
+// to the frame, so it stays open if someone else's change takes the pass out of the list behind it.
 import calls
 import editing { Draft }
 import widgets/dialog
@@ -8,7 +8,7 @@ import ../../share/minutes { clock_text, time_text }
 import ../../src/passes { Cancelable, Reportable }
 import ../../src/schedule { PassRow }
 import ./form_parts { Field, FormButtons, FormDialog }
-import ./pass_marks { PassStatus, pass_name }
+import ./pass_marks { PassStatus, ShortenedRemark, pass_name }
 
 var open_id: Text? = none
 
@@ -30,24 +30,19 @@ view PassDialog(id: Text) {
 
   <FormDialog title={found.map(it => pass_name(it)) else "Canceled"} on.close={close(id)}>
     if found is some(pass) {
-      <p><PassStatus pass={pass}/></p>
+      <p><PassStatus pass={pass}/><ShortenedRemark pass={pass}/></p>
       match pass.stage {
         :upcoming => <MoveForm pass={pass}/>
-        :under_way => <Notice
-          id={id}
-          text="It's under way until {clock_text(pass.slot.end())} UTC."
-        />
+        :under_way => <p role="status">"It's under way until {clock_text(pass.slot.end())} UTC."</p>
         :unreported | :reported => <ReportForm pass={pass}/>
       }
+      // This is outside the match, so that it lasts through a change that ends the pass.
+      if pass.stage is not :upcoming { <ShortenForm pass={pass}/> }
     } else {
-      <Notice id={id} text="That pass has been canceled."/>
+      <p role="status">"That pass has been canceled."</p>
+      <button on.click={close(id)}>"Close"</button>
     }
   </FormDialog>
-}
-
-view Notice(id: Text, text: Str) {
-  <p role="status">{text}</p>
-  <button on.click={close(id)}>"Close"</button>
 }
 
 view ReportForm(pass: PassRow) {
@@ -79,6 +74,48 @@ view ReportForm(pass: PassRow) {
     />
     <FormButtons accept="Save the report" on.close={close(pass.id)}/>
   </form>
+}
+
+view ShortenForm(pass: PassRow) {
+  live decision = calls.deciding_on(Reportable { slot: pass.slot, outcome: pass.outcome })
+  live allowed = pass.slot.shorter_lengths(pass.outcome)
+
+  // There's nothing to confirm of a length that the server will refuse. It's still sent, since the
+  // reason may be a change that they haven't noticed.
+  fn shorten(minutes: Int) {
+    id = pass.id
+    if @allowed.has(minutes) and not await confirm_shortening(pass, minutes) { return }
+    await Server.passes.shorten(id, @decision.seen, minutes)
+    toasts.show("The pass is shortened.", kind: :success)
+    close(id)
+  }
+
+  <form class="shorten" on.submit={await shorten(form)}>
+    <h3>"Is {pass.slot.minutes.with_noun("minute", "minutes")} too long?"</h3>
+    <Field
+      label="True length (minutes)"
+      hint={@allowed.advice()}
+      name="minutes"
+      inputmode="numeric"
+      required
+    />
+    <footer>
+      // Once it's over, the report's form has this button.
+      if pass.stage is :under_way { <button type="button" on.click={close(pass.id)}>"Close"</button> }
+      <button>"Shorten the pass"</button>
+    </footer>
+  </form>
+}
+
+fn confirm_shortening(pass: PassRow, minutes: Int) -> Bool {
+  (old_end, new_end) = (time_text(pass.slot.end()), time_text(pass.slot.start + minutes))
+  await dialog.confirm(
+    "Shorten {pass.satellite}'s pass of {time_text(pass.slot.start)}?",
+    detail: "Its end moves from {old_end} to {new_end} UTC. This can't be undone.",
+    accept: "Shorten it",
+    decline: "Leave it",
+    is_destructive: true,
+  )
 }
 
 view MoveForm(pass: PassRow) {

@@ -49,3 +49,11 @@ pub view PassStatus(pass: PassRow) {
     <span class="muted">{explanation(pass)}</span>
   </span>
 }
+
+pub view ShortenedRemark(pass: PassRow) {
+  shortened = pass.shortened else return
+
+  <small class="shortened muted">
+    "Was {shortened.first_minutes.with_commas()} min when it began. Shortened by {shortened.shortener}."
+  </small>
+}

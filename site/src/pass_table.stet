@@ -7,7 +7,7 @@ import ../../share/slots { Outcome }
 import ../../src/passes { Reportable }
 import ../../src/schedule { PassRow }
 import ./pass_dialog
-import ./pass_marks { PassStatus, pass_name }
+import ./pass_marks { PassStatus, ShortenedRemark, pass_name }
 
 // With `is_fleet`, the rows are of several satellites, and say which.
 pub view PassTable(
@@ -39,7 +39,7 @@ pub view PassTable(
         }
         "satellite" => <a href="/satellites/{pass.satellite_id}">{pass.satellite}</a>
         "slot.minutes" => "{pass.slot.minutes} min"
-        "status" => <PassStatus pass={pass}/>
+        "status" => { <PassStatus pass={pass}/><ShortenedRemark pass={pass}/> }
         "note" => "{pass.outcome?.note else ""}"
         "reporter" => "{pass.reporter}"
         else => <PassButtons pass={pass}/>
@@ -52,7 +52,7 @@ pub view PassTable(
 view PassButtons(pass: PassRow) {
   verb = match pass.stage {
     :upcoming => "Change"
-    :under_way => return
+    :under_way => "Shorten"
     :unreported => "Report"
     :reported => "Correct"
   }
