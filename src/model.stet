@@ -259,6 +259,75 @@ pub proof fn same_past(replay: Replay, other: Link, index: Int, until: Int) {
   }
 }
 
+pub spec fn Link.is_within(self, other: Link) -> Bool {
+  @now == other.now and every minute: Int {
+    if @is_up(minute) { other.is_up(minute) }
+  }
+}
+
+// With more on board and less of the link, a run ends with no less on board, and loses no less.
+proof fn worse_run(
+  fuller: Held,
+  held: Held,
+  figures: Figures,
+  less: Link,
+  link: Link,
+  from: Int,
+  to: Int,
+) {
+  require fuller.capacity == held.capacity and fuller.backlog >= held.backlog
+  require less.is_within(link)
+  decreases to - from
+
+  spec (worse, better) = (fuller.run(figures, less, from, to), held.run(figures, link, from, to))
+  claim worse.backlog >= better.backlog and worse.lost - fuller.lost >= better.lost - held.lost
+
+  if from < to { worse_run(fuller, held, figures, less, link, from, to - 1) }
+}
+
+proof fn worse_under(worse: Replay, better: Replay, index: Int, minute: Int) {
+  require identical(worse.entries, better.entries) and worse.link.is_within(better.link)
+  require 0 <= index < worse.entries.size
+  decreases index
+  claim worse.under(index, minute).capacity == better.under(index, minute).capacity
+  claim worse.under(index, minute).backlog >= better.under(index, minute).backlog
+  claim worse.under(index, minute).lost >= better.under(index, minute).lost
+
+  Entry { figures, from, .. } = worse.entries[index]
+  if index > 0 { worse_under(worse, better, index - 1, from) }
+  (fuller, held) = (worse.on_entry(index), better.on_entry(index))
+  worse_run(fuller, held, figures, worse.link, better.link, from, minute)
+}
+
+// Taking minutes from the link never lowers a backlog or a loss.
+pub proof fn less_link_is_no_better(worse: Replay, better: Replay) {
+  require identical(worse.entries, better.entries) and worse.link.is_within(better.link)
+  require worse.entries.size > 0 and worse.latest().from <= worse.link.now
+  claim worse.is_no_better_than(better)
+
+  prove every index in 0..worse.entries.size {
+    every minute: Int {
+      (mine, theirs) = (worse.under(index, minute), better.under(index, minute))
+      mine.backlog >= theirs.backlog and mine.lost >= theirs.lost
+    }
+  } by {
+    worse_under(worse, better, index, minute)
+  }
+
+  (last, now) = (worse.entries.size - 1, worse.link.now)
+  Entry { figures, from, .. } = worse.latest()
+  prove every minute: Int {
+    if minute >= now {
+      worse.at(minute).lost - worse.at(now).lost >= better.at(minute).lost - better.at(now).lost
+    }
+  } by {
+    worse_under(worse, better, last, now)
+    runs_join(worse.on_entry(last), figures, worse.link, from, now, minute)
+    runs_join(better.on_entry(last), figures, better.link, from, now, minute)
+    worse_run(worse.at(now), better.at(now), figures, worse.link, better.link, now, minute)
+  }
+}
+
 // What has been counted as lost stays lost.
 pub proof fn losses_stay(replay: Replay, earlier: Int, later: Int) {
   require replay.entries.size > 0 and replay.latest().from <= earlier <= later

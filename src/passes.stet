@@ -47,7 +47,7 @@ export mutation add_many(edit db: State, edit tx: Tx, satellite_id: Text, lines:
 
   var counts = Pasted {}
   for i, line in lines.lines() {
-    invariant db.has_honest_reports_since(old db, minute_of(tx.now), tx.user_id)
+    invariant db.has_only_added_passes_since(old db, minute_of(tx.now), tx.user_id)
 
     if line.is_blank() { continue }
     slot = read_slot(line) else fail line_refusal(i, "Write it like 2027-03-01 14:20 11.")
@@ -193,6 +193,7 @@ export mutation shorten(
   }
 
   db.passes.put(id, Private(found.satellite.id, shortened))
+  proof shorter_passes_hide_nothing(old db, db)
 }
 
 // No satellite's backlog or loss is lower afterward, whenever the board is looked at.
@@ -207,6 +208,34 @@ spec fn hides_nothing(before: State, after: State) -> Bool {
         }
       }
     }
+  }
+}
+
+proof fn shorter_passes_hide_nothing(before: State, after: State) {
+  require identical(before.satellites, after.satellites)
+  require every id: Text {
+    before.passes.row(id)?.owner == after.passes.row(id)?.owner
+      and if (before.pass_row(id), after.pass_row(id)) is (some(was), some(became)) {
+        became.slot.start == was.slot.start
+          and became.slot.minutes <= was.slot.minutes
+          and became.report == was.report
+      }
+  }
+
+  claim hides_nothing(before, after)
+
+  prove every id: Text {
+    every clock: Int {
+      every was: Replay {
+        every became: Replay {
+          if is_saved_replay(was, before, id, clock) and is_saved_replay(became, after, id, clock) {
+            became.is_no_better_than(was)
+          }
+        }
+      }
+    }
+  } by {
+    model.less_link_is_no_better(became, was)
   }
 }
 

@@ -46,12 +46,12 @@ export mutation load(edit db: State, edit tx: Tx) {
   (now, manager_id) = (minute_of(tx.now), copy tx.user_id)
   for done, sample in Sample.all {
     invariant db.satellites.size() <= done
-    invariant db.has_honest_reports_since(old db, now, manager_id)
+    invariant db.has_only_added_passes_since(old db, now, manager_id)
 
     id = tx.new_id()
     db.satellites.insert(id, Private(manager_id, sample.satellite(now)))
     for (slot, outcome) in sample.passes(now) {
-      invariant db.has_honest_reports_since(old db, now, manager_id)
+      invariant db.has_only_added_passes_since(old db, now, manager_id)
 
       var pass = Pass { slot }
       if slot.end() <= now and outcome is some(known) {

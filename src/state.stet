@@ -210,18 +210,21 @@ fn State.went_with_satellite(self, was: Private<Pass>?, became: Private<Pass>?) 
   became is none and was is some(earlier) and not @satellites.has(earlier.owner)
 }
 
-// This is what the store's rule about reports needs to know of a loop that adds passes.
-pub spec fn State.has_honest_reports_since(
+// This is what the store's rules need to know of a loop that adds passes.
+pub spec fn State.has_only_added_passes_since(
   self,
   before: State,
   now: Int,
   reporter_id: Str,
 ) -> Bool {
   every id: Text {
-    if @passes.row(id) is some(row) and inside(row).report is some(report) {
-      identical(before.passes.row(id), some(row))
-        or (inside(row).slot.end() <= now and report.reporter_id == reporter_id)
-    }
+    identical(before.passes.row(id), @passes.row(id))
+      or (before.passes.row(id) is none
+        and @pass_row(id) is some(pass)
+        and pass.shortening is none
+        and if pass.report is some(report) {
+          pass.slot.end() <= now and report.reporter_id == reporter_id
+        })
   }
 }
 

@@ -101,7 +101,9 @@ view ShortenForm(pass: PassRow) {
     />
     <footer>
       // Once it's over, the report's form has this button.
-      if pass.stage is :under_way { <button type="button" on.click={close(pass.id)}>"Close"</button> }
+      if pass.stage is :under_way {
+        <button type="button" on.click={close(pass.id)}>"Close"</button>
+      }
       <button>"Shorten the pass"</button>
     </footer>
   </form>
