@@ -10,6 +10,8 @@ import server/compression
 import server/config
 import server/earlier_pages
 import server/http
+import server/members
+import server/password_reset
 import server/private_rows
 import server/saved_state
 import ./access
@@ -25,6 +27,21 @@ claim never uses private_rows.read_as except [
   state.State.rules,
   state.State.invariants,
 ]
+
+// Apart from a manager who's named when the server starts, nobody gets an account without an
+// invitation. These are the library's ways to add one, and an Invitation is only saved for staff.
+claim never uses members.add_admin_from_env_with except [people.add_first_admin]
+claim never uses password_reset.invite except [people.Invitation.save]
+claim before backend.sign_up_with_code(_) { false }
+claim never uses backend.sign_up
+claim never uses members.add_account
+claim never uses members.add_admin_from_env
+claim never uses members.sign_up
+claim never uses members.sign_up_and_log_in
+claim never uses members.sign_up_as_guest
+claim never uses members.sign_up_by_name
+claim never uses members.sign_up_with_identity
+claim never uses password_reset.invite_by_hand
 
 fn main() {
   system.private_file_modes()  // so that this machine's other users can't read what it saves
