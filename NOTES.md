@@ -1,9 +1,7 @@
 # Notes
 
 ## Open questions
-The brief is silent on these. Each says what the app does today.
-
-- **Who may join?** Anyone with an email address, as a representative, and what they add shows on the staff's board until a manager removes it, one satellite at a time. Disabling them doesn't hide it. Each account has limits, but someone with many addresses can still swamp the board. To make it by invitation only, change share/joining.stet.
+There are none.
 
 ## Rules that must always hold
 
@@ -20,6 +18,8 @@ The brief is silent on these. Each says what the app does today.
 | Give roles, and load the sample fleet | no | no | yes |
 
 A representative can't find out anything about another's satellites, not even that they exist. A visitor sees nothing.
+
+Apart from a manager who's named when the server starts, nobody gets an account without an invitation.
 
 ### The forecast
 - A backlog never falls below zero or rises above the satellite's capacity.
@@ -44,6 +44,7 @@ A representative can't find out anything about another's satellites, not even th
 - Nobody saves over a change to a name, figures, a pass or a report that they haven't seen.
 
 ## Other rules
+- The sign-in screen offers no way to create an account, and a request to join is refused with no mail. People who joined before it was by invitation keep their accounts.
 - All times are UTC, in whole minutes. A GB is 1,000 MB.
 - A pass that hasn't ended is expected to work in full. Missing one that's under way means missing all of it, as if it went unreported. A satellite keeps collecting during a pass.
 - A minute of a pass sends at the downlink rate, which the representative enters. A report only says how many minutes worked, and they're taken to be the pass's first.

@@ -1,10 +1,11 @@
-import test_tabs { open_tab }
+import test_tabs { css, open_tab }
 import server/scenarios { TestClient, anonymous, checkpoint }
-import ./account { mailed_code, signed_in }
+import ./account { mailed_code, sign_in_by_form, signed_in }
 import ./main { play }
 import ./people
 import ./reset
 import ./roles { Role }
+import ./satellites { add_satellite }
 
 // Returns someone whom the manager has invited, and their account's id.
 pub fn invited(name: Str, role: Role = :representative) -> (TestClient, Text) {
@@ -36,6 +37,27 @@ test "a manager invites an operator, demotes them, and disables them" with scena
     expect ann.send(Server.people.list()) fails e and e.kind is :forbidden
     office.click("Disable ann@example.com")
     expect ann.send(Server.people.list()) fails e and e.kind is :signed_out
+  })
+}
+
+test "an operator invites a representative, who chooses a password, signs in and adds a satellite"
+    with scenarios, test_tabs {
+  play(() => {
+    (office, since) = (invited("olga", :operator).0.open_tab("/people"), checkpoint())
+    office.click("Invite someone")
+    office.type("Their name", "Bea")
+    office.type("Their email", "bea@example.com")
+    office.click("Invite")
+
+    tab = open_tab("/reset#{mailed_code("bea", since)}", browser: "Bea's")
+    tab.type("Password", "a-password")
+    tab.click("Set password")
+    tab.click("Sign in with it")
+    sign_in_by_form(tab, "bea", "a-password")
+    expect tab.is_visible("Your satellites")
+    _ = add_satellite(signed_in("bea"), "Auk")
+    tab.reload()
+    expect tab.texts(css(".standing h3")) == ["Auk"]
   })
 }
 

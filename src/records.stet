@@ -23,7 +23,7 @@ fn is_in_order(entries: [Entry]) -> Bool {
 
 pub fn Satellite.latest(self) -> read Entry { @entries[@entries.size - 1] }
 
-// Anyone can join, and what they add is on the staff's board. These leave room for a large
+// Whatever a representative adds is on the staff's board. These leave room for a large
 // constellation, and for a reading every half hour.
 pub const max_satellites_each = 200
 pub const max_updates_a_day = 50
