@@ -142,6 +142,25 @@ test "one wrong line in a pasted schedule lists none of it" {
   })
 }
 
+// One-minute passes from 10:00 on, with a blank line after each.
+pub fn long_paste(count: Size, spacing: Int = 20) -> Text {
+  List.filled_by(count, i => "{timing(hour + i * spacing).start} 1").join("\n \n")
+}
+
+test "a paste may have 2,000 lines, not counting blank ones, and a longer one lists nothing" {
+  set_time_limit(2m)
+  play(() => {
+    at = station()
+    for lines in [long_paste(2_001), long_paste(43_000, spacing: 1)] {
+      expect at.olga.send(Server.passes.add_many(at.tern, lines)) fails e
+        and e.message.contains("2,000 lines at most")
+    }
+
+    expect at.olga.send(Server.schedule.list()).is_empty()
+    expect at.olga.send(Server.passes.add_many(at.tern, long_paste(2_000))).added == 2_000
+  })
+}
+
 // ## Reports
 
 test "a pass is reported on only once it's over, and for no more minutes than it had" {
