@@ -30,6 +30,9 @@ pub data Timing { start: Utc, minutes: PassLength }
 pub fn Timing.slot(self) -> Slot { Slot { start: @start.minute, minutes: @minutes } }
 pub fn Slot.timing(self) -> Timing { Timing { start: Utc { minute: @start }, minutes: @minutes } }
 
+// Every other change waits while a paste is listed.
+pub const max_pasted_lines = 2_000
+
 pub data Outcome { worked: Worked, note: Note = "" }
 
 // The lengths that a pass can be shortened to. There may be none.

@@ -3,7 +3,7 @@ import calls { Edit, Seen }
 import server/backend { Tx }
 import server/private_rows { Private }
 import ../share/minutes { Minute, day, minute_of, time_text }
-import ../share/slots { Outcome, Slot, Timing }
+import ../share/slots { Outcome, Slot, Timing, max_pasted_lines }
 import ./access { Opened }
 import ./model { Replay }
 import ./pasted { read_slot }
@@ -40,6 +40,9 @@ pub data Pasted { added: Int = 0, already_listed: Int = 0 }
 // Lists a pass for each line, or none of them if any line is wrong. A line that's just the same as
 // a listed pass is skipped, since one week's predictions often run into the next's.
 export mutation add_many(edit db: State, edit tx: Tx, satellite_id: Text, lines: Text) -> Pasted {
+  // Whatever is pasted, and even if it's refused, no more lines than the limit are worked on.
+  claim read_slot.calls.size <= max_pasted_lines
+
   satellite = access.satellite_to_schedule(db, access.writer(tx), satellite_id)
   if lines.is_blank() {
     fail calls.invalid("Paste at least one pass.", field: "lines")

@@ -5,7 +5,7 @@ import server/private_rows { Private }
 import server/saved_state
 import server/store
 import ../share/minutes { minute_of }
-import ../share/slots { Slot, longest_pass }
+import ../share/slots { Slot, longest_pass, max_pasted_lines }
 import ./records {
   NumberedPass, Pass, Satellite, Shortening, max_satellites_each, max_updates_a_day,
 }
@@ -122,6 +122,10 @@ pub State is saved_state.Stored {
 
     kept_staff_only = tx.keeps_rule("only staff list or change a pass", staff_only)
     proved require kept_staff_only
+
+    lists_few = passes.size() <= before.passes.size() + max_pasted_lines
+    kept_lists_few = tx.keeps_rule("no change lists more passes than a paste may have", lists_few)
+    proved require kept_lists_few
 
     past_stays = passes.all_changes(before.passes, (_, was, became) => {
       earlier = was else return true

@@ -103,6 +103,15 @@ test "only staff list, move, cancel, shorten or report on a pass" {
   expect is_allowed(user, role, db => db.passes.put("begun", shorter)) == may
 }
 
+test "no change lists more passes than a paste may have" {
+  count = each(2_000, 2_001)
+  fits = is_allowed("olga", :operator, db => {
+    for i in 0..count { db.passes.put("{i}", pass_at(8_000 + i * longest_pass)) }
+  })
+
+  expect fits == (count == 2_000)
+}
+
 test "a pass that has begun is never moved or canceled" {
   id = each("over", "begun")
   expect not is_allowed("max", :manager, db => db.passes.remove(id))
