@@ -66,4 +66,5 @@ Apart from a manager who's named when the server starts, nobody gets an account 
 - An account can add satellites until it has 200, though a manager can hand it more. A satellite can have 50 updates dated within any 24 hours.
 - Removing a satellite removes its figures, passes and reports for good. The board is a forecast, and isn't the station's log.
 - A satellite is only handed to someone who can sign in.
+- A pasted schedule may have 2,000 lines at most, not counting blank ones. A longer one is refused at once, with that limit.
 - A pasted schedule is listed whole or not at all. A line that's the same as a listed pass is skipped.

@@ -33,6 +33,10 @@ pub fn Slot.timing(self) -> Timing { Timing { start: Utc { minute: @start }, min
 // Every other change waits while a paste is listed.
 pub const max_pasted_lines = 2_000
 
+pub type Paste = Text
+  where it.lines().count(line => not line.is_blank()) <= max_pasted_lines,
+    "Paste 2,000 lines at most, not counting blank ones. Nothing was listed."
+
 pub data Outcome { worked: Worked, note: Note = "" }
 
 // The lengths that a pass can be shortened to. There may be none.

@@ -3,7 +3,7 @@ import calls { Edit, Seen }
 import server/backend { Tx }
 import server/private_rows { Private }
 import ../share/minutes { Minute, day, minute_of, time_text }
-import ../share/slots { Outcome, Slot, Timing, max_pasted_lines }
+import ../share/slots { Outcome, Paste, Slot, Timing, max_pasted_lines }
 import ./access { Opened }
 import ./model { Replay }
 import ./pasted { read_slot }
@@ -39,7 +39,7 @@ pub data Pasted { added: Int = 0, already_listed: Int = 0 }
 
 // Lists a pass for each line, or none of them if any line is wrong. A line that's just the same as
 // a listed pass is skipped, since one week's predictions often run into the next's.
-export mutation add_many(edit db: State, edit tx: Tx, satellite_id: Text, lines: Text) -> Pasted {
+export mutation add_many(edit db: State, edit tx: Tx, satellite_id: Text, lines: Paste) -> Pasted {
   // Whatever is pasted, and even if it's refused, no more lines than the limit are worked on.
   claim read_slot.calls.size <= max_pasted_lines
 
@@ -51,6 +51,9 @@ export mutation add_many(edit db: State, edit tx: Tx, satellite_id: Text, lines:
   var counts = Pasted {}
   for i, line in lines.lines() {
     invariant db.has_only_added_passes_since(old db, minute_of(tx.now), tx.user_id)
+    invariant read_slot.calls.size <= lines.lines()[..i].count(it => not it.is_blank())
+    invariant db.passes.size() - (old db).passes.size()
+      <= lines.lines()[..i].count(it => not it.is_blank())
 
     if line.is_blank() { continue }
     slot = read_slot(line) else fail line_refusal(i, "Write it like 2027-03-01 14:20 11.")

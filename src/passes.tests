@@ -1,4 +1,5 @@
 import calls { ExportCall }
+import json
 import server/saved_state
 import server/scenarios { TestClient, kill, start, wait }
 import ../share/minutes { Utc, hour }
@@ -152,8 +153,10 @@ test "a paste may have 2,000 lines, not counting blank ones, and a longer one li
   play(() => {
     at = station()
     for lines in [long_paste(2_001), long_paste(43_000, spacing: 1)] {
-      expect at.olga.send(Server.passes.add_many(at.tern, lines)) fails e
-        and e.message.contains("2,000 lines at most")
+      // No call can be made of such a paste, so this is sent as a page that didn't check would.
+      body = json.object().put("satellite_id", at.tern).put("lines", lines).finish()
+      reply = at.olga.post("/_calls/passes/add_many", body)
+      expect reply.status() == 400 and reply.contains("2,000 lines at most")
     }
 
     expect at.olga.send(Server.schedule.list()).is_empty()

@@ -6,7 +6,7 @@ import error
 import server/backend { Now, Tx, User }
 import ../share/figures { Figures, Naming, Update }
 import ../share/period { Zoom }
-import ../share/slots { Outcome, Timing }
+import ../share/slots { Outcome, Paste, Timing }
 import ./access { Caller }
 import ./account
 import ./board
@@ -293,7 +293,7 @@ pub fn Twins.listing(self, id: Text, timing: Timing, is_past: Bool) -> ProofOnly
   @end_alike((db, tx) => passes.add(edit db, edit tx, id, timing, is_past))
 }
 
-pub fn Twins.pasting(self, id: Text, lines: Text) -> ProofOnly<Bool> fails nothing {
+pub fn Twins.pasting(self, id: Text, lines: Paste) -> ProofOnly<Bool> fails nothing {
   claim result
 
   @end_alike((db, tx) => passes.add_many(edit db, edit tx, id, lines))

@@ -46,11 +46,13 @@ export mutation load(edit db: State, edit tx: Tx) {
   (now, manager_id) = (minute_of(tx.now), copy tx.user_id)
   for done, sample in Sample.all {
     invariant db.satellites.size() <= done
+    invariant db.passes.size() <= (old db).passes.size() + done * 100
     invariant db.has_only_added_passes_since(old db, now, manager_id)
 
     id = tx.new_id()
     db.satellites.insert(id, Private(manager_id, sample.satellite(now)))
-    for (slot, outcome) in sample.passes(now) {
+    for listed, (slot, outcome) in sample.passes(now) {
+      invariant db.passes.size() <= (old db).passes.size() + done * 100 + listed
       invariant db.has_only_added_passes_since(old db, now, manager_id)
 
       var pass = Pass { slot }
@@ -73,6 +75,8 @@ fn Sample.satellite(self, now: Minute) -> Satellite {
 
 // Each comes with what's reported of it, if it's over.
 fn Sample.passes(self, now: Minute) -> List<(Slot, Outcome?)> {
+  claim result.size <= 100
+
   var found = List<(Slot, Outcome?)>()
   for number in -3 * day / @spacing..8 * day / @spacing {
     start = now + @next + number * @spacing

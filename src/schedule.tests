@@ -4,7 +4,7 @@ import server/scenarios { becomes_true, wait }
 import ../share/minutes { hour }
 import ./account { joined, sign_in_by_form }
 import ./main { play }
-import ./passes { reporting, station }
+import ./passes { long_paste, reporting, station }
 import ./people { invited }
 import ./satellites { add_satellite, round_figures }
 
@@ -253,6 +253,19 @@ test "an operator pastes a satellite's schedule, part of which is listed already
       "Mon 1 Mar 11:30: Can't miss 6 GB lost if missed",
       "Mon 1 Mar 13:00: Can't miss 15 GB lost if missed",
     ]
+  })
+}
+
+test "an operator is given the limit, even for a paste that's too large to send" {
+  play(() => {
+    at = station()
+    tab = at.olga.open_tab("/satellites/{at.tern}")
+    tab.click("Paste a schedule")
+    tab.paste("One pass on each line", long_paste(each(2_001, 110_000), spacing: 1))
+    tab.click("List them")
+    expect tab.texts(css(".field-error"))
+      == ["Paste 2,000 lines at most, not counting blank ones. Nothing was listed."]
+    expect at.olga.send(Server.schedule.list()).is_empty()
   })
 }
 

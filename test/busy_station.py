@@ -1,13 +1,15 @@
 #!/usr/bin/env python3
 # Gives the built server a busy station's month: 30 satellites, each in view on every orbit. It then
-# checks that each screen's query is complete, and prints how long that took. Last, it compares a
+# checks that each screen's query is complete, and prints how long that took. Next it compares a
 # forecast with a replay of every minute, for a month of the shortest orbit and of the longest passes.
+# Last, it times the largest paste and the refusal of larger ones.
 import datetime
 import json
 import os
 import subprocess
 import tempfile
 import time
+import urllib.error
 import urllib.request
 
 SATELLITES, PASSES_EACH, ORBIT_MINUTES = 30, 430, 100
@@ -77,6 +79,23 @@ def check_forecast(satellite_id):
         assert row.get("stake") == (losses(detail, end, row["id"])[end] - lost[end] or None)
 
 
+# One-minute passes with no gaps are the slowest to list, since each has the most others near it.
+def check_pastes():
+    satellite_id = add_satellite(0, count=2000, spacing=1, minutes=1)
+    first = datetime.datetime.now(datetime.timezone.utc) + datetime.timedelta(minutes=2040)
+    lines = [f"{first + datetime.timedelta(minutes=i):%Y-%m-%d %H:%M} 1" for i in range(43_000)]
+    for count in (2001, 43_000):
+        began = time.monotonic()
+        try:
+            call("passes/add_many", satellite_id=satellite_id, lines="\n".join(lines[:count]))
+            raise SystemExit(f"{count} lines were listed.")
+        except urllib.error.HTTPError as refusal:
+            assert refusal.code == 400 and b"2,000 lines at most" in refusal.read()
+        assert time.monotonic() - began < 1
+    assert timed("passes/add_many", satellite_id=satellite_id, lines="\n\n".join(lines[:2000]))["added"] == 2000
+    assert len(call("detail/of", id=satellite_id, zoom="days")["passes"]) == 4000
+
+
 def check():
     wait_for_server()
     call("account/sign_in", email="manager@example.com", password="a-long-password")
@@ -86,6 +105,7 @@ def check():
     assert len(timed("detail/of", id=ids[0], zoom="weeks")["passes"]) == PASSES_EACH
     check_forecast(ids[0])
     check_forecast(add_satellite(0, count=30, spacing=DAY, minutes=DAY, downlink=36))
+    check_pastes()
 
 
 with tempfile.TemporaryDirectory() as folder:
