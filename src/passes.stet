@@ -133,8 +133,10 @@ export mutation report(
       and was.slot.start + was.slot.minutes <= minute_of(old tx.now)
       and outcome.worked <= was.slot.minutes)
   claim if succeeds {
-    db.pass_row(id) is some(saved)
-      and saved.report?.outcome == outcome
+    (old db).pass_row(id) is some(was)
+      and db.pass_row(id) is some(saved)
+      and saved.report == Report { outcome, reporter_id: old tx.user_id }
+      and (saved.slot, saved.shortening) == (was.slot, was.shortening)
       and db.passes.differs_only_at(old db.passes, id)
   }
 
@@ -176,7 +178,15 @@ export mutation shorten(
       and 1 <= minutes < was.slot.minutes
       and (was.report?.outcome.worked else 0) <= minutes)
   claim if succeeds {
-    db.pass_row(id)?.slot.minutes == minutes and db.passes.differs_only_at(old db.passes, id)
+    (old db).pass_row(id) is some(was)
+      and db.pass_row(id) is some(saved)
+      and (saved.slot.start, saved.report) == (was.slot.start, was.report)
+      and saved.slot.minutes == minutes
+      and saved.shortening == Shortening {
+        first_minutes: was.shortening?.first_minutes else was.slot.minutes,
+        shortener_id: old tx.user_id,
+      }
+      and db.passes.differs_only_at(old db.passes, id)
   }
 
   claim if succeeds { hides_nothing(old db, db) }
