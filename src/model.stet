@@ -321,7 +321,6 @@ pub proof fn less_link_is_no_better(worse: Replay, better: Replay) {
       worse.at(minute).lost - worse.at(now).lost >= better.at(minute).lost - better.at(now).lost
     }
   } by {
-    worse_under(worse, better, last, now)
     runs_join(worse.on_entry(last), figures, worse.link, from, now, minute)
     runs_join(better.on_entry(last), figures, better.link, from, now, minute)
     worse_run(worse.at(now), better.at(now), figures, worse.link, better.link, now, minute)

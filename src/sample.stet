@@ -46,6 +46,8 @@ export mutation load(edit db: State, edit tx: Tx) {
   (now, manager_id) = (minute_of(tx.now), copy tx.user_id)
   for done, sample in Sample.all {
     invariant db.satellites.size() <= done
+
+    // The whole fleet has fewer passes than one change may list.
     invariant db.passes.size() <= (old db).passes.size() + done * 100
     invariant db.has_only_added_passes_since(old db, now, manager_id)
 
