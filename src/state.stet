@@ -205,7 +205,8 @@ pub State is saved_state.Stored {
   }
 }
 
-// A report or a shortening shows that it had, even if the clock has since been set back.
+// A report or a shortening shows that it had, even if the clock has since been set back. The rules
+// don't use Pass.has_begun, since they have to catch a slip in it.
 fn had_begun(pass: Pass, now: Moment) -> Bool {
   pass.slot.start <= minute_of(now) or pass.report is not none or pass.shortening is not none
 }
