@@ -14,10 +14,13 @@ There are none.
 | Remove a satellite | their own | their own | all |
 | Hand a satellite to another representative | no | no | yes |
 | List, move, cancel, shorten and report on passes | no | yes | yes |
+| See the closures | yes | yes | yes |
+| See what a closure costs a satellite | their own | all | all |
+| Try, list, change and remove a closure, and report its passes as failed | no | yes | yes |
 | Invite and disable representatives | no | yes | yes |
 | Give roles, and load the sample fleet | no | no | yes |
 
-A representative can't find out anything about another's satellites, not even that they exist. A visitor sees nothing.
+A representative can't find out anything about another's satellites, not even that they exist, and not from a closure or its cost. A visitor sees nothing.
 
 Apart from a manager who's named when the server starts, nobody gets an account without an invitation.
 
@@ -26,8 +29,10 @@ Apart from a manager who's named when the server starts, nobody gets an account 
 - Whatever doesn't fit is counted as lost, and nothing else is.
 - A past pass that nobody has reported on delivered nothing, and is marked.
 - A reported pass delivered just the minutes that worked.
-- A pass is marked "can't miss" exactly when missing it, and no other, would lose more data.
+- The forecast never counts on a closed minute, unless a report says that it worked.
+- A pass that still has a minute to count on is marked "can't miss" exactly when missing it, and no other, would lose more data.
 - Shortening a pass never lowers any backlog or loss.
+- A closure never lowers a backlog or a loss, and the cost that's shown is exactly the loss that it adds.
 - The satellite that will overflow first is at the top of the board.
 
 ### The records
@@ -41,14 +46,18 @@ Apart from a manager who's named when the server starts, nobody gets an account 
 - A satellite is never in two passes at once, so no minute is counted twice.
 - Every pass belongs to a satellite.
 - Nobody cancels a pass that can't be missed in the belief that it's spare. If its mark has changed since they saw it, they're told, and can press again.
-- Nobody saves over a change to a name, figures, a pass or a report that they haven't seen.
+- Nobody saves over a change to a name, figures, a pass, a report or a closure that they haven't seen, or removes a closure that has changed since they saw it.
+- Only staff list, change or remove a closure, and it carries the name of whoever last saved it.
+- Closures may touch, but never overlap.
+- Listing, changing or removing a closure never changes a pass or a report.
+- Nobody saves a closure that costs something in the belief that it costs nothing. They're told what it now costs, and can press again.
 
 ## Other rules
 - The sign-in screen offers no way to create an account, and a request to join is refused with no mail. People who joined before it was by invitation keep their accounts.
 - All times are UTC, in whole minutes. A GB is 1,000 MB.
-- A pass that hasn't ended is expected to work in full. Missing one that's under way means missing all of it, as if it went unreported. A satellite keeps collecting during a pass.
+- A pass that hasn't ended is expected to work up to its first closed minute, even if the station reopens during it, or else in full. Missing one that's under way means missing all of it, as if it went unreported. A satellite keeps collecting during a pass.
 - A minute of a pass sends at the downlink rate, which the representative enters. A report only says how many minutes worked, and they're taken to be the pass's first.
-- "Can't miss" looks three days ahead, or to a day after that satellite's last listed pass if that's later. So a lone pass at hour 75 is spare, though storage fills at hour 100 without it. The mark names the date that it looked to.
+- "Can't miss" looks three days ahead, or to a day after that satellite's last listed pass if that's later, whether or not the station is closed for it. So a lone pass at hour 75 is spare, though storage fills at hour 100 without it. The mark names the date that it looked to.
 - The station is taken to have enough antennas, so different satellites' passes may overlap, and the forecast counts on them all.
 - A pass is listed at most 30 days from now. One that's already over is only listed if the operator ticks a box that says so.
 - Any operator can correct a report, which then carries their name. The satellite's representative can read it, with its note.
@@ -68,3 +77,16 @@ Apart from a manager who's named when the server starts, nobody gets an account 
 - A satellite is only handed to someone who can sign in.
 - A pasted schedule may have 2,000 lines at most, not counting blank ones. A longer one is refused at once, with that limit.
 - A pasted schedule is listed whole or not at all. A line that's the same as a listed pass is skipped.
+
+### Closures
+- A closure is of the whole station. It covers its start's minute, but not its end's, lasts from a minute to 30 days, and has a reason of 1 to 100 characters that isn't blank.
+- A new start is within 30 days of now, either way. A start that's left as it was may be older. At most 50 closures may have yet to end. Anything else is refused, saying why.
+- One that has begun or ended can still be changed or removed. It counts as changed if its times or its reason have.
+- Closures are listed until 30 days after they end, and shaded on every chart. The board announces the current one, or else the next that starts within three days.
+- A pass that a closure leaves no minute to come is marked "Station closed". It's neither spare nor can't-miss, and the what-if doesn't offer it. One that will be cut short is marked as usual, and says how many of its minutes count.
+- A pass that's over goes by its report alone, even if the station was closed. With none, it's marked "no report", and even its minutes before the closure count for nothing.
+- Passes can be listed, pasted or moved into a closure.
+- A closure's cost to a satellite is how much more it loses by the end of its look-ahead than it would without that closure, with the other closures as they are. So a changed closure is compared with none, and not with its old times.
+- A cost is shown as a total, and for each satellite that it costs anything, with that satellite's next overflow. The dearest comes first, and ties go by name. Staff see it before they can save, and everyone sees it for each listed closure that hasn't ended. Trying out times saves nothing.
+- Staff can report a closure's passes as failed in one go. That takes those which are over, have no report and lie wholly inside it, and they confirm first, seeing which. Each gets a report of 0 minutes in their name, with the reason as its note.
+- If those passes or the reason have changed since they saw them, they're told, and nothing is saved. That includes another pass having ended meanwhile.
