@@ -51,6 +51,7 @@ fieldset[name=code] { display: contents }
 /* Tables */
 :is(.passes, .figures) :is(th, td):first-child { text-align: start }
 .passes th:first-child button { flex-direction: row }
+.passes .starts .badge { margin-inline-start: 0.25rem }
 .row-buttons { display: flex; justify-content: end; gap: 0.4rem }
 .person-buttons { display: flex; flex-wrap: wrap; gap: 0.4rem }
 .count { color: var(--muted-foreground); font-variant-numeric: tabular-nums }

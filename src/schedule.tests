@@ -107,6 +107,17 @@ test "an open screen shows a pass begin, and then wait for its report" {
   })
 }
 
+test "the badge of a pass that's under way keeps clear of its time" {
+  play(() => {
+    at = station()
+    _ = at.list(0)
+    tab = at.ann.open_tab("/passes")
+    tab.resize(each(1_280, 390), 800)
+    [time, badge] = tab.bounding_boxes(css("td.starts span")) else panic("both are drawn")
+    expect badge.x >= time.x + time.width + 6.0
+  })
+}
+
 test "an operator reports on a pass, and another corrects it" {
   play(() => {
     at = station()

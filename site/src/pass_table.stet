@@ -34,7 +34,7 @@ pub view PassTable(
     view cell(pass, field) {
       match field {
         "slot.start" => {
-          {time_text(pass.slot.start)}
+          <span>{time_text(pass.slot.start)}</span>
           if pass.stage is :under_way { " " <span class="badge primary">"Under way"</span> }
         }
         "satellite" => <a href="/satellites/{pass.satellite_id}">{pass.satellite}</a>
