@@ -4,7 +4,7 @@ import calls
 import server/backend { Tx, User }
 import server/private_rows { Private, Reader }
 import ../share/slots { Slot }
-import ./records { NumberedPass, Pass, Satellite }
+import ./records { Closure, NumberedPass, Pass, Satellite }
 import ./roles { Role }
 import ./state { State }
 
@@ -22,6 +22,12 @@ pub fn writer(tx: Tx) -> Caller { Caller { id: tx.user_id, rank: tx.role } }
 
 pub fn Caller.is_staff(self) -> Bool { @rank >= Role.operator.rank() }
 pub fn Caller.is_manager(self) -> Bool { @rank >= Role.manager.rank() }
+
+pub fn Caller.check_runs_station(self) {
+  if not @is_staff() {
+    fail calls.forbidden("Only the station's operators can do that.")
+  }
+}
 
 pub fn Caller.check_is_manager(self) {
   if not @is_manager() { fail calls.forbidden("Only a station manager can do that.") }
@@ -143,17 +149,19 @@ pub fn open_pass(db: State, asking: Caller, id: Str) -> OpenedPass? {
 }
 
 pub fn satellite_to_schedule(db: State, asking: Caller, id: Str) -> Opened {
-  asking.check_runs_passes()
+  asking.check_runs_station()
   satellite(db, asking, id)
 }
 
 pub fn pass_to_change(db: State, asking: Caller, id: Str) -> OpenedPass {
-  asking.check_runs_passes()
+  asking.check_runs_station()
   open_pass(db, asking, id) else fail calls.not_found("That pass has been canceled.")
 }
 
-fn Caller.check_runs_passes(self) {
-  if not @is_staff() {
-    fail calls.forbidden("Only the station's operators can do that.")
-  }
+// ## Closures
+// Everyone who's signed in may see them.
+
+pub fn closure_to_change(db: State, asking: Caller, id: Str) -> Closure {
+  asking.check_runs_station()
+  db.closures.get(id) else fail calls.not_found("That closure has been removed.")
 }

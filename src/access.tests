@@ -4,6 +4,7 @@ import server/scenarios { TestClient, anonymous }
 import server/two_worlds
 import ../share/figures { Name, Naming, Update }
 import ./account { joined, signed_in }
+import ./closures { changing, closing, plan_for, removing, storm }
 import ./entries { entries_of, update_to }
 import ./main { play }
 import ./passes { reporting, station, timing }
@@ -31,24 +32,28 @@ test "a representative can't tell that another's satellite exists" with scenario
     (ann, bo, (olga, _)) = (joined("ann"), joined("bo"), invited("olga", :operator))
     skua = add_satellite(bo, "Skua")
     pass = olga.send(Server.passes.add(skua, timing(60), false))
+    closure = olga.send(closing(storm()))
     _ = worlds.secretly(owner: ann, outsiders: [copy bo, anonymous()], () => {
       tern = add_satellite(ann, "Tern", round_figures(99))
       _ = olga.send(Server.passes.add(tern, timing(-60), true))
       olga.post_call(Server.passes.add(tern, timing(60), false))
     })
 
-    try_writes([bo, anonymous()], skua, pass)
+    try_writes([bo, anonymous()], skua, pass, closure)
   })
 }
 
 // two_worlds can't make up arguments for these calls by itself.
-fn try_writes(outsiders: [TestClient], satellite_id: Str, pass_id: Str) {
+fn try_writes(outsiders: [TestClient], satellite_id: Str, pass_id: Str, closure_id: Str) {
   for outsider in outsiders {
     _ = outsider.post_call(Server.entries.add(satellite_id, update_to(round_figures(5))))
     _ = outsider.post_call(Server.people.withdraw("none"))
     _ = outsider.post_call(Server.passes.add(satellite_id, timing(90), false))
     _ = outsider.post_call(Server.passes.add_many(satellite_id, "2027-03-01 10:00 10"))
     _ = outsider.post_call(Server.passes.move(pass_id, Edit.of(timing(60), timing(90))))
+    _ = outsider.post_call(closing(plan_for(0, 30)))
+    _ = outsider.post_call(changing(closure_id, storm(), plan_for(0, 30)))
+    _ = outsider.post_call(removing(closure_id, storm()))
   }
 }
 
@@ -63,7 +68,7 @@ test "only staff can tell what a member's email address is" with scenarios {
       () => admin.post_call(Server.people.invite("Ann", "amy@example.com", :representative)),
     )
 
-    try_writes([bo, anonymous()], "none", "none")
+    try_writes([bo, anonymous()], "none", "none", "none")
   })
 }
 
@@ -96,7 +101,11 @@ fn set_up_users(name: Str) -> Customer {
     people: [user],
     staff: [copy admin, copy operator],  // They may see every user's data.
     staff_only: [
-      "/_calls/people/*", "/_calls/passes/*", "/_calls/sample/*", "/_calls/satellites/hand_over",
+      "/_calls/people/*",
+      "/_calls/passes/*",
+      "/_calls/sample/*",
+      "/_calls/satellites/hand_over",
+      "/_calls/closures/* except /_calls/closures/list",
     ],
     refused: [(signed_out, "/_calls/account/me"), (operator, only_for_managers)],
     leavers: [(leaver, admin.new_call(Server.people.set_disabled(leaver_id, true)))],
@@ -132,4 +141,8 @@ fn use_everything(owner: TestClient, operator: TestClient, name: Str) {
   past = operator.send(Server.passes.add(id, timing(-60), true))
   operator.send(reporting(operator, past, 7))
   operator.send(shortening(operator, past, 8))
+
+  closure = operator.send(closing(plan_for(-200, -100)))
+  longer = operator.send(changing(closure, plan_for(-200, -100), plan_for(-200, -90)))
+  operator.send(removing(closure, longer))
 }

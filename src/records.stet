@@ -1,5 +1,6 @@
-// The rows that the server saves about satellites and their passes.
+// The rows that the server saves about satellites, their passes and the station's closures.
 import fields
+import ../share/downtime { Downtime, Plan, Reason }
 import ../share/figures { Figures, Naming }
 import ../share/minutes { Minute, day }
 import ../share/slots { Outcome, PassLength, Slot, Stage }
@@ -71,4 +72,21 @@ pub fn Pass.working_minutes(self, now: Minute) -> Int {
 
   if @stage(now).is_coming() { return @slot.minutes }
   @report?.outcome.worked else 0
+}
+
+// `saver_id` is whoever last saved it.
+pub data Closure { downtime: Downtime, reason: Reason, saver_id: Text }
+
+pub fn Closure.plan(self) -> Plan { Plan { times: @downtime.times(), reason: @reason } }
+
+// This limits those that have yet to end.
+pub const max_closures = 50
+
+// They're in the order of their times, and no two share a minute.
+pub fn are_in_turn(closed: [Downtime]) -> Bool {
+  for i in 1..closed.size {
+    if closed[i].start < closed[i - 1].end { return false }
+  }
+
+  true
 }

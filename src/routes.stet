@@ -4,6 +4,7 @@ import server/http
 import ./account
 import ./account_mail
 import ./board
+import ./closures
 import ./detail
 import ./entries
 import ./passes
@@ -24,6 +25,7 @@ pub fn config() -> http.Config {
 pub fn add(edit router: backend.Router) {
   account.add_routes(edit router)
   board.add_routes(edit router)
+  closures.add_routes(edit router)
   detail.add_routes(edit router)
   entries.add_routes(edit router)
   passes.add_routes(edit router)

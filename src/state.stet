@@ -7,7 +7,8 @@ import server/store
 import ../share/minutes { minute_of }
 import ../share/slots { Slot, longest_pass, max_pasted_lines }
 import ./records {
-  NumberedPass, Pass, Satellite, Shortening, max_satellites_each, max_updates_a_day,
+  Closure, NumberedPass, Pass, Satellite, Shortening, are_in_turn, max_satellites_each,
+  max_updates_a_day,
 }
 import ./roles { Role }
 
@@ -15,8 +16,9 @@ import ./roles { Role }
 pub type UserName = Text
   where not it.is_blank() and it.char_count() <= 100, "Enter a name of up to 100 characters."
 
-// The one table that everyone's screens may draw on.
+// The two tables that everyone's screens may draw on.
 pub type Names = store.Table<Text, UserName>
+pub type Closures = store.Table<Text, Closure>
 
 pub data SatelliteIndexes { owner: store.Index<Text> }
 
@@ -45,6 +47,9 @@ pub type State {
 
   // By id. A pass's owner is its satellite's id, so it's shown to whoever may see that.
   pub passes: store.Table<Text, Private<Pass>, store.InMemory, PassIndexes> = store.Table(),
+
+  // By id. A closure holds nothing about any satellite.
+  pub closures: store.Table<Text, Closure> = store.Table(),
 }
 
 pub State is store.Tables
@@ -69,7 +74,7 @@ pub State is saved_state.Stored {
   // This runs after every change. If a rule is broken, nothing is saved. `was` is none for a row
   // that's added, and `became` for one that's removed.
   fn rules(before: State, after: State, edit tx: saved_state.Tx) {
-    State { names, satellites, passes } = after
+    State { names, satellites, passes, closures } = after
 
     only_own_name = names.all_changes(before.names, (member_id, _, _) => member_id == tx.user_id)
     tx.guard_rule(
@@ -177,11 +182,26 @@ pub State is saved_state.Stored {
 
     kept_honest = tx.keeps_rule("a report follows its pass, and names who made it", are_honest)
     proved require kept_honest
+
+    staff_close = closures.all_changes(before.closures, (_, _, became) => {
+      tx.role >= Role.operator.rank() and (became?.saver_id else tx.user_id) == tx.user_id
+    })
+
+    kept_staff_close =
+      tx.keeps_rule("only staff list, change or remove a closure, in their own name", staff_close)
+    proved require kept_staff_close
+
+    leaves_passes = closures.all_changes(before.closures, (_, _, _) => false)
+      or passes.all_changes(before.passes, (_, _, _) => false)
+
+    kept_leaves_passes =
+      tx.keeps_rule("a change to a closure changes no pass or report", leaves_passes)
+    proved require kept_leaves_passes
   }
 
   // These are also tested on all the rows that a new release starts with.
   fn invariants(before: State, after: State, edit checks: saved_state.Checks) {
-    State { satellites, passes, .. } = after
+    State { satellites, passes, closures, .. } = after
 
     has_satellite = passes.all_new_values(before.passes, it => it.owner, id => satellites.has(id))
     kept_has_satellite = checks.keeps_rule("every pass belongs to a satellite", has_satellite)
@@ -202,6 +222,10 @@ pub State is saved_state.Stored {
     })
 
     checks.guard_rule("a satellite is never in two passes at once", are_apart)
+
+    take_turns = closures.all_changes(before.closures, (_, _, became) => became is none)
+      or are_in_turn(closures.all().values().map(it => it.downtime).sorted_by(it => it.start))
+    checks.guard_rule("closures never overlap", take_turns)
   }
 }
 

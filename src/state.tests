@@ -1,5 +1,6 @@
 // These tests break each rule on purpose. The mutations never do, so nothing else would notice if a
 // rule were weakened or removed.
+import ../share/downtime { Downtime }
 import ../share/figures { Figures, Name, Naming }
 import ../share/minutes { Minute }
 import ../share/slots { Outcome, PassLength }
@@ -20,7 +21,8 @@ fn shortened(row: Private<Pass>, first_minutes: PassLength, shortener_id: Str) -
 }
 
 // Returns whether the rules let `user_id` make this edit at minute 5,000. Ann has one satellite,
-// whose passes are shortened, reported, just over, just begun and still to come.
+// whose passes are shortened, reported, just over, just begun and still to come. Per has listed a
+// closure.
 fn is_allowed(
   user_id: Str,
   role: Role = :representative,
@@ -35,6 +37,7 @@ fn is_allowed(
     before.passes.insert(id, pass_at(start))
   }
 
+  before.closures.insert("storm", closure_of(6_000, 6_100, "per"))
   var after = copy before
   var tx = saved_state.fake_tx(user_id, Moment.epoch() + clock, role.rank())
   make_edit(edit after)
@@ -204,4 +207,30 @@ test "passes of any length are refused just when they share a minute" (
   after.passes.insert("second", pass_at(start, second))
   saved_state.run_rules(before, after, edit tx)
   expect (tx.broken_rule is not none) == shares_one
+}
+
+fn closure_of(start: Minute, end: Minute, saver_id: Str) -> Closure {
+  Closure { downtime: Downtime { start, end }, reason: "High wind", saver_id }
+}
+
+test "only staff list, change or remove a closure, in their own name" {
+  (user, role, may) = each(("ann", Role.representative, false), ("olga", Role.operator, true))
+  id = each("new", "storm")
+  expect is_allowed(user, role, db => db.closures.put(id, closure_of(0, 1, user))) == may
+  expect not is_allowed(user, role, db => db.closures.put(id, closure_of(0, 1, "per")))
+  expect is_allowed(user, role, db => db.closures.remove("storm")) == may
+}
+
+test "a change to a closure changes no pass or report" {
+  expect not is_allowed("olga", :operator, db => {
+    db.closures.remove("storm")
+    db.passes.put("over", reported_at(4_990, "olga"))
+  })
+}
+
+test "closures may touch, but never overlap" {
+  (start, end, is_apart) =
+    each((5_000, 6_000, true), (5_000, 6_001, false), (6_099, 7_000, false), (6_100, 7_000, true))
+  expect is_allowed("olga", :operator, db => db.closures.put("new", closure_of(start, end, "olga")))
+    == is_apart
 }
