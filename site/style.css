@@ -41,6 +41,7 @@ fieldset[name=code] { display: contents }
 .mark { display: inline-block; flex: none; box-sizing: border-box; width: 8px; height: 8px; border-radius: 50% }
 .mark-critical { width: 9px; height: 9px; border-radius: 1px; rotate: 45deg; background: var(--destructive-fill) }
 .mark-spare { border: 1.5px solid var(--input) }
+.mark-closed { width: 10px; height: 4px; border-radius: 1px; background: var(--muted-foreground) }
 .mark-unreported { width: 12px; height: 11px; border-radius: 0; background: var(--warning-mark); clip-path: polygon(50% 0, 100% 100%, 0 100%) }
 .mark-worked { background: var(--success-mark) }
 .mark-partial { border: 1.5px solid var(--success-mark); background: linear-gradient(90deg, var(--success-mark) 50%, transparent 50%) }

@@ -8,6 +8,7 @@ import ./main { play }
 import ./passes { timing }
 import ./people { invited }
 import ./satellites { add_satellite }
+import ./schedule
 import ../share/slots
 
 with scenarios
@@ -61,6 +62,12 @@ pub fn changing(id: Str, was: Plan, plan: Plan) -> ExportCall<Plan> {
 pub fn removing(id: Str, was: Plan) -> ExportCall<()> { Server.closures.remove(id, Seen.of(was)) }
 
 pub fn Week.close(self, plan: Plan) -> Text { @olga.send(closing(plan)) }
+
+// The id of the pass that starts so many minutes into the scene.
+pub fn Week.pass_at(self, after: Int) -> Text {
+  rows = @olga.send(Server.schedule.list())
+  rows.first_where(it => it.slot.start == timing(after).start.minute)?.id else panic("it's listed")
+}
 
 pub fn listed_for(person: TestClient) -> List<Text> {
   person.send(Server.closures.list()).map(it => "{it.downtime.words()}, {it.reason}, {it.saver}")

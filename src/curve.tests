@@ -1,9 +1,11 @@
 import ../share/period { Zoom }
-import ./forecast { DrawnEntry, DrawnPass, Forecast, History, Orbit, history, long_history, replay }
+import ./forecast {
+  DrawnClosure, DrawnEntry, DrawnPass, History, Orbit, history, long_history, replay,
+}
 
 fn expect_right_line(given: History, from: Int, to: Int) {
   seen = replay(given, to)
-  points = curve(Forecast(given.satellite, given.passes, given.now).timeline, from, to)
+  points = curve(given.forecast().timeline, from, to)
   expect points[0].at == max(from, given.satellite.entries[0].from)
   expect points.last()?.at == to
 
@@ -24,8 +26,9 @@ test "the line is right at every minute" (
   drawn: List<DrawnPass>,
   wait: u8,
   from: u8,
+  closures: List<DrawnClosure>,
 ) {
-  given = history(first, later, drawn, wait)
+  given = history(first, later, drawn, wait).closing(closures)
   expect_right_line(given, from, given.now + 600)
 }
 

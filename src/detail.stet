@@ -19,7 +19,7 @@ pub data WhatIf { pass: PassRow, points: List<Point>, overflows_at: Int? }
 // It's drawn from the replay of all the other passes.
 spec fn WhatIf.is_true_of(self, replay: Replay) -> Bool {
   others = replay.link.passes.filter(it => it.id != @pass.id)
-  without = replay_of(replay.entries, others, replay.link.now)
+  without = replay_of(replay.entries, others, replay.link.closed, replay.link.now)
   @pass.is_true_of(replay) and is_line(@points, without) and without.is_next_overflow(@overflows_at)
 }
 
@@ -43,11 +43,12 @@ spec fn Detail.is_true_of(self, replay: Replay) -> Bool {
     and (every it in replay.link.passes {
       if it.pass.report is none { has_row(@passes, it) }
     })
-    and replay_of(replay.entries, over, replay.link.now).is_next_overflow(@overflows_unaided_at)
+    and replay_of(replay.entries, over, replay.link.closed, replay.link.now)
+      .is_next_overflow(@overflows_unaided_at)
     and if @what_if is some(tried) { tried.is_true_of(replay) }
 }
 
-// `missed` is the pass to try the forecast without. If it's none, or that pass is no longer to
+// `missed` is the pass to try the forecast without. If it's none, or that pass has no minute to
 // come, it's the next one that can't be missed.
 export query of(user: User, db: State, now: Now, id: Text, zoom: Zoom, missed: Text?) -> Detail {
   claim succeeds == access.caller(user).may_see(db, id)
@@ -66,7 +67,7 @@ export query of(user: User, db: State, now: Now, id: Text, zoom: Zoom, missed: T
     listed: satellites.listed(tracked.satellite),
     period,
     standing: standing(db.names, tracked, period),
-    overflows_unaided_at: Forecast(tracked.satellite.saved, over, period.now)
+    overflows_unaided_at: Forecast(tracked.satellite.saved, over, tracked.closed, period.now)
       .outlook().overflows_at,
     what_if: pass_to_try(passes, period, missed).map(pass => what_if(tracked, pass, period)),
     passes,
@@ -77,7 +78,8 @@ export query of(user: User, db: State, now: Now, id: Text, zoom: Zoom, missed: T
 }
 
 fn pass_to_try(passes: [PassRow], period: Period, missed: Text?) -> PassRow? {
-  coming = passes.filter(it => it.stage.is_coming() and period.has(it.slot.start))
+  coming =
+    passes.filter(it => it.stage.is_coming() and not it.is_closed and period.has(it.slot.start))
   if coming.first_where(it => it.id == missed) is some(chosen) { return chosen }
   coming.first_where(it => it.stake is not none)
 }
@@ -86,14 +88,14 @@ fn what_if(tracked: Tracked, pass: PassRow, period: Period) -> WhatIf {
   spec replay = tracked.replay()
   proved require identical(
     replay,
-    replay_of(tracked.satellite.saved.entries, tracked.passes, period.now),
+    replay_of(tracked.satellite.saved.entries, tracked.passes, tracked.closed, period.now),
   )
   proved require pass.is_true_of(replay)
     and pass.slot.start <= period.to < period.now + 365 * 24 * 60
   claim result.is_true_of(replay)
 
   others = tracked.passes.filter(it => it.id != pass.id)
-  without = Forecast(tracked.satellite.saved, others, period.now)
+  without = Forecast(tracked.satellite.saved, others, tracked.closed, period.now)
   var points = curve(without.timeline, pass.slot.start, period.to)
   rejoins = points.find_where(it => {
     it.at >= pass.slot.end() and it.backlog == tracked.forecast.timeline.storage_at(it.at).backlog

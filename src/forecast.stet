@@ -1,11 +1,12 @@
-// What a satellite's figures and passes say about its storage, as of one minute.
+// What a satellite's figures and passes and the station's closures say about its storage, as of one
+// minute.
 part proofs/forecast
 
 import ../share/amounts { Grains }
 import ../share/figures { Figures }
 import ../share/minutes { Minute, day }
-import ./model { Held, Link, Replay, are_apart, have_own_ids, held_in, replay_of, works_until }
-import ./records { NumberedPass, Satellite }
+import ./model { Held, Link, Replay, are_apart, have_own_ids, held_in, replay_of }
+import ./records { Downtimes, NumberedPass, Satellite }
 import ./stakes { loss, loss_missing, stakes }
 import ./storage { Flow }
 import ./timeline { Span, Timeline, are_joined, are_last_pieces }
@@ -38,25 +39,31 @@ pub spec fn are_stakes(found: Map<Text, Grains>, replay: Replay, horizon: Int) -
 }
 
 // `passes` are in the order of their times.
-pub fn Forecast.new(satellite: Satellite, passes: [NumberedPass], clock: Minute) -> Forecast {
+pub fn Forecast.new(
+  satellite: Satellite,
+  passes: [NumberedPass],
+  closed: Downtimes,
+  clock: Minute,
+) -> Forecast {
   require follow_each_other(passes)
-  claim identical(result.timeline.replay, replay_of(satellite.entries, passes, clock))
+  claim identical(result.timeline.replay, replay_of(satellite.entries, passes, closed, clock))
 
   // The latest entry is only ahead of the clock if that has been set back.
   now = max(clock, satellite.latest().from)
   horizon = max(now + look_ahead, (passes.last()?.pass.slot.end() else 0) + day)
-  timeline = Timeline(satellite, passes, now, max(horizon + 1, now + furthest))
+  timeline = Timeline(satellite, passes, closed, now, max(horizon + 1, now + furthest))
   var found = passes_at_stake(timeline, now, horizon)
 
   // If figures were entered during the pass that's under way, the spans ahead only have the rest of
   // it. Missing it changes what came before them too, so it gets a timeline of its own.
   split = passes.first_where(it => {
     start = it.pass.slot.start
-    start < satellite.latest().from and now < start + it.pass.working_minutes(now)
+    start < satellite.latest().from and now < start + it.pass.working_minutes(closed, now)
   })
 
   if split is some(it) {
-    cost = lost_without(satellite, passes, it.id, now, horizon) - timeline.storage_at(horizon).lost
+    cost = lost_without(satellite, passes, closed, it.id, now, horizon)
+      - timeline.storage_at(horizon).lost
     if cost > 0 { found[it.id] = cost } else { _ = found.swap_remove(it.id) }
   }
 
@@ -67,16 +74,21 @@ pub fn Forecast.new(satellite: Satellite, passes: [NumberedPass], clock: Minute)
 fn lost_without(
   satellite: Satellite,
   passes: [NumberedPass],
+  closed: Downtimes,
   id: Text,
   now: Minute,
   horizon: Int,
 ) -> Grains {
-  spec missing = Replay { entries: satellite.entries, link: Link { passes, now, missed: id } }
+  spec missing = Replay {
+    entries: satellite.entries,
+    link: Link { passes, closed, now, missed: id },
+  }
+
   proved require are_apart(passes) and satellite.latest().from <= horizon
   claim result == missing.at(horizon).lost
 
   others = passes.filter(it => it.id != id)
-  without = Timeline(satellite, others, now, horizon + 1)
+  without = Timeline(satellite, others, closed, now, horizon + 1)
   proof missing_is_unlisted(missing, without.replay.link, horizon)
   without.storage_at(horizon).lost
 }
@@ -135,7 +147,7 @@ fn passes_at_stake(timeline: Timeline, now: Int, horizon: Int) -> Map<Text, Grai
     prove view.is_sound()
     prove every i in 0..ahead.size {
       if ahead[i].pass_id == it.id {
-        costs[i] == replay.cost_of_missing(it.id, horizon) and now < works_until(it, now)
+        costs[i] == replay.cost_of_missing(it.id, horizon) and now < replay.link.works_until(it)
       }
     } by {
       span_has_stake(view, it, i)
@@ -148,7 +160,7 @@ fn passes_at_stake(timeline: Timeline, now: Int, horizon: Int) -> Map<Text, Grai
 }
 
 // `lost` is what has overflowed so far, and `at_risk` is what will within `look_ahead`. That and
-// `overflows_at` take every listed pass to work.
+// `overflows_at` take every listed pass to work until the station closes.
 pub data Outlook {
   capacity: Grains,
   backlog: Grains,

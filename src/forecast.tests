@@ -1,5 +1,6 @@
 import random
 import ../share/amounts { grains_per_gigabyte }
+import ../share/downtime { Downtime }
 import ../share/figures { Figures, Naming, Quantity }
 import ../share/minutes { hour }
 import ../share/slots { Outcome, PassLength, Slot, Worked, longest_pass }
@@ -25,7 +26,7 @@ pub fn pass_at(start: Minute, minutes: PassLength, worked: Worked? = none) -> Nu
 fn tern() -> Satellite { tracked([entry(0, round_figures(40))]) }
 
 test "with no passes, storage fills and the rest is lost" {
-  expect Forecast(tern(), [], 5 * hour).outlook() == Outlook {
+  expect Forecast(tern(), [], [], 5 * hour).outlook() == Outlook {
     capacity: 100 * gb,
     backlog: 70 * gb,
     lost: 0,
@@ -33,66 +34,81 @@ test "with no passes, storage fills and the rest is lost" {
     overflows_at: 10 * hour,
   }
 
-  late = Forecast(tern(), [], 12 * hour).outlook()
+  late = Forecast(tern(), [], [], 12 * hour).outlook()
   expect (late.backlog, late.lost, late.overflows_at) == (100 * gb, 12 * gb, some(12 * hour))
 }
 
 test "a past pass delivers the minutes that were reported, and nothing without a report" {
   (worked, left) = each((some(10), 22), (some(4), 40), (some(0), 52), (none, 52))
   passes = [pass_at(hour, 10, worked.map(it => Worked(it)))]
-  expect Forecast(tern(), passes, 2 * hour).outlook().backlog == left * gb
+  expect Forecast(tern(), passes, [], 2 * hour).outlook().backlog == left * gb
 }
 
 test "a pass is counted on until the minute that it ends" {
-  expect Forecast(tern(), [pass_at(hour, 10)], hour + 9).outlook().overflows_at == 15 * hour
-  expect Forecast(tern(), [pass_at(hour, 10)], hour + 10).outlook().overflows_at == 10 * hour
+  expect Forecast(tern(), [pass_at(hour, 10)], [], hour + 9).outlook().overflows_at == 15 * hour
+  expect Forecast(tern(), [pass_at(hour, 10)], [], hour + 10).outlook().overflows_at == 10 * hour
 }
 
 test "a pass that could send more than is on board leaves nothing, and no credit" {
-  forecast = Forecast(tern(), [pass_at(hour, 60, 60)], 3 * hour)
+  forecast = Forecast(tern(), [pass_at(hour, 60, 60)], [], 3 * hour)
   expect forecast.outlook().backlog == 6 * gb
 }
 
 test "only the last pass before storage fills can't be missed" {
   // 24 GB a day fills it at hour 60. Either pass could empty it, but the second has to carry it on.
   slow = tracked([entry(0, round_figures(40, fill: 24))])
-  expect Forecast(slow, [pass_at(10 * hour, 60), pass_at(50 * hour, 60)], 0).stakes.is_empty()
-  expect Forecast(slow, [pass_at(50 * hour, 60)], 0).stakes.into_list() == [("3000", 15 * gb)]
+  expect Forecast(slow, [pass_at(10 * hour, 60), pass_at(50 * hour, 60)], [], 0).stakes.is_empty()
+  expect Forecast(slow, [pass_at(50 * hour, 60)], [], 0).stakes.into_list() == [("3000", 15 * gb)]
 }
 
 test "a pass that's weeks away is judged too" {
   slow = tracked([entry(0, round_figures(0, fill: 5))])
   passes = [pass_at(19 * day, 60), pass_at(25 * day, 60)]
-  expect Forecast(slow, passes, 0).stakes.get("{19 * day}") == 25 * gb
+  expect Forecast(slow, passes, [], 0).stakes.get("{19 * day}") == 25 * gb
 }
 
 test "the last listed pass can't be missed if storage would fill within a day of it" {
   // This fills at hour 100.
   slow = tracked([entry(0, round_figures(0, fill: 24))])
-  expect Forecast(slow, [pass_at(90 * hour, 60)], 0).stakes.get("5400") == 15 * gb
-  expect Forecast(slow, [pass_at(75 * hour, 60)], 0).stakes.is_empty()
+  expect Forecast(slow, [pass_at(90 * hour, 60)], [], 0).stakes.get("5400") == 15 * gb
+  expect Forecast(slow, [pass_at(75 * hour, 60)], [], 0).stakes.is_empty()
 }
 
 test "a satellite that collects nothing never overflows, even when it's full" {
   idle = tracked([entry(0, round_figures(100, fill: 0))])
-  expect Forecast(idle, [], day).outlook().overflows_at is none
+  expect Forecast(idle, [], [], day).outlook().overflows_at is none
 }
 
 test "new figures leave the past as it was, and a reading replaces the estimate" {
   slower = entry(12 * hour, round_figures(fill: 24))
   measured = entry(14 * hour, round_figures(30, fill: 24))
-  outlook = Forecast(tracked(tern().entries + [slower, measured]), [], 20 * hour).outlook()
+  outlook = Forecast(tracked(tern().entries + [slower, measured]), [], [], 20 * hour).outlook()
   expect (outlook.backlog, outlook.lost) == (36 * gb, 14 * gb)
 }
 
 test "the largest figures don't overflow the arithmetic in fifty years" {
   huge = Figures { capacity: 1_000_000, fill: 100_000, downlink: 10_000, on_board: 1_000_000 }
-  outlook = Forecast(tracked([entry(0, huge)]), [], 50 * 365 * day).outlook()
+  outlook = Forecast(tracked([entry(0, huge)]), [], [], 50 * 365 * day).outlook()
   expect outlook.lost == 50 * 365 * 100_000 * gb
 }
 
 test "a clock that has been set back gives the forecast from the latest entry" {
-  expect Forecast(tracked([entry(hour, round_figures(40))]), [], 0).outlook().backlog == 40 * gb
+  expect Forecast(tracked([entry(hour, round_figures(40))]), [], [], 0).outlook().backlog == 40 * gb
+}
+
+test "a pass counts up to its first closed minute, even if the station reopens during it" {
+  // The pass is from minute 60 to 70, and each of its minutes puts the overflow off by 30.
+  (start, end, counted) =
+    each((0, 60, 10), (0, 61, 0), (60, 61, 0), (62, 63, 2), (69, 200, 9), (70, 200, 10))
+  forecast = Forecast(tern(), [pass_at(hour, 10)], [Downtime { start, end }], each(0, hour + 9))
+  expect forecast.outlook().overflows_at == 10 * hour + counted * 30
+}
+
+test "a pass that's over goes by its report alone, though the station was closed" {
+  (worked, left) = each((some(10), 22), (some(4), 40), (none, 52))
+  passes = [pass_at(hour, 10, worked.map(it => Worked(it)))]
+  closed: Downtimes = [Downtime { start: hour + 2, end: day }]
+  expect Forecast(tern(), passes, closed, 2 * hour).outlook().backlog == left * gb
 }
 
 // ## Against a slow model
@@ -102,7 +118,28 @@ type Tenths = Int where 0 <= it <= 10
 
 pub data DrawnEntry { gap: u8, size: u8, fill: u8, downlink: u8, reading: Tenths? }
 pub data DrawnPass { gap: u8, minutes: Tenths, worked: Tenths? }
-pub data History { satellite: Satellite, passes: List<NumberedPass>, now: Minute }
+pub data DrawnClosure { gap: u8, minutes: u8 }
+
+pub data History {
+  satellite: Satellite,
+  passes: List<NumberedPass>,
+  closed: Downtimes = [],
+  now: Minute,
+}
+
+pub fn History.forecast(self) -> Forecast { Forecast(@satellite, @passes, @closed, @now) }
+
+// They begin a little before now, so that some have ended and some cut a pass that's under way.
+pub fn History.closing(self, drawn: [DrawnClosure]) -> History {
+  var closed = List<Downtime>(), end = max(0, @now - 40)
+  for it in drawn[..min(drawn.size, 6)] {
+    start = end + it.gap
+    end = start + 1 + it.minutes
+    closed.push(Downtime { start, end })
+  }
+
+  History { ..self, closed: Downtimes(closed) }
+}
 
 pub fn history(first: DrawnEntry, later: [DrawnEntry], drawn: [DrawnPass], wait: u8) -> History {
   var entries = List<Entry>(), clock = 0
@@ -137,14 +174,27 @@ pub fn history(first: DrawnEntry, later: [DrawnEntry], drawn: [DrawnPass], wait:
   History { satellite: tracked(entries), passes, now }
 }
 
+fn counted_minutes(given: History, it: NumberedPass) -> List<Int> {
+  Slot { start, minutes } = it.pass.slot
+  worked =
+    it.pass.report?.outcome.worked else (if start + minutes > given.now { minutes } else { 0 })
+  var counted = List<Int>()
+  for minute in start..start + worked {
+    is_closed = given.closed.any(closure => closure.start <= minute < closure.end)
+    if is_closed and it.pass.report is none { break }
+    counted.push(minute)
+  }
+
+  counted
+}
+
 // Gives the backlog and the loss as each minute begins. The pass `missed` sends nothing.
 pub fn replay(given: History, until: Int, missed: Str = "") -> List<(Int, Int)> {
   var is_sending = List.filled(until + 1, false)
   for it in given.passes {
-    Slot { start, minutes } = it.pass.slot
-    worked =
-      it.pass.report?.outcome.worked else (if start + minutes > given.now { minutes } else { 0 })
-    for minute in start..min(start + worked, until) { is_sending[minute] = it.id != missed }
+    for minute in counted_minutes(given, it) {
+      if minute < until { is_sending[minute] = it.id != missed }
+    }
   }
 
   var seen = List<(Int, Int)>(), held = 0, lost = 0, size = 0, fill = 0, downlink = 0
@@ -169,7 +219,7 @@ pub fn replay(given: History, until: Int, missed: Str = "") -> List<(Int, Int)> 
 
 // Each of the `judged` passes takes a replay of its own.
 fn expect_as_replayed(given: History, judged: [NumberedPass]) {
-  (now, forecast) = (given.now, Forecast(given.satellite, given.passes, given.now))
+  (now, forecast) = (given.now, given.forecast())
   end = max(now + 3 * day, given.passes.map(it => it.pass.slot.end() + day).max() else 0)
   (seen, outlook) = (replay(given, end), forecast.outlook())
 
@@ -181,7 +231,8 @@ fn expect_as_replayed(given: History, judged: [NumberedPass]) {
   }
 
   for it in judged {
-    is_ahead = it.pass.slot.end() > now
+    is_ahead = counted_minutes(given, it).any(minute => minute >= now)
+    expect it.pass.is_shut_out(given.closed, now) == (it.pass.slot.end() > now and not is_ahead)
     stake = if is_ahead { replay(given, end, missed: it.id)[end].1 - seen[end].1 } else { 0 }
     expect forecast.stakes.get(it.id) == if stake > 0 { some(stake) } else { none }
   }
@@ -192,9 +243,10 @@ test "the forecast agrees with a replay of every minute" (
   later: List<DrawnEntry>,
   drawn: List<DrawnPass>,
   wait: u8,
+  closures: List<DrawnClosure>,
 ) {
   set_time_limit(2m)
-  given = history(first, later, drawn, wait)
+  given = history(first, later, drawn, wait).closing(closures)
   expect_as_replayed(given, given.passes)
 }
 
@@ -207,7 +259,8 @@ pub table Orbit  | longest: Int | widest_gap: Int {
   always_in_view | longest_pass | 0
 }
 
-// A month of passes on each side of now, and up to nine entries, many of them during a pass.
+// A month of passes on each side of now, and up to nine entries, many of them during a pass. Two
+// seeds in three also have up to eight closures, from the last day on.
 pub fn long_history(orbit: Orbit, seed: Int) -> History {
   var rng = random.new(seed)
   now = 31 * day
@@ -223,7 +276,14 @@ pub fn long_history(orbit: Orbit, seed: Int) -> History {
   // Half of the entries are in the last day, where they can cut the pass that's under way.
   times = List.filled_by(1 + rng.below(9), i => now - up_to(edit rng, [30 * day, day][i % 2]))
   entries = times.sorted().map(from => entry(from, close_figures(edit rng, orbit)))
-  History { satellite: tracked(entries), passes, now }
+  var closed = List<Downtime>(), end = now - day
+  for _ in 0..seed % 3 * 4 {
+    from = end + up_to(edit rng, day)
+    end = from + 1 + up_to(edit rng, [orbit.longest, day][rng.below(2)])
+    closed.push(Downtime { start: from, end })
+  }
+
+  History { satellite: tracked(entries), passes, closed: Downtimes(closed), now }
 }
 
 // Each end of the range comes one time in eight.
@@ -262,10 +322,15 @@ test "a pass's mark warns of just what the board shows if it then goes unreporte
   orbit: Orbit,
   seed: u16,
 ) {
-  History { satellite, passes, now } = long_history(orbit, seed)
+  History { satellite, passes, closed, now } = long_history(orbit, seed)
   next = passes.first_where(it => it.pass.slot.end() > now) else panic("there's a month to come")
-  (forecast, slot) = (Forecast(satellite, passes, now), next.pass.slot)
-  afterward = Forecast(satellite, passes, slot.end())
+  (forecast, slot) = (Forecast(satellite, passes, closed, now), next.pass.slot)
+  if next.pass.is_shut_out(closed, now) {
+    expect not forecast.stakes.has(next.id)
+    return
+  }
+
+  afterward = Forecast(satellite, passes, closed, slot.end())
   lost_if_missed = afterward.timeline.storage_at(forecast.horizon).lost
   expect (forecast.stakes.get(next.id) else 0)
     == lost_if_missed - forecast.timeline.storage_at(forecast.horizon).lost
@@ -276,21 +341,28 @@ test "those histories have the longest passes, and passes on both sides of the m
   histories = List.filled_by(10, seed => long_history(orbit, seed))
   expect histories.any(given => given.passes.any(it => it.pass.slot.minutes == orbit.longest))
   expect histories.any(given => {
-    marked = Forecast(given.satellite, given.passes, given.now).stakes.size
+    marked = given.forecast().stakes.size
     0 < marked < given.passes.count(it => it.pass.slot.start > given.now)
   })
+
+  expect histories.any(
+    given => given.passes.any(it => it.pass.is_shut_out(given.closed, given.now))
+  )
+  expect histories.any(given => given.passes.any(it => {
+    it.pass.report is none and 0 < counted_minutes(given, it).size < it.pass.slot.minutes
+  }))
 }
 
 test "all of a day-long pass is at stake while it lasts, and it counts for nothing once over" {
   // It takes all that's collected. Without it, storage is full at hour 10 and never emptied.
   passes = [pass_at(0, longest_pass)]
-  expect Forecast(tern(), passes, 12 * hour).stakes.get("0") == 184 * gb
+  expect Forecast(tern(), passes, [], 12 * hour).stakes.get("0") == 184 * gb
   updated = tracked(tern().entries + [entry(12 * hour, round_figures())])
-  expect Forecast(updated, passes, 12 * hour).stakes.get("0") == 184 * gb
+  expect Forecast(updated, passes, [], 12 * hour).stakes.get("0") == 184 * gb
 
   // A reading makes up for its first half, but not for the 12 GB that would be lost by then.
   measured = tracked(tern().entries + [entry(12 * hour, round_figures(0))])
-  expect Forecast(measured, passes, 12 * hour).stakes.get("0") == (12 + 72) * gb
-  expect Forecast(tern(), passes, day - 1).outlook().lost == 0
-  expect Forecast(tern(), passes, day).outlook().lost == 84 * gb
+  expect Forecast(measured, passes, [], 12 * hour).stakes.get("0") == (12 + 72) * gb
+  expect Forecast(tern(), passes, [], day - 1).outlook().lost == 0
+  expect Forecast(tern(), passes, [], day).outlook().lost == 84 * gb
 }

@@ -1,6 +1,7 @@
 // The forecast's rules, as a replay of one minute after another. This is never run. The claims of
 // timeline.stet and forecast.stet say that their shortcuts give the same answers, so keep it apart
 // from their code, and from the helpers that they call.
+import ../share/downtime { Downtime }
 import ../share/figures { Figures, Quantity }
 import ./records { Entry, NumberedPass }
 import ./storage { Storage }
@@ -38,20 +39,42 @@ pub spec fn Held.given(self, figures: Figures) -> Held {
 
 // ## The link
 
-// A reported pass worked for its first so many minutes, a past one without a report for none, and
-// one that hasn't ended is expected to work in full.
-pub spec fn works_until(it: NumberedPass, now: Int) -> Int {
-  (start, end) = (it.pass.slot.start, it.pass.slot.start + it.pass.slot.minutes)
-  if it.pass.report is some(report) { return start + report.outcome.worked }
-  if end <= now { start } else { end }
+// A closure covers its start's minute, but not its end's.
+pub spec fn is_closed(closed: [Downtime], minute: Int) -> Bool {
+  any it in closed { it.start <= minute < it.end }
 }
 
-// A satellite's passes as they stand at `now`, if the one with the id `missed` sends nothing.
-pub spec data Link { passes: [NumberedPass], now: Int, missed: Text? }
+// The first closed minute from `from` on, or `to` if there's none before that.
+pub spec fn open_until(closed: [Downtime], from: Int, to: Int) -> Int {
+  require from <= to
+  decreases to - from
+  claim from <= result <= to and (result == to or is_closed(closed, result))
+  claim every minute in from..result { not is_closed(closed, minute) }
+
+  if from == to or is_closed(closed, from) { from } else { open_until(closed, from + 1, to) }
+}
+
+// A satellite's passes and the station's closures as they stand at `now`, if the pass with the id
+// `missed` sends nothing.
+pub spec data Link { passes: [NumberedPass], closed: [Downtime], now: Int, missed: Text? }
+
+// A reported pass worked for its first so many minutes, a past one without a report for none, and
+// one that hasn't ended is expected to work up to its first closed minute.
+pub spec fn Link.works_until(self, it: NumberedPass) -> Int {
+  (start, end) = (it.pass.slot.start, it.pass.slot.start + it.pass.slot.minutes)
+  if it.pass.report is some(report) { return start + report.outcome.worked }
+  if end <= @now { start } else { open_until(@closed, start, end) }
+}
+
+// The pass hasn't ended, but a closure leaves it no minute to come.
+pub spec fn Link.is_shut_out(self, it: NumberedPass) -> Bool {
+  (start, end) = (it.pass.slot.start, it.pass.slot.start + it.pass.slot.minutes)
+  it.pass.report is none and @now < end and @works_until(it) <= max(start, @now)
+}
 
 pub spec fn Link.is_up(self, minute: Int) -> Bool {
   any it in @passes {
-    @missed != it.id and it.pass.slot.start <= minute < works_until(it, @now)
+    @missed != it.id and it.pass.slot.start <= minute < @works_until(it)
   }
 }
 
@@ -92,9 +115,14 @@ pub spec fn have_own_ids(passes: [NumberedPass]) -> Bool {
 pub spec data Replay { entries: [Entry], link: Link }
 
 // The latest entry is only ahead of the clock if that has been set back, and then counts as now.
-pub spec fn replay_of(entries: [Entry], passes: [NumberedPass], clock: Int) -> Replay {
+pub spec fn replay_of(
+  entries: [Entry],
+  passes: [NumberedPass],
+  closed: [Downtime],
+  clock: Int,
+) -> Replay {
   now = max(clock, entries.last()?.from else 0)
-  Replay { entries, link: Link { passes, now, missed: none } }
+  Replay { entries, link: Link { passes, closed, now, missed: none } }
 }
 
 // Storage once the entry at `index` has been made. Before the first, it's empty.
@@ -140,12 +168,12 @@ pub spec fn Replay.cost_of_missing(self, id: Text, horizon: Int) -> Int {
   Replay { ..self, link: Link { ..@link, missed: id } }.at(horizon).lost - @at(horizon).lost
 }
 
-// What's at stake in a pass, if it has yet to finish working and missing it would lose more.
+// What's at stake in a pass, if it has a working minute to come and missing it would lose more.
 pub spec fn Replay.stake_in(self, it: NumberedPass, horizon: Int) -> Int? {
   require @entries.size > 0
 
   cost = @cost_of_missing(it.id, horizon)
-  if @link.now < works_until(it, @link.now) and cost > 0 { some(cost) } else { none }
+  if @link.now < @link.works_until(it) and cost > 0 { some(cost) } else { none }
 }
 
 // Whether `found` is the first minute from now on in which data is lost. It's only none if nothing

@@ -91,11 +91,12 @@ export mutation move(edit db: State, edit tx: Tx, id: Text, change: Edit<Timing>
 }
 
 // What an operator saw of a pass when they canceled it. Its mark changes with the satellite's other
-// passes and figures. The amount at stake is left out, since that can change by the minute.
-pub data Cancelable { slot: Slot, is_critical: Bool }
+// passes and figures, and with the closures. The amount at stake is left out, since that can change
+// by the minute.
+pub data Cancelable { slot: Slot, is_critical: Bool, is_closed: Bool = false }
 
 export mutation cancel(edit db: State, edit tx: Tx, id: Text, seen: Seen<Cancelable>) {
-  // Nobody cancels a pass that can't be missed in the belief that it's spare.
+  // Nobody cancels a pass that can't be missed in the belief that it's spare or closed.
   claim if succeeds and not seen.value.is_critical {
     (old db).passes.row(id) is some(row) and any replay: Replay {
       is_saved_replay(replay, old db, row.owner, minute_of(old tx.now))
@@ -107,8 +108,13 @@ export mutation cancel(edit db: State, edit tx: Tx, id: Text, seen: Seen<Cancela
 
   found = access.pass_to_change(db, access.writer(tx), id)
   check_not_begun(found.saved, minute_of(tx.now))
-  is_critical = track(db, found.satellite, tx.now).forecast.stakes.has(id)
-  seen.check_unchanged(Cancelable { slot: found.saved.slot, is_critical })
+  tracked = track(db, found.satellite, tx.now)
+  seen.check_unchanged(Cancelable {
+    slot: found.saved.slot,
+    is_critical: tracked.forecast.stakes.has(id),
+    is_closed: found.saved.is_shut_out(tracked.closed, tracked.forecast.now),
+  })
+
   db.passes.remove(id)
 }
 
@@ -229,6 +235,7 @@ spec fn hides_nothing(before: State, after: State) -> Bool {
 
 proof fn shorter_passes_hide_nothing(before: State, after: State) {
   require identical(before.satellites, after.satellites)
+  require identical(before.closures, after.closures)
   require every id: Text {
     before.passes.row(id)?.owner == after.passes.row(id)?.owner
       and if (before.pass_row(id), after.pass_row(id)) is (some(was), some(became)) {

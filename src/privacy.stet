@@ -38,6 +38,7 @@ spec fn has_all_of(one: State, other: State, user_id: Str) -> Bool {
 // The two may have any number of other people's satellites, figures, passes and reports, or none.
 spec fn look_alike(one: State, other: State, user_id: Str) -> Bool {
   identical(one.names, other.names)
+    and identical(one.closures, other.closures)
     and has_all_of(one, other, user_id)
     and has_all_of(other, one, user_id)
 }

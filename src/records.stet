@@ -4,6 +4,7 @@ import ../share/downtime { Downtime, Plan, Reason }
 import ../share/figures { Figures, Naming }
 import ../share/minutes { Minute, day }
 import ../share/slots { Outcome, PassLength, Slot, Stage }
+import ./model { open_until }
 
 // A satellite's figures from the minute `from` until its next entry.
 pub data Entry { key id: Text, from: Minute, figures: Figures }
@@ -61,17 +62,25 @@ pub fn Pass.has_begun(self, now: Minute) -> Bool {
 }
 
 // How many of its minutes the forecast counts on.
-pub fn Pass.working_minutes(self, now: Minute) -> Int {
-  // A past pass without a report delivered nothing, and one that's to come is expected to work.
+pub fn Pass.working_minutes(self, closed: Downtimes, now: Minute) -> Int {
+  // A past pass without a report delivered nothing, and one that's to come is expected to work
+  // until the station closes.
+  spec end = @slot.start + @slot.minutes
   claim if @report is none {
-    result == if @slot.start + @slot.minutes <= now { 0 } else { @slot.minutes }
+    result == if end <= now { 0 } else { open_until(closed, @slot.start, end) - @slot.start }
   }
 
   claim if @report is some(report) { result == report.outcome.worked }
   claim 0 <= result <= @slot.minutes
 
-  if @stage(now).is_coming() { return @slot.minutes }
-  @report?.outcome.worked else 0
+  if not @stage(now).is_coming() { return @report?.outcome.worked else 0 }
+  next = closed.get(closed.partition_point(it => it.end <= @slot.start)) else return @slot.minutes
+  (next.start - @slot.start).clamp(0, @slot.minutes)
+}
+
+// It hasn't ended, but a closure leaves it no minute to come.
+pub fn Pass.is_shut_out(self, closed: Downtimes, now: Minute) -> Bool {
+  @stage(now).is_coming() and @working_minutes(closed, now) <= max(0, now - @slot.start)
 }
 
 // `saver_id` is whoever last saved it.
@@ -82,8 +91,15 @@ pub fn Closure.plan(self) -> Plan { Plan { times: @downtime.times(), reason: @re
 // This limits those that have yet to end.
 pub const max_closures = 50
 
+// When the station is closed.
+pub type Downtimes = List<Downtime> where are_in_turn(it)
+
 // They're in the order of their times, and no two share a minute.
 pub fn are_in_turn(closed: [Downtime]) -> Bool {
+  claim result == every j in 0..closed.size {
+    every i in 0..j { closed[i].end <= closed[j].start }
+  }
+
   for i in 1..closed.size {
     if closed[i].start < closed[i - 1].end { return false }
   }

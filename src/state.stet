@@ -4,10 +4,12 @@ import server/members
 import server/private_rows { Private }
 import server/saved_state
 import server/store
+import ../share/downtime { Downtime }
 import ../share/minutes { minute_of }
 import ../share/slots { Slot, longest_pass, max_pasted_lines }
+import ./model { is_closed }
 import ./records {
-  Closure, NumberedPass, Pass, Satellite, Shortening, are_in_turn, max_satellites_each,
+  Closure, Downtimes, NumberedPass, Pass, Satellite, Shortening, are_in_turn, max_satellites_each,
   max_updates_a_day,
 }
 import ./roles { Role }
@@ -278,6 +280,22 @@ pub spec fn State.has_just_passes(self, satellite_id: Str, found: [NumberedPass]
         any it in found { it.id == id }
       }
     }
+}
+
+// Whether these cover just the minutes that the saved closures do.
+pub spec fn are_downtimes(found: [Downtime], closures: Closures) -> Bool {
+  every minute: Int {
+    is_closed(found, minute) == any id: Text {
+      closures.row(id) is some(it) and it.downtime.start <= minute < it.downtime.end
+    }
+  }
+}
+
+// State.invariants keeps them apart.
+pub fn downtimes(closures: Closures) -> Downtimes {
+  claim are_downtimes(result, closures)
+
+  Downtimes(closures.all().values().map(it => it.downtime).sorted_by(it => it.start))
 }
 
 // The rules have to read everyone's rows. A claim in main.stet keeps other code from calling this.

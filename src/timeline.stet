@@ -3,8 +3,8 @@ part proofs/timeline
 
 import ../share/amounts { Grains }
 import ../share/minutes { Minute }
-import ./model { Replay, Link, are_apart, downlink_of, fill_of, held_in, works_until }
-import ./records { Entry, NumberedPass, Satellite }
+import ./model { Replay, Link, are_apart, downlink_of, fill_of, held_in }
+import ./records { Downtimes, Entry, NumberedPass, Satellite }
 import ./storage { Flow, Storage }
 
 // `fill` and `drain` are per minute. While no link is up there's no drain, and no `pass_id`.
@@ -66,14 +66,19 @@ pub type Timeline {
   claim @spans.size > 0 and are_pieces(@spans, @replay, @until, @until)
   claim every entry in @replay.entries { entry.from <= @replay.latest().from }
 
-// Runs from the first entry to `until`, with the passes as they stand at `now`.
+// Runs from the first entry to `until`, with the passes and closures as they stand at `now`.
 pub fn Timeline.new(
   satellite: Satellite,
   passes: [NumberedPass],
+  closed: Downtimes,
   now: Minute,
   until: Int,
 ) -> Timeline {
-  spec replay = Replay { entries: satellite.entries, link: Link { passes, now, missed: none } }
+  spec replay = Replay {
+    entries: satellite.entries,
+    link: Link { passes, closed, now, missed: none },
+  }
+
   proved require are_apart(passes) and replay.latest().from <= until
   claim identical(result.replay, replay) and result.until == until
 
@@ -88,7 +93,7 @@ pub fn Timeline.new(
     }
 
     end = entries.get(i + 1)?.from else until
-    draft.follow(entry, passes, now, end, proof_only(Place { replay, index: i, until }))
+    draft.follow(entry, passes, closed, now, end, proof_only(Place { replay, index: i, until }))
   }
 
   Draft { spans, held } = take draft
@@ -102,12 +107,13 @@ fn Draft.follow(
   edit self,
   entry: Entry,
   passes: [NumberedPass],
+  closed: Downtimes,
   now: Minute,
   until: Int,
   place: ProofOnly<Place>,
 ) {
   proved require @is_before(place, entry, until) and are_apart(passes)
-  proved require identical(place.replay.link, Link { passes, now, missed: none })
+  proved require identical(place.replay.link, Link { passes, closed, now, missed: none })
   claim @has_reached(place, until) and @spans.size > 0
 
   figures = entry.figures
@@ -122,14 +128,15 @@ fn Draft.follow(
   for i in first..last {
     invariant @has_reached(place, reached) and entry.from <= reached <= until
     invariant every j in 0..min(i, passes.size) {
-      min(works_until(passes[j], now), until) <= max(reached, passes[j].pass.slot.start)
+      min(place.replay.link.works_until(passes[j]), until)
+        <= max(reached, passes[j].pass.slot.start)
     }
 
     invariant every j in i..passes.size { reached <= max(passes[j].pass.slot.start, entry.from) }
 
     it = passes[i]
     start = it.pass.slot.start
-    (from, to) = (max(start, entry.from), min(start + it.pass.working_minutes(now), until))
+    (from, to) = (max(start, entry.from), min(start + it.pass.working_minutes(closed, now), until))
     if from >= to { continue }
     @add(Span { from: reached, to: from, start: @held, fill, drain: 0, pass_id: none }, place)
     @add(Span { from, to, start: @held, fill, drain: downlink, pass_id: it.id }, place)

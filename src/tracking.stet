@@ -8,28 +8,33 @@ import ./access { Caller, Opened }
 import ./account
 import ./forecast { Forecast }
 import ./model { Replay, are_apart, have_own_ids, replay_of }
-import ./records { NumberedPass, Satellite }
-import ./state { Names, State }
+import ./records { Downtimes, NumberedPass, Satellite }
+import ./state { Names, State, are_downtimes, downtimes }
 
 pub check Tracked {
   pub readonly satellite: Opened,
   pub readonly passes: List<NumberedPass>,
+  pub readonly closed: Downtimes,
   pub readonly forecast: Forecast,
 }
 
-// The replay is of that satellite's saved figures, and of all its saved passes and no others.
+// The replay is of that satellite's saved figures, of all its saved passes and no others, and of
+// the saved closures.
 pub spec fn is_saved_replay(replay: Replay, db: State, id: Str, clock: Int) -> Bool {
   saved = db.satellite_row(id) else return false
-  passes = replay.link.passes
+  (passes, closed) = (replay.link.passes, replay.link.closed)
   db.has_just_passes(id, passes)
     and are_apart(passes)
-    and identical(replay, replay_of(saved.entries, passes, clock))
+    and are_downtimes(closed, db.closures)
+    and identical(replay, replay_of(saved.entries, passes, closed, clock))
 }
 
 pub spec fn Tracked.replay(self) -> Replay { @forecast.timeline.replay }
 
 pub spec fn Tracked.is_whole(self) -> Bool {
-  identical(@replay().link.passes, @passes) and have_own_ids(@passes)
+  identical(@replay().link.passes, @passes)
+    and identical(@replay().link.closed, @closed[..])
+    and have_own_ids(@passes)
 }
 
 pub spec fn Tracked.is_saved_in(self, db: State, clock: Int) -> Bool {
@@ -39,22 +44,29 @@ pub spec fn Tracked.is_saved_in(self, db: State, clock: Int) -> Bool {
 }
 
 // To a proof, this is none if the call doesn't return.
-fn forecast_of(satellite: Satellite, passes: [NumberedPass], now: Moment) -> Forecast? {
-  Forecast(satellite, passes, minute_of(now))
+fn forecast_of(
+  satellite: Satellite,
+  passes: [NumberedPass],
+  closed: Downtimes,
+  now: Moment,
+) -> Forecast? {
+  Forecast(satellite, passes, closed, minute_of(now))
 }
 
-// It's made from the satellite's saved records and the time, and from nothing else.
+// It's made from the satellite's saved records, the closures and the time, and from nothing else.
 pub spec fn Tracked.is_tracked_in(self, db: State, now: Moment) -> Bool {
   @is_saved_in(db, minute_of(now))
-    and identical(some(@forecast), forecast_of(@satellite.saved, @passes, now))
+    and identical(@closed, downtimes(db.closures))
+    and identical(some(@forecast), forecast_of(@satellite.saved, @passes, @closed, now))
 }
 
 pub fn track(db: State, take satellite: Opened, now: Moment) -> Tracked {
   proved require satellite.is_saved_in(db)
   claim identical(result.satellite, old satellite) and result.is_tracked_in(db, now)
 
-  passes = satellite.passes(db)
-  Tracked { forecast: Forecast(satellite.saved, passes, minute_of(now)), satellite, passes }
+  (passes, closed) = (satellite.passes(db), downtimes(db.closures))
+  forecast = Forecast(satellite.saved, passes, closed, minute_of(now))
+  Tracked { satellite, passes, closed, forecast }
 }
 
 // It has each satellite that the caller may see, once, and no other.
@@ -84,12 +96,16 @@ pub data Shortened { first_minutes: PassLength, shortener: Text }
 pub Shortened is fields.Fields
 
 // A pass as it's shown. `stake` is how much more is lost by `horizon` if it's missed, if any is.
+// `counted` is how many of its minutes the forecast counts on, and `is_closed` says that a closure
+// leaves it none to come.
 pub data PassRow {
   key id: Text,
   satellite_id: Text,
   satellite: Text,
   slot: Slot,
   stage: Stage,
+  counted: Int,
+  is_closed: Bool,
   stake: Grains?,
   horizon: time.Date,
   outcome: Outcome?,
@@ -115,6 +131,8 @@ pub spec fn PassRow.is_true_of(self, replay: Replay) -> Bool {
       and (@stage is :unreported) == is_unreported(it, replay.link.now)
       and (@stage is :reported) == (it.pass.report is not none)
       and (@stage is :upcoming) == (it.pass.report is none and replay.link.now < it.pass.slot.start)
+      and @counted == replay.link.works_until(it) - it.pass.slot.start
+      and @is_closed == replay.link.is_shut_out(it)
       and @horizon == date_of(replay.link.horizon())
       and @stake == replay.stake_in(it, replay.link.horizon())
   }
@@ -149,6 +167,8 @@ pub fn Tracked.rows(
       satellite: @satellite.saved.naming.name,
       slot: it.pass.slot,
       stage,
+      counted: it.pass.working_minutes(@closed, @forecast.now),
+      is_closed: it.pass.is_shut_out(@closed, @forecast.now),
       stake: @forecast.stakes.get(it.id),
       horizon: date_of(@forecast.horizon),
       outcome: it.pass.report?.outcome,

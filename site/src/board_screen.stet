@@ -20,7 +20,9 @@ view BoardScreen() at "/" in Shell {
         <h1>
           if @me.is_staff { "All satellites" } else { "Your satellites" }
         </h1>
-        <p>"{time_text(@shown.period.now)} UTC. The forecast takes every listed pass to work."</p>
+        <p>
+          "{time_text(@shown.period.now)} UTC. The forecast takes every listed pass to work while the station is open."
+        </p>
       </hgroup>
       <button class.primary={not @me.is_staff} on.click={@is_adding = true}>
         <Icon name={icons.plus}/>

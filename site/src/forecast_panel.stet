@@ -80,7 +80,9 @@ pub view ForecastPanel(shown: Detail, is_staff: Bool, edit zoom: Zoom, edit miss
 }
 
 view WhatIfChoice(shown: Detail, on.choose: Text) {
-  live coming = shown.passes.filter(it => it.stage.is_coming() and shown.period.has(it.slot.start))
+  live coming = shown.passes.filter(
+    it => it.stage.is_coming() and not it.is_closed and shown.period.has(it.slot.start)
+  )
 
   if @coming.is_empty() { return }
   <div class="row what-if">

@@ -121,8 +121,12 @@ fn confirm_shortening(pass: PassRow, minutes: Int) -> Bool {
 }
 
 view MoveForm(pass: PassRow) {
-  live decision =
-    calls.deciding_on(Cancelable { slot: pass.slot, is_critical: pass.stake is not none })
+  live decision = calls.deciding_on(Cancelable {
+    slot: pass.slot,
+    is_critical: pass.stake is not none,
+    is_closed: pass.is_closed,
+  })
+
   var draft = Draft.of(pass.slot.timing())
 
   <form

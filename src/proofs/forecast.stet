@@ -86,7 +86,7 @@ spec fn Ahead.is_sound(self) -> Bool {
 spec fn is_split(it: NumberedPass, replay: Replay) -> Bool {
   require replay.entries.size > 0
 
-  it.pass.slot.start < replay.latest().from and replay.link.now < works_until(it, replay.link.now)
+  it.pass.slot.start < replay.latest().from and replay.link.now < replay.link.works_until(it)
 }
 
 // Missing a pass comes to the same as never having listed it.
@@ -94,6 +94,7 @@ proof fn missing_is_unlisted(missing: Replay, unlisted: Link, minute: Int) {
   require missing.entries.size > 0
     and every entry in missing.entries { entry.from <= missing.latest().from }
   require unlisted.now == missing.link.now and unlisted.missed is none
+  require identical(unlisted.closed, missing.link.closed)
   require identical(unlisted.passes, missing.link.passes.filter(it => missing.link.missed != it.id))
   claim missing.at(minute) == Replay { ..missing, link: unlisted }.at(minute)
 
@@ -115,7 +116,7 @@ proof fn span_is_whole_pass(ahead: Ahead, it: NumberedPass, i: Int) {
   require ahead.is_sound() and ahead.replay.link.passes.has(it)
   require 0 <= i < ahead.spans.size and ahead.spans[i].pass_id == it.id
   claim ahead.spans[i].from == max(it.pass.slot.start, ahead.replay.latest().from)
-  claim ahead.spans[i].to == works_until(it, ahead.replay.link.now)
+  claim ahead.spans[i].to == ahead.replay.link.works_until(it)
 }
 
 // Missing a pass takes the link down in its own minutes, and no others.
@@ -126,7 +127,7 @@ proof fn missing_one(link: Link, it: NumberedPass) {
     and link.passes.has(it)
   claim every minute: Int {
     Link { ..link, missed: it.id }.is_up(minute)
-      == (link.is_up(minute) and not (it.pass.slot.start <= minute < works_until(it, link.now)))
+      == (link.is_up(minute) and not (it.pass.slot.start <= minute < link.works_until(it)))
   }
 }
 
@@ -136,7 +137,7 @@ proof fn span_has_stake(ahead: Ahead, it: NumberedPass, i: Int) {
   require not is_split(it, ahead.replay)
 
   spec start = ahead.spans[0].start
-  claim ahead.replay.link.now < works_until(it, ahead.replay.link.now)
+  claim ahead.replay.link.now < ahead.replay.link.works_until(it)
   claim ahead.replay.cost_of_missing(it.id, ahead.horizon)
     == loss_missing(start.capacity, start.backlog, ahead.flows, i)
       - loss(start.capacity, start.backlog, ahead.flows)
@@ -163,7 +164,7 @@ proof fn no_span_no_stake(ahead: Ahead, it: NumberedPass) {
   Ahead { spans, replay, horizon, .. } = ahead
   (link, without) = (replay.link, Link { ..replay.link, missed: it.id })
   (entered, latest) = (replay.on_entry(replay.entries.size - 1), replay.latest())
-  end = works_until(it, link.now)
+  end = link.works_until(it)
   if link.now < end {
     // If it had a working minute, the last would be in one of its spans. So it has none to miss.
     _ = span_around(spans, end - 1)

@@ -23,7 +23,7 @@ pub spec fn Span.is_piece(self, replay: Replay, index: Int, until: Int) -> Bool 
     and (@pass_id is none or any it in replay.link.passes {
       @pass_id == it.id
         and @from == max(it.pass.slot.start, entry.from)
-        and @to == min(works_until(it, replay.link.now), end)
+        and @to == min(replay.link.works_until(it), end)
     })
 }
 
