@@ -2,13 +2,13 @@
 // fit its box, so the words and the marks are HTML that's placed over it.
 import ../../share/minutes { date_of, day_text, hour, time_text }
 import ../../share/period { Period }
+import ../../share/wording { amount_text }
 import ../../src/board { Standing }
 import ../../src/curve { Point }
 import ../../src/schedule { PassRow }
 import ./pass_dialog
 import ./pass_marks { Mark, MarkShape, explanation, mark_of }
 import ./plot { Plot, backlog_at, height, overflows }
-import ./wording { amount_text }
 
 // `if_missed` is a second line, for the backlog without one of the passes.
 pub view Chart(standing: Standing, period: Period, is_staff: Bool, if_missed: List<Point> = []) {

@@ -3,10 +3,10 @@ import calls
 import extra/data_table { Column, column }
 import widgets/dialog
 import ../../share/minutes { time_text }
+import ../../share/wording { quantity_text }
 import ../../src/entries
 import ../../src/records { Entry }
 import ./satellite_forms { CorrectFigures }
-import ./wording { quantity_text }
 
 pub view FiguresPanel(id: Text, history: List<Entry>, may_edit: Bool) {
   live table = data_table.table(history.reversed(), entry => entry.id, columns(may_edit))

@@ -1,12 +1,12 @@
 // One satellite's forecast, in figures and as a large chart on which to try missing a pass.
 import ../../share/minutes { day_text, time_text }
 import ../../share/period { Zoom }
+import ../../share/wording { amount_text, duration_text }
 import ../../src/detail { Detail, WhatIf }
 import ./chart { Axis, Chart, Legend }
 import ./outlook { backlog_text, fullness, overflow_cause, urgency }
 import ./pass_marks { mark_of }
 import ./plot { Plot }
-import ./wording { amount_text, duration_text }
 
 pub view OutlookFigures(shown: Detail) {
   live ahead = shown.standing.outlook

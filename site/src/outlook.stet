@@ -1,8 +1,8 @@
 // A satellite's outlook, in words.
 import ../../share/minutes { day }
+import ../../share/wording { amount_text, duration_text }
 import ../../src/board { Standing }
 import ../../src/forecast { Outlook }
-import ./wording { amount_text, duration_text }
 
 pub fn verdict(outlook: Outlook, now: Int) -> Text {
   minute = outlook.overflows_at else return "No overflow within a year"

@@ -1,10 +1,10 @@
 // The board's list of satellites, whose charts share one time axis.
 import icons { Icon }
 import ../../share/period { Period }
+import ../../share/wording { amount_text }
 import ../../src/board { Board, Standing }
 import ./chart { Axis, Chart, Legend }
 import ./outlook { backlog_text, fullness, overflow_cause, urgency, verdict }
-import ./wording { amount_text }
 
 pub view Ranking(board: Board, is_staff: Bool) {
   <section class="card ranking" aria-label="Satellites">

@@ -1,7 +1,7 @@
 // How amounts and lengths of time are written.
-import ../../share/amounts { Grains, grains_per_gigabyte, grains_per_megabyte }
-import ../../share/figures { Quantity }
-import ../../share/minutes { day, hour }
+import ./amounts { Grains, grains_per_gigabyte, grains_per_megabyte }
+import ./figures { Quantity }
+import ./minutes { day, hour }
 
 // Small amounts are rounded up, so that a real loss never reads as nothing.
 pub fn amount_text(amount: Grains) -> Text {
