@@ -1,8 +1,10 @@
 import calls { Edit, Seen }
+import json { Json }
 import server/access_test { Customer }
 import server/scenarios { TestClient, anonymous }
 import server/two_worlds
 import ../share/figures { Name, Naming, Update }
+import ../share/period { Zoom }
 import ./account { joined, signed_in }
 import ./closures { changing, closing, plan_for, removing, storm }
 import ./entries { entries_of, update_to }
@@ -12,17 +14,30 @@ import ./people { id_of, invited }
 import ./satellites { NewSatellite, add_satellite, round_figures, seen_by }
 import ./shortening { shortening }
 import ./board
+import ./detail
 import ./schedule
 
 // This fails if a user can see or change what's another's, or use what's only for staff. It finds
 // each export by itself.
 test "each route keeps users apart" with scenarios {
   set_time_limit(5m)
-  access_test.run(play, set_up_users, [
+  access_test.run(play_in_a_storm, set_up_users, [
     :shared("/_calls/account/join"),
     :shared("/_calls/reset/*"),
   ])
 }
+
+// The storm takes a pass of each user's satellite, so its cost names them.
+fn play_in_a_storm(scene: fn()) {
+  play(() => {
+    _ = signed_in("admin").send(closing(storm()))
+    scene()
+  })
+}
+
+data SecretPass { id: Text, satellite_id: Text }
+
+SecretPass is Json
 
 // This plays a scene with Ann's satellite and without it, and fails if any route then sends Bo or a
 // visitor something different.
@@ -32,14 +47,36 @@ test "a representative can't tell that another's satellite exists" with scenario
     (ann, bo, (olga, _)) = (joined("ann"), joined("bo"), invited("olga", :operator))
     skua = add_satellite(bo, "Skua")
     pass = olga.send(Server.passes.add(skua, timing(60), false))
-    closure = olga.send(closing(storm()))
-    _ = worlds.secretly(owner: ann, outsiders: [copy bo, anonymous()], () => {
+    secret = worlds.secretly(owner: ann, outsiders: [copy bo, anonymous()], () => {
       tern = add_satellite(ann, "Tern", round_figures(99))
       _ = olga.send(Server.passes.add(tern, timing(-60), true))
-      olga.post_call(Server.passes.add(tern, timing(60), false))
+      olga.post_call(Server.schedule.one(olga.send(Server.passes.add(tern, timing(60), false))))
     })
 
-    try_writes([bo, anonymous()], skua, pass, closure)
+    // This query has too many combinations of arguments for two_worlds to try them all.
+    hidden = json.decode<SecretPass>(secret.body.utf8_lossy())
+    for outsider in [copy bo, anonymous()] {
+      for id in [copy skua, copy hidden.satellite_id] {
+        for zoom in Zoom.all {
+          _ = outsider.post_call(Server.detail.of(id, zoom, hidden.id))
+        }
+      }
+    }
+
+    try_writes([bo, anonymous()], skua, pass, "none")
+  })
+}
+
+test "nor can they tell from a closure that costs it something" with scenarios {
+  set_time_limit(5m)
+  two_worlds.run(play, worlds => {
+    (bo, (olga, _)) = (joined("bo"), invited("olga", :operator))
+    closure = olga.send(closing(plan_for(60, 90, "Ice Watch")))
+    _ = worlds.secretly(owner: olga, outsiders: [copy bo, anonymous()], () => {
+      olga.post_call(Server.passes.add(add_satellite(olga, "Tern"), timing(60), false))
+    })
+
+    try_writes([bo, anonymous()], "none", "none", closure)
   })
 }
 
@@ -51,9 +88,13 @@ fn try_writes(outsiders: [TestClient], satellite_id: Str, pass_id: Str, closure_
     _ = outsider.post_call(Server.passes.add(satellite_id, timing(90), false))
     _ = outsider.post_call(Server.passes.add_many(satellite_id, "2027-03-01 10:00 10"))
     _ = outsider.post_call(Server.passes.move(pass_id, Edit.of(timing(60), timing(90))))
-    _ = outsider.post_call(closing(plan_for(0, 30)))
-    _ = outsider.post_call(changing(closure_id, storm(), plan_for(0, 30)))
-    _ = outsider.post_call(removing(closure_id, storm()))
+
+    // This has no new time or word, since two_worlds tries only so many combinations of those.
+    plan = plan_for(60, 90, "Ice Watch")
+    _ = outsider.post_call(Server.closures.try_out(closure_id, plan.times))
+    _ = outsider.post_call(closing(plan))
+    _ = outsider.post_call(changing(closure_id, plan, plan))
+    _ = outsider.post_call(removing(closure_id, plan))
   }
 }
 
@@ -144,5 +185,6 @@ fn use_everything(owner: TestClient, operator: TestClient, name: Str) {
 
   closure = operator.send(closing(plan_for(-200, -100)))
   longer = operator.send(changing(closure, plan_for(-200, -100), plan_for(-200, -90)))
+  _ = operator.send(Server.closures.try_out(closure, longer.times))
   operator.send(removing(closure, longer))
 }

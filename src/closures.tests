@@ -53,10 +53,10 @@ pub fn week() -> Week {
   Week { ann, bob, olga, omar, tern, skua }
 }
 
-pub fn closing(plan: Plan) -> ExportCall<Text> { Server.closures.add(plan) }
+pub fn closing(plan: Plan) -> ExportCall<Text> { Server.closures.add(true, plan) }
 
 pub fn changing(id: Str, was: Plan, plan: Plan) -> ExportCall<Plan> {
-  Server.closures.update(id, Edit.of(was, plan))
+  Server.closures.update(id, true, Edit.of(was, plan))
 }
 
 pub fn removing(id: Str, was: Plan) -> ExportCall<()> { Server.closures.remove(id, Seen.of(was)) }
@@ -80,6 +80,7 @@ test "everyone who's signed in sees a closure, even after a restart, and only st
     kill()
     start([])
     expect anonymous().send(Server.closures.list()) fails e and e.kind is :signed_out
+    expect at.ann.send(Server.closures.try_out(id, storm().times)) fails e and e.kind is :forbidden
     expect at.ann.send(closing(plan_for(day, day + 1))) fails e and e.kind is :forbidden
     expect at.ann.send(changing(id, storm(), plan_for(0, 1))) fails e and e.kind is :forbidden
     expect at.ann.send(removing(id, storm())) fails e and e.kind is :forbidden
@@ -111,6 +112,7 @@ test "closures may touch, and any other times are refused, saying why" {
       (-31 * day, -29 * day, too_far),
       (-30 * day - 1, -29 * day, too_far),
     ] {
+      expect at.olga.send(Server.closures.try_out(none, between(from, to))) == :refused(reason)
       expect at.close(plan_for(from, to)) fails e and e.message == reason
       expect at.olga.send(changing(id, other, plan_for(from, to))) fails e and e.message == reason
     }
@@ -134,7 +136,7 @@ test "a reason has 1 to 100 characters, and isn't blank" {
     // No call can be made of a wrong reason, so this is sent as a page that didn't check would.
     times = `{"start": "2027-03-01T09:30", "end": "2027-03-01T21:00"}`
     plan = "\{\"times\": {times}, \"reason\": {json.encode(reason)}}"
-    reply = at.olga.post("/_calls/closures/add", "\{\"plan\": {plan}}")
+    reply = at.olga.post("/_calls/closures/add", "\{\"knows_of_cost\": true, \"plan\": {plan}}")
     expect (reply.status() == 200) == is_valid
     expect is_valid or reply.contains("Enter a reason of up to 100 characters.")
   })

@@ -282,20 +282,24 @@ pub spec fn State.has_just_passes(self, satellite_id: Str, found: [NumberedPass]
     }
 }
 
-// Whether these cover just the minutes that the saved closures do.
-pub spec fn are_downtimes(found: [Downtime], closures: Closures) -> Bool {
+// Whether these cover just the minutes that the saved closures do, leaving out the one with the id
+// `except`.
+pub spec fn are_downtimes(found: [Downtime], closures: Closures, except: Str?) -> Bool {
   every minute: Int {
     is_closed(found, minute) == any id: Text {
-      closures.row(id) is some(it) and it.downtime.start <= minute < it.downtime.end
+      except != id
+        and closures.row(id) is some(it)
+        and it.downtime.start <= minute < it.downtime.end
     }
   }
 }
 
 // State.invariants keeps them apart.
-pub fn downtimes(closures: Closures) -> Downtimes {
-  claim are_downtimes(result, closures)
+pub fn downtimes(closures: Closures, except: Str? = none) -> Downtimes {
+  claim are_downtimes(result, closures, except)
 
-  Downtimes(closures.all().values().map(it => it.downtime).sorted_by(it => it.start))
+  rows = closures.all().to_list().filter(((id, _)) => except != id)
+  Downtimes(rows.map(((_, it)) => it.downtime).sorted_by(it => it.start))
 }
 
 // The rules have to read everyone's rows. A claim in main.stet keeps other code from calling this.

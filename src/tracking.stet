@@ -25,7 +25,7 @@ pub spec fn is_saved_replay(replay: Replay, db: State, id: Str, clock: Int) -> B
   (passes, closed) = (replay.link.passes, replay.link.closed)
   db.has_just_passes(id, passes)
     and are_apart(passes)
-    and are_downtimes(closed, db.closures)
+    and are_downtimes(closed, db.closures, none)
     and identical(replay, replay_of(saved.entries, passes, closed, clock))
 }
 
