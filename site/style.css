@@ -50,12 +50,20 @@ fieldset[name=code] { display: contents }
 .shortened { display: block; margin-top: 0.25rem; white-space: normal }
 
 /* Tables */
-:is(.passes, .figures) :is(th, td):first-child { text-align: start }
+:is(.passes, .figures, .closures) :is(th, td):first-child { text-align: start }
 .passes th:first-child button { flex-direction: row }
 .passes .starts .badge { margin-inline-start: 0.25rem }
 .row-buttons { display: flex; justify-content: end; gap: 0.4rem }
 .person-buttons { display: flex; flex-wrap: wrap; gap: 0.4rem }
 .count { color: var(--muted-foreground); font-variant-numeric: tabular-nums }
+
+/* Closures */
+.closures td { vertical-align: baseline }
+.cost p, .trial p { margin: 0 }
+.cost p { font-weight: 600 }
+.cost ol { max-height: 12rem; margin: 0; padding: 0; overflow-y: auto; list-style: none; white-space: normal; overflow-wrap: anywhere }
+.cost li { margin: 0.15rem 0 0 }
+.trial { min-height: 2.75rem; padding: 0.75rem; border-radius: var(--radius); background: var(--muted) }
 
 /* Charts */
 .chart { position: relative; display: grid; grid-template-rows: var(--chart-height, 5rem) 1.25rem; min-width: 0 }

@@ -4,6 +4,7 @@ import site
 import ./layout { Layout }
 import ./account_screen
 import ./board_screen
+import ./closures_screen
 import ./passes_screen
 import ./people_screen
 import ./reset_screens

@@ -18,10 +18,10 @@ pub view FormDialog(title: Str, on.close, children: view()) {
 }
 
 // `children` are any other buttons, which are kept apart from these.
-pub view FormButtons(accept: Str, on.close, children: view()) {
+pub view FormButtons(accept: Str, is_ready: Bool = true, on.close, children: view()) {
   <footer>
     <span class="apart">children()</span>
     <button type="button" on.click={on.close()}>"Close"</button>
-    <button class="primary">{accept}</button>
+    <button class="primary" disabled={not is_ready}>{accept}</button>
   </footer>
 }

@@ -43,6 +43,10 @@ pub view Shell(children: view()) in Layout {
           <Icon name={icons.calendar_clock}/>
           "Passes"
         </a>
+        <a href="/closures" aria-current={if @section == "closures" { "page" }}>
+          <Icon name={icons.calendar_off}/>
+          "Closures"
+        </a>
         if @me.is_staff {
           <a href="/people" aria-current={if @section == "people" { "page" }}>
             <Icon name={icons.users}/>
