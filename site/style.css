@@ -58,7 +58,12 @@ fieldset[name=code] { display: contents }
 .count { color: var(--muted-foreground); font-variant-numeric: tabular-nums }
 
 /* Closures */
-.closures td { vertical-align: baseline }
+.closures :is(th, td):nth-child(2) { text-align: start }
+.closures th:nth-child(-n + 2) button { flex-direction: row }
+@media (width >= 44rem) {
+  .closures td { padding-block: 0.55rem; vertical-align: baseline }
+  .closures .cost { min-width: 19rem }
+}
 .cost p, .trial p { margin: 0 }
 .cost p { font-weight: 600 }
 .cost ol { max-height: 12rem; margin: 0; padding: 0; overflow-y: auto; list-style: none; white-space: normal; overflow-wrap: anywhere }
@@ -75,6 +80,7 @@ fieldset[name=code] { display: contents }
 .chart .ceiling { stroke: var(--input); stroke-width: 1; stroke-dasharray: 2 3 }
 .chart .midnight { stroke: var(--border) }
 .chart .now { stroke: var(--foreground); stroke-width: 1.25 }
+.chart .closure { fill: var(--muted-foreground); stroke: var(--muted-foreground); opacity: 0.22 }
 .past-area { fill: var(--chart-1); opacity: 0.3 }
 .future-area { fill: var(--chart-1); opacity: 0.1 }
 .overflow { fill: var(--destructive-fill); opacity: 0.38 }
@@ -96,9 +102,11 @@ fieldset[name=code] { display: contents }
 .swatch-past { border-top: 2px solid var(--chart-1); background: color-mix(in srgb, var(--chart-1) 30%, transparent) }
 .swatch-future { border-top: 1px solid var(--chart-1); background: color-mix(in srgb, var(--chart-1) 10%, transparent) }
 .swatch-missed { height: 0; border-top: 2px dashed var(--destructive) }
+.swatch-closure { background: color-mix(in srgb, var(--muted-foreground) 22%, transparent) }
 .swatch-overflow { background: color-mix(in srgb, var(--destructive-fill) 38%, transparent) }
 
 /* The board */
+.announcement p { margin: 0; overflow-wrap: anywhere }
 .ranking ol { margin: 0 0 0.9rem; padding: 0; list-style: none }
 .standing { display: grid; grid-template-columns: 14.5rem minmax(0, 1fr); gap: 0.5rem 1rem; align-items: center; margin: 0; padding-block: 0.9rem 0.6rem; border-bottom: 1px solid var(--border) }
 .standing.heading { align-items: end; padding-block: 0 0.4rem }

@@ -1,5 +1,6 @@
 // The satellites that the caller may see, ranked by whose storage will overflow first.
 import server/backend { Now, User }
+import ../share/downtime { Downtime, Reason }
 import ../share/figures { Naming }
 import ../share/minutes { minute_of }
 import ../share/period { Period, Zoom }
@@ -8,7 +9,7 @@ import ./account
 import ./curve { Point, curve, is_chart }
 import ./forecast { Outlook }
 import ./model { Replay }
-import ./state { Names, State }
+import ./state { Closures, Names, State }
 import ./tracking { PassRow, Tracked, has_row, is_saved_replay, is_unreported, track_fleet }
 
 // `listed_until` is the end of its last pass. `passes` has those in the period, any others that
@@ -24,7 +25,10 @@ pub data Standing {
   passes: List<PassRow>,
 }
 
-pub data Board { period: Period, standings: List<Standing> }
+// A closure, as the board announces it and a chart shades it.
+pub data Notice { key id: Text, downtime: Downtime, reason: Reason }
+
+pub data Board { period: Period, standings: List<Standing>, closures: List<Notice> }
 
 // Its figures and lines are those of the replay. So are the marks on its passes, among which are
 // all that are in the period or have no report.
@@ -56,7 +60,17 @@ export query ranking(user: User, db: State, now: Now) -> Board {
 
   period = Zoom.days.around(minute_of(now))
   fleet = track_fleet(db, access.caller(user), now)
-  Board { period, standings: ranked(fleet.map(tracked => standing(db.names, tracked, period))) }
+  standings = ranked(fleet.map(tracked => standing(db.names, tracked, period)))
+  Board { period, standings, closures: notices(db.closures, period) }
+}
+
+// The closures that cover any minute of the period, in the order of their times.
+pub fn notices(closures: Closures, period: Period) -> List<Notice> {
+  closures.all()
+    .to_list()
+    .filter(((_, it)) => period.from < it.downtime.end and it.downtime.start <= period.to)
+    .map(((id, it)) => Notice { id, downtime: it.downtime, reason: it.reason })
+    .sorted_by(it => it.downtime.start)
 }
 
 pub fn standing(names: Names, tracked: Tracked, period: Period) -> Standing {

@@ -1,7 +1,9 @@
 // What a closure does to the forecast, in the week that closures.tests sets up.
 import calls { Edit, Seen }
-import test_tabs { css }
+import test_tabs { BrowserTab, css }
 import server/scenarios { kill, start, wait }
+import ../share/minutes { day }
+import ./account { joined }
 import ./board { drawn, ranked_names }
 import ./closures { Week, changing, monday, plan_for, removing, storm, week }
 import ./main { play }
@@ -148,5 +150,57 @@ test "the what-if goes by the closure, and doesn't offer a pass that it has take
 
     // Tern is full from 19:00, and without the pass at 22:00 stays so until 02:00.
     expect drawn(tab, ".missed").starts_with("2220,0 2460,0 2470,590 ")
+  })
+}
+
+// ## On the board and the charts
+
+fn shade(tab: BrowserTab) -> (Text, Text) {
+  (drawn(tab, ".closure", "x"), drawn(tab, ".closure", "width"))
+}
+
+test "every chart shades a closure, as far as it's in the chart's period" {
+  play(() => {
+    at = week()
+    id = at.close(storm())
+    expect at.omar.open_tab("/").count(css(".chart .closure")) == 2
+    (board, tab) = (at.ann.open_tab("/"), at.ann.open_tab("/satellites/{at.tern}"))
+    expect shade(board) == ("1470", "690") and shade(tab) == ("1470", "690")
+    tab.click("2 weeks")
+    expect shade(tab) == ("10110", "690")
+
+    long = at.olga.send(changing(id, storm(), plan_for(-2 * day, 5 * day)))
+    wait(5s)
+    expect shade(board) == ("0", "5760") and shade(tab) == ("7200", "10080")
+    _ = at.olga.send(changing(id, long, plan_for(-2 * day, -day)))
+    wait(5s)
+    expect board.count(css(".chart .closure")) == 0 and shade(tab) == ("7200", "1440")
+  })
+}
+
+test "the board announces the current closure, or else the next within three days" {
+  play(() => {
+    // Eve has no satellite yet.
+    (at, eve) = (week(), joined("eve"))
+    (_, _) =
+      (at.close(plan_for(-60, 0, "Over")), at.close(plan_for(3 * day + 1, 4 * day, "Repair")))
+    tab = eve.open_tab("/")
+    expect tab.count(css(".announcement")) == 0
+    wait(65s)
+    repair = "The station will be closed from Thu 4 Mar 09:01 to Fri 5 Mar 09:00 UTC: Repair"
+    expect tab.texts(css(".announcement")) == [repair]
+    tab.close()
+
+    _ = at.close(storm())
+    for (later, words) in [
+      (28m, "The station will be closed from Mon 1 Mar 09:30 to Mon 1 Mar 21:00 UTC: High wind"),
+      (1m, "The station is closed until Mon 1 Mar 21:00 UTC: High wind"),
+      (11h + 30m, repair),
+    ] {
+      wait(later)
+      anns = at.ann.open_tab("/")
+      expect anns.texts(css(".announcement")) == [words]
+      anns.close()
+    }
   })
 }

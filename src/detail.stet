@@ -3,7 +3,7 @@ import server/backend { Now, User }
 import ../share/minutes { minute_of }
 import ../share/period { Period, Zoom }
 import ./access
-import ./board { Standing, standing }
+import ./board { Notice, Standing, notices, standing }
 import ./curve { Point, curve, is_line }
 import ./forecast { Forecast }
 import ./model { Replay, replay_of }
@@ -28,6 +28,7 @@ pub data Detail {
   listed: Listed,
   period: Period,
   standing: Standing,
+  closures: List<Notice>,
   passes: List<PassRow>,
   overflows_unaided_at: Int?,
   what_if: WhatIf?,
@@ -67,6 +68,7 @@ export query of(user: User, db: State, now: Now, id: Text, zoom: Zoom, missed: T
     listed: satellites.listed(tracked.satellite),
     period,
     standing: standing(db.names, tracked, period),
+    closures: notices(db.closures, period),
     overflows_unaided_at: Forecast(tracked.satellite.saved, over, tracked.closed, period.now)
       .outlook().overflows_at,
     what_if: pass_to_try(passes, period, missed).map(pass => what_if(tracked, pass, period)),

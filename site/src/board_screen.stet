@@ -2,7 +2,7 @@
 import icons { Icon }
 import ../../share/minutes { time_text }
 import ../../src/account { Me }
-import ../../src/board
+import ../../src/board { Board }
 import ../../src/sample
 import ./headlines { Headlines }
 import ./layout { Shell }
@@ -29,6 +29,7 @@ view BoardScreen() at "/" in Shell {
         "Add a satellite"
       </button>
     </header>
+    <Announcement board={@shown}/>
     if @shown.standings.is_empty() {
       <EmptyBoard me={@me}/>
     } else {
@@ -37,6 +38,26 @@ view BoardScreen() at "/" in Shell {
     }
   </main>
   if @is_adding { <AddSatellite on.close={@is_adding = false}/> }
+}
+
+// The board's closures run to the end of its charts, which is three days from now.
+view Announcement(board: Board) {
+  now = board.period.now
+  next = board.closures.first_where(it => not it.downtime.has_ended(now)) else return
+
+  <div class="alert warning announcement" role="status">
+    <Icon name={icons.calendar_off}/>
+    <p>
+      <a href="/closures">
+        if next.downtime.start <= now {
+          "The station is closed until {time_text(next.downtime.end)} UTC"
+        } else {
+          "The station will be closed from {next.downtime.words()} UTC"
+        }
+      </a>
+      ": {next.reason}"
+    </p>
+  </div>
 }
 
 view EmptyBoard(me: Me) {

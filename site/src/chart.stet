@@ -3,7 +3,7 @@
 import ../../share/minutes { date_of, day_text, hour, time_text }
 import ../../share/period { Period }
 import ../../share/wording { amount_text }
-import ../../src/board { Standing }
+import ../../src/board { Notice, Standing }
 import ../../src/curve { Point }
 import ../../src/schedule { PassRow }
 import ./pass_dialog
@@ -11,7 +11,13 @@ import ./pass_marks { Mark, MarkShape, explanation, mark_of }
 import ./plot { Plot, backlog_at, height, overflows }
 
 // `if_missed` is a second line, for the backlog without one of the passes.
-pub view Chart(standing: Standing, period: Period, is_staff: Bool, if_missed: List<Point> = []) {
+pub view Chart(
+  standing: Standing,
+  period: Period,
+  closures: List<Notice>,
+  is_staff: Bool,
+  if_missed: List<Point> = [],
+) {
   live points = standing.past + standing.future
   live scale = Plot(period, @points)
   var pointed_at: Int? = none
@@ -42,6 +48,7 @@ pub view Chart(standing: Standing, period: Period, is_staff: Bool, if_missed: Li
         event.prevent_default()
       }
     >
+      for closure in closures { <Shade closure={closure} period={period}/> }
       for minute in period.midnights() { <Upright x={minute - period.from} class="midnight"/> }
       <polygon class="past-area" points={@scale.area(standing.past)}/>
       <polygon class="future-area" points={@scale.area(standing.future)}/>
@@ -73,6 +80,12 @@ view Readout(points: List<Point>, period: Period, minute: Int) {
 }
 
 view Upright(x: Int, ...line) {<line x1={x} x2={x} y1="0" y2={height} .../>}
+
+view Shade(closure: Notice, period: Period) {
+  (from, to) = (max(closure.downtime.start, period.from), min(closure.downtime.end, period.to))
+
+  <rect class="closure" x={from - period.from} y="0" width={to - from} height={height}/>
+}
 
 view Overflows(points: List<Point>, period: Period) {
   for band in overflows(points) {
@@ -116,6 +129,7 @@ pub view Legend(children: view()) {
     <li><span class="swatch swatch-past"></span>"Estimate"</li>
     <li><span class="swatch swatch-future"></span>"Forecast"</li>
     <li><span class="swatch swatch-overflow"></span>"Losing data"</li>
+    <li><span class="swatch swatch-closure"></span>"Closure"</li>
     children()
     for mark in Mark.all { <li><MarkShape mark={mark}/>{mark.label}</li> }
   </ul>

@@ -21,7 +21,7 @@ view ClosuresScreen() at "/closures" in Shell {
     <header>
       <hgroup>
         <h1>"Closures"</h1>
-        <p>"A pass is counted on only up to its first closed minute, until it's reported on."</p>
+        <p>"A pass is counted on only up to its first closed minute, unless a report says that it worked."</p>
       </hgroup>
       if @me.is_staff {
         <button class="primary" on.click={@is_listing = true}>

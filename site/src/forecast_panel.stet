@@ -66,6 +66,7 @@ pub view ForecastPanel(shown: Detail, is_staff: Bool, edit zoom: Zoom, edit miss
       <Chart
         standing={shown.standing}
         period={shown.period}
+        closures={shown.closures}
         is_staff={is_staff}
         if_missed={shown.what_if?.points else []}
       />

@@ -2,7 +2,7 @@
 import icons { Icon }
 import ../../share/period { Period }
 import ../../share/wording { amount_text }
-import ../../src/board { Board, Standing }
+import ../../src/board { Board, Notice, Standing }
 import ./chart { Axis, Chart, Legend }
 import ./outlook { backlog_text, fullness, overflow_cause, urgency, verdict }
 
@@ -14,14 +14,26 @@ pub view Ranking(board: Board, is_staff: Bool) {
     </div>
     <ol>
       for i, standing in board.standings {
-        <StandingRow rank={i + 1} standing={standing} period={board.period} is_staff={is_staff}/>
+        <StandingRow
+          rank={i + 1}
+          standing={standing}
+          period={board.period}
+          closures={board.closures}
+          is_staff={is_staff}
+        />
       }
     </ol>
     <Legend/>
   </section>
 }
 
-view StandingRow(rank: Int, standing: Standing, period: Period, is_staff: Bool) {
+view StandingRow(
+  rank: Int,
+  standing: Standing,
+  period: Period,
+  closures: List<Notice>,
+  is_staff: Bool,
+) {
   live ahead = standing.outlook
 
   <li class="standing">
@@ -41,6 +53,6 @@ view StandingRow(rank: Int, standing: Standing, period: Period, is_staff: Bool) 
         <p class="lost muted">"{amount_text(@ahead.lost)} lost so far"</p>
       }
     </div>
-    <Chart standing={standing} period={period} is_staff={is_staff}/>
+    <Chart standing={standing} period={period} closures={closures} is_staff={is_staff}/>
   </li>
 }
