@@ -1,5 +1,6 @@
 // What staff say about a closure of the whole station.
 import ./minutes { Minute, Utc, day, time_text }
+import ./slots { Slot }
 
 pub const longest_closure = 30 * day
 
@@ -9,6 +10,8 @@ pub data Downtime { start: Minute, end: Minute } where 1 <= end - start <= longe
 pub fn Downtime.overlaps(self, other: Downtime) -> Bool {
   @start < other.end and other.start < @end
 }
+
+pub fn Downtime.holds(self, slot: Slot) -> Bool { @start <= slot.start and slot.end() <= @end }
 
 pub fn Downtime.has_ended(self, now: Int) -> Bool { @end <= now }
 

@@ -8,6 +8,7 @@ import ../share/period { Zoom }
 import ./account { joined, signed_in }
 import ./closures { changing, closing, plan_for, removing, storm }
 import ./entries { entries_of, update_to }
+import ./failures { failing }
 import ./main { play }
 import ./passes { reporting, station, timing }
 import ./people { id_of, invited }
@@ -147,6 +148,7 @@ fn set_up_users(name: Str) -> Customer {
       "/_calls/sample/*",
       "/_calls/satellites/hand_over",
       "/_calls/closures/* except /_calls/closures/list",
+      "/_calls/failures/*",
     ],
     refused: [(signed_out, "/_calls/account/me"), (operator, only_for_managers)],
     leavers: [(leaver, admin.new_call(Server.people.set_disabled(leaver_id, true)))],
@@ -186,5 +188,7 @@ fn use_everything(owner: TestClient, operator: TestClient, name: Str) {
   closure = operator.send(closing(plan_for(-200, -100)))
   longer = operator.send(changing(closure, plan_for(-200, -100), plan_for(-200, -90)))
   _ = operator.send(Server.closures.try_out(closure, longer.times))
+  _ = operator.send(Server.passes.add(id, timing(-110), true))
+  _ = operator.send(failing(operator, closure))
   operator.send(removing(closure, longer))
 }

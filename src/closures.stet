@@ -14,7 +14,14 @@ import ./tracking { track_fleet }
 
 // `saver` is the name of whoever last saved it. `cost` covers the satellites that the caller may
 // see, and is none once the closure has ended.
-pub data ClosureRow { key id: Text, downtime: Downtime, reason: Reason, saver: Text, cost: Cost? }
+pub data ClosureRow {
+  key id: Text,
+  downtime: Downtime,
+  reason: Reason,
+  saver: Text,
+  has_begun: Bool,
+  cost: Cost?,
+}
 
 pub ClosureRow is fields.Fields
 
@@ -29,6 +36,7 @@ export query list(user: User, db: State, now: Now) -> List<ClosureRow> {
       downtime: it.downtime,
       reason: it.reason,
       saver: account.name_of(db.names, it.saver_id),
+      has_begun: it.downtime.start <= minute_of(now),
       cost: if it.downtime.has_ended(minute_of(now)) {
         none
       } else {

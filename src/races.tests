@@ -5,6 +5,8 @@ import tasks
 import server/scenarios { Reply, TestClient, wait }
 import ../share/minutes { hour }
 import ../share/slots { Outcome }
+import ./closures { closing, listed_for, plan_for }
+import ./failures { failing }
 import ./main { play }
 import ./passes {
   Cancelable, Reportable, nine_o_clock, pass_row, reporting, seen_critical, station, timing,
@@ -101,6 +103,43 @@ test "of three spare passes that are canceled at once, the last one is kept" (la
 
     expect replies.count(reply => reply.contains("changed_elsewhere")) == 1
     expect at.ann.send(Server.schedule.list()).map(row => row.stake is not none) == [true]
+  })
+}
+
+test "of several operators who list overlapping closures at once, one succeeds" (lags: [Lag; 3]) {
+  set_time_limit(2m)
+  play(() => {
+    (at, operators) = (station(), three_operators())
+    replies = simulate(only: [], () => tasks.map_index(3, i => {
+      wait(1ms * lags[i])
+      operators[i].post_call(closing(plan_for(i, hour)))
+    }))
+
+    expect replies.map(reply => Int(reply.status())).sorted() == [200, 400, 400]
+    winner = replies.find_where(reply => reply.status() == 200) else panic("one succeeded")
+    expect listed_for(at.ann)
+      == ["Mon 1 Mar 09:0{winner} to Mon 1 Mar 10:00, High wind, {names[winner]}"]
+  })
+}
+
+test "a closure's passes are reported whole or not at all, and never over another's report" (
+  lags: [Lag; 3],
+) {
+  set_time_limit(2m)
+  play(() => {
+    (at, operators) = (station(), three_operators())
+    (first, _) = (at.list_late(-2 * hour), at.list_late(-hour))
+    closure = at.olga.send(closing(plan_for(-3 * hour, 0)))
+    (all_failed, one_worked) = (failing(at.olga, closure), reporting(at.olga, first, 10))
+    replies = simulate(only: [], () => tasks.map_index(3, i => {
+      wait(1ms * lags[i])
+      if i < 2 { operators[i].post_call(all_failed) } else { operators[i].post_call(one_worked) }
+    }))
+
+    expect replies.count(reply => reply.contains("changed_elsewhere")) == 2
+    winner = replies.find_where(reply => reply.status() == 200) else panic("one was saved")
+    expect at.ann.send(Server.schedule.list()).map(row => row.reporter)
+      == [names[winner], if winner < 2 { names[winner] } else { "" }]
   })
 }
 

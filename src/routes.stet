@@ -7,6 +7,7 @@ import ./board
 import ./closures
 import ./detail
 import ./entries
+import ./failures
 import ./passes
 import ./people
 import ./reset
@@ -28,6 +29,7 @@ pub fn add(edit router: backend.Router) {
   closures.add_routes(edit router)
   detail.add_routes(edit router)
   entries.add_routes(edit router)
+  failures.add_routes(edit router)
   passes.add_routes(edit router)
   people.add_routes(edit router)
   reset.add_routes(edit router)

@@ -6,6 +6,7 @@ import ../../src/account
 import ../../src/closures { ClosureRow }
 import ./closure_costs { CostList }
 import ./closure_forms { ChangeClosure, ListClosure }
+import ./failures_dialog { ReportFailures }
 import ./layout { Shell }
 
 view ClosuresScreen() at "/closures" in Shell {
@@ -15,13 +16,16 @@ view ClosuresScreen() at "/closures" in Shell {
     data_table.table(@rows, row => row.id, columns(@me.is_staff), default_sort: "-downtime.start")
   var is_listing = false
   var changing_id: Text? = none
+  var reporting_id: Text? = none
 
   <title>"Closures"</title>
   <main class="flow">
     <header>
       <hgroup>
         <h1>"Closures"</h1>
-        <p>"A pass is counted on only up to its first closed minute, unless a report says that it worked."</p>
+        <p>
+          "A pass is counted on only up to its first closed minute, unless a report says that it worked."
+        </p>
       </hgroup>
       if @me.is_staff {
         <button class="primary" on.click={@is_listing = true}>
@@ -49,7 +53,11 @@ view ClosuresScreen() at "/closures" in Shell {
                 <span class="muted">"Ended"</span>
               }
             }
-            else => <ClosureButtons row={row} on.change={@changing_id = row.id}/>
+            else => <ClosureButtons
+              row={row}
+              on.change={@changing_id = row.id}
+              on.report={@reporting_id = row.id}
+            />
           }
         }
       </data_table.Table>
@@ -57,6 +65,9 @@ view ClosuresScreen() at "/closures" in Shell {
     </div>
   </main>
   if @is_listing { <ListClosure on.close={@is_listing = false}/> }
+  if @reporting_id is some(id) {
+    <ReportFailures key={id} id={id} on.close={@reporting_id = none}/>
+  }
   if @changing_id is some(id) {
     <ChangeClosure
       key={id}
@@ -66,10 +77,15 @@ view ClosuresScreen() at "/closures" in Shell {
   }
 }
 
-view ClosureButtons(row: ClosureRow, on.change) {
+view ClosureButtons(row: ClosureRow, on.change, on.report) {
   live name = "the closure of {time_text(row.downtime.start)}"
 
   <span class="row-buttons">
+    if row.has_begun {
+      <button class="small" aria-label="Report passes of {@name}" on.click={on.report()}>
+        "Report passes"
+      </button>
+    }
     <button class="ghost small" aria-label="Change {@name}" on.click={on.change()}>"Change"</button>
   </span>
 }
