@@ -2,8 +2,10 @@
 # Gives the built server a busy station's month: 30 satellites, each in view on every orbit. It then
 # checks that each screen's query is complete, and prints how long that took. Next it compares a
 # forecast with a replay of every minute, for a month of the shortest orbit and of the longest passes.
-# Last, it times the largest paste and the refusal of larger ones.
+# It then times the largest paste and the refusal of larger ones. Last, it closes the station as often
+# as it may, checks a cost against that replay, and reports a month of an orbit's passes as failed.
 import datetime
+import itertools
 import json
 import os
 import subprocess
@@ -55,11 +57,12 @@ def add_satellite(number, count=PASSES_EACH, spacing=ORBIT_MINUTES, minutes=10, 
 
 
 # Gives the grains lost as each minute begins, for a satellite that started out empty.
-def losses(detail, end, missed=None):
+def losses(detail, end, missed=None, closed=frozenset()):
     entry = detail["entries"][0]
     size, fill, downlink = (round(float(entry["figures"][name]) * grains) for name, grains in GRAINS.items())
     slots = [row["slot"] for row in detail["passes"] if row["id"] != missed]
-    sending = {slot["start"] + i for slot in slots for i in range(slot["minutes"])}
+    minutes = (range(slot["start"], slot["start"] + slot["minutes"]) for slot in slots)
+    sending = {minute for each in minutes for minute in itertools.takewhile(lambda it: it not in closed, each)}
     held, lost = 0, {entry["from"]: 0}
     for minute in range(entry["from"], end):
         wanted = max(0, held + fill - (downlink if minute in sending else 0))
@@ -96,6 +99,40 @@ def check_pastes():
     assert len(call("detail/of", id=satellite_id, zoom="days")["passes"]) == 4000
 
 
+def utc(minute):
+    return f"{datetime.datetime.fromtimestamp(minute * 60, datetime.timezone.utc):%Y-%m-%dT%H:%M}"
+
+
+def plan(start, end):
+    return {"times": {"start": utc(start), "end": utc(end)}, "reason": "High wind"}
+
+
+def check_closures(satellite_id):
+    now = call("board/ranking")["period"]["now"]
+    times = [range(start, start + 700) for start in range(now + 60, now + 60 + 50 * 800, 800)]
+    for each in times[1:]:
+        call("closures/add", knows_of_cost=True, plan=plan(each.start, each.stop))
+    first = plan(times[0].start, times[0].stop)
+    tried = timed("closures/try_out", times=first["times"])
+    timed("closures/add", knows_of_cost=True, plan=first)
+    listed = timed("closures/list")
+    assert len(listed) == len(timed("board/ranking")["closures"]) + 44 == 50
+    assert json.dumps(listed[0]["cost"]) in json.dumps(tried)
+
+    detail = call("detail/of", id=satellite_id, zoom="weeks")
+    end = detail["standing"]["listed_until"] + DAY
+    lost = [losses(detail, end, closed=set(itertools.chain(*closed)))[end] for closed in (times, times[1:])]
+    [toll] = [it for it in listed[0]["cost"]["tolls"] if it["satellite_id"] == satellite_id]
+    assert toll["amount"] == lost[0] - lost[1] > 0
+
+    past = range(now - 30 * DAY + 60, now - 60, ORBIT_MINUTES)
+    for start in past:
+        call("passes/add", satellite_id=satellite_id, timing={"start": utc(start), "minutes": 10}, is_past=True)
+    closure = timed("closures/add", knows_of_cost=False, plan=plan(past.start, now))
+    terms = timed("failures/offer", id=closure)["terms"]
+    assert timed("failures/report", id=closure, seen=terms) == len(past)
+
+
 def check():
     wait_for_server()
     call("account/sign_in", email="manager@example.com", password="a-long-password")
@@ -106,6 +143,7 @@ def check():
     check_forecast(ids[0])
     check_forecast(add_satellite(0, count=30, spacing=DAY, minutes=DAY, downlink=36))
     check_pastes()
+    check_closures(ids[0])
 
 
 with tempfile.TemporaryDirectory() as folder:

@@ -1,6 +1,6 @@
 #!/usr/bin/env python3
 # Starts the built server on data that was saved while anyone could join, and before a pass could be
-# shortened. In it, Ann has joined by herself and added Tern, which has a past pass of 1,100 minutes.
+# shortened or the station closed. In it, Ann has joined by herself and added Tern, which has a past pass of 1,100 minutes.
 import json
 import os
 import pathlib
@@ -36,6 +36,7 @@ def check():
     assert [it["naming"]["name"] for it in call("satellites/list")] == ["Tern"]
     [row] = call("schedule/list")
     assert (row["slot"]["minutes"], row.get("shortened")) == (1100, None)
+    assert call("closures/list") == []
 
     call("account/sign_in", email="manager@example.com", password="a-long-password")
     call("passes/shorten", id=row["id"], seen={"slot": row["slot"]}, minutes=11)
