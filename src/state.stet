@@ -216,9 +216,15 @@ pub State is saved_state.Stored {
     kept_no_passes = checks.keeps_rule("a satellite's passes go with it", leaves_no_passes)
     proved require kept_no_passes
 
-    are_apart = passes.all_changes(before.passes, (id, _, became) => {
+    are_apart = passes.all_changes(before.passes, (id, was, became) => {
       stored = became else return true
       slot = inside(stored).slot
+
+      // A pass that stays put can't make an overlap, and one change may report on thousands.
+      if was is some(earlier) and earlier.owner == stored.owner and inside(earlier).slot == slot {
+        return true
+      }
+
       after.passes_near(stored.owner, slot)
         .all(((other_id, other)) => { other_id == id or not inside(other).slot.overlaps(slot) })
     })

@@ -182,6 +182,7 @@ test "a satellite is never in two passes at once" {
     each((6_990, 10, true), (6_991, 10, false), (7_009, 1, false), (7_010, 1, true))
   new_pass = pass_at(start, minutes)
   expect is_allowed("olga", :operator, db => db.passes.put("new", new_pass)) == is_apart
+  expect not is_allowed("olga", :operator, 1_000m, db => db.passes.put("begun", pass_at(6_991)))
   expect not is_allowed("olga", :operator, db => {
     db.passes.put("long", pass_at(8_000, longest_pass))
     db.passes.put("short", pass_at(8_000 + longest_pass - 1, 1))
