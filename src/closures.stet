@@ -7,10 +7,11 @@ import ../share/minutes { Minute, day, minute_of }
 import ../share/wording { amount_text }
 import ./access
 import ./account
-import ./costs { Cost, cost_of }
+import ./costs { Cost, cost_of, is_fleet_under, saved_cost }
+import ./passes { hides_nothing }
 import ./records { Closure, max_closures }
-import ./state { Closures, State }
-import ./tracking { track_fleet }
+import ./state { Closures, Names, State, downtimes }
+import ./tracking { Tracked, track_fleet }
 
 // `saver` is the name of whoever last saved it. `cost` covers the satellites that the caller may
 // see, and is none once the closure has ended.
@@ -27,21 +28,46 @@ pub ClosureRow is fields.Fields
 
 // In the order of their times. Each is listed until 30 days after it ends.
 export query list(user: User, db: State, now: Now) -> List<ClosureRow> {
-  fleet = track_fleet(db, access.caller(user), now)
-  db.closures.all()
+  claim succeeds and every row in result {
+    db.closures.row(row.id)?.downtime == row.downtime and match row.cost {
+      some(cost) => cost.is_true_in(db, access.caller(user), row.id, now)
+      none => row.downtime.end <= minute_of(now)
+    }
+  }
+
+  caller = access.caller(user)
+  fleet = track_fleet(db, caller, now)
+  found = rows(db.names, db.closures, fleet, minute_of(now))
+  prove every row in found {
+    if row.cost is some(cost) { cost.is_true_in(db, caller, row.id, now) }
+  } by {
+    if row.cost is some(known) {
+      costs.is_true_of_saved(known, fleet, db, caller, row.id, now)
+    }
+  }
+
+  found
+}
+
+fn rows(names: Names, closures: Closures, fleet: [Tracked], now: Minute) -> List<ClosureRow> {
+  proved require is_fleet_under(fleet, closures)
+  claim every row in result {
+    closures.row(row.id)?.downtime == row.downtime and match row.cost {
+      some(cost) => cost.is_true_of(fleet, closures, row.id)
+      none => row.downtime.end <= now
+    }
+  }
+
+  closures.all()
     .to_list()
-    .filter(((_, it)) => not it.downtime.has_ended(minute_of(now) - 30 * day))
+    .filter(((_, it)) => not it.downtime.has_ended(now - 30 * day))
     .map(((id, it)) => ClosureRow {
       id,
       downtime: it.downtime,
       reason: it.reason,
-      saver: account.name_of(db.names, it.saver_id),
-      has_begun: it.downtime.start <= minute_of(now),
-      cost: if it.downtime.has_ended(minute_of(now)) {
-        none
-      } else {
-        cost_of(fleet, db.closures, id)
-      },
+      saver: account.name_of(names, it.saver_id),
+      has_begun: it.downtime.start <= now,
+      cost: if it.downtime.has_ended(now) { none } else { cost_of(fleet, closures, id) },
     })
     .sorted_by(row => row.downtime.start)
 }
@@ -51,6 +77,14 @@ pub type Trial = costs(Cost) | refused(reason: Text)
 // Gives what the closure `id` would cost with these times, or why it can't have them. A new closure
 // has no id.
 export query try_out(user: User, db: State, now: Now, id: Text?, times: Times) -> Trial {
+  // It's the cost that would be listed if the closure were saved with those times.
+  claim if succeeds and result is :costs(cost) {
+    any saved: State {
+      has_only_closed(db, saved, id else "", times)
+        and cost.is_true_in(saved, access.caller(user), id else "", now)
+    }
+  }
+
   caller = access.caller(user)
   caller.check_runs_station()
   downtime = checked(db.closures, id, times, minute_of(now)) catch e { return :refused(e.message) }
@@ -59,17 +93,39 @@ export query try_out(user: User, db: State, now: Now, id: Text?, times: Times) -
 
   // allow(lost-edit): this is a dry run, under an id that no other closure has.
   tried.closures.put(id else "", Closure { downtime, reason: "A trial", saver_id: user.id })
-  :costs(cost_of(track_fleet(tried, caller, now), tried.closures, id else ""))
+  :costs(saved_cost(tried, caller, id else "", now))
+}
+
+// The closure `id` has these times, and all else is as it was `before`.
+spec fn has_only_closed(before: State, after: State, id: Str, times: Times) -> Bool {
+  identical(after, State { ..before, closures: after.closures })
+    and after.closures.differs_only_at(before.closures, id)
+    and after.closures.row(id) is some(it)
+    and (it.downtime.start, it.downtime.end) == (times.start.minute, times.end.minute)
+}
+
+spec fn is_free(db: State, tx: Tx, id: Str) -> Bool {
+  any cost: Cost {
+    cost.is_true_in(db, access.writer(tx), id, tx.now) and cost.total == 0
+  }
 }
 
 // `knows_of_cost` says that they've seen that it costs something. The amount is left out, since
 // that can change by the minute.
 export mutation add(edit db: State, edit tx: Tx, knows_of_cost: Bool, plan: Plan) -> Text {
+  claim if succeeds {
+    has_only_closed(old db, db, result, plan.times)
+      and (knows_of_cost or is_free(db, old tx, result))
+  }
+
+  claim if succeeds { hides_nothing(old db, db) }
+
   access.writer(tx).check_runs_station()
   downtime = checked(db.closures, none, plan.times, minute_of(tx.now))
   id = tx.new_id()
   db.closures.insert(id, Closure { downtime, reason: plan.reason, saver_id: tx.user_id })
   if not knows_of_cost { check_is_free(db, tx, id) }
+  proof passes.less_link_hides_nothing(old db, db)
   id
 }
 
@@ -80,6 +136,10 @@ export mutation update(
   knows_of_cost: Bool,
   change: Edit<Plan>,
 ) -> Plan {
+  claim if succeeds {
+    has_only_closed(old db, db, id, result.times) and (knows_of_cost or is_free(db, old tx, id))
+  }
+
   plan = change.over(access.closure_to_change(db, access.writer(tx), id).plan())
   downtime = checked(db.closures, id, plan.times, minute_of(tx.now))
   db.closures.put(id, Closure { downtime, reason: plan.reason, saver_id: tx.user_id })
@@ -88,12 +148,22 @@ export mutation update(
 }
 
 export mutation remove(edit db: State, edit tx: Tx, id: Text, seen: Seen<Plan>) {
+  // Staff can always remove a closure, unless it has changed since they saw it.
+  claim succeeds
+    == (access.writer(old tx).is_staff() and (old db).closures.row(id)?.plan() == seen.value)
+
+  // Whichever closure it is, no backlog or loss was lower with it than it is without.
+  claim if succeeds { db.closures.row(id) is none and hides_nothing(db, old db) }
+
   seen.check_unchanged(access.closure_to_change(db, access.writer(tx), id).plan())
   db.closures.remove(id)
+  proof passes.less_link_hides_nothing(db, old db)
 }
 
 fn check_is_free(db: State, tx: Tx, id: Str) {
-  total = cost_of(track_fleet(db, access.writer(tx), tx.now), db.closures, id).total
+  claim if succeeds { is_free(db, tx, id) }
+
+  total = saved_cost(db, access.writer(tx), id, tx.now).total
   if total > 0 {
     warning =
       "It now costs {amount_text(total)}, so it wasn't saved. Press again to save it anyway."
@@ -101,8 +171,23 @@ fn check_is_free(db: State, tx: Tx, id: Str) {
   }
 }
 
+spec fn may_have(closures: Closures, id: Text?, start: Int, end: Int, now: Int) -> Bool {
+  month = 30 * 24 * 60
+  others = closures.entries().filter(((other_id, _)) => id != other_id)
+  1 <= end - start <= month
+    and (now - month <= start <= now + month
+      or (id is some(known) and closures.row(known)?.downtime.start == start))
+    and (every other in others {
+      other.1.downtime.end <= start or end <= other.1.downtime.start
+    })
+    and (end <= now or others.count(((_, it)) => now < it.downtime.end) < 50)
+}
+
 // Refuses times that the closure `id` can't have, saying why. A new closure has no id.
 fn checked(closures: Closures, id: Text?, times: Times, now: Minute) -> Downtime {
+  claim succeeds == may_have(closures, id, times.start.minute, times.end.minute, now)
+  claim if succeeds { result.times() == times }
+
   (start, end) = (times.start.minute, times.end.minute)
   if end <= start { fail calls.invalid("A closure has to end after it starts.") }
   if end - start > longest_closure { fail calls.invalid("A closure can last 30 days at most.") }

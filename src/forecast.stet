@@ -26,7 +26,7 @@ pub type Forecast {
   pub readonly stakes: Map<Text, Grains>,
 }
   claim @timeline.replay.latest().from <= @now and @now == @timeline.replay.link.now
-  claim @now + 365 * day <= @timeline.until
+  claim @now + 365 * day <= @timeline.until and @horizon < @timeline.until
   claim @horizon == @timeline.replay.link.horizon() and are_apart(@timeline.replay.link.passes)
   // A pass is marked exactly when missing it, and no other, would lose more data.
   claim if have_own_ids(@timeline.replay.link.passes) {

@@ -168,6 +168,14 @@ pub spec fn Replay.cost_of_missing(self, id: Text, horizon: Int) -> Int {
   Replay { ..self, link: Link { ..@link, missed: id } }.at(horizon).lost - @at(horizon).lost
 }
 
+// How much more is lost by the end of the look-ahead than if only `others` closed the station.
+pub spec fn Replay.cost_beside(self, others: [Downtime]) -> Int {
+  require @entries.size > 0
+
+  horizon = @link.horizon()
+  @at(horizon).lost - Replay { ..self, link: Link { ..@link, closed: others } }.at(horizon).lost
+}
+
 // What's at stake in a pass, if it has a working minute to come and missing it would lose more.
 pub spec fn Replay.stake_in(self, it: NumberedPass, horizon: Int) -> Int? {
   require @entries.size > 0
@@ -199,6 +207,21 @@ pub proof fn no_false_comfort(replay: Replay, index: Int, it: NumberedPass, minu
     <= minute
     < start + minutes
     <= replay.link.now
+
+  spec (before, after) = (replay.under(index, minute), replay.under(index, minute + 1))
+  claim after.backlog + after.lost
+    == before.backlog + before.lost + fill_of(replay.entries[index].figures)
+}
+
+// Nor is anyone told that data comes down in a closed minute, unless a report says that it worked.
+pub proof fn no_comfort_while_closed(replay: Replay, index: Int, minute: Int) {
+  require 0 <= index < replay.entries.size and replay.entries[index].from <= minute
+  require any it in replay.link.closed { it.start <= minute < it.end }
+  require every it in replay.link.passes {
+    not (it.pass.slot.start
+      <= minute
+      < it.pass.slot.start + (it.pass.report?.outcome.worked else 0))
+  }
 
   spec (before, after) = (replay.under(index, minute), replay.under(index, minute + 1))
   claim after.backlog + after.lost
@@ -291,6 +314,47 @@ pub spec fn Link.is_within(self, other: Link) -> Bool {
   @now == other.now and every minute: Int {
     if @is_up(minute) { other.is_up(minute) }
   }
+}
+
+// `closed` has every minute that `others` has.
+pub spec fn covers(closed: [Downtime], others: [Downtime]) -> Bool {
+  every minute: Int {
+    if is_closed(others, minute) { is_closed(closed, minute) }
+  }
+}
+
+proof fn closes_no_later(closed: [Downtime], others: [Downtime], from: Int, to: Int, later: Int) {
+  require covers(closed, others) and from <= to <= later
+  decreases to - from
+  claim open_until(closed, from, to) <= open_until(others, from, later)
+
+  if from < to { closes_no_later(closed, others, from + 1, to, later) }
+}
+
+// Closing the station for longer, or shortening passes, only takes minutes from the link.
+pub proof fn link_is_within(less: Link, link: Link) {
+  require less.now == link.now and less.missed is none and link.missed is none
+  require covers(less.closed, link.closed)
+  require every it in less.passes {
+    any was in link.passes { is_part_of(it, was) }
+  }
+
+  claim less.is_within(link)
+
+  prove every it in less.passes {
+    every was in link.passes {
+      if is_part_of(it, was) { less.works_until(it) <= link.works_until(was) }
+    }
+  } by {
+    (start, minutes) = (it.pass.slot.start, it.pass.slot.minutes)
+    closes_no_later(less.closed, link.closed, start, start + minutes, start + was.pass.slot.minutes)
+  }
+}
+
+pub spec fn is_part_of(it: NumberedPass, other: NumberedPass) -> Bool {
+  it.pass.slot.start == other.pass.slot.start
+    and it.pass.slot.minutes <= other.pass.slot.minutes
+    and it.pass.report == other.pass.report
 }
 
 // With more on board and less of the link, a run ends with no less on board, and loses no less.

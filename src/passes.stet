@@ -215,11 +215,11 @@ export mutation shorten(
   }
 
   db.passes.put(id, Private(found.satellite.id, shortened))
-  proof shorter_passes_hide_nothing(old db, db)
+  proof less_link_hides_nothing(old db, db)
 }
 
 // No satellite's backlog or loss is lower afterward, whenever the board is looked at.
-spec fn hides_nothing(before: State, after: State) -> Bool {
+pub spec fn hides_nothing(before: State, after: State) -> Bool {
   every id: Text {
     every clock: Int {
       every was: Replay {
@@ -233,9 +233,13 @@ spec fn hides_nothing(before: State, after: State) -> Bool {
   }
 }
 
-proof fn shorter_passes_hide_nothing(before: State, after: State) {
+// Passes may have been shortened, and closures added.
+pub proof fn less_link_hides_nothing(before: State, after: State) {
   require identical(before.satellites, after.satellites)
-  require identical(before.closures, after.closures)
+  require every id: Text {
+    before.closures.row(id) is none or identical(before.closures.row(id), after.closures.row(id))
+  }
+
   require every id: Text {
     before.passes.row(id)?.owner == after.passes.row(id)?.owner
       and if (before.pass_row(id), after.pass_row(id)) is (some(was), some(became)) {
@@ -258,6 +262,7 @@ proof fn shorter_passes_hide_nothing(before: State, after: State) {
       }
     }
   } by {
+    model.link_is_within(became.link, was.link)
     model.less_link_is_no_better(became, was)
   }
 }

@@ -4,14 +4,17 @@
 import calls { CallError, Edit, Seen }
 import error
 import server/backend { Now, Tx, User }
+import ../share/downtime { Plan, Times }
 import ../share/figures { Figures, Naming, Update }
 import ../share/period { Zoom }
 import ../share/slots { Outcome, Paste, Timing }
 import ./access { Caller }
 import ./account
 import ./board
+import ./closures
 import ./detail
 import ./entries
+import ./failures { Terms }
 import ./model { are_apart }
 import ./passes { Cancelable, Reportable }
 import ./records { Entry, NumberedPass }
@@ -180,6 +183,43 @@ pub fn board_and_schedule_tell_nothing(
   proof_only(identical(first, second))
 }
 
+pub fn closures_tell_nothing(one: State, other: State, user: User, now: Now) -> ProofOnly<Bool>
+    fails nothing {
+  proved require user.role == 0 and look_alike(one, other, user.id)
+  claim result
+
+  caller = access.caller(user)
+  (xs, ys) = (track_fleet(one, caller, now), track_fleet(other, caller, now))
+  proof same_fleets(one, other, caller, now, xs, ys)
+
+  first = answer(() => closures.list(user, one, now))
+  second = answer(() => closures.list(user, other, now))
+  proof_only(identical(first, second))
+}
+
+pub fn trials_and_offers_tell_nothing(
+  one: State,
+  other: State,
+  user: User,
+  now: Now,
+  tried_id: Text?,
+  times: Times,
+  id: Text,
+) -> ProofOnly<Bool> fails nothing {
+  proved require user.role == 0 and look_alike(one, other, user.id)
+  claim result
+
+  first = (
+    answer(() => closures.try_out(user, one, now, tried_id, times)),
+    answer(() => failures.offer(user, one, now, id)),
+  )
+  second = (
+    answer(() => closures.try_out(user, other, now, tried_id, times)),
+    answer(() => failures.offer(user, other, now, id)),
+  )
+  proof_only(identical(first, second))
+}
+
 pub fn names_tell_nothing(one: State, other: State, user: User) -> ProofOnly<Bool> fails nothing {
   proved require user.role == 0 and look_alike(one, other, user.id)
   claim result
@@ -324,6 +364,36 @@ pub fn Twins.shortening(self, id: Text, seen: Seen<Reportable>, minutes: Int) ->
   claim result
 
   @end_alike((db, tx) => passes.shorten(edit db, edit tx, id, seen, minutes))
+}
+
+pub fn Twins.closing(self, knows_of_cost: Bool, plan: Plan) -> ProofOnly<Bool> fails nothing {
+  claim result
+
+  @end_alike((db, tx) => closures.add(edit db, edit tx, knows_of_cost, plan))
+}
+
+pub fn Twins.changing_a_closure(
+  self,
+  id: Text,
+  knows_of_cost: Bool,
+  change: Edit<Plan>,
+) -> ProofOnly<Bool> fails nothing {
+  claim result
+
+  @end_alike((db, tx) => closures.update(edit db, edit tx, id, knows_of_cost, change))
+}
+
+pub fn Twins.removing_a_closure(self, id: Text, seen: Seen<Plan>) -> ProofOnly<Bool> fails nothing {
+  claim result
+
+  @end_alike((db, tx) => closures.remove(edit db, edit tx, id, seen))
+}
+
+pub fn Twins.reporting_failures(self, id: Text, seen: Seen<Terms>) -> ProofOnly<Bool>
+    fails nothing {
+  claim result
+
+  @end_alike((db, tx) => failures.report(edit db, edit tx, id, seen))
 }
 
 pub fn Twins.loading_the_sample(self) -> ProofOnly<Bool> fails nothing {

@@ -4,7 +4,7 @@ import ../share/downtime { Downtime, Plan, Reason }
 import ../share/figures { Figures, Naming }
 import ../share/minutes { Minute, day }
 import ../share/slots { Outcome, PassLength, Slot, Stage }
-import ./model { open_until }
+import ./model { is_closed, open_until }
 
 // A satellite's figures from the minute `from` until its next entry.
 pub data Entry { key id: Text, from: Minute, figures: Figures }
@@ -74,8 +74,17 @@ pub fn Pass.working_minutes(self, closed: Downtimes, now: Minute) -> Int {
   claim 0 <= result <= @slot.minutes
 
   if not @stage(now).is_coming() { return @report?.outcome.worked else 0 }
-  next = closed.get(closed.partition_point(it => it.end <= @slot.start)) else return @slot.minutes
-  (next.start - @slot.start).clamp(0, @slot.minutes)
+  open_minutes(closed, @slot)
+}
+
+// How many of the slot's minutes come before its first closed one.
+fn open_minutes(closed: Downtimes, slot: Slot) -> Int {
+  claim 0 <= result <= slot.minutes
+  claim every minute in slot.start..slot.start + result { not is_closed(closed, minute) }
+  claim result == slot.minutes or is_closed(closed, slot.start + result)
+
+  next = closed.get(closed.partition_point(it => it.end <= slot.start)) else return slot.minutes
+  (next.start - slot.start).clamp(0, slot.minutes)
 }
 
 // It hasn't ended, but a closure leaves it no minute to come.

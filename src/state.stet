@@ -305,7 +305,20 @@ pub fn downtimes(closures: Closures, except: Str? = none) -> Downtimes {
   claim are_downtimes(result, closures, except)
 
   rows = closures.all().to_list().filter(((id, _)) => except != id)
-  Downtimes(rows.map(((_, it)) => it.downtime).sorted_by(it => it.start))
+  found = rows.map(((_, it)) => it.downtime).sorted_by(it => it.start)
+  prove every row in rows {
+    except != row.0 and identical(closures.row(row.0), some(row.1))
+  }
+
+  prove every it in found {
+    any row in rows { row.1.downtime == it }
+  }
+
+  prove every id: Text {
+    if except != id and closures.row(id) is some(it) { found.has(it.downtime) }
+  }
+
+  Downtimes(found)
 }
 
 // The rules have to read everyone's rows. A claim in main.stet keeps other code from calling this.
