@@ -66,6 +66,8 @@ export mutation report(edit db: State, edit tx: Tx, id: Text, seen: Seen<Terms>)
     }
 
     db.passes.put(it.id, Private(it.satellite_id, Pass { ..it.pass, report: failed }))
+    prove it.is_saved_in(old db) and failed.outcome.note == seen.value.reason
+    prove identical(db.pass_row(it.id), some(Pass { ..it.pass, report: failed }))
     prove has_failed(old db, db, it.id, seen.value.reason, tx.user_id)
   }
 
@@ -108,15 +110,8 @@ fn passes_taken(db: State, asking: Caller, downtime: Downtime, now: Minute) -> L
   }
 
   fleet = access.fleet(db, asking)
-  prove every id: Text {
-    if is_taken(db, id, downtime, now) {
-      any satellite in fleet { db.passes.row(id)?.owner == satellite.id }
-    }
-  }
-
   var taken = List<Taken>()
   for done, satellite in fleet {
-    invariant every it in taken { it.is_saved_in(db) and is_taken(db, it.id, downtime, now) }
     invariant every id: Text {
       if is_taken(db, id, downtime, now)
           and any earlier in fleet[..done] { db.passes.row(id)?.owner == earlier.id } {

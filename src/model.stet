@@ -323,14 +323,6 @@ pub spec fn covers(closed: [Downtime], others: [Downtime]) -> Bool {
   }
 }
 
-proof fn closes_no_later(closed: [Downtime], others: [Downtime], from: Int, to: Int, later: Int) {
-  require covers(closed, others) and from <= to <= later
-  decreases to - from
-  claim open_until(closed, from, to) <= open_until(others, from, later)
-
-  if from < to { closes_no_later(closed, others, from + 1, to, later) }
-}
-
 // Closing the station for longer, or shortening passes, only takes minutes from the link.
 pub proof fn link_is_within(less: Link, link: Link) {
   require less.now == link.now and less.missed is none and link.missed is none
@@ -340,15 +332,6 @@ pub proof fn link_is_within(less: Link, link: Link) {
   }
 
   claim less.is_within(link)
-
-  prove every it in less.passes {
-    every was in link.passes {
-      if is_part_of(it, was) { less.works_until(it) <= link.works_until(was) }
-    }
-  } by {
-    (start, minutes) = (it.pass.slot.start, it.pass.slot.minutes)
-    closes_no_later(less.closed, link.closed, start, start + minutes, start + was.pass.slot.minutes)
-  }
 }
 
 pub spec fn is_part_of(it: NumberedPass, other: NumberedPass) -> Bool {

@@ -310,10 +310,6 @@ pub fn downtimes(closures: Closures, except: Str? = none) -> Downtimes {
     except != row.0 and identical(closures.row(row.0), some(row.1))
   }
 
-  prove every it in found {
-    any row in rows { row.1.downtime == it }
-  }
-
   prove every id: Text {
     if except != id and closures.row(id) is some(it) { found.has(it.downtime) }
   }
