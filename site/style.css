@@ -60,7 +60,7 @@ fieldset[name=code] { display: contents }
 /* Closures */
 .closures :is(th, td):nth-child(2) { text-align: start }
 .closures th:nth-child(-n + 2) button { flex-direction: row }
-@media (width >= 44rem) {
+@media (width >= 64rem) {
   .closures td { padding-block: 0.55rem; vertical-align: baseline }
   .closures .cost { min-width: 19rem }
 }

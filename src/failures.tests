@@ -3,7 +3,7 @@ import calls { ExportCall }
 import test_tabs { css }
 import server/scenarios { TestClient, wait }
 import ../share/downtime { Plan }
-import ../share/minutes { clock_text }
+import ../share/minutes { clock_text, day }
 import ./closed_passes { figures_of }
 import ./closures { Week, changing, monday, plan_for, removing, storm, week }
 import ./main { play }
@@ -75,6 +75,20 @@ test "an operator confirms the storm's failed passes, once they've seen just whi
     at.olga.send(removing(id, storm()))
     wait(5s)
     expect tab.is_visible("That closure has been removed.") and reports(at) == all_five
+  })
+}
+
+test "a long list is in pages, and turning them reports nothing" with test_tabs {
+  play(() => {
+    at = week()
+    _ = at.close(plan_for(0, 3 * day))
+    wait(52h)
+    tab = at.omar.open_tab("/closures")
+    tab.click("Report passes of the closure of Mon 1 Mar 09:00")
+    tab.click("Next page")
+    expect tab.texts(css("dialog td:first-child")) == ["Wed 3 Mar 11:00"] and reports(at).is_empty()
+    tab.click("Report them as failed")
+    expect reports(at).size == 26
   })
 }
 

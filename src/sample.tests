@@ -2,6 +2,7 @@ import test_tabs
 import server/scenarios
 import ./account { joined, signed_in }
 import ./board { ranked_names }
+import ./closures { closing, plan_for }
 import ./main { play }
 import ./people { invited }
 
@@ -24,8 +25,9 @@ test "no screen breaks when a manager presses things at random" with scenarios, 
   play(() => {
     manager = signed_in("admin")
     manager.send(Server.sample.load())
+    _ = manager.send(closing(plan_for(-600, 600)))
     first = copy manager.send(Server.board.ranking()).standings[0].id
-    for address in ["/passes?show=unreported", "/satellites/{first}"] {
+    for address in ["/passes?show=unreported", "/satellites/{first}", "/closures"] {
       tab = manager.open_tab(address)
       tab.run_random_steps(40)
       tab.close()
