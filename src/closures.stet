@@ -113,6 +113,9 @@ spec fn is_free(db: State, tx: Tx, id: Str) -> Bool {
 // `knows_of_cost` says that they've seen that it costs something. The amount is left out, since
 // that can change by the minute.
 export mutation add(edit db: State, edit tx: Tx, knows_of_cost: Bool, plan: Plan) -> Text {
+  spec is_allowed = access.writer(old tx).is_staff()
+    and may_have((old db).closures, none, plan.times, minute_of(old tx.now))
+  claim if knows_of_cost { succeeds == is_allowed } else { is_allowed or fails }
   claim if succeeds {
     has_only_closed(old db, db, result, plan.times)
       and (knows_of_cost or is_free(db, old tx, result))
@@ -136,6 +139,10 @@ export mutation update(
   knows_of_cost: Bool,
   change: Edit<Plan>,
 ) -> Plan {
+  claim if succeeds {
+    may_have((old db).closures, id, result.times, minute_of(old tx.now))
+  }
+
   claim if succeeds {
     has_only_closed(old db, db, id, result.times) and (knows_of_cost or is_free(db, old tx, id))
   }
@@ -171,8 +178,8 @@ fn check_is_free(db: State, tx: Tx, id: Str) {
   }
 }
 
-spec fn may_have(closures: Closures, id: Text?, start: Int, end: Int, now: Int) -> Bool {
-  month = 30 * 24 * 60
+spec fn may_have(closures: Closures, id: Text?, times: Times, now: Int) -> Bool {
+  (start, end, month) = (times.start.minute, times.end.minute, 30 * 24 * 60)
   others = closures.entries().filter(((other_id, _)) => id != other_id)
   1 <= end - start <= month
     and (now - month <= start <= now + month
@@ -185,7 +192,7 @@ spec fn may_have(closures: Closures, id: Text?, start: Int, end: Int, now: Int) 
 
 // Refuses times that the closure `id` can't have, saying why. A new closure has no id.
 fn checked(closures: Closures, id: Text?, times: Times, now: Minute) -> Downtime {
-  claim succeeds == may_have(closures, id, times.start.minute, times.end.minute, now)
+  claim succeeds == may_have(closures, id, times, now)
   claim if succeeds { result.times() == times }
 
   (start, end) = (times.start.minute, times.end.minute)
