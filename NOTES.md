@@ -81,12 +81,12 @@ Apart from a manager who's named when the server starts, nobody gets an account 
 ### Closures
 - A closure is of the whole station. It covers its start's minute, but not its end's, lasts from a minute to 30 days, and has a reason of 1 to 100 characters that isn't blank.
 - A new start is within 30 days of now, either way. A start that's left as it was may be older. At most 50 closures may have yet to end. Anything else is refused, saying why.
-- One that has begun or ended can still be changed or removed. It counts as changed if its times or its reason have.
+- One that has begun or ended can still be changed or removed. It counts as changed if its times or its reason have, and not if it was only saved again.
 - Closures are listed until 30 days after they end, and shaded on every chart. The board announces the current one, or else the next that starts within three days.
 - A pass that a closure leaves no minute to come is marked "Station closed". It's neither spare nor can't-miss, and the what-if doesn't offer it. One that will be cut short is marked as usual, and says how many of its minutes count.
 - A pass that's over goes by its report alone, even if the station was closed. With none, it's marked "no report", and even its minutes before the closure count for nothing.
 - Passes can be listed, pasted or moved into a closure.
 - A closure's cost to a satellite is how much more it loses by the end of its look-ahead than it would without that closure, with the other closures as they are. So a changed closure is compared with none, and not with its old times.
-- A cost is shown as a total, and for each satellite that it costs anything, with that satellite's next overflow. The dearest comes first, and ties go by name. Staff see it before they can save, and everyone sees it for each listed closure that hasn't ended. Trying out times saves nothing.
+- A cost is shown as a total, and for each satellite that it costs anything, with that satellite's next overflow. The dearest comes first, and ties go by name, with capitals first, as in the list of satellites. Staff see it before they can save, and everyone sees it for each listed closure that hasn't ended. Trying out times saves nothing.
 - Staff can report a closure's passes as failed in one go. That takes those which are over, have no report and lie wholly inside it, and they confirm first, seeing which. Each gets a report of 0 minutes in their name, with the reason as its note.
 - If those passes or the reason have changed since they saw them, they're told, and nothing is saved. That includes another pass having ended meanwhile.
