@@ -1,7 +1,8 @@
 # Notes
 
 ## Open questions
-There are none.
+- **Should a paste be able to shorten a pass that's under way?** The ticket has a line update any pass that it overlaps. But a pass that has begun never gets a new start or a greater length, and shortening one is confirmed first, since it can't be undone. So for now, a line that would change such a pass in any way is refused.
+- **Should a paste overwrite a change that was made while its form was open?** The ticket doesn't say, and nobody may save over a change that they haven't seen. So for now it's refused once, and they can press again.
 
 ## Rules that must always hold
 
@@ -45,6 +46,9 @@ Apart from a manager who's named when the server starts, nobody gets an account 
 - If a pass was shortened, its first length is on record, with the name of the member of staff who last did it.
 - A satellite is never in two passes at once, so no minute is counted twice.
 - Every pass belongs to a satellite.
+- Once a paste is accepted, each of its lines is a listed pass of that satellite, with just that start and length.
+- A paste never removes a pass, or changes one that none of its lines overlaps.
+- A paste that's refused changes nothing.
 - Nobody cancels a pass that can't be missed in the belief that it's spare. If its mark has changed since they saw it, they're told, and can press again.
 - Nobody saves over a change to a name, figures, a pass, a report or a closure that they haven't seen, or removes a closure that has changed since they saw it.
 - Only staff list, change or remove a closure, and it carries the name of whoever last saved it.
@@ -75,8 +79,16 @@ Apart from a manager who's named when the server starts, nobody gets an account 
 - An account can add satellites until it has 200, though a manager can hand it more. A satellite can have 50 updates dated within any 24 hours.
 - Removing a satellite removes its figures, passes and reports for good. The board is a forecast, and isn't the station's log.
 - A satellite is only handed to someone who can sign in.
+
+### Pastes
 - A pasted schedule may have 2,000 lines at most, not counting blank ones. A longer one is refused at once, with that limit.
-- A pasted schedule is listed whole or not at all. A line that's the same as a listed pass is skipped.
+- A line that overlaps one of the satellite's passes, and differs from it, updates that pass to its start and length. The form says so beforehand, and it's still the same pass. A line that overlaps none is a new pass. Touching isn't overlapping.
+- A line that's the same as a listed pass or an earlier line is skipped, even if that pass has begun or is over.
+- Lines are matched against the passes as they were before the paste, so their order doesn't matter.
+- A line is refused if it can't be read, overlaps two passes, or overlaps a different line or the same pass as one. So is a line that isn't skipped, if it's over, is more than 30 days from now, or would update a pass that has begun. The refusal gives the first such line's number, and why.
+- A line may give a pass that's to come a start that has just gone by, so long as it isn't over. Moving a pass by hand can't.
+- A paste is refused if it would update a pass that was listed or moved since its form was opened. The operator is told that pass's time and length, and how many more there are, and can press again. A change to any other pass doesn't stop it.
+- Afterward, the operator is told how many passes were listed, updated and skipped.
 
 ### Closures
 - A closure is of the whole station. It covers its start's minute, but not its end's, lasts from a minute to 30 days, and has a reason of 1 to 100 characters that isn't blank.
@@ -88,5 +100,6 @@ Apart from a manager who's named when the server starts, nobody gets an account 
 - Passes can be listed, pasted or moved into a closure.
 - A closure's cost to a satellite is how much more it loses by the end of its look-ahead than it would without that closure, with the other closures as they are. So a changed closure is compared with none, and not with its old times.
 - A cost is shown as a total, and for each satellite that it costs anything, with that satellite's next overflow. The dearest comes first, and ties go by name, with capitals first, as in the list of satellites. Staff see it before they can save, and everyone sees it for each listed closure that hasn't ended. Trying out times saves nothing.
+- Once a closure has begun, its cost adds "Not counting passes that are over." So does the cost of times that are being tried, if their start has come.
 - Staff can report a closure's passes as failed in one go. That takes those which are over, have no report and lie wholly inside it, and they confirm first, seeing which. Each gets a report of 0 minutes in their name, with the reason as its note.
 - If those passes or the reason have changed since they saw them, they're told, and nothing is saved. That includes another pass having ended meanwhile.
