@@ -72,13 +72,13 @@ fn rows(names: Names, closures: Closures, fleet: [Tracked], now: Minute) -> List
     .sorted_by(row => row.downtime.start)
 }
 
-pub type Trial = costs(Cost) | refused(reason: Text)
+pub type Trial = costs(cost: Cost, has_begun: Bool) | refused(reason: Text)
 
 // Gives what the closure `id` would cost with these times, or why it can't have them. A new closure
 // has no id.
 export query try_out(user: User, db: State, now: Now, id: Text?, times: Times) -> Trial {
   // It's the cost that would be listed if the closure were saved with those times.
-  claim if succeeds and result is :costs(cost) {
+  claim if succeeds and result is :costs(cost, _) {
     any saved: State {
       has_only_closed(db, saved, id else "", times)
         and cost.is_true_in(saved, access.caller(user), id else "", now)
@@ -93,7 +93,7 @@ export query try_out(user: User, db: State, now: Now, id: Text?, times: Times) -
 
   // allow(lost-edit): this is a dry run, under an id that no other closure has.
   tried.closures.put(id else "", Closure { downtime, reason: "A trial", saver_id: user.id })
-  :costs(saved_cost(tried, caller, id else "", now))
+  :costs(saved_cost(tried, caller, id else "", now), downtime.start <= minute_of(now))
 }
 
 // The closure `id` has these times, and all else is as it was `before`.

@@ -13,10 +13,10 @@ fn enter_times(tab: BrowserTab, start: Str, end: Str) {
   tab.type("Ends (UTC)", "2027-03-01T{end}")
 }
 
-fn tried(tab: BrowserTab) -> List<Text> { tab.texts(css(".trial p, .trial li")) }
+fn tried(tab: BrowserTab) -> List<Text> { tab.texts(css(".trial p, .trial li, .trial small")) }
 
 fn listed(tab: BrowserTab) -> List<Text> {
-  tab.texts(css("td.time, td.wrap, td.saver, td .cost p, td .cost li"))
+  tab.texts(css("td.time, td.wrap, td.saver, td .cost p, td .cost li, td .cost small"))
 }
 
 const storm_cost: List<Text> = [
@@ -70,6 +70,28 @@ test "a representative sees the storm and their own cost, with no buttons, and a
     expect not anonymous().open_tab("/closures").screen().contains("High wind")
     wait(12h)
     expect becomes_true(5s, () => tab.texts(css("td.cost-cell")) == ["Ended"])
+  })
+}
+
+const remark = "Not counting passes that are over."
+const dwindled: List<Text> = ["Costs nothing", remark]
+
+test "once a closure has begun, its cost says that it leaves out the passes that are over" {
+  play(() => {
+    at = week()
+    _ = at.close(storm())
+    (delay, cost) = each((29m, storm_cost), (30m, storm_cost + [remark]), (10h + 15m, dwindled))
+    wait(delay)
+    tab = at.olga.open_tab("/closures")
+    expect listed(tab)[4..] == cost
+    tab.click(change_storm)
+    expect tried(tab) == cost
+
+    // A trial goes by the times that are typed, and not by those that are saved.
+    enter_times(tab, "20:00", "20:30")
+    expect tried(tab) == ["Costs nothing"]
+    enter_times(tab, "09:00", "09:45")
+    expect tried(tab) == dwindled
   })
 }
 

@@ -22,7 +22,8 @@ fn Cost.lines(self) -> List<Text> {
 }
 
 fn trial(operator: TestClient, plan: Plan, id: Text? = none) -> Cost {
-  :costs(cost) = operator.send(Server.closures.try_out(id, plan.times)) else panic("it's allowed")
+  :costs(cost, _) =
+    operator.send(Server.closures.try_out(id, plan.times)) else panic("it's allowed")
   cost
 }
 

@@ -5,7 +5,7 @@ import ../../share/wording { amount_text }
 import ../../src/closures
 import ../../src/costs { Cost }
 
-pub view CostList(cost: Cost) {
+pub view CostList(cost: Cost, has_begun: Bool) {
   <div class="cost">
     if cost.total == 0 {
       <p>"Costs nothing"</p>
@@ -26,6 +26,7 @@ pub view CostList(cost: Cost) {
         }
       </ol>
     }
+    if has_begun { <small class="muted">"Not counting passes that are over."</small> }
   </div>
 }
 
@@ -41,13 +42,13 @@ pub view CostTrial(id: Text?, times: Times, edit seen: Glimpse?) {
   task note_what_is_shown {
     restart on @trial, times
 
-    has_cost = (@trial else return) is :costs(cost) and cost.total > 0
+    has_cost = (@trial else return) is :costs(cost, _) and cost.total > 0
     if not has_cost or @seen?.times != times { @seen = Glimpse { times, knows_of_cost: has_cost } }
   }
 
   match @trial {
     none => <p class="muted">"Working out what it costs…"</p>
     some(:refused(reason)) => <p class="warning">{reason}</p>
-    some(:costs(cost)) => <CostList cost={cost}/>
+    some(:costs(cost, has_begun)) => <CostList cost={cost} has_begun={has_begun}/>
   }
 }

@@ -48,7 +48,7 @@ view ClosuresScreen() at "/closures" in Shell {
             "saver" => "{row.saver}"
             "cost" => {
               if row.cost is some(cost) {
-                <CostList cost={cost}/>
+                <CostList cost={cost} has_begun={row.has_begun}/>
               } else {
                 <span class="muted">"Ended"</span>
               }
