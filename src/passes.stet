@@ -5,6 +5,7 @@ import server/private_rows { Private }
 import ../share/minutes { Minute, day, minute_of, time_text }
 import ../share/slots { Outcome, Paste, Slot, Timing, max_pasted_lines }
 import ./access { Opened }
+import ./matching { match_lines }
 import ./model { Replay }
 import ./pasted { read_slot }
 import ./records { Pass, Report, Shortening }
@@ -35,10 +36,10 @@ export mutation add(
   id
 }
 
-pub data Pasted { added: Int = 0, already_listed: Int = 0 }
+pub data Pasted { added: Int = 0, updated: Int = 0, already_listed: Int = 0 }
 
-// Lists a pass for each line, or none of them if any line is wrong. A line that's just the same as
-// a listed pass is skipped, since one week's predictions often run into the next's.
+// Each line updates the pass that it overlaps, or else lists one, and nothing is saved if any line
+// is wrong. A line that's just the same as a listed pass or an earlier line is skipped.
 export mutation add_many(edit db: State, edit tx: Tx, satellite_id: Text, lines: Paste) -> Pasted {
   // Whatever is pasted, and even if it's refused, no more lines than the limit are worked on.
   claim read_slot.calls.size <= max_pasted_lines
@@ -48,32 +49,21 @@ export mutation add_many(edit db: State, edit tx: Tx, satellite_id: Text, lines:
     fail calls.invalid("Paste at least one pass.", field: "lines")
   }
 
-  var counts = Pasted {}
-  for i, line in lines.lines() {
-    invariant db.has_only_added_passes_since(old db, minute_of(tx.now), tx.user_id)
-    invariant read_slot.calls.size <= lines.lines()[..i].count(it => not it.is_blank())
-    invariant db.passes.size() - (old db).passes.size()
-      <= lines.lines()[..i].count(it => not it.is_blank())
-
-    if line.is_blank() { continue }
-    slot = read_slot(line) else fail line_refusal(i, "Write it like 2027-03-01 14:20 11.")
-    if satellite.passes_overlapping(db, slot).any(it => it.pass.slot == slot) {
-      counts.already_listed += 1
-      continue
+  matched = match_lines(db, satellite, lines, minute_of(tx.now))
+  var added = 0, updated = 0
+  for line in matched {
+    row = Private(satellite.id, Pass { slot: line.slot })
+    if line.listed is none {
+      db.passes.insert(tx.new_id(), row)
+      added += 1
+    } else if line.updated() is some(listed) {
+      db.passes.put(listed.id, row)
+      updated += 1
     }
-
-    (id, now) = (tx.new_id(), minute_of(tx.now))
-    if slot.end() <= now { fail line_refusal(i, "That pass is already over.") }
-    if objection(db, satellite, id, slot, now) is some(reason) { fail line_refusal(i, reason) }
-    db.passes.insert(id, Private(satellite.id, Pass { slot }))
-    counts.added += 1
   }
 
-  counts
-}
-
-fn line_refusal(index: Int, reason: Str) -> calls.CallError {
-  calls.invalid("Line {index + 1}: {reason} Nothing was listed.", field: "lines")
+  total = lines.lines().count(it => not it.is_blank())
+  Pasted { added, updated, already_listed: total - added - updated }
 }
 
 export mutation move(edit db: State, edit tx: Tx, id: Text, change: Edit<Timing>) -> Timing {
@@ -275,10 +265,12 @@ fn check_not_begun(pass: Pass, now: Minute) {
 
 // Says why the pass `id` can't have this slot, or gives none if it can.
 fn objection(db: State, satellite: Opened, id: Str, slot: Slot, now: Minute) -> Text? {
-  if (slot.start - now).abs() > furthest_days * day {
-    return "That's more than {furthest_days} days from now. Check its date."
-  }
-
+  if date_objection(slot, now) is some(reason) { return reason }
   other = try satellite.passes_overlapping(db, slot).first_where(it => it.id != id)
   "That overlaps {satellite.saved.naming.name}'s pass of {time_text(other.pass.slot.start)}."
+}
+
+pub fn date_objection(slot: Slot, now: Minute) -> Text? {
+  if (slot.start - now).abs() <= furthest_days * day { return none }
+  "That's more than {furthest_days} days from now. Check its date."
 }

@@ -132,11 +132,12 @@ test "one wrong line in a pasted schedule lists none of it" {
     for (line, reason) in [
       ("tomorrow", "Write it like 2027-03-01 14:20 11."),
       ("2027-03-01 08:00 10", "That pass is already over."),
-      ("2027-03-01 10:05 10", "That overlaps Tern's pass of Mon 1 Mar 10:00."),
+      ("2027-03-01 10:05 10", "That overlaps line 1."),
       ("2028-03-01 10:00 10", "That's more than 30 days from now. Check its date."),
     ] {
       pasting = Server.passes.add_many(at.tern, "2027-03-01 10:00 10\n\n{line}")
-      expect at.olga.send(pasting) fails e and e.message == "Line 3: {reason} Nothing was listed."
+      expect at.olga.send(pasting) fails e
+        and e.message == "Line 3: {reason} Nothing was listed or updated."
     }
 
     expect at.olga.send(Server.schedule.list()).is_empty()

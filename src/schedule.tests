@@ -258,7 +258,7 @@ test "an operator pastes a satellite's schedule, part of which is listed already
       "2027-03-01 13:00 5\n2027-03-01 10:00 10\n2027-03-01 11:30 2\n",
     )
     tab.click("List them")
-    expect tab.is_visible("Listed 2 passes. Skipped 1 already listed.")
+    expect tab.is_visible("Listed 2 passes, updated 0 and skipped 1.")
     expect pass_rows(tab) == [
       "Mon 1 Mar 10:00: Can't miss 30 GB lost if missed",
       "Mon 1 Mar 11:30: Can't miss 6 GB lost if missed",

@@ -72,15 +72,15 @@ view PasteSchedule(chosen: Str, on.close) {
           "The date, the start in UTC and the minutes. Commas or tabs may separate them."
         </small>
       </div>
+      <p>"A line updates the pass that it overlaps, or else is listed as a new pass."</p>
       <FormButtons accept="List them" on.close={on.close()}/>
     </form>
   </FormDialog>
 }
 
 fn summary(counts: Pasted) -> Text {
-  added = "Listed {counts.added.with_noun("pass", "passes")}."
-  if counts.already_listed == 0 { return added }
-  "{added} Skipped {counts.already_listed} already listed."
+  (updated, skipped) = (counts.updated.with_commas(), counts.already_listed.with_commas())
+  "Listed {counts.added.with_noun("pass", "passes")}, updated {updated} and skipped {skipped}."
 }
 
 view SatelliteChoice(chosen: Str) {

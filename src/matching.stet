@@ -1,0 +1,71 @@
+// Matches the lines of a paste against a satellite's passes. Nothing is saved until they all have
+// been, so their order doesn't matter.
+import calls
+import ../share/minutes { Minute, time_text }
+import ../share/slots { Paste, Slot }
+import ./access { Opened }
+import ./passes { date_objection }
+import ./pasted { read_slot }
+import ./records { NumberedPass }
+import ./state { State }
+
+// `number` counts blank lines too. `listed` is the pass that the line overlaps, if any.
+pub data Line { number: Int, slot: Slot, listed: NumberedPass? }
+
+// The pass that the line changes, if any.
+pub fn Line.updated(self) -> NumberedPass? {
+  if @listed?.pass.slot == @slot { none } else { @listed }
+}
+
+// Leaves out a line that repeats an earlier one, and fails at the first that can't be taken.
+pub fn match_lines(db: State, satellite: Opened, lines: Paste, now: Minute) -> List<Line> {
+  var matched = List<Line>()
+  for i, text in lines.lines() {
+    if text.is_blank() { continue }
+    number = i + 1
+    slot = read_slot(text) else fail refusal(number, "Write it like 2027-03-01 14:20 11.")
+    if matched.any(it => it.slot == slot) { continue }
+
+    overlapped = satellite.passes_overlapping(db, slot)
+    if overlapped is [first, second, ..] {
+      times = "{start_text(first)} and {start_text(second)}"
+      fail refusal(number, "That overlaps the passes of both {times}.")
+    }
+
+    line = Line { number, slot, listed: overlapped.first() }
+    if (line.objection(now) else line.clash_with(matched)) is some(reason) {
+      fail refusal(number, reason)
+    }
+
+    matched.push(line)
+  }
+
+  matched
+}
+
+// Says why the line couldn't be taken even by itself, or gives none if it could.
+fn Line.objection(self, now: Minute) -> Text? {
+  if @listed?.pass.slot == @slot { return none }
+  if @slot.end() <= now { return "That pass is already over." }
+  if @listed is some(listed) and listed.pass.has_begun(now) {
+    return "That overlaps the pass of {start_text(listed)}, which has begun, so a paste can't change it."
+  }
+
+  date_objection(@slot, now)
+}
+
+fn Line.clash_with(self, earlier: [Line]) -> Text? {
+  if earlier.first_where(it => it.slot.overlaps(@slot)) is some(other) {
+    return "That overlaps line {other.number}."
+  }
+
+  listed = try @listed
+  rival = try earlier.first_where(it => it.slot.overlaps(listed.pass.slot))
+  "That and line {rival.number} both overlap the pass of {start_text(listed)}."
+}
+
+fn start_text(listed: NumberedPass) -> Text { time_text(listed.pass.slot.start) }
+
+fn refusal(number: Int, reason: Str) -> calls.CallError {
+  calls.invalid("Line {number}: {reason} Nothing was listed or updated.", field: "lines")
+}

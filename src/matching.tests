@@ -1,0 +1,205 @@
+// Pasting over listed passes, mostly in the week that closures.tests sets up.
+import calls { ExportCall }
+import test_tabs { css }
+import server/scenarios { TestClient, kill, start, wait }
+import ../share/amounts
+import ../share/minutes { clock_text, day, hour }
+import ./board { ranked_names }
+import ./closures { Week, monday, plan_for, week }
+import ./main { play }
+import ./passes { Pasted, nine_o_clock, pass_row, reporting, timing }
+import ./satellites { add_satellite }
+import ./schedule { pass_rows }
+import ./shortening { shortening }
+
+with scenarios, test_tabs
+
+// Gives each line Monday's date.
+fn on_monday(lines: [Str]) -> Paste { Paste(lines.map(it => "2027-03-01 {it}").join("\n")) }
+
+fn Week.pasting(self, satellite: Str, lines: Paste) -> ExportCall<Pasted> {
+  Server.passes.add_many(satellite, lines)
+}
+
+// Olga pastes for Tern. This gives how many were listed, updated and skipped.
+fn Week.paste(self, lines: [Str]) -> (Int, Int, Int) {
+  counts = @olga.send(@pasting(@tern, on_monday(lines)))
+  (counts.added, counts.updated, counts.already_listed)
+}
+
+fn Week.check_refused(self, lines: [Str], reason: Str) {
+  before = @omar.send(Server.schedule.list())
+  expect @paste(lines) fails e and e.message == "{reason} Nothing was listed or updated."
+  expect @omar.send(Server.schedule.list()) == before
+}
+
+fn mondays(person: TestClient) -> List<Text> {
+  person.send(Server.schedule.list())
+    .filter(it => it.slot.start < nine_o_clock() + monday(24))
+    .map(it => "{clock_text(it.slot.start)} {it.slot.minutes}")
+}
+
+test "a paste lists, updates and skips, in either order, and an updated pass is the same pass" {
+  play(() => {
+    at = week()
+    (first, skuas) = (at.pass_at(monday(10)), at.bob.send(Server.schedule.list()))
+    var lines = ["10:01 10", "13:58 12", "18:00 10", "20:00 8"]
+    if each(false, true) { lines.reverse() }
+    expect at.paste(lines) == (1, 2, 1)
+    if each(false, true) {
+      kill()
+      start([])
+    }
+
+    expect at.ann.send(Server.schedule.list()).size == 29
+    expect mondays(at.ann) == ["10:01 10", "13:58 12", "18:00 10", "20:00 8", "22:00 10"]
+    expect pass_row(at.ann, first).slot == timing(monday(10, 1)).slot()
+    expect at.bob.send(Server.schedule.list()) == skuas
+    expect at.paste(lines) == (0, 0, 4)
+  })
+}
+
+test "the form says that a line updates a pass, and then what became of the lines" {
+  play(() => {
+    at = week()
+    tab = at.olga.open_tab("/satellites/{at.tern}")
+    tab.click("Paste a schedule")
+    expect tab.has_text(css("dialog"), "A line updates the pass that it overlaps")
+    tab.type("One pass on each line", on_monday(["10:01 10", "13:58 12", "18:00 10", "20:00 8"]))
+    tab.click("List them")
+    expect tab.is_visible("Listed 1 pass, updated 2 and skipped 1.")
+    expect tab.texts(css("td.starts"))[..5]
+      == ["10:01", "13:58", "18:00", "20:00", "22:00"].map(it => "Mon 1 Mar {it}")
+  })
+}
+
+test "the forecast goes by the updated lengths" {
+  play(() => {
+    at = week()
+    lines = on_monday(["11:00 1", "15:00 1", "19:00 1"])
+    expect at.olga.send(at.pasting(at.skua, lines)) == Pasted { updated: 3 }
+    expect ranked_names(at.omar) == ["Skua", "Tern"]
+    outlook = at.omar.send(Server.board.ranking()).standings[0].outlook
+    expect outlook.overflows_at == nine_o_clock() + monday(20, 20)
+    expect outlook.at_risk == amounts.from_gigabytes(16)
+    expect pass_rows(at.bob.open_tab("/passes"))[..4]
+      == [(11, 6), (15, 6), (19, 6), (23, 24)].map(((hours, stake)) => {
+        "Mon 1 Mar {hours}:00: Can't miss {stake} GB lost if missed"
+      })
+
+    expect at.bob.send(Server.schedule.list()).all(it => it.shortened is none)
+  })
+}
+
+test "a line only updates a pass of its own satellite with which it shares a minute" {
+  play(() => {
+    at = week()
+    (lines, counts, first_two) = each(
+      ("10:09 10", (0, 1, 0), ["10:09 10", "14:00 10"]),
+      ("10:10 10", (1, 0, 0), ["10:00 10", "10:10 10"]),
+      ("09:50 10", (1, 0, 0), ["09:50 10", "10:00 10"]),
+      ("11:01 10", (1, 0, 0), ["10:00 10", "11:01 10"]),
+      ("10:01 10,10:01 10", (0, 1, 1), ["10:01 10", "14:00 10"]),
+    )
+    expect at.paste(lines.split(',').list()) == counts
+    expect mondays(at.ann)[..2] == first_two.map(it => "{it}") and mondays(at.bob)[0] == "11:00 10"
+  })
+}
+
+test "a paste with a line that can't be taken says which and why, and changes nothing" {
+  play(() => {
+    at = week()
+    at.check_refused(
+      ["18:01 10", "10:05 240"],
+      "Line 2: That overlaps the passes of both Mon 1 Mar 10:00 and Mon 1 Mar 14:00.",
+    )
+    at.check_refused(["18:01 10", "soon"], "Line 2: Write it like 2027-03-01 14:20 11.")
+    for (one, other, reason) in [
+      ("09:55 10", "10:05 10", "That and line 1 both overlap the pass of Mon 1 Mar 10:00."),
+      ("10:05 10", "10:12 5", "That overlaps line 1."),
+      ("10:00 10", "10:01 10", "That overlaps line 1."),
+    ] {
+      at.check_refused([one, other], "Line 2: {reason}")
+      at.check_refused([other, one], "Line 2: {reason}")
+    }
+
+    expect at.ann.send(at.pasting(at.tern, on_monday(["10:01 10"]))) fails e
+      and e.kind is :forbidden
+    expect mondays(at.ann) == ["10:00 10", "14:00 10", "18:00 10", "22:00 10"]
+  })
+}
+
+test "a pass that's updated out of a closure counts again, and the closure costs less" {
+  play(() => {
+    at = week()
+    _ = at.close(plan_for(monday(9, 30), monday(18, 1)))
+    expect at.olga.open_tab("/closures").texts(css(".cost p")) == ["Costs 28 GB"]
+    expect pass_rows(at.ann.open_tab("/passes"))[2]
+      == "Mon 1 Mar 18:00: Station closed Counted as nothing sent"
+
+    expect at.paste(["18:01 10"]) == (0, 1, 0)
+    expect pass_rows(at.ann.open_tab("/passes"))[2]
+      == "Mon 1 Mar 18:01: Can't miss 18 GB lost if missed"
+    expect at.olga.open_tab("/closures").texts(css(".cost p, .cost li"))
+      == ["Costs 10 GB", "Skua: 10 GB, overflowing Mon 1 Mar 17:20"]
+  })
+}
+
+test "a pass that has begun isn't updated, though a line that's the same is still skipped" {
+  play(() => {
+    at = week()
+    id = at.pass_at(monday(10))
+    begun =
+      "That overlaps the pass of Mon 1 Mar 10:00, which has begun, so a paste can't change it."
+    wait(1h)
+    for line in ["10:01 10", "09:59 10", "10:00 11", "10:00 9"] {
+      at.check_refused(["18:01 10", line], "Line 2: {begun}")
+    }
+
+    expect at.paste(["10:00 10", "18:01 10"]) == (0, 1, 1)
+
+    // Nor can a missed contact be hidden by stretching it into the future.
+    wait(10m)
+    at.check_refused(["10:09 10"], "Line 1: {begun}")
+    at.olga.send(reporting(at.olga, id, 4))
+    at.olga.send(shortening(at.olga, id, 8))
+    at.check_refused(["10:05 10"], "Line 1: {begun}")
+    at.check_refused(["10:00 10"], "Line 1: That pass is already over.")
+    expect at.paste(["10:00 8"]) == (0, 0, 1)
+    row = pass_row(at.ann, id)
+    expect row.outcome?.worked == 4 and row.shortened?.first_minutes == 10
+  })
+}
+
+test "a pass that's about to begin can be updated to a start that has gone by" {
+  play(() => {
+    at = week()
+    wait(59m)
+    expect at.paste(["09:58 10"]) == (0, 1, 0)
+    expect pass_row(at.ann, at.pass_at(monday(9, 58))).stage is :under_way
+  })
+}
+
+test "an update can't take a pass more than 30 days away" {
+  play(() => {
+    at = week()
+    _ = at.olga.send(Server.passes.add(at.tern, timing(30 * day), false))
+    expect at.olga.send(at.pasting(at.tern, "2027-03-31 09:01 10")) fails e
+      and e.message.starts_with("Line 1: That's more than 30 days from now.")
+  })
+}
+
+test "2,000 passes are all updated by a minute" {
+  set_time_limit(2m)
+  play(() => {
+    at = week()
+    auk = add_satellite(at.omar, "Auk")
+    for (shift, counts) in [(0, Pasted { added: 2_000 }), (1, Pasted { updated: 2_000 })] {
+      times = List.filled_by(2_000, i => timing(hour + 20 * i + shift))
+      lines = Paste(times.map(it => "{it.start} 10").join("\n"))
+      expect at.olga.send(at.pasting(auk, lines)) == counts
+      rows = at.olga.send(Server.schedule.list()).filter(it => it.satellite_id == auk)
+      expect rows.map(it => it.slot.timing()) == times
+    }
+  })
+}
