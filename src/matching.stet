@@ -2,10 +2,10 @@
 // been, so their order doesn't matter.
 import calls
 import ../share/minutes { Minute, time_text }
+import ../share/pasted { read_slot }
 import ../share/slots { Paste, Slot }
 import ./access { Opened }
 import ./passes { date_objection }
-import ./pasted { read_slot }
 import ./records { NumberedPass }
 import ./state { State }
 
@@ -62,6 +62,25 @@ fn Line.clash_with(self, earlier: [Line]) -> Text? {
   listed = try @listed
   rival = try earlier.first_where(it => it.slot.overlaps(listed.pass.slot))
   "That and line {rival.number} both overlap the pass of {start_text(listed)}."
+}
+
+// Nobody saves over a change to a pass that they haven't seen.
+pub fn check_seen(matched: [Line], seen: [Slot]) {
+  unseen = matched.filter_map(line => {
+    listed = try line.updated()
+    if seen.has(listed.pass.slot) { none } else { some((line.number, listed)) }
+  })
+
+  (number, first) = unseen.first() else return
+  pass = "{start_text(first)} ({first.pass.slot.minutes} min)"
+  others = if unseen.size == 1 {
+    ""
+  } else {
+    ", along with {unseen.size - 1} more that this would update"
+  }
+
+  reason = "The pass of {pass} was listed or moved since you opened this form{others}."
+  fail refusal(number, "{reason} Press again to save over that.").with_code("unseen_change")
 }
 
 fn start_text(listed: NumberedPass) -> Text { time_text(listed.pass.slot.start) }

@@ -1,9 +1,10 @@
 // Pasting over listed passes, mostly in the week that closures.tests sets up.
-import calls { ExportCall }
+import calls { Edit, ExportCall }
 import test_tabs { css }
-import server/scenarios { TestClient, kill, start, wait }
+import server/scenarios { TestClient, becomes_true, kill, start, wait }
 import ../share/amounts
 import ../share/minutes { clock_text, day, hour }
+import ../share/pasted { slots_under }
 import ./board { ranked_names }
 import ./closures { Week, monday, plan_for, week }
 import ./main { play }
@@ -17,8 +18,10 @@ with scenarios, test_tabs
 // Gives each line Monday's date.
 fn on_monday(lines: [Str]) -> Paste { Paste(lines.map(it => "2027-03-01 {it}").join("\n")) }
 
+// The call that a form which is opened now would make.
 fn Week.pasting(self, satellite: Str, lines: Paste) -> ExportCall<Pasted> {
-  Server.passes.add_many(satellite, lines)
+  rows = @olga.send(Server.schedule.list()).filter(it => it.satellite_id == satellite)
+  Server.passes.add_many(satellite, lines, slots_under(lines, rows.map(it => it.slot)))
 }
 
 // Olga pastes for Tern. This gives how many were listed, updated and skipped.
@@ -186,6 +189,54 @@ test "an update can't take a pass more than 30 days away" {
     _ = at.olga.send(Server.passes.add(at.tern, timing(30 * day), false))
     expect at.olga.send(at.pasting(at.tern, "2027-03-31 09:01 10")) fails e
       and e.message.starts_with("Line 1: That's more than 30 days from now.")
+  })
+}
+
+fn Week.move_as_omar(self, from: Int, to: Int) {
+  _ = @omar.send(Server.passes.move(@pass_at(from), Edit.of(timing(from), timing(to, 7))))
+}
+
+test "an operator is told if passes that they'd update were moved while the form was open" {
+  // Her screen may or may not have caught up by the time that she presses.
+  (moves_two, delay) = (each(false, true), each(0s, 10s))
+  play(() => {
+    at = week()
+    tab = at.olga.open_tab("/satellites/{at.tern}")
+    tab.click("Paste a schedule")
+    tab.type("One pass on each line", on_monday(["10:01 10", "14:01 10", "18:01 10"]))
+    at.move_as_omar(monday(14), monday(14, 3))
+    if moves_two { at.move_as_omar(monday(18), monday(18)) }
+    wait(delay)
+    tab.click("List them")
+    others = if moves_two { ", along with 1 more that this would update" } else { "" }
+    expect tab.texts(css(".field-error")) == [
+      "Line 2: The pass of Mon 1 Mar 14:03 (7 min) was listed or moved since you opened this form"
+        + "{others}. Press again to save over that. Nothing was listed or updated.",
+    ]
+    expect mondays(at.ann)[..2] == ["10:00 10", "14:03 7"]
+
+    tab.click("List them")
+    expect mondays(at.ann) == ["10:01 10", "14:01 10", "18:01 10", "22:00 10"]
+  })
+}
+
+test "a paste for any satellite isn't stopped by a change that it leaves alone, or by the network" {
+  play(() => {
+    at = week()
+    tab = at.olga.open_tab("/satellites/{at.skua}")
+    tab.set_network(:late_request(5s), only: "/_calls/schedule/list")
+    tab.click("Paste a schedule")
+    tab.type("Satellite", at.tern)
+    tab.type("One pass on each line", on_monday(["10:01 10", "18:03 7"]))
+    expect tab.is_disabled("List them")
+    wait(10s)
+
+    at.move_as_omar(monday(14), monday(14, 3))
+    at.move_as_omar(monday(18), monday(18, 3))
+    tab.set_network(each(:ok, :lost_reply(1)), only: "/_calls/passes/add_many")
+    tab.click("List them")
+    expect becomes_true(45s, () => tab.is_visible("Listed 0 passes, updated 1 and skipped 1."))
+    expect mondays(at.ann) == ["10:01 10", "14:03 7", "18:03 7", "22:00 10"]
   })
 }
 

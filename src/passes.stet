@@ -3,11 +3,11 @@ import calls { Edit, Seen }
 import server/backend { Tx }
 import server/private_rows { Private }
 import ../share/minutes { Minute, day, minute_of, time_text }
+import ../share/pasted { read_slot }
 import ../share/slots { Outcome, Paste, Slot, Timing, max_pasted_lines }
 import ./access { Opened }
-import ./matching { match_lines }
+import ./matching { check_seen, match_lines }
 import ./model { Replay }
-import ./pasted { read_slot }
 import ./records { Pass, Report, Shortening }
 import ./state { State }
 import ./tracking { is_saved_replay, track }
@@ -39,8 +39,9 @@ export mutation add(
 pub data Pasted { added: Int = 0, updated: Int = 0, already_listed: Int = 0 }
 
 // Each line updates the pass that it overlaps, or else lists one, and nothing is saved if any line
-// is wrong. A line that's just the same as a listed pass or an earlier line is skipped.
-export mutation add_many(edit db: State, edit tx: Tx, satellite_id: Text, lines: Paste) -> Pasted {
+// is wrong. A line that's just the same as a listed pass or an earlier line is skipped. `seen` has
+// the passes that the lines overlap, as the operator knows them.
+export mutation add_many(edit db: State, edit tx: Tx, satellite_id: Text, lines: Paste, seen: List<Slot> = []) -> Pasted {
   // Whatever is pasted, and even if it's refused, no more lines than the limit are worked on.
   claim read_slot.calls.size <= max_pasted_lines
 
@@ -50,6 +51,7 @@ export mutation add_many(edit db: State, edit tx: Tx, satellite_id: Text, lines:
   }
 
   matched = match_lines(db, satellite, lines, minute_of(tx.now))
+  check_seen(matched, seen)
   var added = 0, updated = 0
   for line in matched {
     row = Private(satellite.id, Pass { slot: line.slot })

@@ -1,9 +1,12 @@
 // The forms in which an operator lists passes.
 import icons { Icon }
 import widgets/toasts
+import ../../share/pasted { slots_under }
+import ../../share/slots { Paste }
 import ../../src/passes { Pasted }
 import ../../src/people
 import ../../src/satellites
+import ../../src/schedule { PassRow }
 import ./form_parts { Field, FormButtons, FormDialog }
 import ./representatives { address_of }
 
@@ -48,15 +51,31 @@ view ListPass(chosen: Str, on.close) {
 }
 
 view PasteSchedule(chosen: Str, on.close) {
+  // The passes as they were when the form opened, or when it last told of a change. This doesn't
+  // follow other changes, since the operator can't be taken to have noticed those.
+  var known: List<PassRow> = []
+
+  action look() {
+    restart if running
+
+    @known = await Server.schedule.list()
+  }
+
+  task look_at_first { look() }
+
+  fn save(satellite_id: Text, lines: Paste) {
+    listed = @known.filter(it => it.satellite_id == satellite_id).map(it => it.slot)
+    counts = await Server.passes.add_many(satellite_id, lines, slots_under(lines, listed)) catch e {
+      if e.code == "unseen_change" { look() }
+      fail e
+    }
+
+    toasts.show(summary(counts), kind: :success)
+    await on.close()
+  }
+
   <FormDialog title="Paste a schedule" on.close={on.close()}>
-    // allow(unchecked-edit): It adds passes, and only suggests which satellite's.
-    <form
-      on.submit={
-        counts = await Server.passes.add_many(form)
-        toasts.show(summary(counts), kind: :success)
-        await on.close()
-      }
-    >
+    <form on.submit={await save(form)}>
       <SatelliteChoice chosen={chosen}/>
       <div>
         <label>
@@ -73,7 +92,7 @@ view PasteSchedule(chosen: Str, on.close) {
         </small>
       </div>
       <p>"A line updates the pass that it overlaps, or else is listed as a new pass."</p>
-      <FormButtons accept="List them" on.close={on.close()}/>
+      <FormButtons accept="List them" is_ready={not look.running} on.close={on.close()}/>
     </form>
   </FormDialog>
 }
