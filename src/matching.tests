@@ -1,6 +1,8 @@
 // Pasting over listed passes, mostly in the week that closures.tests sets up.
 import calls { Edit, ExportCall }
 import test_tabs { css }
+import server/private_rows { Private }
+import server/saved_state
 import server/scenarios { TestClient, becomes_true, kill, start, wait }
 import ../share/amounts
 import ../share/minutes { clock_text, day, hour }
@@ -9,9 +11,12 @@ import ./board { ranked_names }
 import ./closures { Week, monday, plan_for, week }
 import ./main { play }
 import ./passes { Pasted, nine_o_clock, pass_row, reporting, timing }
+import ./records { Pass }
+import ./roles { Role }
 import ./satellites { add_satellite }
 import ./schedule { pass_rows }
 import ./shortening { shortening }
+import ./state { satellite_of }
 
 with scenarios, test_tabs
 
@@ -253,4 +258,64 @@ test "2,000 passes are all updated by a minute" {
       expect rows.map(it => it.slot.timing()) == times
     }
   })
+}
+
+// ## Every small paste, against a plain model
+
+// The model knows a pass only as the list of its minutes, counted from now.
+fn minutes_of(slot: Slot) -> List<Int> {
+  List.filled_by(slot.minutes, i => slot.start + i - nine_o_clock())
+}
+
+fn share_a_minute(one: [Int], other: [Int]) -> Bool { one.any(it => other.has(it)) }
+
+// The listed passes as the paste leaves them, and then the new ones. It's none for a refusal.
+fn plainly_pasted(listed: [List<Int>], lines: [List<Int>]) -> List<List<Int>>? {
+  var kept = listed.list(), added = List<List<Int>>()
+  for line in lines {
+    others = lines.filter(it => it != line)
+    under = listed.filter(it => share_a_minute(it, line))
+    if under.size > 1 or others.any(it => share_a_minute(it, line)) { return none }
+    if under.any(pass => others.any(it => share_a_minute(it, pass))) { return none }
+    if listed.has(line) or added.has(line) { continue }
+    if line.all(it => it < 0) or under.any(pass => pass[0] <= 0) { return none }
+    if under is [pass] { kept[try listed.find(pass)] = line } else { added.push(line) }
+  }
+
+  kept + added.sorted()
+}
+
+fn check_against_model(listed: [Slot], lines: [Slot]) {
+  now = Moment.epoch() + 1m * nine_o_clock()
+  var db = State {}, tx = saved_state.fake_tx("olga", now, Role.operator.rank())
+  db.satellites.insert("tern", satellite_of("ann"))
+  for i, slot in listed { db.passes.insert("{i}", Private("tern", Pass { slot })) }
+
+  text = Paste(lines.map(it => "{it.timing().start} {it.minutes}").join("\n"))
+  counts = some(passes.add_many(edit db, edit tx, "tern", text, listed.list())) catch _ { none }
+  saved = access.satellite(db, access.writer(tx), "tern")
+    .passes(db)
+    .sorted_by(it => if it.id.size == 1 { it.id[..] } else { "new" })
+    .map(it => minutes_of(it.pass.slot))
+
+  before = listed.map(minutes_of)
+  expected = plainly_pasted(before, lines.map(minutes_of))
+  expect saved == (expected else before)
+  expect counts == expected.map(after => {
+    (added, updated) = (after.size - before.size, before.count(it => not after.has(it)))
+    Pasted { added, updated, already_listed: lines.size - added - updated }
+  })
+}
+
+test "every paste of three lines near now does what the plain model does" {
+  set_time_limit(2m)
+
+  // One pass is over or under way, and the two that are to come touch.
+  listed = [timing(each(-2, -1), 2), timing(2, 2), timing(4, 1)].map(it => it.slot())
+  choices = List.filled_by(18, i => timing(i / 2 - 2, i % 2 + 1).slot())
+  for first in choices {
+    for second in choices {
+      for third in choices { check_against_model(listed, [first, second, third]) }
+    }
+  }
 }

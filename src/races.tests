@@ -43,6 +43,31 @@ test "of several operators who list the same pass at once, one succeeds" (lags: 
   })
 }
 
+test "of two pastes and a move of one pass at once, one is saved and the rest are told" (
+  lags: [Lag; 3],
+) {
+  set_time_limit(2m)
+  play(() => {
+    (at, operators) = (station(), three_operators())
+    moving = Server.passes.move(at.list(hour), Edit.of(timing(hour), timing(hour + 3)))
+    pastes = [1, 2].map(shift => {
+      lines = slots.Paste("2027-03-01 1{shift}:00 10\n2027-03-01 10:0{shift} 10")
+      Server.passes.add_many(at.tern, lines, [timing(hour).slot()])
+    })
+
+    replies = simulate(only: [], () => tasks.map_index(3, i => {
+      wait(1ms * lags[i])
+      if i < 2 { operators[i].post_call(pastes[i]) } else { operators[i].post_call(moving) }
+    }))
+
+    expect replies.count(it => it.contains("unseen_change") or it.contains("changed_elsewhere"))
+      == 2
+    winner = replies.find_where(reply => reply.status() == 200) else panic("one was saved")
+    starts = at.ann.send(Server.schedule.list()).map(row => minutes.clock_text(row.slot.start))
+    expect starts.join(" ") == ["10:01 11:00", "10:02 12:00", "10:03"][winner]
+  })
+}
+
 test "of several operators who report at once, one is saved and the rest are told" (
   lags: [Lag; 3],
 ) {

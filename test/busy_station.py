@@ -2,7 +2,7 @@
 # Gives the built server a busy station's month: 30 satellites, each in view on every orbit. It then
 # checks that each screen's query is complete, and prints how long that took. Next it compares a
 # forecast with a replay of every minute, for a month of the shortest orbit and of the longest passes.
-# It then times the largest paste and the refusal of larger ones. Last, it closes the station as often
+# It then times the largest pastes and the refusal of larger ones. Last, it closes the station as often
 # as it may, checks a cost against that replay, and reports a month of an orbit's passes as failed.
 import datetime
 import itertools
@@ -99,6 +99,19 @@ def check_pastes():
     assert len(call("detail/of", id=satellite_id, zoom="days")["passes"]) == 4000
 
 
+# These are as close together as passes can be, and all still be updated.
+def check_updates():
+    satellite_id = add_satellite(0, count=2000, spacing=2, minutes=1)
+    before = call("detail/of", id=satellite_id, zoom="days")["passes"]
+    seen = [row["slot"] for row in before]
+    lines = "\n".join(f"{utc(slot['start'] - 1)} 2" for slot in seen)
+    assert timed("passes/add_many", satellite_id=satellite_id, lines=lines, seen=seen)["updated"] == 2000
+    after = call("detail/of", id=satellite_id, zoom="days")["passes"]
+    assert [(row["id"], row["slot"]) for row in after] == [
+        (row["id"], {"start": row["slot"]["start"] - 1, "minutes": 2}) for row in before
+    ]
+
+
 def utc(minute):
     return f"{datetime.datetime.fromtimestamp(minute * 60, datetime.timezone.utc):%Y-%m-%dT%H:%M}"
 
@@ -143,6 +156,7 @@ def check():
     check_forecast(ids[0])
     check_forecast(add_satellite(0, count=30, spacing=DAY, minutes=DAY, downlink=36))
     check_pastes()
+    check_updates()
     check_closures(ids[0])
 
 

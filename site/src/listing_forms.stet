@@ -75,6 +75,7 @@ view PasteSchedule(chosen: Str, on.close) {
   }
 
   <FormDialog title="Paste a schedule" on.close={on.close()}>
+    // allow(unchecked-edit): It only suggests a satellite, and `known` guards the passes.
     <form on.submit={await save(form)}>
       <SatelliteChoice chosen={chosen}/>
       <div>
