@@ -133,6 +133,13 @@ pub fn Opened.passes(self, db: State) -> List<NumberedPass> {
 }
 
 pub fn Opened.passes_overlapping(self, db: State, slot: Slot) -> List<NumberedPass> {
+  proved require @is_saved_in(db)
+  claim every it in result {
+    db.passes.row(it.id)?.owner == @id
+      and identical(db.pass_row(it.id), some(it.pass))
+      and it.pass.slot.overlaps(slot)
+  }
+
   @opened(db.passes_near(@id, slot)).filter(it => it.pass.slot.overlaps(slot))
 }
 

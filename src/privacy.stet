@@ -7,7 +7,7 @@ import server/backend { Now, Tx, User }
 import ../share/downtime { Plan, Times }
 import ../share/figures { Figures, Naming, Update }
 import ../share/period { Zoom }
-import ../share/slots { Outcome, Paste, Timing }
+import ../share/slots { Outcome, Paste, Slot, Timing }
 import ./access { Caller }
 import ./account
 import ./board
@@ -334,10 +334,11 @@ pub fn Twins.listing(self, id: Text, timing: Timing, is_past: Bool) -> ProofOnly
   @end_alike((db, tx) => passes.add(edit db, edit tx, id, timing, is_past))
 }
 
-pub fn Twins.pasting(self, id: Text, lines: Paste) -> ProofOnly<Bool> fails nothing {
+pub fn Twins.pasting(self, id: Text, lines: Paste, seen: List<Slot>) -> ProofOnly<Bool>
+    fails nothing {
   claim result
 
-  @end_alike((db, tx) => passes.add_many(edit db, edit tx, id, lines))
+  @end_alike((db, tx) => passes.add_many(edit db, edit tx, id, lines, seen))
 }
 
 pub fn Twins.moving(self, id: Text, change: Edit<Timing>) -> ProofOnly<Bool> fails nothing {

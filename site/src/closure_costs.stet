@@ -26,7 +26,9 @@ pub view CostList(cost: Cost, has_begun: Bool) {
         }
       </ol>
     }
-    if has_begun { <small class="muted">"Not counting passes that are over."</small> }
+    if has_begun {
+      <small class="muted">"Not counting passes that are over."</small>
+    }
   </div>
 }
 
