@@ -36,3 +36,38 @@ Each of these follows the rules as they're written, but could hurt someone.
 ### What else was tried, and held
 - **In scenes, some in Chromium:** a report, a closure and figures that change while their form is open; a satellite that's renamed, handed over or removed while it's chosen for a paste; a lost reply and then a restart; a double press on "All worked"; a filter whose last row goes; numbers in three locales; odd pasted lines, and 2,001 of them; an operator who's demoted with a dialog open, or who tries to invite again, withdraw or disable other staff; and 600 random presses.
 - **On the built server:** a visitor's calls and pages; eight pastes of 2,000 lines at once, of which just one was saved, whole; and `kill -9`, after which every pass was as saved. With 200 satellites and 86,000 passes, Chromium drew the board in 1.3 s, and a paste updated 430 passes at once.
+
+## 2027-01-09, a second review, of 3f5d2c0
+This one looked where the first didn't: years of history, accounts and mail, the data folder, and the charts in Chromium. Three more bugs were seen, of which only the first is serious. They're numbered on from those above, which weren't tried again, since no code has changed.
+
+### Bugs
+**4. Once the station has about 490,000 passes on record, staff lose the board, Passes and Closures.** That's three years of README.md's 30 satellites on every orbit, or six months of 200.
+- **Input.** On the built server, 30 satellites each have 100 passes to come, and 16,500 that are over and reported as worked, which makes 495,000 past ones. Olga, an operator, opens the board. As its clock couldn't be moved, those were 1-minute passes, 2 minutes apart, from 30 days ago to 7 days ago.
+- **Right answer.** The board, as it was given in 0.4 s with 480,000. NOTES.md has an old pass still count, and nothing gives a limit on history. Every one of those passes was accepted.
+- **What it did.** All three screens read only "Something went wrong." The board's query, and trying out a closure, get 507, "this needs more than a request's memory limit of 268435456 bytes". A restart doesn't help, and the only way to shed old passes is to remove their satellite.
+- **Nor can she paste an update.** On a satellite's own screen, which still opens by its address, each of three presses was refused with "was listed or moved since you opened this form. Press again to save over that." Nobody had moved it.
+- A representative with one satellite still got her board. With 100 satellites and only passes to come, the board worked with 472,500 and failed with 525,000.
+
+**5. Where a chart's marks are close, clicking one opens the next pass.** The dialog's title does name the pass that it opened.
+- **Input.** Tern has a pass every 100 minutes, and those that are over have no report. In Chromium, 390 pixels wide, Olga opens Tern's screen and clicks the middle of the mark for Fri 07:08.
+- **Right answer.** The 07:08 pass opens.
+- **What it did.** It opened the report form for 08:48. The middles of 55 of the 57 marks belong to another pass's button. At 1,280 pixels that's so for none on "4 days", but for 197 of 199 on "2 weeks".
+
+**6. At a chart's right edge, the readout can pair a time with another minute's backlog.** It's out by 5 minutes at most.
+- **Input.** At 00:48 on Saturday, Auk is empty, holds 100,000 GB, fills at 14,400 GB a day and has no passes. Olga points at the last pixel of its chart.
+- **Right answer.** "Tue 12 Jan 00:48 · 43,200 GB", where the chart ends, or else 43,220 GB for 00:50.
+- **What it did.** "Tue 12 Jan 00:50 · 43,200 GB".
+
+### For the owner to decide
+Each of these follows the rules as they're written, but could hurt someone.
+- **Correcting a mistyped figure may leave the forecast wrong.** Ann updates Tern's storage to 1,000 GB in place of 100, and later enters only a reading of 42 GB. She then corrects the first update to 100. The reading has its own copy of the slip, so Tern still reads "42 GB of 1,000 GB". The table shows that, but nothing tells her to correct each later update too.
+- **A disabled manager can get back in.** Max invites a second address of his own as a manager, and is then disabled. That link still works, and he signs in as a manager, under the name "Station manager". Whoever disables him has to notice the invitation in People.
+- **An operator can enable a representative whom a manager disabled.**
+- **A report on a pass that's over 30 days old can't be corrected.** One press of "All worked" on a pass of 31 days ago takes it off every list at once, with no question asked. If that was the wrong row, no screen can open it again.
+- **Staff aren't told when an invitation can't be delivered.** Inviting succeeded for an address that the mail relay refused with 550, and for `ø@example.com`, to which nothing was sent.
+
+### What else was tried, and held
+- **Accounts, on the built server with a mail relay:** inviting an address that has an account, or in other capitals; inviting again, and at a lower role; a link after its account is disabled; withdrawing someone who has accepted; a stranger's reset request for someone who's invited; 40 invitations in a row; a relay that's down until after a restart; and ADMIN_EMAIL naming a disabled manager, a representative or someone new.
+- **The data folder:** a second server on it, a log that's cut short, and a missing folder with DATA_THERE=1 were each refused at the start. It works through a link. `stet release`, `stet deploy` and backups weren't tried.
+- **In Chromium:** an "As of" with no time of day; figures such as `0.004`, `0,125` and `50%`; bad query strings; a double tap on "All worked"; a session that ends under a half-typed report; and Back after signing out. With 172,000 passes listed, Passes was drawn in 0.9 s, and a report took 0.7 s.
+- **In scenes:** Back, or a pass that begins or ends, while a question is open; shortening with a report half typed, and the reverse; and an outage under the board, a pass's dialog and a closure's trial.
