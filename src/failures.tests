@@ -1,6 +1,7 @@
 // Reporting a closure's passes as failed, in the week that closures.tests sets up.
 import calls { ExportCall }
 import test_tabs { css }
+import server/saved_state
 import server/scenarios { TestClient, wait }
 import ../share/downtime { Plan }
 import ../share/minutes { clock_text, day }
@@ -8,6 +9,7 @@ import ./closed_passes { figures_of }
 import ./closures { Week, changing, monday, plan_for, removing, storm, week }
 import ./main { play }
 import ./passes { pass_row, reporting, timing }
+import ./roles { Role }
 import ./schedule
 import ./shortening { shortening }
 
@@ -24,6 +26,12 @@ pub fn failing(operator: TestClient, id: Str) -> ExportCall<Int> {
 
 fn offered_times(operator: TestClient, id: Str) -> List<Text> {
   offered_to(operator, id).passes.map(it => clock_text(it.slot.start)).sorted()
+}
+
+// How many passes an operator would be offered, with no server.
+pub fn count_taken(db: State, downtime: Downtime, now: Moment) -> Int {
+  olga = access.writer(saved_state.fake_tx("olga", now, Role.operator.rank()))
+  passes_taken(db, olga, downtime, minute_of(now)).size
 }
 
 pub fn reports(at: Week) -> List<Text> {

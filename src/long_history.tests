@@ -1,0 +1,77 @@
+// A request has 256 MiB. These give each screen's query a small part of that, and more passes than
+// would fit in it.
+import calls
+import error
+import tasks
+import server/backend { Now }
+import server/private_rows { Private }
+import ../share/downtime { Downtime }
+import ../share/minutes { day, hour }
+import ./access
+import ./board
+import ./closures
+import ./costs
+import ./detail
+import ./failures { count_taken }
+import ./forecast { pass_at }
+import ./passes { nine_o_clock }
+import ./records { Closure }
+import ./schedule
+import ./state { State, satellite_of }
+
+fn moment() -> Now { Now(Moment.epoch() + 1m * nine_o_clock()) }
+
+fn storm() -> Downtime {
+  Downtime { start: nine_o_clock(), end: nine_o_clock() + day }
+}
+
+// Ann's satellites are numbered from 0. The first has a pass in an hour, which a storm takes.
+fn station_of(satellites: Int) -> State {
+  var db = State {}
+  for i in 0..satellites { db.satellites.insert("{i}", satellite_of("ann")) }
+  db.passes.insert("next", Private("0", pass_at(nine_o_clock() + hour, 10).pass))
+  db.closures.insert("storm", Closure { downtime: storm(), reason: "High wind", saver_id: "olga" })
+  db
+}
+
+fn within_a_megabyte(query: concurrent fn() -> Bool fails calls.CallError | error.Error) -> Bool {
+  tasks.isolated(limits: tasks.Limits { memory: 1 << 20 }, query) catch _ { false }
+}
+
+fn check_fleet_queries(db: State) {
+  (ann, now) = (backend.fake_user("ann"), moment())
+  expect within_a_megabyte(() => board.ranking(ann, db, now).standings.size == db.satellites.size())
+  expect within_a_megabyte(() => closures.list(ann, db, now)[0].cost?.tolls.size == 1)
+  expect within_a_megabyte(() => costs.saved_cost(db, access.caller(ann), "storm", now).total > 0)
+}
+
+type FleetSize = Int where 1 <= it <= 30
+
+test "no query holds the old, reported passes, however many satellites share them" (
+  satellites: FleetSize,
+) {
+  set_time_limit(2m)
+  var db = station_of(satellites)
+  for i in 0..12_000 {
+    start = nine_o_clock() - 31 * day - i * 100
+    db.passes.insert("{i}", Private("{i % satellites}", pass_at(start, 10, i % 11).pass))
+  }
+
+  check_fleet_queries(db)
+  (ann, now) = (backend.fake_user("ann"), moment())
+  expect within_a_megabyte(() => schedule.list(ann, db, now).size == 1)
+  expect within_a_megabyte(() => schedule.one(ann, db, now, "0")?.outcome?.worked == 0)
+  expect within_a_megabyte(() => detail.of(ann, db, now, "0", :weeks, "next").what_if is not none)
+  expect within_a_megabyte(() => count_taken(db, storm(), now + 24h) == 1)
+}
+
+test "the board and the closures hold only one satellite's passes at a time" {
+  set_time_limit(2m)
+  var db = station_of(30)
+  for i in 0..12_000 {
+    start = nine_o_clock() + 4 * day + i / 30 * 50
+    db.passes.insert("{i}", Private("{i % 30}", pass_at(start, 1).pass))
+  }
+
+  check_fleet_queries(db)
+}
