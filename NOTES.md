@@ -30,6 +30,7 @@ Apart from a manager who's named when the server starts, nobody gets an account 
 - Whatever doesn't fit is counted as lost, and nothing else is.
 - A past pass that nobody has reported on delivered nothing, and is marked.
 - A reported pass delivered just the minutes that worked.
+- Every pass counts in the forecast, however old it is.
 - The forecast never counts on a closed minute, unless a report says that it worked.
 - A pass that still has a minute to count on is marked "can't miss" exactly when missing it, and no other, would lose more data.
 - Shortening a pass never lowers any backlog or loss.
@@ -69,6 +70,7 @@ Apart from a manager who's named when the server starts, nobody gets an account 
 - Shortening can't be undone, so it's confirmed first, with the old and the new end. The start and any report stay as they are, and every rule then goes by the new length.
 - A shortened pass's rows and dialog say how long it was when it began, and who last shortened it. Its satellite's representative sees that too. Moving a pass before it begins leaves no such remark.
 - A pass that has a report or was shortened counts as begun, even if the server's clock is set back.
+- Passes lists up to 350,000 passes. With more, it says that there are too many, and each satellite's own screen still lists its own.
 - A reported pass is listed for 30 days, and still counts after that. An unreported one is listed until someone reports on it.
 - The board charts the past day and the next three. Of two satellites that overflow in the same minute, the one that stands to lose more comes first.
 - A chart shows the backlog under the pointer. With the focus on it, the arrow keys move by an hour, or with Shift by ten minutes.

@@ -50,7 +50,7 @@ def serve(passes, check):
         }
         lines = "".join(f"{name} {' '.join(map(str, it))}\n" for name, its in passes.items() for it in its)
         subprocess.run([PROJECT / "tmp/seed"], input=lines.encode(), env=settings, check=True)
-        began, server = time.monotonic(), subprocess.Popen([PROJECT / "tmp/main"], env=settings)
+        began, server = time.monotonic(), subprocess.Popen([PROJECT / "tmp/main"], env=settings, stdout=subprocess.DEVNULL)
         try:
             while server.poll() is None and time.monotonic() < began + 600:
                 try:

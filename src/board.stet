@@ -10,7 +10,7 @@ import ./curve { Point, curve, is_chart }
 import ./forecast { Outlook }
 import ./model { Replay }
 import ./state { Closures, Names, State }
-import ./tracking { PassRow, Tracked, has_row, is_saved_replay, is_unreported, track_fleet }
+import ./tracking { PassRow, Tracked, has_row, is_saved_replay, is_unreported, track }
 
 // `listed_until` is the end of its last pass. `passes` has those in the period, any others that
 // have no report, and the next that can't be missed.
@@ -59,8 +59,8 @@ export query ranking(user: User, db: State, now: Now) -> Board {
   }
 
   period = Zoom.days.around(minute_of(now))
-  fleet = track_fleet(db, access.caller(user), now)
-  standings = ranked(fleet.map(tracked => standing(db.names, tracked, period)))
+  fleet = access.fleet(db, access.caller(user))
+  standings = ranked(fleet.map(it => standing(db.names, track(db, it, now), period)))
   Board { period, standings, closures: notices(db.closures, period) }
 }
 

@@ -7,11 +7,10 @@ import ../share/minutes { Minute, day, minute_of }
 import ../share/wording { amount_text }
 import ./access
 import ./account
-import ./costs { Cost, cost_of, is_fleet_under, saved_cost }
+import ./costs { Cost, saved_cost, saved_costs }
 import ./passes { hides_nothing }
 import ./records { Closure, max_closures }
-import ./state { Closures, Names, State, downtimes }
-import ./tracking { Tracked, track_fleet }
+import ./state { Closures, State }
 
 // `saver` is the name of whoever last saved it. `cost` covers the satellites that the caller may
 // see, and is none once the closure has ended.
@@ -35,39 +34,19 @@ export query list(user: User, db: State, now: Now) -> List<ClosureRow> {
     }
   }
 
-  caller = access.caller(user)
-  fleet = track_fleet(db, caller, now)
-  found = rows(db.names, db.closures, fleet, minute_of(now))
-  prove every row in found {
-    if row.cost is some(cost) { cost.is_true_in(db, caller, row.id, now) }
-  } by {
-    if row.cost is some(known) {
-      costs.is_true_of_saved(known, fleet, db, caller, row.id, now)
-    }
-  }
-
-  found
-}
-
-fn rows(names: Names, closures: Closures, fleet: [Tracked], now: Minute) -> List<ClosureRow> {
-  proved require is_fleet_under(fleet, closures)
-  claim every row in result {
-    closures.row(row.id)?.downtime == row.downtime and match row.cost {
-      some(cost) => cost.is_true_of(fleet, closures, row.id)
-      none => row.downtime.end <= now
-    }
-  }
-
-  closures.all()
-    .to_list()
-    .filter(((_, it)) => not it.downtime.has_ended(now - 30 * day))
+  clock = minute_of(now)
+  listed =
+    db.closures.all().to_list().filter(((_, it)) => not it.downtime.has_ended(clock - 30 * day))
+  open_ids = listed.filter(((_, it)) => not it.downtime.has_ended(clock)).map(((id, _)) => id)
+  costs = saved_costs(db, access.caller(user), open_ids, now)
+  listed
     .map(((id, it)) => ClosureRow {
       id,
       downtime: it.downtime,
       reason: it.reason,
-      saver: account.name_of(names, it.saver_id),
-      has_begun: it.downtime.start <= now,
-      cost: if it.downtime.has_ended(now) { none } else { cost_of(fleet, closures, id) },
+      saver: account.name_of(db.names, it.saver_id),
+      has_begun: it.downtime.start <= clock,
+      cost: open_ids.find(id).map(at => costs[at]),
     })
     .sorted_by(row => row.downtime.start)
 }

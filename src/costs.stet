@@ -7,7 +7,7 @@ import ./model { Replay, covers }
 import ./records { Downtimes }
 import ./state { Closures, State, are_downtimes, downtimes }
 import ./timeline { Timeline }
-import ./tracking { Tracked, is_fleet, is_saved_replay, track_fleet }
+import ./tracking { Tracked, is_saved_replay, track }
 
 // What it costs one satellite, and when that next overflows with it.
 pub data Toll { key satellite_id: Text, satellite: Text, amount: Grains, overflows_at: Int? }
@@ -66,71 +66,34 @@ pub spec fn Cost.is_tidy(self) -> Bool {
     }
 }
 
-pub spec fn Cost.is_true_of(self, fleet: [Tracked], closures: Closures, id: Str) -> Bool {
-  opaque
-
-  others = downtimes(closures, except: id)
-  (every it in @tolls {
-    any tracked in fleet { it.is_on(tracked, others) }
-  })
-    and (every tracked in fleet {
-      any it: Toll {
-        it.is_on(tracked, others) and (it.amount == 0 or @tolls.has(it))
-      }
-    })
-    and @is_tidy()
-}
-
-spec fn Toll.is_on(self, tracked: Tracked, others: Downtimes) -> Bool {
-  @satellite_id == tracked.satellite.id and @is_true_of(tracked.replay(), others)
-}
-
-// Each satellite comes once, and was tracked with these closures.
-pub spec fn is_fleet_under(fleet: [Tracked], closures: Closures) -> Bool {
-  (every it in fleet {
-    it.is_whole()
-      and identical(it.replay().entries, it.satellite.saved.entries[..])
-      and it.replay().link.missed is none
-      and are_downtimes(it.closed, closures, none)
-  })
-    and every j in 0..fleet.size {
-      every i in 0..j { fleet[i].satellite.id != fleet[j].satellite.id }
-    }
-}
-
-pub proof fn is_true_of_saved(
-  cost: Cost,
-  fleet: [Tracked],
-  db: State,
-  asking: Caller,
-  id: Str,
-  now: Moment,
-) {
-  require is_fleet(fleet, db, asking, now)
-  require cost.is_true_of(fleet, db.closures, id)
-  claim cost.is_true_in(db, asking, id, now)
-}
-
 pub fn saved_cost(db: State, asking: Caller, id: Str, now: Moment) -> Cost {
   claim result.is_true_in(db, asking, id, now)
 
-  fleet = track_fleet(db, asking, now)
-  cost = cost_of(fleet, db.closures, id)
-  proof is_true_of_saved(cost, fleet, db, asking, id, now)
-  cost
+  saved_costs(db, asking, [Text(id)], now)[0]
+}
+
+// Gives the cost of each of these closures, and tracks each satellite just once.
+pub fn saved_costs(db: State, asking: Caller, ids: [Text], now: Moment) -> List<Cost> {
+  claim result.size == ids.size
+  claim every i, cost in result { cost.is_true_in(db, asking, ids[i], now) }
+
+  by_satellite = access.fleet(db, asking).map(it => tolls_on(track(db, it, now), db.closures, ids))
+  List.filled_by(ids.size, i => summed(by_satellite.map(tolls => tolls[i])))
+}
+
+fn summed(all: [Toll]) -> Cost {
+  tolls = all.filter(it => it.amount > 0).sorted_by(it => (-it.amount, it.satellite[..]))
+  Cost { total: tolls.sum(it => it.amount), tolls }
 }
 
 // This gets the closures and not the store, so it has no way to another satellite.
-pub fn cost_of(fleet: [Tracked], closures: Closures, id: Str) -> Cost {
-  proved require is_fleet_under(fleet, closures)
-  claim result.is_true_of(fleet, closures, id)
+fn tolls_on(tracked: Tracked, closures: Closures, ids: [Text]) -> List<Toll> {
+  proved require tracked.is_whole()
+    and identical(tracked.replay().entries, tracked.satellite.saved.entries[..])
+  proved require tracked.replay().link.missed is none
+    and are_downtimes(tracked.closed, closures, none)
 
-  others = downtimes(closures, except: id)
-  tolls = fleet
-    .map(tracked => toll_on(tracked, others))
-    .filter(it => it.amount > 0)
-    .sorted_by(it => (-it.amount, it.satellite[..]))
-  Cost { total: tolls.sum(it => it.amount), tolls }
+  ids.map(id => toll_on(tracked, downtimes(closures, except: id)))
 }
 
 fn toll_on(tracked: Tracked, others: Downtimes) -> Toll {

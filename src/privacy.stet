@@ -8,7 +8,7 @@ import ../share/downtime { Plan, Times }
 import ../share/figures { Figures, Naming, Update }
 import ../share/period { Zoom }
 import ../share/slots { Outcome, Paste, Slot, Timing }
-import ./access { Caller }
+import ./access { Caller, Opened }
 import ./account
 import ./board
 import ./closures
@@ -22,7 +22,7 @@ import ./sample
 import ./satellites { Listed, NewSatellite }
 import ./schedule
 import ./state { State }
-import ./tracking { Tracked, is_fleet, track, track_fleet }
+import ./tracking { Tracked, track }
 
 // Everything of this person's that's in one store is in the other, just the same.
 spec fn has_all_of(one: State, other: State, user_id: Str) -> Bool {
@@ -141,27 +141,20 @@ pub fn detail_tells_nothing(
   proof_only(identical(first, second))
 }
 
-proof fn same_fleets(
-  one: State,
-  other: State,
-  caller: Caller,
-  now: Moment,
-  xs: [Tracked],
-  ys: [Tracked],
-) {
-  require not caller.is_staff() and look_alike(one, other, caller.id)
-  require is_fleet(xs, one, caller, now) and is_fleet(ys, other, caller, now)
-  claim identical(xs, ys)
+fn track_both(one: State, other: State, caller: Caller, now: Moment) -> List<Opened> {
+  proved require not caller.is_staff() and look_alike(one, other, caller.id)
+  claim identical(result, access.fleet(one, caller))
+    and identical(result, access.fleet(other, caller))
+  claim every it in result { identical(track(one, it, now), track(other, it, now)) }
 
-  prove every x in xs {
-    every y in ys {
-      if x.satellite.id == y.satellite.id { identical(x, y) }
-    }
-  } by {
-    same_tracked(one, other, caller.id, now, x, y)
+  (xs, ys) = (access.fleet(one, caller), access.fleet(other, caller))
+  proof same_members_sorted(xs, ys, (x, y) => x.id < y.id)
+  for it in xs {
+    (x, y) = (track(one, it, now), track(other, it, now))
+    proof same_tracked(one, other, caller.id, now, x, y)
   }
 
-  same_members_sorted(xs, ys, (x, y) => x.satellite.id < y.satellite.id)
+  xs
 }
 
 pub fn board_and_schedule_tell_nothing(
@@ -173,10 +166,7 @@ pub fn board_and_schedule_tell_nothing(
   proved require user.role == 0 and look_alike(one, other, user.id)
   claim result
 
-  caller = access.caller(user)
-  (xs, ys) = (track_fleet(one, caller, now), track_fleet(other, caller, now))
-  proof same_fleets(one, other, caller, now, xs, ys)
-
+  _ = track_both(one, other, access.caller(user), now)
   first = (answer(() => board.ranking(user, one, now)), answer(() => schedule.list(user, one, now)))
   second =
     (answer(() => board.ranking(user, other, now)), answer(() => schedule.list(user, other, now)))
@@ -188,10 +178,7 @@ pub fn closures_tell_nothing(one: State, other: State, user: User, now: Now) -> 
   proved require user.role == 0 and look_alike(one, other, user.id)
   claim result
 
-  caller = access.caller(user)
-  (xs, ys) = (track_fleet(one, caller, now), track_fleet(other, caller, now))
-  proof same_fleets(one, other, caller, now, xs, ys)
-
+  _ = track_both(one, other, access.caller(user), now)
   first = answer(() => closures.list(user, one, now))
   second = answer(() => closures.list(user, other, now))
   proof_only(identical(first, second))

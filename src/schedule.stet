@@ -1,10 +1,11 @@
 // The passes of every satellite that the caller may see.
+import calls
 import server/backend { Now, User }
 import ../share/minutes { day, minute_of }
-import ./access
+import ./access { Opened }
 import ./model { Replay }
 import ./state { Names, State }
-import ./tracking { Tracked, has_row, is_saved_replay, track, track_fleet }
+import ./tracking { Tracked, has_row, is_saved_replay, track }
 
 pub type PassRow = tracking.PassRow
 
@@ -22,32 +23,41 @@ spec fn is_open(db: State, user: User, id: Str) -> Bool {
   access.caller(user).may_see(db, row.owner) and pass.report is none
 }
 
-export query list(user: User, db: State, now: Now) -> List<PassRow> {
-  claim succeeds and every row in result { is_right(row, user, db, now) }
-  claim succeeds and every id: Text {
-    if is_open(db, user, id) {
-      any row in result { row.id == id }
-    }
-  }
+// Much more than this wouldn't fit in a request's memory.
+const max_listed = 350_000
 
-  merged_rows(db.names, track_fleet(db, access.caller(user), now))
+spec fn rows_of(fleet: [Opened], db: State, now: Now) -> [PassRow] {
+  require every it in fleet { it.is_saved_in(db) }
+
+  fleet.flat_map(it => recent_rows(db.names, track(db, it, now)))
 }
 
-fn merged_rows(names: Names, fleet: [Tracked]) -> List<PassRow> {
-  proved require every tracked in fleet { tracked.is_whole() }
-  claim every row in result {
-    any tracked in fleet {
-      row.satellite_id == tracked.satellite.id and row.is_true_of(tracked.replay())
+export query list(user: User, db: State, now: Now) -> List<PassRow> {
+  claim succeeds == (rows_of(access.fleet(db, access.caller(user)), db, now).size <= max_listed)
+  claim if succeeds {
+    every row in result { is_right(row, user, db, now) }
+  }
+
+  claim if succeeds {
+    every id: Text {
+      if is_open(db, user, id) {
+        any row in result { row.id == id }
+      }
     }
   }
 
-  claim every tracked in fleet {
-    every it in tracked.passes {
-      if it.pass.report is none { has_row(result, it) }
+  var rows = List<PassRow>()
+  for satellite in access.fleet(db, access.caller(user)) {
+    rows.append(recent_rows(db.names, track(db, satellite, now)))
+    if rows.size > max_listed {
+      fail calls.invalid(
+        "There are too many passes to list them all here. Each satellite's own screen has its passes."
+      )
     }
   }
 
-  fleet.flat_map(tracked => recent_rows(names, tracked)).sorted_by(row => row.slot.start)
+  rows.sort_by(row => row.slot.start)
+  rows
 }
 
 // A pass without a report is listed however old it is, and one with a report for 30 days.

@@ -4,7 +4,7 @@ import time
 import ../share/amounts { Grains }
 import ../share/minutes { date_of, minute_of }
 import ../share/slots { Outcome, PassLength, Slot, Stage }
-import ./access { Caller, Opened }
+import ./access { Opened }
 import ./account
 import ./forecast { Forecast }
 import ./model { Replay, are_apart, have_own_ids, replay_of }
@@ -60,6 +60,8 @@ pub spec fn Tracked.is_tracked_in(self, db: State, now: Moment) -> Bool {
     and identical(some(@forecast), forecast_of(@satellite.saved, @passes, @closed, now))
 }
 
+// A whole fleet's passes needn't fit in a request's memory, so track one satellite at a time, and
+// keep just what's shown of it.
 pub fn track(db: State, take satellite: Opened, now: Moment) -> Tracked {
   proved require satellite.is_saved_in(db)
   claim identical(result.satellite, old satellite) and result.is_tracked_in(db, now)
@@ -67,27 +69,6 @@ pub fn track(db: State, take satellite: Opened, now: Moment) -> Tracked {
   (passes, closed) = (satellite.passes(db), downtimes(db.closures))
   forecast = Forecast(satellite.saved, passes, closed, minute_of(now))
   Tracked { satellite, passes, closed, forecast }
-}
-
-// It has each satellite that the caller may see, once, and no other.
-pub spec fn is_fleet(fleet: [Tracked], db: State, asking: Caller, now: Moment) -> Bool {
-  (every it in fleet {
-    it.is_tracked_in(db, now) and asking.may_see(db, it.satellite.id)
-  })
-    and (every id: Text {
-      if asking.may_see(db, id) {
-        any it in fleet { it.satellite.id == id }
-      }
-    })
-    and every j in 0..fleet.size {
-      every i in 0..j { fleet[i].satellite.id < fleet[j].satellite.id }
-    }
-}
-
-pub fn track_fleet(db: State, asking: Caller, now: Moment) -> List<Tracked> {
-  claim is_fleet(result, db, asking, now)
-
-  access.fleet(db, asking).map(satellite => track(db, satellite, now))
 }
 
 // How long a pass was when it began, and the name of whoever last shortened it.
