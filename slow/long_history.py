@@ -50,7 +50,7 @@ def serve(passes, check):
         }
         lines = "".join(f"{name} {' '.join(map(str, it))}\n" for name, its in passes.items() for it in its)
         subprocess.run([PROJECT / "tmp/seed"], input=lines.encode(), env=settings, check=True)
-        began, server = time.monotonic(), subprocess.Popen([PROJECT / "tmp/main"], env=settings, stdout=subprocess.DEVNULL)
+        began, server = time.monotonic(), subprocess.Popen([PROJECT / "tmp/main"], env=settings, stderr=subprocess.DEVNULL)
         try:
             while server.poll() is None and time.monotonic() < began + 600:
                 try:
@@ -135,6 +135,7 @@ def history(counts, spacing):
 
 CASES = {
     "thirty": lambda: serve(history([33_343] + [33_333] * 29, spacing=100), check_history),
+    "one": lambda: serve(history([1_000_000] + [0] * 29, spacing=20), check_history),
     "to-come": lambda: serve({f"S{n}": [(NOW + 120 + 2 * i, 1) for i in range(18_000)] for n in range(30)}, check_schedule),
 }
 

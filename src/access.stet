@@ -4,6 +4,7 @@ import calls
 import server/backend { Tx, User }
 import server/private_rows { Private, Reader }
 import ../share/slots { Slot }
+import ./past { History }
 import ./records { Closure, NumberedPass, Pass, Satellite }
 import ./roles { Role }
 import ./state { State }
@@ -124,12 +125,30 @@ pub fn Opened.save(self, edit db: State, take changed: Satellite) {
 
 // ## Passes
 
-// In the order of their times.
-pub fn Opened.passes(self, db: State) -> List<NumberedPass> {
+// All of its passes, of which those that start before the minute `since` are summed up.
+pub fn Opened.history(self, db: State, since: Int) -> History {
   proved require @is_saved_in(db)
-  claim db.has_just_passes(@id, result)
+  claim result.is_split_at(since, @saved.entries) and db.has_just_passes(@id, result.all())
 
-  @opened(db.passes.all_by(it => it.start).under(@id).to_list())
+  var history = History {}
+  for row in db.passes.all_by(it => it.start).under(@id) {
+    invariant history.is_split_at(since, @saved.entries)
+    invariant every it in history.all() {
+      db.passes.row(it.id)?.owner == @id and identical(db.pass_row(it.id), some(it.pass))
+    }
+
+    invariant every id: Text {
+      if db.passes.row(id)?.owner == @id {
+        _rest.rows_left().has(id) or any it in history.all() { it.id == id }
+      }
+    }
+
+    stored = row.value()
+    pass = stored.read(@pass_reader) else panic("it's this satellite's")
+    history.add(NumberedPass { id: row.key(), pass }, since, @saved.entries)
+  }
+
+  history
 }
 
 pub fn Opened.passes_overlapping(self, db: State, slot: Slot) -> List<NumberedPass> {

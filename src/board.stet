@@ -4,7 +4,7 @@ import ../share/downtime { Downtime, Reason }
 import ../share/figures { Naming }
 import ../share/minutes { minute_of }
 import ../share/period { Period, Zoom }
-import ./access
+import ./access { Opened }
 import ./account
 import ./curve { Point, curve, is_chart }
 import ./forecast { Outlook }
@@ -12,8 +12,8 @@ import ./model { Replay }
 import ./state { Closures, Names, State }
 import ./tracking { PassRow, Tracked, has_row, is_saved_replay, is_unreported, track }
 
-// `listed_until` is the end of its last pass. `passes` has those in the period, any others that
-// have no report, and the next that can't be missed.
+// `listed_until` is the end of its last pass, unless that's over 30 days old. `passes` has those in
+// the period, any others that have no report, and the next that can't be missed.
 pub data Standing {
   key id: Text,
   naming: Naming,
@@ -59,9 +59,25 @@ export query ranking(user: User, db: State, now: Now) -> Board {
   }
 
   period = Zoom.days.around(minute_of(now))
-  fleet = access.fleet(db, access.caller(user))
-  standings = ranked(fleet.map(it => standing(db.names, track(db, it, now), period)))
+  standings = ranked(standings_of(db, access.fleet(db, access.caller(user)), now))
   Board { period, standings, closures: notices(db.closures, period) }
+}
+
+pub fn standings_of(db: State, fleet: [Opened], now: Moment) -> List<Standing> {
+  spec period = Zoom.days.around(minute_of(now))
+  proved require every it in fleet { it.is_saved_in(db) }
+  claim result.size == fleet.size
+  claim every i, it in result {
+    identical(it, standing(db.names, track(db, fleet[i], now), period))
+  }
+
+  claim every i, it in result {
+    it.id == fleet[i].id and any replay: Replay {
+      is_saved_replay(replay, db, it.id, minute_of(now)) and it.is_true_of(replay, period)
+    }
+  }
+
+  fleet.map(it => standing(db.names, track(db, it, now), Zoom.days.around(minute_of(now))))
 }
 
 // The closures that cover any minute of the period, in the order of their times.
@@ -75,6 +91,7 @@ pub fn notices(closures: Closures, period: Period) -> List<Notice> {
 
 pub fn standing(names: Names, tracked: Tracked, period: Period) -> Standing {
   proved require tracked.is_whole()
+  proved require tracked.past.gauge.minute <= max(0, period.from)
     and period.from <= period.now <= period.to < tracked.forecast.timeline.until
   claim result.id == tracked.satellite.id and result.is_true_of(tracked.replay(), period)
 

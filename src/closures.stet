@@ -34,21 +34,25 @@ export query list(user: User, db: State, now: Now) -> List<ClosureRow> {
     }
   }
 
-  clock = minute_of(now)
-  listed =
-    db.closures.all().to_list().filter(((_, it)) => not it.downtime.has_ended(clock - 30 * day))
-  open_ids = listed.filter(((_, it)) => not it.downtime.has_ended(clock)).map(((id, _)) => id)
-  costs = saved_costs(db, access.caller(user), open_ids, now)
-  listed
+  open = open_ids(db.closures, minute_of(now))
+  costs = saved_costs(db, access.caller(user), open, now)
+  db.closures.all()
+    .to_list()
+    .filter(((_, it)) => not it.downtime.has_ended(minute_of(now) - 30 * day))
     .map(((id, it)) => ClosureRow {
       id,
       downtime: it.downtime,
       reason: it.reason,
       saver: account.name_of(db.names, it.saver_id),
-      has_begun: it.downtime.start <= clock,
-      cost: open_ids.find(id).map(at => costs[at]),
+      has_begun: it.downtime.start <= minute_of(now),
+      cost: open.find(id).map(at => costs[at]),
     })
     .sorted_by(row => row.downtime.start)
+}
+
+// Those that have yet to end.
+pub fn open_ids(closures: Closures, now: Minute) -> List<Text> {
+  closures.all().to_list().filter(((_, it)) => not it.downtime.has_ended(now)).map(((id, _)) => id)
 }
 
 pub type Trial = costs(cost: Cost, has_begun: Bool) | refused(reason: Text)

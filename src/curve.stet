@@ -17,7 +17,7 @@ pub spec fn is_chart(points: [Point], replay: Replay, from: Int, to: Int) -> Boo
 // Straight lines between these are exact at every whole minute. Two points share a minute where an
 // entry changed storage at a stroke. There are none from before the satellite's first entry.
 pub fn curve(timeline: Timeline, from: Int, to: Int) -> List<Point> {
-  proved require from <= to
+  proved require timeline.since <= max(0, from) and from <= to
   claim if to < timeline.until { is_chart(result, timeline.replay, from, to) }
 
   var points = List<Point>()

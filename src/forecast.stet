@@ -6,6 +6,7 @@ import ../share/amounts { Grains }
 import ../share/figures { Figures }
 import ../share/minutes { Minute, day }
 import ./model { Held, Link, Replay, are_apart, have_own_ids, held_in, replay_of }
+import ./past { Past }
 import ./records { Downtimes, NumberedPass, Satellite }
 import ./stakes { loss, loss_missing, stakes }
 import ./storage { Flow }
@@ -25,7 +26,7 @@ pub type Forecast {
   pub readonly timeline: Timeline,
   pub readonly stakes: Map<Text, Grains>,
 }
-  claim @timeline.replay.latest().from <= @now and @now == @timeline.replay.link.now
+  claim @timeline.latest_from() <= @now and @now == @timeline.replay.link.now
   claim @now + 365 * day <= @timeline.until and @horizon < @timeline.until
   claim @horizon == @timeline.replay.link.horizon() and are_apart(@timeline.replay.link.passes)
   // A pass is marked exactly when missing it, and no other, would lose more data.
@@ -38,20 +39,47 @@ pub spec fn are_stakes(found: Map<Text, Grains>, replay: Replay, horizon: Int) -
     and every it in replay.link.passes { found.get(it.id) == replay.stake_in(it, horizon) }
 }
 
-// `passes` are in the order of their times.
+// `passes` are in the order of their times, and follow those that `past` sums up.
 pub fn Forecast.new(
   satellite: Satellite,
   passes: [NumberedPass],
   closed: Downtimes,
   clock: Minute,
+  past: Past = Past.empty(),
 ) -> Forecast {
-  require follow_each_other(passes)
-  claim identical(result.timeline.replay, replay_of(satellite.entries, passes, closed, clock))
+  proved require are_apart(passes) and past.leads_to(satellite.entries, passes, clock)
+  claim identical(
+    result.timeline.replay,
+    replay_of(satellite.entries, past.passes + passes, closed, clock),
+  )
+  claim result.timeline.since == past.gauge.minute
 
   // The latest entry is only ahead of the clock if that has been set back.
   now = max(clock, satellite.latest().from)
   horizon = max(now + look_ahead, (passes.last()?.pass.slot.end() else 0) + day)
-  timeline = Timeline(satellite, passes, closed, now, max(horizon + 1, now + furthest))
+  timeline = Timeline(satellite, passes, closed, now, max(horizon + 1, now + furthest), past)
+  found = stakes_of(satellite, passes, closed, past, timeline, now, horizon)
+  Forecast { now, horizon, stakes: found, timeline }
+}
+
+// `timeline` is the one that was made from the rest.
+fn stakes_of(
+  satellite: Satellite,
+  passes: [NumberedPass],
+  closed: Downtimes,
+  past: Past,
+  timeline: Timeline,
+  now: Minute,
+  horizon: Int,
+) -> Map<Text, Grains> {
+  spec replay = timeline.replay
+  proved require identical(replay, replay_of(satellite.entries, past.passes + passes, closed, now))
+  proved require are_apart(passes) and past.leads_to(satellite.entries, passes, now)
+  proved require timeline.latest_from() <= now
+    and horizon == replay.link.horizon()
+    and horizon < timeline.until
+  claim if have_own_ids(replay.link.passes) { are_stakes(result, replay, horizon) }
+
   var found = passes_at_stake(timeline, now, horizon)
 
   // If figures were entered during the pass that's under way, the spans ahead only have the rest of
@@ -62,12 +90,12 @@ pub fn Forecast.new(
   })
 
   if split is some(it) {
-    cost = lost_without(satellite, passes, closed, it.id, now, horizon)
+    cost = lost_without(satellite, passes, closed, it.id, now, horizon, past)
       - timeline.storage_at(horizon).lost
     if cost > 0 { found[it.id] = cost } else { _ = found.swap_remove(it.id) }
   }
 
-  Forecast { now, horizon, stakes: found, timeline }
+  found
 }
 
 // All that's lost by `horizon` if the pass `id` sends nothing.
@@ -78,36 +106,32 @@ fn lost_without(
   id: Text,
   now: Minute,
   horizon: Int,
+  past: Past,
 ) -> Grains {
   spec missing = Replay {
     entries: satellite.entries,
-    link: Link { passes, closed, now, missed: id },
+    link: Link { passes: past.passes + passes, closed, now, missed: id },
   }
 
-  proved require are_apart(passes) and satellite.latest().from <= horizon
-  claim result == missing.at(horizon).lost
+  proved require are_apart(passes) and satellite.latest().from <= now <= horizon
+  proved require past.leads_to(satellite.entries, passes, now)
+  claim if every it in past.passes { it.id != id } { result == missing.at(horizon).lost }
 
   others = passes.filter(it => it.id != id)
-  without = Timeline(satellite, others, closed, now, horizon + 1)
-  proof missing_is_unlisted(missing, without.replay.link, horizon)
-  without.storage_at(horizon).lost
-}
-
-// The store keeps a satellite's passes apart, and its index keeps them in order.
-fn follow_each_other(passes: [NumberedPass]) -> Bool {
-  claim result == are_apart(passes)
-
-  for i in 1..passes.size {
-    if passes[i].pass.slot.start < passes[i - 1].pass.slot.end() { return false }
+  without = Timeline(satellite, others, closed, now, horizon + 1, past)
+  prove if every it in past.passes { it.id != id } {
+    missing.at(horizon) == without.replay.at(horizon)
+  } by {
+    missing_is_unlisted(missing, without.replay.link, horizon)
   }
 
-  true
+  without.storage_at(horizon).lost
 }
 
 // This is right for every pass but one that's split by the latest entry.
 fn passes_at_stake(timeline: Timeline, now: Int, horizon: Int) -> Map<Text, Grains> {
   spec replay = timeline.replay
-  proved require replay.latest().from <= now
+  proved require timeline.latest_from() <= now
     and now == replay.link.now
     and replay.link.missed is none
   proved require are_apart(replay.link.passes)

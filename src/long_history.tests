@@ -11,9 +11,10 @@ import ./access
 import ./board
 import ./closures
 import ./costs
+import ./curve
 import ./detail
 import ./failures { count_taken }
-import ./forecast { pass_at }
+import ./forecast { DrawnEntry, DrawnPass, History, Orbit, history, long_history, pass_at, replay }
 import ./passes { nine_o_clock }
 import ./records { Closure }
 import ./schedule
@@ -25,11 +26,12 @@ fn storm() -> Downtime {
   Downtime { start: nine_o_clock(), end: nine_o_clock() + day }
 }
 
-// Ann's satellites are numbered from 0. The first has a pass in an hour, which a storm takes.
+// Ann's satellites are numbered from 0. The first has two passes, and a storm takes one.
 fn station_of(satellites: Int) -> State {
   var db = State {}
   for i in 0..satellites { db.satellites.insert("{i}", satellite_of("ann")) }
-  db.passes.insert("next", Private("0", pass_at(nine_o_clock() + hour, 10).pass))
+  db.passes.insert("taken", Private("0", pass_at(nine_o_clock() + hour, 10).pass))
+  db.passes.insert("next", Private("0", pass_at(nine_o_clock() + 2 * day, 10).pass))
   db.closures.insert("storm", Closure { downtime: storm(), reason: "High wind", saver_id: "olga" })
   db
 }
@@ -59,7 +61,7 @@ test "no query holds the old, reported passes, however many satellites share the
 
   check_fleet_queries(db)
   (ann, now) = (backend.fake_user("ann"), moment())
-  expect within_a_megabyte(() => schedule.list(ann, db, now).size == 1)
+  expect within_a_megabyte(() => schedule.list(ann, db, now).size == 2)
   expect within_a_megabyte(() => schedule.one(ann, db, now, "0")?.outcome?.worked == 0)
   expect within_a_megabyte(() => detail.of(ann, db, now, "0", :weeks, "next").what_if is not none)
   expect within_a_megabyte(() => count_taken(db, storm(), now + 24h) == 1)
@@ -74,4 +76,47 @@ test "the board and the closures hold only one satellite's passes at a time" {
   }
 
   check_fleet_queries(db)
+}
+
+// ## Every pass counts
+
+// The board is as if the whole history had been replayed, and has every pass with no report.
+fn expect_all_counted(given: History) {
+  var db = State {}
+  db.satellites.insert("tern", Private("ann", given.satellite))
+  for it in given.passes { db.passes.insert(it.id, Private("tern", it.pass)) }
+  for downtime in given.closed {
+    db.closures.insert("{downtime.start}", Closure { downtime, reason: "Wind", saver_id: "olga" })
+  }
+
+  shown = board.ranking(backend.fake_user("ann"), db, Now(Moment.epoch() + 1m * given.now))
+  (standing, whole) = (shown.standings[0], given.forecast())
+  expect (standing.outlook.backlog, standing.outlook.lost) == replay(given, given.now)[given.now]
+  expect standing.outlook == whole.outlook()
+  expect standing.past == curve.curve(whole.timeline, shown.period.from, given.now)
+  expect standing.passes.all(row => row.stake == whole.stakes.get(row.id))
+  expect standing.passes.filter(row => row.stage is :unreported).map(row => row.id)
+    == given.passes
+      .filter(it => it.pass.report is none and it.pass.slot.end() <= given.now)
+      .map(it => it.id)
+}
+
+test "every pass counts, whichever of them and of the entries are over 30 days old" (
+  first: DrawnEntry,
+  later: List<DrawnEntry>,
+  drawn: List<DrawnPass>,
+  wait: u8,
+  beyond: u8,
+) {
+  set_time_limit(2m)
+  expect_all_counted(History {
+    ..history(first, later, drawn, wait),
+    now: 30 * day + 4 * Int(beyond),
+  })
+}
+
+test "and so does each of two months of passes, up to two months later" (orbit: Orbit, seed: u16) {
+  set_time_limit(2m)
+  given = long_history(orbit, seed)
+  expect_all_counted(History { ..given, now: given.now + Int(seed) * 1_009 % (60 * day) })
 }

@@ -294,7 +294,7 @@ fn check_against_model(listed: [Slot], lines: [Slot]) {
   text = Paste(lines.map(it => "{it.timing().start} {it.minutes}").join("\n"))
   counts = some(passes.add_many(edit db, edit tx, "tern", text, listed.list())) catch _ { none }
   saved = access.satellite(db, access.writer(tx), "tern")
-    .passes(db)
+    .history(db, since: 0).recent
     .sorted_by(it => if it.id.size == 1 { it.id[..] } else { "new" })
     .map(it => minutes_of(it.pass.slot))
 

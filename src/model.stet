@@ -288,7 +288,8 @@ pub proof fn same_run(held: Held, figures: Figures, link: Link, other: Link, fro
 
 // Nor does the link matter to an entry, from its own minute on.
 pub proof fn same_past(replay: Replay, other: Link, index: Int, until: Int) {
-  require 0 <= index < replay.entries.size and every entry in replay.entries { entry.from <= until }
+  require 0 <= index < replay.entries.size
+  require every i in 0..=index { replay.entries[i].from <= until }
   require every minute: Int {
     if minute < until { replay.link.is_up(minute) == other.is_up(minute) }
   }

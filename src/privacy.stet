@@ -6,17 +6,20 @@ import error
 import server/backend { Now, Tx, User }
 import ../share/downtime { Plan, Times }
 import ../share/figures { Figures, Naming, Update }
+import ../share/minutes { minute_of }
 import ../share/period { Zoom }
 import ../share/slots { Outcome, Paste, Slot, Timing }
 import ./access { Caller, Opened }
 import ./account
 import ./board
 import ./closures
+import ./costs
 import ./detail
 import ./entries
 import ./failures { Terms }
 import ./model { are_apart }
 import ./passes { Cancelable, Reportable }
+import ./past
 import ./records { Entry, NumberedPass }
 import ./sample
 import ./satellites { Listed, NewSatellite }
@@ -90,7 +93,9 @@ proof fn same_tracked(one: State, other: State, user_id: Str, now: Moment, x: Tr
   require x.is_tracked_in(one, now) and y.is_tracked_in(other, now)
   claim identical(x, y)
 
-  same_passes(one, other, user_id, x.satellite.id, x.passes, y.passes)
+  same_passes(one, other, user_id, x.satellite.id, x.history().all(), y.history().all())
+  since = minute_of(now) - tracking.listed_for
+  past.same_histories(x.history(), y.history(), since, x.satellite.saved.entries)
 }
 
 pub fn one_pass_tells_nothing(
@@ -157,19 +162,35 @@ fn track_both(one: State, other: State, caller: Caller, now: Moment) -> List<Ope
   xs
 }
 
-pub fn board_and_schedule_tell_nothing(
-  one: State,
-  other: State,
-  user: User,
-  now: Now,
-) -> ProofOnly<Bool> fails nothing {
+pub fn board_tells_nothing(one: State, other: State, user: User, now: Now) -> ProofOnly<Bool>
+    fails nothing {
   proved require user.role == 0 and look_alike(one, other, user.id)
   claim result
 
-  _ = track_both(one, other, access.caller(user), now)
-  first = (answer(() => board.ranking(user, one, now)), answer(() => schedule.list(user, one, now)))
-  second =
-    (answer(() => board.ranking(user, other, now)), answer(() => schedule.list(user, other, now)))
+  fleet = track_both(one, other, access.caller(user), now)
+  (xs, ys) = (board.standings_of(one, fleet, now), board.standings_of(other, fleet, now))
+  prove every i in 0..fleet.size { identical(xs[i], ys[i]) }
+  prove identical(xs, ys)
+
+  first = answer(() => board.ranking(user, one, now))
+  second = answer(() => board.ranking(user, other, now))
+  proof_only(identical(first, second))
+}
+
+pub fn schedule_tells_nothing(one: State, other: State, user: User, now: Now) -> ProofOnly<Bool>
+    fails nothing {
+  proved require user.role == 0 and look_alike(one, other, user.id)
+  claim result
+
+  fleet = track_both(one, other, access.caller(user), now)
+  for it in fleet {
+    (xs, ys) = (schedule.rows_on(one, it, now), schedule.rows_on(other, it, now))
+    prove identical(xs, ys)
+  }
+
+  prove identical(schedule.rows_of(fleet, one, now), schedule.rows_of(fleet, other, now))
+  first = answer(() => schedule.list(user, one, now))
+  second = answer(() => schedule.list(user, other, now))
   proof_only(identical(first, second))
 }
 
@@ -178,7 +199,15 @@ pub fn closures_tell_nothing(one: State, other: State, user: User, now: Now) -> 
   proved require user.role == 0 and look_alike(one, other, user.id)
   claim result
 
-  _ = track_both(one, other, access.caller(user), now)
+  fleet = track_both(one, other, access.caller(user), now)
+  ids = closures.open_ids(one.closures, minute_of(now))
+  (xs, ys) = (
+    costs.tolls_by_satellite(one, fleet, ids, now),
+    costs.tolls_by_satellite(other, fleet, ids, now),
+  )
+  prove every i in 0..fleet.size { identical(xs[i], ys[i]) }
+  prove identical(xs, ys)
+
   first = answer(() => closures.list(user, one, now))
   second = answer(() => closures.list(user, other, now))
   proof_only(identical(first, second))

@@ -1,5 +1,6 @@
 // A satellite's onboard storage, and what a stretch of time does to it.
 import ../share/amounts { Grains }
+import ../share/figures { Figures }
 
 // A stretch of time at steady rates, in which the satellite observes `collected`, and the station
 // could take `offered`.
@@ -38,6 +39,11 @@ pub fn Storage.refitted(self, capacity: Grains, reading: Grains?) -> Storage {
   claim result.backlog + result.lost == held + @lost
 
   @holding(reading else @backlog, capacity)
+}
+
+pub fn Storage.given(self, figures: Figures) -> Storage {
+  reading = figures.on_board.map(amount => amounts.from_gigabytes(amount))
+  @refitted(amounts.from_gigabytes(figures.capacity), reading)
 }
 
 fn Storage.holding(self, amount: Grains, capacity: Grains) -> Storage {

@@ -2,8 +2,11 @@
 part proofs/timeline
 
 import ../share/amounts { Grains }
+import ../share/downtime { Downtime }
+import ../share/figures { Figures }
 import ../share/minutes { Minute }
 import ./model { Replay, Link, are_apart, downlink_of, fill_of, held_in }
+import ./past { Past, past_is_replayed }
 import ./records { Downtimes, Entry, NumberedPass, Satellite }
 import ./storage { Flow, Storage }
 
@@ -56,87 +59,112 @@ fn Span.first_loss(self, now: Int) -> Int? {
 }
 
 // `replay` is the minute-by-minute account that the spans stand for, and `held` is storage at
-// `until`.
+// `until`. There are no spans from before `since`.
 pub type Timeline {
   pub readonly spans: List<Span>,
   held: Storage,
   pub readonly replay: ProofOnly<Replay>,
+  pub readonly since: ProofOnly<Int>,
   pub readonly until: ProofOnly<Int>,
 }
-  claim @spans.size > 0 and are_pieces(@spans, @replay, @until, @until)
+  claim @spans.size > 0 and are_pieces(@spans, @replay, @since, @until, @until)
   claim every entry in @replay.entries { entry.from <= @replay.latest().from }
 
-// Runs from the first entry to `until`, with the passes and closures as they stand at `now`.
+// Runs from the end of `past`, or the first entry if that's later, to `until`. The passes that
+// follow it and the closures are as they stand at `now`.
 pub fn Timeline.new(
   satellite: Satellite,
   passes: [NumberedPass],
   closed: Downtimes,
   now: Minute,
   until: Int,
+  past: Past,
 ) -> Timeline {
   spec replay = Replay {
     entries: satellite.entries,
-    link: Link { passes, closed, now, missed: none },
+    link: Link { passes: past.passes + passes, closed, now, missed: none },
   }
 
-  proved require are_apart(passes) and replay.latest().from <= until
-  claim identical(result.replay, replay) and result.until == until
+  proved require are_apart(passes)
+  proved require past.leads_to(satellite.entries, passes, now)
+  proved require replay.latest().from <= until and now <= until
+  claim identical(result.replay, replay)
+    and (result.since, result.until) == (past.gauge.minute, until)
 
-  entries = satellite.entries
-  var draft = Draft {}
-  for i, entry in entries {
-    invariant if i == 0 {
-      identical(draft, Draft {})
+  (entries, gauge) = (satellite.entries, past.gauge)
+  proof past_is_replayed(past, passes, replay)
+  (first, since) = (max(0, gauge.entered - 1), gauge.minute)
+  var draft = Draft { held: gauge.held }
+  for i in first..entries.size {
+    invariant if i == first {
+      identical(draft, Draft { held: gauge.held })
     } else {
       draft.spans.size > 0
-        and draft.has_reached(Place { replay, index: i - 1, until }, end_of(entries, i - 1, until))
+        and draft.has_reached(
+          Place { replay, index: i - 1, since, until },
+          end_of(entries, i - 1, until),
+        )
     }
 
-    end = entries.get(i + 1)?.from else until
-    draft.follow(entry, passes, closed, now, end, proof_only(Place { replay, index: i, until }))
+    entry = entries[i]
+    if i >= gauge.entered { draft.held = draft.held.given(entry.figures) }
+    (begin, end) = (max(entry.from, since), entries.get(i + 1)?.from else until)
+    draft.follow(
+      entry.figures,
+      passes,
+      closed,
+      now,
+      begin,
+      end,
+      proof_only(Place { replay, index: i, since, until }),
+    )
   }
 
   Draft { spans, held } = take draft
-  Timeline { spans, held, replay: proof_only(replay), until: proof_only(until) }
+  Timeline {
+    spans,
+    held,
+    replay: proof_only(replay),
+    since: proof_only(since),
+    until: proof_only(until),
+  }
 }
 
-type Draft { spans: List<Span> = [], held: Storage = Storage.empty() }
+type Draft { spans: List<Span> = [], held: Storage }
 
 // Adds the spans in which one entry's figures hold. There's always at least one.
 fn Draft.follow(
   edit self,
-  entry: Entry,
+  figures: Figures,
   passes: [NumberedPass],
   closed: Downtimes,
   now: Minute,
+  begin: Int,
   until: Int,
   place: ProofOnly<Place>,
 ) {
-  proved require @is_before(place, entry, until) and are_apart(passes)
-  proved require identical(place.replay.link, Link { passes, closed, now, missed: none })
+  proved require @has_reached(place, begin) and place.is_stretch(figures, begin, until)
+  proved require place.is_linked_by(passes, closed, now)
   claim @has_reached(place, until) and @spans.size > 0
 
-  figures = entry.figures
-  reading = figures.on_board.map(amount => amounts.from_gigabytes(amount))
-  @held = @held.refitted(amounts.from_gigabytes(figures.capacity), reading)
   fill = amounts.from_gigabytes_a_day(figures.fill)
   downlink = amounts.from_megabits_a_second(figures.downlink)
 
-  var reached: Int = entry.from
-  first = passes.partition_point(it => it.pass.slot.end() <= entry.from)
+  var reached = begin
+  first = passes.partition_point(it => it.pass.slot.end() <= begin)
   last = passes.partition_point(it => it.pass.slot.start < until)
   for i in first..last {
-    invariant @has_reached(place, reached) and entry.from <= reached <= until
+    invariant @has_reached(place, reached) and begin <= reached <= until
     invariant every j in 0..min(i, passes.size) {
       min(place.replay.link.works_until(passes[j]), until)
         <= max(reached, passes[j].pass.slot.start)
     }
 
-    invariant every j in i..passes.size { reached <= max(passes[j].pass.slot.start, entry.from) }
+    invariant every j in i..passes.size { reached <= max(passes[j].pass.slot.start, begin) }
 
     it = passes[i]
     start = it.pass.slot.start
-    (from, to) = (max(start, entry.from), min(start + it.pass.working_minutes(closed, now), until))
+    (from, to) = (max(start, begin), min(start + it.pass.working_minutes(closed, now), until))
     if from >= to { continue }
     @add(Span { from: reached, to: from, start: @held, fill, drain: 0, pass_id: none }, place)
     @add(Span { from, to, start: @held, fill, drain: downlink, pass_id: it.id }, place)
@@ -160,7 +188,7 @@ fn Draft.add(edit self, take span: Span, place: ProofOnly<Place>) {
 pub fn Timeline.from(self, minute: Int) -> [Span] {
   claim result.size <= @spans.size and identical(result, @spans[@spans.size - result.size..])
   claim every i, span in @spans { (span.to <= minute) == (i < @spans.size - result.size) }
-  claim if @replay.latest().from <= minute < @until {
+  claim if @latest_from() <= minute < @until {
     result.size > 0
       and result[0].from <= minute < result[0].to
       and are_last_pieces(result, @replay, @until)
@@ -171,12 +199,10 @@ pub fn Timeline.from(self, minute: Int) -> [Span] {
 
 // Storage as that minute begins, after any entry that was made in it.
 pub fn Timeline.storage_at(self, minute: Int) -> Storage {
-  claim if @replay.latest().from <= minute < @until { held_in(result) == @replay.at(minute) }
+  claim if @latest_from() <= minute < @until { held_in(result) == @replay.at(minute) }
 
   span = @from(minute).first() else return @held
-  prove if @replay.latest().from <= minute < @until {
-    span.held_at(minute) == @replay.at(minute)
-  } by {
+  prove if @latest_from() <= minute < @until { span.held_at(minute) == @replay.at(minute) } by {
     piece_is_replayed(span, @replay, @replay.entries.size - 1, @until, minute)
   }
 
@@ -185,7 +211,7 @@ pub fn Timeline.storage_at(self, minute: Int) -> Storage {
 
 // The first minute, from `now` on, in which data is lost.
 pub fn Timeline.next_overflow(self, now: Int) -> Int? {
-  proved require @replay.latest().from <= now < @until
+  proved require @latest_from() <= now < @until
   claim @replay.at(result else @until).lost == @replay.at(now).lost
   claim if result is some(minute) {
     now <= minute and @replay.at(minute).lost < @replay.at(minute + 1).lost

@@ -2,17 +2,25 @@
 import fields
 import time
 import ../share/amounts { Grains }
-import ../share/minutes { date_of, minute_of }
+import ../share/minutes { date_of, day, minute_of }
 import ../share/slots { Outcome, PassLength, Slot, Stage }
 import ./access { Opened }
 import ./account
 import ./forecast { Forecast }
 import ./model { Replay, are_apart, have_own_ids, replay_of }
+import ./past { History, Past }
 import ./records { Downtimes, NumberedPass, Satellite }
 import ./state { Names, State, are_downtimes, downtimes }
 
+// How long a pass that has a report is listed.
+pub const listed_for = 30 * day
+
+// `past` sums up the passes that are older than that, and `overdue` has those of them with no
+// report. `passes` has all the later ones.
 pub check Tracked {
   pub readonly satellite: Opened,
+  pub readonly past: Past,
+  pub readonly overdue: List<NumberedPass>,
   pub readonly passes: List<NumberedPass>,
   pub readonly closed: Downtimes,
   pub readonly forecast: Forecast,
@@ -31,10 +39,19 @@ pub spec fn is_saved_replay(replay: Replay, db: State, id: Str, clock: Int) -> B
 
 pub spec fn Tracked.replay(self) -> Replay { @forecast.timeline.replay }
 
+pub spec fn Tracked.history(self) -> History {
+  History { past: @past, overdue: @overdue, recent: @passes }
+}
+
 pub spec fn Tracked.is_whole(self) -> Bool {
-  identical(@replay().link.passes, @passes)
+  identical(@replay().link.passes, @past.passes + @passes)
+    and identical(@replay().entries, @satellite.saved.entries[..])
+    and @past.leads_to(@satellite.saved.entries, @passes, @forecast.now)
+    and @forecast.timeline.since == @past.gauge.minute
+    and identical(@overdue, @past.passes.filter(it => it.pass.report is none))
+    and are_apart(@passes)
     and identical(@replay().link.closed, @closed[..])
-    and have_own_ids(@passes)
+    and have_own_ids(@replay().link.passes)
 }
 
 pub spec fn Tracked.is_saved_in(self, db: State, clock: Int) -> Bool {
@@ -49,15 +66,21 @@ fn forecast_of(
   passes: [NumberedPass],
   closed: Downtimes,
   now: Moment,
+  past: Past,
 ) -> Forecast? {
-  Forecast(satellite, passes, closed, minute_of(now))
+  proved require are_apart(passes) and past.leads_to(satellite.entries, passes, minute_of(now))
+
+  Forecast(satellite, passes, closed, minute_of(now), past)
 }
 
 // It's made from the satellite's saved records, the closures and the time, and from nothing else.
 pub spec fn Tracked.is_tracked_in(self, db: State, now: Moment) -> Bool {
+  since = minute_of(now) - listed_for
   @is_saved_in(db, minute_of(now))
+    and @history().is_split_at(since, @satellite.saved.entries)
     and identical(@closed, downtimes(db.closures))
-    and identical(some(@forecast), forecast_of(@satellite.saved, @passes, @closed, now))
+    and @past.gauge.minute <= max(0, since + day)
+    and identical(some(@forecast), forecast_of(@satellite.saved, @passes, @closed, now, @past))
 }
 
 // A whole fleet's passes needn't fit in a request's memory, so track one satellite at a time, and
@@ -66,9 +89,10 @@ pub fn track(db: State, take satellite: Opened, now: Moment) -> Tracked {
   proved require satellite.is_saved_in(db)
   claim identical(result.satellite, old satellite) and result.is_tracked_in(db, now)
 
-  (passes, closed) = (satellite.passes(db), downtimes(db.closures))
-  forecast = Forecast(satellite.saved, passes, closed, minute_of(now))
-  Tracked { satellite, passes, closed, forecast }
+  History { past, overdue, recent: passes } = satellite.history(db, minute_of(now) - listed_for)
+  closed = downtimes(db.closures)
+  forecast = Forecast(satellite.saved, passes, closed, minute_of(now), past)
+  Tracked { satellite, past, overdue, passes, closed, forecast }
 }
 
 // How long a pass was when it began, and the name of whoever last shortened it.
@@ -123,7 +147,8 @@ pub spec fn has_row(rows: [PassRow], it: NumberedPass) -> Bool {
   any row in rows { row.id == it.id }
 }
 
-// In the order of their times. This gets the names alone, so it has no way to another satellite.
+// Of the passes that are recent or have no report, in the order of their times. This gets the names
+// alone, so it has no way to another satellite.
 pub fn Tracked.rows(
   self,
   names: Names,
@@ -134,32 +159,34 @@ pub fn Tracked.rows(
     row.satellite_id == @satellite.id and row.is_true_of(@replay())
   }
 
-  claim every it in @passes {
+  claim every it in @overdue + @passes {
     has_row(result, it) == is_wanted(it, it.pass.stage(@forecast.now))
   }
 
-  var rows = List<PassRow>()
-  for it in @passes {
-    stage = it.pass.stage(@forecast.now)
-    if not is_wanted(it, stage) { continue }
-    rows.push(PassRow {
-      id: it.id,
-      satellite_id: @satellite.id,
-      satellite: @satellite.saved.naming.name,
-      slot: it.pass.slot,
-      stage,
-      counted: it.pass.working_minutes(@closed, @forecast.now),
-      is_closed: it.pass.is_shut_out(@closed, @forecast.now),
-      stake: @forecast.stakes.get(it.id),
-      horizon: date_of(@forecast.horizon),
-      outcome: it.pass.report?.outcome,
-      reporter: account.name_of(names, it.pass.report?.reporter_id else ""),
-      shortened: it.pass.shortening.map(record => Shortened {
-        first_minutes: record.first_minutes,
-        shortener: account.name_of(names, record.shortener_id),
-      }),
-    })
-  }
+  (@overdue + @passes)
+    .filter(it => is_wanted(it, it.pass.stage(@forecast.now)))
+    .map(it => @row(names, it))
+}
 
-  rows
+pub fn Tracked.row(self, names: Names, it: NumberedPass) -> PassRow {
+  proved require @is_whole() and @replay().link.passes.has(it)
+  claim result.id == it.id and result.satellite_id == @satellite.id and result.is_true_of(@replay())
+
+  PassRow {
+    id: it.id,
+    satellite_id: @satellite.id,
+    satellite: @satellite.saved.naming.name,
+    slot: it.pass.slot,
+    stage: it.pass.stage(@forecast.now),
+    counted: it.pass.working_minutes(@closed, @forecast.now),
+    is_closed: it.pass.is_shut_out(@closed, @forecast.now),
+    stake: @forecast.stakes.get(it.id),
+    horizon: date_of(@forecast.horizon),
+    outcome: it.pass.report?.outcome,
+    reporter: account.name_of(names, it.pass.report?.reporter_id else ""),
+    shortened: it.pass.shortening.map(record => Shortened {
+      first_minutes: record.first_minutes,
+      shortener: account.name_of(names, record.shortener_id),
+    }),
+  }
 }

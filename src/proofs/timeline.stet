@@ -45,10 +45,16 @@ pub spec fn are_joined(spans: [Span]) -> Bool {
   }
 }
 
-// The spans are pieces that run from the first entry to `reached` without a gap.
-pub spec fn are_pieces(spans: [Span], replay: Replay, until: Int, reached: Int) -> Bool {
+// The spans are pieces that run without a gap from `since`, or else the first entry, to `reached`.
+pub spec fn are_pieces(
+  spans: [Span],
+  replay: Replay,
+  since: Int,
+  until: Int,
+  reached: Int,
+) -> Bool {
   replay.entries.size > 0
-    and (spans.first()?.from else reached) == replay.entries[0].from
+    and (spans.first()?.from else reached) == max(since, replay.entries[0].from)
     and (spans.last()?.to else reached) == reached
     and are_joined(spans)
     and every span in spans {
@@ -64,23 +70,35 @@ pub spec fn are_last_pieces(spans: [Span], replay: Replay, until: Int) -> Bool {
     and spans[spans.size - 1].to == until
 }
 
-// The entry that a draft is following, in a timeline that will run to `until`.
-spec data Place { replay: Replay, index: Int, until: Int }
+// The first minute that has a span under the latest entry.
+pub spec fn Timeline.latest_from(self) -> Int { max(@since, @replay.latest().from) }
 
-// The draft is about to follow `entry` until `end`.
-spec fn Draft.is_before(self, place: Place, entry: Entry, end: Int) -> Bool {
-  Place { replay, index, until } = place
-  0 <= index < replay.entries.size
-    and identical(entry, replay.entries[index])
-    and entry.from <= end
-    and end == end_of(replay.entries, index, until)
-    and are_pieces(@spans, replay, until, entry.from)
-    and held_in(@held).given(entry.figures) == replay.on_entry(index)
+// The entry that a draft is following, in a timeline that will run from `since` to `until`.
+spec data Place { replay: Replay, index: Int, since: Int, until: Int }
+
+// The entry has these figures, and its part of the timeline is from `begin` to `end`.
+spec fn Place.is_stretch(self, figures: Figures, begin: Int, end: Int) -> Bool {
+  0 <= @index < @replay.entries.size
+    and identical(figures, @replay.entries[@index].figures)
+    and begin == max(@since, @replay.entries[@index].from)
+    and begin <= end
+    and end == end_of(@replay.entries, @index, @until)
+}
+
+// These are all of the replay's passes that matter from `since` on.
+spec fn Place.is_linked_by(self, passes: [NumberedPass], closed: [Downtime], now: Int) -> Bool {
+  link = Link { passes, closed, now, missed: none }
+  identical(link, Link { ..@replay.link, passes })
+    and are_apart(passes)
+    and (every it in passes { @since <= it.pass.slot.start and @replay.link.passes.has(it) })
+    and every minute: Int {
+      if minute >= @since { @replay.link.is_up(minute) == link.is_up(minute) }
+    }
 }
 
 spec fn Draft.has_reached(self, place: Place, minute: Int) -> Bool {
-  Place { replay, index, until } = place
+  Place { replay, index, since, until } = place
   0 <= index < replay.entries.size
-    and are_pieces(@spans, replay, until, minute)
+    and are_pieces(@spans, replay, since, until, minute)
     and held_in(@held) == replay.under(index, minute)
 }
