@@ -87,7 +87,8 @@ def check_board(passes):
 
 
 def check_closures():
-    plans = [{"times": {"start": utc(it), "end": utc(it + 700)}, "reason": "Wind"} for it in range(NOW + 200, NOW + 40_200, 800)]
+    times = [(NOW + 200, NOW + 200 + DAY)] + [(NOW + 2000 + i * 800, NOW + 2700 + i * 800) for i in range(49)]
+    plans = [{"times": {"start": utc(start), "end": utc(end)}, "reason": "Wind"} for start, end in times]
     assert timed("closures/list") == []
     tried = timed("closures/try_out", times=plans[0]["times"])
     call("closures/add", knows_of_cost=True, plan=plans[0])

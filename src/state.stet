@@ -6,7 +6,7 @@ import server/saved_state
 import server/store
 import ../share/downtime { Downtime }
 import ../share/minutes { minute_of }
-import ../share/slots { Slot, longest_pass, max_pasted_lines }
+import ../share/slots { Slot, max_pasted_lines }
 import ./model { is_closed }
 import ./records {
   Closure, Downtimes, NumberedPass, Pass, Satellite, Shortening, are_in_turn, max_satellites_each,
@@ -347,9 +347,13 @@ pub fn State.remove_passes_of(edit self, satellite_id: Str) {
   }
 }
 
-// A satellite's passes that start close enough to `slot` to overlap it.
+// A satellite's last pass to start before `slot`, and those that start in it. If any two of its
+// passes overlap, then two that are next to each other do, so there's no need to look further.
 pub fn State.passes_near(self, satellite_id: Str, slot: Slot) -> List<(Text, Private<Pass>)> {
-  (earliest, latest) = (slot.start - longest_pass, slot.end())
-  by_start = @passes.all_by(it => it.start)
-  by_start.from((satellite_id, earliest)).before((satellite_id, latest)).to_list()
+  earlier = @passes.all_by(it => it.start).under(satellite_id).before((satellite_id, slot.start))
+  within = @passes
+    .all_by(it => it.start)
+    .from((satellite_id, slot.start))
+    .before((satellite_id, slot.end()))
+  earlier.reversed().limit(1).to_list() + within.to_list()
 }

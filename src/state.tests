@@ -3,7 +3,7 @@
 import ../share/downtime { Downtime }
 import ../share/figures { Figures, Name, Naming }
 import ../share/minutes { Minute }
-import ../share/slots { Outcome, PassLength }
+import ../share/slots { Outcome, PassLength, longest_pass }
 import ./records { Entry, Report, Shortening }
 
 pub fn satellite_of(owner: Str, name: Name = "Tern") -> Private<Satellite> {
@@ -234,4 +234,19 @@ test "closures may touch, but never overlap" {
     each((5_000, 6_000, true), (5_000, 6_001, false), (6_099, 7_000, false), (6_100, 7_000, true))
   expect is_allowed("olga", :operator, db => db.closures.put("new", closure_of(start, end, "olga")))
     == is_apart
+}
+
+type Small = Int where 1 <= it <= 6
+
+test "one change is refused just if any two of a satellite's passes would overlap" (
+  listed: List<(Small, Small)>,
+) {
+  // Tern already has a pass from minute 7,000 to 7,010.
+  added =
+    listed[..min(listed.size, 4)].map(((at, minutes)) => pass_at(6_986 + at * 5, minutes * minutes))
+  slots = added.map(it => inside(it).slot) + [Slot { start: 7_000, minutes: 10 }]
+  are_apart = slots.all(it => slots.count(other => other.overlaps(it)) == 1)
+  expect are_apart == is_allowed("per", :operator, db => {
+    for i, it in added { db.passes.put("{i}", it) }
+  })
 }
