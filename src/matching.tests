@@ -21,7 +21,7 @@ import ./state { satellite_of }
 with scenarios, test_tabs
 
 // Gives each line Monday's date.
-fn on_monday(lines: [Str]) -> Paste { Paste(lines.map(it => "2027-03-01 {it}").join("\n")) }
+pub fn on_monday(lines: [Str]) -> Paste { Paste(lines.map(it => "2027-03-01 {it}").join("\n")) }
 
 // The call that a form which is opened now would make.
 fn Week.pasting(self, satellite: Str, lines: Paste) -> ExportCall<Pasted> {
@@ -41,7 +41,7 @@ fn Week.check_refused(self, lines: [Str], reason: Str) {
   expect @omar.send(Server.schedule.list()) == before
 }
 
-fn mondays(person: TestClient) -> List<Text> {
+pub fn mondays(person: TestClient) -> List<Text> {
   person.send(Server.schedule.list())
     .filter(it => it.slot.start < nine_o_clock() + monday(24))
     .map(it => "{clock_text(it.slot.start)} {it.slot.minutes}")
