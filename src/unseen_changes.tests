@@ -1,12 +1,12 @@
 // What Olga's paste form does about Omar's changes, in the week that closures.tests sets up.
-import calls { Edit }
+import calls { Edit, Seen }
 import test_tabs { BrowserTab, css }
 import server/scenarios { becomes_true, wait }
-import ../share/slots { PassLength }
+import ../share/slots { PassLength, Timing }
 import ./closures { Week, monday, week }
 import ./main { play }
 import ./matching { mondays, on_monday }
-import ./passes { pass_row, timing }
+import ./passes { Cancelable, pass_row, timing }
 
 with scenarios, test_tabs
 
@@ -19,6 +19,12 @@ fn Week.open_form(self) -> BrowserTab {
 fn Week.move(self, id: Str, to: Int, minutes: PassLength) {
   was = pass_row(@omar, id).slot.timing()
   _ = @omar.send(Server.passes.move(id, Edit.of(was, timing(to, minutes))))
+}
+
+fn Week.cancel(self, id: Str) {
+  row = pass_row(@omar, id)
+  seen = Seen.of(Cancelable { slot: row.slot, is_critical: row.stake is not none })
+  @omar.send(Server.passes.cancel(id, seen))
 }
 
 // Gives the refusal, or nothing if the paste was saved.
@@ -88,5 +94,92 @@ test "a form that can't load the passes says so, and can't be sent until it has 
     expect not tab.has_text(css("dialog"), "couldn't load the passes")
     tab.click("List them")
     expect mondays(at.ann)[1] == "14:01 10"
+  })
+}
+
+// ## Any changes and any lines, against what Olga has been shown or told
+
+table Spot | hours: Int {
+  two      | 14
+  six      | 18
+}
+
+table Shift | after: Int | minutes: PassLength {
+  as_listed | 0          | 10
+  later     | 3          | 7
+  latest    | 5          | 4
+}
+
+// `relist` cancels the pass, and lists another in its place.
+type Step = move(Spot, Shift) | relist(Spot) | slow_down | press(Spot) | press_both
+type Steps = List<Step> where it.size <= 12
+
+data Placed { id: Text, shift: Shift }
+
+fn Placed.timing(self, spot: Spot) -> Timing {
+  timing(monday(spot.hours, @shift.after), @shift.minutes)
+}
+
+// Her lines are for these spots. Gives whether they were saved.
+fn press(
+  at: Week,
+  tab: BrowserTab,
+  spots: [Spot],
+  actual: [Placed],
+  edit known: List<Placed>,
+) -> Bool {
+  expect becomes_true(10s, () => tab.is_enabled("List them"))
+  before = mondays(at.ann)
+  lines = spots.map(it => Text("{it.hours}:01 10"))
+  refusal = send(tab, lines.map(it => it[..]))
+  unseen = spots.filter(it => actual[Int(it)] != known[Int(it)])
+  first = unseen.first() else {
+    expect refusal.is_empty() and lines.all(it => mondays(at.ann).has(it))
+    return true
+  }
+
+  shift = actual[Int(first)].shift
+  line = (spots.find(first) else panic("it's one of them")) + 1
+  expect refusal
+    == told_of("{first.hours}:0{shift.after} ({shift.minutes} min)", line, unseen.size - 1)
+  expect mondays(at.ann) == before
+  for it in unseen { known[Int(it)] = actual[Int(it)] }
+  false
+}
+
+test "a paste is saved just if she knows of each pass that it updates, as that pass is now" (
+  steps: Steps,
+) {
+  set_time_limit(2m)
+  play(() => {
+    at = week()
+    var actual = Spot.all.map(it => Placed { id: at.pass_at(monday(it.hours)), shift: :as_listed })
+    var known = copy actual, tab = at.open_form()
+    for step in steps + [Step.press(:six), :press_both, :press_both] {
+      match step {
+        :move(spot, shift) => {
+          actual[Int(spot)].shift = shift
+          at.move(actual[Int(spot)].id, monday(spot.hours, shift.after), shift.minutes)
+        }
+        :relist(spot) => {
+          edit pass = actual[Int(spot)]
+          at.cancel(pass.id)
+          pass.id = at.omar.send(Server.passes.add(at.tern, pass.timing(spot), false))
+        }
+        :slow_down => tab.set_network(:late_request(5s), only: "/_calls/schedule/", optional: true)
+        :press(spot) => if press(at, tab, [spot], actual, edit known) { return }
+        :press_both => if press(at, tab, Spot.all, actual, edit known) { return }
+      }
+    }
+  })
+}
+
+test "a line isn't refused because a pass that it would have overlapped was canceled" {
+  play(() => {
+    at = week()
+    tab = at.open_form()
+    at.cancel(at.pass_at(monday(14)))
+    expect send(tab, ["14:05 240"]).is_empty()
+    expect mondays(at.ann) == ["10:00 10", "14:05 240", "22:00 10"]
   })
 }
