@@ -1,8 +1,7 @@
 # Notes
 
 ## Open questions
-- **Should a paste be able to shorten a pass that's under way?** The ticket has a line update any pass that it overlaps. But a pass that has begun never gets a new start or a greater length, and shortening one is confirmed first, since it can't be undone. So for now, a line that would change such a pass in any way is refused.
-- **Should a paste overwrite a change that was made while its form was open?** The ticket doesn't say, and nobody may save over a change that they haven't seen. So for now it's refused once, and they can press again.
+None.
 
 ## Rules that must always hold
 
@@ -51,7 +50,8 @@ Apart from a manager who's named when the server starts, nobody gets an account 
 - A paste never removes a pass, or changes one that none of its lines overlaps.
 - A paste that's refused changes nothing.
 - Nobody cancels a pass that can't be missed in the belief that it's spare. If its mark has changed since they saw it, they're told, and can press again.
-- Nobody saves over a change to a name, figures, a pass, a report or a closure that they haven't seen, or removes a closure that has changed since they saw it.
+- Nobody saves over a change to a pass that they haven't seen or been told of.
+- Nobody saves over a change to a name, figures, a report or a closure that they haven't seen, or removes a closure that has changed since they saw it.
 - Only staff list, change or remove a closure, and it carries the name of whoever last saved it.
 - Closures may touch, but never overlap.
 - Listing, changing or removing a closure never changes a pass or a report.
@@ -88,8 +88,10 @@ Apart from a manager who's named when the server starts, nobody gets an account 
 - A line that's the same as a listed pass or an earlier line is skipped, even if that pass has begun or is over.
 - Lines are matched against the passes as they were before the paste, so their order doesn't matter.
 - A line is refused if it can't be read, overlaps two passes, or overlaps a different line or the same pass as one. So is a line that isn't skipped, if it's over, is more than 30 days from now, or would update a pass that has begun. The refusal gives the first such line's number, and why.
+- A paste never changes a pass that has begun, not even to shorten it.
 - A line may give a pass that's to come a start that has just gone by, so long as it isn't over. Moving a pass by hand can't.
 - A paste is refused if it would update a pass that was listed or moved since its form was opened. The operator is told that pass's time and length, and how many more there are, and can press again. A change to any other pass doesn't stop it.
+- That refusal covers only the passes that it named or counted, as they then were. Any other change that the paste would save over, or a later one, gets a refusal of its own. A pass that's canceled and listed again at the same time is a new pass.
 - Afterward, the operator is told how many passes were listed, updated and skipped.
 
 ### Closures

@@ -10,16 +10,6 @@ pub fn read_slot(line: Str) -> Slot? {
   Slot { start: start.minute, minutes: try PassLength.of(try length.parse_digits(10)) }
 }
 
-// Those of a satellite's slots that the lines might update, since a month of passes is too much to
-// send with a paste. `listed` is in the order of their times.
-pub fn slots_under(lines: Str, listed: [Slot]) -> List<Slot> {
-  lines.lines().filter_map(line => {
-    slot = try read_slot(line)
-    next = try listed.get(listed.partition_point(it => it.end() <= slot.start))
-    if next.overlaps(slot) { some(next) } else { none }
-  })
-}
-
 test "the usual ways to write a pass all read the same" {
   line = each("2027-03-01 14:20 11", " 2027-03-01T14:20:59Z,11", "2027-03-01\t14:20\t11\r")
   expect read_slot(line).map(slot => "{slot.timing().start} {slot.minutes}")

@@ -103,8 +103,9 @@ def check_closures():
 def check_paste():
     row = timed("detail/of", id="S0", zoom="weeks")["passes"][-1]
     assert timed("schedule/one", id=row["id"])["slot"] == row["slot"]
+    seen = [it["passes"][-1] for it in timed("schedule/list_upcoming") if it["satellite_id"] == "S0"]
     line = f"{utc(row['slot']['start'])} {row['slot']['minutes'] + 1}"
-    assert timed("passes/add_many", satellite_id="S0", lines=line, seen=[row["slot"]])["updated"] == 1
+    assert timed("passes/add_many", satellite_id="S0", lines=line, seen=seen)["updated"] == 1
 
 
 def check_history(passes):

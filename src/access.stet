@@ -151,6 +151,11 @@ pub fn Opened.history(self, db: State, since: Int) -> History {
   history
 }
 
+// In the order of their times.
+pub fn Opened.passes_after(self, db: State, minute: Int) -> List<NumberedPass> {
+  @opened(db.passes.all_by(it => it.start).under(@id).after((@id, minute)).to_list())
+}
+
 pub fn Opened.passes_overlapping(self, db: State, slot: Slot) -> List<NumberedPass> {
   proved require @is_saved_in(db)
   claim every it in result {

@@ -145,6 +145,7 @@ fn set_up_users(name: Str) -> Customer {
     staff_only: [
       "/_calls/people/*",
       "/_calls/passes/*",
+      "/_calls/schedule/list_upcoming",
       "/_calls/sample/*",
       "/_calls/satellites/hand_over",
       "/_calls/closures/* except /_calls/closures/list",

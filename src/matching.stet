@@ -1,6 +1,7 @@
 // Matches the lines of a paste against a satellite's passes. Nothing is saved until they all have
 // been, so their order doesn't matter.
 import calls
+import ../share/known { KnownPass, telling_of }
 import ../share/minutes { Minute, time_text }
 import ../share/pasted { read_slot }
 import ../share/slots { Paste, Slot, max_pasted_lines }
@@ -112,21 +113,22 @@ fn Line.clash_with(self, earlier: [Line]) -> Text? {
   "That and line {rival.number} both overlap the pass of {start_text(listed)}."
 }
 
-// Nobody saves over a change to a pass that they haven't seen.
-pub fn check_seen(matched: [Line], seen: [Slot]) {
-  claim if succeeds {
-    every it in matched {
-      if it.updated() is some(changed) { seen.has(changed.pass.slot) }
+// Nobody saves over a change to a pass that they haven't seen or been told of.
+pub fn check_seen(matched: [Line], seen: [KnownPass]) {
+  claim succeeds == every it in matched {
+    if it.updated() is some(changed) {
+      seen.has(KnownPass { id: changed.id, slot: changed.pass.slot })
     }
   }
 
   unseen = matched.filter_map(line => {
     listed = try line.updated()
-    if seen.has(listed.pass.slot) { none } else { some((line.number, listed)) }
+    current = KnownPass { id: listed.id, slot: listed.pass.slot }
+    if seen.has(current) { none } else { some((line.number, current)) }
   })
 
   (number, first) = unseen.first() else return
-  pass = "{start_text(first)} ({first.pass.slot.minutes} min)"
+  pass = "{time_text(first.slot.start)} ({first.slot.minutes} min)"
   others = if unseen.size == 1 {
     ""
   } else {
@@ -134,7 +136,10 @@ pub fn check_seen(matched: [Line], seen: [Slot]) {
   }
 
   reason = "The pass of {pass} was listed or moved since you opened this form{others}."
-  fail refusal(number, "{reason} Press again to save over that.").with_code("unseen_change")
+  fail telling_of(
+    refusal(number, "{reason} Press again to save over that."),
+    unseen.map(it => it.1),
+  )
 }
 
 fn start_text(listed: NumberedPass) -> Text { time_text(listed.pass.slot.start) }

@@ -5,8 +5,8 @@ import server/private_rows { Private }
 import server/saved_state
 import server/scenarios { TestClient, becomes_true, kill, start, wait }
 import ../share/amounts
+import ../share/known { known_under }
 import ../share/minutes { clock_text, day, hour }
-import ../share/pasted { slots_under }
 import ./board { ranked_names }
 import ./closures { Week, monday, plan_for, week }
 import ./main { play }
@@ -25,8 +25,8 @@ pub fn on_monday(lines: [Str]) -> Paste { Paste(lines.map(it => "2027-03-01 {it}
 
 // The call that a form which is opened now would make.
 fn Week.pasting(self, satellite: Str, lines: Paste) -> ExportCall<Pasted> {
-  rows = @olga.send(Server.schedule.list()).filter(it => it.satellite_id == satellite)
-  Server.passes.add_many(satellite, lines, slots_under(lines, rows.map(it => it.slot)))
+  opened = @olga.send(Server.schedule.list_upcoming()).filter(it => it.satellite_id == satellite)
+  Server.passes.add_many(satellite, lines, known_under(lines, opened[0].passes, Map()))
 }
 
 // Olga pastes for Tern. This gives how many were listed, updated and skipped.
@@ -292,7 +292,8 @@ fn check_against_model(listed: [Slot], lines: [Slot]) {
   for i, slot in listed { db.passes.insert("{i}", Private("tern", Pass { slot })) }
 
   text = Paste(lines.map(it => "{it.timing().start} {it.minutes}").join("\n"))
-  counts = some(passes.add_many(edit db, edit tx, "tern", text, listed.list())) catch _ { none }
+  seen = List.filled_by(listed.size, i => KnownPass { id: "{i}", slot: listed[i] })
+  counts = some(passes.add_many(edit db, edit tx, "tern", text, seen)) catch _ { none }
   saved = access.satellite(db, access.writer(tx), "tern")
     .history(db, since: 0).recent
     .sorted_by(it => if it.id.size == 1 { it.id[..] } else { "new" })

@@ -2,6 +2,7 @@
 import calls { Edit, Seen }
 import server/backend { Tx }
 import server/private_rows { Private }
+import ../share/known { KnownPass }
 import ../share/minutes { Minute, day, minute_of, time_text }
 import ../share/pasted { read_slot }
 import ../share/slots { Outcome, Paste, Slot, Timing, max_pasted_lines }
@@ -46,7 +47,7 @@ export mutation add_many(
   edit tx: Tx,
   satellite_id: Text,
   lines: Paste,
-  seen: List<Slot> = [],
+  seen: List<KnownPass> = [],
 ) -> Pasted {
   // Whatever is pasted, and even if it's refused, no more lines than the limit are worked on.
   claim read_slot.calls.size <= max_pasted_lines
@@ -70,7 +71,7 @@ export mutation add_many(
           has_slot(old db, id, satellite_id, was.slot)
             and slot.overlaps(was.slot)
             and not was.has_begun(minute_of(old tx.now))
-            and seen.has(was.slot)
+            and seen.has(KnownPass { id, slot: was.slot })
         }
     }
   }

@@ -6,9 +6,10 @@ import error
 import server/backend { Now, Tx, User }
 import ../share/downtime { Plan, Times }
 import ../share/figures { Figures, Naming, Update }
+import ../share/known { KnownPass }
 import ../share/minutes { minute_of }
 import ../share/period { Zoom }
-import ../share/slots { Outcome, Paste, Slot, Timing }
+import ../share/slots { Outcome, Paste, Timing }
 import ./access { Caller, Opened }
 import ./account
 import ./board
@@ -213,7 +214,7 @@ pub fn closures_tell_nothing(one: State, other: State, user: User, now: Now) -> 
   proof_only(identical(first, second))
 }
 
-pub fn trials_and_offers_tell_nothing(
+pub fn staff_queries_tell_nothing(
   one: State,
   other: State,
   user: User,
@@ -228,10 +229,12 @@ pub fn trials_and_offers_tell_nothing(
   first = (
     answer(() => closures.try_out(user, one, now, tried_id, times)),
     answer(() => failures.offer(user, one, now, id)),
+    answer(() => schedule.list_upcoming(user, one, now)),
   )
   second = (
     answer(() => closures.try_out(user, other, now, tried_id, times)),
     answer(() => failures.offer(user, other, now, id)),
+    answer(() => schedule.list_upcoming(user, other, now)),
   )
   proof_only(identical(first, second))
 }
@@ -350,7 +353,7 @@ pub fn Twins.listing(self, id: Text, timing: Timing, is_past: Bool) -> ProofOnly
   @end_alike((db, tx) => passes.add(edit db, edit tx, id, timing, is_past))
 }
 
-pub fn Twins.pasting(self, id: Text, lines: Paste, seen: List<Slot>) -> ProofOnly<Bool>
+pub fn Twins.pasting(self, id: Text, lines: Paste, seen: List<KnownPass>) -> ProofOnly<Bool>
     fails nothing {
   claim result
 

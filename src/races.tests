@@ -3,6 +3,7 @@ import calls { Edit, Seen }
 import concurrency_check { Call }
 import tasks
 import server/scenarios { Reply, TestClient, wait }
+import ../share/known { KnownPass }
 import ../share/minutes { hour }
 import ../share/slots { Outcome }
 import ./closures { closing, listed_for, plan_for }
@@ -49,10 +50,11 @@ test "of two pastes and a move of one pass at once, one is saved and the rest ar
   set_time_limit(2m)
   play(() => {
     (at, operators) = (station(), three_operators())
-    moving = Server.passes.move(at.list(hour), Edit.of(timing(hour), timing(hour + 3)))
+    id = at.list(hour)
+    moving = Server.passes.move(id, Edit.of(timing(hour), timing(hour + 3)))
     pastes = [1, 2].map(shift => {
       lines = slots.Paste("2027-03-01 1{shift}:00 10\n2027-03-01 10:0{shift} 10")
-      Server.passes.add_many(at.tern, lines, [timing(hour).slot()])
+      Server.passes.add_many(at.tern, lines, [KnownPass { id, slot: timing(hour).slot() }])
     })
 
     replies = simulate(only: [], () => tasks.map_index(3, i => {

@@ -1,6 +1,7 @@
 // The passes of every satellite that the caller may see.
 import calls
 import server/backend { Now, User }
+import ../share/known { KnownPass }
 import ../share/minutes { minute_of }
 import ./access { Opened }
 import ./model { Replay }
@@ -121,6 +122,20 @@ pub fn recent_rows(names: Names, tracked: Tracked) -> List<PassRow> {
 
   since = tracked.forecast.now - listed_for
   tracked.rows(names, (it, stage) => stage is not :reported or it.pass.slot.start >= since)
+}
+
+pub data Upcoming { satellite_id: Text, passes: List<KnownPass> }
+
+// The passes that a paste could update. They come without their marks, so there can be many more
+// than `list` gives.
+export query list_upcoming(user: User, db: State, now: Now) -> List<Upcoming> {
+  caller = access.caller(user)
+  caller.check_runs_station()
+  access.fleet(db, caller).map(satellite => Upcoming {
+    satellite_id: satellite.id,
+    passes: satellite.passes_after(db, minute_of(now))
+      .map(it => KnownPass { id: it.id, slot: it.pass.slot }),
+  })
 }
 
 // Gives none once the pass has been canceled, so that a dialog that shows it can say so.

@@ -78,6 +78,21 @@ test "a later change gets a refusal of its own, though the passes are slow to lo
   })
 }
 
+test "a refusal that arrives late covers the pass only as it was then" {
+  play(() => {
+    at = week()
+    (tab, id) = (at.open_form(), at.pass_at(monday(14)))
+    at.move(id, monday(14, 3), 7)
+    tab.set_network(:lost_reply(1), only: "/_calls/passes/add_many")
+    expect send(tab, ["14:01 10"]).is_empty()
+    at.move(id, monday(14, 5), 4)
+    wait(10s)
+    expect tab.texts(css(".field-error")) == told_of("14:03 (7 min)")
+    expect send(tab, ["14:01 10"]) == told_of("14:05 (4 min)")
+    expect mondays(at.ann)[1] == "14:05 4"
+  })
+}
+
 test "a form that can't load the passes says so, and can't be sent until it has them" {
   play(() => {
     at = week()

@@ -103,8 +103,14 @@ def check_pastes():
 def check_updates():
     satellite_id = add_satellite(0, count=2000, spacing=2, minutes=1)
     before = call("detail/of", id=satellite_id, zoom="days")["passes"]
-    seen = [row["slot"] for row in before]
-    lines = "\n".join(f"{utc(slot['start'] - 1)} 2" for slot in seen)
+    lines = "\n".join(f"{utc(row['slot']['start'] - 1)} 2" for row in before)
+    try:
+        call("passes/add_many", satellite_id=satellite_id, lines=lines)
+        raise SystemExit("Passes that hadn't been seen were updated.")
+    except urllib.error.HTTPError as refusal:
+        told = [it.split() for it in json.load(refusal)["code"].split(",")[1:]]
+    seen = [{"id": id, "slot": {"start": int(start), "minutes": int(minutes)}} for id, start, minutes in told]
+    assert {"satellite_id": satellite_id, "passes": seen} in timed("schedule/list_upcoming")
     assert timed("passes/add_many", satellite_id=satellite_id, lines=lines, seen=seen)["updated"] == 2000
     after = call("detail/of", id=satellite_id, zoom="days")["passes"]
     assert [(row["id"], row["slot"]) for row in after] == [

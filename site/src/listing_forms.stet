@@ -1,12 +1,12 @@
 // The forms in which an operator lists passes.
 import icons { Icon }
 import widgets/toasts
-import ../../share/pasted { slots_under }
-import ../../share/slots { Paste }
+import ../../share/known { known_under, told_by }
+import ../../share/slots { Paste, Slot }
 import ../../src/passes { Pasted }
 import ../../src/people
 import ../../src/satellites
-import ../../src/schedule { PassRow }
+import ../../src/schedule { Upcoming }
 import ./form_parts { Field, FormButtons, FormDialog }
 import ./representatives { address_of }
 
@@ -51,22 +51,33 @@ view ListPass(chosen: Str, on.close) {
 }
 
 view PasteSchedule(chosen: Str, on.close) {
-  // The passes as they were when the form opened, or when it last told of a change. This doesn't
-  // follow other changes, since the operator can't be taken to have noticed those.
-  var known: List<PassRow> = []
+  // The passes as they were when the form opened, and those that a refusal has since told of. These
+  // don't follow other changes, since the operator can't be taken to have noticed those.
+  var opened: List<Upcoming>? = none
+  var told = Map<Text, Slot>()
+  var has_failed = false
 
-  action look() {
-    restart if running
+  task load {
+    loop {
+      @opened = await Server.schedule.list_upcoming() catch _ {
+        @has_failed = true
+        await sleep(2s)
+        continue
+      }
 
-    @known = await Server.schedule.list()
+      return
+    }
   }
 
-  task look_at_first { look() }
-
   fn save(satellite_id: Text, lines: Paste) {
-    listed = @known.filter(it => it.satellite_id == satellite_id).map(it => it.slot)
-    counts = await Server.passes.add_many(satellite_id, lines, slots_under(lines, listed)) catch e {
-      if e.code == "unseen_change" { look() }
+    fleet = @opened else return
+    listed = fleet.first_where(it => it.satellite_id == satellite_id)?.passes else []
+    counts = await Server.passes.add_many(
+      satellite_id,
+      lines,
+      known_under(lines, listed, @told),
+    ) catch e {
+      for pass in told_by(e) { @told[pass.id] = pass.slot }
       fail e
     }
 
@@ -75,7 +86,7 @@ view PasteSchedule(chosen: Str, on.close) {
   }
 
   <FormDialog title="Paste a schedule" on.close={on.close()}>
-    // allow(unchecked-edit): It only suggests a satellite, and `known` guards the passes.
+    // allow(unchecked-edit): It only suggests a satellite, and `opened` and `told` guard the passes.
     <form on.submit={await save(form)}>
       <SatelliteChoice chosen={chosen}/>
       <div>
@@ -93,7 +104,12 @@ view PasteSchedule(chosen: Str, on.close) {
         </small>
       </div>
       <p>"A line updates the pass that it overlaps, or else is listed as a new pass."</p>
-      <FormButtons accept="List them" is_ready={not look.running} on.close={on.close()}/>
+      if @opened is none and @has_failed {
+        <p class="alert warning" role="alert">
+          "This form couldn't load the passes, so it can't be sent yet. It's trying again."
+        </p>
+      }
+      <FormButtons accept="List them" is_ready={@opened is not none} on.close={on.close()}/>
     </form>
   </FormDialog>
 }
