@@ -1,6 +1,7 @@
 // What becomes of someone's invitations when they're disabled or demoted.
+import tasks
 import test_tabs { css }
-import server/scenarios { TestClient, anonymous, checkpoint, kill, start }
+import server/scenarios { TestClient, anonymous, checkpoint, kill, start, wait }
 import ./account { mailed_code, signed_in }
 import ./main { play }
 import ./people { id_of, invited }
@@ -63,5 +64,105 @@ test "demoting someone withdraws those that their new role couldn't send" with t
     tab.click("Make max@example.com manager")
     tab.click("Disable max@example.com")
     expect not tab.has_text(css("body"), "withdrawn") and not codes.any(it => accepts(it))
+  })
+}
+
+// ## Any run of invitations and changes, against a plain list
+
+type Sender = max | meg
+type Guest = gil | gus
+
+type Step =
+  | invite(Sender, Guest, Role)
+  | accept(Guest)
+  | give_role(Sender, Role)
+  | disable(Sender)
+  | enable(Sender)
+  | give_guest_role(Guest, Role)
+
+type Steps = List<Step> where it.size <= 12
+
+data Sent { sender: Sender, role: Role, code: Text }
+
+fn could_send(sender: Role, role: Role) -> Bool {
+  sender is :manager or (sender is :operator and role is :representative)
+}
+
+test "a link works just if its last sender hasn't since lost the right to send it" (steps: Steps) {
+  set_time_limit(2m)
+  play(() => {
+    admin = signed_in("admin")
+    ids = Sender.all.map(it => invited(it.name, :manager).1)
+    var roles = [Role.manager; 2], is_disabled = [false; 2], has_joined = [false; 2]
+    var open = Map<Guest, Sent>(), codes = List<(Guest, Text)>()
+    for step in [Step.invite(:max, :gil, :operator)] + steps {
+      match step {
+        :invite(sender, guest, role) => {
+          rank = roles[Int(sender)]
+          if is_disabled[Int(sender)] or has_joined[Int(guest)] or not could_send(rank, role) {
+            continue
+          }
+
+          // Nobody can invite their equal again.
+          if open.get(guest) is some(sent) and sent.role.rank() >= rank.rank() { continue }
+          code = invite(signed_in(sender.name), guest.name, role)
+          open[guest] = Sent { sender, role, code }
+          codes.push((guest, code))
+        }
+        :accept(guest) => if open.swap_remove(guest) is some(sent) {
+          expect accepts(sent.code)
+          has_joined[Int(guest)] = true
+        }
+        :give_role(sender, role) => {
+          if role == roles[Int(sender)] { continue }
+          _ = admin.post_call(Server.people.set_role(ids[Int(sender)], role))
+          roles[Int(sender)] = role
+          open.retain((_, it) => it.sender != sender or could_send(role, it.role))
+        }
+        :disable(sender) | :enable(sender) => {
+          is_disabled[Int(sender)] = step is :disable(_)
+          _ = admin.post_call(Server.people.set_disabled(ids[Int(sender)], step is :disable(_)))
+          if step is :disable(_) { open.retain((_, it) => it.sender != sender) }
+        }
+        :give_guest_role(guest, role) => if edit open.get(guest) is some(sent)
+            and sent.role != role {
+          _ = admin.post_call(Server.people.set_role(id_of(admin, guest.name), role))
+          sent.role = role
+        }
+      }
+
+      expect waiting(admin) == open.keys().map(it => Text(it.name)).sorted()
+    }
+
+    for (guest, code) in codes { expect accepts(code) == (open.get(guest)?.code == code) }
+    for guest in Guest.all {
+      if has_joined[Int(guest)] { _ = signed_in(guest.name).send(Server.account.me()) }
+    }
+  })
+}
+
+// How many milliseconds late a call is sent.
+type Lag = Int where 0 <= it <= 8
+
+test "an invitation that's sent just as its sender loses the right doesn't outlast that" (
+  lags: [Lag; 2],
+  is_demoted: Bool,
+) {
+  set_time_limit(2m)
+  play(() => {
+    ((max, max_id), admin) = (invited("max", :manager), signed_in("admin"))
+    inviting = max.new_call(Server.people.invite("mia", "mia@example.com", :manager))
+    ousting = if is_demoted {
+      admin.new_call(Server.people.set_role(max_id, :operator))
+    } else {
+      admin.new_call(Server.people.set_disabled(max_id, true))
+    }
+
+    statuses = simulate(only: [], () => tasks.map_index(2, i => {
+      wait(1ms * lags[i])
+      [inviting, ousting][i].send().status()
+    }))
+
+    expect statuses[0] is 200 | 401 | 403 and statuses[1] == 200 and waiting(admin).is_empty()
   })
 }
