@@ -1,7 +1,7 @@
 # Notes
 
 ## Open questions
-None.
+- **Should giving an invitee a higher role make the invitation that manager's?** An invitation is that of whoever last sent it, and changing a role sends nothing. So if Olga invites someone as a representative, and Max makes them a manager and is then disabled, the link still works, and makes a manager. For now that stands, as it would if they had accepted first.
 
 ## Rules that must always hold
 
@@ -22,7 +22,7 @@ None.
 
 A representative can't find out anything about another's satellites, not even that they exist, and not from a closure or its cost. A visitor sees nothing.
 
-Apart from a manager who's named when the server starts, nobody gets an account without an invitation.
+Apart from a manager who's named when the server starts, nobody gets an account without an invitation. Nobody gets one by an invitation whose sender has since lost the right to send it.
 
 ### The forecast
 - A backlog never falls below zero or rises above the satellite's capacity.
@@ -59,6 +59,8 @@ Apart from a manager who's named when the server starts, nobody gets an account 
 
 ## Other rules
 - The sign-in screen offers no way to create an account, and a request to join is refused with no mail. People who joined before it was by invitation keep their accounts.
+- An invitation is that of whoever last sent it. Disabling them withdraws each that hasn't been accepted, even if it has expired, and demoting them withdraws those that their new role couldn't send. That goes by the role that the invitee has by then.
+- Whoever disables or demotes them is told how many were withdrawn, if any were. Enabling or promoting them brings none back. Accepted accounts stay, as do invitations from before senders were recorded, until they're sent again.
 - All times are UTC, in whole minutes. A GB is 1,000 MB.
 - A pass that hasn't ended is expected to work up to its first closed minute, even if the station reopens during it, or else in full. Missing one that's under way means missing all of it, as if it went unreported. A satellite keeps collecting during a pass.
 - A minute of a pass sends at the downlink rate, which the representative enters. A report only says how many minutes worked, and they're taken to be the pass's first.

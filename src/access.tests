@@ -118,7 +118,7 @@ test "an operator who is made a representative no longer sees or runs the statio
   play(() => {
     (at, manager) = (station(), signed_in("admin"))
     pass = at.list(60)
-    manager.send(Server.people.set_role(id_of(manager, "olga"), :representative))
+    _ = manager.send(Server.people.set_role(id_of(manager, "olga"), :representative))
     expect at.olga.send(Server.board.ranking()).standings.is_empty()
     expect at.olga.send(Server.schedule.one(pass)) is none
     expect at.list(90) fails e and e.kind is :forbidden

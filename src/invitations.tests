@@ -166,3 +166,14 @@ test "an invitation that's sent just as its sender loses the right doesn't outla
     expect statuses[0] is 200 | 401 | 403 and statuses[1] == 200 and waiting(admin).is_empty()
   })
 }
+
+test "an invitation is withdrawn though it has expired, or its account is disabled" {
+  play(() => {
+    (max, max_id) = invited("max", :manager)
+    _ = (invite(max, "mia", :manager), invite(max, "rex"))
+    _ = max.send(Server.people.set_disabled(id_of(max, "mia"), true))
+    wait(8 * 24h)
+    admin = signed_in("admin")
+    expect admin.send(Server.people.set_disabled(max_id, true)) == 2 and waiting(admin).is_empty()
+  })
+}

@@ -66,10 +66,11 @@ data Invitation { name: UserName, email: Text, role: Role }
 
 Invitation is backend.Change {
   fn save(self, staff: Staff, edit db: State, edit tx: Tx) {
-    if @role is not :representative { roles.check_at_least(staff.role, :manager) }
+    roles.check_at_least(staff.role, @role.least_inviter())
     member = password_reset.invite(edit tx, @email, members.as_staff(staff), database)
     members.set_role(edit tx, member.id, @role.rank(), members.as_staff(staff), database)
     db.names.put(member.id, @name)
+    db.inviters.put(member.id, tx.user_id)
   }
 }
 
@@ -77,24 +78,53 @@ Invitation is backend.Change {
 export mutation withdraw(staff: Staff, edit db: State, edit tx: Tx, id: Text) {
   members.withdraw_invitation(edit tx, id, members.as_staff(staff), database)
   db.names.remove(id)
+  db.inviters.remove(id)
 }
 
-export mutation set_role(staff: Staff, edit _db: State, edit tx: Tx, id: Text, role: Role) {
+// Gives how many of their invitations it withdrew.
+export mutation set_role(staff: Staff, edit db: State, edit tx: Tx, id: Text, role: Role) -> Int {
   roles.check_at_least(staff.role, :manager)
   members.set_role(edit tx, id, role.rank(), members.as_staff(staff), database)
+  withdraw_sent_by(staff, edit db, edit tx, id, kept_role: role)
 }
 
-// For someone who has left. They're signed out and can't sign in, and their rows stay.
+// For someone who has left. They're signed out and can't sign in, and their rows stay. Gives how
+// many of their invitations it withdrew.
 export mutation set_disabled(
   staff: Staff,
-  edit _db: State,
+  edit db: State,
   edit tx: Tx,
   id: Text,
   is_disabled: Bool,
-) {
-  if is_disabled {
-    members.disable(edit tx, id, members.as_staff(staff), database)
-  } else {
+) -> Int {
+  if not is_disabled {
     members.enable(edit tx, id, members.as_staff(staff), database)
+    return 0
   }
+
+  members.disable(edit tx, id, members.as_staff(staff), database)
+  withdraw_sent_by(staff, edit db, edit tx, id)
+}
+
+// Withdraws someone's invitations, apart from those that `kept_role` could send.
+fn withdraw_sent_by(
+  staff: Staff,
+  edit db: State,
+  edit tx: Tx,
+  sender_id: Str,
+  kept_role: Role = :representative,
+) -> Int {
+  var count = 0
+  for (id, inviter_id) in db.inviters.all().to_list() {
+    if inviter_id != sender_id { continue }
+    invitee = tx.members.get(id) else panic("an invitation's row goes with its account")
+    if kept_role.rank() >= roles.with_rank(invitee.role).least_inviter().rank() { continue }
+
+    // A manager can demote another, but can only withdraw someone of a lower rank.
+    members.set_role(edit tx, id, Role.representative.rank(), members.as_staff(staff), database)
+    withdraw(staff, edit db, edit tx, id)
+    count += 1
+  }
+
+  count
 }

@@ -18,3 +18,9 @@ pub fn with_rank(rank: Int) -> Role {
 pub fn check_at_least(rank: Int, least: Role) {
   if rank < least.rank() { fail calls.forbidden("You aren't allowed to do that.") }
 }
+
+// The lowest role that may invite someone to this one.
+pub table Role.least_inviter(self) -> Role {
+  :representative       => :operator
+  :operator or :manager => :manager
+}

@@ -166,7 +166,7 @@ test "a satellite is only handed to someone who can sign in, by a manager who sa
     }
 
     manager.send(Server.people.invite("cy", "cy@example.com", :representative))
-    manager.send(Server.people.set_disabled(bo_id, true))
+    _ = manager.send(Server.people.set_disabled(bo_id, true))
     for id in [bo_id, id_of(manager, "cy"), "nobody"] {
       expect manager.send(Server.satellites.hand_over(seen, id)) fails e
         and e.message == "Choose someone who can sign in."

@@ -52,6 +52,10 @@ pub type State {
 
   // By id. A closure holds nothing about any satellite.
   pub closures: store.Table<Text, Closure> = store.Table(),
+
+  // The id of whoever last invited someone, by the invitee's, until they accept. An invitation from
+  // before this table has no row.
+  pub inviters: store.Table<Text, Text> = store.Table(),
 }
 
 pub State is store.Tables
@@ -76,12 +80,19 @@ pub State is saved_state.Stored {
   // This runs after every change. If a rule is broken, nothing is saved. `was` is none for a row
   // that's added, and `became` for one that's removed.
   fn rules(before: State, after: State, edit tx: saved_state.Tx) {
-    State { names, satellites, passes, closures } = after
+    State { names, satellites, passes, closures, inviters } = after
 
     only_own_name = names.all_changes(before.names, (member_id, _, _) => member_id == tx.user_id)
     tx.guard_rule(
       "only staff can set someone else's name",
       only_own_name or tx.role >= Role.operator.rank(),
+    )
+
+    invites_as_self = inviters.all_new_values(before.inviters, id => id, id => id == tx.user_id)
+    tx.guard_rule("an invitation carries the name of whoever sent it", invites_as_self)
+    tx.guard_rule(
+      "no invitation outlasts its sender's right to send it",
+      inviters.all().to_list().all(((id, sender_id)) => is_still_backed(tx.members, id, sender_id)),
     )
 
     owners_stay = satellites.all_changes(before.satellites, (_, was, became) => {
@@ -235,6 +246,15 @@ pub State is saved_state.Stored {
       or are_in_turn(closures.all().values().map(it => it.downtime).sorted_by(it => it.start))
     checks.guard_rule("closures never overlap", take_turns)
   }
+}
+
+// A manager may raise an invitee's role, so that's only compared when the sender gets a new one.
+fn is_still_backed(accounts: members.Members, id: Str, sender_id: Str) -> Bool {
+  (some(invitee), some(sender)) = (accounts.get(id), accounts.get(sender_id)) else return false
+  if sender.disabled or sender.role < Role.operator.rank() { return false }
+  sender.role >= Role.manager.rank()
+    or invitee.role == Role.representative.rank()
+    or not accounts.new_roles().any(it => it.id == sender_id)
 }
 
 // A report or a shortening shows that it had, even if the clock has since been set back. The rules

@@ -51,6 +51,10 @@ test "only staff can set someone else's name" {
   expect is_allowed("bo", :operator, db => db.names.put("ann", "Ann"))
 }
 
+test "an invitation needs a sender who can sign in as staff" {
+  expect not is_allowed("max", :manager, db => db.inviters.put("mia", each("max", "meg")))
+}
+
 test "nobody adds a satellite in someone else's name" {
   role = each(Role.all)
   expect is_allowed("bo", role, db => db.satellites.put("skua", satellite_of("bo")))

@@ -1,6 +1,7 @@
 #!/usr/bin/env python3
 # Starts the built server on data that was saved while anyone could join, and before a pass could be
 # shortened or the station closed. In it, Ann has joined by herself and added Tern, which has a past pass of 1,100 minutes.
+# It then starts it on data from before an invitation's sender was saved, in which Max has invited Mia.
 import json
 import os
 import pathlib
@@ -30,7 +31,7 @@ def wait_for_server():
     raise SystemExit("The server didn't start.")
 
 
-def check():
+def check_passes():
     wait_for_server()
     call("account/sign_in", email="ann@example.com", password="a-long-password")
     assert [it["naming"]["name"] for it in call("satellites/list")] == ["Tern"]
@@ -44,12 +45,21 @@ def check():
     assert (row["slot"]["minutes"], row["shortened"]) == (11, {"first_minutes": 1100, "shortener": "Station manager"})
 
 
-with tempfile.TemporaryDirectory() as folder:
-    with tarfile.open(pathlib.Path(__file__).with_suffix(".tar.gz")) as saved:
-        saved.extractall(f"{folder}/data")
-    server = subprocess.Popen([os.environ["PROGRAM"]], env=os.environ | {"DATA": f"{folder}/data", "DATA_THERE": "1"})
-    try:
-        check()
-    finally:
-        server.terminate()
-        server.wait()
+def check_invitation():
+    wait_for_server()
+    call("account/sign_in", email="manager@example.com", password="a-long-password")
+    [max_id] = [it["id"] for it in call("people/list") if it["name"] == "Max"]
+    assert call("people/set_disabled", id=max_id, is_disabled=True) == 0
+    assert [it["name"] for it in call("people/list") if it["is_invited"]] == ["Mia"]
+
+
+for archive, check in (("earlier_data", check_passes), ("earlier_invitation", check_invitation)):
+    with tempfile.TemporaryDirectory() as folder:
+        with tarfile.open(pathlib.Path(__file__).with_name(f"{archive}.tar.gz")) as saved:
+            saved.extractall(f"{folder}/data")
+        server = subprocess.Popen([os.environ["PROGRAM"]], env=os.environ | {"DATA": f"{folder}/data", "DATA_THERE": "1"})
+        try:
+            check()
+        finally:
+            server.terminate()
+            server.wait()

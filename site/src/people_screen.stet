@@ -1,6 +1,7 @@
 // The staff's list of accounts. For anyone else the query is refused, and they get the error page.
 import icons { Icon }
 import extra/data_table { Column, column }
+import widgets/toasts
 import ../../src/account
 import ../../src/people { Person }
 import ../../src/roles { Role }
@@ -61,7 +62,7 @@ view PersonButtons(person: Person, is_manager: Bool) {
       <button
         class="small"
         aria-label="Make {person.email} {role.name}"
-        on.click={await Server.people.set_role(person.id, role)}
+        on.click={tell_of_withdrawn(await Server.people.set_role(person.id, role))}
       >
         "Make {role.name}"
       </button>
@@ -70,7 +71,9 @@ view PersonButtons(person: Person, is_manager: Bool) {
     <button
       class="ghost small"
       aria-label="{verb} {person.email}"
-      on.click={await Server.people.set_disabled(person.id, not person.is_disabled)}
+      on.click={tell_of_withdrawn(
+        await Server.people.set_disabled(person.id, not person.is_disabled)
+      )}
     >
       {verb}
     </button>
@@ -84,6 +87,12 @@ view PersonButtons(person: Person, is_manager: Bool) {
       </button>
     }
   </span>
+}
+
+fn tell_of_withdrawn(count: Int) {
+  if count > 0 {
+    toasts.show("{count.with_noun("invitation was", "invitations were")} withdrawn.")
+  }
 }
 
 view Invite(is_manager: Bool, on.close) {
