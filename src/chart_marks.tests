@@ -1,0 +1,47 @@
+// Which pass a chart's marks open and name, where they're close. These run in Chromium.
+import test_tabs { BrowserTab, css }
+import server/scenarios { becomes_true, wait }
+import ../share/minutes { day, hour, time_text }
+import ../share/slots { Paste }
+import ./account { signed_in }
+import ./main { play }
+import ./passes { Station, nine_o_clock, station, timing }
+
+with scenarios, test_tabs
+
+// `starts` are in minutes from the start of the scene.
+fn Station.list_all(self, starts: [Int], minutes: Int) {
+  lines = starts.map(it => "{timing(it).start} {minutes}")
+  _ = @olga.send(Server.passes.add_many(@tern, Paste(lines.join("\n"))))
+}
+
+// How far the middle of each mark is from the left of the chart, in pixels.
+fn middles(tab: BrowserTab) -> List<F64> {
+  lane = tab.bounding_box(css(".lane"))
+  tab.bounding_boxes(css(".lane .mark")).map(it => it.x + it.width / 2.0 - lane.x)
+}
+
+// Gives the title of the dialog that a click there opens.
+fn opened_at(tab: BrowserTab, x: F64) -> Text {
+  tab.point_at(css(".lane"), x, 11.0)
+  tab.pointer_down()
+  tab.pointer_up()
+  title = tab.texts(css("dialog h2")).join("")
+  tab.press("escape")
+  title
+}
+
+test "clicking the middle of a mark opens its own pass, with a pass on every orbit" {
+  set_time_limit(6m)
+  (width, zoom, skipped, count) = each((390, "days", 86, 58), (1_280, "weeks", 0, 200))
+  play(() => {
+    at = station()
+    starts = List.filled_by(200, i => hour + 100 * i)
+    at.list_all(starts, 10)
+    wait(7 * 24h)
+    tab = signed_in("olga").open_tab("/satellites/{at.tern}?zoom={zoom}")
+    tab.resize(width, 1_600)
+    expect middles(tab).map(x => opened_at(tab, x))
+      == starts[skipped..skipped + count].map(it => "Tern, {time_text(nine_o_clock() + it)}")
+  })
+}
