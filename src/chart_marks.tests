@@ -1,7 +1,8 @@
 // Which pass a chart's marks open and name, where they're close. These run in Chromium.
-import test_tabs { BrowserTab, css }
-import server/scenarios { becomes_true, wait }
-import ../share/minutes { day, hour, time_text }
+import random
+import test_tabs { BrowserTab, css, role }
+import server/scenarios { wait }
+import ../share/minutes { hour, time_text }
 import ../share/slots { Paste }
 import ./account { signed_in }
 import ./main { play }
@@ -43,5 +44,46 @@ test "clicking the middle of a mark opens its own pass, with a pass on every orb
     tab.resize(width, 1_600)
     expect middles(tab).map(x => opened_at(tab, x))
       == starts[skipped..skipped + count].map(it => "Tern, {time_text(nine_o_clock() + it)}")
+  })
+}
+
+fn named_at(tab: BrowserTab, x: F64) -> Text {
+  tab.point_at(css(".lane"), x, 11.0)
+  wait(1s)
+  tab.texts(role(:tooltip)).join("")
+}
+
+// The passes run from yesterday to tomorrow, so their marks differ, and some are drawn over others.
+test "anywhere on the marks of any chart, the nearest is the one that's named and opened" {
+  set_time_limit(6m)
+  (name, is_board, width, seed) = each(
+    ("olga", true, 390, 1),
+    ("ann", true, 1_280, 2),
+    ("olga", false, 1_280, 3),
+    ("ann", false, 390, 4),
+  )
+  play(() => {
+    at = station()
+    var rng = random.new(seed)
+    var starts: List<Int> = [hour]
+    for _ in 0..15 {
+      starts.push(starts[starts.size - 1] + [2, 25, 60, 100, 240][rng.below(5)])
+    }
+
+    at.list_all(starts, 1)
+    wait(1m * starts[8])
+    tab = signed_in(name).open_tab(if is_board { "/" } else { "/satellites/{at.tern}" })
+    tab.resize(width, 1_600)
+    marks = middles(tab)
+    for middle in marks {
+      x = middle + 8.0 * rng.float() - 4.0
+      nearest = marks.map(it => (it - x).abs()).min() else panic("there are marks")
+      tip = named_at(tab, x)
+      named = tip.cut_text(" · ").0
+      i = starts.find_where(it => time_text(nine_o_clock() + it) == named)
+        else panic("it names none")
+      expect (marks[i] - x).abs() <= nearest + 1.0
+      expect opened_at(tab, x) == if name == "olga" { "Tern, {named}" } else { "" }
+    }
   })
 }
