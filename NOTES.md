@@ -76,6 +76,7 @@ Apart from a manager who's named when the server starts, nobody gets an account 
 - A reported pass is listed for 30 days, and still counts after that. An unreported one is listed until someone reports on it.
 - The board charts the past day and the next three. Of two satellites that overflow in the same minute, the one that stands to lose more comes first.
 - A chart shows the backlog under the pointer. With the focus on it, the arrow keys move by an hour, or with Shift by ten minutes.
+- Pointing at a chart's marks names the pass whose mark's middle is nearest, even where they overlap. For staff, a click opens that pass.
 - A manager can load a made-up fleet onto an empty board, and is its representative.
 - New figures hold from their own time on, which is in the last 30 days and no earlier than the update before. Correcting or removing figures works the past out again.
 - A reading of what's on board replaces the estimate at its time, and leaves earlier losses counted. With no first reading, storage starts out empty. If storage shrinks below the backlog, the excess is lost.

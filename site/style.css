@@ -88,8 +88,11 @@ fieldset[name=code] { display: contents }
 .readout span { position: absolute; top: 0.25rem; left: 0.3rem; padding: 0.1rem 0.45rem; border-radius: 4px; font-size: 0.75rem; white-space: nowrap; color: var(--background); background: var(--foreground) }
 .readout.flipped span { left: auto; right: 0.3rem }
 .lane, .axis { position: relative }
-.pass-mark { position: absolute; top: 2px; translate: -50% }
+.lane { container-type: inline-size }
+.pass-mark { position: absolute; top: 2px; translate: -50%; pointer-events: none }
 .pass-mark > * { display: grid; place-items: center; width: 14px; height: 18px; min-height: 0; padding: 0; border-radius: 4px }
+/* The part that takes the pointer. Chromium tests a whole pixel to the pointer's right, so this is half a pixel over. */
+.pass-mark > ::after { content: ""; position: absolute; inset-block: 0; left: max(0px, 50% + 0.5px - var(--reach-left)); right: max(0px, 50% - 0.5px - var(--reach-right)); pointer-events: auto }
 .pass-mark button:hover { background: var(--accent) }
 .pass-mark:has(.mark-critical, .mark-unreported) { z-index: 1 }
 .axis { height: 2.4rem; font-size: 0.75rem; color: var(--muted-foreground); white-space: nowrap }

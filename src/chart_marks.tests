@@ -47,7 +47,9 @@ test "clicking the middle of a mark opens its own pass, with a pass on every orb
   })
 }
 
+// A click or Escape hides a mark's tooltip until the pointer has left it.
 fn named_at(tab: BrowserTab, x: F64) -> Text {
+  tab.hover(css("h1"))
   tab.point_at(css(".lane"), x, 11.0)
   wait(1s)
   tab.texts(role(:tooltip)).join("")

@@ -20,6 +20,7 @@ pub view Chart(
 ) {
   live points = standing.past + standing.future
   live scale = Plot(period, @points)
+  live marked = standing.passes.filter(it => period.has(it.slot.start))
   var pointed_at: Int? = none
 
   fn move_readout(minutes: Int) {
@@ -63,8 +64,14 @@ pub view Chart(
       <Readout points={@points} period={period} minute={minute}/>
     }
     <div class="lane">
-      for pass in standing.passes if period.has(pass.slot.start) {
-        <PassMark pass={pass} period={period} is_staff={is_staff}/>
+      for i, pass in @marked {
+        <PassMark
+          pass={pass}
+          period={period}
+          previous={@marked.get(i - 1)?.slot.start}
+          next={@marked.get(i + 1)?.slot.start}
+          is_staff={is_staff}
+        />
       }
     </div>
   </div>
@@ -99,11 +106,23 @@ view Overflows(points: List<Point>, period: Period) {
   }
 }
 
-// For staff, a click opens the pass. The tables of passes do the same for the keyboard.
-view PassMark(pass: PassRow, period: Period, is_staff: Bool) {
+// For staff, a click opens the pass. The tables of passes do the same for the keyboard. Marks may
+// overlap, so each only takes the pointer as far as halfway to the starts `previous` and `next`.
+view PassMark(pass: PassRow, period: Period, previous: Int?, next: Int?, is_staff: Bool) {
   live words = "{time_text(pass.slot.start)} · {mark_of(pass).label} · {explanation(pass)}"
+  live across = period.percent(pass.slot.start)
 
-  <span class="pass-mark" style.left="{period.percent(pass.slot.start)}%" data-tip={@words}>
+  fn halfway_to(start: Int?) -> F64 {
+    start.map(it => (period.percent(it) - @across).abs() / 2.0) else 100.0
+  }
+
+  <span
+    class="pass-mark"
+    style.left="{@across}%"
+    style.--reach-left="{halfway_to(previous)}cqw"
+    style.--reach-right="{halfway_to(next)}cqw"
+    data-tip={@words}
+  >
     if is_staff {
       <button class="plain" tabindex="-1" aria-label={@words} on.click={pass_dialog.open(pass.id)}>
         <MarkShape mark={mark_of(pass)}/>
