@@ -1,7 +1,8 @@
 // One satellite's screen. Tern has 40 of its 100 GB on board at 09:00, and gains 6 an hour.
-import test_tabs { css }
+import calls { Edit }
+import test_tabs { BrowserTab, css }
 import server/scenarios { wait }
-import ../share/figures { Naming, Update }
+import ../share/figures { Figures, Naming, Update }
 import ../share/minutes { hour }
 import ./account { joined }
 import ./board { drawn }
@@ -9,6 +10,7 @@ import ./main { play }
 import ./passes { reporting, station, timing }
 import ./satellites { NewSatellite, add_satellite, round_figures }
 import ./schedule { pass_rows }
+import ./entries
 
 with scenarios, test_tabs
 
@@ -80,6 +82,29 @@ test "a pass that can't be missed stays marked if the figures are updated during
     expect tab.count(css(".figures tbody tr")) == 2
     expect pass_rows(tab) == marked
     expect tab.is_visible("Storage overflows in 8 h 20 min, and 63.7 GB more is lost.")
+  })
+}
+
+// Auk's pass is from 09:10 to 09:30. This gives its screen once Ann has updated it at 09:15.
+fn updated_during_a_pass(first: Figures, later: Figures) -> BrowserTab {
+  at = station()
+  auk = add_satellite(at.ann, "Auk", first)
+  pass = at.list(10, 20, auk)
+  wait(15m)
+  _ = at.ann.send(Server.entries.add(auk, Edit.of(first.unchanged(), Update {
+    figures: later,
+    as_of: none,
+  })))
+
+  at.ann.open_tab("/satellites/{auk}?missed={pass}")
+}
+
+test "the what-if gives a loss that would already have happened, with no time of overflow" {
+  play(() => {
+    full = Figures { capacity: 100, fill: 144, downlink: 800, on_board: 100 }
+    tab = updated_during_a_pass(full, Figures { ..full, fill: 0, on_board: none })
+    expect pass_rows(tab) == ["Mon 1 Mar 09:10 Under way: Can't miss 500 MB lost if missed"]
+    expect tab.texts(css(".what-if p")) == ["500 MB more is lost."]
   })
 }
 
