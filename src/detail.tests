@@ -108,6 +108,35 @@ test "the what-if gives a loss that would already have happened, with no time of
   })
 }
 
+test "the what-if has the mark's amount, and a time just if it then overflows, whatever changed" {
+  set_time_limit(2m)
+  first = round_figures(each(0, 100), fill: each(0, 144))
+  later = Figures {
+    capacity: each(90, 100, 100_000),
+    fill: each(0, 1, 144),
+    downlink: 400,
+    on_board: each(none, some(0)),
+  }
+
+  play(() => {
+    tab = updated_during_a_pass(first, later)
+    [said] = tab.texts(css(".what-if p")) else panic("the pass is tried")
+    mark = tab.texts(css("td .pass-status .muted"))[0]
+    amount = mark.strip_suffix(" lost if missed") else {
+      expect said == "Nothing more is lost before Thu 4 Mar."
+      return
+    }
+
+    // It's the only pass, so that's the overflow with no more passes.
+    overflows = tab.texts(css(".stats dt + dd"))[2]
+    expect said == match overflows {
+      "Not within a year" => "{amount} more is lost."
+      "Now" => "Storage is overflowing now, and {amount} more is lost."
+      else => "Storage overflows {overflows.replace("In", "in")}, and {amount} more is lost."
+    }
+  })
+}
+
 test "pointing at the chart reads off the backlog" {
   play(() => {
     at = station()
