@@ -65,6 +65,7 @@ Apart from a manager who's named when the server starts, nobody gets an account 
 - A pass that hasn't ended is expected to work up to its first closed minute, even if the station reopens during it, or else in full. Missing one that's under way means missing all of it, as if it went unreported. A satellite keeps collecting during a pass.
 - A minute of a pass sends at the downlink rate, which the representative enters. A report only says how many minutes worked, and they're taken to be the pass's first.
 - "Can't miss" looks three days ahead, or to a day after that satellite's last listed pass if that's later, whether or not the station is closed for it. So a lone pass at hour 75 is spare, though storage fills at hour 100 without it. The mark names the date that it looked to.
+- The what-if gives the same amount as the pass's mark, and only gives a time of overflow if there's one to come.
 - The station is taken to have enough antennas, so different satellites' passes may overlap, and the forecast counts on them all.
 - A pass is listed at most 30 days from now. One that's already over is only listed if the operator ticks a box that says so.
 - Any operator can correct a report, which then carries their name. The satellite's representative can read it, with its note.

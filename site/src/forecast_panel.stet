@@ -101,8 +101,10 @@ view WhatIfChoice(shown: Detail, on.choose: Text) {
 }
 
 fn consequence(tried: WhatIf, now: Int) -> Text {
-  (some(stake), some(minute)) = (tried.pass.stake, tried.overflows_at)
-    else return "Nothing more is lost before {day_text(tried.pass.horizon)}."
+  stake = tried.pass.stake else return "Nothing more is lost before {day_text(tried.pass.horizon)}."
+
+  // Missing a pass that's under way may only add to what has been lost already.
+  minute = tried.overflows_at else return "{amount_text(stake)} more is lost."
   when = if minute <= now {
     "is overflowing now"
   } else {
