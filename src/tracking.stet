@@ -163,9 +163,16 @@ pub fn Tracked.rows(
     has_row(result, it) == is_wanted(it, it.pass.stage(@forecast.now))
   }
 
-  (@overdue + @passes)
-    .filter(it => is_wanted(it, it.pass.stage(@forecast.now)))
-    .map(it => @row(names, it))
+  var rows = List<PassRow>()
+  for it in @overdue {
+    if is_wanted(it, it.pass.stage(@forecast.now)) { rows.push(@row(names, it)) }
+  }
+
+  for it in @passes {
+    if is_wanted(it, it.pass.stage(@forecast.now)) { rows.push(@row(names, it)) }
+  }
+
+  rows
 }
 
 pub fn Tracked.row(self, names: Names, it: NumberedPass) -> PassRow {

@@ -22,7 +22,14 @@ view ErrorPage(error: CallError) at else in Layout {
     <Welcome/>
   } else {
     <main class="flow narrow">
-      <h1>{error.message}</h1>
+      // That status is for an answer which is too large for a request's memory.
+      <h1>
+        if error.status == 507 {
+          "There are too many passes to show here."
+        } else {
+          {error.message}
+        }
+      </h1>
       <a href="/">"Go to the board"</a>
     </main>
   }
