@@ -65,6 +65,10 @@ test "no query holds the old, reported passes, however many satellites share the
   expect within_a_megabyte(() => schedule.one(ann, db, now, "0")?.outcome?.worked == 0)
   expect within_a_megabyte(() => detail.of(ann, db, now, "0", :weeks, "next").what_if is not none)
   expect within_a_megabyte(() => count_taken(db, storm(), now + 24h) == 1)
+
+  // This is what `list_upcoming` reads. Only staff can call that, and a test can't fake one.
+  first = access.satellite(db, access.caller(ann), "0")
+  expect within_a_megabyte(() => first.passes_after(db, nine_o_clock()).size == 2)
 }
 
 test "the board and the closures hold only one satellite's passes at a time" {

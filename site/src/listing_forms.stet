@@ -86,7 +86,7 @@ view PasteSchedule(chosen: Str, on.close) {
   }
 
   <FormDialog title="Paste a schedule" on.close={on.close()}>
-    // allow(unchecked-edit): It only suggests a satellite, and `opened` and `told` guard the passes.
+    // allow(unchecked-edit): It only suggests a satellite. `opened` and `told` guard the rest.
     <form on.submit={await save(form)}>
       <SatelliteChoice chosen={chosen}/>
       <div>
