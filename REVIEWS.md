@@ -1,5 +1,7 @@
 # Reviews
 
+Bugs 1 to 5 have since been fixed, as has the disabled manager's way back in. The other findings are open.
+
 ## 2027-01-09, of 42fa53e
 Three bugs were seen, all in the page. None was seen in the server's forecast, or in who sees what.
 
