@@ -6,6 +6,7 @@ import ../share/figures { Figures, Naming, Update }
 import ../share/minutes { hour }
 import ./account { joined }
 import ./board { drawn }
+import ./closures { week }
 import ./main { play }
 import ./passes { reporting, station, timing }
 import ./satellites { NewSatellite, add_satellite, round_figures }
@@ -63,6 +64,26 @@ test "the chart tries the forecast without the next pass that can't be missed, o
     tab.type("What if this pass is missed?", "Mon 1 Mar 10:00 · Spare")
     expect tab.is_visible("Nothing more is lost before Thu 4 Mar.")
     expect drawn(tab, ".missed") == "1500,590 4440,100 4470,995 4471,1000"
+  })
+}
+
+test "the what-if offers the passes on the chart, and remembers one that's beyond it" {
+  play(() => {
+    at = week()
+    tab = at.ann.open_tab("/satellites/{at.tern}")
+    tab.click("2 weeks")
+    passes = css("#missed option:not([value=''])")
+    expect tab.count(passes) == 28
+    tab.type("What if this pass is missed?", tab.texts(passes)[27])
+    answer = "Storage overflows in 5 d 1 h, and 24 GB more is lost."
+    expect tab.texts(passes)[27].starts_with("Fri 5 Mar 22:00") and tab.is_visible(answer)
+
+    tab.click("4 days")
+    expect tab.count(passes) == 18 and tab.texts(passes)[17].starts_with("Thu 4 Mar 06:00")
+    expect tab.value("What if this pass is missed?") == ""
+    expect tab.texts(css(".what-if p")).join("") == ""
+    tab.click("2 weeks")
+    expect tab.is_visible(answer)
   })
 }
 

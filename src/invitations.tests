@@ -67,6 +67,29 @@ test "demoting someone withdraws those that their new role couldn't send" with t
   })
 }
 
+test "a manager can withdraw another's invitation of a manager, and an operator can't"
+    with test_tabs {
+  play(() => {
+    ((max, _), (olga, _)) = (invited("max", :manager), invited("olga", :operator))
+    code = invite(max, "mia", :manager)
+    expect olga.send(Server.people.withdraw(id_of(olga, "mia"))) fails e and e.kind is :forbidden
+
+    tab = signed_in("admin").open_tab("/people")
+    tab.click("Withdraw mia@example.com")
+    expect not tab.is_visible("mia@example.com") and not accepts(code)
+  })
+}
+
+test "giving an invitee a higher role doesn't change whose invitation it is" {
+  play(() => {
+    ((max, max_id), (olga, olga_id)) = (invited("max", :manager), invited("olga", :operator))
+    (code, admin) = (invite(olga, "rex"), signed_in("admin"))
+    _ = max.send(Server.people.set_role(id_of(max, "rex"), :manager))
+    expect admin.send(Server.people.set_disabled(max_id, true)) == 0 and waiting(admin) == ["rex"]
+    expect admin.send(Server.people.set_disabled(olga_id, true)) == 1 and not accepts(code)
+  })
+}
+
 // ## Any run of invitations and changes, against a plain list
 
 type Sender = max | meg

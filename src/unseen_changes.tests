@@ -62,6 +62,21 @@ test "a refusal covers the passes that it named or counted, and no others" {
   })
 }
 
+test "a refusal for one satellite doesn't cover another's pass, in the same form" {
+  play(() => {
+    at = week()
+    tab = at.olga.open_tab("/passes")
+    tab.click("Paste a schedule")
+    for hours in [14, 15] { at.move(at.pass_at(monday(hours)), monday(hours, 3), 7) }
+    tab.type("Satellite", at.tern)
+    expect send(tab, ["14:01 10"]) == told_of("14:03 (7 min)")
+    tab.type("Satellite", at.skua)
+    expect send(tab, ["15:01 10"]) == told_of("15:03 (7 min)")
+    tab.click("List them")
+    expect mondays(at.bob)[1] == "15:01 10" and mondays(at.ann)[1] == "14:03 7"
+  })
+}
+
 test "a later change gets a refusal of its own, though the passes are slow to load" {
   play(() => {
     at = week()
