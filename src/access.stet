@@ -151,9 +151,39 @@ pub fn Opened.history(self, db: State, since: Int) -> History {
   history
 }
 
-// In the order of their times.
-pub fn Opened.passes_after(self, db: State, minute: Int) -> List<NumberedPass> {
-  @opened(db.passes.all_by(it => it.start).under(@id).after((@id, minute)).to_list())
+// Those that start in `minute` or later, in the order of their times.
+pub fn Opened.passes_from(self, db: State, minute: Int) -> List<NumberedPass> {
+  proved require @is_saved_in(db)
+  claim every it in result {
+    db.passes.row(it.id)?.owner == @id and identical(db.pass_row(it.id), some(it.pass))
+  }
+
+  claim every id: Text {
+    if db.passes.row(id)?.owner == @id
+        and db.pass_row(id) is some(pass)
+        and minute <= pass.slot.start {
+      any it in result { it.id == id }
+    }
+  }
+
+  rows = db.passes.all_by(it => it.start).under(@id).from((@id, minute)).to_list()
+
+  // Each pass is in the index under its start, and the walk has all that's there from `minute` on.
+  prove every id: Text {
+    if db.passes.row(id)?.owner == @id and db.pass_row(id) is some(pass) {
+      db.passes.rows_with(it => it.start, (@id, Int(pass.slot.start))).has(id)
+    }
+  }
+
+  prove every id: Text {
+    every start: Int {
+      if minute <= start and db.passes.rows_with(it => it.start, (@id, start)).has(id) {
+        any row in rows { row.0 == id }
+      }
+    }
+  }
+
+  @opened(rows)
 }
 
 pub fn Opened.passes_overlapping(self, db: State, slot: Slot) -> List<NumberedPass> {

@@ -68,7 +68,7 @@ test "no query holds the old, reported passes, however many satellites share the
 
   // This is what `list_upcoming` reads. Only staff can call that, and a test can't fake one.
   first = access.satellite(db, access.caller(ann), "0")
-  expect within_a_megabyte(() => first.passes_after(db, nine_o_clock()).size == 2)
+  expect within_a_megabyte(() => first.passes_from(db, nine_o_clock()).size == 2)
 }
 
 test "the board and the closures hold only one satellite's passes at a time" {

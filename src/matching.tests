@@ -295,7 +295,7 @@ fn check_against_model(listed: [Slot], lines: [Slot]) {
   seen = List.filled_by(listed.size, i => KnownPass { id: "{i}", slot: listed[i] })
   counts = some(passes.add_many(edit db, edit tx, "tern", text, seen)) catch _ { none }
   saved = access.satellite(db, access.writer(tx), "tern")
-    .history(db, since: 0).recent
+    .passes_from(db, 0)
     .sorted_by(it => if it.id.size == 1 { it.id[..] } else { "new" })
     .map(it => minutes_of(it.pass.slot))
 

@@ -133,7 +133,7 @@ export query list_upcoming(user: User, db: State, now: Now) -> List<Upcoming> {
   caller.check_runs_station()
   access.fleet(db, caller).map(satellite => Upcoming {
     satellite_id: satellite.id,
-    passes: satellite.passes_after(db, minute_of(now))
+    passes: satellite.passes_from(db, minute_of(now) + 1)
       .map(it => KnownPass { id: it.id, slot: it.pass.slot }),
   })
 }
