@@ -91,18 +91,18 @@ pub fn notices(closures: Closures, period: Period) -> List<Notice> {
 
 pub fn standing(names: Names, tracked: Tracked, period: Period) -> Standing {
   proved require tracked.is_whole()
-  proved require tracked.past.gauge.minute <= max(0, period.from)
+  proved require tracked.history.past.gauge.minute <= max(0, period.from)
     and period.from <= period.now <= period.to < tracked.forecast.timeline.until
   claim result.id == tracked.satellite.id and result.is_true_of(tracked.replay(), period)
 
   (satellite, forecast) = (tracked.satellite, tracked.forecast)
-  next_critical = tracked.passes.first_where(it => forecast.stakes.has(it.id))?.id
+  next_critical = tracked.history.recent.first_where(it => forecast.stakes.has(it.id))?.id
   Standing {
     id: satellite.id,
     naming: satellite.saved.naming,
     representative: account.name_of(names, satellite.owner),
     outlook: forecast.outlook(),
-    listed_until: tracked.passes.last()?.pass.slot.end(),
+    listed_until: tracked.history.recent.last()?.pass.slot.end(),
     past: curve(forecast.timeline, period.from, period.now),
     future: curve(forecast.timeline, period.now, period.to),
     passes: tracked.rows(names, (it, stage) => {

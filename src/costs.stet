@@ -184,7 +184,14 @@ fn toll_on(tracked: Tracked, others: Downtimes) -> Toll {
 
   (satellite, forecast) = (tracked.satellite, tracked.forecast)
   (now, horizon) = (forecast.now, forecast.horizon)
-  without = Timeline(satellite.saved, tracked.passes, others, now, horizon + 1, tracked.past)
+  without = Timeline(
+    satellite.saved,
+    tracked.history.recent,
+    others,
+    now,
+    horizon + 1,
+    tracked.history.past,
+  )
   Toll {
     satellite_id: satellite.id,
     satellite: satellite.saved.naming.name,

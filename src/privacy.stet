@@ -94,9 +94,9 @@ proof fn same_tracked(one: State, other: State, user_id: Str, now: Moment, x: Tr
   require x.is_tracked_in(one, now) and y.is_tracked_in(other, now)
   claim identical(x, y)
 
-  same_passes(one, other, user_id, x.satellite.id, x.history().all(), y.history().all())
+  same_passes(one, other, user_id, x.satellite.id, x.history.all(), y.history.all())
   since = minute_of(now) - tracking.listed_for
-  past.same_histories(x.history(), y.history(), since, x.satellite.saved.entries)
+  past.same_histories(x.history, y.history, since, x.satellite.saved.entries)
 }
 
 pub fn one_pass_tells_nothing(

@@ -15,13 +15,10 @@ import ./state { Names, State, are_downtimes, downtimes }
 // How long a pass that has a report is listed.
 pub const listed_for = 30 * day
 
-// `past` sums up the passes that are older than that, and `overdue` has those of them with no
-// report. `passes` has all the later ones.
+// The history's recent passes are those of that time, and all that are to come.
 pub check Tracked {
   pub readonly satellite: Opened,
-  pub readonly past: Past,
-  pub readonly overdue: List<NumberedPass>,
-  pub readonly passes: List<NumberedPass>,
+  pub readonly history: History,
   pub readonly closed: Downtimes,
   pub readonly forecast: Forecast,
 }
@@ -39,17 +36,13 @@ pub spec fn is_saved_replay(replay: Replay, db: State, id: Str, clock: Int) -> B
 
 pub spec fn Tracked.replay(self) -> Replay { @forecast.timeline.replay }
 
-pub spec fn Tracked.history(self) -> History {
-  History { past: @past, overdue: @overdue, recent: @passes }
-}
-
 pub spec fn Tracked.is_whole(self) -> Bool {
-  identical(@replay().link.passes, @past.passes + @passes)
+  identical(@replay().link.passes, @history.all())
     and identical(@replay().entries, @satellite.saved.entries[..])
-    and @past.leads_to(@satellite.saved.entries, @passes, @forecast.now)
-    and @forecast.timeline.since == @past.gauge.minute
-    and identical(@overdue, @past.passes.filter(it => it.pass.report is none))
-    and are_apart(@passes)
+    and @history.past.leads_to(@satellite.saved.entries, @history.recent, @forecast.now)
+    and @forecast.timeline.since == @history.past.gauge.minute
+    and identical(@history.overdue, @history.past.passes.filter(it => it.pass.report is none))
+    and are_apart(@history.recent)
     and identical(@replay().link.closed, @closed[..])
     and have_own_ids(@replay().link.passes)
 }
@@ -77,10 +70,10 @@ fn forecast_of(
 pub spec fn Tracked.is_tracked_in(self, db: State, now: Moment) -> Bool {
   since = minute_of(now) - listed_for
   @is_saved_in(db, minute_of(now))
-    and @history().is_split_at(since, @satellite.saved.entries)
+    and @history.is_split_at(since, @satellite.saved.entries)
     and identical(@closed, downtimes(db.closures))
-    and @past.gauge.minute <= max(0, since + day)
-    and identical(some(@forecast), forecast_of(@satellite.saved, @passes, @closed, now, @past))
+    and @history.past.gauge.minute <= max(0, since + day)
+    and identical(some(@forecast), forecast_of(@satellite.saved, @history.recent, @closed, now, @history.past))
 }
 
 // A whole fleet's passes needn't fit in a request's memory, so track one satellite at a time, and
@@ -89,10 +82,10 @@ pub fn track(db: State, take satellite: Opened, now: Moment) -> Tracked {
   proved require satellite.is_saved_in(db)
   claim identical(result.satellite, old satellite) and result.is_tracked_in(db, now)
 
-  History { past, overdue, recent: passes } = satellite.history(db, minute_of(now) - listed_for)
+  history = satellite.history(db, minute_of(now) - listed_for)
   closed = downtimes(db.closures)
-  forecast = Forecast(satellite.saved, passes, closed, minute_of(now), past)
-  Tracked { satellite, past, overdue, passes, closed, forecast }
+  forecast = Forecast(satellite.saved, history.recent, closed, minute_of(now), history.past)
+  Tracked { satellite, history, closed, forecast }
 }
 
 // How long a pass was when it began, and the name of whoever last shortened it.
@@ -159,16 +152,16 @@ pub fn Tracked.rows(
     row.satellite_id == @satellite.id and row.is_true_of(@replay())
   }
 
-  claim every it in @overdue + @passes {
+  claim every it in @history.overdue + @history.recent {
     has_row(result, it) == is_wanted(it, it.pass.stage(@forecast.now))
   }
 
   var rows = List<PassRow>()
-  for it in @overdue {
+  for it in @history.overdue {
     if is_wanted(it, it.pass.stage(@forecast.now)) { rows.push(@row(names, it)) }
   }
 
-  for it in @passes {
+  for it in @history.recent {
     if is_wanted(it, it.pass.stage(@forecast.now)) { rows.push(@row(names, it)) }
   }
 
