@@ -130,7 +130,7 @@ pub fn Opened.history(self, db: State, since: Int) -> History {
   proved require @is_saved_in(db)
   claim result.is_split_at(since, @saved.entries) and db.has_just_passes(@id, result.all())
 
-  var history = History {}
+  var history = History.empty()
   for row in db.passes.all_by(it => it.start).under(@id) {
     invariant history.is_split_at(since, @saved.entries)
     invariant every it in history.all() {

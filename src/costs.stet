@@ -3,6 +3,7 @@ import fields
 import ../share/amounts { Grains }
 import ../share/minutes { minute_of }
 import ./access { Caller, Opened }
+import ./basis { Basis }
 import ./model { Replay, covers }
 import ./records { Downtimes }
 import ./state { Closures, State, are_downtimes, downtimes }
@@ -17,7 +18,9 @@ pub data Cost { total: Grains, tolls: List<Toll> }
 
 pub Cost is fields.Fields
 
-// To a proof, this is none if the call doesn't return.
+// The claims below compare with the closures but for `id`, so they have to name this call. A claim
+// knows nothing of a call that may not return, as this one could run out of memory. Wrapped in an
+// optional, it's none in just that case.
 fn downtimes_beside(closures: Closures, id: Str) -> Downtimes? { downtimes(closures, except: id) }
 
 // The satellite loses just that much more than it would without the saved closure `id`.
@@ -183,15 +186,8 @@ fn toll_on(tracked: Tracked, others: Downtimes) -> Toll {
   claim result.satellite_id == tracked.satellite.id and result.is_true_of(replay, others)
 
   (satellite, forecast) = (tracked.satellite, tracked.forecast)
-  (now, horizon) = (forecast.now, forecast.horizon)
-  without = Timeline(
-    satellite.saved,
-    tracked.history.recent,
-    others,
-    now,
-    horizon + 1,
-    tracked.history.past,
-  )
+  horizon = forecast.horizon
+  without = Timeline(Basis { ..tracked.basis(), closed: others }, horizon + 1)
   Toll {
     satellite_id: satellite.id,
     satellite: satellite.saved.naming.name,

@@ -1,9 +1,9 @@
 import ../share/period { Zoom }
 import ./forecast {
-  DrawnClosure, DrawnEntry, DrawnPass, History, Orbit, history, long_history, replay,
+  DrawnClosure, DrawnEntry, DrawnPass, Sketch, Orbit, history, long_history, replay,
 }
 
-fn expect_right_line(given: History, from: Int, to: Int) {
+fn expect_right_line(given: Sketch, from: Int, to: Int) {
   seen = replay(given, to)
   points = curve(given.forecast().timeline, from, to)
   expect points[0].at == max(from, given.satellite.entries[0].from)

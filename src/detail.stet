@@ -3,6 +3,7 @@ import server/backend { Now, User }
 import ../share/minutes { minute_of }
 import ../share/period { Period, Zoom }
 import ./access
+import ./basis { Basis }
 import ./board { Notice, Standing, notices, standing }
 import ./curve { Point, curve, is_line }
 import ./forecast { Forecast }
@@ -63,21 +64,14 @@ export query of(user: User, db: State, now: Now, id: Text, zoom: Zoom, missed: T
   tracked = track(db, access.satellite(db, caller, id), now)
   period = zoom.around(minute_of(now))
   passes = schedule.recent_rows(db.names, tracked)
-  over = tracked.history.recent.filter(it => it.pass.slot.end() <= period.now)
-  proof filter_join(
-    tracked.history.past.passes,
-    tracked.history.recent,
-    it => it.pass.slot.end() <= period.now,
-  )
-  proof filter_all(tracked.history.past.passes, it => it.pass.slot.end() <= period.now)
+  over = tracked.history.keeping(it => it.pass.slot.end() <= period.now)
   Detail {
     listed: satellites.listed(tracked.satellite),
     period,
     standing: standing(db.names, tracked, period),
     closures: notices(db.closures, period),
-    overflows_unaided_at: Forecast(
-      tracked.satellite.saved, over, tracked.closed, period.now, tracked.history.past,
-    ).outlook().overflows_at,
+    overflows_unaided_at: Forecast(Basis { ..tracked.basis(), history: over })
+      .outlook().overflows_at,
     what_if: pass_to_try(passes, period, missed).map(pass => what_if(tracked, pass, period)),
     passes,
     entries: tracked.satellite.saved.entries,
@@ -95,22 +89,16 @@ fn pass_to_try(passes: [PassRow], period: Period, missed: Text?) -> PassRow? {
 
 fn what_if(tracked: Tracked, pass: PassRow, period: Period) -> WhatIf {
   spec replay = tracked.replay()
-  proved require identical(
-    replay,
-    replay_of(tracked.satellite.saved.entries, tracked.history.all(), tracked.closed, period.now),
-  )
+  proved require period.now <= tracked.forecast.now
   proved require tracked.is_whole()
     and tracked.history.past.gauge.minute <= min(period.now, pass.slot.start)
   proved require pass.is_true_of(replay)
     and pass.slot.start <= period.to < period.now + 365 * 24 * 60
   claim result.is_true_of(replay)
 
-  others = tracked.history.recent.filter(it => it.id != pass.id)
-  without =
-    Forecast(tracked.satellite.saved, others, tracked.closed, period.now, tracked.history.past)
   prove every it in tracked.history.past.passes { it.id != pass.id }
-  proof filter_join(tracked.history.past.passes, tracked.history.recent, it => it.id != pass.id)
-  proof filter_all(tracked.history.past.passes, it => it.id != pass.id)
+  others = tracked.history.keeping(it => it.id != pass.id)
+  without = Forecast(Basis { ..tracked.basis(), history: others })
   var points = curve(without.timeline, pass.slot.start, period.to)
   rejoins = points.find_where(it => {
     it.at >= pass.slot.end() and it.backlog == tracked.forecast.timeline.storage_at(it.at).backlog

@@ -5,6 +5,7 @@ part proofs/forecast
 import ../share/amounts { Grains }
 import ../share/figures { Figures }
 import ../share/minutes { Minute, day }
+import ./basis { Basis }
 import ./model { Held, Link, Replay, are_apart, have_own_ids, held_in, replay_of }
 import ./past { Past }
 import ./records { Downtimes, NumberedPass, Satellite }
@@ -39,59 +40,40 @@ pub spec fn are_stakes(found: Map<Text, Grains>, replay: Replay, horizon: Int) -
     and every it in replay.link.passes { found.get(it.id) == replay.stake_in(it, horizon) }
 }
 
-// `passes` are in the order of their times, and follow those that `past` sums up.
-pub fn Forecast.new(
-  satellite: Satellite,
-  passes: [NumberedPass],
-  closed: Downtimes,
-  clock: Minute,
-  past: Past = Past.empty(),
-) -> Forecast {
-  proved require are_apart(passes) and past.leads_to(satellite.entries, passes, clock)
-  claim identical(
-    result.timeline.replay,
-    replay_of(satellite.entries, past.passes + passes, closed, clock),
-  )
-  claim result.timeline.since == past.gauge.minute
+pub fn Forecast.new(given: Basis) -> Forecast {
+  proved require given.is_sound()
+  claim identical(result.timeline.replay, given.replay())
+  claim result.timeline.since == given.history.past.gauge.minute
 
   // The latest entry is only ahead of the clock if that has been set back.
-  now = max(clock, satellite.latest().from)
-  horizon = max(now + look_ahead, (passes.last()?.pass.slot.end() else 0) + day)
-  timeline = Timeline(satellite, passes, closed, now, max(horizon + 1, now + furthest), past)
-  found = stakes_of(satellite, passes, closed, past, timeline, now, horizon)
-  Forecast { now, horizon, stakes: found, timeline }
+  now = max(given.now, given.satellite.latest().from)
+  basis = Basis { ..given, now }
+  horizon = max(now + look_ahead, (basis.history.recent.last()?.pass.slot.end() else 0) + day)
+  timeline = Timeline(basis, max(horizon + 1, now + furthest))
+  Forecast { now, horizon, stakes: stakes_of(basis, timeline, horizon), timeline }
 }
 
-// `timeline` is the one that was made from the rest.
-fn stakes_of(
-  satellite: Satellite,
-  passes: [NumberedPass],
-  closed: Downtimes,
-  past: Past,
-  timeline: Timeline,
-  now: Minute,
-  horizon: Int,
-) -> Map<Text, Grains> {
+// `timeline` is the one that was made from `basis`.
+fn stakes_of(basis: Basis, timeline: Timeline, horizon: Int) -> Map<Text, Grains> {
   spec replay = timeline.replay
-  proved require identical(replay, replay_of(satellite.entries, past.passes + passes, closed, now))
-  proved require are_apart(passes) and past.leads_to(satellite.entries, passes, now)
-  proved require timeline.latest_from() <= now
+  proved require basis.is_sound() and identical(replay, basis.replay())
+  proved require timeline.latest_from() <= basis.now
     and horizon == replay.link.horizon()
     and horizon < timeline.until
   claim if have_own_ids(replay.link.passes) { are_stakes(result, replay, horizon) }
 
+  Basis { satellite, history, closed, now } = basis
   var found = passes_at_stake(timeline, now, horizon)
 
   // If figures were entered during the pass that's under way, the spans ahead only have the rest of
   // it. Missing it changes what came before them too, so it gets a timeline of its own.
-  split = passes.first_where(it => {
+  split = history.recent.first_where(it => {
     start = it.pass.slot.start
     start < satellite.latest().from and now < start + it.pass.working_minutes(closed, now)
   })
 
   if split is some(it) {
-    cost = lost_without(satellite, passes, closed, it.id, now, horizon, past)
-      - timeline.storage_at(horizon).lost
+    cost = lost_without(basis, it.id, horizon) - timeline.storage_at(horizon).lost
     if cost > 0 { found[it.id] = cost } else { _ = found.swap_remove(it.id) }
   }
 
@@ -99,29 +81,15 @@ fn stakes_of(
 }
 
 // All that's lost by `horizon` if the pass `id` sends nothing.
-fn lost_without(
-  satellite: Satellite,
-  passes: [NumberedPass],
-  closed: Downtimes,
-  id: Text,
-  now: Minute,
-  horizon: Int,
-  past: Past,
-) -> Grains {
-  spec missing = Replay {
-    entries: satellite.entries,
-    link: Link { passes: past.passes + passes, closed, now, missed: id },
-  }
+fn lost_without(basis: Basis, id: Text, horizon: Int) -> Grains {
+  spec missing = Replay { ..basis.replay(), link: Link { ..basis.replay().link, missed: id } }
+  spec is_recent = every it in basis.history.past.passes { it.id != id }
+  proved require basis.is_sound() and basis.satellite.latest().from <= basis.now <= horizon
+  claim if is_recent { result == missing.at(horizon).lost }
 
-  proved require are_apart(passes) and satellite.latest().from <= now <= horizon
-  proved require past.leads_to(satellite.entries, passes, now)
-  claim if every it in past.passes { it.id != id } { result == missing.at(horizon).lost }
-
-  others = passes.filter(it => it.id != id)
-  without = Timeline(satellite, others, closed, now, horizon + 1, past)
-  prove if every it in past.passes { it.id != id } {
-    missing.at(horizon) == without.replay.at(horizon)
-  } by {
+  others = basis.history.keeping(it => it.id != id)
+  without = Timeline(Basis { ..basis, history: others }, horizon + 1)
+  prove if is_recent { missing.at(horizon) == without.replay.at(horizon) } by {
     missing_is_unlisted(missing, without.replay.link, horizon)
   }
 

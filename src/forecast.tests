@@ -4,7 +4,8 @@ import ../share/downtime { Downtime }
 import ../share/figures { Figures, Naming, Quantity }
 import ../share/minutes { hour }
 import ../share/slots { Outcome, PassLength, Slot, Worked, longest_pass }
-import ./records { Entry, Pass, Report }
+import ./past { History }
+import ./records { Downtimes, Satellite, Entry, Pass, Report }
 import ./satellites { round_figures }
 
 const gb = grains_per_gigabyte
@@ -20,13 +21,24 @@ pub fn pass_at(start: Minute, minutes: PassLength, worked: Worked? = none) -> Nu
   NumberedPass { id: "{start}", pass: Pass { slot: Slot { start, minutes }, report } }
 }
 
+// None of the passes is summed up, however old it is.
+fn forecast_for(
+  satellite: Satellite,
+  passes: [NumberedPass],
+  closed: Downtimes,
+  now: Minute,
+) -> Forecast {
+  history = History { ..History.empty(), recent: passes }
+  Forecast(Basis { satellite, history, closed, now })
+}
+
 // ## Worked out by hand
 // This satellite has 40 of its 100 GB on board at minute 0, and gains 6 an hour.
 
 fn tern() -> Satellite { tracked([entry(0, round_figures(40))]) }
 
 test "with no passes, storage fills and the rest is lost" {
-  expect Forecast(tern(), [], [], 5 * hour).outlook() == Outlook {
+  expect forecast_for(tern(), [], [], 5 * hour).outlook() == Outlook {
     capacity: 100 * gb,
     backlog: 70 * gb,
     lost: 0,
@@ -34,73 +46,77 @@ test "with no passes, storage fills and the rest is lost" {
     overflows_at: 10 * hour,
   }
 
-  late = Forecast(tern(), [], [], 12 * hour).outlook()
+  late = forecast_for(tern(), [], [], 12 * hour).outlook()
   expect (late.backlog, late.lost, late.overflows_at) == (100 * gb, 12 * gb, some(12 * hour))
 }
 
 test "a past pass delivers the minutes that were reported, and nothing without a report" {
   (worked, left) = each((some(10), 22), (some(4), 40), (some(0), 52), (none, 52))
   passes = [pass_at(hour, 10, worked.map(it => Worked(it)))]
-  expect Forecast(tern(), passes, [], 2 * hour).outlook().backlog == left * gb
+  expect forecast_for(tern(), passes, [], 2 * hour).outlook().backlog == left * gb
 }
 
 test "a pass is counted on until the minute that it ends" {
-  expect Forecast(tern(), [pass_at(hour, 10)], [], hour + 9).outlook().overflows_at == 15 * hour
-  expect Forecast(tern(), [pass_at(hour, 10)], [], hour + 10).outlook().overflows_at == 10 * hour
+  expect forecast_for(tern(), [pass_at(hour, 10)], [], hour + 9).outlook().overflows_at == 15 * hour
+  expect forecast_for(tern(), [pass_at(hour, 10)], [], hour + 10).outlook().overflows_at
+    == 10 * hour
 }
 
 test "a pass that could send more than is on board leaves nothing, and no credit" {
-  forecast = Forecast(tern(), [pass_at(hour, 60, 60)], [], 3 * hour)
+  forecast = forecast_for(tern(), [pass_at(hour, 60, 60)], [], 3 * hour)
   expect forecast.outlook().backlog == 6 * gb
 }
 
 test "only the last pass before storage fills can't be missed" {
   // 24 GB a day fills it at hour 60. Either pass could empty it, but the second has to carry it on.
   slow = tracked([entry(0, round_figures(40, fill: 24))])
-  expect Forecast(slow, [pass_at(10 * hour, 60), pass_at(50 * hour, 60)], [], 0).stakes.is_empty()
-  expect Forecast(slow, [pass_at(50 * hour, 60)], [], 0).stakes.into_list() == [("3000", 15 * gb)]
+  expect forecast_for(slow, [pass_at(10 * hour, 60), pass_at(50 * hour, 60)], [], 0).stakes
+    .is_empty()
+  expect forecast_for(slow, [pass_at(50 * hour, 60)], [], 0).stakes.into_list()
+    == [("3000", 15 * gb)]
 }
 
 test "a pass that's weeks away is judged too" {
   slow = tracked([entry(0, round_figures(0, fill: 5))])
   passes = [pass_at(19 * day, 60), pass_at(25 * day, 60)]
-  expect Forecast(slow, passes, [], 0).stakes.get("{19 * day}") == 25 * gb
+  expect forecast_for(slow, passes, [], 0).stakes.get("{19 * day}") == 25 * gb
 }
 
 test "the last listed pass can't be missed if storage would fill within a day of it" {
   // This fills at hour 100.
   slow = tracked([entry(0, round_figures(0, fill: 24))])
-  expect Forecast(slow, [pass_at(90 * hour, 60)], [], 0).stakes.get("5400") == 15 * gb
-  expect Forecast(slow, [pass_at(75 * hour, 60)], [], 0).stakes.is_empty()
+  expect forecast_for(slow, [pass_at(90 * hour, 60)], [], 0).stakes.get("5400") == 15 * gb
+  expect forecast_for(slow, [pass_at(75 * hour, 60)], [], 0).stakes.is_empty()
 }
 
 test "a satellite that collects nothing never overflows, even when it's full" {
   idle = tracked([entry(0, round_figures(100, fill: 0))])
-  expect Forecast(idle, [], [], day).outlook().overflows_at is none
+  expect forecast_for(idle, [], [], day).outlook().overflows_at is none
 }
 
 test "new figures leave the past as it was, and a reading replaces the estimate" {
   slower = entry(12 * hour, round_figures(fill: 24))
   measured = entry(14 * hour, round_figures(30, fill: 24))
-  outlook = Forecast(tracked(tern().entries + [slower, measured]), [], [], 20 * hour).outlook()
+  outlook = forecast_for(tracked(tern().entries + [slower, measured]), [], [], 20 * hour).outlook()
   expect (outlook.backlog, outlook.lost) == (36 * gb, 14 * gb)
 }
 
 test "the largest figures don't overflow the arithmetic in fifty years" {
   huge = Figures { capacity: 1_000_000, fill: 100_000, downlink: 10_000, on_board: 1_000_000 }
-  outlook = Forecast(tracked([entry(0, huge)]), [], [], 50 * 365 * day).outlook()
+  outlook = forecast_for(tracked([entry(0, huge)]), [], [], 50 * 365 * day).outlook()
   expect outlook.lost == 50 * 365 * 100_000 * gb
 }
 
 test "a clock that has been set back gives the forecast from the latest entry" {
-  expect Forecast(tracked([entry(hour, round_figures(40))]), [], [], 0).outlook().backlog == 40 * gb
+  expect forecast_for(tracked([entry(hour, round_figures(40))]), [], [], 0).outlook().backlog
+    == 40 * gb
 }
 
 test "a pass counts up to its first closed minute, even if the station reopens during it" {
   // The pass is from minute 60 to 70, and each of its minutes puts the overflow off by 30.
   (start, end, counted) =
     each((0, 60, 10), (0, 61, 0), (60, 61, 0), (62, 63, 2), (69, 200, 9), (70, 200, 10))
-  forecast = Forecast(tern(), [pass_at(hour, 10)], [Downtime { start, end }], each(0, hour + 9))
+  forecast = forecast_for(tern(), [pass_at(hour, 10)], [Downtime { start, end }], each(0, hour + 9))
   expect forecast.outlook().overflows_at == 10 * hour + counted * 30
 }
 
@@ -108,7 +124,7 @@ test "a pass that's over goes by its report alone, though the station was closed
   (worked, left) = each((some(10), 22), (some(4), 40), (none, 52))
   passes = [pass_at(hour, 10, worked.map(it => Worked(it)))]
   closed: Downtimes = [Downtime { start: hour + 2, end: day }]
-  expect Forecast(tern(), passes, closed, 2 * hour).outlook().backlog == left * gb
+  expect forecast_for(tern(), passes, closed, 2 * hour).outlook().backlog == left * gb
 }
 
 // ## Against a slow model
@@ -120,17 +136,17 @@ pub data DrawnEntry { gap: u8, size: u8, fill: u8, downlink: u8, reading: Tenths
 pub data DrawnPass { gap: u8, minutes: Tenths, worked: Tenths? }
 pub data DrawnClosure { gap: u8, minutes: u8 }
 
-pub data History {
+pub data Sketch {
   satellite: Satellite,
   passes: List<NumberedPass>,
   closed: Downtimes = [],
   now: Minute,
 }
 
-pub fn History.forecast(self) -> Forecast { Forecast(@satellite, @passes, @closed, @now) }
+pub fn Sketch.forecast(self) -> Forecast { forecast_for(@satellite, @passes, @closed, @now) }
 
 // They begin a little before now, so that some have ended and some cut a pass that's under way.
-pub fn History.closing(self, drawn: [DrawnClosure]) -> History {
+pub fn Sketch.closing(self, drawn: [DrawnClosure]) -> Sketch {
   var closed = List<Downtime>(), end = max(0, @now - 40)
   for it in drawn[..min(drawn.size, 6)] {
     start = end + it.gap
@@ -138,10 +154,10 @@ pub fn History.closing(self, drawn: [DrawnClosure]) -> History {
     closed.push(Downtime { start, end })
   }
 
-  History { ..self, closed: Downtimes(closed) }
+  Sketch { ..self, closed: Downtimes(closed) }
 }
 
-pub fn history(first: DrawnEntry, later: [DrawnEntry], drawn: [DrawnPass], wait: u8) -> History {
+pub fn history(first: DrawnEntry, later: [DrawnEntry], drawn: [DrawnPass], wait: u8) -> Sketch {
   var entries = List<Entry>(), clock = 0
   for it in [first] + later[..min(later.size, 3)] {
     clock += Int(it.gap)
@@ -171,10 +187,10 @@ pub fn history(first: DrawnEntry, later: [DrawnEntry], drawn: [DrawnPass], wait:
     start += minutes
   }
 
-  History { satellite: tracked(entries), passes, now }
+  Sketch { satellite: tracked(entries), passes, now }
 }
 
-fn counted_minutes(given: History, it: NumberedPass) -> List<Int> {
+fn counted_minutes(given: Sketch, it: NumberedPass) -> List<Int> {
   Slot { start, minutes } = it.pass.slot
   worked =
     it.pass.report?.outcome.worked else (if start + minutes > given.now { minutes } else { 0 })
@@ -189,7 +205,7 @@ fn counted_minutes(given: History, it: NumberedPass) -> List<Int> {
 }
 
 // Gives the backlog and the loss as each minute begins. The pass `missed` sends nothing.
-pub fn replay(given: History, until: Int, missed: Str = "") -> List<(Int, Int)> {
+pub fn replay(given: Sketch, until: Int, missed: Str = "") -> List<(Int, Int)> {
   var is_sending = List.filled(until + 1, false)
   for it in given.passes {
     for minute in counted_minutes(given, it) {
@@ -218,7 +234,7 @@ pub fn replay(given: History, until: Int, missed: Str = "") -> List<(Int, Int)> 
 }
 
 // Each of the `judged` passes takes a replay of its own.
-fn expect_as_replayed(given: History, judged: [NumberedPass]) {
+fn expect_as_replayed(given: Sketch, judged: [NumberedPass]) {
   (now, forecast) = (given.now, given.forecast())
   end = max(now + 3 * day, given.passes.map(it => it.pass.slot.end() + day).max() else 0)
   (seen, outlook) = (replay(given, end), forecast.outlook())
@@ -261,7 +277,7 @@ pub table Orbit  | longest: Int | widest_gap: Int {
 
 // A month of passes on each side of now, and up to nine entries, many of them during a pass. Two
 // seeds in three also have up to eight closures, from the last day on.
-pub fn long_history(orbit: Orbit, seed: Int) -> History {
+pub fn long_history(orbit: Orbit, seed: Int) -> Sketch {
   var rng = random.new(seed)
   now = 31 * day
   var passes = List<NumberedPass>(), start = now - 30 * day
@@ -283,7 +299,7 @@ pub fn long_history(orbit: Orbit, seed: Int) -> History {
     closed.push(Downtime { start: from, end })
   }
 
-  History { satellite: tracked(entries), passes, closed: Downtimes(closed), now }
+  Sketch { satellite: tracked(entries), passes, closed: Downtimes(closed), now }
 }
 
 // Each end of the range comes one time in eight.
@@ -322,15 +338,15 @@ test "a pass's mark warns of just what the board shows if it then goes unreporte
   orbit: Orbit,
   seed: u16,
 ) {
-  History { satellite, passes, closed, now } = long_history(orbit, seed)
+  Sketch { satellite, passes, closed, now } = long_history(orbit, seed)
   next = passes.first_where(it => it.pass.slot.end() > now) else panic("there's a month to come")
-  (forecast, slot) = (Forecast(satellite, passes, closed, now), next.pass.slot)
+  (forecast, slot) = (forecast_for(satellite, passes, closed, now), next.pass.slot)
   if next.pass.is_shut_out(closed, now) {
     expect not forecast.stakes.has(next.id)
     return
   }
 
-  afterward = Forecast(satellite, passes, closed, slot.end())
+  afterward = forecast_for(satellite, passes, closed, slot.end())
   lost_if_missed = afterward.timeline.storage_at(forecast.horizon).lost
   expect (forecast.stakes.get(next.id) else 0)
     == lost_if_missed - forecast.timeline.storage_at(forecast.horizon).lost
@@ -356,13 +372,13 @@ test "those histories have the longest passes, and passes on both sides of the m
 test "all of a day-long pass is at stake while it lasts, and it counts for nothing once over" {
   // It takes all that's collected. Without it, storage is full at hour 10 and never emptied.
   passes = [pass_at(0, longest_pass)]
-  expect Forecast(tern(), passes, [], 12 * hour).stakes.get("0") == 184 * gb
+  expect forecast_for(tern(), passes, [], 12 * hour).stakes.get("0") == 184 * gb
   updated = tracked(tern().entries + [entry(12 * hour, round_figures())])
-  expect Forecast(updated, passes, [], 12 * hour).stakes.get("0") == 184 * gb
+  expect forecast_for(updated, passes, [], 12 * hour).stakes.get("0") == 184 * gb
 
   // A reading makes up for its first half, but not for the 12 GB that would be lost by then.
   measured = tracked(tern().entries + [entry(12 * hour, round_figures(0))])
-  expect Forecast(measured, passes, [], 12 * hour).stakes.get("0") == (12 + 72) * gb
-  expect Forecast(tern(), passes, [], day - 1).outlook().lost == 0
-  expect Forecast(tern(), passes, [], day).outlook().lost == 84 * gb
+  expect forecast_for(measured, passes, [], 12 * hour).stakes.get("0") == (12 + 72) * gb
+  expect forecast_for(tern(), passes, [], day - 1).outlook().lost == 0
+  expect forecast_for(tern(), passes, [], day).outlook().lost == 84 * gb
 }

@@ -14,7 +14,7 @@ import ./costs
 import ./curve
 import ./detail
 import ./failures { count_taken }
-import ./forecast { DrawnEntry, DrawnPass, History, Orbit, history, long_history, pass_at, replay }
+import ./forecast { DrawnEntry, DrawnPass, Sketch, Orbit, history, long_history, pass_at, replay }
 import ./passes { nine_o_clock }
 import ./records { Closure }
 import ./schedule
@@ -85,7 +85,7 @@ test "the board and the closures hold only one satellite's passes at a time" {
 // ## Every pass counts
 
 // The board is as if the whole history had been replayed, and has every pass with no report.
-fn expect_all_counted(given: History) {
+fn expect_all_counted(given: Sketch) {
   var db = State {}
   db.satellites.insert("tern", Private("ann", given.satellite))
   for it in given.passes { db.passes.insert(it.id, Private("tern", it.pass)) }
@@ -113,7 +113,7 @@ test "every pass counts, whichever of them and of the entries are over 30 days o
   beyond: u8,
 ) {
   set_time_limit(2m)
-  expect_all_counted(History {
+  expect_all_counted(Sketch {
     ..history(first, later, drawn, wait),
     now: 30 * day + 4 * Int(beyond),
   })
@@ -122,5 +122,5 @@ test "every pass counts, whichever of them and of the entries are over 30 days o
 test "and so does each of two months of passes, up to two months later" (orbit: Orbit, seed: u16) {
   set_time_limit(2m)
   given = long_history(orbit, seed)
-  expect_all_counted(History { ..given, now: given.now + Int(seed) * 1_009 % (60 * day) })
+  expect_all_counted(Sketch { ..given, now: given.now + Int(seed) * 1_009 % (60 * day) })
 }

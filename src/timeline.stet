@@ -4,7 +4,7 @@ part proofs/timeline
 import ../share/amounts { Grains }
 import ../share/downtime { Downtime }
 import ../share/figures { Figures }
-import ../share/minutes { Minute }
+import ./basis { Basis }
 import ./model { Replay, Link, are_apart, downlink_of, fill_of, held_in }
 import ./past { Past, past_is_replayed }
 import ./records { Downtimes, Entry, NumberedPass, Satellite }
@@ -70,29 +70,15 @@ pub type Timeline {
   claim @spans.size > 0 and are_pieces(@spans, @replay, @since, @until, @until)
   claim every entry in @replay.entries { entry.from <= @replay.latest().from }
 
-// Runs from the end of `past`, or the first entry if that's later, to `until`. The passes that
-// follow it and the closures are as they stand at `now`.
-pub fn Timeline.new(
-  satellite: Satellite,
-  passes: [NumberedPass],
-  closed: Downtimes,
-  now: Minute,
-  until: Int,
-  past: Past,
-) -> Timeline {
-  spec replay = Replay {
-    entries: satellite.entries,
-    link: Link { passes: past.passes + passes, closed, now, missed: none },
-  }
-
-  proved require are_apart(passes)
-  proved require past.leads_to(satellite.entries, passes, now)
-  proved require replay.latest().from <= until and now <= until
+// Runs from the end of the history's past, or the first entry if that's later, to `until`.
+pub fn Timeline.new(basis: Basis, until: Int) -> Timeline {
+  spec replay = basis.replay()
+  proved require basis.is_sound() and basis.satellite.latest().from <= basis.now <= until
   claim identical(result.replay, replay)
-    and (result.since, result.until) == (past.gauge.minute, until)
+    and (result.since, result.until) == (basis.history.past.gauge.minute, until)
 
-  (entries, gauge) = (satellite.entries, past.gauge)
-  proof past_is_replayed(past, passes, replay)
+  (entries, gauge) = (basis.satellite.entries, basis.history.past.gauge)
+  proof past_is_replayed(basis.history.past, basis.history.recent, replay)
   (first, since) = (max(0, gauge.entered - 1), gauge.minute)
   var draft = Draft { held: gauge.held }
   for i in first..entries.size {
@@ -111,9 +97,7 @@ pub fn Timeline.new(
     (begin, end) = (max(entry.from, since), entries.get(i + 1)?.from else until)
     draft.follow(
       entry.figures,
-      passes,
-      closed,
-      now,
+      basis,
       begin,
       end,
       proof_only(Place { replay, index: i, since, until }),
@@ -136,20 +120,19 @@ type Draft { spans: List<Span> = [], held: Storage }
 fn Draft.follow(
   edit self,
   figures: Figures,
-  passes: [NumberedPass],
-  closed: Downtimes,
-  now: Minute,
+  basis: Basis,
   begin: Int,
   until: Int,
   place: ProofOnly<Place>,
 ) {
   proved require @has_reached(place, begin) and place.is_stretch(figures, begin, until)
-  proved require place.is_linked_by(passes, closed, now)
+  proved require place.is_linked_by(basis.history.recent, basis.closed, basis.now)
   claim @has_reached(place, until) and @spans.size > 0
 
   fill = amounts.from_gigabytes_a_day(figures.fill)
   downlink = amounts.from_megabits_a_second(figures.downlink)
 
+  passes = basis.history.recent
   var reached = begin
   first = passes.partition_point(it => it.pass.slot.end() <= begin)
   last = passes.partition_point(it => it.pass.slot.start < until)
@@ -164,7 +147,8 @@ fn Draft.follow(
 
     it = passes[i]
     start = it.pass.slot.start
-    (from, to) = (max(start, begin), min(start + it.pass.working_minutes(closed, now), until))
+    working = it.pass.working_minutes(basis.closed, basis.now)
+    (from, to) = (max(start, begin), min(start + working, until))
     if from >= to { continue }
     @add(Span { from: reached, to: from, start: @held, fill, drain: 0, pass_id: none }, place)
     @add(Span { from, to, start: @held, fill, drain: downlink, pass_id: it.id }, place)

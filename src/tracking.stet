@@ -6,6 +6,7 @@ import ../share/minutes { date_of, day, minute_of }
 import ../share/slots { Outcome, PassLength, Slot, Stage }
 import ./access { Opened }
 import ./account
+import ./basis { Basis }
 import ./forecast { Forecast }
 import ./model { Replay, are_apart, have_own_ids, replay_of }
 import ./past { History, Past }
@@ -23,6 +24,11 @@ pub check Tracked {
   pub readonly forecast: Forecast,
 }
 
+// What its forecast was made from.
+pub fn Tracked.basis(self) -> Basis {
+  Basis { satellite: @satellite.saved, history: @history, closed: @closed, now: @forecast.now }
+}
+
 // The replay is of that satellite's saved figures, of all its saved passes and no others, and of
 // the saved closures.
 pub spec fn is_saved_replay(replay: Replay, db: State, id: Str, clock: Int) -> Bool {
@@ -37,13 +43,10 @@ pub spec fn is_saved_replay(replay: Replay, db: State, id: Str, clock: Int) -> B
 pub spec fn Tracked.replay(self) -> Replay { @forecast.timeline.replay }
 
 pub spec fn Tracked.is_whole(self) -> Bool {
-  identical(@replay().link.passes, @history.all())
-    and identical(@replay().entries, @satellite.saved.entries[..])
-    and @history.past.leads_to(@satellite.saved.entries, @history.recent, @forecast.now)
+  @basis().is_sound()
+    and identical(@replay(), @basis().replay())
     and @forecast.timeline.since == @history.past.gauge.minute
-    and identical(@history.overdue, @history.past.passes.filter(it => it.pass.report is none))
-    and are_apart(@history.recent)
-    and identical(@replay().link.closed, @closed[..])
+    and identical(@history.overdue.value, @history.past.passes.filter(it => it.pass.report is none))
     and have_own_ids(@replay().link.passes)
 }
 
@@ -53,17 +56,13 @@ pub spec fn Tracked.is_saved_in(self, db: State, clock: Int) -> Bool {
     and is_saved_replay(@replay(), db, @satellite.id, clock)
 }
 
-// To a proof, this is none if the call doesn't return.
-fn forecast_of(
-  satellite: Satellite,
-  passes: [NumberedPass],
-  closed: Downtimes,
-  now: Moment,
-  past: Past,
-) -> Forecast? {
-  proved require are_apart(passes) and past.leads_to(satellite.entries, passes, minute_of(now))
+// The proofs in privacy.stet need to know that equal records get the very same forecast, so a claim
+// has to name the call that makes it. A claim knows nothing of a call that may not return, as this
+// one could run out of memory. Wrapped in an optional, it's none in just that case.
+fn forecast_of(basis: Basis) -> Forecast? {
+  proved require basis.is_sound()
 
-  Forecast(satellite, passes, closed, minute_of(now), past)
+  Forecast(basis)
 }
 
 // It's made from the satellite's saved records, the closures and the time, and from nothing else.
@@ -73,7 +72,7 @@ pub spec fn Tracked.is_tracked_in(self, db: State, now: Moment) -> Bool {
     and @history.is_split_at(since, @satellite.saved.entries)
     and identical(@closed, downtimes(db.closures))
     and @history.past.gauge.minute <= max(0, since + day)
-    and identical(some(@forecast), forecast_of(@satellite.saved, @history.recent, @closed, now, @history.past))
+    and identical(some(@forecast), forecast_of(Basis { ..@basis(), now: minute_of(now) }))
 }
 
 // A whole fleet's passes needn't fit in a request's memory, so track one satellite at a time, and
@@ -84,7 +83,7 @@ pub fn track(db: State, take satellite: Opened, now: Moment) -> Tracked {
 
   history = satellite.history(db, minute_of(now) - listed_for)
   closed = downtimes(db.closures)
-  forecast = Forecast(satellite.saved, history.recent, closed, minute_of(now), history.past)
+  forecast = Forecast(Basis { satellite: satellite.saved, history, closed, now: minute_of(now) })
   Tracked { satellite, history, closed, forecast }
 }
 
@@ -152,12 +151,12 @@ pub fn Tracked.rows(
     row.satellite_id == @satellite.id and row.is_true_of(@replay())
   }
 
-  claim every it in @history.overdue + @history.recent {
+  claim every it in @history.overdue.value + @history.recent {
     has_row(result, it) == is_wanted(it, it.pass.stage(@forecast.now))
   }
 
   var rows = List<PassRow>()
-  for it in @history.overdue {
+  for it in @history.overdue.value {
     if is_wanted(it, it.pass.stage(@forecast.now)) { rows.push(@row(names, it)) }
   }
 
