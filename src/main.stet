@@ -32,8 +32,8 @@ claim never uses private_rows.read_as except [
 // invitation. These are the library's ways to add one, and an Invitation is only saved for staff.
 claim never uses members.add_admin_from_env_with except [people.add_first_admin]
 claim never uses password_reset.invite except [people.Invitation.save]
-claim before backend.sign_up_with_code(_) { false }
 claim never uses backend.sign_up
+claim never uses backend.sign_up_with_code
 claim never uses members.add_account
 claim never uses members.add_admin_from_env
 claim never uses members.sign_up
