@@ -5,18 +5,18 @@ import server/scenarios { TestClient, anonymous }
 import server/two_worlds
 import ../share/figures { Name, Naming, Update }
 import ../share/period { Zoom }
-import ./account { joined, signed_in }
+import ./board
 import ./closures { changing, closing, plan_for, removing, storm }
+import ./detail
 import ./entries { entries_of, update_to }
 import ./failures { failing }
+import ./helpers/accounts { id_of, invited, signed_in }
 import ./main { play }
 import ./passes { reporting, station, timing }
-import ./people { id_of, invited }
+import ./people
 import ./satellites { NewSatellite, add_satellite, round_figures, seen_by }
-import ./shortening { shortening }
-import ./board
-import ./detail
 import ./schedule
+import ./shortening { shortening }
 
 // This fails if a user can see or change what's another's, or use what's only for staff. It finds
 // each export by itself.
@@ -45,7 +45,7 @@ SecretPass is Json
 test "a representative can't tell that another's satellite exists" with scenarios {
   set_time_limit(5m)
   two_worlds.run(play, worlds => {
-    (ann, bo, (olga, _)) = (joined("ann"), joined("bo"), invited("olga", :operator))
+    (ann, bo, olga) = (invited("ann"), invited("bo"), invited("olga", :operator))
     skua = add_satellite(bo, "Skua")
     pass = olga.send(Server.passes.add(skua, timing(60), false))
     secret = worlds.secretly(owner: ann, outsiders: [copy bo, anonymous()], () => {
@@ -71,7 +71,7 @@ test "a representative can't tell that another's satellite exists" with scenario
 test "nor can they tell from a closure that costs it something" with scenarios {
   set_time_limit(5m)
   two_worlds.run(play, worlds => {
-    (bo, (olga, _)) = (joined("bo"), invited("olga", :operator))
+    (bo, olga) = (invited("bo"), invited("olga", :operator))
     closure = olga.send(closing(plan_for(60, 90, "Ice Watch")))
     _ = worlds.secretly(owner: olga, outsiders: [copy bo, anonymous()], () => {
       olga.post_call(Server.passes.add(add_satellite(olga, "Tern"), timing(60), false))
@@ -102,7 +102,7 @@ fn try_writes(outsiders: [TestClient], satellite_id: Str, pass_id: Str, closure_
 test "only staff can tell what a member's email address is" with scenarios {
   set_time_limit(5m)
   two_worlds.run(play, worlds => {
-    (admin, (bo, _)) = (signed_in("admin"), invited("bo"))
+    (admin, bo) = (signed_in("admin"), invited("bo"))
     _ = worlds.secretly_either(
       owner: admin,
       outsiders: [copy bo, anonymous()],
@@ -134,10 +134,10 @@ const only_for_managers = """
 
 // This is called for each of two representatives, on one server.
 fn set_up_users(name: Str) -> Customer {
-  (user, signed_out, admin) = (joined(name), joined("old-{name}"), signed_in("admin"))
+  (user, signed_out, admin) = (invited(name), invited("old-{name}"), signed_in("admin"))
   expect signed_out.post("/_calls/sign_out", "").status() == 204
-  ((operator, _), (leaver, leaver_id)) =
-    (invited("operator-{name}", :operator), invited("left-{name}", :operator))
+  (operator, leaver) = (invited("operator-{name}", :operator), invited("left-{name}", :operator))
+  leaver_id = id_of(admin, "left-{name}")
   use_everything(user, operator, "{name}-1")
   Customer {
     people: [user],

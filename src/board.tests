@@ -1,8 +1,8 @@
 import test_tabs { BrowserTab, css }
 import server/scenarios { TestClient, becomes_true, wait }
-import ../share/minutes { day, hour }
 import ../share/figures { Figures, Name }
-import ./account { joined, signed_in }
+import ../share/minutes { day, hour }
+import ./helpers/accounts { invited, signed_in }
 import ./main { play }
 import ./passes { reporting, station }
 import ./satellites { add_satellite, round_figures }
@@ -41,7 +41,7 @@ test "each row says when its satellite overflows, how full it is and what it has
     _ = add_satellite(at.ann, "Idle", round_figures(0.5, fill: 0))
     _ = at.list(
       20 * hour,
-      satellite: add_satellite(joined("bo"), "Skua", round_figures(10, fill: 24)),
+      satellite: add_satellite(invited("bo"), "Skua", round_figures(10, fill: 24)),
     )
     _ = at.list(20 * hour)
     wait(12h)
@@ -95,7 +95,7 @@ test "the chart draws the backlog, its overflow and its passes, and follows a re
 
 test "an empty board offers the sample fleet to a manager alone" with test_tabs {
   play(() => {
-    newcomer = joined("ann").open_tab("/")
+    newcomer = invited("ann").open_tab("/")
     expect newcomer.is_visible("No satellites yet")
       and not newcomer.is_visible("Load a sample fleet")
     tab = signed_in("admin").open_tab("/")
@@ -107,7 +107,7 @@ test "an empty board offers the sample fleet to a manager alone" with test_tabs 
 test "the figures at the top add up all the satellites on show" with test_tabs {
   play(() => {
     at = station()
-    (bo, _) = (joined("bo"), add_satellite(at.ann, "Idle", round_figures(fill: 0)))
+    (bo, _) = (invited("bo"), add_satellite(at.ann, "Idle", round_figures(fill: 0)))
     skua = add_satellite(bo, "Skua", round_figures(90, fill: 24))
     (_, _, _) = (at.list(15 * hour), at.list(13 * hour, satellite: skua), at.list(hour))
     _ = at.list_late(-3 * day, skua)
@@ -145,7 +145,7 @@ test "an operator reports on a pass from its mark, which a representative can't"
 
 test "the next pass that can't be missed is named even if it's beyond the charts" with test_tabs {
   play(() => {
-    (at, bo) = (station(), joined("bo"))
+    (at, bo) = (station(), invited("bo"))
     _ = at.list(90 * hour, satellite: add_satellite(bo, "Skua", round_figures(0, fill: 24)))
     tab = bo.open_tab("/")
     expect tab.is_visible("In 3 d 18 h") and tab.count(css(".pass-mark")) == 0
@@ -154,7 +154,7 @@ test "the next pass that can't be missed is named even if it's beyond the charts
 
 test "the largest and the smallest figures are shown as they are" with test_tabs {
   play(() => {
-    ann = joined("ann")
+    ann = invited("ann")
     huge = Figures { capacity: 1_000_000, fill: 100_000, downlink: 10_000, on_board: 1_000_000 }
     tiny = Figures { capacity: 0.01, fill: 0.01, downlink: 0.01, on_board: none }
     (_, _) = (add_satellite(ann, "Huge", huge), add_satellite(ann, "Tiny", tiny))
@@ -185,7 +185,7 @@ test "a loss within a day is red and a later one amber, though nothing is lost y
 // What shows depends on the font, so the link needs something of its own beside the name.
 test "a manager can see where to click for a satellite, whatever its name" with test_tabs {
   play(() => {
-    eve = joined("eve")
+    eve = invited("eve")
     ids = ["\u{200e}", "\u{ad}", "\u{1}", "\u{3164}", "\u{2800}"].map(
       it => add_satellite(eve, Name(it))
     )

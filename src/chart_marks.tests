@@ -4,7 +4,7 @@ import test_tabs { BrowserTab, css, role }
 import server/scenarios { wait }
 import ../share/minutes { hour, time_text }
 import ../share/slots { Paste }
-import ./account { signed_in }
+import ./helpers/accounts { signed_in }
 import ./main { play }
 import ./passes { Station, nine_o_clock, station, timing }
 

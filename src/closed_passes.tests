@@ -3,9 +3,9 @@ import calls { Edit, Seen }
 import test_tabs { BrowserTab, css }
 import server/scenarios { kill, start, wait }
 import ../share/minutes { day }
-import ./account { joined }
 import ./board { drawn, ranked_names }
 import ./closures { Week, changing, monday, plan_for, removing, storm, week }
+import ./helpers/accounts { invited }
 import ./main { play }
 import ./passes { Cancelable, pass_row, reporting, timing }
 import ./schedule { pass_rows }
@@ -181,7 +181,7 @@ test "every chart shades a closure, as far as it's in the chart's period" {
 test "the board announces the current closure, or else the next within three days" {
   play(() => {
     // Eve has no satellite yet.
-    (at, eve) = (week(), joined("eve"))
+    (at, eve) = (week(), invited("eve"))
     (_, _) =
       (at.close(plan_for(-60, 0, "Over")), at.close(plan_for(3 * day + 1, 4 * day, "Repair")))
     tab = eve.open_tab("/")

@@ -3,13 +3,12 @@ import json
 import server/scenarios { TestClient, anonymous, kill, start, wait }
 import ../share/figures { Figures }
 import ../share/minutes { hour }
-import ./account { joined, signed_in }
+import ../share/slots
+import ./helpers/accounts { invited, signed_in }
 import ./main { play }
 import ./passes { timing }
-import ./people { invited }
 import ./satellites { add_satellite }
 import ./schedule
-import ../share/slots
 
 with scenarios
 
@@ -40,8 +39,8 @@ pub data Week {
 }
 
 pub fn week() -> Week {
-  (ann, bob) = (joined("ann"), joined("bob"))
-  ((olga, _), (omar, _)) = (invited("olga", :operator), invited("omar", :operator))
+  (ann, bob) = (invited("ann"), invited("bob"))
+  (olga, omar) = (invited("olga", :operator), invited("omar", :operator))
   figures = Figures { capacity: 100, fill: 144, downlink: 800, on_board: 40 }
   tern = add_satellite(ann, "Tern", figures)
   skua = add_satellite(bob, "Skua", Figures { ..figures, capacity: 200, on_board: 150 })

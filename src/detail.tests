@@ -4,14 +4,14 @@ import test_tabs { BrowserTab, css }
 import server/scenarios { wait }
 import ../share/figures { Figures, Naming, Update }
 import ../share/minutes { hour }
-import ./account { joined }
 import ./board { drawn }
 import ./closures { week }
+import ./entries
+import ./helpers/accounts { invited }
 import ./main { play }
 import ./passes { reporting, station, timing }
 import ./satellites { NewSatellite, add_satellite, round_figures }
 import ./schedule { pass_rows }
-import ./entries
 
 with scenarios, test_tabs
 
@@ -201,7 +201,7 @@ test "the keyboard reaches both ends of every chart, and goes no further" {
 
 test "someone else's satellite looks just like one that doesn't exist" {
   play(() => {
-    (at, bo) = (station(), joined("bo"))
+    (at, bo) = (station(), invited("bo"))
     for id in [copy at.tern, "nothing"] {
       expect bo.open_tab("/satellites/{id}").is_visible("That satellite isn't on your board.")
     }

@@ -1,11 +1,11 @@
 // Tern has 40 of its 100 GB on board at 09:00, and gains 6 an hour.
 import test_tabs { BrowserTab, css }
 import server/scenarios { TestClient, wait }
-import ./account { joined, signed_in }
+import ./detail
+import ./helpers/accounts { invited, signed_in }
 import ./main { play }
 import ./passes { station, timing }
 import ./satellites { round_figures }
-import ./detail
 
 with scenarios
 
@@ -116,7 +116,7 @@ test "nobody but its representative changes a satellite's figures" with test_tab
     at = station()
     first = copy entries_of(at.ann, at.tern)[0]
     correction = Edit.of(first.figures, round_figures(1))
-    for i, other in [joined("bo"), copy at.olga, signed_in("admin")] {
+    for i, other in [invited("bo"), copy at.olga, signed_in("admin")] {
       status = if i == 0 { 404 } else { 403 }
       expect other.post_call(Server.entries.add(at.tern, update_to(first.figures))).status()
         == status

@@ -2,24 +2,13 @@
 import tasks
 import test_tabs { css }
 import server/scenarios { TestClient, anonymous, checkpoint, kill, start, wait }
-import ./account { mailed_code, signed_in }
+import ./account
+import ./helpers/accounts { accepts, id_of, invite, invited, signed_in }
 import ./main { play }
-import ./people { id_of, invited }
-import ./reset
+import ./people
 import ./roles { Role }
 
 with scenarios
-
-// Gives the code in their link.
-fn invite(sender: TestClient, name: Str, role: Role = :representative) -> Text {
-  since = checkpoint()
-  sender.send(Server.people.invite(name, "{name}@example.com", role))
-  mailed_code(name, since)
-}
-
-fn accepts(code: Str) -> Bool {
-  anonymous().post_call(Server.reset.set_password(code, "a-password")).status() == 200
-}
 
 // Those who are listed as invited.
 fn waiting(staff: TestClient) -> List<Text> {
@@ -28,7 +17,7 @@ fn waiting(staff: TestClient) -> List<Text> {
 
 test "disabling someone withdraws the invitations that they last sent, for good" with test_tabs {
   play(() => {
-    ((max, _), (olga, _)) = (invited("max", :manager), invited("olga", :operator))
+    (max, olga) = (invited("max", :manager), invited("olga", :operator))
     (mia, rex) = (invite(max, "mia", :manager), invite(max, "rex"))
     expect accepts(invite(max, "ria"))
     _ = invite(max, "roy")
@@ -52,7 +41,7 @@ test "disabling someone withdraws the invitations that they last sent, for good"
 
 test "demoting someone withdraws those that their new role couldn't send" with test_tabs {
   play(() => {
-    ((max, _), admin) = (invited("max", :manager), signed_in("admin"))
+    (max, admin) = (invited("max", :manager), signed_in("admin"))
     codes = [invite(max, "mia", :manager), invite(max, "otto", :operator), invite(max, "rex")]
     tab = admin.open_tab("/people")
     tab.click("Make max@example.com operator")
@@ -70,7 +59,7 @@ test "demoting someone withdraws those that their new role couldn't send" with t
 test "a manager can withdraw another's invitation of a manager, and an operator can't"
     with test_tabs {
   play(() => {
-    ((max, _), (olga, _)) = (invited("max", :manager), invited("olga", :operator))
+    (max, olga) = (invited("max", :manager), invited("olga", :operator))
     code = invite(max, "mia", :manager)
     expect olga.send(Server.people.withdraw(id_of(olga, "mia"))) fails e and e.kind is :forbidden
 
@@ -82,7 +71,8 @@ test "a manager can withdraw another's invitation of a manager, and an operator 
 
 test "giving an invitee a higher role doesn't change whose invitation it is" {
   play(() => {
-    ((max, max_id), (olga, olga_id)) = (invited("max", :manager), invited("olga", :operator))
+    (max, olga) = (invited("max", :manager), invited("olga", :operator))
+    (max_id, olga_id) = (id_of(max, "max"), id_of(max, "olga"))
     (code, admin) = (invite(olga, "rex"), signed_in("admin"))
     _ = max.send(Server.people.set_role(id_of(max, "rex"), :manager))
     expect admin.send(Server.people.set_disabled(max_id, true)) == 0 and waiting(admin) == ["rex"]
@@ -115,7 +105,7 @@ test "a link works just if its last sender hasn't since lost the right to send i
   set_time_limit(2m)
   play(() => {
     admin = signed_in("admin")
-    ids = Sender.all.map(it => invited(it.name, :manager).1)
+    ids = Sender.all.map(it => id_of(invited(it.name, :manager), it.name))
     var roles = [Role.manager; 2], is_disabled = [false; 2], has_joined = [false; 2]
     var open = Map<Guest, Sent>(), codes = List<(Guest, Text)>()
     for step in [Step.invite(:max, :gil, :operator)] + steps {
@@ -173,7 +163,8 @@ test "an invitation that's sent just as its sender loses the right doesn't outla
 ) {
   set_time_limit(2m)
   play(() => {
-    ((max, max_id), admin) = (invited("max", :manager), signed_in("admin"))
+    (max, admin) = (invited("max", :manager), signed_in("admin"))
+    max_id = id_of(admin, "max")
     inviting = max.new_call(Server.people.invite("mia", "mia@example.com", :manager))
     ousting = if is_demoted {
       admin.new_call(Server.people.set_role(max_id, :operator))
@@ -192,11 +183,12 @@ test "an invitation that's sent just as its sender loses the right doesn't outla
 
 test "an invitation is withdrawn though it has expired, or its account is disabled" {
   play(() => {
-    (max, max_id) = invited("max", :manager)
+    max = invited("max", :manager)
     _ = (invite(max, "mia", :manager), invite(max, "rex"))
     _ = max.send(Server.people.set_disabled(id_of(max, "mia"), true))
     wait(8 * 24h)
     admin = signed_in("admin")
-    expect admin.send(Server.people.set_disabled(max_id, true)) == 2 and waiting(admin).is_empty()
+    expect admin.send(Server.people.set_disabled(id_of(admin, "max"), true)) == 2
+      and waiting(admin).is_empty()
   })
 }

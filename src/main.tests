@@ -1,6 +1,6 @@
 // Scenes run the real main on a simulated network, disk and clock.
 import server/scenarios
-import ./account { joined, signed_in }  // so that stet eval has them
+import ./helpers/accounts { invited, signed_in }  // so that stet eval has them
 
 // Starts the server and runs a scene. It begins on Monday 2027-03-01, just after 09:00 UTC.
 pub fn play(scene: fn()) {

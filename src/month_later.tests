@@ -3,9 +3,9 @@
 import test_tabs { css, role }
 import server/scenarios { TestClient, wait }
 import ../share/minutes { day }
-import ./account { signed_in }
 import ./closures { Week, monday, plan_for, week }
 import ./failures { failing }
+import ./helpers/accounts { signed_in }
 import ./main { play }
 import ./passes { nine_o_clock, reporting }
 

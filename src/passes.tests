@@ -4,9 +4,8 @@ import server/saved_state
 import server/scenarios { TestClient, kill, start, wait }
 import ../share/minutes { Utc, hour }
 import ../share/slots { Note, PassLength, Worked }
-import ./account { joined }
+import ./helpers/accounts { invited }
 import ./main { play }
-import ./people { invited }
 import ./roles { Role }
 import ./satellites { add_satellite, round_figures }
 import ./schedule { PassRow }
@@ -28,7 +27,7 @@ pub fn timing(after: Int, minutes: PassLength = 10) -> Timing {
 pub data Station { ann: TestClient, olga: TestClient, tern: Text }
 
 pub fn station() -> Station {
-  (ann, (olga, _)) = (joined("ann"), invited("olga", :operator))
+  (ann, olga) = (invited("ann"), invited("olga", :operator))
   Station { tern: add_satellite(ann, "Tern", round_figures(40)), ann, olga }
 }
 

@@ -1,24 +1,9 @@
 import test_tabs { css, open_tab }
 import server/scenarios { TestClient, anonymous, checkpoint }
-import ./account { mailed_code, sign_in_by_form, signed_in }
+import ./helpers/accounts { accepts, id_of, invited, mailed_code, sign_in_by_form, signed_in }
 import ./main { play }
 import ./people
-import ./reset
-import ./roles { Role }
 import ./satellites { add_satellite }
-
-// Returns someone whom the manager has invited, and their account's id.
-pub fn invited(name: Str, role: Role = :representative) -> (TestClient, Text) {
-  (admin, since) = (signed_in("admin"), checkpoint())
-  admin.send(Server.people.invite(name, "{name}@example.com", role))
-  anonymous().send(Server.reset.set_password(mailed_code(name, since), "a-password"))
-  (signed_in(name), id_of(admin, name))
-}
-
-pub fn id_of(staff: TestClient, name: Str) -> Text {
-  everyone = staff.send(Server.people.list())
-  copy (everyone.first_where(it => it.email == "{name}@example.com") else panic("not listed")).id
-}
 
 test "a manager invites an operator, demotes them, and disables them" with scenarios, test_tabs {
   play(() => {
@@ -29,7 +14,7 @@ test "a manager invites an operator, demotes them, and disables them" with scena
     office.type("Their email", "ann@example.com")
     office.type("Their role", "operator")
     office.click("Invite")
-    anonymous().send(Server.reset.set_password(mailed_code("ann", since), "a-password"))
+    expect accepts(mailed_code("ann", since))
 
     ann = signed_in("ann")
     expect ann.send(Server.people.list()).size == 2
@@ -43,7 +28,7 @@ test "a manager invites an operator, demotes them, and disables them" with scena
 test "an operator invites a representative, who chooses a password, signs in and adds a satellite"
     with scenarios, test_tabs {
   play(() => {
-    (office, since) = (invited("olga", :operator).0.open_tab("/people"), checkpoint())
+    (office, since) = (invited("olga", :operator).open_tab("/people"), checkpoint())
     office.click("Invite someone")
     office.type("Their name", "Bea")
     office.type("Their email", "bea@example.com")
@@ -63,7 +48,7 @@ test "an operator invites a representative, who chooses a password, signs in and
 
 test "operators can't give a role, or change their equals or a manager" with scenarios {
   play(() => {
-    ((ann, _), _) = (invited("ann", :operator), invited("bo", :operator))
+    (ann, _) = (invited("ann", :operator), invited("bo", :operator))
     inviting = Server.people.invite("cy", "cy@example.com", :operator)
     expect ann.send(inviting) fails e and e.kind is :forbidden
     for person in ann.send(Server.people.list()) {
@@ -74,9 +59,10 @@ test "operators can't give a role, or change their equals or a manager" with sce
 
 test "a manager can disable another, even the first, but not themselves" with scenarios {
   play(() => {
-    ((ann, ann_id), first) = (invited("ann", :manager), signed_in("admin"))
+    (ann, first) = (invited("ann", :manager), signed_in("admin"))
     _ = ann.send(Server.people.set_disabled(id_of(ann, "admin"), true))
     expect first.send(Server.people.list()) fails e and e.kind is :signed_out
-    expect ann.send(Server.people.set_disabled(ann_id, true)) fails e and e.kind is :forbidden
+    expect ann.send(Server.people.set_disabled(id_of(ann, "ann"), true)) fails e
+      and e.kind is :forbidden
   })
 }

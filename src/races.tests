@@ -8,11 +8,11 @@ import ../share/minutes { hour }
 import ../share/slots { Outcome }
 import ./closures { closing, listed_for, plan_for }
 import ./failures { failing }
+import ./helpers/accounts { invited }
 import ./main { play }
 import ./passes {
   Cancelable, Reportable, nine_o_clock, pass_row, reporting, seen_critical, station, timing,
 }
-import ./people { invited }
 import ./satellites { add_satellite, round_figures }
 import ./schedule
 import ./shortening { shortening }
@@ -21,7 +21,7 @@ with scenarios
 
 const names: List<Text> = ["per", "ida", "jon"]
 
-fn three_operators() -> List<TestClient> { names.map(name => invited(name, :operator).0) }
+fn three_operators() -> List<TestClient> { names.map(name => invited(name, :operator)) }
 
 // How many milliseconds late a call is sent, so that any of them can arrive first, or during
 // another's save.

@@ -1,14 +1,13 @@
 import test_tabs
 import server/scenarios
-import ./account { joined, signed_in }
 import ./board { ranked_names }
 import ./closures { closing, plan_for }
+import ./helpers/accounts { invited, signed_in }
 import ./main { play }
-import ./people { invited }
 
 test "only a manager loads the sample fleet, and only on an empty board" with scenarios {
   play(() => {
-    (manager, ann, (olga, _)) = (signed_in("admin"), joined("ann"), invited("olga", :operator))
+    (manager, ann, olga) = (signed_in("admin"), invited("ann"), invited("olga", :operator))
     for other in [copy ann, copy olga] {
       expect other.send(Server.sample.load()) fails e and e.kind is :forbidden
     }

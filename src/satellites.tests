@@ -1,13 +1,13 @@
 import test_tabs { BrowserTab, css }
 import server/scenarios { TestClient, anonymous, becomes_true, kill, start }
 import ../share/figures { Figures, FillRate, Name, OnBoard }
-import ./account { joined, signed_in }
+import ./board
+import ./detail
+import ./helpers/accounts { id_of, invited, signed_in }
 import ./main { play }
 import ./passes { reporting, station }
-import ./people { id_of, invited }
-import ./detail
+import ./people
 import ./schedule
-import ./board
 
 with scenarios
 
@@ -32,7 +32,7 @@ fn names_seen_by(person: TestClient) -> List<Text> {
 
 test "representatives see only their own satellites, and operators see them all" {
   play(() => {
-    (ann, bo, (olga, _)) = (joined("ann"), joined("bo"), invited("olga", :operator))
+    (ann, bo, olga) = (invited("ann"), invited("bo"), invited("olga", :operator))
     _ = add_satellite(ann, "Tern")
     _ = add_satellite(bo, "Skua")
     expect names_seen_by(ann) == ["Tern"] and names_seen_by(bo) == ["Skua"]
@@ -43,7 +43,7 @@ test "representatives see only their own satellites, and operators see them all"
 
 test "a satellite is added once, even if it's sent again after the server is killed" {
   play(() => {
-    ann = joined("ann")
+    ann = invited("ann")
     same_call = ann.with_header("idempotency-key", "k1")
     _ = add_satellite(same_call, "Tern")
     kill()
@@ -56,7 +56,7 @@ test "a satellite is added once, even if it's sent again after the server is kil
 test "one account can add a large constellation, but can't flood the staff's board" {
   set_time_limit(2m)
   play(() => {
-    (ann, bo) = (joined("ann"), joined("bo"))
+    (ann, bo) = (invited("ann"), invited("bo"))
     ids = List.filled_by(200, i => add_satellite(ann, Name("Dove {i}")))
     expect add_satellite(ann, "One more") fails e
       and e.message == "An account can add up to 200 satellites."
@@ -79,7 +79,7 @@ fn fill_in_tern(tab: BrowserTab) {
 
 test "a representative adds a satellite, and is told of each mistake" with test_tabs {
   play(() => {
-    tab = joined("ann").open_tab("/")
+    tab = invited("ann").open_tab("/")
     fill_in_tern(tab)
     tab.type("Storage (GB)", "0")
     tab.click("Add to the board")
@@ -123,7 +123,7 @@ test "a representative renames a satellite, and then removes it with its passes"
 test "a satellite that's handed over leaves one representative's screen for another's"
     with test_tabs {
   play(() => {
-    (at, bo) = (station(), joined("bo"))
+    (at, bo) = (station(), invited("bo"))
     id = at.list(60)
     (anns, tab) = (
       at.ann.open_tab("/satellites/{at.tern}"),
@@ -147,7 +147,7 @@ test "staff see whose address is behind a satellite, whatever names it has been 
   play(() => {
     (at, manager) = (station(), signed_in("admin"))
     name = each("Tern", "T\u{435}rn", "Tern (Ice Watch) · ann@example.com")
-    copied = add_satellite(joined("eve"), Name(name))
+    copied = add_satellite(invited("eve"), Name(name))
     for (id, address) in [(copy at.tern, "ann@example.com"), (copied, "eve@example.com")] {
       tab = manager.open_tab("/satellites/{id}")
       expect tab.texts(css("hgroup p"))[0].ends_with(" · {address}")
@@ -159,8 +159,8 @@ test "staff see whose address is behind a satellite, whatever names it has been 
 
 test "a satellite is only handed to someone who can sign in, by a manager who saw whose it was" {
   play(() => {
-    (at, manager, (_, bo_id)) = (station(), signed_in("admin"), invited("bo"))
-    seen = seen_by(manager, at.tern)
+    (at, manager, _) = (station(), signed_in("admin"), invited("bo"))
+    (seen, bo_id) = (seen_by(manager, at.tern), id_of(manager, "bo"))
     for other in [copy at.ann, copy at.olga] {
       expect other.send(Server.satellites.hand_over(seen, bo_id)) fails e and e.kind is :forbidden
     }

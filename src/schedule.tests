@@ -2,10 +2,9 @@
 import test_tabs { BrowserTab, css, open_blank_tab, role }
 import server/scenarios { becomes_true, wait }
 import ../share/minutes { hour }
-import ./account { joined, sign_in_by_form }
+import ./helpers/accounts { invited, sign_in_by_form }
 import ./main { play }
 import ./passes { long_paste, reporting, station }
-import ./people { invited }
 import ./satellites { add_satellite, round_figures }
 
 with scenarios, test_tabs
@@ -40,7 +39,7 @@ test "an operator lists a pass in UTC, wherever their device is" {
 test "an operator can tell a satellite from a stranger's copy of it" {
   play(() => {
     at = station()
-    _ = add_satellite(joined("eve"), "Tern")
+    _ = add_satellite(invited("eve"), "Tern")
     tab = at.olga.open_tab("/passes")
     tab.click(each("List a pass", "Paste a schedule"))
     expect tab.texts(css("dialog option"))[1..]
@@ -51,7 +50,7 @@ test "an operator can tell a satellite from a stranger's copy of it" {
 test "a satellite's screen lists a pass for that satellite, whichever list comes last" {
   play(() => {
     at = station()
-    _ = add_satellite(joined("eve"), "Auk")
+    _ = add_satellite(invited("eve"), "Auk")
     tab = at.olga.open_tab("/")
     tab.set_network(:late_request(2s), only: each("/_calls/people/list", "/_calls/satellites/list"))
     tab.click("Tern")
@@ -92,7 +91,7 @@ test "each tab has its own passes, with what each did or stands to lose" {
       "Mon 1 Mar 05:00: Failed 0 of 10 min",
     ]
 
-    expect joined("bo").open_tab("/passes").texts(css(".count")) == ["0", "0", "0", "0"]
+    expect invited("bo").open_tab("/passes").texts(css(".count")) == ["0", "0", "0", "0"]
   })
 }
 
@@ -134,7 +133,7 @@ test "an operator reports on a pass, and another corrects it" {
     tab.click("Save the report")
     expect tab.is_visible("Every past pass has been reported on.")
 
-    other = invited("per", :operator).0.open_tab("/passes?show=reported")
+    other = invited("per", :operator).open_tab("/passes?show=reported")
     expect other.texts(css("td.wrap, td.reporter")) == ["Ice on the dish.", "olga"]
     other.click("Correct Tern, Mon 1 Mar 08:00")
     other.type("Minutes that worked", "6")
@@ -147,7 +146,7 @@ test "an operator reports on a pass, and another corrects it" {
 test "an operator is told if someone else reports while they're typing" {
   play(() => {
     at = station()
-    (id, (per, _)) = (at.list_late(-hour), invited("per", :operator))
+    (id, per) = (at.list_late(-hour), invited("per", :operator))
     tab = at.olga.open_tab("/passes?show=unreported")
     tab.click("Report Tern, Mon 1 Mar 08:00")
     tab.type("Minutes that worked", "7")
@@ -192,7 +191,7 @@ test "an operator moves a pass, and then cancels it while another has it open" {
     tab.click("Save")
     expect pass_rows(tab) == ["Mon 1 Mar 11:30: Can't miss 15 GB lost if missed"]
 
-    other = invited("per", :operator).0.open_tab("/passes")
+    other = invited("per", :operator).open_tab("/passes")
     other.click("Change Tern, Mon 1 Mar 11:30")
     tab.click("Change Tern, Mon 1 Mar 11:30")
     tab.click("Cancel the pass")
@@ -209,7 +208,7 @@ test "a pass isn't canceled as spare once another operator has canceled the one 
     at = station()
     skua = add_satellite(at.ann, "Skua", round_figures(40, fill: 24))
     (_, second) = (at.list(10 * hour, 60, skua), at.list(50 * hour, 60, skua))
-    (tab, other) = (at.olga.open_tab("/passes"), invited("per", :operator).0.open_tab("/passes"))
+    (tab, other) = (at.olga.open_tab("/passes"), invited("per", :operator).open_tab("/passes"))
     tab.click("Change Skua, Wed 3 Mar 11:00")
     tab.click("Cancel the pass")
     expect tab.is_visible("A miss adds no loss before Thu 4 Mar.")
@@ -237,7 +236,7 @@ test "one press reports that a whole pass worked, but never over someone else's 
     tab.click("All worked: Tern, Mon 1 Mar 07:00")
 
     // Olga's next press is slow to arrive, and Per's report overtakes it.
-    (per, _) = invited("per", :operator)
+    per = invited("per", :operator)
     wait(1s)
     tab.set_network(:late_request(2s))
     tab.click("All worked: Tern, Mon 1 Mar 08:00")
@@ -283,7 +282,7 @@ test "an operator is given the limit, even for a paste that's too large to send"
 test "several satellites' passes are in the order of their times, each with its name and length" {
   play(() => {
     at = station()
-    skua = add_satellite(joined("bo"), "Skua")
+    skua = add_satellite(invited("bo"), "Skua")
     (_, _, _) = (at.list(3 * hour, 7), at.list(2 * hour, 8, skua), at.list(hour, 9))
     expect at.olga.send(Server.schedule.list()).map(row => Int(row.slot.minutes)) == [9, 8, 7]
     tab = at.olga.open_tab("/passes")

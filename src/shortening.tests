@@ -6,12 +6,11 @@ import ../share/amounts { grains_per_gigabyte }
 import ../share/figures { Figures }
 import ../share/minutes { hour, time_text }
 import ../share/slots { Outcome, PassLength, Worked }
-import ./account { joined, signed_in }
 import ./board { Standing }
 import ./detail
+import ./helpers/accounts { invited, signed_in }
 import ./main { play }
 import ./passes { Reportable, Station, pass_row, reporting, seen_critical, station, timing }
-import ./people { invited }
 import ./satellites { add_satellite, round_figures }
 import ./schedule { pass_rows }
 import ./tracking { Shortened }
@@ -21,7 +20,7 @@ with scenarios
 // Tern has 90 of its 100 GB on board at 10:00, gains 0.1 a minute, and sends 6 a minute. Its only
 // pass, whose id this gives, is listed at 10:00 for 1,100 minutes. It's then 10:30.
 fn mistyped() -> (Station, Text) {
-  (ann, (olga, _)) = (joined("ann"), invited("olga", :operator))
+  (ann, olga) = (invited("ann"), invited("olga", :operator))
   wait(1h)
   tern = add_satellite(ann, "Tern", Figures { ..round_figures(90), downlink: 800 })
   at = Station { ann, olga, tern }
@@ -48,7 +47,7 @@ fn outlook(at: Station) -> (Int, Text) {
   (found.backlog, time_text(found.overflows_at else panic("its passes run out")))
 }
 
-fn omar() -> TestClient { invited("omar", :operator).0 }
+fn omar() -> TestClient { invited("omar", :operator) }
 
 test "a shortened pass is judged, reported on and followed by its new length" {
   play(() => {
@@ -103,7 +102,7 @@ test "any other length is refused, with the range that's allowed" {
 
 test "a representative can't shorten a pass, or tell from trying that it exists" {
   play(() => {
-    ((at, id), bo) = (mistyped(), joined("bo"))
+    ((at, id), bo) = (mistyped(), invited("bo"))
     expect at.ann.send(shortening(at.ann, id, 11)) fails e and e.kind is :forbidden
 
     seen = Seen.of(Reportable { slot: timing(hour, 1_100).slot(), outcome: none })
