@@ -6,17 +6,21 @@ import server/two_worlds
 import ../share/figures { Name, Naming, Update }
 import ../share/period { Zoom }
 import ./board
-import ./closures { changing, closing, plan_for, removing, storm }
+import ./closures
 import ./detail
-import ./entries { entries_of, update_to }
-import ./failures { failing }
+import ./entries
 import ./helpers/accounts { id_of, invited, signed_in }
+import ./helpers/readings { entries_of }
+import ./helpers/requests {
+  changing, closing, failing, removing, reporting, seen_by, shortening, update_to,
+}
+import ./helpers/stations { add_satellite, round_figures, station }
+import ./helpers/times { plan_for, storm, timing }
 import ./main { play }
-import ./passes { reporting, station, timing }
+import ./passes
 import ./people
-import ./satellites { NewSatellite, add_satellite, round_figures, seen_by }
+import ./satellites { NewSatellite }
 import ./schedule
-import ./shortening { shortening }
 
 // This fails if a user can see or change what's another's, or use what's only for staff. It finds
 // each export by itself.

@@ -3,15 +3,12 @@ import server/scenarios { TestClient, becomes_true, wait }
 import ../share/figures { Figures, Name }
 import ../share/minutes { day, hour }
 import ./helpers/accounts { invited, signed_in }
+import ./helpers/readings { drawn, ranked_names }
+import ./helpers/requests { reporting }
+import ./helpers/stations { add_satellite, round_figures, station }
 import ./main { play }
-import ./passes { reporting, station }
-import ./satellites { add_satellite, round_figures }
 
 with scenarios
-
-pub fn ranked_names(person: TestClient) -> List<Text> {
-  person.send(Server.board.ranking()).standings.map(it => Text(it.naming.name))
-}
 
 test "the board is ranked by the time of overflow, and not by how full storage is" {
   play(() => {
@@ -29,10 +26,6 @@ test "the board is ranked by the time of overflow, and not by how full storage i
 }
 
 // ## Through the page
-
-pub fn drawn(tab: BrowserTab, part: Str, attribute: Str = "points") -> Text {
-  tab.attribute(css(".chart {part}"), attribute) else panic("it's drawn")
-}
 
 test "each row says when its satellite overflows, how full it is and what it has lost"
     with test_tabs {

@@ -5,8 +5,10 @@ import server/scenarios { wait }
 import ../share/minutes { hour, time_text }
 import ../share/slots { Paste }
 import ./helpers/accounts { signed_in }
+import ./helpers/stations { Station, station }
+import ./helpers/times { nine_o_clock, timing }
 import ./main { play }
-import ./passes { Station, nine_o_clock, station, timing }
+import ./passes
 
 with scenarios, test_tabs
 

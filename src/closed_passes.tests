@@ -1,24 +1,19 @@
-// What a closure does to the forecast, in the week that closures.tests sets up.
+// What a closure does to the forecast, in the week that `week()` sets up.
 import calls { Edit, Seen }
 import test_tabs { BrowserTab, css }
 import server/scenarios { kill, start, wait }
 import ../share/minutes { day }
-import ./board { drawn, ranked_names }
-import ./closures { Week, changing, monday, plan_for, removing, storm, week }
+import ./board
 import ./helpers/accounts { invited }
+import ./helpers/readings { drawn, figures_of, pass_row, pass_rows, ranked_names }
+import ./helpers/requests { changing, removing, reporting }
+import ./helpers/stations { Station, Week, week }
+import ./helpers/times { monday, plan_for, storm, timing }
 import ./main { play }
-import ./passes { Cancelable, pass_row, reporting, timing }
-import ./schedule { pass_rows }
+import ./passes { Cancelable }
+import ./schedule
 
 with scenarios, test_tabs
-
-// What's on board, and the time of overflow, as the satellite's screen gives them.
-pub fn figures_of(at: Week, id: Str) -> List<Text> {
-  tab = at.olga.open_tab("/satellites/{id}")
-  figures = tab.texts(css(".stats dd + dd"))[..2].list()
-  tab.close()
-  figures
-}
 
 // The first rows of the table of upcoming passes.
 fn Week.upcoming(self, count: Size) -> List<Text> {
@@ -32,7 +27,7 @@ test "a storm takes six spare passes, reorders the board, and leaves no trace on
     at = week()
     at_first = at.omar.send(Server.board.ranking())
     expect ranked_names(at.omar) == ["Tern", "Skua"]
-    expect figures_of(at, at.tern)[1] == "Sat 6 Mar 14:50 UTC"
+    expect figures_of(at.olga, at.tern)[1] == "Sat 6 Mar 14:50 UTC"
     expect at.upcoming(8).all(row => row.ends_with("Spare A miss adds no loss before Sat 6 Mar"))
 
     id = at.close(storm())
@@ -42,8 +37,8 @@ test "a storm takes six spare passes, reorders the board, and leaves no trace on
     }
 
     expect ranked_names(at.omar) == ["Skua", "Tern"]
-    expect figures_of(at, at.skua)[1] == "Mon 1 Mar 17:20 UTC"
-    expect figures_of(at, at.tern)[1] == "Mon 1 Mar 19:00 UTC"
+    expect figures_of(at.olga, at.skua)[1] == "Mon 1 Mar 17:20 UTC"
+    expect figures_of(at.olga, at.tern)[1] == "Mon 1 Mar 19:00 UTC"
     expect at.upcoming(8)
       == [10, 11, 14, 15, 18, 19].map(hours => "Mon 1 Mar {hours}:00: {shut_out}")
         + [22, 23].map(hours => "Mon 1 Mar {hours}:00: Can't miss 24 GB lost if missed")
@@ -99,7 +94,7 @@ test "a pass that's cut short says how many minutes count, until it's over and h
     at = week()
     _ = at.close(plan_for(monday(10, 2), monday(21)))
     cut = "2 of its 10 minutes count"
-    expect figures_of(at, at.tern)[1] == "Mon 1 Mar 21:00 UTC"
+    expect figures_of(at.olga, at.tern)[1] == "Mon 1 Mar 21:00 UTC"
     expect at.upcoming(1) == ["Mon 1 Mar 10:00: Can't miss 12 GB lost if missed · {cut}"]
     wait(61m)
     expect at.upcoming(1) == ["Mon 1 Mar 10:00 Under way: Can't miss 12 GB lost if missed · {cut}"]
@@ -108,12 +103,12 @@ test "a pass that's cut short says how many minutes count, until it's over and h
 
     wait(3m)
     expect at.upcoming(1) == ["Mon 1 Mar 10:00 Under way: Station closed {cut}"]
-    expect figures_of(at, at.tern) == ["34.5 GB of 100 GB", "Mon 1 Mar 21:00 UTC"]
+    expect figures_of(at.olga, at.tern) == ["34.5 GB of 100 GB", "Mon 1 Mar 21:00 UTC"]
 
     wait(5m)
     expect pass_rows(at.ann.open_tab("/passes?show=unreported"))
       == ["Mon 1 Mar 10:00: No report Counted as nothing sent"]
-    expect figures_of(at, at.tern) == ["47 GB of 100 GB", "Mon 1 Mar 19:00 UTC"]
+    expect figures_of(at.olga, at.tern) == ["47 GB of 100 GB", "Mon 1 Mar 19:00 UTC"]
   })
 }
 
@@ -122,9 +117,9 @@ test "a report that a pass worked counts, though the station was closed" {
     at = week()
     _ = at.close(storm())
     wait(5h + 30m)
-    expect figures_of(at, at.tern)[0] == "73 GB of 100 GB"
+    expect figures_of(at.olga, at.tern)[0] == "73 GB of 100 GB"
     at.olga.send(reporting(at.olga, at.pass_at(monday(14)), 10))
-    expect figures_of(at, at.tern)[0] == "13 GB of 100 GB"
+    expect figures_of(at.olga, at.tern)[0] == "13 GB of 100 GB"
   })
 }
 

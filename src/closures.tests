@@ -1,76 +1,15 @@
 import calls { ExportCall }
 import json
 import server/scenarios { TestClient, anonymous, kill, start, wait }
-import ../share/figures { Figures }
 import ../share/minutes { hour }
-import ../share/slots
-import ./helpers/accounts { invited, signed_in }
+import ./helpers/accounts { signed_in }
+import ./helpers/readings { listed_for }
+import ./helpers/requests { changing, closing, removing }
+import ./helpers/stations { week }
+import ./helpers/times { between, monday, plan_for, storm, timing }
 import ./main { play }
-import ./passes { timing }
-import ./satellites { add_satellite }
-import ./schedule
 
 with scenarios
-
-// A time of day on Monday, as minutes from the start of the scene.
-pub fn monday(hours: Int, minutes: Int = 0) -> Int { (hours - 9) * hour + minutes }
-
-// Both are in minutes from the start of the scene.
-pub fn between(from: Int, to: Int) -> Times {
-  Times { start: timing(from).start, end: timing(to).start }
-}
-
-pub fn plan_for(from: Int, to: Int, reason: Reason = "High wind") -> Plan {
-  Plan { times: between(from, to), reason }
-}
-
-pub fn storm() -> Plan { plan_for(monday(9, 30), monday(21)) }
-
-// Ann's Tern has 40 of its 100 GB on board at 09:00, and Bob's Skua 150 of its 200. Both gain 0.1
-// GB a minute and send 6. Each has a 10-minute pass every 4 hours until the end of Friday, Tern's
-// from 10:00 and Skua's from 11:00. Olga and Omar are operators.
-pub data Week {
-  ann: TestClient,
-  bob: TestClient,
-  olga: TestClient,
-  omar: TestClient,
-  tern: Text,
-  skua: Text,
-}
-
-pub fn week() -> Week {
-  (ann, bob) = (invited("ann"), invited("bob"))
-  (olga, omar) = (invited("olga", :operator), invited("omar", :operator))
-  figures = Figures { capacity: 100, fill: 144, downlink: 800, on_board: 40 }
-  tern = add_satellite(ann, "Tern", figures)
-  skua = add_satellite(bob, "Skua", Figures { ..figures, capacity: 200, on_board: 150 })
-  for (id, first) in [(copy tern, monday(10)), (copy skua, monday(11))] {
-    lines = List.filled_by(28, i => "{timing(first + i * 4 * hour).start} 10")
-    _ = olga.send(Server.passes.add_many(id, slots.Paste(lines.join("\n"))))
-  }
-
-  Week { ann, bob, olga, omar, tern, skua }
-}
-
-pub fn closing(plan: Plan) -> ExportCall<Text> { Server.closures.add(true, plan) }
-
-pub fn changing(id: Str, was: Plan, plan: Plan) -> ExportCall<Plan> {
-  Server.closures.update(id, true, Edit.of(was, plan))
-}
-
-pub fn removing(id: Str, was: Plan) -> ExportCall<()> { Server.closures.remove(id, Seen.of(was)) }
-
-pub fn Week.close(self, plan: Plan) -> Text { @olga.send(closing(plan)) }
-
-// The id of the pass that starts so many minutes into the scene.
-pub fn Week.pass_at(self, after: Int) -> Text {
-  rows = @olga.send(Server.schedule.list())
-  rows.first_where(it => it.slot.start == timing(after).start.minute)?.id else panic("it's listed")
-}
-
-pub fn listed_for(person: TestClient) -> List<Text> {
-  person.send(Server.closures.list()).map(it => "{it.downtime.words()}, {it.reason}, {it.saver}")
-}
 
 test "everyone who's signed in sees a closure, even after a restart, and only staff change it" {
   play(() => {

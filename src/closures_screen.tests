@@ -1,8 +1,10 @@
-// The Closures screen, in the week that closures.tests sets up.
+// The Closures screen, in the week that `week()` sets up.
 import test_tabs { BrowserTab, css }
 import server/scenarios { anonymous, becomes_true, wait }
-import ./closures { changing, listed_for, monday, plan_for, removing, storm, week }
-import ./costs { cancel_spare }
+import ./helpers/readings { listed_for }
+import ./helpers/requests { changing, removing }
+import ./helpers/stations { week }
+import ./helpers/times { monday, plan_for, storm }
 import ./main { play }
 
 with scenarios, test_tabs
@@ -141,7 +143,7 @@ test "an operator who saw no cost is told that there now is one, and can press a
     tab.type("Reason", "Repair")
     expect tried(tab) == ["Costs nothing"]
 
-    cancel_spare(at, monday(11))
+    at.cancel(at.pass_at(monday(11)))
     wait(delay)
     tab.click(saving)
     expect tab.is_visible("It now costs 10 GB, so it wasn't saved. Press again to save it anyway.")

@@ -1,16 +1,20 @@
-// What a closure costs, in the week that closures.tests sets up.
+// What a closure costs, in the week that `week()` sets up.
 import calls { Edit, Seen }
 import server/scenarios { TestClient, wait }
 import ../share/downtime { Plan }
 import ../share/figures { Figures, Name }
 import ../share/minutes { day, hour, time_text }
+import ../share/slots
 import ../share/wording { amount_text }
 import ./board
-import ./closures { Week, changing, listed_for, monday, plan_for, removing, storm, week }
+import ./closures
+import ./helpers/readings { listed_for, pass_row }
+import ./helpers/requests { changing, closing, removing, reporting, seen_by }
+import ./helpers/stations { add_satellite, round_figures, station, week }
+import ./helpers/times { monday, plan_for, storm, timing }
 import ./main { play }
-import ./passes { Cancelable, reporting, station, timing }
-import ./satellites { add_satellite, round_figures, seen_by }
-import ../share/slots
+import ./passes { Cancelable }
+import ./satellites
 
 with scenarios
 
@@ -110,7 +114,7 @@ test "a listed cost follows the passes" {
     _ = at.olga.send(Server.passes.add(at.tern, timing(monday(16)), false))
     expect listed_cost(at.olga)[0] == "52 GB"
     early = at.olga.send(Server.passes.add(at.tern, timing(10), false))
-    expect passes.pass_row(at.ann, early).stake.map(it => amount_text(it)) == "18 GB"
+    expect pass_row(at.ann, early).stake.map(it => amount_text(it)) == "18 GB"
     expect listed_cost(at.olga) == ["34 GB", "Skua 34 GB Mon 1 Mar 17:20"]
   })
 }
@@ -131,11 +135,6 @@ test "of two satellites that it costs the same, the first by name comes first" {
   })
 }
 
-pub fn cancel_spare(at: Week, after: Int) {
-  seen = Seen.of(Cancelable { slot: timing(after).slot(), is_critical: false })
-  at.omar.send(Server.passes.cancel(at.pass_at(after), seen))
-}
-
 test "a closure that was seen to cost nothing is only saved while it still does" {
   play(() => {
     at = week()
@@ -144,7 +143,7 @@ test "a closure that was seen to cost nothing is only saved while it still does"
     id = at.olga.send(Server.closures.add(false, plan))
     at.olga.send(removing(id, plan))
 
-    cancel_spare(at, monday(11))
+    at.cancel(at.pass_at(monday(11)))
     told = "It now costs 10 GB, so it wasn't saved. Press again to save it anyway."
     expect at.olga.send(Server.closures.add(false, plan)) fails e and e.message == told
     expect listed_for(at.olga).is_empty()
@@ -174,7 +173,7 @@ test "the cost that's shown is what saving then adds to the board's losses" (dra
     wait(1m * drawn.waited)
     plan = plan_for(drawn.from, Int(drawn.from) + drawn.minutes)
     (cost, before) = (trial(at.olga, plan), at.olga.send(Server.board.ranking()).standings)
-    _ = at.olga.send(closures.closing(plan))
+    _ = at.olga.send(closing(plan))
 
     var total = 0
     for it in at.olga.send(Server.board.ranking()).standings {

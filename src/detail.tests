@@ -4,14 +4,14 @@ import test_tabs { BrowserTab, css }
 import server/scenarios { wait }
 import ../share/figures { Figures, Naming, Update }
 import ../share/minutes { hour }
-import ./board { drawn }
-import ./closures { week }
 import ./entries
 import ./helpers/accounts { invited }
+import ./helpers/readings { drawn, pass_rows }
+import ./helpers/requests { reporting }
+import ./helpers/stations { add_satellite, round_figures, station, week }
+import ./helpers/times { timing }
 import ./main { play }
-import ./passes { reporting, station, timing }
-import ./satellites { NewSatellite, add_satellite, round_figures }
-import ./schedule { pass_rows }
+import ./satellites { NewSatellite }
 
 with scenarios, test_tabs
 

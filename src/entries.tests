@@ -1,22 +1,13 @@
 // Tern has 40 of its 100 GB on board at 09:00, and gains 6 an hour.
 import test_tabs { BrowserTab, css }
 import server/scenarios { TestClient, wait }
-import ./detail
 import ./helpers/accounts { invited, signed_in }
+import ./helpers/readings { entries_of }
+import ./helpers/requests { update_to }
+import ./helpers/stations { round_figures, station }
 import ./main { play }
-import ./passes { station, timing }
-import ./satellites { round_figures }
 
 with scenarios
-
-pub fn entries_of(person: TestClient, id: Str) -> List<Entry> {
-  person.send(Server.detail.of(id, :days, none)).entries
-}
-
-// A change from the round figures, `after` so many minutes of the scene.
-pub fn update_to(figures: Figures, after: Int? = none) -> Edit<Update> {
-  Edit.of(round_figures().unchanged(), Update { figures, as_of: after.map(it => timing(it).start) })
-}
 
 fn headline(tab: BrowserTab) -> List<Text> { tab.texts(css(".stats dt + dd"))[..2].list() }
 

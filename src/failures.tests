@@ -1,28 +1,20 @@
-// Reporting a closure's passes as failed, in the week that closures.tests sets up.
+// Reporting a closure's passes as failed, in the week that `week()` sets up.
 import calls { ExportCall }
 import test_tabs { css }
 import server/saved_state
 import server/scenarios { TestClient, wait }
 import ../share/downtime { Plan }
 import ../share/minutes { clock_text, day }
-import ./closed_passes { figures_of }
-import ./closures { Week, changing, monday, plan_for, removing, storm, week }
+import ./helpers/readings { figures_of, pass_row }
+import ./helpers/requests { changing, failing, offered_to, removing, reporting, shortening }
+import ./helpers/stations { Week, week }
+import ./helpers/times { monday, plan_for, storm, timing }
 import ./main { play }
-import ./passes { pass_row, reporting, timing }
+import ./passes
 import ./roles { Role }
 import ./schedule
-import ./shortening { shortening }
 
 with scenarios
-
-fn offered_to(operator: TestClient, id: Str) -> Offer {
-  operator.send(Server.failures.offer(id)) else panic("the closure is listed")
-}
-
-// The call that reports a closure's passes as `operator` sees them now.
-pub fn failing(operator: TestClient, id: Str) -> ExportCall<Int> {
-  Server.failures.report(id, Seen.of(offered_to(operator, id).terms))
-}
 
 fn offered_times(operator: TestClient, id: Str) -> List<Text> {
   offered_to(operator, id).passes.map(it => clock_text(it.slot.start)).sorted()
@@ -34,7 +26,7 @@ pub fn count_taken(db: State, downtime: Downtime, now: Moment) -> Int {
   passes_taken(db, olga, downtime, minute_of(now)).size
 }
 
-pub fn reports(at: Week) -> List<Text> {
+fn reports(at: Week) -> List<Text> {
   at.olga.send(Server.schedule.list()).filter_map(row => {
     Outcome { worked, note } = try row.outcome
     "{row.satellite} {clock_text(row.slot.start)}: {worked}, {row.reporter}, {note}"
@@ -75,7 +67,7 @@ test "an operator confirms the storm's failed passes, once they've seen just whi
     ]
 
     expect reports(at) == all_five
-    expect figures_of(at, at.tern)[0] == "40.5 GB of 100 GB"
+    expect figures_of(at.olga, at.tern)[0] == "40.5 GB of 100 GB"
     expect at.bob.open_tab("/").texts(css(".lost")) == ["10.5 GB lost so far"]
 
     tab.click("Report passes of the closure of Mon 1 Mar 09:30")

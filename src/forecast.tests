@@ -4,9 +4,9 @@ import ../share/downtime { Downtime }
 import ../share/figures { Figures, Naming, Quantity }
 import ../share/minutes { hour }
 import ../share/slots { Outcome, PassLength, Slot, Worked, longest_pass }
+import ./helpers/stations { round_figures }
 import ./past { History }
 import ./records { Downtimes, Satellite, Entry, Pass, Report }
-import ./satellites { round_figures }
 
 const gb = grains_per_gigabyte
 

@@ -15,7 +15,7 @@ import ./curve
 import ./detail
 import ./failures { count_taken }
 import ./forecast { DrawnEntry, DrawnPass, Sketch, Orbit, history, long_history, pass_at, replay }
-import ./passes { nine_o_clock }
+import ./helpers/times { nine_o_clock }
 import ./records { Closure }
 import ./schedule
 import ./state { State, satellite_of }

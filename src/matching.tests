@@ -1,4 +1,4 @@
-// Pasting over listed passes, mostly in the week that closures.tests sets up.
+// Pasting over listed passes, mostly in the week that `week()` sets up.
 import calls { Edit, ExportCall }
 import test_tabs { css }
 import server/private_rows { Private }
@@ -7,21 +7,19 @@ import server/scenarios { TestClient, becomes_true, kill, start, wait }
 import ../share/amounts
 import ../share/known { known_under }
 import ../share/minutes { clock_text, day, hour }
-import ./board { ranked_names }
-import ./closures { Week, monday, plan_for, week }
+import ./board
+import ./helpers/readings { mondays, pass_row, pass_rows, ranked_names }
+import ./helpers/requests { reporting, shortening }
+import ./helpers/stations { Station, Week, add_satellite, week }
+import ./helpers/times { monday, nine_o_clock, on_monday, plan_for, timing }
 import ./main { play }
-import ./passes { Pasted, nine_o_clock, pass_row, reporting, timing }
+import ./passes { Pasted }
 import ./records { Pass }
 import ./roles { Role }
-import ./satellites { add_satellite }
-import ./schedule { pass_rows }
-import ./shortening { shortening }
+import ./schedule
 import ./state { satellite_of }
 
 with scenarios, test_tabs
-
-// Gives each line Monday's date.
-pub fn on_monday(lines: [Str]) -> Paste { Paste(lines.map(it => "2027-03-01 {it}").join("\n")) }
 
 // The call that a form which is opened now would make.
 fn Week.pasting(self, satellite: Str, lines: Paste) -> ExportCall<Pasted> {
@@ -39,12 +37,6 @@ fn Week.check_refused(self, lines: [Str], reason: Str) {
   before = @omar.send(Server.schedule.list())
   expect @paste(lines) fails e and e.message == "{reason} Nothing was listed or updated."
   expect @omar.send(Server.schedule.list()) == before
-}
-
-pub fn mondays(person: TestClient) -> List<Text> {
-  person.send(Server.schedule.list())
-    .filter(it => it.slot.start < nine_o_clock() + monday(24))
-    .map(it => "{clock_text(it.slot.start)} {it.slot.minutes}")
 }
 
 test "a paste lists, updates and skips, in either order, and an updated pass is the same pass" {
@@ -197,10 +189,6 @@ test "an update can't take a pass more than 30 days away" {
   })
 }
 
-fn Week.move_as_omar(self, from: Int, to: Int) {
-  _ = @omar.send(Server.passes.move(@pass_at(from), Edit.of(timing(from), timing(to, 7))))
-}
-
 test "an operator is told if passes that they'd update were moved while the form was open" {
   // Her screen may or may not have caught up by the time that she presses.
   (moves_two, delay) = (each(false, true), each(0s, 10s))
@@ -209,8 +197,8 @@ test "an operator is told if passes that they'd update were moved while the form
     tab = at.olga.open_tab("/satellites/{at.tern}")
     tab.click("Paste a schedule")
     tab.type("One pass on each line", on_monday(["10:01 10", "14:01 10", "18:01 10"]))
-    at.move_as_omar(monday(14), monday(14, 3))
-    if moves_two { at.move_as_omar(monday(18), monday(18)) }
+    at.move(at.pass_at(monday(14)), monday(14, 3), 7)
+    if moves_two { at.move(at.pass_at(monday(18)), monday(18), 7) }
     wait(delay)
     tab.click("List them")
     others = if moves_two { ", along with 1 more that this would update" } else { "" }
@@ -236,8 +224,8 @@ test "a paste for any satellite isn't stopped by a change that it leaves alone, 
     expect tab.is_disabled("List them")
     wait(10s)
 
-    at.move_as_omar(monday(14), monday(14, 3))
-    at.move_as_omar(monday(18), monday(18, 3))
+    at.move(at.pass_at(monday(14)), monday(14, 3), 7)
+    at.move(at.pass_at(monday(18)), monday(18, 3), 7)
     tab.set_network(each(:ok, :lost_reply(1)), only: "/_calls/passes/add_many")
     tab.click("List them")
     expect becomes_true(45s, () => tab.is_visible("Listed 0 passes, updated 1 and skipped 1."))

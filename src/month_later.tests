@@ -3,11 +3,12 @@
 import test_tabs { css, role }
 import server/scenarios { TestClient, wait }
 import ../share/minutes { day }
-import ./closures { Week, monday, plan_for, week }
-import ./failures { failing }
+import ./failures
 import ./helpers/accounts { signed_in }
+import ./helpers/requests { failing, reporting }
+import ./helpers/stations { Week, week }
+import ./helpers/times { monday, nine_o_clock, plan_for }
 import ./main { play }
-import ./passes { nine_o_clock, reporting }
 
 with scenarios, test_tabs
 

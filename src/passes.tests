@@ -4,56 +4,16 @@ import server/saved_state
 import server/scenarios { TestClient, kill, start, wait }
 import ../share/minutes { Utc, hour }
 import ../share/slots { Note, PassLength, Worked }
-import ./helpers/accounts { invited }
+import ./helpers/readings { pass_row }
+import ./helpers/requests { reporting, seen_critical }
+import ./helpers/stations { add_satellite, station }
+import ./helpers/times { long_paste, timing }
 import ./main { play }
 import ./roles { Role }
-import ./satellites { add_satellite, round_figures }
 import ./schedule { PassRow }
 import ./state { satellite_of }
 
 with scenarios
-
-// The minute in which every scene starts.
-pub fn nine_o_clock() -> Minute {
-  (Utc.read("2027-03-01T09:00") else panic("it's a time")).minute
-}
-
-// `after` is in minutes from the start of the scene.
-pub fn timing(after: Int, minutes: PassLength = 10) -> Timing {
-  Slot { start: nine_o_clock() + after, minutes }.timing()
-}
-
-// Ann represents Tern, which has 40 of its 100 GB on board at 09:00. Olga is an operator.
-pub data Station { ann: TestClient, olga: TestClient, tern: Text }
-
-pub fn station() -> Station {
-  (ann, olga) = (invited("ann"), invited("olga", :operator))
-  Station { tern: add_satellite(ann, "Tern", round_figures(40)), ann, olga }
-}
-
-pub fn Station.list(self, after: Int, minutes: PassLength = 10, satellite: Str? = none) -> Text {
-  @olga.send(Server.passes.add(satellite else @tern, timing(after, minutes), false))
-}
-
-pub fn Station.list_late(self, after: Int, satellite: Str? = none) -> Text {
-  @olga.send(Server.passes.add(satellite else @tern, timing(after), true))
-}
-
-// The call that reports on a pass as `person` sees it now.
-pub fn reporting(person: TestClient, id: Str, worked: Worked, note: Note = "") -> ExportCall<()> {
-  row = pass_row(person, id)
-  seen = Seen.of(Reportable { slot: row.slot, outcome: row.outcome })
-  Server.passes.report(id, seen, Outcome { worked, note })
-}
-
-// None of Tern's passes can be missed, since it fills within a day.
-pub fn seen_critical(at: Timing) -> Seen<Cancelable> {
-  Seen.of(Cancelable { slot: at.slot(), is_critical: true })
-}
-
-pub fn pass_row(person: TestClient, id: Str) -> PassRow {
-  person.send(Server.schedule.one(id)) else panic("the pass is listed")
-}
 
 test "a satellite's passes can't overlap, though another satellite's can" {
   play(() => {
@@ -141,11 +101,6 @@ test "one wrong line in a pasted schedule lists none of it" {
 
     expect at.olga.send(Server.schedule.list()).is_empty()
   })
-}
-
-// One-minute passes from 10:00 on, with a blank line after each.
-pub fn long_paste(count: Size, spacing: Int = 20) -> Text {
-  List.filled_by(count, i => "{timing(hour + i * spacing).start} 1").join("\n \n")
 }
 
 test "a paste may have 2,000 lines, not counting blank ones, and a longer one lists nothing" {

@@ -1,9 +1,9 @@
 import test_tabs { css, open_tab }
 import server/scenarios { TestClient, anonymous, checkpoint }
 import ./helpers/accounts { accepts, id_of, invited, mailed_code, sign_in_by_form, signed_in }
+import ./helpers/stations { add_satellite }
 import ./main { play }
 import ./people
-import ./satellites { add_satellite }
 
 test "a manager invites an operator, demotes them, and disables them" with scenarios, test_tabs {
   play(() => {

@@ -6,16 +6,14 @@ import server/scenarios { Reply, TestClient, wait }
 import ../share/known { KnownPass }
 import ../share/minutes { hour }
 import ../share/slots { Outcome }
-import ./closures { closing, listed_for, plan_for }
-import ./failures { failing }
 import ./helpers/accounts { invited }
+import ./helpers/readings { listed_for, pass_row }
+import ./helpers/requests { closing, failing, reporting, seen_critical, shortening }
+import ./helpers/stations { add_satellite, round_figures, station }
+import ./helpers/times { nine_o_clock, plan_for, timing }
 import ./main { play }
-import ./passes {
-  Cancelable, Reportable, nine_o_clock, pass_row, reporting, seen_critical, station, timing,
-}
-import ./satellites { add_satellite, round_figures }
+import ./passes { Cancelable, Reportable }
 import ./schedule
-import ./shortening { shortening }
 
 with scenarios
 

@@ -1,8 +1,10 @@
 import test_tabs
 import server/scenarios
-import ./board { ranked_names }
-import ./closures { closing, plan_for }
+import ./board
 import ./helpers/accounts { invited, signed_in }
+import ./helpers/readings { ranked_names }
+import ./helpers/requests { closing }
+import ./helpers/times { plan_for }
 import ./main { play }
 
 test "only a manager loads the sample fleet, and only on an empty board" with scenarios {

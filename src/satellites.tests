@@ -2,29 +2,14 @@ import test_tabs { BrowserTab, css }
 import server/scenarios { TestClient, anonymous, becomes_true, kill, start }
 import ../share/figures { Figures, FillRate, Name, OnBoard }
 import ./board
-import ./detail
 import ./helpers/accounts { id_of, invited, signed_in }
+import ./helpers/requests { reporting, seen_by }
+import ./helpers/stations { add_satellite, station }
 import ./main { play }
-import ./passes { reporting, station }
 import ./people
 import ./schedule
 
 with scenarios
-
-// These are easy to follow by hand. Storage holds 100 GB, 144 GB a day is 0.1 GB a minute or 6 an
-// hour, and 400 Mbit/s sends 3 GB a minute.
-pub fn round_figures(on_board: OnBoard? = none, fill: FillRate = 144) -> Figures {
-  Figures { capacity: 100, fill, downlink: 400, on_board }
-}
-
-pub fn add_satellite(owner: TestClient, name: Name, figures: Figures = round_figures()) -> Text {
-  naming = Naming { name, mission: "Ice Watch" }
-  owner.send(Server.satellites.add(NewSatellite { naming, first: Update { figures } }))
-}
-
-pub fn seen_by(person: TestClient, id: Str) -> Seen<Listed> {
-  Seen.of(person.send(Server.detail.of(id, :days, none)).listed)
-}
 
 fn names_seen_by(person: TestClient) -> List<Text> {
   person.send(Server.satellites.list()).map(it => Text(it.naming.name))

@@ -3,17 +3,13 @@ import test_tabs { BrowserTab, css, open_blank_tab, role }
 import server/scenarios { becomes_true, wait }
 import ../share/minutes { hour }
 import ./helpers/accounts { invited, sign_in_by_form }
+import ./helpers/readings { pass_rows }
+import ./helpers/requests { reporting }
+import ./helpers/stations { add_satellite, round_figures, station }
+import ./helpers/times { long_paste }
 import ./main { play }
-import ./passes { long_paste, reporting, station }
-import ./satellites { add_satellite, round_figures }
 
 with scenarios, test_tabs
-
-// Each row's time, and its status.
-pub fn pass_rows(tab: BrowserTab) -> List<Text> {
-  (times, statuses) = (tab.texts(css("td.starts")), tab.texts(css("td .pass-status")))
-  List.filled_by(times.size, i => "{times[i]}: {statuses[i]}")
-}
 
 test "an operator lists a pass in UTC, wherever their device is" {
   play(() => {

@@ -9,10 +9,12 @@ import ../share/slots { Outcome, PassLength, Worked }
 import ./board { Standing }
 import ./detail
 import ./helpers/accounts { invited, signed_in }
+import ./helpers/readings { pass_row, pass_rows }
+import ./helpers/requests { reporting, seen_critical, shortening }
+import ./helpers/stations { Station, add_satellite, round_figures, station }
+import ./helpers/times { timing }
 import ./main { play }
-import ./passes { Reportable, Station, pass_row, reporting, seen_critical, station, timing }
-import ./satellites { add_satellite, round_figures }
-import ./schedule { pass_rows }
+import ./passes { Reportable }
 import ./tracking { Shortened }
 
 with scenarios
@@ -27,12 +29,6 @@ fn mistyped() -> (Station, Text) {
   id = at.list(hour, 1_100)
   wait(30m)
   (at, id)
-}
-
-// The call that shortens a pass as `person` sees it now.
-pub fn shortening(person: TestClient, id: Str, minutes: Int) -> ExportCall<()> {
-  row = pass_row(person, id)
-  Server.passes.shorten(id, Seen.of(Reportable { slot: row.slot, outcome: row.outcome }), minutes)
 }
 
 fn standing_of(person: TestClient, id: Str) -> Standing {

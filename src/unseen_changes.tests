@@ -1,12 +1,13 @@
-// What Olga's paste form does about Omar's changes, in the week that closures.tests sets up.
+// What Olga's paste form does about Omar's changes, in the week that `week()` sets up.
 import calls { Edit, Seen }
 import test_tabs { BrowserTab, css }
 import server/scenarios { becomes_true, wait }
 import ../share/slots { PassLength, Timing }
-import ./closures { Week, monday, week }
+import ./helpers/readings { mondays }
+import ./helpers/stations { Week, week }
+import ./helpers/times { monday, on_monday, timing }
 import ./main { play }
-import ./matching { mondays, on_monday }
-import ./passes { Cancelable, pass_row, timing }
+import ./passes { Cancelable }
 
 with scenarios, test_tabs
 
@@ -14,17 +15,6 @@ fn Week.open_form(self) -> BrowserTab {
   tab = @olga.open_tab("/satellites/{@tern}")
   tab.click("Paste a schedule")
   tab
-}
-
-fn Week.move(self, id: Str, to: Int, minutes: PassLength) {
-  was = pass_row(@omar, id).slot.timing()
-  _ = @omar.send(Server.passes.move(id, Edit.of(was, timing(to, minutes))))
-}
-
-fn Week.cancel(self, id: Str) {
-  row = pass_row(@omar, id)
-  seen = Seen.of(Cancelable { slot: row.slot, is_critical: row.stake is not none })
-  @omar.send(Server.passes.cancel(id, seen))
 }
 
 // Gives the refusal, or nothing if the paste was saved.
