@@ -1,6 +1,7 @@
 import ../share/period { Zoom }
-import ./forecast {
-  DrawnClosure, DrawnEntry, DrawnPass, Sketch, Orbit, history, long_history, replay,
+import ./helpers/replay { replay }
+import ./helpers/sketches {
+  DrawnClosure, DrawnEntry, DrawnPass, Orbit, Sketch, long_sketch, short_sketch,
 }
 
 fn expect_right_line(given: Sketch, from: Int, to: Int) {
@@ -28,13 +29,13 @@ test "the line is right at every minute" (
   from: u8,
   closures: List<DrawnClosure>,
 ) {
-  given = history(first, later, drawn, wait).closing(closures)
+  given = short_sketch(first, later, drawn, wait).closing(closures)
   expect_right_line(given, from, given.now + 600)
 }
 
 test "the line is right across the widest chart of a long history" (orbit: Orbit, seed: u16) {
   set_time_limit(2m)
-  given = long_history(orbit, seed)
+  given = long_sketch(orbit, seed)
   period = Zoom.weeks.around(given.now)
   expect_right_line(given, period.from, period.to)
 }

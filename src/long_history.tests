@@ -14,15 +14,17 @@ import ./costs
 import ./curve
 import ./detail
 import ./failures { count_taken }
-import ./forecast { DrawnEntry, DrawnPass, Sketch, Orbit, history, long_history, pass_at, replay }
+import ./helpers/replay { replay }
+import ./helpers/rows { satellite_of, stored_pass }
+import ./helpers/sketches { DrawnEntry, DrawnPass, Orbit, Sketch, long_sketch, short_sketch }
 import ./helpers/times { nine_o_clock }
 import ./records { Closure }
 import ./schedule
-import ./state { State, satellite_of }
+import ./state { State }
 
 fn moment() -> Now { Now(Moment.epoch() + 1m * nine_o_clock()) }
 
-fn storm() -> Downtime {
+fn closed_day() -> Downtime {
   Downtime { start: nine_o_clock(), end: nine_o_clock() + day }
 }
 
@@ -30,9 +32,14 @@ fn storm() -> Downtime {
 fn station_of(satellites: Int) -> State {
   var db = State {}
   for i in 0..satellites { db.satellites.insert("{i}", satellite_of("ann")) }
-  db.passes.insert("taken", Private("0", pass_at(nine_o_clock() + hour, 10).pass))
-  db.passes.insert("next", Private("0", pass_at(nine_o_clock() + 2 * day, 10).pass))
-  db.closures.insert("storm", Closure { downtime: storm(), reason: "High wind", saver_id: "olga" })
+  db.passes.insert("taken", stored_pass(nine_o_clock() + hour, 10, "0"))
+  db.passes.insert("next", stored_pass(nine_o_clock() + 2 * day, 10, "0"))
+  db.closures.insert("storm", Closure {
+    downtime: closed_day(),
+    reason: "High wind",
+    saver_id: "olga",
+  })
+
   db
 }
 
@@ -56,7 +63,7 @@ test "no query holds the old, reported passes, however many satellites share the
   var db = station_of(satellites)
   for i in 0..12_000 {
     start = nine_o_clock() - 31 * day - i * 100
-    db.passes.insert("{i}", Private("{i % satellites}", pass_at(start, 10, i % 11).pass))
+    db.passes.insert("{i}", stored_pass(start, 10, "{i % satellites}", i % 11))
   }
 
   check_fleet_queries(db)
@@ -64,7 +71,7 @@ test "no query holds the old, reported passes, however many satellites share the
   expect within_a_megabyte(() => schedule.list(ann, db, now).size == 2)
   expect within_a_megabyte(() => schedule.one(ann, db, now, "0")?.outcome?.worked == 0)
   expect within_a_megabyte(() => detail.of(ann, db, now, "0", :weeks, "next").what_if is not none)
-  expect within_a_megabyte(() => count_taken(db, storm(), now + 24h) == 1)
+  expect within_a_megabyte(() => count_taken(db, closed_day(), now + 24h) == 1)
 
   // This is what `list_upcoming` reads. Only staff can call that, and a test can't fake one.
   first = access.satellite(db, access.caller(ann), "0")
@@ -76,7 +83,7 @@ test "the board and the closures hold only one satellite's passes at a time" {
   var db = station_of(30)
   for i in 0..12_000 {
     start = nine_o_clock() + 4 * day + i / 30 * 50
-    db.passes.insert("{i}", Private("{i % 30}", pass_at(start, 1).pass))
+    db.passes.insert("{i}", stored_pass(start, 1, "{i % 30}"))
   }
 
   check_fleet_queries(db)
@@ -114,13 +121,13 @@ test "every pass counts, whichever of them and of the entries are over 30 days o
 ) {
   set_time_limit(2m)
   expect_all_counted(Sketch {
-    ..history(first, later, drawn, wait),
+    ..short_sketch(first, later, drawn, wait),
     now: 30 * day + 4 * Int(beyond),
   })
 }
 
 test "and so does each of two months of passes, up to two months later" (orbit: Orbit, seed: u16) {
   set_time_limit(2m)
-  given = long_history(orbit, seed)
+  given = long_sketch(orbit, seed)
   expect_all_counted(Sketch { ..given, now: given.now + Int(seed) * 1_009 % (60 * day) })
 }

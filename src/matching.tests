@@ -10,6 +10,7 @@ import ../share/minutes { clock_text, day, hour }
 import ./board
 import ./helpers/readings { mondays, pass_row, pass_rows, ranked_names }
 import ./helpers/requests { reporting, shortening }
+import ./helpers/rows { satellite_of }
 import ./helpers/stations { Station, Week, add_satellite, week }
 import ./helpers/times { monday, nine_o_clock, on_monday, plan_for, timing }
 import ./main { play }
@@ -17,7 +18,7 @@ import ./passes { Pasted }
 import ./records { Pass }
 import ./roles { Role }
 import ./schedule
-import ./state { satellite_of }
+import ./state
 
 with scenarios, test_tabs
 

@@ -6,12 +6,13 @@ import ../share/minutes { Utc, hour }
 import ../share/slots { Note, PassLength, Worked }
 import ./helpers/readings { pass_row }
 import ./helpers/requests { reporting, seen_critical }
+import ./helpers/rows { satellite_of }
 import ./helpers/stations { add_satellite, station }
 import ./helpers/times { long_paste, timing }
 import ./main { play }
 import ./roles { Role }
 import ./schedule { PassRow }
-import ./state { satellite_of }
+import ./state
 
 with scenarios
 

@@ -4,17 +4,8 @@ import ../share/downtime { Downtime }
 import ../share/figures { Figures, Name, Naming }
 import ../share/minutes { Minute }
 import ../share/slots { Outcome, PassLength, longest_pass }
+import ./helpers/rows { satellite_of, stored_pass }
 import ./records { Entry, Report, Shortening }
-
-pub fn satellite_of(owner: Str, name: Name = "Tern") -> Private<Satellite> {
-  plain = Figures { capacity: 100, fill: 24, downlink: 100, on_board: none }
-  entries: List<Entry> = [Entry { id: "first", from: 0, figures: plain }]
-  Private(owner, Satellite { naming: Naming { name, mission: "Ice" }, entries })
-}
-
-fn pass_at(start: Minute, minutes: PassLength = 10, satellite: Str = "tern") -> Private<Pass> {
-  Private(satellite, Pass { slot: Slot { start, minutes } })
-}
 
 fn shortened(row: Private<Pass>, first_minutes: PassLength, shortener_id: Str) -> Private<Pass> {
   Private(row.owner, Pass { ..inside(row), shortening: Shortening { first_minutes, shortener_id } })
@@ -31,10 +22,10 @@ fn is_allowed(
 ) -> Bool {
   var before = State {}
   before.satellites.insert("tern", satellite_of("ann"))
-  before.passes.insert("shortened", shortened(pass_at(3_000), 20, "per"))
+  before.passes.insert("shortened", shortened(stored_pass(3_000), 20, "per"))
   before.passes.insert("reported", reported_at(4_000, "per"))
   for (id, start) in [("over", 4_990), ("begun", 5_000), ("coming", 7_000)] {
-    before.passes.insert(id, pass_at(start))
+    before.passes.insert(id, stored_pass(start))
   }
 
   before.closures.insert("storm", closure_of(6_000, 6_100, "per"))
@@ -103,17 +94,17 @@ test "only its representative changes a satellite's name or figures" {
 
 test "only staff list, move, cancel, shorten or report on a pass" {
   (user, role, may) = each(("ann", Role.representative, false), ("olga", Role.operator, true))
-  expect is_allowed(user, role, db => db.passes.put("new", pass_at(8_000))) == may
-  expect is_allowed(user, role, db => db.passes.put("coming", pass_at(8_000))) == may
+  expect is_allowed(user, role, db => db.passes.put("new", stored_pass(8_000))) == may
+  expect is_allowed(user, role, db => db.passes.put("coming", stored_pass(8_000))) == may
   expect is_allowed(user, role, db => db.passes.remove("coming")) == may
-  shorter = shortened(pass_at(5_000, 9), 10, user)
+  shorter = shortened(stored_pass(5_000, 9), 10, user)
   expect is_allowed(user, role, db => db.passes.put("begun", shorter)) == may
 }
 
 test "no change lists more passes than a paste may have" {
   count = each(2_000, 2_001)
   fits = is_allowed("olga", :operator, db => {
-    for i in 0..count { db.passes.put("{i}", pass_at(8_000 + i * longest_pass)) }
+    for i in 0..count { db.passes.put("{i}", stored_pass(8_000 + i * longest_pass)) }
   })
 
   expect fits == (count == 2_000)
@@ -122,8 +113,8 @@ test "no change lists more passes than a paste may have" {
 test "a pass that has begun is never moved or canceled" {
   id = each("over", "begun")
   expect not is_allowed("max", :manager, db => db.passes.remove(id))
-  expect not is_allowed("max", :manager, db => db.passes.put(id, pass_at(8_000)))
-  expect not is_allowed("max", :manager, db => db.passes.put("begun", pass_at(5_000, 9)))
+  expect not is_allowed("max", :manager, db => db.passes.put(id, stored_pass(8_000)))
+  expect not is_allowed("max", :manager, db => db.passes.put("begun", stored_pass(5_000, 9)))
 }
 
 test "nor is one that has a report or was shortened, even if the clock is set back" {
@@ -131,26 +122,29 @@ test "nor is one that has a report or was shortened, even if the clock is set ba
   expect not is_allowed("max", :manager, 1_000m, db => db.passes.remove(id))
   expect not is_allowed("max", :manager, 1_000m, db => {
     row = db.passes.get(id) else panic("it's listed")
-    db.passes.put(id, Private("tern", Pass { ..inside(row), slot: inside(pass_at(8_000)).slot }))
+    db.passes.put(id, Private("tern", Pass {
+      ..inside(row),
+      slot: inside(stored_pass(8_000)).slot,
+    }))
   })
 }
 
 test "a pass that has begun can get shorter, but no longer, and keeps its start" {
   (start, minutes, may) = each((5_000, 9, true), (5_000, 11, false), (5_001, 9, false))
-  changed = shortened(pass_at(start, minutes), 10, "olga")
+  changed = shortened(stored_pass(start, minutes), 10, "olga")
   expect is_allowed("olga", :operator, db => db.passes.put("begun", changed)) == may
 }
 
 test "a shortened pass records its first length, and who last shortened it" {
   (first_minutes, name, may) = each((20, "olga", true), (10, "olga", false), (20, "per", false))
-  again = shortened(pass_at(3_000, 9), first_minutes, name)
+  again = shortened(stored_pass(3_000, 9), first_minutes, name)
   expect is_allowed("olga", :operator, db => db.passes.put("shortened", again)) == may
-  expect not is_allowed("olga", :operator, db => db.passes.put("shortened", pass_at(3_000)))
+  expect not is_allowed("olga", :operator, db => db.passes.put("shortened", stored_pass(3_000)))
 }
 
 test "no other pass says that it was shortened" {
   (id, start, minutes) = each(("new", 8_000, 9), ("coming", 7_000, 9), ("begun", 5_000, 10))
-  marked = shortened(pass_at(start, minutes), 10, "olga")
+  marked = shortened(stored_pass(start, minutes), 10, "olga")
   expect not is_allowed("olga", :operator, db => db.passes.put(id, marked))
 }
 
@@ -174,22 +168,26 @@ test "a report follows its pass, and names who made it" {
 
 test "a report is corrected, but never withdrawn" {
   expect is_allowed("olga", :operator, db => db.passes.put("reported", reported_at(4_000, "olga")))
-  expect not is_allowed("max", :manager, db => db.passes.put("reported", pass_at(4_000)))
+  expect not is_allowed("max", :manager, db => db.passes.put("reported", stored_pass(4_000)))
 }
 
 test "every pass belongs to a satellite" {
-  expect not is_allowed("olga", :operator, db => db.passes.put("new", pass_at(8_000, 10, "ghost")))
+  expect not is_allowed(
+    "olga",
+    :operator,
+    db => db.passes.put("new", stored_pass(8_000, 10, "ghost")),
+  )
 }
 
 test "a satellite is never in two passes at once" {
   (start, minutes, is_apart) =
     each((6_990, 10, true), (6_991, 10, false), (7_009, 1, false), (7_010, 1, true))
-  new_pass = pass_at(start, minutes)
+  new_pass = stored_pass(start, minutes)
   expect is_allowed("olga", :operator, db => db.passes.put("new", new_pass)) == is_apart
-  expect not is_allowed("olga", :operator, 1_000m, db => db.passes.put("begun", pass_at(6_991)))
+  expect not is_allowed("olga", :operator, 1_000m, db => db.passes.put("begun", stored_pass(6_991)))
   expect not is_allowed("olga", :operator, db => {
-    db.passes.put("long", pass_at(8_000, longest_pass))
-    db.passes.put("short", pass_at(8_000 + longest_pass - 1, 1))
+    db.passes.put("long", stored_pass(8_000, longest_pass))
+    db.passes.put("short", stored_pass(8_000 + longest_pass - 1, 1))
   })
 }
 
@@ -206,10 +204,10 @@ test "passes of any length are refused just when they share a minute" (
     List.filled_by(second, i => start + i).any(minute => 20_000 <= minute < 20_000 + first)
   var before = State {}
   before.satellites.insert("tern", satellite_of("ann"))
-  before.passes.insert("first", pass_at(20_000, first))
+  before.passes.insert("first", stored_pass(20_000, first))
 
   var after = copy before, tx = saved_state.fake_tx("olga", Moment.epoch(), Role.operator.rank())
-  after.passes.insert("second", pass_at(start, second))
+  after.passes.insert("second", stored_pass(start, second))
   saved_state.run_rules(before, after, edit tx)
   expect (tx.broken_rule is not none) == shares_one
 }
@@ -246,8 +244,9 @@ test "one change is refused just if any two of a satellite's passes would overla
   listed: List<(Small, Small)>,
 ) {
   // Tern already has a pass from minute 7,000 to 7,010.
-  added =
-    listed[..min(listed.size, 4)].map(((at, minutes)) => pass_at(6_986 + at * 5, minutes * minutes))
+  added = listed[..min(listed.size, 4)].map(
+    ((at, minutes)) => stored_pass(6_986 + at * 5, minutes * minutes)
+  )
   slots = added.map(it => inside(it).slot) + [Slot { start: 7_000, minutes: 10 }]
   are_apart = slots.all(it => slots.count(other => other.overlaps(it)) == 1)
   expect are_apart == is_allowed("per", :operator, db => {
