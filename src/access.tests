@@ -11,7 +11,9 @@ import ./detail
 import ./entries
 import ./helpers/accounts { id_of, invited, signed_in }
 import ./helpers/readings { entries_of }
-import ./helpers/requests { changing, closing, failing, removing, reporting, seen_by, shortening, update_to }
+import ./helpers/requests {
+  changing, closing, failing, removing, reporting, seen_by, shortening, update_to,
+}
 import ./helpers/stations { add_satellite, round_figures, station }
 import ./helpers/times { plan_for, storm, timing }
 import ./main { play }
@@ -51,9 +53,9 @@ test "a representative can't tell that another's satellite exists" with scenario
     skua = add_satellite(bo, "Skua")
     pass = olga.send(Server.passes.add(skua, timing(60), false))
     secret = worlds.secretly(owner: ann, outsiders: [copy bo, anonymous()], () => {
-      tern = add_satellite(ann, "Tern", round_figures(99))
-      _ = olga.send(Server.passes.add(tern, timing(-60), true))
-      olga.post_call(Server.schedule.one(olga.send(Server.passes.add(tern, timing(60), false))))
+      swan = add_satellite(ann, "Swan", round_figures(99))
+      _ = olga.send(Server.passes.add(swan, timing(-60), true))
+      olga.post_call(Server.schedule.one(olga.send(Server.passes.add(swan, timing(60), false))))
     })
 
     // This query has too many combinations of arguments for two_worlds to try them all.
@@ -76,7 +78,7 @@ test "nor can they tell from a closure that costs it something" with scenarios {
     (bo, olga) = (invited("bo"), invited("olga", :operator))
     closure = olga.send(closing(plan_for(60, 90, "Ice Watch")))
     _ = worlds.secretly(owner: olga, outsiders: [copy bo, anonymous()], () => {
-      olga.post_call(Server.passes.add(add_satellite(olga, "Tern"), timing(60), false))
+      olga.post_call(Server.passes.add(add_satellite(olga, "Swan"), timing(60), false))
     })
 
     try_writes([bo, anonymous()], "none", "none", closure)

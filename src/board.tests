@@ -16,12 +16,12 @@ test "the board is ranked by the time of overflow, and not by how full storage i
     _ = add_satellite(at.ann, "Idle", round_figures(100, fill: 0))
     _ = add_satellite(at.ann, "Slow", round_figures(90, fill: 12))
 
-    // Like Tern, this fills in ten hours, but it then loses data faster.
+    // Like Swan, this fills in ten hours, but it then loses data faster.
     fast = add_satellite(at.ann, "Fast", round_figures(0, fill: 240))
-    expect ranked_names(at.ann) == ["Fast", "Tern", "Slow", "Idle"]
+    expect ranked_names(at.ann) == ["Fast", "Swan", "Slow", "Idle"]
 
     _ = at.list(hour, satellite: fast)
-    expect ranked_names(at.ann) == ["Tern", "Fast", "Slow", "Idle"]
+    expect ranked_names(at.ann) == ["Swan", "Fast", "Slow", "Idle"]
   })
 }
 
@@ -41,7 +41,7 @@ test "each row says when its satellite overflows, how full it is and what it has
 
     // Skua's pass empties it at 20 h 10 min, and it then takes 100 hours to fill.
     tab = at.olga.open_tab("/")
-    expect tab.texts(css(".standing h3")) == ["Tern", "Skua", "Idle"]
+    expect tab.texts(css(".standing h3")) == ["Swan", "Skua", "Idle"]
     expect tab.texts(css(".verdict"))
       == ["Overflowing now", "Overflows in 4 d 12 h", "No overflow within a year"]
     expect tab.texts(css(".verdict.danger")) == ["Overflowing now"]
@@ -52,7 +52,7 @@ test "each row says when its satellite overflows, how full it is and what it has
       "0% full · 500 MB of 100 GB",
     ]
     expect tab.texts(css(".lost")) == ["12 GB lost so far"]
-    expect at.ann.open_tab("/").texts(css(".standing h3")) == ["Tern", "Idle"]
+    expect at.ann.open_tab("/").texts(css(".standing h3")) == ["Swan", "Idle"]
   })
 }
 
@@ -106,7 +106,7 @@ test "the figures at the top add up all the satellites on show" with test_tabs {
     _ = at.list_late(-3 * day, skua)
     wait(12h)
 
-    // Both are full by now. Tern goes on to lose 432 - 30 GB, and Skua 72 - 30.
+    // Both are full by now. Swan goes on to lose 432 - 30 GB, and Skua 72 - 30.
     expect at.olga.open_tab("/").texts(css(".stats dd")) == [
       "In 1 h",
       "Skua, Mon 1 Mar 22:00",

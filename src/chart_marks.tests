@@ -15,7 +15,7 @@ with scenarios, test_tabs
 // `starts` are in minutes from the start of the scene.
 fn Station.list_all(self, starts: [Int], minutes: Int) {
   lines = starts.map(it => "{timing(it).start} {minutes}")
-  _ = @olga.send(Server.passes.add_many(@tern, Paste(lines.join("\n"))))
+  _ = @olga.send(Server.passes.add_many(@satellite, Paste(lines.join("\n"))))
 }
 
 // How far the middle of each mark is from the left of the chart, in pixels.
@@ -42,10 +42,10 @@ test "clicking the middle of a mark opens its own pass, with a pass on every orb
     starts = List.filled_by(200, i => hour + 100 * i)
     at.list_all(starts, 10)
     wait(7 * 24h)
-    tab = signed_in("olga").open_tab("/satellites/{at.tern}?zoom={zoom}")
+    tab = signed_in("olga").open_tab("/satellites/{at.satellite}?zoom={zoom}")
     tab.resize(width, 1_600)
     expect middles(tab).map(x => opened_at(tab, x))
-      == starts[skipped..skipped + count].map(it => "Tern, {time_text(nine_o_clock() + it)}")
+      == starts[skipped..skipped + count].map(it => "Swan, {time_text(nine_o_clock() + it)}")
   })
 }
 
@@ -76,7 +76,7 @@ test "anywhere on the marks of any chart, the nearest is the one that's named an
 
     at.list_all(starts, 1)
     wait(1m * starts[8])
-    tab = signed_in(name).open_tab(if is_board { "/" } else { "/satellites/{at.tern}" })
+    tab = signed_in(name).open_tab(if is_board { "/" } else { "/satellites/{at.satellite}" })
     tab.resize(width, 1_600)
     marks = middles(tab)
     for middle in marks {
@@ -87,7 +87,7 @@ test "anywhere on the marks of any chart, the nearest is the one that's named an
       i = starts.find_where(it => time_text(nine_o_clock() + it) == named)
         else panic("it names none")
       expect (marks[i] - x).abs() <= nearest + 1.0
-      expect opened_at(tab, x) == if name == "olga" { "Tern, {named}" } else { "" }
+      expect opened_at(tab, x) == if name == "olga" { "Swan, {named}" } else { "" }
     }
   })
 }

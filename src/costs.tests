@@ -131,7 +131,7 @@ test "of two satellites that it costs the same, the first by name comes first" {
       )
     }
 
-    expect trial(at.olga, storm()).tolls.map(it => it.satellite) == ["Wren", "Skua", "Tern", "Auk"]
+    expect trial(at.olga, storm()).tolls.map(it => it.satellite) == ["Wren", "Skua", "Swan", "Auk"]
   })
 }
 

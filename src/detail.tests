@@ -1,4 +1,4 @@
-// One satellite's screen. Tern has 40 of its 100 GB on board at 09:00, and gains 6 an hour.
+// One satellite's screen. Swan has 40 of its 100 GB on board at 09:00, and gains 6 an hour.
 import calls { Edit }
 import test_tabs { BrowserTab, css }
 import server/scenarios { wait }
@@ -22,7 +22,7 @@ test "the figures say what's on board, and when it overflows with its passes and
     _ = at.list(5 * hour, satellite: add_satellite(at.ann, "Skua"))
     wait(2h)
     tab = at.ann.open_tab("/")
-    tab.click("Tern")
+    tab.click("Swan")
     expect tab.is_visible("Ice Watch · Represented by ann")
     expect tab.texts(css(".stats dt + dd")) == ["52%", "In 13 h", "In 8 h", "354 GB"]
     expect tab.texts(css(".stats dd + dd")) == [
@@ -46,7 +46,7 @@ test "the time to overflow with no more passes still counts those that have work
     (done, _) = (at.list(hour), at.list(4 * hour))
     wait(2h)
     at.olga.send(reporting(at.olga, done, 10))
-    tab = at.ann.open_tab("/satellites/{at.tern}")
+    tab = at.ann.open_tab("/satellites/{at.satellite}")
     expect tab.texts(css(".stats dt + dd"))[..3] == ["22%", "In 18 h", "In 13 h"]
   })
 }
@@ -202,7 +202,7 @@ test "the keyboard reaches both ends of every chart, and goes no further" {
 test "someone else's satellite looks just like one that doesn't exist" {
   play(() => {
     (at, bo) = (station(), invited("bo"))
-    for id in [copy at.tern, "nothing"] {
+    for id in [copy at.satellite, "nothing"] {
       expect bo.open_tab("/satellites/{id}").is_visible("That satellite isn't on your board.")
     }
   })

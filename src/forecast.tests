@@ -1,4 +1,3 @@
-import random
 import ../share/amounts { grains_per_gigabyte }
 import ../share/downtime { Downtime }
 import ../share/figures { Figures, Naming, Quantity }
@@ -10,7 +9,6 @@ import ./helpers/sketches {
   DrawnClosure, DrawnEntry, DrawnPass, Orbit, Sketch, forecast_for, long_sketch, short_sketch,
 }
 import ./helpers/stations { round_figures }
-import ./past { History }
 import ./records { Downtimes, Satellite, Entry, Pass, Report }
 
 const gb = grains_per_gigabyte
@@ -18,10 +16,10 @@ const gb = grains_per_gigabyte
 // ## Worked out by hand
 // This satellite has 40 of its 100 GB on board at minute 0, and gains 6 an hour.
 
-fn tern() -> Satellite { satellite_with([entry(0, round_figures(40))]) }
+fn swan() -> Satellite { satellite_with([entry(0, round_figures(40))]) }
 
 test "with no passes, storage fills and the rest is lost" {
-  expect forecast_for(tern(), [], [], 5 * hour).outlook() == Outlook {
+  expect forecast_for(swan(), [], [], 5 * hour).outlook() == Outlook {
     capacity: 100 * gb,
     backlog: 70 * gb,
     lost: 0,
@@ -29,25 +27,25 @@ test "with no passes, storage fills and the rest is lost" {
     overflows_at: 10 * hour,
   }
 
-  late = forecast_for(tern(), [], [], 12 * hour).outlook()
+  late = forecast_for(swan(), [], [], 12 * hour).outlook()
   expect (late.backlog, late.lost, late.overflows_at) == (100 * gb, 12 * gb, some(12 * hour))
 }
 
 test "a past pass delivers the minutes that were reported, and nothing without a report" {
   (worked, left) = each((some(10), 22), (some(4), 40), (some(0), 52), (none, 52))
   passes = [numbered_pass(hour, 10, worked.map(it => Worked(it)))]
-  expect forecast_for(tern(), passes, [], 2 * hour).outlook().backlog == left * gb
+  expect forecast_for(swan(), passes, [], 2 * hour).outlook().backlog == left * gb
 }
 
 test "a pass is counted on until the minute that it ends" {
-  expect forecast_for(tern(), [numbered_pass(hour, 10)], [], hour + 9).outlook().overflows_at
+  expect forecast_for(swan(), [numbered_pass(hour, 10)], [], hour + 9).outlook().overflows_at
     == 15 * hour
-  expect forecast_for(tern(), [numbered_pass(hour, 10)], [], hour + 10).outlook().overflows_at
+  expect forecast_for(swan(), [numbered_pass(hour, 10)], [], hour + 10).outlook().overflows_at
     == 10 * hour
 }
 
 test "a pass that could send more than is on board leaves nothing, and no credit" {
-  forecast = forecast_for(tern(), [numbered_pass(hour, 60, 60)], [], 3 * hour)
+  forecast = forecast_for(swan(), [numbered_pass(hour, 60, 60)], [], 3 * hour)
   expect forecast.outlook().backlog == 6 * gb
 }
 
@@ -86,7 +84,7 @@ test "new figures leave the past as it was, and a reading replaces the estimate"
   slower = entry(12 * hour, round_figures(fill: 24))
   measured = entry(14 * hour, round_figures(30, fill: 24))
   outlook =
-    forecast_for(satellite_with(tern().entries + [slower, measured]), [], [], 20 * hour).outlook()
+    forecast_for(satellite_with(swan().entries + [slower, measured]), [], [], 20 * hour).outlook()
   expect (outlook.backlog, outlook.lost) == (36 * gb, 14 * gb)
 }
 
@@ -106,7 +104,7 @@ test "a pass counts up to its first closed minute, even if the station reopens d
   (start, end, counted) =
     each((0, 60, 10), (0, 61, 0), (60, 61, 0), (62, 63, 2), (69, 200, 9), (70, 200, 10))
   forecast =
-    forecast_for(tern(), [numbered_pass(hour, 10)], [Downtime { start, end }], each(0, hour + 9))
+    forecast_for(swan(), [numbered_pass(hour, 10)], [Downtime { start, end }], each(0, hour + 9))
   expect forecast.outlook().overflows_at == 10 * hour + counted * 30
 }
 
@@ -114,7 +112,7 @@ test "a pass that's over goes by its report alone, though the station was closed
   (worked, left) = each((some(10), 22), (some(4), 40), (none, 52))
   passes = [numbered_pass(hour, 10, worked.map(it => Worked(it)))]
   closed: Downtimes = [Downtime { start: hour + 2, end: day }]
-  expect forecast_for(tern(), passes, closed, 2 * hour).outlook().backlog == left * gb
+  expect forecast_for(swan(), passes, closed, 2 * hour).outlook().backlog == left * gb
 }
 
 // ## Against the slow replay
@@ -202,13 +200,13 @@ test "those histories have the longest passes, and passes on both sides of the m
 test "all of a day-long pass is at stake while it lasts, and it counts for nothing once over" {
   // It takes all that's collected. Without it, storage is full at hour 10 and never emptied.
   passes = [numbered_pass(0, longest_pass)]
-  expect forecast_for(tern(), passes, [], 12 * hour).stakes.get("0") == 184 * gb
-  updated = satellite_with(tern().entries + [entry(12 * hour, round_figures())])
+  expect forecast_for(swan(), passes, [], 12 * hour).stakes.get("0") == 184 * gb
+  updated = satellite_with(swan().entries + [entry(12 * hour, round_figures())])
   expect forecast_for(updated, passes, [], 12 * hour).stakes.get("0") == 184 * gb
 
   // A reading makes up for its first half, but not for the 12 GB that would be lost by then.
-  measured = satellite_with(tern().entries + [entry(12 * hour, round_figures(0))])
+  measured = satellite_with(swan().entries + [entry(12 * hour, round_figures(0))])
   expect forecast_for(measured, passes, [], 12 * hour).stakes.get("0") == (12 + 72) * gb
-  expect forecast_for(tern(), passes, [], day - 1).outlook().lost == 0
-  expect forecast_for(tern(), passes, [], day).outlook().lost == 84 * gb
+  expect forecast_for(swan(), passes, [], day - 1).outlook().lost == 0
+  expect forecast_for(swan(), passes, [], day).outlook().lost == 84 * gb
 }

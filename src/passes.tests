@@ -21,7 +21,7 @@ test "a satellite's passes can't overlap, though another satellite's can" {
     at = station()
     _ = at.list(hour)
     expect at.list(hour + 9) fails e
-      and e.message == "That overlaps Tern's pass of Mon 1 Mar 10:00."
+      and e.message == "That overlaps Swan's pass of Mon 1 Mar 10:00."
     _ = at.list(hour + 10)
     _ = at.list(hour, satellite: add_satellite(at.ann, "Skua"))
   })
@@ -31,9 +31,9 @@ test "a pass that's over is only listed on purpose, and none is listed months aw
   play(() => {
     at = station()
     expect at.list(-10) fails e and e.message.starts_with("That pass is already over.")
-    _ = at.olga.send(Server.passes.add(at.tern, timing(-10), true))
+    _ = at.olga.send(Server.passes.add(at.satellite, timing(-10), true))
     _ = at.list(30 * day)
-    far = Server.passes.add(at.tern, timing(each(-31 * day, 31 * day)), true)
+    far = Server.passes.add(at.satellite, timing(each(-31 * day, 31 * day)), true)
     expect at.olga.send(far) fails e and e.message.starts_with("That's more than 30 days from now.")
   })
 }
@@ -75,9 +75,9 @@ test "a representative can't list, move or cancel even their own satellite's pas
   play(() => {
     at = station()
     id = at.list(hour)
-    expect at.ann.send(Server.passes.add(at.tern, timing(day), false)) fails e
+    expect at.ann.send(Server.passes.add(at.satellite, timing(day), false)) fails e
       and e.kind is :forbidden
-    expect at.ann.send(Server.passes.add_many(at.tern, "2027-03-02 10:00 10")) fails e
+    expect at.ann.send(Server.passes.add_many(at.satellite, "2027-03-02 10:00 10")) fails e
       and e.kind is :forbidden
     expect at.ann.send(Server.passes.move(id, Edit.of(timing(hour), timing(day)))) fails e
       and e.kind is :forbidden
@@ -95,7 +95,7 @@ test "one wrong line in a pasted schedule lists none of it" {
       ("2027-03-01 10:05 10", "That overlaps line 1."),
       ("2028-03-01 10:00 10", "That's more than 30 days from now. Check its date."),
     ] {
-      pasting = Server.passes.add_many(at.tern, "2027-03-01 10:00 10\n\n{line}")
+      pasting = Server.passes.add_many(at.satellite, "2027-03-01 10:00 10\n\n{line}")
       expect at.olga.send(pasting) fails e
         and e.message == "Line 3: {reason} Nothing was listed or updated."
     }
@@ -110,13 +110,13 @@ test "a paste may have 2,000 lines, not counting blank ones, and a longer one li
     at = station()
     for lines in [long_paste(2_001), long_paste(43_000, spacing: 1)] {
       // No call can be made of such a paste, so this is sent as a page that didn't check would.
-      body = json.object().put("satellite_id", at.tern).put("lines", lines).finish()
+      body = json.object().put("satellite_id", at.satellite).put("lines", lines).finish()
       reply = at.olga.post("/_calls/passes/add_many", body)
       expect reply.status() == 400 and reply.contains("2,000 lines at most")
     }
 
     expect at.olga.send(Server.schedule.list()).is_empty()
-    expect at.olga.send(Server.passes.add_many(at.tern, long_paste(2_000))).added == 2_000
+    expect at.olga.send(Server.passes.add_many(at.satellite, long_paste(2_000))).added == 2_000
   })
 }
 

@@ -29,7 +29,7 @@ test "of several operators who list the same pass at once, one succeeds" (lags: 
   set_time_limit(2m)
   play(() => {
     (at, operators) = (station(), three_operators())
-    listings = [0, 1, 2].map(i => Server.passes.add(at.tern, timing(hour + i), false))
+    listings = [0, 1, 2].map(i => Server.passes.add(at.satellite, timing(hour + i), false))
     replies = simulate(only: [], () => tasks.map_index(3, i => {
       wait(1ms * lags[i])
       operators[i].post_call(listings[i])
@@ -52,7 +52,7 @@ test "of two pastes and a move of one pass at once, one is saved and the rest ar
     moving = Server.passes.move(id, Edit.of(timing(hour), timing(hour + 3)))
     pastes = [1, 2].map(shift => {
       lines = slots.Paste("2027-03-01 1{shift}:00 10\n2027-03-01 10:0{shift} 10")
-      Server.passes.add_many(at.tern, lines, [KnownPass { id, slot: timing(hour).slot() }])
+      Server.passes.add_many(at.satellite, lines, [KnownPass { id, slot: timing(hour).slot() }])
     })
 
     replies = simulate(only: [], () => tasks.map_index(3, i => {
@@ -265,7 +265,7 @@ test "whatever operators do at once, they get the answers of some order of their
   set_time_limit(2m)
   play(() => {
     (at, operators) = (station(), three_operators())
-    ids = Ids { satellite: at.tern, coming: at.list(hour), past: at.list_late(-hour) }
+    ids = Ids { satellite: at.satellite, coming: at.list(hour), past: at.list_late(-hour) }
     pace = concurrency_check.Timing { gaps: [0s, 1ms, 5ms] }
     made = simulate(only: [], () => tasks.map_index(3, operator => {
       (plans[operator] + [Action.look]).map(action => {

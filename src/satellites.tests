@@ -18,10 +18,10 @@ fn names_seen_by(person: TestClient) -> List<Text> {
 test "representatives see only their own satellites, and operators see them all" {
   play(() => {
     (ann, bo, olga) = (invited("ann"), invited("bo"), invited("olga", :operator))
-    _ = add_satellite(ann, "Tern")
+    _ = add_satellite(ann, "Swan")
     _ = add_satellite(bo, "Skua")
-    expect names_seen_by(ann) == ["Tern"] and names_seen_by(bo) == ["Skua"]
-    expect names_seen_by(olga) == ["Skua", "Tern"]
+    expect names_seen_by(ann) == ["Swan"] and names_seen_by(bo) == ["Skua"]
+    expect names_seen_by(olga) == ["Skua", "Swan"]
     expect anonymous().send(Server.satellites.list()) fails e and e.kind is :signed_out
   })
 }
@@ -30,11 +30,11 @@ test "a satellite is added once, even if it's sent again after the server is kil
   play(() => {
     ann = invited("ann")
     same_call = ann.with_header("idempotency-key", "k1")
-    _ = add_satellite(same_call, "Tern")
+    _ = add_satellite(same_call, "Swan")
     kill()
     start([])
-    _ = add_satellite(same_call, "Tern")
-    expect names_seen_by(ann) == ["Tern"]
+    _ = add_satellite(same_call, "Swan")
+    expect names_seen_by(ann) == ["Swan"]
   })
 }
 
@@ -53,9 +53,9 @@ test "one account can add a large constellation, but can't flood the staff's boa
   })
 }
 
-fn fill_in_tern(tab: BrowserTab) {
+fn fill_in_swan(tab: BrowserTab) {
   tab.click("Add a satellite")
-  tab.type("Satellite", "Tern")
+  tab.type("Satellite", "Swan")
   tab.type("Mission", "Ice Watch")
   tab.type("Storage (GB)", "100")
   tab.type("Fills at (GB a day)", "144")
@@ -65,7 +65,7 @@ fn fill_in_tern(tab: BrowserTab) {
 test "a representative adds a satellite, and is told of each mistake" with test_tabs {
   play(() => {
     tab = invited("ann").open_tab("/")
-    fill_in_tern(tab)
+    fill_in_swan(tab)
     tab.type("Storage (GB)", "0")
     tab.click("Add to the board")
     expect tab.is_visible("Enter from 0.01 to 1,000,000 GB.")
@@ -82,7 +82,7 @@ test "a representative adds a satellite, and is told of each mistake" with test_
 
     tab.type("As of (UTC)", "2027-03-01T07:00")
     tab.click("Add to the board")
-    expect tab.title() == "Tern" and tab.is_visible("52 GB of 100 GB")
+    expect tab.title() == "Swan" and tab.is_visible("52 GB of 100 GB")
   })
 }
 
@@ -91,12 +91,12 @@ test "a representative renames a satellite, and then removes it with its passes"
     at = station()
     at.olga.send(reporting(at.olga, at.list_late(-60), 5))
     kept = at.list(60, satellite: add_satellite(at.ann, "Skua"))
-    tab = at.ann.open_tab("/satellites/{at.tern}")
+    tab = at.ann.open_tab("/satellites/{at.satellite}")
     expect not tab.is_visible("Hand over")
     tab.click("Rename")
-    tab.type("Satellite", "Tern-2")
+    tab.type("Satellite", "Swan-2")
     tab.click("Save")
-    expect names_seen_by(at.olga) == ["Skua", "Tern-2"]
+    expect names_seen_by(at.olga) == ["Skua", "Swan-2"]
 
     tab.click("Remove the satellite")
     tab.click("Remove it")
@@ -111,8 +111,8 @@ test "a satellite that's handed over leaves one representative's screen for anot
     (at, bo) = (station(), invited("bo"))
     id = at.list(60)
     (anns, tab) = (
-      at.ann.open_tab("/satellites/{at.tern}"),
-      signed_in("admin").open_tab("/satellites/{at.tern}"),
+      at.ann.open_tab("/satellites/{at.satellite}"),
+      signed_in("admin").open_tab("/satellites/{at.satellite}"),
     )
     expect not tab.is_visible("Rename")
     tab.click("Hand over")
@@ -131,9 +131,9 @@ test "staff see whose address is behind a satellite, whatever names it has been 
     with test_tabs {
   play(() => {
     (at, manager) = (station(), signed_in("admin"))
-    name = each("Tern", "T\u{435}rn", "Tern (Ice Watch) · ann@example.com")
+    name = each("Swan", "Sw\u{430}n", "Swan (Ice Watch) · ann@example.com")
     copied = add_satellite(invited("eve"), Name(name))
-    for (id, address) in [(copy at.tern, "ann@example.com"), (copied, "eve@example.com")] {
+    for (id, address) in [(copy at.satellite, "ann@example.com"), (copied, "eve@example.com")] {
       tab = manager.open_tab("/satellites/{id}")
       expect tab.texts(css("hgroup p"))[0].ends_with(" · {address}")
       tab.click("List a pass")
@@ -145,7 +145,7 @@ test "staff see whose address is behind a satellite, whatever names it has been 
 test "a satellite is only handed to someone who can sign in, by a manager who saw whose it was" {
   play(() => {
     (at, manager, _) = (station(), signed_in("admin"), invited("bo"))
-    (seen, bo_id) = (seen_by(manager, at.tern), id_of(manager, "bo"))
+    (seen, bo_id) = (seen_by(manager, at.satellite), id_of(manager, "bo"))
     for other in [copy at.ann, copy at.olga] {
       expect other.send(Server.satellites.hand_over(seen, bo_id)) fails e and e.kind is :forbidden
     }
@@ -168,12 +168,12 @@ test "an operator can't rename or remove someone's satellite, but a manager can 
     with test_tabs {
   play(() => {
     at = station()
-    seen = seen_by(at.olga, at.tern)
+    seen = seen_by(at.olga, at.satellite)
     renaming = Edit.of(seen.value.naming, Naming { name: "Mine", mission: "Mine" })
-    expect at.olga.send(Server.satellites.rename(at.tern, renaming)) fails e
+    expect at.olga.send(Server.satellites.rename(at.satellite, renaming)) fails e
       and e.kind is :forbidden
     expect at.olga.send(Server.satellites.remove(seen)) fails e and e.kind is :forbidden
-    expect not at.olga.open_tab("/satellites/{at.tern}").is_visible("Remove the satellite")
+    expect not at.olga.open_tab("/satellites/{at.satellite}").is_visible("Remove the satellite")
 
     signed_in("admin").send(Server.satellites.remove(seen))
     expect at.list(60) fails e and e.message == "That satellite isn't on your board."
@@ -183,14 +183,16 @@ test "an operator can't rename or remove someone's satellite, but a manager can 
 test "a satellite isn't renamed from a screen that's out of date" {
   play(() => {
     at = station()
-    seen = copy seen_by(at.ann, at.tern).value.naming
-    _ = at.ann.send(Server.satellites.rename(at.tern, Edit.of(seen, Naming {
+    seen = copy seen_by(at.ann, at.satellite).value.naming
+    _ = at.ann.send(Server.satellites.rename(at.satellite, Edit.of(seen, Naming {
       ..seen,
       name: "Auk",
     })))
 
-    stale = Server.satellites.rename(at.tern, Edit.of(seen, Naming { ..seen, mission: "Thaw" }))
+    stale =
+      Server.satellites.rename(at.satellite, Edit.of(seen, Naming { ..seen, mission: "Thaw" }))
     expect at.ann.send(stale) fails e and e.code == "changed_elsewhere"
-    expect seen_by(at.ann, at.tern).value.naming == Naming { name: "Auk", mission: "Ice Watch" }
+    expect seen_by(at.ann, at.satellite).value.naming
+      == Naming { name: "Auk", mission: "Ice Watch" }
   })
 }

@@ -1,4 +1,4 @@
-// The Passes screen. Tern has 40 of its 100 GB on board at 09:00, and gains 6 an hour.
+// The Passes screen. Swan has 40 of its 100 GB on board at 09:00, and gains 6 an hour.
 import test_tabs { BrowserTab, css, open_blank_tab, role }
 import server/scenarios { becomes_true, wait }
 import ../share/minutes { hour }
@@ -20,7 +20,7 @@ test "an operator lists a pass in UTC, wherever their device is" {
     sign_in_by_form(tab, "olga", "a-password")
     expect tab.is_visible("No passes are coming up.")
     tab.click("List a pass")
-    tab.type("Satellite", "Tern (Ice Watch) · ann@example.com")
+    tab.type("Satellite", "Swan (Ice Watch) · ann@example.com")
     tab.type("Starts (UTC)", "2027-02-28T14:20")
     tab.type("Length (minutes)", "10")
     tab.click("List it")
@@ -35,11 +35,11 @@ test "an operator lists a pass in UTC, wherever their device is" {
 test "an operator can tell a satellite from a stranger's copy of it" {
   play(() => {
     at = station()
-    _ = add_satellite(invited("eve"), "Tern")
+    _ = add_satellite(invited("eve"), "Swan")
     tab = at.olga.open_tab("/passes")
     tab.click(each("List a pass", "Paste a schedule"))
     expect tab.texts(css("dialog option"))[1..]
-      == ["Tern (Ice Watch) · ann@example.com", "Tern (Ice Watch) · eve@example.com"]
+      == ["Swan (Ice Watch) · ann@example.com", "Swan (Ice Watch) · eve@example.com"]
   })
 }
 
@@ -49,10 +49,10 @@ test "a satellite's screen lists a pass for that satellite, whichever list comes
     _ = add_satellite(invited("eve"), "Auk")
     tab = at.olga.open_tab("/")
     tab.set_network(:late_request(2s), only: each("/_calls/people/list", "/_calls/satellites/list"))
-    tab.click("Tern")
+    tab.click("Swan")
     tab.click("List a pass")
     wait(5s)
-    expect tab.value("Satellite") == at.tern
+    expect tab.value("Satellite") == at.satellite
   })
 }
 
@@ -120,7 +120,7 @@ test "an operator reports on a pass, and another corrects it" {
     expect at.ann.open_tab("/passes?show=unreported").count(css("td button")) == 0
 
     tab = at.olga.open_tab("/passes?show=unreported")
-    tab.click("Report Tern, Mon 1 Mar 08:00")
+    tab.click("Report Swan, Mon 1 Mar 08:00")
     tab.type("Minutes that worked", "12")
     tab.click("Save the report")
     expect tab.is_visible("The pass only had 10 minutes.")
@@ -131,7 +131,7 @@ test "an operator reports on a pass, and another corrects it" {
 
     other = invited("per", :operator).open_tab("/passes?show=reported")
     expect other.texts(css("td.wrap, td.reporter")) == ["Ice on the dish.", "olga"]
-    other.click("Correct Tern, Mon 1 Mar 08:00")
+    other.click("Correct Swan, Mon 1 Mar 08:00")
     other.type("Minutes that worked", "6")
     other.click("Save the report")
     expect pass_rows(other) == ["Mon 1 Mar 08:00: Part worked 6 of 10 min"]
@@ -144,7 +144,7 @@ test "an operator is told if someone else reports while they're typing" {
     at = station()
     (id, per) = (at.list_late(-hour), invited("per", :operator))
     tab = at.olga.open_tab("/passes?show=unreported")
-    tab.click("Report Tern, Mon 1 Mar 08:00")
+    tab.click("Report Swan, Mon 1 Mar 08:00")
     tab.type("Minutes that worked", "7")
     per.send(reporting(per, id, 3))
     expect becomes_true(5s, () => tab.is_visible("Reported by per."))
@@ -163,7 +163,7 @@ test "a report is saved without a complaint, whatever the network does" {
     at = station()
     _ = at.list_late(-hour)
     tab = at.olga.open_tab("/passes?show=unreported")
-    tab.click("Report Tern, Mon 1 Mar 08:00")
+    tab.click("Report Swan, Mon 1 Mar 08:00")
     tab.type("Minutes that worked", "7")
     tab.set_network(
       each(:lost_request(1), :lost_reply(1), :repeat(5s)),
@@ -180,7 +180,7 @@ test "an operator moves a pass, and then cancels it while another has it open" {
     at = station()
     _ = at.list(hour)
     tab = at.olga.open_tab("/passes")
-    tab.click("Change Tern, Mon 1 Mar 10:00")
+    tab.click("Change Swan, Mon 1 Mar 10:00")
     expect tab.value("Starts (UTC)") == "2027-03-01T10:00"
     tab.type("Starts (UTC)", "2027-03-01T11:30")
     tab.type("Length (minutes)", "5")
@@ -188,8 +188,8 @@ test "an operator moves a pass, and then cancels it while another has it open" {
     expect pass_rows(tab) == ["Mon 1 Mar 11:30: Can't miss 15 GB lost if missed"]
 
     other = invited("per", :operator).open_tab("/passes")
-    other.click("Change Tern, Mon 1 Mar 11:30")
-    tab.click("Change Tern, Mon 1 Mar 11:30")
+    other.click("Change Swan, Mon 1 Mar 11:30")
+    tab.click("Change Swan, Mon 1 Mar 11:30")
     tab.click("Cancel the pass")
     expect tab.is_visible("15 GB lost if missed.")
     tab.click("Cancel it")
@@ -229,13 +229,13 @@ test "one press reports that a whole pass worked, but never over someone else's 
     at = station()
     (_, second) = (at.list_late(-2 * hour), at.list_late(-hour))
     tab = at.olga.open_tab("/passes?show=unreported")
-    tab.click("All worked: Tern, Mon 1 Mar 07:00")
+    tab.click("All worked: Swan, Mon 1 Mar 07:00")
 
     // Olga's next press is slow to arrive, and Per's report overtakes it.
     per = invited("per", :operator)
     wait(1s)
     tab.set_network(:late_request(2s))
-    tab.click("All worked: Tern, Mon 1 Mar 08:00")
+    tab.click("All worked: Swan, Mon 1 Mar 08:00")
     per.send(reporting(per, second, 3))
     expect becomes_true(10s, () => tab.has_text(css("body"), "changed since"))
     expect per.send(Server.schedule.list()).map(row => Int(row.outcome?.worked else -1)) == [10, 3]
@@ -246,7 +246,7 @@ test "an operator pastes a satellite's schedule, part of which is listed already
   play(() => {
     at = station()
     (_, _) = (at.list(hour), add_satellite(at.ann, "Auk"))
-    tab = at.olga.open_tab("/satellites/{at.tern}")
+    tab = at.olga.open_tab("/satellites/{at.satellite}")
     tab.click("Paste a schedule")
     tab.type(
       "One pass on each line",
@@ -265,7 +265,7 @@ test "an operator pastes a satellite's schedule, part of which is listed already
 test "an operator is given the limit, even for a paste that's too large to send" {
   play(() => {
     at = station()
-    tab = at.olga.open_tab("/satellites/{at.tern}")
+    tab = at.olga.open_tab("/satellites/{at.satellite}")
     tab.click("Paste a schedule")
     tab.paste("One pass on each line", long_paste(each(2_001, 110_000), spacing: 1))
     tab.click("List them")
@@ -283,6 +283,6 @@ test "several satellites' passes are in the order of their times, each with its 
     expect at.olga.send(Server.schedule.list()).map(row => Int(row.slot.minutes)) == [9, 8, 7]
     tab = at.olga.open_tab("/passes")
     expect tab.texts(css("td:nth-child(2), td:nth-child(3)"))
-      == ["Tern", "9 min", "Skua", "8 min", "Tern", "7 min"]
+      == ["Swan", "9 min", "Skua", "8 min", "Swan", "7 min"]
   })
 }

@@ -25,7 +25,7 @@ fn mistyped() -> (Station, Text) {
   (ann, olga) = (invited("ann"), invited("olga", :operator))
   wait(1h)
   tern = add_satellite(ann, "Tern", Figures { ..round_figures(90), downlink: 800 })
-  at = Station { ann, olga, tern }
+  at = Station { ann, olga, satellite: tern }
   id = at.list(hour, 1_100)
   wait(30m)
   (at, id)
@@ -39,7 +39,7 @@ const gb = grains_per_gigabyte
 
 // Tern's backlog, and when it overflows.
 fn outlook(at: Station) -> (Int, Text) {
-  found = standing_of(at.ann, at.tern).outlook
+  found = standing_of(at.ann, at.satellite).outlook
   (found.backlog, time_text(found.overflows_at else panic("its passes run out")))
 }
 
@@ -146,13 +146,14 @@ test "a reported pass is shortened no further than the minutes that worked, and 
       and e.message == "All its minutes are reported as working, so correct that first."
 
     at.olga.send(reporting(at.olga, id, 11, "Typo"))
-    before = standing_of(at.ann, at.tern).outlook
+    before = standing_of(at.ann, at.satellite).outlook
     expect other.send(shortening(other, id, 10)) fails e
       and e.message == "Enter from 11 to 1,099 minutes."
     other.send(shortening(other, id, 11))
     row = pass_row(at.ann, id)
     expect row.outcome == Outcome { worked: 11, note: "Typo" } and row.reporter == "olga"
-    expect row.slot == timing(hour, 11).slot() and standing_of(at.ann, at.tern).outlook == before
+    expect row.slot == timing(hour, 11).slot()
+      and standing_of(at.ann, at.satellite).outlook == before
   })
 }
 
@@ -183,7 +184,7 @@ test "whenever a slip is put right, the forecast is as if the pass had been list
   real = 1 + slip.real % (listed - 1)
   play(() => {
     at = station()
-    twin = add_satellite(at.ann, "Tern", round_figures(40))
+    twin = add_satellite(at.ann, "Swan", round_figures(40))
     (wrong, right) = (at.list(0, listed), at.list(0, real, twin))
     wait(1m * slip.noticed)
     if slip.noticed >= listed and slip.worked is some(worked) {
@@ -191,7 +192,7 @@ test "whenever a slip is put right, the forecast is as if the pass had been list
     }
 
     at.olga.send(shortening(at.olga, wrong, real))
-    (mended, expected) = (standing_of(at.ann, at.tern), standing_of(at.ann, twin))
+    (mended, expected) = (standing_of(at.ann, at.satellite), standing_of(at.ann, twin))
     expect (mended.outlook, mended.past, mended.future)
       == (expected.outlook, expected.past, expected.future)
     (row, twin_row) = (pass_row(at.ann, wrong), pass_row(at.ann, right))
@@ -261,7 +262,7 @@ test "a shortened pass's rows and dialog say how long it was, and who shortened 
     remark = "Was 1,100 min when it began. Shortened by omar."
     tab.click("{verb} Tern, Mon 1 Mar 10:00")
     expect tab.texts(css("dialog .shortened")) == [remark]
-    for screen in ["/passes", "/satellites/{at.tern}"] {
+    for screen in ["/passes", "/satellites/{at.satellite}"] {
       anns = at.ann.open_tab("{screen}?show={show}")
       expect anns.texts(css("td .shortened")) == [remark] and anns.is_visible("11 min")
       expect anns.count(css(".passes td button")) == 0

@@ -1,7 +1,6 @@
 // These tests break each rule on purpose. The mutations never do, so nothing else would notice if a
 // rule were weakened or removed.
 import ../share/downtime { Downtime }
-import ../share/figures { Figures, Name, Naming }
 import ../share/minutes { Minute }
 import ../share/slots { Outcome, PassLength, longest_pass }
 import ./helpers/rows { satellite_of, stored_pass }

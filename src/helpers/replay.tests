@@ -1,5 +1,5 @@
-// The slow replay that the forecast is tested against. It steps through every minute and does its own
-// arithmetic, so keep it apart from src/model.stet, and from the code that it checks.
+// The slow replay that the forecast is tested against. It steps through every minute and does its
+// own arithmetic, so keep it apart from src/model.stet, and from the code that it checks.
 import ../../share/amounts { grains_per_gigabyte }
 import ../../share/slots { Slot }
 import ../records { NumberedPass }

@@ -29,7 +29,7 @@ pub fn reporting(person: TestClient, id: Str, worked: Worked, note: Note = "") -
   Server.passes.report(id, seen, Outcome { worked, note })
 }
 
-// None of Tern's passes can be missed, since it fills within a day.
+// None of Swan's passes can be missed, since it fills within a day.
 pub fn seen_critical(at: Timing) -> Seen<Cancelable> {
   Seen.of(Cancelable { slot: at.slot(), is_critical: true })
 }

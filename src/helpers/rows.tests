@@ -6,7 +6,7 @@ import ../../share/slots { Outcome, PassLength, Slot, Worked }
 import ../records { Entry, NumberedPass, Pass, Report, Satellite }
 
 pub fn satellite_with(entries: List<Entry>) -> Satellite {
-  Satellite { naming: Naming { name: "Tern", mission: "Ice Watch" }, entries }
+  Satellite { naming: Naming { name: "Swan", mission: "Ice Watch" }, entries }
 }
 
 pub fn entry(from: Minute, figures: Figures) -> Entry { Entry { id: "{from}", from, figures } }
@@ -25,6 +25,11 @@ pub fn satellite_of(owner: Str, name: Name = "Tern") -> Private<Satellite> {
   Private(owner, Satellite { naming: Naming { name, mission: "Ice" }, entries })
 }
 
-pub fn stored_pass(start: Minute, minutes: PassLength = 10, satellite: Str = "tern", worked: Worked? = none) -> Private<Pass> {
+pub fn stored_pass(
+  start: Minute,
+  minutes: PassLength = 10,
+  satellite: Str = "tern",
+  worked: Worked? = none,
+) -> Private<Pass> {
   Private(satellite, numbered_pass(start, minutes, worked).pass)
 }

@@ -50,7 +50,12 @@ pub fn Sketch.closing(self, drawn: [DrawnClosure]) -> Sketch {
   Sketch { ..self, closed: Downtimes(closed) }
 }
 
-pub fn short_sketch(first: DrawnEntry, later: [DrawnEntry], drawn: [DrawnPass], wait: u8) -> Sketch {
+pub fn short_sketch(
+  first: DrawnEntry,
+  later: [DrawnEntry],
+  drawn: [DrawnPass],
+  wait: u8,
+) -> Sketch {
   var entries = List<Entry>(), clock = 0
   for it in [first] + later[..min(later.size, 3)] {
     clock += Int(it.gap)

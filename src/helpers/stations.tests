@@ -1,4 +1,5 @@
-// What a scene starts from: `station()` has one satellite, and `week()` two with their passes.
+// What a scene starts from: `station()` has Swan alone, and `week()` has Tern and Skua with their
+// passes.
 import calls { Edit, Seen }
 import server/scenarios { TestClient }
 import ../../share/downtime { Plan }
@@ -24,25 +25,26 @@ pub fn add_satellite(owner: TestClient, name: Name, figures: Figures = round_fig
   owner.send(Server.satellites.add(NewSatellite { naming, first: Update { figures } }))
 }
 
-// Ann represents Tern, which has 40 of its 100 GB on board at 09:00. Olga is an operator.
-pub data Station { ann: TestClient, olga: TestClient, tern: Text }
+// Ann represents the satellite, and Olga is an operator.
+pub data Station { ann: TestClient, olga: TestClient, satellite: Text }
 
+// The satellite is Swan, which has the round figures, 40 GB on board at 09:00, and no passes.
 pub fn station() -> Station {
   (ann, olga) = (invited("ann"), invited("olga", :operator))
-  Station { tern: add_satellite(ann, "Tern", round_figures(40)), ann, olga }
+  Station { satellite: add_satellite(ann, "Swan", round_figures(40)), ann, olga }
 }
 
 pub fn Station.list(self, after: Int, minutes: PassLength = 10, satellite: Str? = none) -> Text {
-  @olga.send(Server.passes.add(satellite else @tern, timing(after, minutes), false))
+  @olga.send(Server.passes.add(satellite else @satellite, timing(after, minutes), false))
 }
 
 pub fn Station.list_late(self, after: Int, satellite: Str? = none) -> Text {
-  @olga.send(Server.passes.add(satellite else @tern, timing(after), true))
+  @olga.send(Server.passes.add(satellite else @satellite, timing(after), true))
 }
 
 // Ann's Tern has 40 of its 100 GB on board at 09:00, and Bob's Skua 150 of its 200. Both gain 0.1
-// GB a minute and send 6. Each has a 10-minute pass every 4 hours until the end of Friday, Tern's
-// from 10:00 and Skua's from 11:00. Olga and Omar are operators.
+// GB a minute and send 6, which is 800 Mbit/s. Each has a 10-minute pass every 4 hours until the
+// end of Friday, Tern's from 10:00 and Skua's from 11:00. Olga and Omar are operators.
 pub data Week {
   ann: TestClient,
   bob: TestClient,
