@@ -2,68 +2,34 @@
 # Gives the built server the longest histories and the fullest schedule that README.md reports, checks
 # the staff's screens, and prints how long each query took. It builds what it needs, and takes some
 # minutes, so the gate doesn't run it. Name some of the cases at the end to run just those.
-import datetime
 import json
 import os
 import pathlib
-import socket
 import subprocess
 import sys
 import tempfile
 import time
 import urllib.error
-import urllib.request
 
-DAY, GB = 1440, 1_440_000
 PROJECT = pathlib.Path(__file__).parent.parent
-with socket.socket() as free:
-    free.bind(("127.0.0.1", 0))
-    PORT = free.getsockname()[1]
-URL = f"http://127.0.0.1:{PORT}"
+sys.path.append(str(PROJECT / "test"))
+from built_server import ADDS_MANAGER, DAY, call, plan, serving, sign_in, timed, utc
+
+GB = 1_440_000
 NOW = int(time.time()) // 60
-browser = urllib.request.build_opener(urllib.request.ProxyHandler({}), urllib.request.HTTPCookieProcessor())
-
-
-def call(name, **arguments):
-    headers = {"content-type": "application/json", "origin": URL}
-    request = urllib.request.Request(f"{URL}/_calls/{name}", json.dumps(arguments).encode(), headers)
-    with browser.open(request, timeout=30) as reply:
-        return reply.read()
-
-
-def timed(name, **arguments):
-    began = time.monotonic()
-    reply = call(name, **arguments)
-    print(f"  {name}: {(time.monotonic() - began) * 1000:.0f} ms, {len(reply) // 1000} KB", flush=True)
-    return json.loads(reply or "null")
-
-
-def utc(minute):
-    return f"{datetime.datetime.fromtimestamp(minute * 60, datetime.timezone.utc):%Y-%m-%dT%H:%M}"
 
 
 # `passes` has each satellite's starts, lengths and any minutes that worked.
 def serve(passes, check):
     with tempfile.TemporaryDirectory() as folder:
-        settings = os.environ | {
-            "DATA": f"{folder}/data", "PORT": str(PORT), "ADMIN_EMAIL": "manager@example.com", "ADMIN_PASSWORD": "a-long-password",
-        }
+        data = {"DATA": f"{folder}/data"}
         lines = "".join(f"{name} {' '.join(map(str, it))}\n" for name, its in passes.items() for it in its)
-        subprocess.run([PROJECT / "tmp/seed"], input=lines.encode(), env=settings, check=True)
-        began, server = time.monotonic(), subprocess.Popen([PROJECT / "tmp/main"], env=settings, stderr=subprocess.DEVNULL)
-        try:
-            while server.poll() is None and time.monotonic() < began + 600:
-                try:
-                    browser.open(f"{URL}/healthz", timeout=5).close()
-                    break
-                except OSError:
-                    time.sleep(0.5)
+        subprocess.run([PROJECT / "tmp/seed"], input=lines.encode(), env=os.environ | data, check=True)
+        began = time.monotonic()
+        with serving(PROJECT / "tmp/main", ADDS_MANAGER | data, patience=600, stderr=subprocess.DEVNULL):
             print(f"  the first start, which tests every row: {time.monotonic() - began:.0f} s", flush=True)
-            call("account/sign_in", email="manager@example.com", password="a-long-password")
+            sign_in()
             check(passes)
-        finally:
-            server.terminate()
-            server.wait()
 
 
 # Gives the backlog and the loss at `now`. A satellite gains 0.1 GB a minute, and sends 6.
@@ -80,7 +46,7 @@ def check_board(passes):
     board = timed("board/ranking")
     assert len(board["standings"]) == len(passes)
     for standing in board["standings"]:
-        detail = json.loads(call("detail/of", id=standing["id"], zoom="days"))
+        detail = call("detail/of", id=standing["id"], zoom="days")
         for shown, now in ((standing, board["period"]["now"]), (detail["standing"], detail["period"]["now"])):
             expected = estimate(passes[standing["id"]], detail["entries"][0]["from"], now)
             assert (shown["outlook"]["backlog"], shown["outlook"]["lost"]) == expected
@@ -88,14 +54,14 @@ def check_board(passes):
 
 def check_closures():
     times = [(NOW + 200, NOW + 200 + DAY)] + [(NOW + 2000 + i * 800, NOW + 2700 + i * 800) for i in range(49)]
-    plans = [{"times": {"start": utc(start), "end": utc(end)}, "reason": "Wind"} for start, end in times]
+    plans = [plan(start, end) for start, end in times]
     assert timed("closures/list") == []
     tried = timed("closures/try_out", times=plans[0]["times"])
     call("closures/add", knows_of_cost=True, plan=plans[0])
     [row] = timed("closures/list")
     assert row["cost"]["tolls"] and json.dumps(row["cost"]) in json.dumps(tried)
-    for plan in plans[1:]:
-        call("closures/add", knows_of_cost=True, plan=plan)
+    for later in plans[1:]:
+        call("closures/add", knows_of_cost=True, plan=later)
     assert len(timed("closures/list")) == 50
     assert timed("failures/offer", id=row["id"])["passes"] == []
 

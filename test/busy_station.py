@@ -8,40 +8,14 @@ import datetime
 import itertools
 import json
 import os
-import subprocess
 import tempfile
 import time
 import urllib.error
-import urllib.request
+
+from built_server import ADDS_MANAGER, DAY, call, plan, serving, sign_in, timed, utc
 
 SATELLITES, PASSES_EACH, ORBIT_MINUTES = 30, 430, 100
-DAY = 1440
 GRAINS = {"capacity": 1_440_000, "fill": 1_000, "downlink": 10_800}  # in a GB, and in a minute of each rate
-URL = os.environ["URL"]
-browser = urllib.request.build_opener(urllib.request.ProxyHandler({}), urllib.request.HTTPCookieProcessor())
-
-
-def call(name, **arguments):
-    headers = {"content-type": "application/json", "origin": URL}
-    request = urllib.request.Request(f"{URL}/_calls/{name}", json.dumps(arguments).encode(), headers)
-    with browser.open(request, timeout=30) as reply:
-        return json.loads(reply.read() or "null")
-
-
-def timed(name, **arguments):
-    began = time.monotonic()
-    result = call(name, **arguments)
-    print(f"{name}: {(time.monotonic() - began) * 1000:.0f} ms")
-    return result
-
-
-def wait_for_server():
-    for _ in range(300):
-        try:
-            return browser.open(f"{URL}/healthz", timeout=5).close()
-        except OSError:
-            time.sleep(0.1)
-    raise SystemExit("The server didn't start.")
 
 
 def add_satellite(number, count=PASSES_EACH, spacing=ORBIT_MINUTES, minutes=10, downlink=400):
@@ -118,14 +92,6 @@ def check_updates():
     ]
 
 
-def utc(minute):
-    return f"{datetime.datetime.fromtimestamp(minute * 60, datetime.timezone.utc):%Y-%m-%dT%H:%M}"
-
-
-def plan(start, end):
-    return {"times": {"start": utc(start), "end": utc(end)}, "reason": "High wind"}
-
-
 def check_closures(satellite_id):
     now = call("board/ranking")["period"]["now"]
     times = [range(start, start + 700) for start in range(now + 60, now + 60 + 50 * 800, 800)]
@@ -153,8 +119,7 @@ def check_closures(satellite_id):
 
 
 def check():
-    wait_for_server()
-    call("account/sign_in", email="manager@example.com", password="a-long-password")
+    sign_in()
     ids = [add_satellite(number) for number in range(SATELLITES)]
     assert len(timed("board/ranking")["standings"]) == SATELLITES
     assert len(timed("schedule/list")) == SATELLITES * PASSES_EACH
@@ -167,10 +132,5 @@ def check():
 
 
 with tempfile.TemporaryDirectory() as folder:
-    settings = {"DATA": f"{folder}/data", "ADMIN_EMAIL": "manager@example.com", "ADMIN_PASSWORD": "a-long-password"}
-    server = subprocess.Popen([os.environ["PROGRAM"]], env=os.environ | settings)
-    try:
+    with serving(os.environ["PROGRAM"], ADDS_MANAGER | {"DATA": f"{folder}/data"}):
         check()
-    finally:
-        server.terminate()
-        server.wait()
