@@ -151,8 +151,13 @@ pub fn Opened.history(self, db: State, since: Int) -> History {
   history
 }
 
-// Those that start in `minute` or later, in the order of their times.
-pub fn Opened.passes_from(self, db: State, minute: Int) -> List<NumberedPass> {
+// Those that start in the minute `from` or later, and before `until`, in the order of their times.
+pub fn Opened.passes_from(
+  self,
+  db: State,
+  from: Int,
+  until: Int = Int.max_value(),
+) -> List<NumberedPass> {
   proved require @is_saved_in(db)
   claim every it in result {
     db.passes.row(it.id)?.owner == @id and identical(db.pass_row(it.id), some(it.pass))
@@ -161,14 +166,14 @@ pub fn Opened.passes_from(self, db: State, minute: Int) -> List<NumberedPass> {
   claim every id: Text {
     if db.passes.row(id)?.owner == @id
         and db.pass_row(id) is some(pass)
-        and minute <= pass.slot.start {
+        and from <= pass.slot.start < until {
       any it in result { it.id == id }
     }
   }
 
-  rows = db.passes.all_by(it => it.start).under(@id).from((@id, minute)).to_list()
+  rows = db.passes.all_by(it => it.start).from((@id, from)).before((@id, until)).to_list()
 
-  // Each pass is in the index under its start, and the walk has all that's there from `minute` on.
+  // Each pass is in the index under its start, and the walk has all that's there in its range.
   prove every id: Text {
     if db.passes.row(id)?.owner == @id and db.pass_row(id) is some(pass) {
       db.passes.rows_with(it => it.start, (@id, Int(pass.slot.start))).has(id)
@@ -177,7 +182,7 @@ pub fn Opened.passes_from(self, db: State, minute: Int) -> List<NumberedPass> {
 
   prove every id: Text {
     every start: Int {
-      if minute <= start and db.passes.rows_with(it => it.start, (@id, start)).has(id) {
+      if from <= start < until and db.passes.rows_with(it => it.start, (@id, start)).has(id) {
         any row in rows { row.0 == id }
       }
     }

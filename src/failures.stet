@@ -134,7 +134,7 @@ fn taken_from(db: State, satellite: Opened, downtime: Downtime, now: Minute) -> 
     }
   }
 
-  satellite.passes_from(db, downtime.start)
+  satellite.passes_from(db, downtime.start, until: downtime.end)
     .filter(it => it.pass.stage(now) is :unreported and downtime.holds(it.pass.slot))
     .map(it => Taken {
       id: it.id,
