@@ -8,7 +8,7 @@ import ../share/wording { amount_text }
 import ./access
 import ./account
 import ./costs { Cost, saved_cost, saved_costs }
-import ./passes { hides_nothing }
+import ./proofs/hiding { hides_nothing, less_link_hides_nothing }
 import ./records { Closure, max_closures }
 import ./state { Closures, State }
 
@@ -111,7 +111,7 @@ export mutation add(edit db: State, edit tx: Tx, knows_of_cost: Bool, plan: Plan
   id = tx.new_id()
   db.closures.insert(id, Closure { downtime, reason: plan.reason, saver_id: tx.user_id })
   if not knows_of_cost { check_is_free(db, tx, id) }
-  proof passes.less_link_hides_nothing(old db, db)
+  proof less_link_hides_nothing(old db, db)
   id
 }
 
@@ -147,7 +147,7 @@ export mutation remove(edit db: State, edit tx: Tx, id: Text, seen: Seen<Plan>) 
 
   seen.check_unchanged(access.closure_to_change(db, access.writer(tx), id).plan())
   db.closures.remove(id)
-  proof passes.less_link_hides_nothing(db, old db)
+  proof less_link_hides_nothing(db, old db)
 }
 
 fn check_is_free(db: State, tx: Tx, id: Str) {
