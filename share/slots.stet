@@ -1,5 +1,5 @@
 // What an operator says about a pass.
-import ./minutes { Minute, Utc }
+import ./minutes { Minute, Utc, day }
 
 // A satellite in a high orbit can be in view for most of a day.
 pub const longest_pass = 1_440
@@ -24,18 +24,20 @@ pub fn Slot.overlaps(self, other: Slot) -> Bool {
   @start < other.end() and other.start < @end()
 }
 
+// A time that's further from now than this is most likely a slip in the month or the year.
+const furthest_days = 30
+
+// Says why a pass can't be listed for that date, or gives none if it can.
+pub fn Slot.date_objection(self, now: Minute) -> Text? {
+  if (@start - now).abs() <= furthest_days * day { return none }
+  "That's more than {furthest_days} days from now. Check its date."
+}
+
 // A slot as it's entered in a form.
 pub data Timing { start: Utc, minutes: PassLength }
 
 pub fn Timing.slot(self) -> Slot { Slot { start: @start.minute, minutes: @minutes } }
 pub fn Slot.timing(self) -> Timing { Timing { start: Utc { minute: @start }, minutes: @minutes } }
-
-// Every other change waits while a paste is listed.
-pub const max_pasted_lines = 2_000
-
-pub type Paste = Text
-  where it.lines().count(line => not line.is_blank()) <= max_pasted_lines,
-    "Paste 2,000 lines at most, not counting blank ones. Nothing was listed."
 
 pub data Outcome { worked: Worked, note: Note = "" }
 

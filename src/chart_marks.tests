@@ -3,7 +3,7 @@ import random
 import test_tabs { BrowserTab, css, role }
 import server/scenarios { wait }
 import ../share/minutes { hour, time_text }
-import ../share/slots { Paste }
+import ../share/paste { Paste }
 import ./helpers/accounts { signed_in }
 import ./helpers/stations { Station, station }
 import ./helpers/times { nine_o_clock, timing }

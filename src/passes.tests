@@ -2,13 +2,13 @@ import calls { ExportCall }
 import json
 import server/saved_state
 import server/scenarios { TestClient, kill, start, wait }
-import ../share/minutes { Utc, hour }
+import ../share/minutes { day, hour }
 import ../share/slots { Note, PassLength, Worked }
 import ./helpers/readings { pass_row }
 import ./helpers/requests { reporting, seen_critical }
 import ./helpers/rows { satellite_of }
 import ./helpers/stations { add_satellite, station }
-import ./helpers/times { long_paste, timing }
+import ./helpers/times { timing }
 import ./main { play }
 import ./roles { Role }
 import ./schedule { PassRow }
@@ -83,40 +83,6 @@ test "a representative can't list, move or cancel even their own satellite's pas
       and e.kind is :forbidden
     expect at.ann.send(Server.passes.cancel(id, seen_critical(timing(hour)))) fails e
       and e.kind is :forbidden
-  })
-}
-
-test "one wrong line in a pasted schedule lists none of it" {
-  play(() => {
-    at = station()
-    for (line, reason) in [
-      ("tomorrow", "Write it like 2027-03-01 14:20 11."),
-      ("2027-03-01 08:00 10", "That pass is already over."),
-      ("2027-03-01 10:05 10", "That overlaps line 1."),
-      ("2028-03-01 10:00 10", "That's more than 30 days from now. Check its date."),
-    ] {
-      pasting = Server.passes.add_many(at.satellite, "2027-03-01 10:00 10\n\n{line}")
-      expect at.olga.send(pasting) fails e
-        and e.message == "Line 3: {reason} Nothing was listed or updated."
-    }
-
-    expect at.olga.send(Server.schedule.list()).is_empty()
-  })
-}
-
-test "a paste may have 2,000 lines, not counting blank ones, and a longer one lists nothing" {
-  set_time_limit(2m)
-  play(() => {
-    at = station()
-    for lines in [long_paste(2_001), long_paste(43_000, spacing: 1)] {
-      // No call can be made of such a paste, so this is sent as a page that didn't check would.
-      body = json.object().put("satellite_id", at.satellite).put("lines", lines).finish()
-      reply = at.olga.post("/_calls/passes/add_many", body)
-      expect reply.status() == 400 and reply.contains("2,000 lines at most")
-    }
-
-    expect at.olga.send(Server.schedule.list()).is_empty()
-    expect at.olga.send(Server.passes.add_many(at.satellite, long_paste(2_000))).added == 2_000
   })
 }
 

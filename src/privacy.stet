@@ -6,10 +6,10 @@ import error
 import server/backend { Now, Tx, User }
 import ../share/downtime { Plan, Times }
 import ../share/figures { Figures, Naming, Update }
-import ../share/known { KnownPass }
 import ../share/minutes { minute_of }
+import ../share/paste { KnownPass, Paste }
 import ../share/period { Zoom }
-import ../share/slots { Outcome, Paste, Timing }
+import ../share/slots { Outcome, Timing }
 import ./access { Caller, Opened }
 import ./account
 import ./board

@@ -3,8 +3,8 @@ import calls { Edit, Seen }
 import concurrency_check { Call }
 import tasks
 import server/scenarios { Reply, TestClient, wait }
-import ../share/known { KnownPass }
 import ../share/minutes { hour }
+import ../share/paste { KnownPass, Paste }
 import ../share/slots { Outcome }
 import ./helpers/accounts { invited }
 import ./helpers/readings { listed_for, pass_row }
@@ -51,7 +51,7 @@ test "of two pastes and a move of one pass at once, one is saved and the rest ar
     id = at.list(hour)
     moving = Server.passes.move(id, Edit.of(timing(hour), timing(hour + 3)))
     pastes = [1, 2].map(shift => {
-      lines = slots.Paste("2027-03-01 1{shift}:00 10\n2027-03-01 10:0{shift} 10")
+      lines = Paste("2027-03-01 1{shift}:00 10\n2027-03-01 10:0{shift} 10")
       Server.passes.add_many(at.satellite, lines, [KnownPass { id, slot: timing(hour).slot() }])
     })
 

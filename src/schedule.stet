@@ -1,10 +1,10 @@
 // The passes of every satellite that the caller may see.
 import calls
 import server/backend { Now, User }
-import ../share/known { KnownPass }
 import ../share/minutes { minute_of }
 import ./access { Opened }
 import ./model { Replay }
+import ./pasting { Upcoming }
 import ./records { NumberedPass }
 import ./state { Names, State }
 import ./tracking { Tracked, has_row, is_saved_replay, listed_for, track }
@@ -124,18 +124,9 @@ pub fn recent_rows(names: Names, tracked: Tracked) -> List<PassRow> {
   tracked.rows(names, (it, stage) => stage is not :reported or it.pass.slot.start >= since)
 }
 
-pub data Upcoming { satellite_id: Text, passes: List<KnownPass> }
-
-// The passes that a paste could update. They come without their marks, so there can be many more
-// than `list` gives.
+// This only gives pasting.stet's `upcoming` the address that callers know.
 export query list_upcoming(user: User, db: State, now: Now) -> List<Upcoming> {
-  caller = access.caller(user)
-  caller.check_runs_station()
-  access.fleet(db, caller).map(satellite => Upcoming {
-    satellite_id: satellite.id,
-    passes: satellite.passes_from(db, minute_of(now) + 1)
-      .map(it => KnownPass { id: it.id, slot: it.pass.slot }),
-  })
+  pasting.upcoming(db, access.caller(user), minute_of(now))
 }
 
 // Gives none once the pass has been canceled, so that a dialog that shows it can say so.

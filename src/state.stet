@@ -6,7 +6,8 @@ import server/saved_state
 import server/store
 import ../share/downtime { Downtime }
 import ../share/minutes { minute_of }
-import ../share/slots { Slot, max_pasted_lines }
+import ../share/paste { max_pasted_lines }
+import ../share/slots { Slot }
 import ./model { is_closed }
 import ./records {
   Closure, Downtimes, NumberedPass, Pass, Satellite, Shortening, are_in_turn, max_satellites_each,

@@ -1,12 +1,13 @@
 // The forms in which an operator lists passes.
 import icons { Icon }
 import widgets/toasts
-import ../../share/known { known_under, told_by }
-import ../../share/slots { Paste, Slot }
-import ../../src/passes { Pasted }
+import ../../share/paste { Paste, known_under, told_by }
+import ../../share/slots { Slot }
+import ../../src/passes
+import ../../src/pasting { PasteCounts, Upcoming }
 import ../../src/people
 import ../../src/satellites
-import ../../src/schedule { Upcoming }
+import ../../src/schedule
 import ./form_parts { Field, FormButtons, FormDialog }
 import ./representatives { address_of }
 
@@ -114,7 +115,7 @@ view PasteSchedule(chosen: Str, on.close) {
   </FormDialog>
 }
 
-fn summary(counts: Pasted) -> Text {
+fn summary(counts: PasteCounts) -> Text {
   (updated, skipped) = (counts.updated.with_commas(), counts.already_listed.with_commas())
   "Listed {counts.added.with_noun("pass", "passes")}, updated {updated} and skipped {skipped}."
 }

@@ -5,7 +5,8 @@ import server/scenarios { TestClient }
 import ../../share/downtime { Plan }
 import ../../share/figures { Figures, FillRate, Name, Naming, OnBoard, Update }
 import ../../share/minutes { hour }
-import ../../share/slots { PassLength, Paste }
+import ../../share/paste { Paste }
+import ../../share/slots { PassLength }
 import ../passes { Cancelable }
 import ../satellites { NewSatellite }
 import ../schedule

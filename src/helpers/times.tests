@@ -1,7 +1,8 @@
 // Times in a scene, and the pastes and closures that are made of them.
 import ../../share/downtime { Plan, Reason, Times }
 import ../../share/minutes { Minute, Utc, hour }
-import ../../share/slots { PassLength, Paste, Slot, Timing }
+import ../../share/paste { Paste }
+import ../../share/slots { PassLength, Slot, Timing }
 
 // The minute in which every scene starts.
 pub fn nine_o_clock() -> Minute {

@@ -1,20 +1,21 @@
-// Pasting over listed passes, mostly in the week that `week()` sets up.
+// Pasting a schedule, mostly in the week that `week()` sets up.
 import calls { Edit, ExportCall }
+import json
 import test_tabs { css }
 import server/private_rows { Private }
 import server/saved_state
 import server/scenarios { TestClient, becomes_true, kill, start, wait }
 import ../share/amounts
-import ../share/known { known_under }
 import ../share/minutes { clock_text, day, hour }
+import ../share/paste { known_under }
 import ./board
 import ./helpers/readings { mondays, pass_row, pass_rows, ranked_names }
 import ./helpers/requests { reporting, shortening }
 import ./helpers/rows { satellite_of }
-import ./helpers/stations { Station, Week, add_satellite, week }
-import ./helpers/times { monday, nine_o_clock, on_monday, plan_for, timing }
+import ./helpers/stations { Station, Week, add_satellite, station, week }
+import ./helpers/times { long_paste, monday, nine_o_clock, on_monday, plan_for, timing }
 import ./main { play }
-import ./passes { Pasted }
+import ./passes
 import ./records { Pass }
 import ./roles { Role }
 import ./schedule
@@ -23,7 +24,7 @@ import ./state
 with scenarios, test_tabs
 
 // The call that a form which is opened now would make.
-fn Week.pasting(self, satellite: Str, lines: Paste) -> ExportCall<Pasted> {
+fn Week.pasting(self, satellite: Str, lines: Paste) -> ExportCall<PasteCounts> {
   opened = @olga.send(Server.schedule.list_upcoming()).filter(it => it.satellite_id == satellite)
   Server.passes.add_many(satellite, lines, known_under(lines, opened[0].passes, Map()))
 }
@@ -78,7 +79,7 @@ test "the forecast goes by the updated lengths" {
   play(() => {
     at = week()
     lines = on_monday(["11:00 1", "15:00 1", "19:00 1"])
-    expect at.olga.send(at.pasting(at.skua, lines)) == Pasted { updated: 3 }
+    expect at.olga.send(at.pasting(at.skua, lines)) == PasteCounts { updated: 3 }
     expect ranked_names(at.omar) == ["Skua", "Tern"]
     outlook = at.omar.send(Server.board.ranking()).standings[0].outlook
     expect outlook.overflows_at == nine_o_clock() + monday(20, 20)
@@ -234,12 +235,49 @@ test "a paste for any satellite isn't stopped by a change that it leaves alone, 
   })
 }
 
+test "one wrong line in a pasted schedule lists none of it" {
+  play(() => {
+    at = station()
+    for (line, reason) in [
+      ("tomorrow", "Write it like 2027-03-01 14:20 11."),
+      ("2027-03-01 08:00 10", "That pass is already over."),
+      ("2027-03-01 10:05 10", "That overlaps line 1."),
+      ("2028-03-01 10:00 10", "That's more than 30 days from now. Check its date."),
+    ] {
+      pasting = Server.passes.add_many(at.satellite, "2027-03-01 10:00 10\n\n{line}")
+      expect at.olga.send(pasting) fails e
+        and e.message == "Line 3: {reason} Nothing was listed or updated."
+    }
+
+    expect at.olga.send(Server.schedule.list()).is_empty()
+  })
+}
+
+test "a paste may have 2,000 lines, not counting blank ones, and a longer one lists nothing" {
+  set_time_limit(2m)
+  play(() => {
+    at = station()
+    for lines in [long_paste(2_001), long_paste(43_000, spacing: 1)] {
+      // No call can be made of such a paste, so this is sent as a page that didn't check would.
+      body = json.object().put("satellite_id", at.satellite).put("lines", lines).finish()
+      reply = at.olga.post("/_calls/passes/add_many", body)
+      expect reply.status() == 400 and reply.contains("2,000 lines at most")
+    }
+
+    expect at.olga.send(Server.schedule.list()).is_empty()
+    expect at.olga.send(Server.passes.add_many(at.satellite, long_paste(2_000))).added == 2_000
+  })
+}
+
 test "2,000 passes are all updated by a minute" {
   set_time_limit(2m)
   play(() => {
     at = week()
     auk = add_satellite(at.omar, "Auk")
-    for (shift, counts) in [(0, Pasted { added: 2_000 }), (1, Pasted { updated: 2_000 })] {
+    for (shift, counts) in [
+      (0, PasteCounts { added: 2_000 }),
+      (1, PasteCounts { updated: 2_000 }),
+    ] {
       times = List.filled_by(2_000, i => timing(hour + 20 * i + shift))
       lines = Paste(times.map(it => "{it.start} 10").join("\n"))
       expect at.olga.send(at.pasting(auk, lines)) == counts
@@ -293,7 +331,7 @@ fn check_against_model(listed: [Slot], lines: [Slot]) {
   expect saved == (expected else before)
   expect counts == expected.map(after => {
     (added, updated) = (after.size - before.size, before.count(it => not after.has(it)))
-    Pasted { added, updated, already_listed: lines.size - added - updated }
+    PasteCounts { added, updated, already_listed: lines.size - added - updated }
   })
 }
 
