@@ -1,12 +1,13 @@
 // Who may see and do what. Queries and mutations get their rows from these functions, and don't
 // test the user themselves.
 import calls
-import server/backend { Tx, User }
+import server/backend { Staff, Tx, User }
+import server/members { Member }
 import server/private_rows { Private, Reader }
+import ../share/roles { Role }
 import ../share/slots { Slot }
 import ./past { History }
 import ./records { Closure, NumberedPass, Pass, Satellite }
-import ./roles { Role }
 import ./state { State }
 
 // Who is asking. Only this module can make one, so an export can't ask as someone else.
@@ -17,6 +18,8 @@ pub fn caller(user: User) -> Caller {
 
   Caller { id: user.id, rank: user.role }
 }
+
+pub fn staff_caller(staff: Staff) -> Caller { Caller { id: staff.id, rank: staff.role } }
 
 // In a mutation, this is who the store's rules judge.
 pub fn writer(tx: Tx) -> Caller { Caller { id: tx.user_id, rank: tx.role } }
@@ -230,4 +233,28 @@ pub fn pass_to_change(db: State, asking: Caller, id: Str) -> OpenedPass {
 pub fn closure_to_change(db: State, asking: Caller, id: Str) -> Closure {
   asking.check_runs_station()
   db.closures.get(id) else fail calls.not_found("That closure has been removed.")
+}
+
+// ## People
+// Only staff reach these. The members library then checks whose account they may change, by
+// `members.as_staff`.
+
+// Whether that check would let them, so that the page knows which buttons to offer.
+pub fn Caller.may_change(self, member: Member) -> Bool {
+  member.role < @rank or (member.role == @rank and @is_manager() and member.id != @id)
+}
+
+pub fn Caller.check_may_invite(self, role: Role) {
+  if not roles.with_rank(@rank).may_invite(role) { fail not_allowed() }
+}
+
+pub fn Caller.check_may_give_roles(self) {
+  if not @is_manager() { fail not_allowed() }
+}
+
+fn not_allowed() -> calls.CallError { calls.forbidden("You aren't allowed to do that.") }
+
+// Whether `sender` could send this invitation now, for the role that the invitee now has.
+pub fn could_invite(sender: Member, invitee: Member) -> Bool {
+  not sender.disabled and roles.with_rank(sender.role).may_invite(roles.with_rank(invitee.role))
 }

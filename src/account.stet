@@ -1,8 +1,8 @@
 // Signing in, and a user's own account.
 import calls
 import server/backend { Password, Session, User }
+import ../share/roles { Role }
 import ./access
-import ./roles { Role }
 import ./state { database, Names, State }
 
 pub type UserName = state.UserName

@@ -5,13 +5,13 @@ import server/saved_state
 import server/scenarios { TestClient, wait }
 import ../share/downtime { Plan }
 import ../share/minutes { clock_text, day }
+import ../share/roles { Role }
 import ./helpers/readings { figures_of, pass_row }
 import ./helpers/requests { changing, failing, offered_to, removing, reporting, shortening }
 import ./helpers/stations { Week, week }
 import ./helpers/times { monday, plan_for, storm, timing }
 import ./main { play }
 import ./passes
-import ./roles { Role }
 import ./schedule
 
 with scenarios

@@ -2,11 +2,11 @@
 import tasks
 import test_tabs { css }
 import server/scenarios { TestClient, anonymous, checkpoint, kill, start, wait }
+import ../share/roles { Role }
 import ./account
 import ./helpers/accounts { accepts, id_of, invite, invited, signed_in }
 import ./main { play }
 import ./people
-import ./roles { Role }
 
 with scenarios
 

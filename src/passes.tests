@@ -3,6 +3,7 @@ import json
 import server/saved_state
 import server/scenarios { TestClient, kill, start, wait }
 import ../share/minutes { day, hour }
+import ../share/roles { Role }
 import ../share/slots { Note, PassLength, Worked }
 import ./helpers/readings { pass_row }
 import ./helpers/requests { reporting, seen_critical }
@@ -10,7 +11,6 @@ import ./helpers/rows { satellite_of }
 import ./helpers/stations { add_satellite, station }
 import ./helpers/times { timing }
 import ./main { play }
-import ./roles { Role }
 import ./schedule { PassRow }
 import ./state
 

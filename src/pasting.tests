@@ -8,6 +8,7 @@ import server/scenarios { TestClient, becomes_true, kill, start, wait }
 import ../share/amounts
 import ../share/minutes { clock_text, day, hour }
 import ../share/paste { known_under }
+import ../share/roles { Role }
 import ./board
 import ./helpers/readings { mondays, pass_row, pass_rows, ranked_names }
 import ./helpers/requests { reporting, shortening }
@@ -17,7 +18,6 @@ import ./helpers/times { long_paste, monday, nine_o_clock, on_monday, plan_for, 
 import ./main { play }
 import ./passes
 import ./records { Pass }
-import ./roles { Role }
 import ./schedule
 import ./state
 

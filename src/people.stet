@@ -8,11 +8,10 @@ import fields
 import server/backend { After, Staff, Tx }
 import server/members
 import server/password_reset
-import ./account
+import ../share/roles { Role }
+import ./access
 import ./account { UserName }
 import ./account_mail
-import ./roles
-import ./roles { Role }
 import ./state { database, State }
 
 // If the role went to whoever joined first, a stranger could take over a new server. If no manager
@@ -47,10 +46,7 @@ export query list(staff: Staff) -> List<Person> {
     role: roles.with_rank(member.role),
     is_invited: member.invited,
     is_disabled: member.disabled,
-    may_change: member.role < staff.role
-      or (member.role == staff.role
-        and staff.role >= Role.manager.rank()
-        and member.id != staff.id),
+    may_change: access.staff_caller(staff).may_change(member),
   })
 }
 
@@ -66,7 +62,7 @@ data Invitation { name: UserName, email: Text, role: Role }
 
 Invitation is backend.Change {
   fn save(self, staff: Staff, edit db: State, edit tx: Tx) {
-    roles.check_at_least(staff.role, @role.least_inviter())
+    access.staff_caller(staff).check_may_invite(@role)
     member = password_reset.invite(edit tx, @email, members.as_staff(staff), database)
     members.set_role(edit tx, member.id, @role.rank(), members.as_staff(staff), database)
     db.names.put(member.id, @name)
@@ -83,9 +79,9 @@ export mutation withdraw(staff: Staff, edit db: State, edit tx: Tx, id: Text) {
 
 // Gives how many of their invitations it withdrew.
 export mutation set_role(staff: Staff, edit db: State, edit tx: Tx, id: Text, role: Role) -> Int {
-  roles.check_at_least(staff.role, :manager)
+  access.staff_caller(staff).check_may_give_roles()
   members.set_role(edit tx, id, role.rank(), members.as_staff(staff), database)
-  withdraw_sent_by(staff, edit db, edit tx, id, kept_role: role)
+  withdraw_lapsed(staff, edit db, edit tx, id)
 }
 
 // For someone who has left. They're signed out and can't sign in, and their rows stay. Gives how
@@ -103,25 +99,17 @@ export mutation set_disabled(
   }
 
   members.disable(edit tx, id, members.as_staff(staff), database)
-  withdraw_sent_by(staff, edit db, edit tx, id)
+  withdraw_lapsed(staff, edit db, edit tx, id)
 }
 
-// Withdraws someone's invitations, apart from those that `kept_role` could send.
-fn withdraw_sent_by(
-  staff: Staff,
-  edit db: State,
-  edit tx: Tx,
-  sender_id: Str,
-  kept_role: Role = :representative,
-) -> Int {
+// Withdraws the invitations that their sender could no longer send, and gives how many.
+fn withdraw_lapsed(staff: Staff, edit db: State, edit tx: Tx, sender_id: Str) -> Int {
+  sender = tx.members.get(sender_id) else panic("their account has just been changed")
   var count = 0
   for (id, inviter_id) in db.inviters.all().to_list() {
     if inviter_id != sender_id { continue }
     invitee = tx.members.get(id) else panic("an invitation's row goes with its account")
-    if kept_role.rank() >= roles.with_rank(invitee.role).least_inviter().rank() { continue }
-
-    // A manager can demote another, but can only withdraw someone of a lower rank.
-    members.set_role(edit tx, id, Role.representative.rank(), members.as_staff(staff), database)
+    if access.could_invite(sender, invitee) { continue }
     withdraw(staff, edit db, edit tx, id)
     count += 1
   }

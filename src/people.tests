@@ -46,6 +46,23 @@ test "an operator invites a representative, who chooses a password, signs in and
   })
 }
 
+test "staff are offered just the roles that they may invite, and the people whom they may change"
+    with scenarios, test_tabs {
+  (name, offered, changeable) = each(
+    ("olga", "representative", "ann"),
+    ("max", "representative operator manager", "ann olga Station manager"),
+  )
+  play(() => {
+    _ = (invited("ann"), invited("olga", :operator), invited("max", :manager))
+    staff = signed_in(name)
+    everyone = staff.send(Server.people.list()).sorted_by(it => it.role.rank())
+    expect everyone.filter(it => it.may_change).map(it => it.name).join(" ") == changeable
+    tab = staff.open_tab("/people")
+    tab.click("Invite someone")
+    expect tab.texts(css("dialog option")).join(" ") == offered
+  })
+}
+
 test "operators can't give a role, or change their equals or a manager" with scenarios {
   play(() => {
     (ann, _) = (invited("ann", :operator), invited("bo", :operator))

@@ -7,13 +7,13 @@ import server/store
 import ../share/downtime { Downtime }
 import ../share/minutes { minute_of }
 import ../share/paste { max_pasted_lines }
+import ../share/roles { Role }
 import ../share/slots { Slot }
 import ./model { is_closed }
 import ./records {
   Closure, Downtimes, NumberedPass, Pass, Satellite, Shortening, are_in_turn, max_satellites_each,
   max_updates_a_day,
 }
-import ./roles { Role }
 
 // A form shows the message that follows each `where`.
 pub type UserName = Text

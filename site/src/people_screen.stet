@@ -2,9 +2,9 @@
 import icons { Icon }
 import extra/data_table { Column, column }
 import widgets/toasts
-import ../../src/account
+import ../../share/roles { Role }
+import ../../src/account { Me }
 import ../../src/people { Person }
-import ../../src/roles { Role }
 import ./form_parts { Field, FormButtons, FormDialog }
 import ./layout { Shell }
 
@@ -42,7 +42,7 @@ view PeopleScreen() at "/people" in Shell {
     </data_table.DataTable>
   </main>
   if @is_inviting {
-    <Invite is_manager={@me.is_manager} on.close={@is_inviting = false}/>
+    <Invite me={@me} on.close={@is_inviting = false}/>
   }
 }
 
@@ -95,7 +95,7 @@ fn tell_of_withdrawn(count: Int) {
   }
 }
 
-view Invite(is_manager: Bool, on.close) {
+view Invite(me: Me, on.close) {
   <FormDialog title="Invite someone" on.close={on.close()}>
     <form
       on.submit={
@@ -108,12 +108,12 @@ view Invite(is_manager: Bool, on.close) {
       <label>
         "Their role"
         <select name="role">
-          for role in Role.all.filter(it => is_manager or it is :representative) key role {
+          for role in Role.all.filter(it => me.role.may_invite(it)) key role {
             <option value={role}>{role.name}</option>
           }
         </select>
       </label>
-      if is_manager {
+      if me.is_manager {
         <p class="muted">"A manager can demote or disable any other manager, including you."</p>
       }
       <FormButtons accept="Invite" on.close={on.close()}/>

@@ -5,10 +5,10 @@ import test_tabs { BrowserTab }
 import server/scenarios {
   Checkpoint, TestClient, anonymous, as_user, becomes_true, checkpoint, last_as_reply,
 }
+import ../../share/roles { Role }
 import ../account
 import ../people
 import ../reset
-import ../roles { Role }
 
 // The settings in `play` add a manager, who is `signed_in("admin")`.
 pub fn signed_in(name: Str) -> TestClient {
