@@ -11,7 +11,9 @@ import ./detail
 import ./entries
 import ./helpers/accounts { id_of, invited, signed_in }
 import ./helpers/readings { entries_of }
-import ./helpers/requests { changing, closing, failing, removing, reporting, seen_by, shortening, update_to }
+import ./helpers/requests {
+  changing, closing, failing, removing, reporting, seen_by, shortening, update_to,
+}
 import ./helpers/stations { add_satellite, round_figures, station }
 import ./helpers/times { plan_for, storm, timing }
 import ./main { play }

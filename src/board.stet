@@ -4,13 +4,14 @@ import ../share/downtime { Downtime, Reason }
 import ../share/figures { Naming }
 import ../share/minutes { minute_of }
 import ../share/period { Period, Zoom }
+import ../share/shown_pass { PassRow }
 import ./access { Opened }
 import ./account
 import ./curve { Point, curve, is_chart }
 import ./forecast { Outlook }
 import ./model { Replay }
 import ./state { Closures, Names, State }
-import ./tracking { PassRow, Tracked, has_row, is_saved_replay, is_unreported, track }
+import ./tracking { Tracked, has_row, is_saved_replay, is_true_row, is_unreported, track }
 
 // `listed_until` is the end of its last pass, unless that's over 30 days old. `passes` has those in
 // the period, any others that have no report, and the next that can't be missed.
@@ -36,7 +37,7 @@ pub spec fn Standing.is_true_of(self, replay: Replay, period: Period) -> Bool {
   @outlook.is_true_of(replay)
     and is_chart(@past, replay, period.from, period.now)
     and is_chart(@future, replay, period.now, period.to)
-    and (every row in @passes { row.is_true_of(replay) })
+    and (every row in @passes { is_true_row(row, replay) })
     and every it in replay.link.passes {
       if period.from <= it.pass.slot.start <= period.to or is_unreported(it, replay.link.now) {
         has_row(@passes, it)

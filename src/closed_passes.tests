@@ -3,6 +3,7 @@ import calls { Edit, Seen }
 import test_tabs { BrowserTab, css }
 import server/scenarios { kill, start, wait }
 import ../share/minutes { day }
+import ../share/shown_pass { Cancelable }
 import ./board
 import ./helpers/accounts { invited }
 import ./helpers/readings { drawn, figures_of, pass_row, pass_rows, ranked_names }
@@ -10,7 +11,7 @@ import ./helpers/requests { changing, removing, reporting }
 import ./helpers/stations { Station, Week, week }
 import ./helpers/times { monday, plan_for, storm, timing }
 import ./main { play }
-import ./passes { Cancelable }
+import ./passes
 import ./schedule
 
 with scenarios, test_tabs

@@ -12,6 +12,12 @@ import ./proofs/hiding { hides_nothing, less_link_hides_nothing }
 import ./records { Closure, max_closures }
 import ./state { Closures, State }
 
+// How long a closure is listed after it ends.
+const listed_after_end = 30 * day
+
+// A start that's further from now than this is most likely a slip in the month or the year.
+const furthest_start_days = 30
+
 // `saver` is the name of whoever last saved it. `cost` covers the satellites that the caller may
 // see, and is none once the closure has ended.
 pub data ClosureRow {
@@ -25,7 +31,7 @@ pub data ClosureRow {
 
 pub ClosureRow is fields.Fields
 
-// In the order of their times. Each is listed until 30 days after it ends.
+// In the order of their times.
 export query list(user: User, db: State, now: Now) -> List<ClosureRow> {
   claim succeeds and every row in result {
     db.closures.row(row.id)?.downtime == row.downtime and match row.cost {
@@ -38,7 +44,7 @@ export query list(user: User, db: State, now: Now) -> List<ClosureRow> {
   costs = saved_costs(db, access.caller(user), open, now)
   db.closures.all()
     .to_list()
-    .filter(((_, it)) => not it.downtime.has_ended(minute_of(now) - 30 * day))
+    .filter(((_, it)) => not it.downtime.has_ended(minute_of(now) - listed_after_end))
     .map(((id, it)) => ClosureRow {
       id,
       downtime: it.downtime,
@@ -183,8 +189,8 @@ fn checked(closures: Closures, id: Text?, times: Times, now: Minute) -> Downtime
   if end - start > longest_closure { fail calls.invalid("A closure can last 30 days at most.") }
 
   is_new_start = not (id is some(known) and closures.get(known)?.downtime.start == start)
-  if is_new_start and (start - now).abs() > 30 * day {
-    fail calls.invalid("That starts more than 30 days from now. Check its date.")
+  if is_new_start and (start - now).abs() > furthest_start_days * day {
+    fail calls.invalid("That starts more than {furthest_start_days} days from now. Check its date.")
   }
 
   downtime = Downtime { start, end }

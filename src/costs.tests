@@ -13,7 +13,7 @@ import ./helpers/requests { changing, closing, removing, reporting, seen_by }
 import ./helpers/stations { add_satellite, round_figures, station, week }
 import ./helpers/times { monday, plan_for, storm, timing }
 import ./main { play }
-import ./passes { Cancelable }
+import ./passes
 import ./satellites
 
 with scenarios

@@ -1,6 +1,8 @@
 import ../share/period { Zoom }
 import ./helpers/replay { replay }
-import ./helpers/sketches { DrawnClosure, DrawnEntry, DrawnPass, Orbit, Sketch, long_sketch, short_sketch }
+import ./helpers/sketches {
+  DrawnClosure, DrawnEntry, DrawnPass, Orbit, Sketch, long_sketch, short_sketch,
+}
 
 fn expect_right_line(given: Sketch, from: Int, to: Int) {
   seen = replay(given, to)

@@ -2,6 +2,7 @@
 import server/backend { Now, User }
 import ../share/minutes { minute_of }
 import ../share/period { Period, Zoom }
+import ../share/shown_pass { PassRow }
 import ./access
 import ./basis { Basis }
 import ./board { Notice, Standing, notices, standing }
@@ -12,7 +13,7 @@ import ./records { Entry }
 import ./satellites { Listed }
 import ./schedule
 import ./state { State }
-import ./tracking { PassRow, Tracked, has_row, is_saved_replay, track }
+import ./tracking { Tracked, has_row, is_saved_replay, is_true_row, track }
 
 // The backlog if one pass is missed, from its start until it makes no more difference.
 pub data WhatIf { pass: PassRow, points: List<Point>, overflows_at: Int? }
@@ -21,7 +22,9 @@ pub data WhatIf { pass: PassRow, points: List<Point>, overflows_at: Int? }
 spec fn WhatIf.is_true_of(self, replay: Replay) -> Bool {
   others = replay.link.passes.filter(it => it.id != @pass.id)
   without = replay_of(replay.entries, others, replay.link.closed, replay.link.now)
-  @pass.is_true_of(replay) and is_line(@points, without) and without.is_next_overflow(@overflows_at)
+  is_true_row(@pass, replay)
+    and is_line(@points, without)
+    and without.is_next_overflow(@overflows_at)
 }
 
 // `overflows_unaided_at` is when storage overflows if no pass from now on works.
@@ -41,7 +44,7 @@ pub data Detail {
 spec fn Detail.is_true_of(self, replay: Replay) -> Bool {
   over = replay.link.passes.filter(it => it.pass.slot.end() <= @period.now)
   @standing.is_true_of(replay, @period)
-    and (every row in @passes { row.is_true_of(replay) })
+    and (every row in @passes { is_true_row(row, replay) })
     and (every it in replay.link.passes {
       if it.pass.report is none { has_row(@passes, it) }
     })
@@ -81,8 +84,7 @@ export query of(user: User, db: State, now: Now, id: Text, zoom: Zoom, missed: T
 }
 
 fn pass_to_try(passes: [PassRow], period: Period, missed: Text?) -> PassRow? {
-  coming =
-    passes.filter(it => it.stage.is_coming() and not it.is_closed and period.has(it.slot.start))
+  coming = passes.filter(it => it.can_be_tried_in(period))
   if coming.first_where(it => it.id == missed) is some(chosen) { return chosen }
   coming.first_where(it => it.stake is not none)
 }
@@ -92,7 +94,7 @@ fn what_if(tracked: Tracked, pass: PassRow, period: Period) -> WhatIf {
   proved require period.now <= tracked.forecast.now
   proved require tracked.is_whole()
     and tracked.history.past.gauge.minute <= min(period.now, pass.slot.start)
-  proved require pass.is_true_of(replay)
+  proved require is_true_row(pass, replay)
     and pass.slot.start <= period.to < period.now + 365 * 24 * 60
   claim result.is_true_of(replay)
 

@@ -7,6 +7,9 @@ import ./access
 import ./records { Entry, max_updates_a_day }
 import ./state { State }
 
+// Figures that are dated further back than this most likely have a slip in the month or the year.
+const oldest_figures_days = 30
+
 // The update takes effect from its time on, so what the forecast said of the past stays as it was.
 export mutation add(edit db: State, edit tx: Tx, id: Text, change: Edit<Update>) -> Update {
   found = access.satellite_to_edit(db, access.writer(tx), id)
@@ -37,8 +40,8 @@ pub fn start_of_entry(as_of: Utc?, now: Minute) -> Minute {
     fail calls.invalid("That time hasn't come yet. It's {time_text(now)} UTC.")
   }
 
-  if from < now - 30 * day {
-    fail calls.invalid("That's more than 30 days ago. Check the date.")
+  if from < now - oldest_figures_days * day {
+    fail calls.invalid("That's more than {oldest_figures_days} days ago. Check the date.")
   }
 
   from

@@ -4,6 +4,7 @@ import server/backend { Tx }
 import server/private_rows { Private }
 import ../share/minutes { Minute, minute_of, time_text }
 import ../share/paste { KnownPass, Paste, max_pasted_lines, read_slot }
+import ../share/shown_pass { Cancelable, Reportable }
 import ../share/slots { Outcome, Slot, Timing }
 import ./access { Opened }
 import ./model { Replay }
@@ -48,11 +49,6 @@ export mutation move(edit db: State, edit tx: Tx, id: Text, change: Edit<Timing>
   slot.timing()
 }
 
-// What an operator saw of a pass when they canceled it. Its mark changes with the satellite's other
-// passes and figures, and with the closures. The amount at stake is left out, since that can change
-// by the minute.
-pub data Cancelable { slot: Slot, is_critical: Bool, is_closed: Bool = false }
-
 export mutation cancel(edit db: State, edit tx: Tx, id: Text, seen: Seen<Cancelable>) {
   // Nobody cancels a pass that can't be missed in the belief that it's spare or closed.
   claim if succeeds and not seen.value.is_critical {
@@ -75,9 +71,6 @@ export mutation cancel(edit db: State, edit tx: Tx, id: Text, seen: Seen<Cancela
 
   db.passes.remove(id)
 }
-
-// What an operator saw of a pass when they reported on it or shortened it.
-pub data Reportable { slot: Slot, outcome: Outcome? }
 
 // This also corrects an earlier report, whoever made it.
 export mutation report(

@@ -1,5 +1,4 @@
 import calls { ExportCall }
-import json
 import server/saved_state
 import server/scenarios { TestClient, kill, start, wait }
 import ../share/minutes { day, hour }
@@ -11,7 +10,7 @@ import ./helpers/rows { satellite_of }
 import ./helpers/stations { add_satellite, station }
 import ./helpers/times { timing }
 import ./main { play }
-import ./schedule { PassRow }
+import ./schedule
 import ./state
 
 with scenarios

@@ -9,6 +9,7 @@ import ../share/figures { Figures, Naming, Update }
 import ../share/minutes { minute_of }
 import ../share/paste { KnownPass, Paste }
 import ../share/period { Zoom }
+import ../share/shown_pass { Cancelable, Reportable }
 import ../share/slots { Outcome, Timing }
 import ./access { Caller, Opened }
 import ./account
@@ -19,7 +20,7 @@ import ./detail
 import ./entries
 import ./failures { Terms }
 import ./model { are_apart }
-import ./passes { Cancelable, Reportable }
+import ./passes
 import ./past
 import ./records { Entry, NumberedPass }
 import ./sample

@@ -5,6 +5,7 @@ import tasks
 import server/scenarios { Reply, TestClient, wait }
 import ../share/minutes { hour }
 import ../share/paste { KnownPass, Paste }
+import ../share/shown_pass { Cancelable, Reportable }
 import ../share/slots { Outcome }
 import ./helpers/accounts { invited }
 import ./helpers/readings { listed_for, pass_row }
@@ -12,7 +13,7 @@ import ./helpers/requests { closing, failing, reporting, seen_critical, shorteni
 import ./helpers/stations { add_satellite, round_figures, station }
 import ./helpers/times { nine_o_clock, plan_for, timing }
 import ./main { play }
-import ./passes { Cancelable, Reportable }
+import ./passes
 import ./schedule
 
 with scenarios

@@ -2,19 +2,18 @@
 import calls
 import server/backend { Now, User }
 import ../share/minutes { minute_of }
+import ../share/shown_pass { PassRow }
 import ./access { Opened }
 import ./model { Replay }
 import ./pasting { Upcoming }
 import ./records { NumberedPass }
 import ./state { Names, State }
-import ./tracking { Tracked, has_row, is_saved_replay, listed_for, track }
-
-pub type PassRow = tracking.PassRow
+import ./tracking { Tracked, has_row, is_saved_replay, is_true_row, listed_for, track }
 
 // The row is of that satellite, and is marked as the replay of what's saved says.
 spec fn is_row_on(row: PassRow, db: State, satellite_id: Str, now: Now) -> Bool {
   row.satellite_id == satellite_id and any replay: Replay {
-    is_saved_replay(replay, db, satellite_id, minute_of(now)) and row.is_true_of(replay)
+    is_saved_replay(replay, db, satellite_id, minute_of(now)) and is_true_row(row, replay)
   }
 }
 
@@ -113,7 +112,7 @@ pub fn rows_on(db: State, satellite: Opened, now: Now) -> List<PassRow> {
 pub fn recent_rows(names: Names, tracked: Tracked) -> List<PassRow> {
   proved require tracked.is_whole()
   claim every row in result {
-    row.satellite_id == tracked.satellite.id and row.is_true_of(tracked.replay())
+    row.satellite_id == tracked.satellite.id and is_true_row(row, tracked.replay())
   }
 
   claim every it in tracked.replay().link.passes {

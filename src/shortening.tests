@@ -5,6 +5,7 @@ import server/scenarios { TestClient, kill, move_clock, start, wait }
 import ../share/amounts { grains_per_gigabyte }
 import ../share/figures { Figures }
 import ../share/minutes { hour, time_text }
+import ../share/shown_pass { Reportable, Shortened }
 import ../share/slots { Outcome, PassLength, Worked }
 import ./board { Standing }
 import ./detail
@@ -14,8 +15,7 @@ import ./helpers/requests { reporting, seen_critical, shortening }
 import ./helpers/stations { Station, add_satellite, round_figures, station }
 import ./helpers/times { timing }
 import ./main { play }
-import ./passes { Reportable }
-import ./tracking { Shortened }
+import ./passes
 
 with scenarios
 

@@ -1,8 +1,6 @@
 // A satellite with its passes and its forecast, from which each screen's answer is made.
-import fields
-import time
-import ../share/amounts { Grains }
 import ../share/minutes { date_of, day, minute_of }
+import ../share/shown_pass { PassRow, Shortened }
 import ../share/slots { Outcome, PassLength, Slot, Stage }
 import ./access { Opened }
 import ./account
@@ -87,51 +85,27 @@ pub fn track(db: State, take satellite: Opened, now: Moment) -> Tracked {
   Tracked { satellite, history, closed, forecast }
 }
 
-// How long a pass was when it began, and the name of whoever last shortened it.
-pub data Shortened { first_minutes: PassLength, shortener: Text }
-
-pub Shortened is fields.Fields
-
-// A pass as it's shown. `stake` is how much more is lost by `horizon` if it's missed, if any is.
-// `counted` is how many of its minutes the forecast counts on, and `is_closed` says that a closure
-// leaves it none to come.
-pub data PassRow {
-  key id: Text,
-  satellite_id: Text,
-  satellite: Text,
-  slot: Slot,
-  stage: Stage,
-  counted: Int,
-  is_closed: Bool,
-  stake: Grains?,
-  horizon: time.Date,
-  outcome: Outcome?,
-  reporter: Text,
-  shortened: Shortened?,
-}
-
-pub PassRow is fields.Fields
-
 pub spec fn is_unreported(it: NumberedPass, now: Int) -> Bool {
   it.pass.report is none and it.pass.slot.start + it.pass.slot.minutes <= now
 }
 
 // The row is of one of the replay's passes, and has that pass's report, first length and marks.
-pub spec fn PassRow.is_true_of(self, replay: Replay) -> Bool {
+pub spec fn is_true_row(row: PassRow, replay: Replay) -> Bool {
   opaque
 
   replay.entries.size > 0 and any it in replay.link.passes {
-    @id == it.id
-      and @slot == it.pass.slot
-      and @outcome == it.pass.report?.outcome
-      and @shortened?.first_minutes == it.pass.shortening?.first_minutes
-      and (@stage is :unreported) == is_unreported(it, replay.link.now)
-      and (@stage is :reported) == (it.pass.report is not none)
-      and (@stage is :upcoming) == (it.pass.report is none and replay.link.now < it.pass.slot.start)
-      and @counted == replay.link.works_until(it) - it.pass.slot.start
-      and @is_closed == replay.link.is_shut_out(it)
-      and @horizon == date_of(replay.link.horizon())
-      and @stake == replay.stake_in(it, replay.link.horizon())
+    row.id == it.id
+      and row.slot == it.pass.slot
+      and row.outcome == it.pass.report?.outcome
+      and row.shortened?.first_minutes == it.pass.shortening?.first_minutes
+      and (row.stage is :unreported) == is_unreported(it, replay.link.now)
+      and (row.stage is :reported) == (it.pass.report is not none)
+      and (row.stage is :upcoming)
+        == (it.pass.report is none and replay.link.now < it.pass.slot.start)
+      and row.counted == replay.link.works_until(it) - it.pass.slot.start
+      and row.is_closed == replay.link.is_shut_out(it)
+      and row.horizon == date_of(replay.link.horizon())
+      and row.stake == replay.stake_in(it, replay.link.horizon())
   }
 }
 
@@ -148,7 +122,7 @@ pub fn Tracked.rows(
 ) -> List<PassRow> {
   proved require @is_whole()
   claim every row in result {
-    row.satellite_id == @satellite.id and row.is_true_of(@replay())
+    row.satellite_id == @satellite.id and is_true_row(row, @replay())
   }
 
   claim every it in @history.overdue.value + @history.recent {
@@ -169,7 +143,9 @@ pub fn Tracked.rows(
 
 pub fn Tracked.row(self, names: Names, it: NumberedPass) -> PassRow {
   proved require @is_whole() and @replay().link.passes.has(it)
-  claim result.id == it.id and result.satellite_id == @satellite.id and result.is_true_of(@replay())
+  claim result.id == it.id
+    and result.satellite_id == @satellite.id
+    and is_true_row(result, @replay())
 
   PassRow {
     id: it.id,

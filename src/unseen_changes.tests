@@ -7,7 +7,7 @@ import ./helpers/readings { mondays }
 import ./helpers/stations { Week, week }
 import ./helpers/times { monday, on_monday, timing }
 import ./main { play }
-import ./passes { Cancelable }
+import ./passes
 
 with scenarios, test_tabs
 

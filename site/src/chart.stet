@@ -2,10 +2,11 @@
 // fit its box, so the words and the marks are HTML that's placed over it.
 import ../../share/minutes { date_of, day_text, hour, time_text }
 import ../../share/period { Period }
+import ../../share/shown_pass { PassRow }
 import ../../share/wording { amount_text }
 import ../../src/board { Notice, Standing }
 import ../../src/curve { Point }
-import ../../src/schedule { PassRow }
+import ../../src/schedule
 import ./pass_dialog
 import ./pass_marks { Mark, MarkShape, explanation, mark_of }
 import ./plot { Plot, backlog_at, height, overflows }

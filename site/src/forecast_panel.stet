@@ -81,9 +81,7 @@ pub view ForecastPanel(shown: Detail, is_staff: Bool, edit zoom: Zoom, edit miss
 }
 
 view WhatIfChoice(shown: Detail, on.choose: Text) {
-  live coming = shown.passes.filter(
-    it => it.stage.is_coming() and not it.is_closed and shown.period.has(it.slot.start)
-  )
+  live coming = shown.passes.filter(it => it.can_be_tried_in(shown.period))
 
   if @coming.is_empty() { return }
   <div class="row what-if">

@@ -1,8 +1,9 @@
 // The four figures at the top of the board.
 import ../../share/minutes { time_text }
+import ../../share/shown_pass { PassRow }
 import ../../share/wording { amount_text, duration_text }
 import ../../src/board { Board }
-import ../../src/schedule { PassRow }
+import ../../src/schedule
 
 pub view Headlines(board: Board) {
   live passes = board.standings.flat_map(it => it.passes).sorted_by(pass => pass.slot.start)

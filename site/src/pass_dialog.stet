@@ -5,8 +5,9 @@ import editing { Draft }
 import widgets/dialog
 import widgets/toasts
 import ../../share/minutes { clock_text, time_text }
-import ../../src/passes { Cancelable, Reportable }
-import ../../src/schedule { PassRow }
+import ../../share/shown_pass { PassRow }
+import ../../src/passes
+import ../../src/schedule
 import ./form_parts { Field, FormButtons, FormDialog }
 import ./pass_marks { PassStatus, ShortenedRemark, pass_name }
 
@@ -46,7 +47,7 @@ view PassDialog(id: Text) {
 }
 
 view ReportForm(pass: PassRow) {
-  live decision = calls.deciding_on(Reportable { slot: pass.slot, outcome: pass.outcome })
+  live decision = calls.deciding_on(pass.reportable())
 
   <form
     on.submit={
@@ -77,7 +78,7 @@ view ReportForm(pass: PassRow) {
 }
 
 view ShortenForm(pass: PassRow) {
-  live decision = calls.deciding_on(Reportable { slot: pass.slot, outcome: pass.outcome })
+  live decision = calls.deciding_on(pass.reportable())
   live allowed = pass.slot.shorter_lengths(pass.outcome)
 
   // There's nothing to confirm of a length that the server will refuse. It's still sent, since the
@@ -121,12 +122,7 @@ fn confirm_shortening(pass: PassRow, minutes: Int) -> Bool {
 }
 
 view MoveForm(pass: PassRow) {
-  live decision = calls.deciding_on(Cancelable {
-    slot: pass.slot,
-    is_critical: pass.stake is not none,
-    is_closed: pass.is_closed,
-  })
-
+  live decision = calls.deciding_on(pass.cancelable())
   var draft = Draft.of(pass.slot.timing())
 
   <form

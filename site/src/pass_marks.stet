@@ -1,7 +1,8 @@
 // How a pass is marked, wherever it's shown.
 import ../../share/minutes { day_text, time_text }
+import ../../share/shown_pass { PassRow }
 import ../../share/wording { amount_text }
-import ../../src/schedule { PassRow }
+import ../../src/schedule
 
 // Each has a shape of its own, so that none is told by its color alone.
 pub table Mark | label: Str       | tone: Literal {

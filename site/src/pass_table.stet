@@ -3,9 +3,10 @@ import calls
 import extra/data_table { Column, Query, column }
 import widgets/toasts
 import ../../share/minutes { time_text }
+import ../../share/shown_pass { PassRow }
 import ../../share/slots { Outcome }
-import ../../src/passes { Reportable }
-import ../../src/schedule { PassRow }
+import ../../src/passes
+import ../../src/schedule
 import ./pass_dialog
 import ./pass_marks { PassStatus, ShortenedRemark, pass_name }
 
@@ -72,7 +73,7 @@ view PassButtons(pass: PassRow) {
 
 // Most passes work in full, so that takes one press.
 view AllWorked(pass: PassRow) {
-  live decision = calls.deciding_on(Reportable { slot: pass.slot, outcome: pass.outcome })
+  live decision = calls.deciding_on(pass.reportable())
 
   <button
     class="small"

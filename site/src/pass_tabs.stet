@@ -1,6 +1,7 @@
 // Passes, sorted into tabs by what they need.
 import widgets/tabs
-import ../../src/schedule { PassRow }
+import ../../share/shown_pass { PassRow }
+import ../../src/schedule
 import ./pass_table { PassTable }
 
 pub table PassTab | label: Str   | empty: Str {

@@ -2,11 +2,12 @@
 import test_tabs { BrowserTab, css }
 import server/scenarios { TestClient }
 import ../../share/minutes { clock_text }
+import ../../share/shown_pass { PassRow }
 import ../board
 import ../closures
 import ../detail
 import ../records { Entry }
-import ../schedule { PassRow }
+import ../schedule
 import ./times { monday, nine_o_clock }
 
 // ## From a query

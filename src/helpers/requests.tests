@@ -3,11 +3,12 @@ import calls { Edit, ExportCall, Seen }
 import server/scenarios { TestClient }
 import ../../share/downtime { Plan }
 import ../../share/figures { Figures, Update }
+import ../../share/shown_pass { Cancelable }
 import ../../share/slots { Note, Outcome, Timing, Worked }
 import ../closures
 import ../detail
 import ../failures { Offer }
-import ../passes { Cancelable, Reportable }
+import ../passes
 import ../satellites { Listed }
 import ./readings { pass_row }
 import ./stations { round_figures }
@@ -24,8 +25,7 @@ pub fn update_to(figures: Figures, after: Int? = none) -> Edit<Update> {
 
 // The call that reports on a pass as `person` sees it now.
 pub fn reporting(person: TestClient, id: Str, worked: Worked, note: Note = "") -> ExportCall<()> {
-  row = pass_row(person, id)
-  seen = Seen.of(Reportable { slot: row.slot, outcome: row.outcome })
+  seen = Seen.of(pass_row(person, id).reportable())
   Server.passes.report(id, seen, Outcome { worked, note })
 }
 
@@ -36,8 +36,7 @@ pub fn seen_critical(at: Timing) -> Seen<Cancelable> {
 
 // The call that shortens a pass as `person` sees it now.
 pub fn shortening(person: TestClient, id: Str, minutes: Int) -> ExportCall<()> {
-  row = pass_row(person, id)
-  Server.passes.shorten(id, Seen.of(Reportable { slot: row.slot, outcome: row.outcome }), minutes)
+  Server.passes.shorten(id, Seen.of(pass_row(person, id).reportable()), minutes)
 }
 
 pub fn closing(plan: Plan) -> ExportCall<Text> { Server.closures.add(true, plan) }

@@ -7,7 +7,7 @@ import ../../share/figures { Figures, FillRate, Name, Naming, OnBoard, Update }
 import ../../share/minutes { hour }
 import ../../share/paste { Paste }
 import ../../share/slots { PassLength }
-import ../passes { Cancelable }
+import ../passes
 import ../satellites { NewSatellite }
 import ../schedule
 import ./accounts { invited }
@@ -84,7 +84,5 @@ pub fn Week.move(self, id: Str, to: Int, minutes: PassLength) {
 }
 
 pub fn Week.cancel(self, id: Str) {
-  row = pass_row(@omar, id)
-  seen = Seen.of(Cancelable { slot: row.slot, is_critical: row.stake is not none })
-  @omar.send(Server.passes.cancel(id, seen))
+  @omar.send(Server.passes.cancel(id, Seen.of(pass_row(@omar, id).cancelable())))
 }
