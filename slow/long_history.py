@@ -92,6 +92,11 @@ def check_schedule(passes):
     check_paste()
 
 
+def check_unreported(passes):
+    check_board(passes)
+    assert len(timed("schedule/list")) == len(timed("detail/of", id="S0", zoom="weeks")["passes"]) == len(passes["S0"])
+
+
 # Each satellite has that many old passes, of which some spells failed, and 100 to come.
 def history(counts, spacing):
     coming = [(NOW + 120 + i * 400, 10) for i in range(100)]
@@ -104,6 +109,7 @@ def history(counts, spacing):
 CASES = {
     "thirty": lambda: serve(history([33_343] + [33_333] * 29, spacing=100), check_history),
     "one": lambda: serve(history([1_000_000] + [0] * 29, spacing=20), check_history),
+    "unreported": lambda: serve({"S0": [it[:2] for it in history([50_000], spacing=100)["S0"]]}, check_unreported),
     "to-come": lambda: serve({f"S{n}": [(NOW + 120 + 2 * i, 1) for i in range(18_000)] for n in range(30)}, check_schedule),
 }
 

@@ -8,11 +8,11 @@ import ./records { Entry, NumberedPass }
 import ./storage { Flow, Storage }
 
 // A satellite's passes, in the order of their times. `past` sums up the old ones, and `overdue` has
-// those of them with no report. There may be many of those, so copies of a history share them.
-pub data History { past: Past, overdue: Frozen<List<NumberedPass>>, recent: List<NumberedPass> }
+// those of them with no report.
+pub data History { past: Past, overdue: List<NumberedPass>, recent: List<NumberedPass> }
 
 pub fn History.empty() -> History {
-  History { past: Past.empty(), overdue: Frozen.of([]), recent: [] }
+  History { past: Past.empty(), overdue: [], recent: [] }
 }
 
 // The pass is old if it starts before the minute `since`.
@@ -24,10 +24,11 @@ pub fn History.add(edit self, take it: NumberedPass, since: Int, entries: [Entry
 
   if it.pass.slot.start >= since { return @recent.push(it) }
   @past.add(entries, it)
-  if it.pass.report is none { @overdue.edit_value(passes => passes.push(it)) }
+  if it.pass.report is none { @overdue.push(it) }
 }
 
-// As if the recent passes that `is_kept` refuses had never been listed.
+// For a what-if, in which the recent passes that `is_kept` refuses were never listed. No forecast reads
+// `overdue`, which may be long, so that's left empty.
 pub fn History.keeping(self, is_kept: fn(NumberedPass) -> Bool) -> History {
   claim identical(result.past, @past) and identical(result.recent, @recent.filter(is_kept))
   claim if every it in @past.passes { is_kept(it) } {
@@ -41,7 +42,7 @@ pub fn History.keeping(self, is_kept: fn(NumberedPass) -> Bool) -> History {
     filter_all(@past.passes, is_kept)
   }
 
-  History { past: @past, overdue: @overdue, recent: @recent.filter(is_kept) }
+  History { past: @past, overdue: [], recent: @recent.filter(is_kept) }
 }
 
 // Storage as `minute` begins, once the `entered` entries from before that minute have been made.

@@ -44,7 +44,7 @@ pub spec fn Tracked.is_whole(self) -> Bool {
   @basis().is_sound()
     and identical(@replay(), @basis().replay())
     and @forecast.timeline.since == @history.past.gauge.minute
-    and identical(@history.overdue.value, @history.past.passes.filter(it => it.pass.report is none))
+    and identical(@history.overdue, @history.past.passes.filter(it => it.pass.report is none))
     and have_own_ids(@replay().link.passes)
 }
 
@@ -125,12 +125,12 @@ pub fn Tracked.rows(
     row.satellite_id == @satellite.id and is_true_row(row, @replay())
   }
 
-  claim every it in @history.overdue.value + @history.recent {
+  claim every it in @history.overdue + @history.recent {
     has_row(result, it) == is_wanted(it, it.pass.stage(@forecast.now))
   }
 
   var rows = List<PassRow>()
-  for it in @history.overdue.value {
+  for it in @history.overdue {
     if is_wanted(it, it.pass.stage(@forecast.now)) { rows.push(@row(names, it)) }
   }
 

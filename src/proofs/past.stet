@@ -43,7 +43,7 @@ pub spec fn History.all(self) -> [NumberedPass] { @past.passes + @recent }
 
 pub spec fn History.is_split_at(self, since: Int, entries: [Entry]) -> Bool {
   @past.is_of(entries)
-    and identical(@overdue.value, @past.passes.filter(it => it.pass.report is none))
+    and identical(@overdue, @past.passes.filter(it => it.pass.report is none))
     and (every it in @past.passes { it.pass.slot.start < since })
     and (every it in @recent { max(since, @past.gauge.minute) <= it.pass.slot.start })
     and are_apart(@recent)
