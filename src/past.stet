@@ -27,8 +27,8 @@ pub fn History.add(edit self, take it: NumberedPass, since: Int, entries: [Entry
   if it.pass.report is none { @overdue.push(it) }
 }
 
-// For a what-if, in which the recent passes that `is_kept` refuses were never listed. No forecast reads
-// `overdue`, which may be long, so that's left empty.
+// For a what-if, in which the recent passes that `is_kept` refuses were never listed. No forecast
+// reads `overdue`, which may be long, so that's left empty.
 pub fn History.keeping(self, is_kept: fn(NumberedPass) -> Bool) -> History {
   claim identical(result.past, @past) and identical(result.recent, @recent.filter(is_kept))
   claim if every it in @past.passes { is_kept(it) } {

@@ -14,7 +14,7 @@ import ./state { Names, State, are_downtimes, downtimes }
 // How long a pass that has a report is listed.
 pub const listed_for = 30 * day
 
-// The history's recent passes are those of that time, and all that are to come.
+// The history's recent passes are those that start within `listed_for` of now, or later.
 pub check Tracked {
   pub readonly satellite: Opened,
   pub readonly history: History,
