@@ -1,5 +1,5 @@
-import test_tabs { BrowserTab, css }
-import server/scenarios { TestClient, becomes_true, wait }
+import test_tabs { css }
+import server/scenarios { becomes_true, wait }
 import ../share/figures { Figures, Name }
 import ../share/minutes { day, hour }
 import ./helpers/accounts { invited, signed_in }

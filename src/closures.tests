@@ -1,6 +1,6 @@
-import calls { ExportCall }
+import calls
 import json
-import server/scenarios { TestClient, anonymous, kill, start, wait }
+import server/scenarios { anonymous, kill, start, wait }
 import ../share/minutes { hour }
 import ./helpers/accounts { signed_in }
 import ./helpers/readings { listed_for }

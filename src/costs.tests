@@ -1,9 +1,9 @@
 // What a closure costs, in the week that `week()` sets up.
-import calls { Edit, Seen }
+import calls { Edit }
 import server/scenarios { TestClient, wait }
 import ../share/downtime { Plan }
-import ../share/figures { Figures, Name }
-import ../share/minutes { day, hour, time_text }
+import ../share/figures { Name }
+import ../share/minutes { hour, time_text }
 import ../share/slots
 import ../share/wording { amount_text }
 import ./board

@@ -1,6 +1,6 @@
 // Swan has 40 of its 100 GB on board at 09:00, and gains 6 an hour.
 import test_tabs { BrowserTab, css }
-import server/scenarios { TestClient, wait }
+import server/scenarios { wait }
 import ./helpers/accounts { invited, signed_in }
 import ./helpers/readings { entries_of }
 import ./helpers/requests { update_to }

@@ -1,5 +1,5 @@
 // Reporting a closure's passes as failed, in the week that `week()` sets up.
-import calls { ExportCall }
+import calls
 import test_tabs { css }
 import server/saved_state
 import server/scenarios { TestClient, wait }

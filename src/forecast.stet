@@ -6,8 +6,8 @@ import ../share/amounts { Grains }
 import ../share/figures { Figures }
 import ../share/minutes { Minute, day }
 import ./basis { Basis }
-import ./model { Held, Link, Replay, are_apart, have_own_ids, held_in, replay_of }
-import ./past { Past }
+import ./model { Held, Link, Replay, are_apart, have_own_ids, held_in }
+import ./past
 import ./records { Downtimes, NumberedPass, Satellite }
 import ./stakes { loss, loss_missing, stakes }
 import ./storage { Flow }

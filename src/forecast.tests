@@ -1,15 +1,15 @@
 import ../share/amounts { grains_per_gigabyte }
 import ../share/downtime { Downtime }
-import ../share/figures { Figures, Naming, Quantity }
+import ../share/figures { Figures }
 import ../share/minutes { hour }
-import ../share/slots { Outcome, PassLength, Slot, Worked, longest_pass }
+import ../share/slots { Worked, longest_pass }
 import ./helpers/replay { counted_minutes, replay }
 import ./helpers/rows { entry, numbered_pass, satellite_with }
 import ./helpers/sketches {
   DrawnClosure, DrawnEntry, DrawnPass, Orbit, Sketch, forecast_for, long_sketch, short_sketch,
 }
 import ./helpers/stations { round_figures }
-import ./records { Downtimes, Satellite, Entry, Pass, Report }
+import ./records { Downtimes, Satellite }
 
 const gb = grains_per_gigabyte
 

@@ -1,7 +1,7 @@
 // What becomes of someone's invitations when they're disabled or demoted.
 import tasks
 import test_tabs { css }
-import server/scenarios { TestClient, anonymous, checkpoint, kill, start, wait }
+import server/scenarios { TestClient, kill, start, wait }
 import ../share/roles { Role }
 import ./account
 import ./helpers/accounts { accepts, id_of, invite, invited, signed_in }

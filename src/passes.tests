@@ -1,9 +1,9 @@
-import calls { ExportCall }
+import calls
 import server/saved_state
-import server/scenarios { TestClient, kill, start, wait }
+import server/scenarios { kill, start, wait }
 import ../share/minutes { day, hour }
 import ../share/roles { Role }
-import ../share/slots { Note, PassLength, Worked }
+import ../share/slots
 import ./helpers/readings { pass_row }
 import ./helpers/requests { reporting, seen_critical }
 import ./helpers/rows { satellite_of }

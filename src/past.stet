@@ -11,9 +11,7 @@ import ./storage { Flow, Storage }
 // those of them with no report.
 pub data History { past: Past, overdue: List<NumberedPass>, recent: List<NumberedPass> }
 
-pub fn History.empty() -> History {
-  History { past: Past.empty(), overdue: [], recent: [] }
-}
+pub fn History.empty() -> History { History { past: Past.empty(), overdue: [], recent: [] } }
 
 // The pass is old if it starts before the minute `since`.
 pub fn History.add(edit self, take it: NumberedPass, since: Int, entries: [Entry]) {

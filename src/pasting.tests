@@ -1,12 +1,12 @@
 // Pasting a schedule, mostly in the week that `week()` sets up.
-import calls { Edit, ExportCall }
+import calls { ExportCall }
 import json
 import test_tabs { css }
 import server/private_rows { Private }
 import server/saved_state
-import server/scenarios { TestClient, becomes_true, kill, start, wait }
+import server/scenarios { becomes_true, kill, start, wait }
 import ../share/amounts
-import ../share/minutes { clock_text, day, hour }
+import ../share/minutes { day, hour }
 import ../share/paste { known_under }
 import ../share/roles { Role }
 import ./board

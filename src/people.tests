@@ -1,5 +1,5 @@
 import test_tabs { css, open_tab }
-import server/scenarios { TestClient, anonymous, checkpoint }
+import server/scenarios { checkpoint }
 import ./helpers/accounts { accepts, id_of, invited, mailed_code, sign_in_by_form, signed_in }
 import ./helpers/stations { add_satellite }
 import ./main { play }

@@ -1,6 +1,6 @@
 // Operators who act at once. Each generated input runs in another order of the server's tasks.
 import calls { Edit, Seen }
-import concurrency_check { Call }
+import concurrency_check
 import tasks
 import server/scenarios { Reply, TestClient, wait }
 import ../share/minutes { hour }

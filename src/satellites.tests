@@ -1,6 +1,6 @@
 import test_tabs { BrowserTab, css }
 import server/scenarios { TestClient, anonymous, becomes_true, kill, start }
-import ../share/figures { Figures, FillRate, Name, OnBoard }
+import ../share/figures { Name }
 import ./board
 import ./helpers/accounts { id_of, invited, signed_in }
 import ./helpers/requests { reporting, seen_by }

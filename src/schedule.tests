@@ -1,5 +1,5 @@
 // The Passes screen. Swan has 40 of its 100 GB on board at 09:00, and gains 6 an hour.
-import test_tabs { BrowserTab, css, open_blank_tab, role }
+import test_tabs { css, open_blank_tab, role }
 import server/scenarios { becomes_true, wait }
 import ../share/minutes { hour }
 import ./helpers/accounts { invited, sign_in_by_form }

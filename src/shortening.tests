@@ -1,5 +1,5 @@
 // Shortening a pass that was listed too long.
-import calls { Edit, ExportCall, Seen }
+import calls { Edit, Seen }
 import test_tabs { css }
 import server/scenarios { TestClient, kill, move_clock, start, wait }
 import ../share/amounts { grains_per_gigabyte }

@@ -6,8 +6,8 @@ import ../share/downtime { Downtime }
 import ../share/figures { Figures }
 import ./basis { Basis }
 import ./model { Replay, Link, are_apart, downlink_of, fill_of, held_in }
-import ./past { Past, past_is_replayed }
-import ./records { Downtimes, Entry, NumberedPass, Satellite }
+import ./past { past_is_replayed }
+import ./records { Entry, NumberedPass }
 import ./storage { Flow, Storage }
 
 // `fill` and `drain` are per minute. While no link is up there's no drain, and no `pass_id`.

@@ -1,14 +1,14 @@
 // A satellite with its passes and its forecast, from which each screen's answer is made.
 import ../share/minutes { date_of, day, minute_of }
 import ../share/shown_pass { PassRow, Shortened }
-import ../share/slots { Outcome, PassLength, Slot, Stage }
+import ../share/slots { Stage }
 import ./access { Opened }
 import ./account
 import ./basis { Basis }
 import ./forecast { Forecast }
 import ./model { Replay, are_apart, have_own_ids, replay_of }
-import ./past { History, Past }
-import ./records { Downtimes, NumberedPass, Satellite }
+import ./past { History }
+import ./records { Downtimes, NumberedPass }
 import ./state { Names, State, are_downtimes, downtimes }
 
 // How long a pass that has a report is listed.

@@ -1,5 +1,5 @@
 // What Olga's paste form does about Omar's changes, in the week that `week()` sets up.
-import calls { Edit, Seen }
+import calls
 import test_tabs { BrowserTab, css }
 import server/scenarios { becomes_true, wait }
 import ../share/slots { PassLength, Timing }
