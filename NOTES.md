@@ -71,6 +71,7 @@
 - A shortened pass's rows and dialog tell whoever may see it how long it was when it began, and who last shortened it.
 
 ### Pastes
+- The form can't be sent until it has loaded the passes.
 - A paste may have 2,000 lines, not counting blank ones. A longer one is refused at once, with that limit.
 - Lines are matched against the passes as they were before the paste, so their order doesn't matter. A line that's the same as a listed pass or an earlier line is skipped, even if that pass has begun or is over. Any other updates the pass that it overlaps, which is still the same pass, or else lists a new one. The form says so beforehand, and afterward gives the three counts.
 - A line is refused if it can't be read, overlaps two passes, or overlaps a different line or the same pass as one. So is a line that isn't skipped, if it's over, is more than 30 days from now, or overlaps a pass that has begun. A start that has gone by isn't itself a reason. The refusal gives the first such line's number, and why.
